@@ -1,0 +1,77 @@
+// The files of a Go module, and places in them.
+import io
+
+// The path is relative to the module's folder, with / between its names.
+pub data Source { path: Text, bytes: List<u8> }
+
+// A place as Go's tools print it. Lines and columns start at 1, and a column counts bytes.
+pub data Position { path: Text, line: Int, column: Int }
+
+pub Position is Shown {
+  fn text(self) -> Text { "{@path}:{@line}:{@column}" }
+}
+
+pub fn Position.parse(text: Str) -> Position? {
+  (rest, column) = text.cut_last(':')
+  (path, line) = rest.cut_last(':')
+  Position {
+    path: path.trim_prefix("./"),
+    line: try counting_number(try line),
+    column: try counting_number(try column),
+  }
+}
+
+fn counting_number(digits: Str) -> Int? {
+  number = try Int.of(try digits.parse_digits(10))
+  if number >= 1 { number } else { none }
+}
+
+// Returns none if the file has no such line, or the line has no such column.
+pub fn Source.offset_of(self, line: Int, column: Int) -> Size? {
+  var start = 0, number = 1
+  for text in @bytes.split('\n') {
+    if number == line {
+      return if 1 <= column <= text.size { start + column - 1 } else { none }
+    }
+
+    start += text.size + 1
+    number += 1
+  }
+
+  none
+}
+
+pub fn Source.position_of(self, offset: Size) -> Position {
+  before = @bytes[..offset]
+  line_start = if before.find_last('\n') is some(at) { at + 1 } else { 0 }
+  Position {
+    path: @path,
+    line: before.count(byte => byte == '\n') + 1,
+    column: offset - line_start + 1,
+  }
+}
+
+// Reads go.mod and the files that `go build ./...` looks at. A link among them is an error, since
+// a patch can't change the file behind it.
+pub fn read_module(path: Path) -> List<Source> {
+  folder = io.Folder.open_to_read(path)
+  var files: List<Source> = [Source { path: "go.mod", bytes: folder.read("go.mod") }]
+  for entry in folder.walk(
+    "",
+    below => is_searched(below) and not folder.exists("{below}/go.mod"),
+  ) {
+    if entry.stat.kind != :folder and is_source(entry.name) {
+      files.push(Source { path: entry.name, bytes: folder.read(entry.name) })
+    }
+  }
+
+  files
+}
+
+fn is_searched(folder: Str) -> Bool { not is_hidden(folder) and last_name(folder) != "testdata" }
+
+fn is_source(path: Str) -> Bool { not is_hidden(path) and path.ends_with(".go") }
+
+fn is_hidden(path: Str) -> Bool { last_name(path).get(0) is some('.' | '_') }
+
+fn last_name(path: Str) -> Str { path.cut_last('/').1 else path }

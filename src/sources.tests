@@ -1,0 +1,43 @@
+import system { FakeDisk }
+
+fn disk_with(paths: [Str]) -> FakeDisk {
+  var disk = FakeDisk.new()
+  for path in paths { disk.files["m/{path}"] = [] }
+  disk
+}
+
+with Fs, Disk, FileInfo, FileControl = disk_with([
+  "go.mod", "a.go", "README.md", "_old.go", ".#a.go", "p/b.go", "p/b_test.go", "p/testdata/c.go",
+  ".git/d.go", "_attic/e.go", "nested/go.mod", "nested/f.go", "folder.go/g.go",
+])
+
+test "a module has the files that the go command would look at" {
+  expect read_module("m").map(file => file.path)
+    == ["go.mod", "a.go", "folder.go/g.go", "p/b.go", "p/b_test.go"]
+}
+
+test "a folder with no go.mod isn't a module" {
+  expect read_module("m/p") fails io.Error { reason: :missing, .. }
+}
+
+test "a position is a path, a line and a column" {
+  expect Position.parse("./a:b.go:3:14") == Position { path: "a:b.go", line: 3, column: 14 }
+  expect Position.parse(each("a.go", "a.go:3", "a.go:0:1", "a.go:1:-1", "a.go:1:")) is none
+  expect Position.parse("a.go:1:99999999999999999999") is none
+}
+
+test "a column can't run on into the next line" {
+  file = Source { path: "a.go", bytes: copy "ab\ncd".bytes }
+  expect file.offset_of(2, 2) == 4
+  expect file.offset_of(1, 4) is none and file.offset_of(3, 1) is none
+}
+
+test "each byte's position leads back to it" (lines: List<List<u8>>) {
+  file = Source { path: "a.go", bytes: lines.join("\n") }
+  for offset, byte in file.bytes {
+    position = file.position_of(offset)
+    if byte != '\n' {
+      expect file.offset_of(position.line, position.column) == offset
+    }
+  }
+}
