@@ -1,0 +1,3 @@
+module saferename
+
+go 1.25

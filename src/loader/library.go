@@ -1,0 +1,76 @@
+package loader
+
+import (
+	"fmt"
+	"go/ast"
+	"go/build"
+	"go/parser"
+	"go/types"
+	"io/fs"
+	"path/filepath"
+)
+
+// A library imports the standard library from its source, for one platform.
+type library struct {
+	context  build.Context
+	packages map[string]*types.Package
+}
+
+// A rename surveys the module twice, and the second survey reuses these.
+var libraries = map[[3]string]*library{}
+
+func libraryFor(goroot, goos, goarch string) *library {
+	key := [3]string{goroot, goos, goarch}
+	if libraries[key] == nil {
+		context := build.Default
+		context.GOROOT, context.GOOS, context.GOARCH = goroot, goos, goarch
+		context.CgoEnabled = false
+		libraries[key] = &library{context, map[string]*types.Package{"unsafe": types.Unsafe}}
+	}
+	return libraries[key]
+}
+
+func (l *library) Import(path string) (*types.Package, error) {
+	if pkg := l.packages[path]; pkg != nil {
+		return pkg, nil
+	}
+
+	files, err := l.parse(path)
+	if err != nil {
+		return nil, err
+	}
+
+	// Errors are ignored, since a GOROOT that's newer than go/types may have some. If one matters,
+	// it shows up as an error in the module.
+	config := types.Config{
+		Importer:         l,
+		Sizes:            types.SizesFor("gc", l.context.GOARCH),
+		IgnoreFuncBodies: true,
+		Error:            func(error) {},
+	}
+	pkg := types.NewPackage(path, "")
+	l.packages[path] = pkg
+	_ = types.NewChecker(&config, Files, pkg, nil).Files(files)
+	return pkg, nil
+}
+
+func (l *library) parse(path string) ([]*ast.File, error) {
+	for _, root := range []string{"src", "src/vendor"} {
+		dir := filepath.Join(l.context.GOROOT, root, path)
+		listing, err := l.context.ImportDir(dir, 0)
+		if err != nil || !fs.ValidPath(path) {
+			continue
+		}
+
+		var files []*ast.File
+		for _, name := range listing.GoFiles {
+			file, err := parser.ParseFile(Files, filepath.Join(dir, name), nil, parser.SkipObjectResolution)
+			if err != nil {
+				return nil, err
+			}
+			files = append(files, file)
+		}
+		return files, nil
+	}
+	return nil, fmt.Errorf("it isn't in this module, or in the standard library under GOROOT")
+}

@@ -1,0 +1,76 @@
+// Package loader parses and type-checks a module that's held in memory. It does the job of the go
+// command, which can't be run from the sandbox. It isn't safe for concurrent use.
+package loader
+
+import (
+	"go/ast"
+	"go/parser"
+	"go/scanner"
+	"go/token"
+	"path"
+	"regexp"
+	"strings"
+)
+
+// Files has the positions of everything that was parsed, including the standard library.
+var Files = token.NewFileSet()
+
+type Module struct {
+	Path      string
+	Files     []*File
+	goVersion string
+	goroot    string
+}
+
+type File struct {
+	Path   string
+	Bytes  []byte
+	Syntax *ast.File // It's nil if this isn't a Go file, and partial if it doesn't parse.
+	Tokens *token.File
+	broken *Error
+}
+
+type Error struct {
+	Pos     token.Pos
+	Message string
+}
+
+var (
+	moduleLine  = regexp.MustCompile(`(?m)^\s*module\b(?:\s|\(|//.*)*"?([\w.~/+-]+)`)
+	versionLine = regexp.MustCompile(`(?m)^\s*go\s+(\d[\w.]*)`)
+)
+
+// NewModule starts a module whose only file is go.mod.
+func NewModule(goMod []byte, goroot string) (*Module, *Error) {
+	m := &Module{goVersion: "go1.16", goroot: goroot} // The go command assumes this version too.
+	file := m.Add("go.mod", goMod)
+	if match := versionLine.FindSubmatch(goMod); match != nil {
+		m.goVersion = "go" + string(match[1])
+	}
+
+	match := moduleLine.FindSubmatch(goMod)
+	if match == nil {
+		return m, &Error{file.Tokens.Pos(0), "missing module declaration"}
+	}
+	m.Path = string(match[1])
+	return m, nil
+}
+
+func (m *Module) Add(name string, bytes []byte) *File {
+	file := &File{Path: name, Bytes: bytes}
+	m.Files = append(m.Files, file)
+	if !strings.HasSuffix(name, ".go") {
+		file.Tokens = Files.AddFile(name, -1, len(bytes))
+		return file
+	}
+
+	base := token.Pos(Files.Base())
+	syntax, err := parser.ParseFile(Files, name, bytes, parser.ParseComments|parser.SkipObjectResolution)
+	file.Syntax, file.Tokens = syntax, Files.File(base)
+	if errors, ok := err.(scanner.ErrorList); ok {
+		file.broken = &Error{file.Tokens.Pos(errors[0].Pos.Offset), errors[0].Msg}
+	}
+	return file
+}
+
+func (m *Module) importPath(file *File) string { return path.Join(m.Path, path.Dir(file.Path)) }

@@ -1,0 +1,57 @@
+// What go/parser and go/types know about a module. survey.go answers the port with facts alone, and
+// every decision about a rename is made in Stet.
+import grants
+import ./sources { Source }
+
+// Each id is a position in one of the Survey's lists. Identifiers are numbered in the order of the
+// source, so a rename doesn't change their ids, although it moves them.
+pub type IdentifierId = Size
+pub type DeclarationId = Size
+
+// `file` is a position in the list of files that was surveyed.
+pub data Place { file: Size, offset: Size }
+
+pub type Kind = constant | variable | type_name | function | method | field | label | import_name
+
+// Tells a declaration from every other, in a way that a rename doesn't change.
+pub type Origin = identifier(IdentifierId) | unnamed_import(Text) | outside(Text)
+
+pub data Declaration {
+  name: Text,
+  kind: Kind,
+  origin: Origin,
+  package: Text,  // The import path, which is empty for what's built into the language.
+}
+
+// An identifier that declares or refers to something. One identifier may have several uses: a file
+// is checked with and without its package's tests, and an embedded field also refers to its type.
+pub data Use { identifier: IdentifierId, declaration: DeclarationId }
+
+// The first error in a package that doesn't compile.
+pub data Problem { place: Place, message: Text }
+
+pub data Survey {
+  identifiers: List<Place>,
+  declarations: List<Declaration>,
+  uses: List<Use>,
+  problems: List<Problem>,
+}
+
+pub port Go {
+  // The first file is go.mod. `goroot` is the Go installation that has the standard library.
+  survey(files: [Source], goroot: grants.Readable) readonly within forever -> Survey
+}
+
+pub fn Survey.of(files: [Source], goroot: grants.Readable) -> Survey {
+  :ok(survey) = Go.survey(files, goroot) else fail NoAnswer {}
+  survey
+}
+
+// The uses of the identifier that covers this byte.
+pub fn Survey.uses_at(self, byte: Place) -> List<Use> {
+  @uses.filter(use => {
+    start = @identifiers[use.identifier]
+    size = @declarations[use.declaration].name.size
+    start.file == byte.file and start.offset <= byte.offset < start.offset + size
+  })
+}

@@ -1,0 +1,64 @@
+import ./examples { module_of, survey_of }
+
+// Says where each use at this line and column of a.go is declared.
+fn declared_at(text: Str, line: Int, column: Int) -> List<Text> {
+  files = module_of(text)
+  survey = survey_of(files)
+  expect survey.problems.is_empty()
+  offset = files[1].offset_of(line, column) else panic("the test names a real position")
+  survey.uses_at(Place { file: 1, offset }).map(use => {
+    declaration = survey.declarations[use.declaration]
+    :identifier(id) = declaration.origin else return "{declaration.kind} of {declaration.package}"
+    place = survey.identifiers[id]
+    "{declaration.kind} at {files[place.file].position_of(place.offset)}"
+  })
+}
+
+fn first_problem(files: [Source]) -> Text? {
+  survey = survey_of(files)
+  problem = try survey.problems.first()
+  "{files[problem.place.file].position_of(problem.place.offset)}: {problem.message}"
+}
+
+test "a use leads to its declaration, in any package" {
+  text = `
+    import ("fmt"; "m/p")
+    var text = fmt.Sprint(p.Limit)
+    -- p/p.go --
+    package p
+    const Limit = 1
+    `
+
+  expect declared_at(text, 3, each(25..=29)) == ["constant at p/p.go:2:7"]
+  expect declared_at(text, 3, 16) == ["function of fmt"]
+  expect declared_at(text, 3, 12) == ["import_name of m"]
+  expect declared_at(text, 3, 30).is_empty()
+}
+
+test "an embedded field is also a use of its type" {
+  expect declared_at(`type T int; type S struct{ *T }`, 2, 29)
+    == ["field at a.go:2:29", "type_name at a.go:2:6"]
+}
+
+test "a type switch declares one variable for all of its clauses" {
+  text = `
+    func f(y any) {
+      switch x := y.(type) {
+      case int: _ = x
+      case bool: _ = x
+      }
+    }
+    `
+
+  (line, column) = each((3, 10), (4, 17), (5, 18))
+  expect declared_at(text, line, column) == ["variable at a.go:3:10"]
+}
+
+test "errors are reported with their places" {
+  expect first_problem(module_of("var x = y")) == "a.go:2:9: undefined: y"
+  expect first_problem(module_of("var = 1")) == "a.go:2:5: expected 'IDENT', found '='"
+  expect first_problem(module_of(`import _ "m"`)) == "a.go:2:10: could not import m (import cycle)"
+  expect first_problem(module_of("-- b.go --")) == "b.go:1:1: expected 'package', found 'EOF'"
+  expect first_problem([Source { path: "go.mod", bytes: [] }])
+    == "go.mod:1:1: missing module declaration"
+}
