@@ -11,7 +11,16 @@ pub type DeclarationId = Size
 // `file` is a position in the list of files that was surveyed.
 pub data Place { file: Size, offset: Size }
 
-pub type Kind = constant | variable | type_name | function | method | field | label | import_name
+pub table Kind | noun: Str {
+  constant     | "constant"
+  variable     | "variable"
+  type_name    | "type"
+  function     | "function"
+  method       | "method"
+  field        | "field"
+  label        | "label"
+  import_name  | "import"
+}
 
 // Tells a declaration from every other, in a way that a rename doesn't change.
 pub type Origin = identifier(IdentifierId) | unnamed_import(Text) | outside(Text)

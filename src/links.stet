@@ -1,0 +1,73 @@
+// Finds the declarations that have to change together.
+import ./renames { Program }
+import ./survey { DeclarationId, IdentifierId, Survey }
+
+// Two declarations that have to keep the same name.
+pub data Link { a: DeclarationId, b: DeclarationId, reason: Reason }
+
+pub type Reason = same_identifier(IdentifierId)
+
+// A declaration that's brought along, and why.
+pub data Follower { declaration: DeclarationId, reason: Reason }
+
+pub data Group { chosen: Set<DeclarationId>, followers: List<Follower> }
+
+// Follows links in both directions from `start`.
+pub fn group_of(start: DeclarationId, links: [Link]) -> Group {
+  // No linked declaration is left behind.
+  claim result.chosen.has(start)
+  claim every link in links { result.chosen.has(link.a) == result.chosen.has(link.b) }
+
+  var chosen = Set.of([start]), followers = List<Follower>()
+  while links.any(link => chosen.has(link.a) != chosen.has(link.b)) {
+    for link in links {
+      if chosen.has(link.a) == chosen.has(link.b) { continue }
+      declaration = if chosen.has(link.a) { link.b } else { link.a }
+      chosen.add(declaration)
+      followers.push(Follower { declaration, reason: link.reason })
+    }
+  }
+
+  Group { chosen, followers }
+}
+
+// Every link between declarations that have this name.
+pub fn all_named(survey: Survey, name: Str) -> List<Link> { by_identifier(survey, name) }
+
+fn by_identifier(survey: Survey, name: Str) -> List<Link> {
+  var links = List<Link>(), first_meaning = Map<IdentifierId, DeclarationId>()
+  for use in survey.uses {
+    if survey.declarations[use.declaration].name != name { continue }
+    first = first_meaning.get_or_insert(use.identifier, use.declaration)
+    if first != use.declaration {
+      links.push(Link { a: first, b: use.declaration, reason: :same_identifier(use.identifier) })
+    }
+  }
+
+  links
+}
+
+pub fn Follower.explain(self, program: Program) -> Text {
+  why = match @reason {
+    :same_identifier(id) =>
+      "the name at {program.at(program.survey.identifiers[id])} stands for both"
+  }
+
+  "{program.describe(@declaration)}, because {why}"
+}
+
+type SmallId = Int where 0 <= it < 6
+
+test "a group has just what can be reached from its start" (pairs: List<(SmallId, SmallId)>) {
+  var reached: List<Int> = [0]
+  for _ in 0..6 {
+    for (a, b) in pairs {
+      if reached.has(a) { reached.push_unique(b) }
+      if reached.has(b) { reached.push_unique(a) }
+    }
+  }
+
+  group = group_of(0, pairs.map(((a, b)) => Link { a, b, reason: :same_identifier(0) }))
+  expect group.chosen.size == reached.size and group.chosen.all(id => reached.has(id))
+  expect group.followers.size == reached.size - 1
+}

@@ -1,0 +1,41 @@
+// A rename that's being considered, and the ways in which one can be refused.
+import grants
+import ./sources { Source }
+import ./survey { DeclarationId, Place, Survey, Use }
+
+// Why a rename can't be made, in words for the developer.
+pub data Refusal { reason: Text }
+
+// A module's files, and what Go found in them.
+pub type Program { pub readonly files: List<Source>, pub readonly survey: Survey }
+
+pub fn Program.of(take files: List<Source>, goroot: grants.Readable) -> Program {
+  survey = Survey.of(files, goroot)
+  Program { files, survey }
+}
+
+pub data Name { text: Text, is_exported: Bool }
+
+// `chosen` has the declarations that get the new name.
+pub data Rename { chosen: Set<DeclarationId>, from: Name, to: Name }
+
+pub fn Rename.uses(self, survey: Survey) -> List<Use> {
+  survey.uses.filter(use => @chosen.has(use.declaration))
+}
+
+pub fn Program.at(self, place: Place) -> Text { "{@files[place.file].position_of(place.offset)}" }
+
+pub fn Program.describe_use(self, use: Use) -> Text {
+  "{@survey.declarations[use.declaration].name} at {@at(@survey.identifiers[use.identifier])}"
+}
+
+pub fn Program.describe(self, id: DeclarationId) -> Text {
+  declaration = @survey.declarations[id]
+  subject = "{declaration.kind.noun} {declaration.name}"
+  match declaration.origin {
+    :identifier(identifier) => "{subject} ({@at(@survey.identifiers[identifier])})"
+    :unnamed_import(_) => "the import of {declaration.name}"
+    :outside(_) if declaration.package.is_empty() => "the built-in {subject}"
+    :outside(_) => "{subject} of package {declaration.package}"
+  }
+}
