@@ -1,6 +1,9 @@
 // Helpers for writing a small Go module in a test.
 import grants
-import ./sources { Source }
+import ./planner
+import ./plans { Plan }
+import ./renames { Refusal }
+import ./sources { Position, Source }
 import ./survey { Survey }
 
 // Splits the text at lines such as "-- p/a.go --". What comes before the first of them is a.go, in
@@ -23,3 +26,42 @@ pub fn module_of(text: Str) -> List<Source> {
 }
 
 pub fn survey_of(files: [Source]) -> Survey { Survey.of(files, grants.readable("testdata/goroot")) }
+
+// An example marks each identifier that should change with ‹ and ›, or the one that the developer
+// points at with « and ».
+fn unmarked(example: Str) -> Text {
+  example.replace("«", "").replace("»", "").replace("‹", "").replace("›", "")
+}
+
+fn with_name(example: Str, name: Str) -> Text {
+  parts = example.replace("«", "‹").replace("»", "›").split_text("‹").list()
+  parts
+    .map(part => if part.cut_text("›").1 is some(rest) { "{name}{rest}" } else { "{part}" })
+    .join("")
+}
+
+fn pointed_at(example: Str) -> Position {
+  files = module_of(example.replace("‹", "").replace("›", ""))
+  for file in files {
+    if file.bytes.find_bytes("«") is some(offset) { return file.position_of(offset) }
+  }
+
+  panic("an example has a «")
+}
+
+fn plan(example: Str, name: Str) -> Plan {
+  files = module_of(unmarked(example))
+  planner.plan(files, pointed_at(example), name, grants.readable("testdata/goroot"))
+}
+
+fn contents(files: [Source]) -> List<Text> { files.map(file => file.bytes.utf8_lossy()) }
+
+// Expects just the marked identifiers to get the name.
+pub fn expect_renamed(example: Str, name: Str) {
+  expect contents(plan(example, name).after.files) == contents(module_of(with_name(example, name)))
+}
+
+pub fn refusal_of(example: Str, name: Str) -> Text? {
+  _ = plan(example, name) catch Refusal(refusal) { return refusal.reason }
+  none
+}

@@ -1,7 +1,7 @@
 // A rename that's being considered, and the ways in which one can be refused.
 import grants
 import ./sources { Source }
-import ./survey { DeclarationId, Place, Survey, Use }
+import ./survey { DeclarationId, Go, Place, Problem, Survey, Use }
 
 // Why a rename can't be made, in words for the developer.
 pub data Refusal { reason: Text }
@@ -15,6 +15,15 @@ pub fn Program.of(take files: List<Source>, goroot: grants.Readable) -> Program 
 }
 
 pub data Name { text: Text, is_exported: Bool }
+
+pub fn Name.of(text: Str) -> Name {
+  spelling = Go.classify(text)
+  if spelling == :not_an_identifier or text == "_" {
+    fail Refusal { reason: "\"{text}\" isn't a name that Go code can refer to" }
+  }
+
+  Name { text, is_exported: spelling == :exported }
+}
 
 // `chosen` has the declarations that get the new name.
 pub data Rename { chosen: Set<DeclarationId>, from: Name, to: Name }
@@ -38,4 +47,8 @@ pub fn Program.describe(self, id: DeclarationId) -> Text {
     :outside(_) if declaration.package.is_empty() => "the built-in {subject}"
     :outside(_) => "{subject} of package {declaration.package}"
   }
+}
+
+pub fn Program.describe_problem(self, problem: Problem) -> Text {
+  "{@at(problem.place)}: {problem.message}"
 }

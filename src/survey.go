@@ -13,6 +13,16 @@ import (
 	"saferename/src/loader"
 )
 
+func Classify(name string) Spelling {
+	switch {
+	case !token.IsIdentifier(name):
+		return SpellingNotAnIdentifier
+	case token.IsExported(name):
+		return SpellingExported
+	}
+	return SpellingPrivate
+}
+
 // The loader keeps the standard library between calls, so only one runs at a time.
 var loading sync.Mutex
 

@@ -46,7 +46,11 @@ pub data Survey {
   problems: List<Problem>,
 }
 
+pub type Spelling = exported | private | not_an_identifier
+
 pub port Go {
+  classify(name: Str) readonly -> Spelling
+
   // The first file is go.mod. `goroot` is the Go installation that has the standard library.
   survey(files: [Source], goroot: grants.Readable) readonly within forever -> Survey
 }

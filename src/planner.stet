@@ -1,0 +1,63 @@
+// Works out what a request has to change, and looks for anything that stands in its way.
+import grants
+import ./links { Follower }
+import ./plans { Plan }
+import ./renames { Name, Program, Refusal, Rename }
+import ./sources { Position, Source }
+import ./survey { DeclarationId, Place }
+
+pub data Proposal { rename: Rename, target: DeclarationId, followers: List<Follower> }
+
+pub fn plan(
+  take files: List<Source>,
+  position: Position,
+  name: Str,
+  goroot: grants.Readable,
+) -> Plan {
+  to = Name.of(name)
+  program = Program.of(files, goroot)
+  proposal = propose(program, target_at(program, position), to)
+  Plan.confirm(program, proposal.rename, goroot)
+}
+
+fn target_at(program: Program, position: Position) -> DeclarationId {
+  if program.survey.problems.first() is some(problem) {
+    fail Refusal { reason: "the module doesn't compile: {program.describe_problem(problem)}" }
+  }
+
+  file = program.files.find_where(each_file => each_file.path == position.path)
+    else fail Refusal { reason: "{position.path} isn't one of the module's source files" }
+
+  offset = program.files[file].offset_of(position.line, position.column)
+    else fail Refusal { reason: "there's no {position}" }
+
+  uses = program.survey.uses_at(Place { file, offset })
+  use = uses.first() else fail Refusal { reason: "nothing that can be renamed is at {position}" }
+  use.declaration
+}
+
+fn propose(program: Program, target: DeclarationId, take to: Name) -> Proposal {
+  from = Name.of(program.survey.declarations[target].name)
+  if from == to {
+    fail Refusal { reason: "{program.describe(target)} already has that name" }
+  }
+
+  match program.survey.declarations[target].origin {
+    :identifier(_) => {}
+    :unnamed_import(_) => fail Refusal {
+      reason: "{program.describe(target)} has no name of its own to change, so give it one first",
+    }
+    :outside(_) => fail Refusal { reason: "{program.describe(target)} is outside the module" }
+  }
+
+  group = links.group_of(target, links.all_named(program.survey, from.text))
+  for follower in group.followers {
+    if program.survey.declarations[follower.declaration].origin is not :identifier(_) {
+      fail Refusal {
+        reason: "it would have to reach outside the module, to {follower.explain(program)}",
+      }
+    }
+  }
+
+  Proposal { rename: Rename { chosen: group.chosen, from, to }, target, followers: group.followers }
+}

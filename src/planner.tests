@@ -1,0 +1,87 @@
+import ./examples { expect_renamed, module_of, refusal_of }
+
+test "a declaration and its uses change, and nothing else that's spelled like them" {
+  expect_renamed(
+    `
+      // Total is the total.
+      func ‹Total›() string { return "Total" }
+      func f(Total int) int { return Total }
+      var Totals = «Total»()
+      -- p/p.go --
+      package p
+      import "m"
+      var Total = m.‹Total›()
+      `,
+    "Größe",
+  )
+}
+
+test "each kind of local name can be renamed" {
+  expect_renamed(
+    each(
+      `func f(«x» int) (y int) { ‹x›, y = ‹x›, 1; { x := ‹x›; _ = x }; return }`,
+      `func f(y any) { switch «x» := y.(type) { case int: _ = ‹x›; default: _ = ‹x› } }`,
+      `func f() { «x»: for x := range 3 { _ = x; continue ‹x› } }`,
+      `type L[T any] []T; func (l L[«T»]) First() ‹T› { return l[0] }`,
+      `import «f» "fmt"; var s = ‹f›.Sprint(1)`,
+    ),
+    "z",
+  )
+}
+
+test "a generic type's field is renamed in its instances and literals" {
+  expect_renamed(`type B[T any] struct{ ‹v› T }; var n = B[int]{‹v›: 1}.«v»`, "value")
+}
+
+test "a type and the fields that embed it change together" {
+  expect_renamed(
+    `
+      type ‹Base› struct{}
+      type A struct{ *‹Base› }
+      type B struct{ ‹Base› }
+      var a = A{‹Base›: &new(B).«Base»}
+      `,
+    "Core",
+  )
+}
+
+test "a //line comment doesn't move anything" {
+  expect_renamed("//line other.y:90\nvar «x» = 1\nvar y = ‹x›", "z")
+}
+
+test "what the module doesn't declare can't be renamed" {
+  expect refusal_of(`var n = «len»("")`, "size")
+    == "the built-in function len is outside the module"
+  expect refusal_of(`import "fmt"; var s = fmt.«Sprint»(1)`, "Show")
+    == "function Sprint of package fmt is outside the module"
+
+  expect refusal_of(`import "fmt"; var s = «fmt».Sprint(1)`, "f")
+    == "the import of fmt has no name of its own to change, so give it one first"
+
+  expect refusal_of(`type S struct{ error }; var e = S{}.«error»`, "err")
+    == "it would have to reach outside the module, to the built-in type error, because the name at a.go:2:16 stands for both"
+}
+
+test "the new name has to be a new identifier" {
+  name = each("", "_", "1x", "a b", "func", "a.b")
+  expect refusal_of("var «x» = 1", name) == "\"{name}\" isn't a name that Go code can refer to"
+  expect refusal_of("var «x» = 1", "x") == "variable x (a.go:2:5) already has that name"
+}
+
+test "the position has to be on a name" {
+  expect refusal_of(each("var «_» = 1", "//  «x»", "    «var» x = 1"), "y")
+    == "nothing that can be renamed is at a.go:2:5"
+
+  program = Program.of(module_of(""), grants.readable("testdata/goroot"))
+  expect target_at(program, Position { path: "a.go", line: 9, column: 1 }) fails Refusal {
+    reason: "there's no a.go:9:1",
+  }
+
+  expect target_at(program, Position { path: "b.go", line: 1, column: 1 }) fails Refusal {
+    reason: "b.go isn't one of the module's source files",
+  }
+}
+
+test "a module that doesn't compile is refused" {
+  expect refusal_of("var «x» = y", "z") == "the module doesn't compile: a.go:2:9: undefined: y"
+}

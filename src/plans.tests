@@ -1,0 +1,31 @@
+import ./examples { module_of }
+import ./renames { Name }
+
+// Renames the first declaration that has the name, with none of the planner's checks.
+fn confirm(text: Str, from: Str, to: Str) -> Plan {
+  goroot = grants.readable("testdata/goroot")
+  program = Program.of(module_of(text), goroot)
+  use = program.survey.uses.first_where(
+    use => program.survey.declarations[use.declaration].name == from
+  ) else panic("the test names a declaration")
+
+  rename = Rename { chosen: Set.of([use.declaration]), from: Name.of(from), to: Name.of(to) }
+  Plan.confirm(program, rename, goroot)
+}
+
+test "a capture that still compiles is refused" {
+  expect confirm(`var x = 1; func f(y int) int { return x }`, "x", "y") fails Refusal {
+    reason: "x at a.go:2:39 would refer to variable y (a.go:2:19)",
+  }
+}
+
+test "a rename that breaks the build is refused" {
+  expect confirm("var x, y int", "x", "y") fails Refusal {
+    reason: "the module would no longer compile: a.go:2:8: y redeclared in this block",
+  }
+}
+
+test "the patch has only the files that change" {
+  expect confirm("var x int\n-- b.go --\npackage m", "x", "y").patch().utf8()
+    == "--- a/a.go\n+++ b/a.go\n@@ -1,2 +1,2 @@\n package m\n-var x int\n+var y int\n"
+}
