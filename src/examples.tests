@@ -51,7 +51,7 @@ fn pointed_at(example: Str) -> Position {
 
 fn plan(example: Str, name: Str) -> Plan {
   files = module_of(unmarked(example))
-  planner.plan(files, pointed_at(example), name, grants.readable("testdata/goroot"))
+  planner.plan(files, pointed_at(example), name, grants.readable("testdata/goroot")).plan
 }
 
 fn contents(files: [Source]) -> List<Text> { files.map(file => file.bytes.utf8_lossy()) }

@@ -6,18 +6,22 @@ import ./renames { Name, Program, Refusal, Rename }
 import ./sources { Position, Source }
 import ./survey { DeclarationId, Place }
 
-pub data Proposal { rename: Rename, target: DeclarationId, followers: List<Follower> }
+data Proposal { rename: Rename, target: DeclarationId, followers: List<Follower> }
+
+// The summary tells the developer what the plan does, a line at a time.
+pub data Outcome { plan: Plan, summary: List<Text> }
 
 pub fn plan(
   take files: List<Source>,
   position: Position,
   name: Str,
   goroot: grants.Readable,
-) -> Plan {
+) -> Outcome {
   to = Name.of(name)
   program = Program.of(files, goroot)
   proposal = propose(program, target_at(program, position), to)
-  Plan.confirm(program, proposal.rename, goroot)
+  summary = summarize(program, proposal)
+  Outcome { plan: Plan.confirm(program, proposal.rename, goroot), summary }
 }
 
 fn target_at(program: Program, position: Position) -> DeclarationId {
@@ -60,4 +64,16 @@ fn propose(program: Program, target: DeclarationId, take to: Name) -> Proposal {
   }
 
   Proposal { rename: Rename { chosen: group.chosen, from, to }, target, followers: group.followers }
+}
+
+fn summarize(program: Program, proposal: Proposal) -> List<Text> {
+  identifiers = Set.of(proposal.rename.uses(program.survey).map(use => use.identifier))
+  files = Set.of(identifiers.map(id => program.survey.identifiers[id].file))
+  extent = "{identifiers.size.with_noun("identifier", "identifiers")} in {files.size.with_noun("file", "files")}"
+  var lines: List<Text> = [
+    "Renames {program.describe(proposal.target)} to {proposal.rename.to.text}: {extent}.",
+  ]
+
+  for follower in proposal.followers { lines.push("Also renames {follower.explain(program)}.") }
+  lines
 }
