@@ -85,3 +85,44 @@ test "the position has to be on a name" {
 test "a module that doesn't compile is refused" {
   expect refusal_of("var «x» = y", "z") == "the module doesn't compile: a.go:2:9: undefined: y"
 }
+
+test "uses in tests are renamed, even through a package that imports the one under test" {
+  example = `
+    type Box[T any] struct{ «Item» T }
+    -- export_test.go --
+    package m
+    func (b Box[T]) Peek() T { return b.‹Item› }
+    -- a_test.go --
+    package m_test
+    import ("m"; "m/makers")
+    var box m.Box[int] = makers.New()
+    var same = box.‹Item› == box.Peek()
+    -- makers/makers.go --
+    package makers
+    import "m"
+    func New() m.Box[int] { return m.Box[int]{‹Item›: 1} }
+    `
+
+  expect_renamed(example, "Value")
+}
+
+test "two packages' tests may import each other's package" {
+  example = `
+    -- p/p.go --
+    package p
+    const «P» = 1
+    -- p/p_test.go --
+    package p
+    import "m/q"
+    const sum = ‹P› + q.Q
+    -- q/q.go --
+    package q
+    const Q = 1
+    -- q/q_test.go --
+    package q
+    import "m/p"
+    const sum = p.‹P› + Q
+    `
+
+  expect_renamed(example, "R")
+}

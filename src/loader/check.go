@@ -4,6 +4,8 @@ import (
 	"errors"
 	"go/ast"
 	"go/types"
+	"maps"
+	"slices"
 	"strings"
 )
 
@@ -15,55 +17,103 @@ type Package struct {
 	Error *Error      // The first error, or nil if it compiles.
 
 	isChecking bool
+	imports    map[string]bool // The module's packages that it imports, directly or not.
 }
 
 // A checker imports the module's packages for one build.
 type checker struct {
 	module  *Module
 	build   Build
-	sources map[string][]*File // by import path
+	sources map[string][]*File // by import path, without tests
 	loaded  map[string]*Package
 	visit   func(*Package)
+
+	// An external test sees the package that it tests with that package's own test files added.
+	// Its checker checks again whatever imports that package, and takes the rest from the base.
+	base      *checker
+	underTest string
 }
 
-// Check type-checks the packages in a build, and visits each one after those that it imports.
+// Check type-checks the packages in a build, and visits each one after those that it imports. As in
+// the go command, a package that has tests is checked both without them and with them.
 func (m *Module) Check(build Build, visit func(*Package)) {
-	c := &checker{m, build, map[string][]*File{}, map[string]*Package{}, visit}
-	var paths []string
+	c := &checker{module: m, build: build, sources: map[string][]*File{}, loaded: map[string]*Package{}, visit: visit}
+	tests := map[string][]*File{}
 	for _, file := range m.Files {
-		if build.Includes(file) && !strings.HasSuffix(file.Path, "_test.go") {
-			path := m.importPath(file)
+		path := m.importPath(file)
+		switch {
+		case !build.Includes(file):
+		case file.IsTest():
+			tests[path] = append(tests[path], file)
+		default:
 			c.sources[path] = append(c.sources[path], file)
-			paths = append(paths, path)
 		}
 	}
 
-	for _, path := range paths {
+	for _, path := range slices.Sorted(maps.Keys(c.sources)) {
 		c.load(path)
 	}
+	for _, path := range slices.Sorted(maps.Keys(tests)) {
+		c.checkTests(path, tests[path])
+	}
 }
 
-func (c *checker) Import(path string) (*types.Package, error) {
-	if c.sources[path] == nil {
-		return libraryFor(c.module.goroot, c.build.OS, c.build.Arch).Import(path)
+func (c *checker) checkTests(path string, tests []*File) {
+	var internal, external []*File
+	for _, file := range tests {
+		if strings.HasSuffix(file.Syntax.Name.Name, "_test") {
+			external = append(external, file)
+		} else {
+			internal = append(internal, file)
+		}
 	}
 
-	pkg := c.load(path)
-	if pkg.isChecking {
-		return nil, errors.New("import cycle")
+	outer := *c
+	if internal != nil {
+		withTests := &Package{Files: slices.Concat(c.sources[path], internal)}
+		c.check(path, withTests)
+		outer.loaded = map[string]*Package{path: withTests}
+		outer.base, outer.underTest = c, path
 	}
-	if pkg.Error != nil {
+	if external != nil {
+		outer.check(path+"_test", &Package{Files: external})
+	}
+}
+
+// It returns nil if the module has no such package.
+func (c *checker) load(path string) *Package {
+	if c.loaded[path] != nil || c.sources[path] == nil {
+		return c.loaded[path]
+	}
+	if c.base != nil && !c.base.load(path).imports[c.underTest] {
+		return c.base.load(path)
+	}
+
+	c.loaded[path] = &Package{Files: c.sources[path]}
+	c.check(path, c.loaded[path])
+	return c.loaded[path]
+}
+
+// An importer finds the imports of one package.
+type importer struct {
+	*checker
+	from *Package
+}
+
+func (i importer) Import(path string) (*types.Package, error) {
+	pkg := i.load(path)
+	switch {
+	case pkg == nil:
+		return libraryFor(i.module.goroot, i.build.OS, i.build.Arch).Import(path)
+	case pkg.isChecking:
+		return nil, errors.New("import cycle")
+	case pkg.Error != nil:
 		return nil, errors.New("it doesn't compile")
 	}
-	return pkg.Types, nil
-}
 
-func (c *checker) load(path string) *Package {
-	if c.loaded[path] == nil {
-		c.loaded[path] = &Package{Files: c.sources[path]}
-		c.check(path, c.loaded[path])
-	}
-	return c.loaded[path]
+	i.from.imports[path] = true
+	maps.Copy(i.from.imports, pkg.imports)
+	return pkg.Types, nil
 }
 
 func (c *checker) check(path string, pkg *Package) {
@@ -75,13 +125,14 @@ func (c *checker) check(path string, pkg *Package) {
 		}
 	}
 
+	pkg.imports = map[string]bool{}
 	pkg.Info = &types.Info{
 		Defs:      map[*ast.Ident]types.Object{},
 		Uses:      map[*ast.Ident]types.Object{},
 		Implicits: map[ast.Node]types.Object{},
 	}
 	config := types.Config{
-		Importer:  c,
+		Importer:  importer{c, pkg},
 		GoVersion: c.module.goVersion,
 		Sizes:     types.SizesFor("gc", c.build.Arch),
 	}

@@ -30,6 +30,8 @@ type File struct {
 	broken *Error
 }
 
+func (f *File) IsTest() bool { return strings.HasSuffix(f.Path, "_test.go") }
+
 type Error struct {
 	Pos     token.Pos
 	Message string
