@@ -3,6 +3,7 @@ import grants
 import ./links { Follower }
 import ./plans { Plan }
 import ./renames { Name, Program, Refusal, Rename }
+import ./scopes
 import ./sources { Position, Source }
 import ./survey { DeclarationId, Place }
 
@@ -20,6 +21,7 @@ pub fn plan(
   to = Name.of(name)
   program = Program.of(files, goroot)
   proposal = propose(program, target_at(program, position), to)
+  if obstacle(program, proposal.rename) is some(reason) { fail Refusal { reason } }
   summary = summarize(program, proposal)
   Outcome { plan: Plan.confirm(program, proposal.rename, goroot), summary }
 }
@@ -65,6 +67,8 @@ fn propose(program: Program, target: DeclarationId, take to: Name) -> Proposal {
 
   Proposal { rename: Rename { chosen: group.chosen, from, to }, target, followers: group.followers }
 }
+
+fn obstacle(program: Program, rename: Rename) -> Text? { scopes.obstacle(program, rename) }
 
 fn summarize(program: Program, proposal: Proposal) -> List<Text> {
   identifiers = Set.of(proposal.rename.uses(program.survey).map(use => use.identifier))

@@ -32,6 +32,11 @@ pub fn Rename.uses(self, survey: Survey) -> List<Use> {
   survey.uses.filter(use => @chosen.has(use.declaration))
 }
 
+// Whether a declaration would have the new name afterward, because it gets it or has it already.
+pub fn Rename.would_have_name(self, survey: Survey, id: DeclarationId) -> Bool {
+  @chosen.has(id) or survey.declarations[id].name == @to.text
+}
+
 pub fn Program.at(self, place: Place) -> Text { "{@files[place.file].position_of(place.offset)}" }
 
 pub fn Program.describe_use(self, use: Use) -> Text {
@@ -51,4 +56,13 @@ pub fn Program.describe(self, id: DeclarationId) -> Text {
 
 pub fn Program.describe_problem(self, problem: Problem) -> Text {
   "{@at(problem.place)}: {problem.message}"
+}
+
+// Two declarations that would have the same name in one place.
+pub fn Program.clash(self, renamed: DeclarationId, other: DeclarationId) -> Text {
+  "{@describe(renamed)} would clash with {@describe(other)}"
+}
+
+pub fn Program.capture(self, use: Use, captor: DeclarationId) -> Text {
+  "{@describe_use(use)} would refer to {@describe(captor)}, and not to {@describe(use.declaration)}"
 }

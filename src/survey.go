@@ -7,6 +7,7 @@ import (
 	"go/ast"
 	"go/token"
 	"go/types"
+	"sort"
 	"strings"
 	"sync"
 
@@ -34,6 +35,7 @@ func SurveyOf(_ context.Context, files []Source, goroot string) Survey {
 		fileIds:        map[*token.File]int{},
 		identifierIds:  map[token.Pos]int{},
 		declarationIds: map[Origin]int{},
+		scopeIds:       map[*types.Scope]int{},
 	}
 	module, err := loader.NewModule(files[0].Bytes, goroot)
 	for _, file := range files[1:] {
@@ -57,6 +59,7 @@ type surveyor struct {
 	fileIds        map[*token.File]int
 	identifierIds  map[token.Pos]int
 	declarationIds map[Origin]int
+	scopeIds       map[*types.Scope]int
 }
 
 func (s *surveyor) addFile(file *loader.File) {
@@ -90,28 +93,117 @@ func (s *surveyor) addPackage(pkg *loader.Package) {
 	}
 
 	for _, file := range pkg.Files {
-		for node := range ast.Preorder(file.Syntax) {
-			switch node := node.(type) {
-			case *ast.Ident:
-				s.addUse(node, pkg.Info.Defs[node])
-				s.addUse(node, pkg.Info.Uses[node])
-			case *ast.TypeSwitchStmt:
-				// In `switch x := y.(type)`, each clause declares its own x, at the same position.
-				if assign, ok := node.Assign.(*ast.AssignStmt); ok && len(node.Body.List) > 0 {
-					s.addUse(assign.Lhs[0].(*ast.Ident), pkg.Info.Implicits[node.Body.List[0]])
-				}
-			}
-		}
+		s.addUses(file.Syntax, pkg.Info)
 	}
 }
 
-func (s *surveyor) addUse(ident *ast.Ident, object types.Object) {
+// The innermost scope around a node, and the labels of the innermost function.
+type surroundings struct {
+	scope  int
+	labels *types.Scope
+}
+
+func (s *surveyor) addUses(file *ast.File, info *types.Info) {
+	around := []surroundings{{}} // It has one entry for each of a node's parents, after this one.
+	ast.PreorderStack(file, nil, func(node ast.Node, parents []ast.Node) bool {
+		here := s.enter(node, around[len(parents)], info)
+		around = append(around[:len(parents)+1], here)
+
+		switch node := node.(type) {
+		case *ast.Ident:
+			s.addUse(node, info.Defs[node], LookupDirect{})
+			if object := info.Uses[node]; object != nil && object != info.Defs[node] {
+				s.addUse(node, object, s.lookup(node, parents[len(parents)-1], here, info))
+			}
+		case *ast.TypeSwitchStmt:
+			// In `switch x := y.(type)`, each clause declares its own x, at the same position.
+			if assign, ok := node.Assign.(*ast.AssignStmt); ok && len(node.Body.List) > 0 {
+				s.addUse(assign.Lhs[0].(*ast.Ident), info.Implicits[node.Body.List[0]], LookupDirect{})
+			}
+		case *ast.LabeledStmt:
+			if label := info.Defs[node.Label]; label != nil {
+				id := s.scope(here.labels)
+				s.Scopes[id].Entries = append(s.Scopes[id].Entries, Entry{Declaration: s.declaration(label)})
+			}
+		}
+		return true
+	})
+}
+
+func (s *surveyor) enter(node ast.Node, outer surroundings, info *types.Info) surroundings {
+	// go/types records a function's scope at its signature, although it covers the body too.
+	switch function := node.(type) {
+	case *ast.FuncDecl:
+		node, outer.labels = function.Type, new(types.Scope)
+	case *ast.FuncLit:
+		node, outer.labels = function.Type, new(types.Scope)
+	}
+
+	if scope := info.Scopes[node]; scope != nil {
+		outer.scope = s.scope(scope)
+	}
+	return outer
+}
+
+func (s *surveyor) lookup(ident *ast.Ident, parent ast.Node, here surroundings, info *types.Info) Lookup {
+	if selector, ok := parent.(*ast.SelectorExpr); ok && selector.Sel == ident {
+		return LookupDirect{}
+	}
+	if kind := kindOf(info.Uses[ident]); kind == KindField || kind == KindLabel {
+		return LookupDirect{}
+	}
+	return LookupInScope{here.scope}
+}
+
+func (s *surveyor) addUse(ident *ast.Ident, object types.Object, lookup Lookup) {
 	if object == nil || ident.Name == "_" || ident.Name == "." {
 		return
 	}
 	s.Uses = append(s.Uses, Use{
 		Identifier:  s.identifierIds[ident.Pos()],
 		Declaration: s.declaration(object),
+		Lookup:      lookup,
+	})
+}
+
+func (s *surveyor) scope(scope *types.Scope) int {
+	if id, ok := s.scopeIds[scope]; ok {
+		return id
+	}
+
+	result := Scope{Level: LevelLocal}
+	if scope == types.Universe {
+		result.Level = LevelUniverse
+	} else if scope.Parent() != nil {
+		parent := s.scope(scope.Parent())
+		result.Parent = &parent
+		switch s.Scopes[parent].Level {
+		case LevelUniverse:
+			result.Level = LevelPackage
+		case LevelPackage:
+			result.Level = LevelFile
+		}
+	}
+
+	for _, name := range scope.Names() {
+		entry := Entry{Declaration: s.declaration(scope.Lookup(name))}
+		if result.Level == LevelLocal {
+			entry.VisibleFrom = visibleFrom(scope, name)
+		}
+		result.Entries = append(result.Entries, entry)
+	}
+
+	s.scopeIds[scope] = len(s.Scopes)
+	s.Scopes = append(s.Scopes, result)
+	return s.scopeIds[scope]
+}
+
+// go/types doesn't say where a name becomes visible, but it answers for any one position.
+func visibleFrom(scope *types.Scope, name string) int {
+	file := loader.Files.File(scope.Lookup(name).Pos())
+	return sort.Search(file.Size(), func(offset int) bool {
+		found, _ := scope.LookupParent(name, file.Pos(offset))
+		return found == scope
 	})
 }
 

@@ -7,6 +7,7 @@ import ./sources { Source }
 // source, so a rename doesn't change their ids, although it moves them.
 pub type IdentifierId = Size
 pub type DeclarationId = Size
+pub type ScopeId = Size
 
 // `file` is a position in the list of files that was surveyed.
 pub data Place { file: Size, offset: Size }
@@ -34,7 +35,19 @@ pub data Declaration {
 
 // An identifier that declares or refers to something. One identifier may have several uses: a file
 // is checked with and without its package's tests, and an embedded field also refers to its type.
-pub data Use { identifier: IdentifierId, declaration: DeclarationId }
+pub data Use { identifier: IdentifierId, declaration: DeclarationId, lookup: Lookup }
+
+// Where the search for a name starts. It's `direct` if nothing could come between the identifier
+// and its declaration, as in the declaration itself, a struct literal's key or `fmt.Println`.
+pub type Lookup = direct | in_scope(ScopeId)
+
+// A function's labels have a local scope of their own, with no parent.
+pub type Level = universe | package | file | local
+
+// A local name isn't visible in all of its scope, but only from an offset on.
+pub data Entry { declaration: DeclarationId, visible_from: Size }
+
+pub data Scope { level: Level, parent: ScopeId?, entries: List<Entry> }
 
 // The first error in a package that doesn't compile.
 pub data Problem { place: Place, message: Text }
@@ -43,6 +56,7 @@ pub data Survey {
   identifiers: List<Place>,
   declarations: List<Declaration>,
   uses: List<Use>,
+  scopes: List<Scope>,
   problems: List<Problem>,
 }
 

@@ -130,6 +130,7 @@ func (c *checker) check(path string, pkg *Package) {
 		Defs:      map[*ast.Ident]types.Object{},
 		Uses:      map[*ast.Ident]types.Object{},
 		Implicits: map[ast.Node]types.Object{},
+		Scopes:    map[ast.Node]*types.Scope{},
 	}
 	config := types.Config{
 		Importer:  importer{c, pkg},
