@@ -1,6 +1,7 @@
 // Works out what a request has to change, and looks for anything that stands in its way.
 import grants
 import ./links { Follower }
+import ./members
 import ./plans { Plan }
 import ./renames { Name, Program, Refusal, Rename }
 import ./scopes
@@ -68,7 +69,9 @@ fn propose(program: Program, target: DeclarationId, take to: Name) -> Proposal {
   Proposal { rename: Rename { chosen: group.chosen, from, to }, target, followers: group.followers }
 }
 
-fn obstacle(program: Program, rename: Rename) -> Text? { scopes.obstacle(program, rename) }
+fn obstacle(program: Program, rename: Rename) -> Text? {
+  scopes.obstacle(program, rename) else members.obstacle(program, rename)
+}
 
 fn summarize(program: Program, proposal: Proposal) -> List<Text> {
   identifiers = Set.of(proposal.rename.uses(program.survey).map(use => use.identifier))

@@ -36,6 +36,7 @@ func SurveyOf(_ context.Context, files []Source, goroot string) Survey {
 		identifierIds:  map[token.Pos]int{},
 		declarationIds: map[Origin]int{},
 		scopeIds:       map[*types.Scope]int{},
+		shapeIds:       map[types.Type]int{},
 	}
 	module, err := loader.NewModule(files[0].Bytes, goroot)
 	for _, file := range files[1:] {
@@ -60,6 +61,7 @@ type surveyor struct {
 	identifierIds  map[token.Pos]int
 	declarationIds map[Origin]int
 	scopeIds       map[*types.Scope]int
+	shapeIds       map[types.Type]int
 }
 
 func (s *surveyor) addFile(file *loader.File) {
@@ -93,7 +95,7 @@ func (s *surveyor) addPackage(pkg *loader.Package) {
 	}
 
 	for _, file := range pkg.Files {
-		s.addUses(file.Syntax, pkg.Info)
+		s.addSyntax(file.Syntax, pkg.Info)
 	}
 }
 
@@ -103,7 +105,7 @@ type surroundings struct {
 	labels *types.Scope
 }
 
-func (s *surveyor) addUses(file *ast.File, info *types.Info) {
+func (s *surveyor) addSyntax(file *ast.File, info *types.Info) {
 	around := []surroundings{{}} // It has one entry for each of a node's parents, after this one.
 	ast.PreorderStack(file, nil, func(node ast.Node, parents []ast.Node) bool {
 		here := s.enter(node, around[len(parents)], info)
@@ -119,6 +121,14 @@ func (s *surveyor) addUses(file *ast.File, info *types.Info) {
 			// In `switch x := y.(type)`, each clause declares its own x, at the same position.
 			if assign, ok := node.Assign.(*ast.AssignStmt); ok && len(node.Body.List) > 0 {
 				s.addUse(assign.Lhs[0].(*ast.Ident), info.Implicits[node.Body.List[0]], LookupDirect{})
+			}
+		case *ast.TypeSpec:
+			if name := info.Defs[node.Name]; name != nil && !node.Assign.IsValid() {
+				s.shape(name.Type())
+			}
+		case *ast.StructType, *ast.InterfaceType:
+			if spec, ok := parents[len(parents)-1].(*ast.TypeSpec); !ok || spec.Assign.IsValid() {
+				s.shape(info.TypeOf(node.(ast.Expr)))
 			}
 		case *ast.LabeledStmt:
 			if label := info.Defs[node.Label]; label != nil {
@@ -147,6 +157,9 @@ func (s *surveyor) enter(node ast.Node, outer surroundings, info *types.Info) su
 
 func (s *surveyor) lookup(ident *ast.Ident, parent ast.Node, here surroundings, info *types.Info) Lookup {
 	if selector, ok := parent.(*ast.SelectorExpr); ok && selector.Sel == ident {
+		if selection := info.Selections[selector]; selection != nil {
+			return LookupMemberOf{s.shape(selection.Recv())}
+		}
 		return LookupDirect{}
 	}
 	if kind := kindOf(info.Uses[ident]); kind == KindField || kind == KindLabel {
@@ -207,6 +220,54 @@ func visibleFrom(scope *types.Scope, name string) int {
 	})
 }
 
+func (s *surveyor) shape(t types.Type) int {
+	if pointer, ok := t.Underlying().(*types.Pointer); ok {
+		t = pointer.Elem()
+	}
+	t = types.Unalias(t)
+	if parameter, ok := t.(*types.TypeParam); ok {
+		t = types.Unalias(parameter.Constraint())
+	}
+	if named, ok := t.(*types.Named); ok {
+		t = named.Origin()
+	}
+	if id, ok := s.shapeIds[t]; ok {
+		return id
+	}
+
+	// The id is given out first, since a type may embed a pointer to itself.
+	id := len(s.Shapes)
+	s.shapeIds[t] = id
+	s.Shapes = append(s.Shapes, Shape{})
+	shape := Shape{Name: types.TypeString(t, (*types.Package).Name), IsInterface: types.IsInterface(t)}
+
+	switch underlying := t.Underlying().(type) {
+	case *types.Struct:
+		for field := range underlying.Fields() {
+			shape.Members = append(shape.Members, s.member(field))
+			if field.Embedded() {
+				shape.Embedded = append(shape.Embedded, s.shape(field.Type()))
+			}
+		}
+	case *types.Interface:
+		for method := range underlying.Methods() {
+			shape.Members = append(shape.Members, s.member(method))
+		}
+	}
+	if named, ok := t.(*types.Named); ok {
+		for method := range named.Methods() {
+			shape.Members = append(shape.Members, s.member(method))
+		}
+	}
+
+	s.Shapes[id] = shape
+	return id
+}
+
+func (s *surveyor) member(object types.Object) Member {
+	return Member{Declaration: s.declaration(object)}
+}
+
 // Objects with the same origin are one declaration, as are a generic method and its instances.
 func (s *surveyor) declaration(object types.Object) int {
 	origin := s.origin(object)
@@ -215,10 +276,11 @@ func (s *surveyor) declaration(object types.Object) int {
 		id = len(s.Declarations)
 		s.declarationIds[origin] = id
 		s.Declarations = append(s.Declarations, Declaration{
-			Name:    object.Name(),
-			Kind:    kindOf(object),
-			Origin:  origin,
-			Package: packagePath(object),
+			Name:       object.Name(),
+			Kind:       kindOf(object),
+			Origin:     origin,
+			IsExported: object.Exported(),
+			Package:    packagePath(object),
 		})
 	}
 	return id

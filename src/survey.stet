@@ -8,6 +8,7 @@ import ./sources { Source }
 pub type IdentifierId = Size
 pub type DeclarationId = Size
 pub type ScopeId = Size
+pub type ShapeId = Size
 
 // `file` is a position in the list of files that was surveyed.
 pub data Place { file: Size, offset: Size }
@@ -30,6 +31,7 @@ pub data Declaration {
   name: Text,
   kind: Kind,
   origin: Origin,
+  is_exported: Bool,
   package: Text,  // The import path, which is empty for what's built into the language.
 }
 
@@ -39,7 +41,7 @@ pub data Use { identifier: IdentifierId, declaration: DeclarationId, lookup: Loo
 
 // Where the search for a name starts. It's `direct` if nothing could come between the identifier
 // and its declaration, as in the declaration itself, a struct literal's key or `fmt.Println`.
-pub type Lookup = direct | in_scope(ScopeId)
+pub type Lookup = direct | in_scope(ScopeId) | member_of(ShapeId)
 
 // A function's labels have a local scope of their own, with no parent.
 pub type Level = universe | package | file | local
@@ -49,6 +51,17 @@ pub data Entry { declaration: DeclarationId, visible_from: Size }
 
 pub data Scope { level: Level, parent: ScopeId?, entries: List<Entry> }
 
+pub data Member { declaration: DeclarationId }
+
+// The fields and methods of a type. A generic type has one shape for all of its instances, and a
+// pointer has the shape of what it points to.
+pub data Shape {
+  name: Text,
+  is_interface: Bool,
+  members: List<Member>,    // An interface's include those of the interfaces that it embeds.
+  embedded: List<ShapeId>,  // The types of a struct's embedded fields.
+}
+
 // The first error in a package that doesn't compile.
 pub data Problem { place: Place, message: Text }
 
@@ -57,6 +70,7 @@ pub data Survey {
   declarations: List<Declaration>,
   uses: List<Use>,
   scopes: List<Scope>,
+  shapes: List<Shape>,
   problems: List<Problem>,
 }
 
