@@ -1,11 +1,13 @@
 // Finds the declarations that have to change together.
+import ./interfaces { Pair }
+import ./members { View }
 import ./renames { Program }
 import ./survey { DeclarationId, IdentifierId, Survey }
 
 // Two declarations that have to keep the same name.
 pub data Link { a: DeclarationId, b: DeclarationId, reason: Reason }
 
-pub type Reason = same_identifier(IdentifierId)
+pub type Reason = same_identifier(IdentifierId) | implements(Pair)
 
 // A declaration that's brought along, and why.
 pub data Follower { declaration: DeclarationId, reason: Reason }
@@ -32,7 +34,9 @@ pub fn group_of(start: DeclarationId, links: [Link]) -> Group {
 }
 
 // Every link between declarations that have this name.
-pub fn all_named(survey: Survey, name: Str) -> List<Link> { by_identifier(survey, name) }
+pub fn all_named(survey: Survey, name: Str) -> List<Link> {
+  by_identifier(survey, name) + by_interface(survey, name)
+}
 
 fn by_identifier(survey: Survey, name: Str) -> List<Link> {
   var links = List<Link>(), first_meaning = Map<IdentifierId, DeclarationId>()
@@ -47,10 +51,28 @@ fn by_identifier(survey: Survey, name: Str) -> List<Link> {
   links
 }
 
+fn by_interface(survey: Survey, name: Str) -> List<Link> {
+  var links = List<Link>()
+  view = View.before(survey)
+  interfaces.each_pair(view, [name], pair => {
+    if not pair.is_binding(survey.shapes) { return }
+    methods = interfaces.implementation(view, pair) else return
+    for i, wanted in survey.shapes[pair.interface].members {
+      if survey.declarations[wanted.declaration].name == name {
+        links.push(Link { a: wanted.declaration, b: methods[i], reason: :implements(pair) })
+      }
+    }
+  })
+
+  links
+}
+
 pub fn Follower.explain(self, program: Program) -> Text {
+  shapes = program.survey.shapes
   why = match @reason {
     :same_identifier(id) =>
       "the name at {program.at(program.survey.identifiers[id])} stands for both"
+    :implements(pair) => "{shapes[pair.type_id].name} implements {shapes[pair.interface].name}"
   }
 
   "{program.describe(@declaration)}, because {why}"

@@ -54,6 +54,23 @@ pub fn View.select(self, shape: ShapeId, name: MemberName) -> List<Member> {
   []
 }
 
+// Whether the type has a member with one of these names, at any depth, even if it's hidden.
+pub fn View.can_reach(self, shape: ShapeId, names: [Str]) -> Bool {
+  var waiting: List<ShapeId> = [shape], seen = Set.of([shape])
+  while waiting.pop() is some(id) {
+    if @survey.shapes[id].members.any(member => names.has(@name_of(member.declaration).text)) {
+      return true
+    }
+
+    for inner in @survey.shapes[id].embedded {
+      if not seen.has(inner) { waiting.push(inner) }
+      seen.add(inner)
+    }
+  }
+
+  false
+}
+
 pub fn obstacle(program: Program, rename: Rename) -> Text? {
   clash(program, rename) else changed_selector(program, rename)
 }

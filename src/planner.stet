@@ -1,5 +1,6 @@
 // Works out what a request has to change, and looks for anything that stands in its way.
 import grants
+import ./interfaces
 import ./links { Follower }
 import ./members
 import ./plans { Plan }
@@ -70,7 +71,9 @@ fn propose(program: Program, target: DeclarationId, take to: Name) -> Proposal {
 }
 
 fn obstacle(program: Program, rename: Rename) -> Text? {
-  scopes.obstacle(program, rename) else members.obstacle(program, rename)
+  scopes.obstacle(program, rename)
+    else members.obstacle(program, rename)
+    else interfaces.obstacle(program, rename)
 }
 
 fn summarize(program: Program, proposal: Proposal) -> List<Text> {

@@ -12,6 +12,7 @@ import (
 	"sync"
 
 	"saferename/src/loader"
+	"saferename/src/typetext"
 )
 
 func Classify(name string) Spelling {
@@ -124,11 +125,11 @@ func (s *surveyor) addSyntax(file *ast.File, info *types.Info) {
 			}
 		case *ast.TypeSpec:
 			if name := info.Defs[node.Name]; name != nil && !node.Assign.IsValid() {
-				s.shape(name.Type())
+				s.addOwnType(name.Type())
 			}
 		case *ast.StructType, *ast.InterfaceType:
 			if spec, ok := parents[len(parents)-1].(*ast.TypeSpec); !ok || spec.Assign.IsValid() {
-				s.shape(info.TypeOf(node.(ast.Expr)))
+				s.addOwnType(info.TypeOf(node.(ast.Expr)))
 			}
 		case *ast.LabeledStmt:
 			if label := info.Defs[node.Label]; label != nil {
@@ -220,6 +221,14 @@ func visibleFrom(scope *types.Scope, name string) int {
 	})
 }
 
+func (s *surveyor) addOwnType(t types.Type) {
+	// A pointer has no members of its own, and its shape may be that of a type from outside.
+	if _, ok := t.Underlying().(*types.Pointer); !ok {
+		id := s.shape(t)
+		s.Shapes[id].IsInModule = true
+	}
+}
+
 func (s *surveyor) shape(t types.Type) int {
 	if pointer, ok := t.Underlying().(*types.Pointer); ok {
 		t = pointer.Elem()
@@ -265,7 +274,23 @@ func (s *surveyor) shape(t types.Type) int {
 }
 
 func (s *surveyor) member(object types.Object) Member {
-	return Member{Declaration: s.declaration(object)}
+	member := Member{Declaration: s.declaration(object)}
+	if method, ok := object.(*types.Func); ok {
+		member.Signature = &Signature{
+			Parameters: typeTexts(method.Signature().Params()),
+			Results:    typeTexts(method.Signature().Results()),
+			IsVariadic: method.Signature().Variadic(),
+		}
+	}
+	return member
+}
+
+func typeTexts(tuple *types.Tuple) (texts []TypeText) {
+	for variable := range tuple.Variables() {
+		known, isGeneric := typetext.Of(variable.Type())
+		texts = append(texts, TypeText{Known: known, IsGeneric: isGeneric})
+	}
+	return texts
 }
 
 // Objects with the same origin are one declaration, as are a generic method and its instances.

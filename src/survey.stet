@@ -51,13 +51,20 @@ pub data Entry { declaration: DeclarationId, visible_from: Size }
 
 pub data Scope { level: Level, parent: ScopeId?, entries: List<Entry> }
 
-pub data Member { declaration: DeclarationId }
+// Identical types have the same text. A generic one's ends at its first type parameter.
+pub data TypeText { known: Text, is_generic: Bool }
+
+pub data Signature { parameters: List<TypeText>, results: List<TypeText>, is_variadic: Bool }
+
+// Only a method has a signature.
+pub data Member { declaration: DeclarationId, signature: Signature? }
 
 // The fields and methods of a type. A generic type has one shape for all of its instances, and a
 // pointer has the shape of what it points to.
 pub data Shape {
   name: Text,
   is_interface: Bool,
+  is_in_module: Bool,
   members: List<Member>,    // An interface's include those of the interfaces that it embeds.
   embedded: List<ShapeId>,  // The types of a struct's embedded fields.
 }

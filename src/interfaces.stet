@@ -1,0 +1,87 @@
+// Works out which types implement which interfaces, before a rename and after it. It errs toward
+// saying that a type does: a pointer's methods count, and a type parameter stands for any type.
+import ./members { View }
+import ./renames { Program, Rename }
+import ./survey { DeclarationId, Shape, ShapeId, Signature, TypeText }
+
+pub data Pair { type_id: ShapeId, interface: ShapeId }
+
+// The type's methods that stand for the interface's, in order. It's none if one is missing.
+pub fn implementation(view: View, pair: Pair) -> List<DeclarationId>? {
+  var methods = List<DeclarationId>()
+  for wanted in view.survey.shapes[pair.interface].members {
+    [found] = view.select(pair.type_id, view.name_of(wanted.declaration)) else return none
+    if not could_match(try found.signature, try wanted.signature) { return none }
+    methods.push(found.declaration)
+  }
+
+  methods
+}
+
+fn could_match(a: Signature, b: Signature) -> Bool {
+  a.is_variadic == b.is_variadic
+    and could_all_be_same(a.parameters, b.parameters)
+    and could_all_be_same(a.results, b.results)
+}
+
+fn could_all_be_same(a: [TypeText], b: [TypeText]) -> Bool {
+  a.size == b.size and every i in 0..a.size { covers(a[i], b[i]) or covers(b[i], a[i]) }
+}
+
+fn covers(general: TypeText, other: TypeText) -> Bool {
+  if general.is_generic { other.known.starts_with(general.known) } else { general == other }
+}
+
+// Calls `visit` for each interface that has one of these names, with each type that has one too.
+// Those are the only pairs that a rename between the names can affect.
+pub fn each_pair<E>(view: View, names: [Str], visit: fn(Pair) fails E) {
+  var interfaces = List<ShapeId>(), types = List<ShapeId>()
+  for id, shape in view.survey.shapes {
+    if view.can_reach(id, names) {
+      types.push(id)
+      if shape.is_interface { interfaces.push(id) }
+    }
+  }
+
+  for interface in interfaces {
+    for type_id in types {
+      if type_id != interface { visit(Pair { type_id, interface }) }
+    }
+  }
+}
+
+// Whether the type has to go on implementing the interface, even if the compiler wouldn't mind.
+pub fn Pair.is_binding(self, shapes: [Shape]) -> Bool {
+  shapes[@type_id].is_in_module and shapes[@interface].is_in_module
+}
+
+pub fn obstacle(program: Program, rename: Rename) -> Text? {
+  before = View.before(program.survey)
+  after = View.after(program.survey, rename)
+  var reason: Text? = none
+  each_pair(before, [rename.from.text, rename.to.text], pair => {
+    if reason is none { reason = change(program, pair, before, after) }
+  })
+
+  reason
+}
+
+fn change(program: Program, pair: Pair, before: View, after: View) -> Text? {
+  shapes = program.survey.shapes
+  (type_name, interface) = (shapes[pair.type_id].name[..], shapes[pair.interface].name[..])
+  was = try implementation(before, pair)
+  now = implementation(after, pair) else {
+    if not pair.is_binding(shapes) { return none }
+    return "{type_name} would no longer implement {interface}"
+  }
+
+  // This compiles, but calls through the interface go to other code.
+  for i, method in was {
+    if method != now[i] {
+      methods = "{program.describe(now[i])}, and not {program.describe(method)}"
+      return "as {interface}, {type_name} would use {methods}"
+    }
+  }
+
+  none
+}
