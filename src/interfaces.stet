@@ -51,8 +51,16 @@ pub fn each_pair<E>(view: View, names: [Str], visit: fn(Pair) fails E) {
 }
 
 // Whether the type has to go on implementing the interface, even if the compiler wouldn't mind.
+// Many types outside the module happen to fit a small interface, so those only count if code can
+// ask at run time. Where it assigns one to the other, the compiler objects when the plan is
+// confirmed.
 pub fn Pair.is_binding(self, shapes: [Shape]) -> Bool {
-  shapes[@type_id].is_in_module and shapes[@interface].is_in_module
+  (shapes[@type_id].is_in_module and shapes[@interface].is_in_module) or @can_be_asked(shapes)
+}
+
+// At run time, a value's type is never an interface.
+fn Pair.can_be_asked(self, shapes: [Shape]) -> Bool {
+  shapes[@interface].is_asserted and not shapes[@type_id].is_interface
 }
 
 pub fn obstacle(program: Program, rename: Rename) -> Text? {
@@ -69,7 +77,11 @@ pub fn obstacle(program: Program, rename: Rename) -> Text? {
 fn change(program: Program, pair: Pair, before: View, after: View) -> Text? {
   shapes = program.survey.shapes
   (type_name, interface) = (shapes[pair.type_id].name[..], shapes[pair.interface].name[..])
-  was = try implementation(before, pair)
+  was = implementation(before, pair) else {
+    if not pair.can_be_asked(shapes) or implementation(after, pair) is none { return none }
+    return "{type_name} would start to implement {interface}, which code asks for at run time"
+  }
+
   now = implementation(after, pair) else {
     if not pair.is_binding(shapes) { return none }
     return "{type_name} would no longer implement {interface}"

@@ -76,3 +76,68 @@ test "a method that an interface needs can't be hidden" {
   expect refusal_of("{types}\ntype B struct\{ A }; func (B) «m»() \{}", "n")
     == "as m.I, m.B would use method m (a.go:3:30), and not method n (a.go:2:47)"
 }
+
+test "a method that another package asks for at run time keeps its name" {
+  expect refusal_of(`import _ "fmt"; type T int; func (T) «String»() string { return "" }`, "Text")
+    == "it would have to reach outside the module, to method String of package fmt, because m.T implements fmt.Stringer"
+
+  expect refusal_of(
+    `import _ "encoding"; type T int; func (T) «Marshal»() string { return "" }`,
+    "M",
+  )
+    == "it would have to reach outside the module, to method Marshal of package encoding, because m.T implements encoding.marshaler"
+}
+
+test "a type can't start to implement an interface that's asked for at run time" {
+  expect refusal_of(`import _ "fmt"; type T int; func (T) «Text»() string { return "" }`, "String")
+    == "m.T would start to implement fmt.Stringer, which code asks for at run time"
+
+  types = `type I interface{ n() }; type T int; func (T) «m»() {}`
+  asker = each(
+    `func f(x any) { _ = x.(I) }`,
+    `func f(x any) { switch x.(type) { case nil, I: } }`,
+    `func as(any) {}; func f(i I) { as(&i) }`,
+    `var _ = g[I]; func g[P any]() { is[P](1) }; func is[P any](x any) { _ = x.(P) }`,
+  )
+
+  expect refusal_of("{types}\n{asker}", "n")
+    == "m.T would start to implement m.I, which code asks for at run time"
+}
+
+test "a type may start to implement an interface that nothing asks for" {
+  expect_renamed(
+    `type I interface{ n() }; type T int; func (T) «m»() {}; type L[P any] []P; var _ L[I]`,
+    "n",
+  )
+}
+
+test "an outside type or interface that only happens to fit isn't in the way" {
+  expect_renamed(`import _ "io"; type T int; func (T) «Write»([]byte) {}`, "Put")
+  expect_renamed(`import _ "io"; type I interface{ «Name»() string }`, "Title")
+}
+
+test "an outside type or interface that's really used is in the way" {
+  refusal = refusal_of(
+    `import "io"; type T int; func (T) «Write»([]byte) {}; var _ io.Writer = T(0)`,
+    "Put",
+  )
+  expect refusal?.contains("T does not implement io.Writer (missing method Write)") == true
+
+  expect refusal_of(
+    `import "io"; type I interface{ «Name»() string }; var _ = any(io.File{}).(I)`,
+    "Title",
+  )
+    == "it would have to reach outside the module, to method Name of package io, because io.File implements m.I"
+}
+
+test "calls can't fall through to an embedded method" {
+  example = `
+    import "io"
+    type Counter struct{ io.Writer }
+    func (Counter) «Write»([]byte) {}
+    func f() { io.Copy(Counter{}) }
+    `
+
+  expect refusal_of(example, "Count")
+    == "as io.Writer, m.Counter would use method Write of package io, and not method Write (a.go:4:16)"
+}

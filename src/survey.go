@@ -38,6 +38,7 @@ func SurveyOf(_ context.Context, files []Source, goroot string) Survey {
 		declarationIds: map[Origin]int{},
 		scopeIds:       map[*types.Scope]int{},
 		shapeIds:       map[types.Type]int{},
+		hasTypesOf:     map[*loader.Package]bool{},
 	}
 	module, err := loader.NewModule(files[0].Bytes, goroot)
 	for _, file := range files[1:] {
@@ -63,6 +64,7 @@ type surveyor struct {
 	declarationIds map[Origin]int
 	scopeIds       map[*types.Scope]int
 	shapeIds       map[types.Type]int
+	hasTypesOf     map[*loader.Package]bool
 }
 
 func (s *surveyor) addFile(file *loader.File) {
@@ -95,8 +97,9 @@ func (s *surveyor) addPackage(pkg *loader.Package) {
 		return
 	}
 
+	s.addTypes(pkg)
 	for _, file := range pkg.Files {
-		s.addSyntax(file.Syntax, pkg.Info)
+		s.addUses(file.Syntax, pkg.Info)
 	}
 }
 
@@ -106,7 +109,7 @@ type surroundings struct {
 	labels *types.Scope
 }
 
-func (s *surveyor) addSyntax(file *ast.File, info *types.Info) {
+func (s *surveyor) addUses(file *ast.File, info *types.Info) {
 	around := []surroundings{{}} // It has one entry for each of a node's parents, after this one.
 	ast.PreorderStack(file, nil, func(node ast.Node, parents []ast.Node) bool {
 		here := s.enter(node, around[len(parents)], info)
@@ -122,14 +125,6 @@ func (s *surveyor) addSyntax(file *ast.File, info *types.Info) {
 			// In `switch x := y.(type)`, each clause declares its own x, at the same position.
 			if assign, ok := node.Assign.(*ast.AssignStmt); ok && len(node.Body.List) > 0 {
 				s.addUse(assign.Lhs[0].(*ast.Ident), info.Implicits[node.Body.List[0]], LookupDirect{})
-			}
-		case *ast.TypeSpec:
-			if name := info.Defs[node.Name]; name != nil && !node.Assign.IsValid() {
-				s.addOwnType(name.Type())
-			}
-		case *ast.StructType, *ast.InterfaceType:
-			if spec, ok := parents[len(parents)-1].(*ast.TypeSpec); !ok || spec.Assign.IsValid() {
-				s.addOwnType(info.TypeOf(node.(ast.Expr)))
 			}
 		case *ast.LabeledStmt:
 			if label := info.Defs[node.Label]; label != nil {
@@ -221,11 +216,23 @@ func visibleFrom(scope *types.Scope, name string) int {
 	})
 }
 
-func (s *surveyor) addOwnType(t types.Type) {
-	// A pointer has no members of its own, and its shape may be that of a type from outside.
-	if _, ok := t.Underlying().(*types.Pointer); !ok {
+// addTypes adds the types of a package, and of all that it imports.
+func (s *surveyor) addTypes(pkg *loader.Package) {
+	if s.hasTypesOf[pkg] {
+		return
+	}
+	s.hasTypesOf[pkg] = true
+
+	for _, t := range pkg.Declared {
 		id := s.shape(t)
-		s.Shapes[id].IsInModule = true
+		s.Shapes[id].IsInModule = len(pkg.Files) > 0
+	}
+	for _, t := range pkg.Asserted {
+		id := s.shape(t)
+		s.Shapes[id].IsAsserted = true
+	}
+	for _, imported := range pkg.Imports {
+		s.addTypes(imported)
 	}
 }
 

@@ -65,6 +65,7 @@ pub data Shape {
   name: Text,
   is_interface: Bool,
   is_in_module: Bool,
+  is_asserted: Bool,        // Whether a type assertion, a type switch or reflection may ask for it.
   members: List<Member>,    // An interface's include those of the interfaces that it embeds.
   embedded: List<ShapeId>,  // The types of a struct's embedded fields.
 }

@@ -11,13 +11,18 @@ import (
 
 // A Package is a set of files that are compiled together.
 type Package struct {
-	Files []*File
-	Types *types.Package
-	Info  *types.Info // It's only kept until the package has been visited.
-	Error *Error      // The first error, or nil if it compiles.
+	Files   []*File // It's empty for a package from outside the module.
+	Types   *types.Package
+	Info    *types.Info // It's only kept until the package has been visited.
+	Error   *Error      // The first error, or nil if it compiles.
+	Imports []*Package
 
-	isChecking bool
-	imports    map[string]bool // The module's packages that it imports, directly or not.
+	Declared []types.Type // Its named types, and its structs and interfaces that have no name.
+	Asserted []types.Type // The interfaces that it may ask a value for at run time.
+
+	assertsArguments bool // Whether its generic code may do so with a type argument.
+	isChecking       bool
+	dependencies     map[string]bool // The module's packages that it imports, directly or not.
 }
 
 // A checker imports the module's packages for one build.
@@ -85,7 +90,7 @@ func (c *checker) load(path string) *Package {
 	if c.loaded[path] != nil || c.sources[path] == nil {
 		return c.loaded[path]
 	}
-	if c.base != nil && !c.base.load(path).imports[c.underTest] {
+	if c.base != nil && !c.base.load(path).dependencies[c.underTest] {
 		return c.base.load(path)
 	}
 
@@ -94,26 +99,37 @@ func (c *checker) load(path string) *Package {
 	return c.loaded[path]
 }
 
-// An importer finds the imports of one package.
+// An importer finds the imports of one package, and records them there.
 type importer struct {
-	*checker
 	from *Package
+	find func(path string) (*Package, error)
 }
 
 func (i importer) Import(path string) (*types.Package, error) {
-	pkg := i.load(path)
+	pkg, err := i.find(path)
+	if err != nil {
+		return nil, err
+	}
+
+	i.from.Imports = append(i.from.Imports, pkg)
+	if pkg.dependencies != nil {
+		i.from.dependencies[path] = true
+		maps.Copy(i.from.dependencies, pkg.dependencies)
+	}
+	return pkg.Types, nil
+}
+
+func (c *checker) find(path string) (*Package, error) {
+	pkg := c.load(path)
 	switch {
 	case pkg == nil:
-		return libraryFor(i.module.goroot, i.build.OS, i.build.Arch).Import(path)
+		return libraryFor(c.module.goroot, c.build.OS, c.build.Arch).find(path)
 	case pkg.isChecking:
 		return nil, errors.New("import cycle")
 	case pkg.Error != nil:
 		return nil, errors.New("it doesn't compile")
 	}
-
-	i.from.imports[path] = true
-	maps.Copy(i.from.imports, pkg.imports)
-	return pkg.Types, nil
+	return pkg, nil
 }
 
 func (c *checker) check(path string, pkg *Package) {
@@ -125,17 +141,18 @@ func (c *checker) check(path string, pkg *Package) {
 		}
 	}
 
-	pkg.imports = map[string]bool{}
+	pkg.dependencies = map[string]bool{}
 	pkg.Info = &types.Info{
 		Defs:       map[*ast.Ident]types.Object{},
 		Uses:       map[*ast.Ident]types.Object{},
 		Types:      map[ast.Expr]types.TypeAndValue{},
 		Selections: map[*ast.SelectorExpr]*types.Selection{},
+		Instances:  map[*ast.Ident]types.Instance{},
 		Implicits:  map[ast.Node]types.Object{},
 		Scopes:     map[ast.Node]*types.Scope{},
 	}
 	config := types.Config{
-		Importer:  importer{c, pkg},
+		Importer:  importer{pkg, c.find},
 		GoVersion: c.module.goVersion,
 		Sizes:     types.SizesFor("gc", c.build.Arch),
 	}
@@ -147,6 +164,8 @@ func (c *checker) check(path string, pkg *Package) {
 		pkg.isChecking = false
 		if err != nil {
 			pkg.Error = firstError(err, pkg)
+		} else {
+			pkg.findTypes(syntax)
 		}
 	}
 

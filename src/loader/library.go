@@ -13,7 +13,7 @@ import (
 // A library imports the standard library from its source, for one platform.
 type library struct {
 	context  build.Context
-	packages map[string]*types.Package
+	packages map[string]*Package
 }
 
 // A rename surveys the module twice, and the second survey reuses these.
@@ -25,12 +25,12 @@ func libraryFor(goroot, goos, goarch string) *library {
 		context := build.Default
 		context.GOROOT, context.GOOS, context.GOARCH = goroot, goos, goarch
 		context.CgoEnabled = false
-		libraries[key] = &library{context, map[string]*types.Package{"unsafe": types.Unsafe}}
+		libraries[key] = &library{context, map[string]*Package{"unsafe": {Types: types.Unsafe}}}
 	}
 	return libraries[key]
 }
 
-func (l *library) Import(path string) (*types.Package, error) {
+func (l *library) find(path string) (*Package, error) {
 	if pkg := l.packages[path]; pkg != nil {
 		return pkg, nil
 	}
@@ -40,17 +40,25 @@ func (l *library) Import(path string) (*types.Package, error) {
 		return nil, err
 	}
 
+	pkg := &Package{Types: types.NewPackage(path, "")}
+	l.packages[path] = pkg
+	pkg.Info = &types.Info{
+		Types:     map[ast.Expr]types.TypeAndValue{},
+		Defs:      map[*ast.Ident]types.Object{},
+		Uses:      map[*ast.Ident]types.Object{},
+		Instances: map[*ast.Ident]types.Instance{},
+	}
+
 	// Errors are ignored, since a GOROOT that's newer than go/types may have some. If one matters,
 	// it shows up as an error in the module.
 	config := types.Config{
-		Importer:         l,
-		Sizes:            types.SizesFor("gc", l.context.GOARCH),
-		IgnoreFuncBodies: true,
-		Error:            func(error) {},
+		Importer: importer{pkg, l.find},
+		Sizes:    types.SizesFor("gc", l.context.GOARCH),
+		Error:    func(error) {},
 	}
-	pkg := types.NewPackage(path, "")
-	l.packages[path] = pkg
-	_ = types.NewChecker(&config, Files, pkg, nil).Files(files)
+	_ = types.NewChecker(&config, Files, pkg.Types, pkg.Info).Files(files)
+	pkg.findTypes(files)
+	pkg.Info = nil
 	return pkg, nil
 }
 

@@ -1,0 +1,5 @@
+package reflect
+
+func TypeOf(value any) any { return value }
+
+func TypeFor[T any]() any { return TypeOf((*T)(nil)) }
