@@ -11,7 +11,8 @@ pub fn implementation(view: View, pair: Pair) -> List<DeclarationId>? {
   var methods = List<DeclarationId>()
   for wanted in view.survey.shapes[pair.interface].members {
     [found] = view.select(pair.type_id, view.name_of(wanted.declaration)) else return none
-    if not could_match(try found.signature, try wanted.signature) { return none }
+    (:method(has), :method(needs)) = (found.form, wanted.form) else return none
+    if not could_match(has, needs) { return none }
     methods.push(found.declaration)
   }
 
@@ -25,11 +26,7 @@ fn could_match(a: Signature, b: Signature) -> Bool {
 }
 
 fn could_all_be_same(a: [TypeText], b: [TypeText]) -> Bool {
-  a.size == b.size and every i in 0..a.size { covers(a[i], b[i]) or covers(b[i], a[i]) }
-}
-
-fn covers(general: TypeText, other: TypeText) -> Bool {
-  if general.is_generic { other.known.starts_with(general.known) } else { general == other }
+  a.size == b.size and every i in 0..a.size { a[i].could_be(b[i]) }
 }
 
 // Calls `visit` for each interface that has one of these names, with each type that has one too.

@@ -2,12 +2,13 @@
 import ./interfaces { Pair }
 import ./members { View }
 import ./renames { Program }
+import ./structs { Twins }
 import ./survey { DeclarationId, IdentifierId, Survey }
 
 // Two declarations that have to keep the same name.
 pub data Link { a: DeclarationId, b: DeclarationId, reason: Reason }
 
-pub type Reason = same_identifier(IdentifierId) | implements(Pair)
+pub type Reason = same_identifier(IdentifierId) | implements(Pair) | same_fields(Twins)
 
 // A declaration that's brought along, and why.
 pub data Follower { declaration: DeclarationId, reason: Reason }
@@ -35,7 +36,7 @@ pub fn group_of(start: DeclarationId, links: [Link]) -> Group {
 
 // Every link between declarations that have this name.
 pub fn all_named(survey: Survey, name: Str) -> List<Link> {
-  by_identifier(survey, name) + by_interface(survey, name)
+  by_identifier(survey, name) + by_interface(survey, name) + by_struct(survey, name)
 }
 
 fn by_identifier(survey: Survey, name: Str) -> List<Link> {
@@ -67,12 +68,27 @@ fn by_interface(survey: Survey, name: Str) -> List<Link> {
   links
 }
 
+fn by_struct(survey: Survey, name: Str) -> List<Link> {
+  var links = List<Link>()
+  for twins in structs.twins_with_field(survey, name) {
+    for i, member in survey.shapes[twins.a].members {
+      if member.form is :field(_) and survey.declarations[member.declaration].name == name {
+        other = survey.shapes[twins.b].members[i].declaration
+        links.push(Link { a: member.declaration, b: other, reason: :same_fields(twins) })
+      }
+    }
+  }
+
+  links
+}
+
 pub fn Follower.explain(self, program: Program) -> Text {
   shapes = program.survey.shapes
   why = match @reason {
     :same_identifier(id) =>
       "the name at {program.at(program.survey.identifiers[id])} stands for both"
     :implements(pair) => "{shapes[pair.type_id].name} implements {shapes[pair.interface].name}"
+    :same_fields(twins) => "{shapes[twins.a].name} has to match {shapes[twins.b].name}"
   }
 
   "{program.describe(@declaration)}, because {why}"

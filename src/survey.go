@@ -126,6 +126,10 @@ func (s *surveyor) addUses(file *ast.File, info *types.Info) {
 			if assign, ok := node.Assign.(*ast.AssignStmt); ok && len(node.Body.List) > 0 {
 				s.addUse(assign.Lhs[0].(*ast.Ident), info.Implicits[node.Body.List[0]], LookupDirect{})
 			}
+		case *ast.CallExpr:
+			if info.Types[node.Fun].IsType() && info.TypeOf(node.Args[0]) != nil {
+				s.addConversion(info.TypeOf(node.Args[0]), info.TypeOf(node.Fun))
+			}
 		case *ast.LabeledStmt:
 			if label := info.Defs[node.Label]; label != nil {
 				id := s.scope(here.labels)
@@ -237,10 +241,7 @@ func (s *surveyor) addTypes(pkg *loader.Package) {
 }
 
 func (s *surveyor) shape(t types.Type) int {
-	if pointer, ok := t.Underlying().(*types.Pointer); ok {
-		t = pointer.Elem()
-	}
-	t = types.Unalias(t)
+	t = types.Unalias(pointedTo(t))
 	if parameter, ok := t.(*types.TypeParam); ok {
 		t = types.Unalias(parameter.Constraint())
 	}
@@ -271,6 +272,7 @@ func (s *surveyor) shape(t types.Type) int {
 		}
 	}
 	if named, ok := t.(*types.Named); ok {
+		shape.IsNamed = true
 		for method := range named.Methods() {
 			shape.Members = append(shape.Members, s.member(method))
 		}
@@ -281,23 +283,42 @@ func (s *surveyor) shape(t types.Type) int {
 }
 
 func (s *surveyor) member(object types.Object) Member {
-	member := Member{Declaration: s.declaration(object)}
-	if method, ok := object.(*types.Func); ok {
-		member.Signature = &Signature{
-			Parameters: typeTexts(method.Signature().Params()),
-			Results:    typeTexts(method.Signature().Results()),
-			IsVariadic: method.Signature().Variadic(),
-		}
+	method, ok := object.(*types.Func)
+	if !ok {
+		return Member{Declaration: s.declaration(object), Form: FormField{typeText(object)}}
 	}
-	return member
+
+	signature := Signature{IsVariadic: method.Signature().Variadic()}
+	for parameter := range method.Signature().Params().Variables() {
+		signature.Parameters = append(signature.Parameters, typeText(parameter))
+	}
+	for result := range method.Signature().Results().Variables() {
+		signature.Results = append(signature.Results, typeText(result))
+	}
+	return Member{Declaration: s.declaration(object), Form: FormMethod{signature}}
 }
 
-func typeTexts(tuple *types.Tuple) (texts []TypeText) {
-	for variable := range tuple.Variables() {
-		known, isGeneric := typetext.Of(variable.Type())
-		texts = append(texts, TypeText{Known: known, IsGeneric: isGeneric})
+func typeText(object types.Object) TypeText {
+	known, isGeneric := typetext.Of(object.Type())
+	return TypeText{Known: known, IsGeneric: isGeneric}
+}
+
+func (s *surveyor) addConversion(from, to types.Type) {
+	if isStruct(from) && isStruct(to) {
+		s.Conversions = append(s.Conversions, Conversion{From: s.shape(from), To: s.shape(to)})
 	}
-	return texts
+}
+
+func isStruct(t types.Type) bool {
+	_, ok := pointedTo(t).Underlying().(*types.Struct)
+	return ok
+}
+
+func pointedTo(t types.Type) types.Type {
+	if pointer, ok := t.Underlying().(*types.Pointer); ok {
+		return pointer.Elem()
+	}
+	return t
 }
 
 // Objects with the same origin are one declaration, as are a generic method and its instances.

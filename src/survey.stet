@@ -54,21 +54,32 @@ pub data Scope { level: Level, parent: ScopeId?, entries: List<Entry> }
 // Identical types have the same text. A generic one's ends at its first type parameter.
 pub data TypeText { known: Text, is_generic: Bool }
 
+pub fn TypeText.could_be(self, other: TypeText) -> Bool { @covers(other) or other.covers(self) }
+
+fn TypeText.covers(self, other: TypeText) -> Bool {
+  if @is_generic { other.known.starts_with(@known) } else { self == other }
+}
+
 pub data Signature { parameters: List<TypeText>, results: List<TypeText>, is_variadic: Bool }
 
-// Only a method has a signature.
-pub data Member { declaration: DeclarationId, signature: Signature? }
+pub type Form = field(TypeText) | method(Signature)
+
+pub data Member { declaration: DeclarationId, form: Form }
 
 // The fields and methods of a type. A generic type has one shape for all of its instances, and a
 // pointer has the shape of what it points to.
 pub data Shape {
   name: Text,
+  is_named: Bool,
   is_interface: Bool,
   is_in_module: Bool,
   is_asserted: Bool,        // Whether a type assertion, a type switch or reflection may ask for it.
-  members: List<Member>,    // An interface's include those of the interfaces that it embeds.
+  members: List<Member>,    // Fields come first. An interface's include those that it embeds.
   embedded: List<ShapeId>,  // The types of a struct's embedded fields.
 }
+
+// An explicit conversion between structs, or pointers to them.
+pub data Conversion { from: ShapeId, to: ShapeId }
 
 // The first error in a package that doesn't compile.
 pub data Problem { place: Place, message: Text }
@@ -79,6 +90,7 @@ pub data Survey {
   uses: List<Use>,
   scopes: List<Scope>,
   shapes: List<Shape>,
+  conversions: List<Conversion>,
   problems: List<Problem>,
 }
 
