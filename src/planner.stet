@@ -4,6 +4,7 @@ import ./interfaces
 import ./links { Follower }
 import ./members
 import ./plans { Plan }
+import ./privacy
 import ./renames { Name, Program, Refusal, Rename }
 import ./scopes
 import ./sources { Position, Source }
@@ -71,7 +72,8 @@ fn propose(program: Program, target: DeclarationId, take to: Name) -> Proposal {
 }
 
 fn obstacle(program: Program, rename: Rename) -> Text? {
-  scopes.obstacle(program, rename)
+  privacy.obstacle(program, rename)
+    else scopes.obstacle(program, rename)
     else members.obstacle(program, rename)
     else interfaces.obstacle(program, rename)
 }

@@ -2,6 +2,7 @@
 // proposes one, and a mistake there can't get past the claims here.
 import grants
 import ./patch
+import ./privacy
 import ./renames { Program, Refusal, Rename }
 import ./rewrite
 import ./sources { Source }
@@ -15,6 +16,9 @@ pub type Plan {
   // **Same meaning.** Every use refers to the same declaration as before.
   claim has_same_meaning(@before.survey, @after.survey)
 
+  // **Still reachable.** A name that another package uses is never made private.
+  claim @rename.to.is_exported or privacy.is_used_only_at_home(@before.survey, @rename.chosen)
+
 spec fn has_same_meaning(before: Survey, after: Survey) -> Bool {
   before.uses.size == after.uses.size and every i in 0..before.uses.size {
     before.uses[i].identifier == after.uses[i].identifier
@@ -26,6 +30,7 @@ spec fn has_same_meaning(before: Survey, after: Survey) -> Bool {
 
 // Makes the rename, has Go check the result from scratch, and compares the two surveys.
 pub fn Plan.confirm(take before: Program, take rename: Rename, goroot: grants.Readable) -> Plan {
+  if privacy.outside_use(before, rename) is some(reason) { fail Refusal { reason } }
   after = Program.of(renamed_files(before, rename), goroot)
   if after.survey.problems.first() is some(problem) {
     fail Refusal { reason: "the module would no longer compile: {after.describe_problem(problem)}" }

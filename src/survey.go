@@ -69,6 +69,7 @@ type surveyor struct {
 
 func (s *surveyor) addFile(file *loader.File) {
 	s.fileIds[file.Tokens] = len(s.fileIds)
+	s.Packages = append(s.Packages, nil)
 	if file.Syntax == nil {
 		return
 	}
@@ -99,6 +100,7 @@ func (s *surveyor) addPackage(pkg *loader.Package) {
 
 	s.addTypes(pkg)
 	for _, file := range pkg.Files {
+		s.Packages[s.fileIds[file.Tokens]] = &Package{Path: pkg.Types.Path(), Name: pkg.Types.Name()}
 		s.addUses(file.Syntax, pkg.Info)
 	}
 }
@@ -260,8 +262,10 @@ func (s *surveyor) shape(t types.Type) int {
 
 	switch underlying := t.Underlying().(type) {
 	case *types.Struct:
-		for field := range underlying.Fields() {
+		for i := range underlying.NumFields() {
+			field := underlying.Field(i)
 			shape.Members = append(shape.Members, s.member(field))
+			shape.Members[i].HasTag = underlying.Tag(i) != ""
 			if field.Embedded() {
 				shape.Embedded = append(shape.Embedded, s.shape(field.Type()))
 			}

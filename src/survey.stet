@@ -13,6 +13,8 @@ pub type ShapeId = Size
 // `file` is a position in the list of files that was surveyed.
 pub data Place { file: Size, offset: Size }
 
+pub data Package { path: Text, name: Text }
+
 pub table Kind | noun: Str {
   constant     | "constant"
   variable     | "variable"
@@ -64,7 +66,7 @@ pub data Signature { parameters: List<TypeText>, results: List<TypeText>, is_var
 
 pub type Form = field(TypeText) | method(Signature)
 
-pub data Member { declaration: DeclarationId, form: Form }
+pub data Member { declaration: DeclarationId, form: Form, has_tag: Bool }
 
 // The fields and methods of a type. A generic type has one shape for all of its instances, and a
 // pointer has the shape of what it points to.
@@ -85,6 +87,7 @@ pub data Conversion { from: ShapeId, to: ShapeId }
 pub data Problem { place: Place, message: Text }
 
 pub data Survey {
+  packages: List<Package?>,  // for each file, the package that it was checked in
   identifiers: List<Place>,
   declarations: List<Declaration>,
   uses: List<Use>,

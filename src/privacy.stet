@@ -1,0 +1,59 @@
+// Checks that a name which another package needs stays exported.
+import ./renames { Program, Rename }
+import ./survey { DeclarationId, Survey }
+
+// Whether each use of these declarations is in a file of the package that declares it.
+pub spec fn is_used_only_at_home(survey: Survey, chosen: Set<DeclarationId>) -> Bool {
+  every use in survey.uses {
+    if chosen.has(use.declaration) {
+      survey.identifiers.get(use.identifier) is some(place)
+        and survey.packages.get(place.file) is some(some(package))
+        and survey.declarations.get(use.declaration) is some(declaration)
+        and package.path == declaration.package
+    }
+  }
+}
+
+pub fn obstacle(program: Program, rename: Rename) -> Text? {
+  if rename.to.is_exported or not rename.from.is_exported { return none }
+  outside_use(program, rename) else outside_link(program, rename) else tagged_field(program, rename)
+}
+
+pub fn outside_use(program: Program, rename: Rename) -> Text? {
+  claim (result is none)
+    == (rename.to.is_exported or is_used_only_at_home(program.survey, rename.chosen))
+
+  if rename.to.is_exported { return none }
+  survey = program.survey
+  for use in survey.uses {
+    if not rename.chosen.has(use.declaration) { continue }
+    place = survey.identifiers[use.identifier]
+    package = survey.packages[place.file] else panic("a file that has uses is in a package")
+    if package.path != survey.declarations[use.declaration].package {
+      user = "package {package.path} uses it at {program.at(place)}"
+      return "{program.describe(use.declaration)} would become private, but {user}"
+    }
+  }
+
+  none
+}
+
+fn outside_link(program: Program, rename: Rename) -> Text? {
+  chosen = rename.chosen.keys()
+  package = program.survey.declarations[chosen[0]].package
+  other = try chosen.first_where(id => program.survey.declarations[id].package != package)
+  "{program.describe(chosen[0])} would become private, but it's tied to {program.describe(other)} in another package"
+}
+
+// A tag shows that some package, such as encoding/json, reads the field by reflection.
+fn tagged_field(program: Program, rename: Rename) -> Text? {
+  for shape in program.survey.shapes {
+    field = shape.members.first_where(
+      member => member.has_tag and rename.chosen.has(member.declaration)
+    ) else continue
+
+    return "{program.describe(field.declaration)} would become private, but it has a tag for another package to read"
+  }
+
+  none
+}
