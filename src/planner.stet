@@ -6,6 +6,7 @@ import ./members
 import ./plans { Plan }
 import ./privacy
 import ./renames { Name, Program, Refusal, Rename }
+import ./roles
 import ./scopes
 import ./sources { Position, Source }
 import ./survey { DeclarationId, Place }
@@ -73,6 +74,7 @@ fn propose(program: Program, target: DeclarationId, take to: Name) -> Proposal {
 
 fn obstacle(program: Program, rename: Rename) -> Text? {
   privacy.obstacle(program, rename)
+    else roles.obstacle(program, rename)
     else scopes.obstacle(program, rename)
     else members.obstacle(program, rename)
     else interfaces.obstacle(program, rename)
