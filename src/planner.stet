@@ -31,7 +31,8 @@ pub fn plan(
 }
 
 fn target_at(program: Program, position: Position) -> DeclarationId {
-  if program.survey.problems.first() is some(problem) {
+  // Many modules don't compile for every platform, so only this machine's build has to.
+  if program.survey.problems.first_where(found => found.other_build is none) is some(problem) {
     fail Refusal { reason: "the module doesn't compile: {program.describe_problem(problem)}" }
   }
 

@@ -126,3 +126,53 @@ test "two packages' tests may import each other's package" {
 
   expect_renamed(example, "R")
 }
+
+test "each platform's declaration is renamed along with the uses that they share" {
+  example = `
+    var _ = «limit»
+    -- a_windows.go --
+    package m
+    const ‹limit› = 1
+    -- b.go --
+    //go:build !windows && cgo && go1.21
+
+    package m
+    const ‹limit› = 2
+    -- c.go --
+    //go:build !windows && !cgo && go1.21
+
+    package m
+    const ‹limit› = 3
+    -- d.go --
+    //go:build !windows && !go1.21
+
+    package m
+    const ‹limit› = 4
+    -- e_test.go --
+    //go:build integration && darwin
+
+    package m
+    var _ = ‹limit›
+    `
+
+  expect_renamed(example, "most")
+}
+
+test "programs that are run by themselves are renamed" {
+  script = "//go:build ignore\n\npackage main\nimport \"m\"\nfunc main() \{ _ = m.‹N› }"
+  expect_renamed("const «N» = 1\n-- gen1.go --\n{script}\n-- gen2.go --\n{script}", "Count")
+}
+
+test "a clash on another platform is refused" {
+  expect refusal_of("var «x» int\n-- a_plan9.go --\npackage m\nvar y int", "y")
+    == "variable x (a.go:2:5) would clash with variable y (a_plan9.go:2:5)"
+
+  user = "-- p/p_plan9.go --\npackage p\nimport \"m\"\nvar _ = m.S\{1}"
+  expect refusal_of("type S struct\{ «X» int }\n{user}", "x")
+      ?.ends_with("(in the build for plan9/amd64)")
+    == true
+}
+
+test "a package that doesn't compile on another platform isn't in the way" {
+  expect_renamed("var «x» int\n-- a_plan9.go --\npackage m\nvar z = missing", "y")
+}

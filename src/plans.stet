@@ -6,7 +6,7 @@ import ./privacy
 import ./renames { Program, Refusal, Rename }
 import ./rewrite
 import ./sources { Source }
-import ./survey { Survey, Use }
+import ./survey { Problem, Survey, Use }
 
 pub type Plan {
   pub readonly rename: Rename,
@@ -32,12 +32,18 @@ spec fn has_same_meaning(before: Survey, after: Survey) -> Bool {
 pub fn Plan.confirm(take before: Program, take rename: Rename, goroot: grants.Readable) -> Plan {
   if privacy.outside_use(before, rename) is some(reason) { fail Refusal { reason } }
   after = Program.of(renamed_files(before, rename), goroot)
-  if after.survey.problems.first() is some(problem) {
+  if after.survey.problems.first_where(found => is_new(found, before.survey)) is some(problem) {
     fail Refusal { reason: "the module would no longer compile: {after.describe_problem(problem)}" }
   }
 
   require_same_meaning(before, after)
   Plan { rename, before, after }
+}
+
+fn is_new(problem: Problem, before: Survey) -> Bool {
+  not before.problems.any(known => {
+    known.package == problem.package and known.other_build == problem.other_build
+  })
 }
 
 fn require_same_meaning(before: Program, after: Program) {

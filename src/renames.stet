@@ -55,7 +55,8 @@ pub fn Program.describe(self, id: DeclarationId) -> Text {
 }
 
 pub fn Program.describe_problem(self, problem: Problem) -> Text {
-  "{@at(problem.place)}: {problem.message}"
+  build = problem.other_build.map(label => " (in the build for {label})") else ""
+  "{@at(problem.place)}: {problem.message}{build}"
 }
 
 // Two declarations that would have the same name in one place.

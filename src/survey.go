@@ -49,10 +49,23 @@ func SurveyOf(_ context.Context, files []Source, goroot string) Survey {
 	}
 
 	if err != nil {
-		s.addProblem(err)
+		s.addProblem(err, "", nil)
 		return s.Survey
 	}
-	module.Check(loader.Host, s.addPackage)
+	for i, build := range module.Builds() {
+		var otherBuild *string
+		if label := build.String(); i > 0 {
+			otherBuild = &label
+		}
+
+		module.Check(build, func(pkg *loader.Package) {
+			if pkg.Error != nil {
+				s.addProblem(pkg.Error, pkg.Path, otherBuild)
+			} else {
+				s.addPackage(pkg)
+			}
+		})
+	}
 	return s.Survey
 }
 
@@ -87,20 +100,19 @@ func (s *surveyor) place(pos token.Pos) Place {
 	return Place{File: s.fileIds[file], Offset: file.Offset(pos)}
 }
 
-func (s *surveyor) addProblem(err *loader.Error) {
-	message := strings.ToValidUTF8(err.Message, "\uFFFD")
-	s.Problems = append(s.Problems, Problem{Place: s.place(err.Pos), Message: message})
+func (s *surveyor) addProblem(err *loader.Error, path string, otherBuild *string) {
+	s.Problems = append(s.Problems, Problem{
+		Place:      s.place(err.Pos),
+		Message:    strings.ToValidUTF8(err.Message, "\uFFFD"),
+		Package:    path,
+		OtherBuild: otherBuild,
+	})
 }
 
 func (s *surveyor) addPackage(pkg *loader.Package) {
-	if pkg.Error != nil {
-		s.addProblem(pkg.Error)
-		return
-	}
-
 	s.addTypes(pkg)
 	for _, file := range pkg.Files {
-		s.Packages[s.fileIds[file.Tokens]] = &Package{Path: pkg.Types.Path(), Name: pkg.Types.Name()}
+		s.Packages[s.fileIds[file.Tokens]] = &Package{Path: pkg.Path, Name: pkg.Types.Name()}
 		s.addUses(file.Syntax, pkg.Info)
 	}
 }

@@ -38,7 +38,7 @@ pub data Declaration {
 }
 
 // An identifier that declares or refers to something. One identifier may have several uses: a file
-// is checked with and without its package's tests, and an embedded field also refers to its type.
+// is checked in each build, with and without tests, and an embedded field also refers to its type.
 pub data Use { identifier: IdentifierId, declaration: DeclarationId, lookup: Lookup }
 
 // Where the search for a name starts. It's `direct` if nothing could come between the identifier
@@ -84,7 +84,12 @@ pub data Shape {
 pub data Conversion { from: ShapeId, to: ShapeId }
 
 // The first error in a package that doesn't compile.
-pub data Problem { place: Place, message: Text }
+pub data Problem {
+  place: Place,
+  message: Text,
+  package: Text,
+  other_build: Text?,  // It's none for this machine's own build.
+}
 
 pub data Survey {
   packages: List<Package?>,  // for each file, the package that it was checked in

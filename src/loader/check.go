@@ -11,6 +11,7 @@ import (
 
 // A Package is a set of files that are compiled together.
 type Package struct {
+	Path    string
 	Files   []*File // It's empty for a package from outside the module.
 	Types   *types.Package
 	Info    *types.Info // It's only kept until the package has been visited.
@@ -47,7 +48,9 @@ func (m *Module) Check(build Build, visit func(*Package)) {
 	for _, file := range m.Files {
 		path := m.importPath(file)
 		switch {
-		case !build.Includes(file):
+		case !build.includes(file):
+		case file.standsAlone():
+			c.sources[m.Path+"/"+file.Path] = []*File{file}
 		case file.IsTest():
 			tests[path] = append(tests[path], file)
 		default:
@@ -141,6 +144,7 @@ func (c *checker) check(path string, pkg *Package) {
 		}
 	}
 
+	pkg.Path = path
 	pkg.dependencies = map[string]bool{}
 	pkg.Info = &types.Info{
 		Defs:       map[*ast.Ident]types.Object{},

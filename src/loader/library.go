@@ -25,7 +25,7 @@ func libraryFor(goroot, goos, goarch string) *library {
 		context := build.Default
 		context.GOROOT, context.GOOS, context.GOARCH = goroot, goos, goarch
 		context.CgoEnabled = false
-		libraries[key] = &library{context, map[string]*Package{"unsafe": {Types: types.Unsafe}}}
+		libraries[key] = &library{context, map[string]*Package{"unsafe": {Path: "unsafe", Types: types.Unsafe}}}
 	}
 	return libraries[key]
 }
@@ -40,7 +40,7 @@ func (l *library) find(path string) (*Package, error) {
 		return nil, err
 	}
 
-	pkg := &Package{Types: types.NewPackage(path, "")}
+	pkg := &Package{Path: path, Types: types.NewPackage(path, "")}
 	l.packages[path] = pkg
 	pkg.Info = &types.Info{
 		Types:     map[ast.Expr]types.TypeAndValue{},
