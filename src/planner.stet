@@ -1,5 +1,6 @@
 // Works out what a request has to change, and looks for anything that stands in its way.
 import grants
+import ./blind_spots
 import ./interfaces
 import ./links { Follower }
 import ./members
@@ -76,6 +77,7 @@ fn propose(program: Program, target: DeclarationId, take to: Name) -> Proposal {
 fn obstacle(program: Program, rename: Rename) -> Text? {
   privacy.obstacle(program, rename)
     else roles.obstacle(program, rename)
+    else blind_spots.obstacle(program, rename)
     else scopes.obstacle(program, rename)
     else members.obstacle(program, rename)
     else interfaces.obstacle(program, rename)

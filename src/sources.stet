@@ -4,6 +4,8 @@ import io
 // The path is relative to the module's folder, with / between its names.
 pub data Source { path: Text, bytes: List<u8> }
 
+pub fn Source.folder(self) -> Str { @path[..@path.find_last('/') else 0] }
+
 // A place as Go's tools print it. Lines and columns start at 1, and a column counts bytes.
 pub data Position { path: Text, line: Int, column: Int }
 
@@ -70,7 +72,9 @@ pub fn read_module(path: Path) -> List<Source> {
 
 fn is_searched(folder: Str) -> Bool { not is_hidden(folder) and last_name(folder) != "testdata" }
 
-fn is_source(path: Str) -> Bool { not is_hidden(path) and path.ends_with(".go") }
+fn is_source(path: Str) -> Bool {
+  not is_hidden(path) and (path.ends_with(".go") or path.ends_with(".s"))
+}
 
 fn is_hidden(path: Str) -> Bool { last_name(path).get(0) is some('.' | '_') }
 

@@ -8,12 +8,12 @@ fn disk_with(paths: [Str]) -> FakeDisk {
 
 with Fs, Disk, FileInfo, FileControl = disk_with([
   "go.mod", "a.go", "README.md", "_old.go", ".#a.go", "p/b.go", "p/b_test.go", "p/testdata/c.go",
-  ".git/d.go", "_attic/e.go", "nested/go.mod", "nested/f.go", "folder.go/g.go",
+  ".git/d.go", "_attic/e.go", "nested/go.mod", "nested/f.go", "folder.go/g.go", "p/h.s",
 ])
 
 test "a module has the files that the go command would look at" {
   expect read_module("m").map(file => file.path)
-    == ["go.mod", "a.go", "folder.go/g.go", "p/b.go", "p/b_test.go"]
+    == ["go.mod", "a.go", "folder.go/g.go", "p/b.go", "p/b_test.go", "p/h.s"]
 }
 
 test "a folder with no go.mod isn't a module" {

@@ -66,6 +66,7 @@ func SurveyOf(_ context.Context, files []Source, goroot string) Survey {
 			}
 		})
 	}
+	s.addWords(module)
 	return s.Survey
 }
 
@@ -114,6 +115,24 @@ func (s *surveyor) addPackage(pkg *loader.Package) {
 	for _, file := range pkg.Files {
 		s.Packages[s.fileIds[file.Tokens]] = &Package{Path: pkg.Path, Name: pkg.Types.Name()}
 		s.addUses(file.Syntax, pkg.Info)
+	}
+}
+
+func (s *surveyor) addWords(module *loader.Module) {
+	hasUse := make([]bool, len(s.Identifiers))
+	for _, use := range s.Uses {
+		hasUse[use.Identifier] = true
+	}
+
+	for i, file := range module.Files {
+		for word := range file.CodeWords() {
+			if id, ok := s.identifierIds[file.Tokens.Pos(word.Offset)]; !ok || !hasUse[id] {
+				s.UncheckedWords = append(s.UncheckedWords, Word{Place{i, word.Offset}, word.Text})
+			}
+		}
+		for _, word := range file.LinkerWords() {
+			s.LinkerWords = append(s.LinkerWords, Word{Place{i, word.Offset}, word.Text})
+		}
 	}
 }
 
@@ -349,6 +368,7 @@ func (s *surveyor) declaration(object types.Object) int {
 			Kind:       kindOf(object),
 			Origin:     origin,
 			IsExported: object.Exported(),
+			IsTopLevel: object.Pkg() != nil && object.Parent() == object.Pkg().Scope(),
 			Package:    packagePath(object),
 		})
 	}

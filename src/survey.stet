@@ -34,6 +34,7 @@ pub data Declaration {
   kind: Kind,
   origin: Origin,
   is_exported: Bool,
+  is_top_level: Bool,
   package: Text,  // The import path, which is empty for what's built into the language.
 }
 
@@ -83,6 +84,8 @@ pub data Shape {
 // An explicit conversion between structs, or pointers to them.
 pub data Conversion { from: ShapeId, to: ShapeId }
 
+pub data Word { place: Place, text: Text }
+
 // The first error in a package that doesn't compile.
 pub data Problem {
   place: Place,
@@ -99,6 +102,8 @@ pub data Survey {
   scopes: List<Scope>,
   shapes: List<Shape>,
   conversions: List<Conversion>,
+  unchecked_words: List<Word>,  // identifiers that no build gave a meaning
+  linker_words: List<Word>,     // names in assembly, //go:linkname and //export
   problems: List<Problem>,
 }
 

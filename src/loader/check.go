@@ -156,9 +156,10 @@ func (c *checker) check(path string, pkg *Package) {
 		Scopes:     map[ast.Node]*types.Scope{},
 	}
 	config := types.Config{
-		Importer:  importer{pkg, c.find},
-		GoVersion: c.module.goVersion,
-		Sizes:     types.SizesFor("gc", c.build.Arch),
+		Importer:    importer{pkg, c.find},
+		FakeImportC: true,
+		GoVersion:   c.module.goVersion,
+		Sizes:       types.SizesFor("gc", c.build.Arch),
 	}
 
 	if pkg.Error == nil {

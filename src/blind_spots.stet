@@ -1,0 +1,52 @@
+// Some of a module is beyond the type checker. A name there might refer to what's being renamed, so
+// the rename is refused, since the only other choice is to guess.
+import ./renames { Name, Program, Rename }
+import ./survey { Declaration, Word }
+
+pub fn obstacle(program: Program, rename: Rename) -> Text? {
+  in_code(program, rename, rename.from)
+    else in_code(program, rename, rename.to)
+    else for_linker(program, rename)
+}
+
+fn in_code(program: Program, rename: Rename, name: Name) -> Text? {
+  word = try program.survey.unchecked_words.first_where(found => {
+    found.text == name.text
+      and rename.chosen.any(
+        id => could_reach(program, found, program.survey.declarations[id], name)
+      )
+  })
+
+  "{word.text} at {program.at(word.place)} can't be checked, {why_unchecked(program, word)}"
+}
+
+fn for_linker(program: Program, rename: Rename) -> Text? {
+  if rename.chosen.all(id => is_local(program.survey.declarations[id])) { return none }
+  word = try program.survey.linker_words.first_where(found => spells(found, rename.from.text))
+  "{word.text} at {program.at(word.place)} is in assembly or a directive, which can't be checked"
+}
+
+// Whether the word might refer to the declaration, if that had this name.
+fn could_reach(program: Program, word: Word, declaration: Declaration, name: Name) -> Bool {
+  :identifier(id) = declaration.origin else panic("only the module's own declarations are chosen")
+  home = program.survey.identifiers[id].file
+  if is_local(declaration) { return word.place.file == home }
+  name.is_exported or program.files[word.place.file].folder() == program.files[home].folder()
+}
+
+fn is_local(declaration: Declaration) -> Bool {
+  not declaration.is_top_level and declaration.kind is not :field | :method
+}
+
+// Assembly joins names with an underscore, as in Point_x and const_limit.
+fn spells(word: Word, name: Str) -> Bool {
+  word.text == name or word.text.starts_with("{name}_") or word.text.ends_with("_{name}")
+}
+
+fn why_unchecked(program: Program, word: Word) -> Str {
+  if program.survey.packages[word.place.file] is none {
+    "because no build was found in which its file compiles"
+  } else {
+    "because its meaning depends on C code"
+  }
+}

@@ -1,0 +1,51 @@
+import ./examples { expect_renamed, refusal_of }
+
+test "a file that never compiles can't have the old name or the new one" {
+  (broken, word) =
+    each(("var _ = missing + x", "x"), ("var _ = missing + y", "y"), ("} } not Go at all x", "x"))
+  expect refusal_of("var «x» int\n-- b_plan9.go --\npackage m\n{broken}", "y")
+    == "{word} at b_plan9.go:2:19 can't be checked, because no build was found in which its file compiles"
+}
+
+test "such a file is only in the way of names that it could reach" {
+  broken = "-- p/p_plan9.go --\npackage p\nvar _ = missing + x + m.X"
+  expect_renamed("var «x» int\n{broken}", "y")
+  expect_renamed("func f(«X» int) \{}\n{broken}", "Y")
+  expect refusal_of("var «X» int\n{broken}", "Y")?.starts_with("X at p/p_plan9.go:2:25 can't")
+    == true
+}
+
+test "a cgo file is renamed, apart from what depends on C's types" {
+  example = `
+    // #include <fcntl.h>
+    import "C"
+    type File struct{ fd C.int }
+    func «open»(name *C.char) File { return File{fd: C.open(name, 0)} }
+    var _ = ‹open›(nil)
+    `
+
+  expect_renamed(example, "start")
+  expect refusal_of("import \"C\"\ntype S struct\{ «size» int }\nvar _ = C.stat().size", "length")
+    == "size at a.go:4:18 can't be checked, because its meaning depends on C code"
+}
+
+test "a name in a directive keeps its spelling" {
+  expect refusal_of("import \"C\"\n//export sum\nfunc «sum»() \{}", "add")
+    == "sum at a.go:3:10 is in assembly or a directive, which can't be checked"
+
+  linker = "-- p/p.go --\npackage p\nimport _ \"unsafe\"\n//go:linkname total m.sum\nfunc total()"
+  expect refusal_of("func «sum»() \{}\n{linker}", "add")
+    == "sum at p/p.go:3:23 is in assembly or a directive, which can't be checked"
+}
+
+test "a name in assembly keeps its spelling" {
+  assembly = "-- a_arm64.s --\nTEXT ·sum(SB), $0\nMOVD Point_x(R0), R1\nMOVD $const_limit, R2"
+  code = each(
+    "func «sum»()",
+    `type Point struct{ «x» int }`,
+    `type «Point» struct{}`,
+    "const «limit» = 1",
+  )
+  expect refusal_of("{code}\n{assembly}", "other")?.contains("is in assembly") == true
+  expect_renamed("func f(«sum» int) \{}\n{assembly}", "other")
+}

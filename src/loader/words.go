@@ -1,0 +1,72 @@
+package loader
+
+import (
+	"go/scanner"
+	"go/token"
+	"iter"
+	"regexp"
+	"strings"
+)
+
+// A Word may be the name of a declaration.
+type Word struct {
+	Offset int
+	Text   string
+}
+
+// CodeWords returns the identifiers in a Go file, even one that doesn't parse. It leaves out the
+// package's name, and the x in cgo's C.x.
+func (f *File) CodeWords() iter.Seq[Word] {
+	return func(yield func(Word) bool) {
+		if f.Syntax == nil {
+			return
+		}
+
+		var s scanner.Scanner
+		tokens := token.NewFileSet().AddFile(f.Path, -1, len(f.Bytes))
+		s.Init(tokens, f.Bytes, nil, 0)
+		var last, beforeLast string
+		for pos, kind, text := s.Scan(); kind != token.EOF; pos, kind, text = s.Scan() {
+			isName := kind == token.IDENT && text != "_" && last != "package" && (beforeLast != "C" || last != ".")
+			if isName && !yield(Word{tokens.Offset(pos), text}) {
+				return
+			}
+			if kind != token.IDENT {
+				text = kind.String()
+			}
+			beforeLast, last = last, text
+		}
+	}
+}
+
+var (
+	directive = regexp.MustCompile(`(?m)^[ \t]*//(?:go:linkname|export) (.*)`)
+	word      = regexp.MustCompile(`([\pL\pN_]+)`)
+
+	// Assembly names a function or a variable as ·name. Through go_asm.h, it names a constant as
+	// const_name and a field as Type_name.
+	assemblyName = regexp.MustCompile(`·([\pL\pN_]+)|([\pL\pN_]+_[\pL\pN_]+)`)
+)
+
+// LinkerWords returns the names in an assembly file, or in a Go file's //go:linkname and //export.
+func (f *File) LinkerWords() (words []Word) {
+	if strings.HasSuffix(f.Path, ".s") {
+		return f.matches(assemblyName, 0, len(f.Bytes))
+	}
+	for _, line := range f.matches(directive, 0, len(f.Bytes)) {
+		words = append(words, f.matches(word, line.Offset, line.Offset+len(line.Text))...)
+	}
+	return words
+}
+
+// It returns the last group of each match that took part in it.
+func (f *File) matches(pattern *regexp.Regexp, from, to int) (words []Word) {
+	for _, match := range pattern.FindAllSubmatchIndex(f.Bytes[from:to], -1) {
+		for match[len(match)-1] < 0 {
+			match = match[:len(match)-2]
+		}
+		start, end := from+match[len(match)-2], from+match[len(match)-1]
+		words = append(words, Word{start, string(f.Bytes[start:end])})
+	}
+	return words
+}
