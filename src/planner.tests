@@ -176,3 +176,27 @@ test "a clash on another platform is refused" {
 test "a package that doesn't compile on another platform isn't in the way" {
   expect_renamed("var «x» int\n-- a_plan9.go --\npackage m\nvar z = missing", "y")
 }
+
+test "a vendored package can be used, and is outside the module" {
+  vendor = `
+    -- vendor/example.com/lib/lib.go --
+    package lib
+    func Run(x any) { x.(interface{ Start() }).Start() }
+    -- vendor/example.com/unused/unused.go --
+    package unused
+    var _ = missing + Go
+    `
+
+  user = "import \"example.com/lib\"\ntype T int\n"
+  expect_renamed("{user}func «Go»() \{ lib.Run(T(0)) }\n{vendor}", "Launch")
+  expect refusal_of("{user}func Go() \{ lib.«Run»(T(0)) }\n{vendor}", "Launch")
+    == "function Run of package example.com/lib is outside the module"
+
+  refusal = refusal_of("{user}func (t T) «Start»() \{ lib.Run(t) }\n{vendor}", "Launch")
+  expect refusal?.contains("to method Start of package example.com/lib") == true
+}
+
+test "a package that would have to be fetched is reported" {
+  expect refusal_of("import _ \"example.com/lib\"\nvar «x» int", "y")
+    == "the module doesn't compile: a.go:2:10: could not import example.com/lib (it isn't in this module, its vendor folder or the standard library under GOROOT)"
+}

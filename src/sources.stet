@@ -53,15 +53,12 @@ pub fn Source.position_of(self, offset: Size) -> Position {
   }
 }
 
-// Reads go.mod and the files that `go build ./...` looks at. A link among them is an error, since
-// a patch can't change the file behind it.
+// Reads go.mod, the files that `go build ./...` looks at, and those in vendor/. A link among them
+// is an error, since a patch can't change the file behind it.
 pub fn read_module(path: Path) -> List<Source> {
   folder = io.Folder.open_to_read(path)
   var files: List<Source> = [Source { path: "go.mod", bytes: folder.read("go.mod") }]
-  for entry in folder.walk(
-    "",
-    below => is_searched(below) and not folder.exists("{below}/go.mod"),
-  ) {
+  for entry in folder.walk("", below => is_searched(folder, below)) {
     if entry.stat.kind != :folder and is_source(entry.name) {
       files.push(Source { path: entry.name, bytes: folder.read(entry.name) })
     }
@@ -70,7 +67,12 @@ pub fn read_module(path: Path) -> List<Source> {
   files
 }
 
-fn is_searched(folder: Str) -> Bool { not is_hidden(folder) and last_name(folder) != "testdata" }
+fn is_searched(module: io.Folder, folder: Str) -> Bool {
+  if is_hidden(folder) or last_name(folder) == "testdata" { return false }
+
+  // Any other folder that has a go.mod is a module of its own.
+  folder.starts_with("vendor/") or not module.exists("{folder}/go.mod")
+}
 
 fn is_source(path: Str) -> Bool {
   not is_hidden(path) and (path.ends_with(".go") or path.ends_with(".s"))

@@ -61,7 +61,7 @@ func SurveyOf(_ context.Context, files []Source, goroot string) Survey {
 		module.Check(build, func(pkg *loader.Package) {
 			if pkg.Error != nil {
 				s.addProblem(pkg.Error, pkg.Path, otherBuild)
-			} else {
+			} else if pkg.IsInModule() {
 				s.addPackage(pkg)
 			}
 		})
@@ -84,7 +84,7 @@ type surveyor struct {
 func (s *surveyor) addFile(file *loader.File) {
 	s.fileIds[file.Tokens] = len(s.fileIds)
 	s.Packages = append(s.Packages, nil)
-	if file.Syntax == nil {
+	if file.Syntax == nil || file.IsVendored() {
 		return
 	}
 
@@ -125,6 +125,9 @@ func (s *surveyor) addWords(module *loader.Module) {
 	}
 
 	for i, file := range module.Files {
+		if file.IsVendored() {
+			continue
+		}
 		for word := range file.CodeWords() {
 			if id, ok := s.identifierIds[file.Tokens.Pos(word.Offset)]; !ok || !hasUse[id] {
 				s.UncheckedWords = append(s.UncheckedWords, Word{Place{i, word.Offset}, word.Text})
@@ -262,7 +265,7 @@ func (s *surveyor) addTypes(pkg *loader.Package) {
 
 	for _, t := range pkg.Declared {
 		id := s.shape(t)
-		s.Shapes[id].IsInModule = len(pkg.Files) > 0
+		s.Shapes[id].IsInModule = pkg.IsInModule()
 	}
 	for _, t := range pkg.Asserted {
 		id := s.shape(t)

@@ -32,7 +32,7 @@ func (m *Module) Builds() []Build {
 	builds := []Build{Host}
 	for _, file := range m.Files {
 		includesFile := func(b Build) bool { return b.includes(file) }
-		if file.Syntax != nil && !slices.ContainsFunc(builds, includesFile) {
+		if file.Syntax != nil && !file.IsVendored() && !slices.ContainsFunc(builds, includesFile) {
 			if b, ok := buildFor(file); ok {
 				builds = append(builds, b)
 			}

@@ -12,7 +12,7 @@ import (
 // A Package is a set of files that are compiled together.
 type Package struct {
 	Path    string
-	Files   []*File // It's empty for a package from outside the module.
+	Files   []*File // It's empty for a package of the standard library.
 	Types   *types.Package
 	Info    *types.Info // It's only kept until the package has been visited.
 	Error   *Error      // The first error, or nil if it compiles.
@@ -25,6 +25,8 @@ type Package struct {
 	isChecking       bool
 	dependencies     map[string]bool // The module's packages that it imports, directly or not.
 }
+
+func (p *Package) IsInModule() bool { return len(p.Files) > 0 && !p.Files[0].IsVendored() }
 
 // A checker imports the module's packages for one build.
 type checker struct {
@@ -48,7 +50,7 @@ func (m *Module) Check(build Build, visit func(*Package)) {
 	for _, file := range m.Files {
 		path := m.importPath(file)
 		switch {
-		case !build.includes(file):
+		case !build.includes(file), file.IsVendored() && file.IsTest():
 		case file.standsAlone():
 			c.sources[m.Path+"/"+file.Path] = []*File{file}
 		case file.IsTest():
@@ -59,7 +61,9 @@ func (m *Module) Check(build Build, visit func(*Package)) {
 	}
 
 	for _, path := range slices.Sorted(maps.Keys(c.sources)) {
-		c.load(path)
+		if !c.sources[path][0].IsVendored() {
+			c.load(path)
+		}
 	}
 	for _, path := range slices.Sorted(maps.Keys(tests)) {
 		c.checkTests(path, tests[path])
@@ -158,8 +162,10 @@ func (c *checker) check(path string, pkg *Package) {
 	config := types.Config{
 		Importer:    importer{pkg, c.find},
 		FakeImportC: true,
-		GoVersion:   c.module.goVersion,
 		Sizes:       types.SizesFor("gc", c.build.Arch),
+	}
+	if pkg.IsInModule() {
+		config.GoVersion = c.module.goVersion
 	}
 
 	if pkg.Error == nil {

@@ -80,5 +80,5 @@ func (l *library) parse(path string) ([]*ast.File, error) {
 		}
 		return files, nil
 	}
-	return nil, fmt.Errorf("it isn't in this module, or in the standard library under GOROOT")
+	return nil, fmt.Errorf("it isn't in this module, its vendor folder or the standard library under GOROOT")
 }

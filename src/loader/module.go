@@ -32,6 +32,9 @@ type File struct {
 
 func (f *File) IsTest() bool { return strings.HasSuffix(f.Path, "_test.go") }
 
+// A vendored file is a copy of another module's, so it's read but never renamed.
+func (f *File) IsVendored() bool { return strings.HasPrefix(f.Path, "vendor/") }
+
 type Error struct {
 	Pos     token.Pos
 	Message string
@@ -75,4 +78,9 @@ func (m *Module) Add(name string, bytes []byte) *File {
 	return file
 }
 
-func (m *Module) importPath(file *File) string { return path.Join(m.Path, path.Dir(file.Path)) }
+func (m *Module) importPath(file *File) string {
+	if file.IsVendored() {
+		return path.Dir(strings.TrimPrefix(file.Path, "vendor/"))
+	}
+	return path.Join(m.Path, path.Dir(file.Path))
+}
