@@ -200,3 +200,24 @@ test "a package that would have to be fetched is reported" {
   expect refusal_of("import _ \"example.com/lib\"\nvar «x» int", "y")
     == "the module doesn't compile: a.go:2:10: could not import example.com/lib (it isn't in this module, its vendor folder or the standard library under GOROOT)"
 }
+
+test "a package is checked again in a build where something that it imports differs" {
+  example = `
+    import "m/p"
+    var _ = p.Handle.«Size»
+    -- p/p.go --
+    package p
+    import "m/q"
+    var Handle q.Handle
+    -- q/q.go --
+    //go:build !windows
+
+    package q
+    type Handle struct{ ‹Size› int32 }
+    -- q/q_windows.go --
+    package q
+    type Handle struct{ ‹Size› int64 }
+    `
+
+  expect_renamed(example, "Length")
+}

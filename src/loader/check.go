@@ -30,22 +30,32 @@ func (p *Package) IsInModule() bool { return len(p.Files) > 0 && !p.Files[0].IsV
 
 // A checker imports the module's packages for one build.
 type checker struct {
-	module  *Module
-	build   Build
-	sources map[string][]*File // by import path, without tests
-	loaded  map[string]*Package
-	visit   func(*Package)
+	module       *Module
+	build        Build
+	sources      map[string][]*File // by import path, without tests
+	loaded       map[string]*Package
+	fingerprints map[string]fingerprint
+	visit        func(*Package)
 
-	// An external test sees the package that it tests with that package's own test files added.
-	// Its checker checks again whatever imports that package, and takes the rest from the base.
+	// Tests see the package under test with its own test files added. Their checker checks that
+	// again, along with whatever imports it, and takes the rest from the base.
 	base      *checker
 	underTest string
+	testFiles []*File
 }
 
 // Check type-checks the packages in a build, and visits each one after those that it imports. As in
-// the go command, a package that has tests is checked both without them and with them.
+// the go command, a package that has tests is checked both without them and with them. One that has
+// compiled from the same files in an earlier build isn't visited again.
 func (m *Module) Check(build Build, visit func(*Package)) {
-	c := &checker{module: m, build: build, sources: map[string][]*File{}, loaded: map[string]*Package{}, visit: visit}
+	c := &checker{
+		module:       m,
+		build:        build,
+		sources:      map[string][]*File{},
+		loaded:       map[string]*Package{},
+		fingerprints: map[string]fingerprint{},
+		visit:        visit,
+	}
 	tests := map[string][]*File{}
 	for _, file := range m.Files {
 		path := m.importPath(file)
@@ -61,7 +71,7 @@ func (m *Module) Check(build Build, visit func(*Package)) {
 	}
 
 	for _, path := range slices.Sorted(maps.Keys(c.sources)) {
-		if !c.sources[path][0].IsVendored() {
+		if files := c.sources[path]; !files[0].IsVendored() && c.isNew(files) {
 			c.load(path)
 		}
 	}
@@ -80,29 +90,37 @@ func (c *checker) checkTests(path string, tests []*File) {
 		}
 	}
 
-	outer := *c
+	tester := *c
 	if internal != nil {
-		withTests := &Package{Files: slices.Concat(c.sources[path], internal)}
-		c.check(path, withTests)
-		outer.loaded = map[string]*Package{path: withTests}
-		outer.base, outer.underTest = c, path
+		tester.loaded, tester.fingerprints = map[string]*Package{}, map[string]fingerprint{}
+		tester.base, tester.underTest, tester.testFiles = c, path, internal
+		if tester.isNew(tester.filesOf(path)) {
+			tester.load(path)
+		}
 	}
-	if external != nil {
-		outer.check(path+"_test", &Package{Files: external})
+	if external != nil && tester.isNew(external) {
+		tester.check(&Package{Path: path + "_test", Files: external})
 	}
+}
+
+func (c *checker) filesOf(path string) []*File {
+	if path == c.underTest {
+		return slices.Concat(c.sources[path], c.testFiles)
+	}
+	return c.sources[path]
 }
 
 // It returns nil if the module has no such package.
 func (c *checker) load(path string) *Package {
-	if c.loaded[path] != nil || c.sources[path] == nil {
+	if c.loaded[path] != nil || c.filesOf(path) == nil {
 		return c.loaded[path]
 	}
-	if c.base != nil && !c.base.load(path).dependencies[c.underTest] {
+	if c.base != nil && path != c.underTest && !c.base.load(path).dependencies[c.underTest] {
 		return c.base.load(path)
 	}
 
-	c.loaded[path] = &Package{Files: c.sources[path]}
-	c.check(path, c.loaded[path])
+	c.loaded[path] = &Package{Path: path, Files: c.filesOf(path)}
+	c.check(c.loaded[path])
 	return c.loaded[path]
 }
 
@@ -139,7 +157,7 @@ func (c *checker) find(path string) (*Package, error) {
 	return pkg, nil
 }
 
-func (c *checker) check(path string, pkg *Package) {
+func (c *checker) check(pkg *Package) {
 	var syntax []*ast.File
 	for _, file := range pkg.Files {
 		syntax = append(syntax, file.Syntax)
@@ -148,7 +166,6 @@ func (c *checker) check(path string, pkg *Package) {
 		}
 	}
 
-	pkg.Path = path
 	pkg.dependencies = map[string]bool{}
 	pkg.Info = &types.Info{
 		Defs:       map[*ast.Ident]types.Object{},
@@ -159,10 +176,12 @@ func (c *checker) check(path string, pkg *Package) {
 		Implicits:  map[ast.Node]types.Object{},
 		Scopes:     map[ast.Node]*types.Scope{},
 	}
+	isNew := c.isNew(pkg.Files)
 	config := types.Config{
-		Importer:    importer{pkg, c.find},
-		FakeImportC: true,
-		Sizes:       types.SizesFor("gc", c.build.Arch),
+		IgnoreFuncBodies: !isNew,
+		Importer:         importer{pkg, c.find},
+		FakeImportC:      true,
+		Sizes:            types.SizesFor("gc", c.build.Arch),
 	}
 	if pkg.IsInModule() {
 		config.GoVersion = c.module.goVersion
@@ -171,16 +190,19 @@ func (c *checker) check(path string, pkg *Package) {
 	if pkg.Error == nil {
 		var err error
 		pkg.isChecking = true
-		pkg.Types, err = config.Check(path, Files, syntax, pkg.Info)
+		pkg.Types, err = config.Check(pkg.Path, Files, syntax, pkg.Info)
 		pkg.isChecking = false
 		if err != nil {
 			pkg.Error = firstError(err, pkg)
 		} else {
 			pkg.findTypes(syntax)
+			c.module.compiled[c.fingerprint(pkg.Files)] = true
 		}
 	}
 
-	c.visit(pkg)
+	if isNew || pkg.Error != nil {
+		c.visit(pkg)
+	}
 	pkg.Info = nil
 }
 

@@ -20,6 +20,7 @@ type Module struct {
 	Files     []*File
 	goVersion string
 	goroot    string
+	compiled  map[fingerprint]bool
 }
 
 type File struct {
@@ -47,7 +48,8 @@ var (
 
 // NewModule starts a module whose only file is go.mod.
 func NewModule(goMod []byte, goroot string) (*Module, *Error) {
-	m := &Module{goVersion: "go1.16", goroot: goroot} // The go command assumes this version too.
+	// The go command assumes this version too, if go.mod gives none.
+	m := &Module{goVersion: "go1.16", goroot: goroot, compiled: map[fingerprint]bool{}}
 	file := m.Add("go.mod", goMod)
 	if match := versionLine.FindSubmatch(goMod); match != nil {
 		m.goVersion = "go" + string(match[1])

@@ -1,0 +1,29 @@
+package loader
+
+import (
+	"crypto/sha256"
+	"fmt"
+	"strconv"
+)
+
+// A fingerprint stands for the files of a package, and of the module's packages that it imports.
+// Most packages have the same one in every build, so they only need to be checked once.
+type fingerprint [sha256.Size]byte
+
+func (c *checker) isNew(files []*File) bool { return !c.module.compiled[c.fingerprint(files)] }
+
+func (c *checker) fingerprint(files []*File) fingerprint {
+	hash := sha256.New()
+	for _, file := range files {
+		fmt.Fprintf(hash, "%q", file.Path)
+		for _, spec := range file.Syntax.Imports {
+			path, _ := strconv.Unquote(spec.Path.Value) // The type checker reports a bad one.
+			if _, ok := c.fingerprints[path]; !ok {
+				c.fingerprints[path] = fingerprint{} // This ends an import cycle.
+				c.fingerprints[path] = c.fingerprint(c.filesOf(path))
+			}
+			fmt.Fprintf(hash, "%x", c.fingerprints[path])
+		}
+	}
+	return fingerprint(hash.Sum(nil))
+}
