@@ -1,4 +1,4 @@
-import ./examples { expect_renamed, module_of, refusal_of }
+import ./examples { expect_renamed, module_of, refusal_of, survey_of }
 
 test "a declaration and its uses change, and nothing else that's spelled like them" {
   expect_renamed(
@@ -220,4 +220,92 @@ test "a package is checked again in a build where something that it imports diff
     `
 
   expect_renamed(example, "Length")
+}
+
+// The planner's checks and Go's own second look are independent, so each tests the other. This
+// tries every declaration that's named a, b or c with each of the other names.
+fn expect_agreement_with_go(text: Str) {
+  goroot = grants.readable("testdata/goroot")
+  program = Program.of(module_of(text), goroot)
+  expect program.survey.problems.is_empty()
+  for id, declaration in program.survey.declarations {
+    if Letter.from_name(declaration.name) is none { continue }
+    for letter in Letter.all.filter(other => other.name != declaration.name) {
+      rename = propose(program, id, Name.of(letter.name)).rename
+      is_confirmed = {
+        _ = Plan.confirm(program, rename, goroot)
+        true
+      } catch Refusal(_) {
+        false
+      }
+
+      expect (obstacle(program, rename) is none) == is_confirmed
+    }
+  }
+}
+
+type Letter = a | b | c
+type Block = bare | function | loop_over | if_with | type_switch
+type Statement = declare(Letter, Letter) | refer(Letter) | open(Block, Letter, Letter) | close
+type Statements = List<Statement> where it.size <= 12
+
+fn opening(block: Block, name: Str, value: Str) -> (Text, Text) {
+  match block {
+    :bare => ("\{ var {name} any = {value}", "}")
+    :function => ("func({name} any) \{", "}({value})")
+    :loop_over => ("for _, {name} := range []any\{{value}} \{", "}")
+    :if_with => ("if {name} := {value}; true \{", "}")
+    :type_switch => ("switch {name} := {value}.(type) \{ default:", "}")
+  }
+}
+
+test "in nested scopes, a rename is refused just when Go would see a change" (body: Statements) {
+  set_time_limit(120s)
+  var lines: List<Text> = ["var a, b any", "func f(c any) \{"], closers: List<Text> = ["}"]
+  for statement in body {
+    match statement {
+      // With a second variable that's new, := also accepts a name that this scope has already.
+      :declare(name, value) =>
+        lines.push("{name}, v{lines.size} := {value}, 0; _, _ = {name}, v{lines.size}")
+      :refer(name) => lines.push("_ = {name}")
+      :open(block, name, value) => {
+        (opener, closer) = opening(block, name.name, value.name)
+        lines.push("{opener}\n_ = {name}")
+        closers.push(closer)
+      }
+      :close => if closers.size > 1 { lines.push(closers.remove(closers.size - 1)) }
+    }
+  }
+
+  expect_agreement_with_go((lines + closers.reversed()).join("\n"))
+}
+
+type TypeNumber = Int where 0 <= it < 4
+data Struct { field: Letter?, method: Letter?, embeds: [Bool; 4] }
+type Selectors = List<(TypeNumber, Letter)> where it.size <= 6
+
+test "among embedded fields, a rename is refused just when Go would see a change" (
+  types: [Struct; 4],
+  selectors: Selectors,
+) {
+  set_time_limit(120s)
+  var text = ""
+  for i, shape in types {
+    text.add("type T{i} struct \{\n")
+    for j, is_embedded in shape.embeds {
+      if is_embedded { text.add("*T{j}\n") }
+    }
+
+    if shape.field is some(name) { text.add("{name} int\n") }
+    text.add("}\n")
+    if shape.method is some(name) and shape.field != name { text.add("func (T{i}) {name}() \{}\n") }
+  }
+
+  // A selector is only kept if it finds a member.
+  for (i, name) in selectors {
+    longer = "{text}var _ = T{i}\{}.{name}\n"
+    if survey_of(module_of(longer)).problems.is_empty() { text = longer }
+  }
+
+  expect_agreement_with_go(text)
 }
