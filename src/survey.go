@@ -65,6 +65,11 @@ func SurveyOf(_ context.Context, files []Source, goroot string) Survey {
 				s.addPackage(pkg)
 			}
 		})
+
+		// These would keep every build's packages in memory.
+		clear(s.scopeIds)
+		clear(s.shapeIds)
+		clear(s.hasTypesOf)
 	}
 	s.addWords(module)
 	return s.Survey
