@@ -40,7 +40,8 @@ pub fn each_pair<E>(view: View, names: [Str], visit: fn(Pair) fails E) {
     }
   }
 
-  for interface in interfaces {
+  // An explanation names the first that fits, and fmt.Stringer says more than runtime.stringer.
+  for interface in interfaces.sorted_by(id => not view.survey.shapes[id].is_exported) {
     for type_id in types {
       if type_id != interface { visit(Pair { type_id, interface }) }
     }

@@ -315,7 +315,7 @@ func (s *surveyor) shape(t types.Type) int {
 		}
 	}
 	if named, ok := t.(*types.Named); ok {
-		shape.IsNamed = true
+		shape.IsNamed, shape.IsExported = true, named.Obj().Exported()
 		for method := range named.Methods() {
 			shape.Members = append(shape.Members, s.member(method))
 		}

@@ -74,6 +74,7 @@ pub data Member { declaration: DeclarationId, form: Form, has_tag: Bool }
 pub data Shape {
   name: Text,
   is_named: Bool,
+  is_exported: Bool,
   is_interface: Bool,
   is_in_module: Bool,
   is_asserted: Bool,        // Whether a type assertion, a type switch or reflection may ask for it.
