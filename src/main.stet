@@ -7,6 +7,7 @@ import io
 import settings
 import system
 import ./planner
+import ./plans
 import ./renames { Refusal }
 import ./sources { Position }
 
@@ -21,9 +22,15 @@ Options is cli.Cli {
 // **A refusal changes nothing.** No file is ever written, and a patch is only printed for a plan.
 claim never uses files except [files.read]
 claim never uses programs
-claim before io.write_stdout(_) { planner.plan returned _ }
+
+claim before io.write_stdout(bytes) {
+  any plans.Plan.patch(_) returned patch { patch == bytes }
+}
 
 fn run(module: Path, position: Position, name: Str) {
+  claim if fails Refusal(_) { io.write_stdout never called }
+  claim never uses Stdout except [io.write_stdout]
+
   goroot = grants.readable(settings.path("GOROOT") else "/usr/local/go")
   outcome = planner.plan(sources.read_module(module), position, name, goroot)
   io.write_stdout(outcome.plan.patch()) catch error { fail LostOutput { error } }

@@ -6,18 +6,55 @@ import ./privacy
 import ./renames { Program, Refusal, Rename }
 import ./rewrite
 import ./sources { Source }
-import ./survey { Problem, Survey, Use }
+import ./survey { DeclarationId, Place, Problem, Survey, Use }
 
 pub type Plan {
   pub readonly rename: Rename,
   pub readonly before: Program,
   pub readonly after: Program,
+  offsets: List<List<Size>>,  // for each file, where the chosen identifiers were
 }
   // **Same meaning.** Every use refers to the same declaration as before.
   claim has_same_meaning(@before.survey, @after.survey)
 
   // **Still reachable.** A name that another package uses is never made private.
   claim @rename.to.is_exported or privacy.is_used_only_at_home(@before.survey, @rename.chosen)
+
+  // **Byte for byte.** Each file has the new name in place of the old one wherever a chosen
+  // declaration was used, and is otherwise the same.
+  claim @after.files.size == @before.files.size == @offsets.size
+  claim every id in 0..@offsets.size {
+    are_chosen_offsets(@offsets[id], @before.survey, @rename.chosen, id)
+      and is_renamed(@before.files[id], @after.files[id], @offsets[id], @rename)
+  }
+
+spec fn are_chosen_offsets(
+  offsets: [Size],
+  survey: Survey,
+  chosen: Set<DeclarationId>,
+  file: Int,
+) -> Bool {
+  (every offset in offsets {
+    any use in survey.uses {
+      chosen.has(use.declaration)
+        and survey.identifiers.get(use.identifier) is some(place)
+        and place.file == file
+        and place.offset == offset
+    }
+  })
+    and every use in survey.uses {
+      if chosen.has(use.declaration) and survey.identifiers.get(use.identifier) is some(place) {
+        place.file != file or offsets.has(place.offset)
+      }
+    }
+}
+
+spec fn is_renamed(before: Source, after: Source, offsets: [Size], rename: Rename) -> Bool {
+  after.path == before.path
+    and rewrite.is_at_each(before.bytes, offsets, rename.from.text)
+    and after.bytes
+      == rewrite.replaced(before.bytes, offsets, rename.from.text.size, rename.to.text)
+}
 
 spec fn has_same_meaning(before: Survey, after: Survey) -> Bool {
   before.uses.size == after.uses.size and every i in 0..before.uses.size {
@@ -31,13 +68,14 @@ spec fn has_same_meaning(before: Survey, after: Survey) -> Bool {
 // Makes the rename, has Go check the result from scratch, and compares the two surveys.
 pub fn Plan.confirm(take before: Program, take rename: Rename, goroot: grants.Readable) -> Plan {
   if privacy.outside_use(before, rename) is some(reason) { fail Refusal { reason } }
-  after = Program.of(renamed_files(before, rename), goroot)
+  offsets = chosen_offsets(before, rename)
+  after = Program.of(renamed_files(before.files, offsets, rename), goroot)
   if after.survey.problems.first_where(found => is_new(found, before.survey)) is some(problem) {
     fail Refusal { reason: "the module would no longer compile: {after.describe_problem(problem)}" }
   }
 
   require_same_meaning(before, after)
-  Plan { rename, before, after }
+  Plan { rename, before, after, offsets }
 }
 
 fn is_new(problem: Problem, before: Survey) -> Bool {
@@ -67,18 +105,43 @@ fn origin(program: Program, use: Use) -> read survey.Origin {
   program.survey.declarations[use.declaration].origin
 }
 
-fn renamed_files(program: Program, rename: Rename) -> List<Source> {
-  var files = List<Source>()
-  places = rename.uses(program.survey).map(use => program.survey.identifiers[use.identifier])
-  for id, file in program.files {
-    var offsets = places.filter(place => place.file == id).map(place => place.offset).sorted()
-    offsets.dedup()
-    bytes = rewrite.replace_at(file.bytes, offsets, rename.from.text, rename.to.text)
-      else panic("each use of a declaration spells its name")
-    files.push(Source { path: file.path, bytes })
+fn chosen_offsets(program: Program, rename: Rename) -> List<List<Size>> {
+  claim result.size == program.files.size
+  claim every id in 0..result.size {
+    are_chosen_offsets(result[id], program.survey, rename.chosen, id)
   }
 
-  files
+  places = rename.uses(program.survey).map(use => program.survey.identifiers[use.identifier])
+  var offsets = List<List<Size>>()
+  for id in 0..program.files.size { offsets.push(offsets_in(places, id)) }
+  offsets
+}
+
+// In rising order, with each offset once.
+fn offsets_in(places: [Place], file: Size) -> List<Size> {
+  claim every offset in result {
+    any place in places { place.file == file and place.offset == offset }
+  }
+
+  claim every place in places { place.file != file or result.has(place.offset) }
+
+  Set.of(places.filter(place => place.file == file).map(place => place.offset)).keys().sorted()
+}
+
+fn renamed_files(files: [Source], offsets: [List<Size>], rename: Rename) -> List<Source> {
+  require offsets.size == files.size
+  claim result.size == files.size
+  claim every id in 0..files.size { is_renamed(files[id], result[id], offsets[id], rename) }
+
+  var renamed = List<Source>()
+  for id, file in files {
+    bytes = rewrite.replace_at(file.bytes, offsets[id], rename.from.text, rename.to.text)
+      else panic("each use of a declaration spells its name")
+
+    renamed.push(Source { path: file.path, bytes })
+  }
+
+  renamed
 }
 
 pub fn Plan.patch(self) -> List<u8> {
