@@ -1,7 +1,6 @@
 // Helpers for writing a small Go module in a test.
 import grants
 import ./planner
-import ./plans { Plan }
 import ./renames { Refusal }
 import ./sources { Position, Source }
 import ./survey { Survey }
@@ -49,19 +48,22 @@ fn pointed_at(example: Str) -> Position {
   panic("an example has a «")
 }
 
-fn plan(example: Str, name: Str) -> Plan {
+fn plan(example: Str, name: Str) -> planner.Outcome {
   files = module_of(unmarked(example))
-  planner.plan(files, pointed_at(example), name, grants.readable("testdata/goroot")).plan
+  planner.plan(files, pointed_at(example), name, grants.readable("testdata/goroot"))
 }
 
 fn contents(files: [Source]) -> List<Text> { files.map(file => file.bytes.utf8_lossy()) }
 
 // Expects just the marked identifiers to get the name.
 pub fn expect_renamed(example: Str, name: Str) {
-  expect contents(plan(example, name).after.files) == contents(module_of(with_name(example, name)))
+  expect contents(plan(example, name).plan.after.files)
+    == contents(module_of(with_name(example, name)))
 }
 
 pub fn refusal_of(example: Str, name: Str) -> Text? {
   _ = plan(example, name) catch Refusal(refusal) { return refusal.reason }
   none
 }
+
+pub fn summary_of(example: Str, name: Str) -> List<Text> { plan(example, name).summary }

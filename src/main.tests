@@ -33,6 +33,7 @@ test "the patch goes to standard output, and a summary to standard error" with s
   summary = """
     Renames type Base (a.go:2:6) to Core: 2 identifiers in 1 file.
     Also renames field Base (a.go:3:19), because the name at a.go:3:19 stands for both.
+    Check by hand: reflection, as in JSON and templates, may know it by its old name.
 
     """
 

@@ -1,6 +1,7 @@
 // Works out what a request has to change, and looks for anything that stands in its way.
 import grants
 import ./blind_spots
+import ./cautions
 import ./interfaces
 import ./links { Follower }
 import ./members
@@ -92,5 +93,5 @@ fn summarize(program: Program, proposal: Proposal) -> List<Text> {
   ]
 
   for follower in proposal.followers { lines.push("Also renames {follower.explain(program)}.") }
-  lines
+  lines + cautions.of(program, proposal.rename)
 }

@@ -1,0 +1,28 @@
+// What a developer should look at by hand after a rename. These aren't uses, so they don't change
+// and aren't a reason to refuse.
+import ./renames { Program, Rename }
+
+pub fn of(program: Program, rename: Rename) -> List<Text> {
+  chosen = rename.chosen.map(id => program.survey.declarations[id])
+  has_member = chosen.any(declaration => declaration.kind is :field | :method)
+  is_top_level = chosen.any(declaration => declaration.is_top_level)
+  var lines = List<Text>()
+  if not rename.from.is_exported { return lines }
+
+  if has_member {
+    lines.push("Check by hand: reflection, as in JSON and templates, may know it by its old name.")
+  }
+
+  // `go vet` reports an example that's named after something that doesn't exist.
+  for id, declaration in program.survey.declarations {
+    subject = declaration.name.strip_prefix("Example") else continue
+    :identifier(identifier) = declaration.origin else continue
+    path = program.files[program.survey.identifiers[identifier].file].path
+    is_example = declaration.kind == :function and path.ends_with("_test.go")
+    if is_example and (has_member or is_top_level) and subject.split('_').has(rename.from.text) {
+      lines.push("Check by hand: {program.describe(id)} may be named after it.")
+    }
+  }
+
+  lines
+}
