@@ -78,7 +78,7 @@ test "the position has to be on a name" {
   }
 
   expect target_at(program, Position { path: "b.go", line: 1, column: 1 }) fails Refusal {
-    reason: "b.go isn't one of the module's source files",
+    reason: "b.go isn't the path of a source file, from the module's folder",
   }
 }
 
