@@ -6,7 +6,7 @@ import ./privacy
 import ./renames { Program, Refusal, Rename }
 import ./rewrite
 import ./sources { Source }
-import ./survey { DeclarationId, Place, Problem, Survey, Use }
+import ./survey { DeclarationId, IdentifierId, Place, Problem, Survey, Use }
 
 pub type Plan {
   pub readonly rename: Rename,
@@ -87,18 +87,24 @@ fn is_new(problem: Problem, before: Survey) -> Bool {
 fn require_same_meaning(before: Program, after: Program) {
   claim if succeeds { has_same_meaning(before.survey, after.survey) }
 
-  uses = before.survey.uses
-  if uses.size != after.survey.uses.size {
-    fail Refusal { reason: "some identifier would gain or lose a meaning" }
-  }
+  for i in 0..max(before.survey.uses.size, after.survey.uses.size) {
+    was = before.survey.uses.get(i) else fail extra_meaning(before, after.survey.uses[i].identifier)
+    now = after.survey.uses.get(i) else fail extra_meaning(before, was.identifier)
+    if was.identifier != now.identifier {
+      fail extra_meaning(before, min(was.identifier, now.identifier))
+    }
 
-  for i, was in uses {
-    now = after.survey.uses[i]
-    if was.identifier != now.identifier or origin(before, was) != origin(after, now) {
+    if origin(before, was) != origin(after, now) {
       meaning = after.describe(now.declaration)
       fail Refusal { reason: "{before.describe_use(was)} would refer to {meaning}" }
     }
   }
+}
+
+// For a use that only one of the surveys has.
+fn extra_meaning(before: Program, identifier: IdentifierId) -> Refusal {
+  place = before.at(before.survey.identifiers[identifier])
+  Refusal { reason: "the name at {place} would gain or lose a meaning" }
 }
 
 fn origin(program: Program, use: Use) -> read survey.Origin {

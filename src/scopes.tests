@@ -50,3 +50,10 @@ test "shadowing that captures nothing is allowed" {
 
   expect_renamed(example, "y")
 }
+
+test "a repeated constant expression keeps each of its meanings" {
+  expect_renamed(`const x = 1; func f() { const «x» = 2; { const (‹x› = ‹x› + 1; next) } }`, "y")
+  expect_renamed(`const ‹x› = 1; func f() { const («x» = ‹x› + 1; next) }`, "y")
+  expect refusal_of(`const x = 1; func f() { const (first = x; «second»; third) }`, "x")
+    == "the name at a.go:2:40 would gain or lose a meaning"
+}

@@ -160,6 +160,11 @@ func (s *surveyor) addUses(file *ast.File, info *types.Info) {
 		case *ast.Ident:
 			s.addUse(node, info.Defs[node], LookupDirect{})
 			if object := info.Uses[node]; object != nil && object != info.Defs[node] {
+				if first := firstMeaning(node, object); first != object {
+					s.addUse(node, first, LookupInScope{here.scope})
+					s.addUse(node, object, LookupDirect{})
+					break
+				}
 				s.addUse(node, object, s.lookup(node, parents[len(parents)-1], here, info))
 			}
 		case *ast.TypeSwitchStmt:
@@ -179,6 +184,16 @@ func (s *surveyor) addUses(file *ast.File, info *types.Info) {
 		}
 		return true
 	})
+}
+
+// In a local `const (X = X + 1; Y)`, the expression is repeated for Y, where X means the new
+// constant. go/types only records that last meaning, and this returns the one where it's written.
+func firstMeaning(ident *ast.Ident, last types.Object) types.Object {
+	if _, ok := last.(*types.Const); !ok || last.Parent() == nil {
+		return last
+	}
+	_, first := last.Parent().LookupParent(ident.Name, ident.Pos())
+	return first
 }
 
 func (s *surveyor) enter(node ast.Node, outer surroundings, info *types.Info) surroundings {
