@@ -2,8 +2,9 @@
 
 ## Open questions
 - **Should the command also apply the patch?** The spec only says that it prints one, so it never writes a file.
-- **What's a "self-contained" module?** It's taken to be one that needs nothing fetched. It may use Go's standard library.
-- **Is "another package" only one in the module?** Other modules can't be seen, so an exported name that no other package in this module uses may be made private.
+- **What's a "self-contained" module?** It's taken to be one that needs nothing fetched. It may use Go's standard library and its own vendor folder. go.work and `replace` lines aren't followed.
+- **Is "another package" only one in the module?** Other modules can't be seen. So an exported name may be renamed, or made private if no other package in this module uses it.
+- **Should an exported field with no tag be renamed?** That changes its key in JSON, but nothing shows whether it's ever encoded. It's renamed, with a warning.
 
 ## Rules that must always hold
 1. After a rename, every use refers to the same declaration as before.
@@ -11,3 +12,27 @@
 3. Methods that are tied by an interface are renamed together or not at all.
 4. A name that another package uses is never made private.
 5. A refusal changes nothing: it prints no patch, and no file is touched.
+
+## Other rules
+What changes together:
+- A method changes with that of every interface in the module that its type implements, even if it's never assigned to one. A pointer's methods count, and a type parameter matches any type.
+- A type changes with the fields that embed it.
+- The fields of a struct with no name change with those of every struct in the module that has the same fields. Two named structs are only tied by a conversion between them.
+- Declarations for different platforms change together if they share a use.
+- Comments, strings and the names of example functions don't change, and nothing is formatted again. A warning names any example that may be affected.
+
+What's refused:
+- A module that doesn't compile on this machine, with its tests.
+- A name that's declared outside the module or tied to one that is, and an import that has no name of its own.
+- The name that it already has, and `_`.
+- A method that a type needs for an interface that some code asks for at run time, by an assertion, a type switch or reflection, if that interface is outside the module. The same goes for such an interface in the module, if a type outside fits it. Whether a value ever gets there isn't considered, so `String` and `Close` are usually refused.
+- A name that would make a type start to implement such an interface, stop implementing one of the module's, or implement any with a different method.
+- A name that would merge two methods of an interface.
+- Making a field private if it has a tag. An external test counts as another package.
+- A name that would change whether a function is `init`, `main`, a test, a benchmark, a fuzz test or an example.
+- An old name that's in assembly, `//go:linkname` or `//export`.
+- An old or new name in code that can't be type-checked, if it could refer to the declaration from there. That's a file that compiles in none of the builds tried, or an expression that depends on C's types.
+
+Which files are read:
+- Those that `go build ./...` looks at, with tests. So testdata, nested modules and names that begin with `.` or `_` are left out, and can't be imported. A source file that's a symbolic link is an error.
+- A file for another platform or tag is checked in at least one build that includes it, but not in every combination. One with the tag `ignore` is a program by itself.
