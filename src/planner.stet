@@ -34,7 +34,8 @@ pub fn plan(
 
 fn target_at(program: Program, position: Position) -> DeclarationId {
   // Many modules don't compile for every platform, so only this machine's build has to.
-  if program.survey.problems.first_where(found => found.other_build is none) is some(problem) {
+  problems = program.survey.problems
+  if problems.first_where(found => found.compilation.other_build is none) is some(problem) {
     fail Refusal { reason: "the module doesn't compile: {program.describe_problem(problem)}" }
   }
 

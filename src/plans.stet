@@ -17,6 +17,11 @@ pub type Plan {
   // **Same meaning.** Every use refers to the same declaration as before.
   claim has_same_meaning(@before.survey, @after.survey)
 
+  // **Still compiles.** A package only has an error in a build where it had one already.
+  claim every problem in @after.survey.problems {
+    any known in @before.survey.problems { known.compilation == problem.compilation }
+  }
+
   // **Still reachable.** A name that another package uses is never made private.
   claim @rename.to.is_exported or privacy.is_used_only_at_home(@before.survey, @rename.chosen)
 
@@ -79,9 +84,7 @@ pub fn Plan.confirm(take before: Program, take rename: Rename, goroot: grants.Re
 }
 
 fn is_new(problem: Problem, before: Survey) -> Bool {
-  not before.problems.any(known => {
-    known.package == problem.package and known.other_build == problem.other_build
-  })
+  not before.problems.any(known => known.compilation == problem.compilation)
 }
 
 fn require_same_meaning(before: Program, after: Program) {

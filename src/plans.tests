@@ -25,6 +25,23 @@ test "a rename that breaks the build is refused" {
   }
 }
 
+test "a broken test doesn't excuse a new error in its package" {
+  example = `
+    type S struct{ X int }
+    -- p/p_plan9.go --
+    package p
+    import "m"
+    var _ = m.S{1}
+    -- p/p_plan9_test.go --
+    package p
+    var _ = missing
+    `
+
+  expect confirm(example, "X", "x") fails Refusal {
+    reason: "the module would no longer compile: p/p_plan9.go:3:13: implicit assignment to unexported field x in struct literal of type m.S (in the build for plan9/amd64)",
+  }
+}
+
 test "the patch has only the files that change" {
   expect confirm("var x int\n-- b.go --\npackage m", "x", "y").patch().utf8()
     == "--- a/a.go\n+++ b/a.go\n@@ -1,2 +1,2 @@\n package m\n-var x int\n+var y int\n"

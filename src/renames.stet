@@ -55,7 +55,7 @@ pub fn Program.describe(self, id: DeclarationId) -> Text {
 }
 
 pub fn Program.describe_problem(self, problem: Problem) -> Text {
-  build = problem.other_build.map(label => " (in the build for {label})") else ""
+  build = problem.compilation.other_build.map(label => " (in the build for {label})") else ""
   "{@at(problem.place)}: {problem.message}{build}"
 }
 

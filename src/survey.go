@@ -49,7 +49,7 @@ func SurveyOf(_ context.Context, files []Source, goroot string) Survey {
 	}
 
 	if err != nil {
-		s.addProblem(err, "", nil)
+		s.addProblem(err, Compilation{})
 		return s.Survey
 	}
 	for i, build := range module.Builds() {
@@ -60,7 +60,7 @@ func SurveyOf(_ context.Context, files []Source, goroot string) Survey {
 
 		module.Check(build, func(pkg *loader.Package) {
 			if pkg.Error != nil {
-				s.addProblem(pkg.Error, pkg.Path, otherBuild)
+				s.addProblem(pkg.Error, Compilation{Package: pkg.Path, UnderTest: pkg.UnderTest, OtherBuild: otherBuild})
 			} else if pkg.IsInModule() {
 				s.addPackage(pkg)
 			}
@@ -106,12 +106,11 @@ func (s *surveyor) place(pos token.Pos) Place {
 	return Place{File: s.fileIds[file], Offset: file.Offset(pos)}
 }
 
-func (s *surveyor) addProblem(err *loader.Error, path string, otherBuild *string) {
+func (s *surveyor) addProblem(err *loader.Error, compilation Compilation) {
 	s.Problems = append(s.Problems, Problem{
-		Place:      s.place(err.Pos),
-		Message:    strings.ToValidUTF8(err.Message, "\uFFFD"),
-		Package:    path,
-		OtherBuild: otherBuild,
+		Place:       s.place(err.Pos),
+		Message:     strings.ToValidUTF8(err.Message, "\uFFFD"),
+		Compilation: compilation,
 	})
 }
 

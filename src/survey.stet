@@ -87,13 +87,16 @@ pub data Conversion { from: ShapeId, to: ShapeId }
 
 pub data Word { place: Place, text: Text }
 
-// The first error in a package that doesn't compile.
-pub data Problem {
-  place: Place,
-  message: Text,
+// A package is compiled in each build, and again for any tests that add files to it or to what it
+// imports. It may compile in one of those and not in another.
+pub data Compilation {
   package: Text,
+  under_test: Text,    // The package whose tests it's compiled for. It's empty if there's none.
   other_build: Text?,  // It's none for this machine's own build.
 }
+
+// The first error in a package that doesn't compile.
+pub data Problem { place: Place, message: Text, compilation: Compilation }
 
 pub data Survey {
   packages: List<Package?>,  // for each file, the package that it was checked in

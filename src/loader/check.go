@@ -11,12 +11,13 @@ import (
 
 // A Package is a set of files that are compiled together.
 type Package struct {
-	Path    string
-	Files   []*File // It's empty for a package of the standard library.
-	Types   *types.Package
-	Info    *types.Info // It's only kept until the package has been visited.
-	Error   *Error      // The first error, or nil if it compiles.
-	Imports []*Package
+	Path      string
+	UnderTest string  // The package whose tests it's compiled for, if any.
+	Files     []*File // It's empty for a package of the standard library.
+	Types     *types.Package
+	Info      *types.Info // It's only kept until the package has been visited.
+	Error     *Error      // The first error, or nil if it compiles.
+	Imports   []*Package
 
 	Declared []types.Type // Its named types, and its structs and interfaces that have no name.
 	Asserted []types.Type // The interfaces that it may ask a value for at run time.
@@ -99,7 +100,7 @@ func (c *checker) checkTests(path string, tests []*File) {
 		}
 	}
 	if external != nil && tester.isNew(external) {
-		tester.check(&Package{Path: path + "_test", Files: external})
+		tester.check(&Package{Path: path + "_test", UnderTest: path, Files: external})
 	}
 }
 
@@ -119,7 +120,7 @@ func (c *checker) load(path string) *Package {
 		return c.base.load(path)
 	}
 
-	c.loaded[path] = &Package{Path: path, Files: c.filesOf(path)}
+	c.loaded[path] = &Package{Path: path, UnderTest: c.underTest, Files: c.filesOf(path)}
 	c.check(c.loaded[path])
 	return c.loaded[path]
 }
