@@ -2,17 +2,31 @@
 // one.
 import diff
 import system
+import ./sources { Source }
 
 const context_lines = 3
 
+// Whether the patch has a part for each file that differs, in order, and nothing else.
+pub spec fn changes_files(patch: [u8], before: [Source], after: [Source]) -> Bool {
+  if before.size != after.size { return false }
+  if before.is_empty() { return patch.is_empty() }
+  last = before.size - 1
+  if before[last] == after[last] { return changes_files(patch, before[..last], after[..last]) }
+  any start in 0..=patch.size {
+    changes_files(patch[..start], before[..last], after[..last])
+      and changes_file(patch[start..], before[last], after[last])
+  }
+}
+
 // Whether this is a header that names the file, and then hunks that turn `before` into `after`.
 // They have to apply exactly, at the lines that they give.
-pub spec fn changes_file(patch: [u8], path: Str, before: [u8], after: [u8]) -> Bool {
+spec fn changes_file(patch: [u8], before: Source, after: Source) -> Bool {
+  opaque
   (old_line, some(rest)) = patch.cut('\n') else return false
   (new_line, some(hunks)) = rest.cut('\n') else return false
-  name_in(old_line, "--- ") == some("a/" + system.raw_name_bytes(path))
-    and name_in(new_line, "+++ ") == some("b/" + system.raw_name_bytes(path))
-    and diff.apply_exactly(before, hunks) == some(after)
+  name_in(old_line, "--- ") == some("a/" + system.raw_name_bytes(before.path))
+    and name_in(new_line, "+++ ") == some("b/" + system.raw_name_bytes(after.path))
+    and diff.apply_exactly(before.bytes, hunks) == some(after.bytes)
 }
 
 // The file that a header's line names. It's none if the name could be misread.
@@ -37,13 +51,29 @@ spec fn unquoted(text: [u8]) -> [u8]? {
   }
 }
 
-pub fn for_file(path: Str, before: [u8], after: [u8]) -> List<u8> {
-  claim changes_file(result, path, before, after)
+pub fn for_files(before: [Source], after: [Source]) -> List<u8> {
+  require before.size == after.size
+  claim changes_files(result, before, after)
 
-  name = system.raw_name_bytes(path)
-  old_line = header_line("--- ", concat(["a/", name]))
-  new_line = header_line("+++ ", concat(["b/", name]))
-  concat([old_line, "\n", new_line, "\n", diff.unified(before, after, context_lines)])
+  var text = List<u8>()
+  for id, file in before {
+    invariant changes_files(text, before[..id], after[..id])
+
+    if file == after[id] { continue }
+    part = for_file(file, after[id])
+    proof one_more_file(text, part, before[..id + 1], after[..id + 1])
+    text.extend(part)
+  }
+
+  text
+}
+
+fn for_file(before: Source, after: Source) -> List<u8> {
+  claim changes_file(result, before, after)
+
+  old_line = header_line("--- ", concat(["a/", system.raw_name_bytes(before.path)]))
+  new_line = header_line("+++ ", concat(["b/", system.raw_name_bytes(after.path)]))
+  concat([old_line, "\n", new_line, "\n", diff.unified(before.bytes, after.bytes, context_lines)])
 }
 
 // Quotes a name as git does. A space needs quotes too, or `patch` takes it for the end of the name.
@@ -67,6 +97,20 @@ fn escape(byte: u8) -> List<u8> {
   }
 }
 
+proof fn one_more_file(earlier: [u8], part: [u8], before: [Source], after: [Source]) {
+  spec last = before.size - 1
+
+  require before.size == after.size > 0, before[last] != after[last]
+  require changes_files(earlier, before[..last], after[..last])
+  require changes_file(part, before[last], after[last])
+
+  claim changes_files(earlier + part, before, after)
+
+  prove (earlier + part)[..earlier.size] == earlier and (earlier + part)[earlier.size..] == part
+  prove changes_files((earlier + part)[..earlier.size], before[..last], after[..last])
+  prove changes_file((earlier + part)[earlier.size..], before[last], after[last])
+}
+
 proof fn escapes_read_back(name: [u8]) {
   claim unquoted(name.flat_map(byte => escape(byte)) + "\"") == some(name)
   claim not name.flat_map(byte => escape(byte)).has('\n')
@@ -85,7 +129,8 @@ proof fn escape_reads_back(byte: u8, rest: [u8]) {
 }
 
 test "a patch names its file, and marks a missing newline" {
-  expect for_file("p/x.go", "a\nb", "a\nc").utf8() == """
+  before = Source { path: "p/x.go", bytes: copy "a\nb".bytes }
+  expect for_file(before, Source { ..before, bytes: copy "a\nc".bytes }).utf8() == """
     --- a/p/x.go
     +++ b/p/x.go
     @@ -1,2 +1,2 @@

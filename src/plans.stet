@@ -154,11 +154,8 @@ fn renamed_files(files: [Source], offsets: [List<Size>], rename: Rename) -> List
 }
 
 pub fn Plan.patch(self) -> List<u8> {
-  var text = List<u8>()
-  for id, file in @before.files {
-    renamed = @after.files[id].bytes
-    if renamed != file.bytes { text.extend(patch.for_file(file.path, file.bytes, renamed)) }
-  }
+  // Applying it to the files that were read gives the files that were checked.
+  claim patch.changes_files(result, @before.files, @after.files)
 
-  text
+  patch.for_files(@before.files, @after.files)
 }
