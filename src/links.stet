@@ -15,11 +15,20 @@ pub data Follower { declaration: DeclarationId, reason: Reason }
 
 pub data Group { chosen: Set<DeclarationId>, followers: List<Follower> }
 
+// Whether the set has both ends of each link, or neither.
+spec fn splits_none(set: Set<DeclarationId>, links: [Link]) -> Bool {
+  every link in links { set.has(link.a) == set.has(link.b) }
+}
+
 // Follows links in both directions from `start`.
 pub fn group_of(start: DeclarationId, links: [Link]) -> Group {
   // No linked declaration is left behind.
-  claim result.chosen.has(start)
-  claim every link in links { result.chosen.has(link.a) == result.chosen.has(link.b) }
+  claim result.chosen.has(start) and splits_none(result.chosen, links)
+
+  // Nothing else is taken: any other set that does as much has the whole group in it.
+  claim every other: Set<DeclarationId> {
+    if other.has(start) and splits_none(other, links) { other.has_all(result.chosen) }
+  }
 
   var chosen = Set.of([start]), followers = List<Follower>()
   while links.any(link => chosen.has(link.a) != chosen.has(link.b)) {
