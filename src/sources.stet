@@ -28,16 +28,35 @@ fn counting_number(digits: Str) -> Int? {
   if number >= 1 { number } else { none }
 }
 
+// Whether the byte at `offset` is at this line and column. A line's ending is in no column.
+pub spec fn is_at(bytes: [u8], offset: Int, line: Int, column: Int) -> Bool {
+  start = offset - (column - 1)
+  0 <= start <= offset < bytes.size
+    and (start == 0 or bytes[start - 1] == '\n')
+    and bytes[..start].count_of('\n') == line - 1
+    and every at in start..=offset { bytes[at] != '\n' }
+}
+
 // Returns none if the file has no such line, or the line has no such column.
 pub fn Source.offset_of(self, line: Int, column: Int) -> Size? {
-  var start = 0, number = 1
-  for text in @bytes.split('\n') {
-    if number == line {
-      return if 1 <= column <= text.size { start + column - 1 } else { none }
-    }
+  claim if result is some(offset) { is_at(@bytes, offset, line, column) }
+  claim if result is none {
+    every offset in 0..@bytes.size { not is_at(@bytes, offset, line, column) }
+  }
 
-    start += text.size + 1
-    number += 1
+  var start = 0, number = 1
+  for offset, byte in @bytes {
+    invariant 0 <= start <= offset and (start == 0 or @bytes[start - 1] == '\n')
+    invariant every at in start..offset { @bytes[at] != '\n' }
+    invariant number == @bytes[..offset].count_of('\n') + 1
+    invariant number == @bytes[..start].count_of('\n') + 1
+    invariant every earlier in 0..offset { not is_at(@bytes, earlier, line, column) }
+
+    if byte == '\n' {
+      (start, number) = (offset + 1, number + 1)
+    } else if number == line and offset - start + 1 == column {
+      return offset
+    }
   }
 
   none
