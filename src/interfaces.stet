@@ -2,12 +2,50 @@
 // saying that a type does: a pointer's methods count, and a type parameter stands for any type.
 import ./members { View }
 import ./renames { Program, Rename }
-import ./survey { DeclarationId, Shape, ShapeId, Signature, TypeText }
+import ./survey { DeclarationId, Shape, ShapeId, Signature, Survey, TypeText }
 
 pub data Pair { type_id: ShapeId, interface: ShapeId }
 
+// Whether the set has both or neither of an interface's method and the one that stands for it, in
+// each type that has to go on implementing that interface.
+pub spec fn splits_no_methods(survey: Survey, set: Set<DeclarationId>) -> Bool {
+  every pair: Pair { keeps_pair(survey, set, pair) }
+}
+
+pub spec fn keeps_pair(survey: Survey, set: Set<DeclarationId>, pair: Pair) -> Bool {
+  owner = survey.shapes.get(pair.type_id) else return true
+  interface = survey.shapes.get(pair.interface) else return true
+  is_tied = interface.is_interface
+    and pair.type_id != pair.interface
+    and ((owner.is_in_module and interface.is_in_module)
+      or (interface.is_asserted and not owner.is_interface))
+
+  if is_tied and implementation(View.before(survey), pair) returns some(methods) {
+    every i, wanted in interface.members { set.has(wanted.declaration) == set.has(methods[i]) }
+  }
+}
+
 // The type's methods that stand for the interface's, in order. It's none if one is missing.
 pub fn implementation(view: View, pair: Pair) -> List<DeclarationId>? {
+  spec needed = view.survey.shapes[pair.interface].members
+  claim (result is not none) == every wanted in needed {
+    view.select(pair.type_id, view.name_of(wanted.declaration)) is [found]
+      and found.form is :method(has)
+      and wanted.form is :method(needs)
+      and could_match(has, needs)
+  }
+
+  claim if result is some(methods) {
+    methods.size == needed.size and every i, wanted in needed {
+      view.select(pair.type_id, view.name_of(wanted.declaration)) is [found]
+        and methods[i] == found.declaration
+    }
+  }
+
+  claim if result is some(methods) {
+    every i, wanted in needed { view.text_of(methods[i]) == view.text_of(wanted.declaration) }
+  }
+
   var methods = List<DeclarationId>()
   for wanted in view.survey.shapes[pair.interface].members {
     [found] = view.select(pair.type_id, view.name_of(wanted.declaration)) else return none
@@ -29,9 +67,19 @@ fn could_all_be_same(a: [TypeText], b: [TypeText]) -> Bool {
   a.size == b.size and every i in 0..a.size { a[i].could_be(b[i]) }
 }
 
-// Calls `visit` for each interface that has one of these names, with each type that has one too.
-// Those are the only pairs that a rename between the names can affect.
-pub fn each_pair<E>(view: View, names: [Str], visit: fn(Pair) fails E) {
+// The types that have one of some names, and the interfaces among them. A rename between those
+// names can only affect a pair of these.
+pub data Candidates { types: List<ShapeId>, interfaces: List<ShapeId> }
+
+pub fn Candidates.of(view: View, names: [Str]) -> Candidates {
+  claim every id in 0..view.survey.shapes.size {
+    result.types.has(id) or any shapes: Set<ShapeId> { shapes.has(id) and view.lack(shapes, names) }
+  }
+
+  claim every id in 0..view.survey.shapes.size {
+    result.interfaces.has(id) == (result.types.has(id) and view.survey.shapes[id].is_interface)
+  }
+
   var interfaces = List<ShapeId>(), types = List<ShapeId>()
   for id, shape in view.survey.shapes {
     if view.can_reach(id, names) {
@@ -41,11 +89,8 @@ pub fn each_pair<E>(view: View, names: [Str], visit: fn(Pair) fails E) {
   }
 
   // An explanation names the first that fits, and fmt.Stringer says more than runtime.stringer.
-  for interface in interfaces.sorted_by(id => not view.survey.shapes[id].is_exported) {
-    for type_id in types {
-      if type_id != interface { visit(Pair { type_id, interface }) }
-    }
-  }
+  interfaces.sort_by(id => not view.survey.shapes[id].is_exported)
+  Candidates { types, interfaces }
 }
 
 // Whether the type has to go on implementing the interface, even if the compiler wouldn't mind.
@@ -64,12 +109,17 @@ fn Pair.can_be_asked(self, shapes: [Shape]) -> Bool {
 pub fn obstacle(program: Program, rename: Rename) -> Text? {
   before = View.before(program.survey)
   after = View.after(program.survey, rename)
-  var reason: Text? = none
-  each_pair(before, [rename.from.text, rename.to.text], pair => {
-    if reason is none { reason = change(program, pair, before, after) }
-  })
+  candidates = Candidates.of(before, [rename.from.text, rename.to.text])
+  for interface in candidates.interfaces {
+    for type_id in candidates.types {
+      if type_id == interface { continue }
+      if change(program, Pair { type_id, interface }, before, after) is some(reason) {
+        return reason
+      }
+    }
+  }
 
-  reason
+  none
 }
 
 fn change(program: Program, pair: Pair, before: View, after: View) -> Text? {

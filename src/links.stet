@@ -1,9 +1,9 @@
 // Finds the declarations that have to change together.
-import ./interfaces { Pair }
+import ./interfaces { Candidates, Pair }
 import ./members { View }
 import ./renames { Program }
 import ./structs { Twins }
-import ./survey { DeclarationId, IdentifierId, Survey }
+import ./survey { DeclarationId, IdentifierId, ShapeId, Survey }
 
 // Two declarations that have to keep the same name.
 pub data Link { a: DeclarationId, b: DeclarationId, reason: Reason }
@@ -43,6 +43,17 @@ pub fn group_of(start: DeclarationId, links: [Link]) -> Group {
   Group { chosen, followers }
 }
 
+pub spec fn all_have_name(survey: Survey, set: Set<DeclarationId>, name: Str) -> Bool {
+  every id in set { survey.has_name(id, name) }
+}
+
+// Whether both ends of each link have the name.
+spec fn join_only(survey: Survey, links: [Link], name: Str) -> Bool {
+  every link in links {
+    survey.has_name(link.a, name) and survey.has_name(link.b, name)
+  }
+}
+
 // Every link between declarations that have this name.
 pub fn all_named(survey: Survey, name: Str) -> List<Link> {
   by_identifier(survey, name) + by_interface(survey, name) + by_struct(survey, name)
@@ -62,17 +73,114 @@ fn by_identifier(survey: Survey, name: Str) -> List<Link> {
 }
 
 fn by_interface(survey: Survey, name: Str) -> List<Link> {
+  claim join_only(survey, result, name)
+  claim every set: Set<DeclarationId> {
+    if all_have_name(survey, set, name) {
+      splits_none(set, result) == interfaces.splits_no_methods(survey, set)
+    }
+  }
+
   var links = List<Link>()
-  view = View.before(survey)
-  interfaces.each_pair(view, [name], pair => {
-    if not pair.is_binding(survey.shapes) { return }
-    methods = interfaces.implementation(view, pair) else return
-    for i, wanted in survey.shapes[pair.interface].members {
-      if survey.declarations[wanted.declaration].name == name {
-        links.push(Link { a: wanted.declaration, b: methods[i], reason: :implements(pair) })
+  candidates = Candidates.of(View.before(survey), [name])
+  for i, interface in candidates.interfaces {
+    invariant join_only(survey, links, name)
+    invariant every set: Set<DeclarationId> {
+      if all_have_name(survey, set, name) {
+        splits_none(set, links) == every done in candidates.interfaces[..i] {
+          every type_id in candidates.types {
+            interfaces.keeps_pair(survey, set, Pair { type_id, interface: done })
+          }
+        }
       }
     }
-  })
+
+    links.append(to_interface(survey, name, interface, candidates.types))
+  }
+
+  prove every set: Set<DeclarationId> {
+    every pair: Pair {
+      if all_have_name(survey, set, name)
+          and not (candidates.interfaces.has(pair.interface)
+            and candidates.types.has(pair.type_id)) {
+        interfaces.keeps_pair(survey, set, pair)
+      }
+    }
+  } by {
+    out_of_reach(survey, set, name, pair)
+  }
+
+  links
+}
+
+// A pair can't be split by renaming a name that one of its types doesn't have.
+proof fn out_of_reach(survey: Survey, set: Set<DeclarationId>, name: Str, pair: Pair) {
+  claim every shapes: Set<ShapeId> {
+    if all_have_name(survey, set, name)
+        and (shapes.has(pair.type_id) or shapes.has(pair.interface))
+        and View.before(survey).lack(shapes, [name]) {
+      interfaces.keeps_pair(survey, set, pair)
+    }
+  }
+}
+
+fn to_interface(survey: Survey, name: Str, interface: ShapeId, types: [ShapeId]) -> List<Link> {
+  require survey.shapes[interface].is_interface
+  claim join_only(survey, result, name)
+  claim every set: Set<DeclarationId> {
+    if all_have_name(survey, set, name) {
+      splits_none(set, result) == every type_id in types {
+        interfaces.keeps_pair(survey, set, Pair { type_id, interface })
+      }
+    }
+  }
+
+  var links = List<Link>()
+  for i, type_id in types {
+    invariant join_only(survey, links, name)
+    invariant every set: Set<DeclarationId> {
+      if all_have_name(survey, set, name) {
+        splits_none(set, links) == every done in types[..i] {
+          interfaces.keeps_pair(survey, set, Pair { type_id: done, interface })
+        }
+      }
+    }
+
+    links.append(by_pair(survey, name, Pair { type_id, interface }))
+  }
+
+  links
+}
+
+fn by_pair(survey: Survey, name: Str, pair: Pair) -> List<Link> {
+  require survey.shapes[pair.interface].is_interface
+  claim join_only(survey, result, name)
+  claim every set: Set<DeclarationId> {
+    if all_have_name(survey, set, name) {
+      splits_none(set, result) == interfaces.keeps_pair(survey, set, pair)
+    }
+  }
+
+  var links = List<Link>()
+  if pair.type_id == pair.interface or not pair.is_binding(survey.shapes) { return links }
+  methods = interfaces.implementation(View.before(survey), pair) else return links
+  members = survey.shapes[pair.interface].members
+  prove every i, wanted in members {
+    survey.has_name(wanted.declaration, name) == survey.has_name(methods[i], name)
+  }
+
+  for i, wanted in members {
+    invariant join_only(survey, links, name)
+    invariant every set: Set<DeclarationId> {
+      if all_have_name(survey, set, name) {
+        splits_none(set, links)
+          == every j in 0..i { set.has(members[j].declaration) == set.has(methods[j]) }
+      }
+    }
+
+    if survey.declarations[wanted.declaration].name == name {
+      links.push(Link { a: wanted.declaration, b: methods[i], reason: :implements(pair) })
+    }
+  }
 
   links
 }

@@ -27,11 +27,40 @@ fn member_name(text: Str, is_exported: Bool, package: Str) -> MemberName {
   MemberName { text, package: if is_exported { none } else { package } }
 }
 
+pub spec fn View.text_of(self, id: DeclarationId) -> Str? {
+  if @rename is some(rename) and rename.chosen.has(id) { return rename.to.text }
+  (try @survey.declarations.get(id)).name
+}
+
+// Whether none of these types has a member with one of the names, or embeds any type but these.
+pub spec fn View.lack(self, shapes: Set<ShapeId>, names: [Str]) -> Bool {
+  every id in shapes { @lacks(id, shapes, names) }
+}
+
+spec fn View.lacks(self, id: ShapeId, shapes: Set<ShapeId>, names: [Str]) -> Bool {
+  @survey.shapes.get(id) is some(shape)
+    and (every inner in shape.embedded { shapes.has(inner) })
+    and every member in shape.members {
+      @text_of(member.declaration) is some(text) and not names.has(text)
+    }
+}
+
 // The members with this name at the shallowest depth that has any. A selector needs exactly one. A
 // member is listed twice if several paths of that depth lead to it.
 pub fn View.select(self, shape: ShapeId, name: MemberName) -> List<Member> {
+  claim every member in result { @text_of(member.declaration) == some(name.text) }
+  claim every shapes: Set<ShapeId> {
+    if shapes.has(shape) and @lack(shapes, [name.text]) { result.is_empty() }
+  }
+
   var level: List<ShapeId> = [shape], seen = Set<ShapeId>()
   while not level.is_empty() {
+    invariant every shapes: Set<ShapeId> {
+      if shapes.has(shape) and @lack(shapes, [name.text]) {
+        every id in level { shapes.has(id) }
+      }
+    }
+
     found = level.flat_map(id => {
       @survey.shapes[id].members.filter(member => @name_of(member.declaration) == name)
     })
@@ -43,7 +72,19 @@ pub fn View.select(self, shape: ShapeId, name: MemberName) -> List<Member> {
     // many.
     var deeper = List<ShapeId>()
     for id in level {
+      invariant every shapes: Set<ShapeId> {
+        if shapes.has(shape) and @lack(shapes, [name.text]) {
+          every next in deeper { shapes.has(next) }
+        }
+      }
+
       for inner in @survey.shapes[id].embedded {
+        invariant every shapes: Set<ShapeId> {
+          if shapes.has(shape) and @lack(shapes, [name.text]) {
+            every next in deeper { shapes.has(next) }
+          }
+        }
+
         if not seen.has(inner) and deeper.count(other => other == inner) < 2 { deeper.push(inner) }
       }
     }
@@ -56,13 +97,22 @@ pub fn View.select(self, shape: ShapeId, name: MemberName) -> List<Member> {
 
 // Whether the type has a member with one of these names, at any depth, even if it's hidden.
 pub fn View.can_reach(self, shape: ShapeId, names: [Str]) -> Bool {
+  claim result or any shapes: Set<ShapeId> { shapes.has(shape) and @lack(shapes, names) }
+
   var waiting: List<ShapeId> = [shape], seen = Set.of([shape])
   while waiting.pop() is some(id) {
+    invariant seen.has(shape)
+    invariant every done in seen { waiting.has(done) or @lacks(done, seen, names) }
+
     if @survey.shapes[id].members.any(member => names.has(@name_of(member.declaration).text)) {
       return true
     }
 
-    for inner in @survey.shapes[id].embedded {
+    for count, inner in @survey.shapes[id].embedded {
+      invariant seen.has(shape)
+      invariant every i in 0..count { seen.has(@survey.shapes[id].embedded[i]) }
+      invariant every done in seen { done == id or waiting.has(done) or @lacks(done, seen, names) }
+
       if not seen.has(inner) { waiting.push(inner) }
       seen.add(inner)
     }

@@ -125,6 +125,10 @@ pub fn Survey.of(files: [Source], goroot: grants.Readable) -> Survey {
   survey
 }
 
+pub spec fn Survey.has_name(self, id: DeclarationId, name: Str) -> Bool {
+  @declarations.get(id) is some(declaration) and declaration.name == name
+}
+
 // The uses of the identifier that covers this byte.
 pub fn Survey.uses_at(self, byte: Place) -> List<Use> {
   @uses.filter(use => {
