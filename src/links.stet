@@ -43,10 +43,6 @@ pub fn group_of(start: DeclarationId, links: [Link]) -> Group {
   Group { chosen, followers }
 }
 
-pub spec fn all_have_name(survey: Survey, set: Set<DeclarationId>, name: Str) -> Bool {
-  every id in set { survey.has_name(id, name) }
-}
-
 // Whether both ends of each link have the name.
 spec fn join_only(survey: Survey, links: [Link], name: Str) -> Bool {
   every link in links {
@@ -54,14 +50,70 @@ spec fn join_only(survey: Survey, links: [Link], name: Str) -> Bool {
   }
 }
 
+// Whether these declarations can get a new name and leave nothing behind that's linked to them.
+pub spec fn is_closed(survey: Survey, set: Set<DeclarationId>) -> Bool {
+  splits_no_identifier(survey, set)
+    and interfaces.splits_no_methods(survey, set)
+    and structs.splits_no_fields(survey, set)
+}
+
+// Whether the set has all or none of the declarations that one identifier names.
+spec fn splits_no_identifier(survey: Survey, set: Set<DeclarationId>) -> Bool {
+  every a in survey.uses {
+    every b in survey.uses {
+      if a.identifier == b.identifier and survey.are_namesakes(a.declaration, b.declaration) {
+        set.has(a.declaration) == set.has(b.declaration)
+      }
+    }
+  }
+}
+
 // Every link between declarations that have this name.
 pub fn all_named(survey: Survey, name: Str) -> List<Link> {
+  claim join_only(survey, result, name)
+  claim every set: Set<DeclarationId> {
+    if survey.all_have_name(set, name) { splits_none(set, result) == is_closed(survey, set) }
+  }
+
   by_identifier(survey, name) + by_interface(survey, name) + by_struct(survey, name)
 }
 
 fn by_identifier(survey: Survey, name: Str) -> List<Link> {
+  claim join_only(survey, result, name)
+  claim every set: Set<DeclarationId> {
+    if survey.all_have_name(set, name) {
+      splits_none(set, result) == splits_no_identifier(survey, set)
+    }
+  }
+
   var links = List<Link>(), first_meaning = Map<IdentifierId, DeclarationId>()
-  for use in survey.uses {
+  for i, use in survey.uses {
+    invariant join_only(survey, links, name)
+    invariant every identifier, first in first_meaning {
+      survey.has_name(first, name) and any known in survey.uses {
+        known.identifier == identifier and known.declaration == first
+      }
+    }
+
+    invariant every set: Set<DeclarationId> {
+      if splits_no_identifier(survey, set) { splits_none(set, links) }
+    }
+
+    invariant every j in 0..i {
+      if survey.has_name(survey.uses[j].declaration, name) {
+        first_meaning.has(survey.uses[j].identifier)
+      }
+    }
+
+    invariant every set: Set<DeclarationId> {
+      every j in 0..i {
+        if splits_none(set, links) and survey.has_name(survey.uses[j].declaration, name) {
+          first_meaning.get(survey.uses[j].identifier) is some(first)
+            and set.has(first) == set.has(survey.uses[j].declaration)
+        }
+      }
+    }
+
     if survey.declarations[use.declaration].name != name { continue }
     first = first_meaning.get_or_insert(use.identifier, use.declaration)
     if first != use.declaration {
@@ -75,7 +127,7 @@ fn by_identifier(survey: Survey, name: Str) -> List<Link> {
 fn by_interface(survey: Survey, name: Str) -> List<Link> {
   claim join_only(survey, result, name)
   claim every set: Set<DeclarationId> {
-    if all_have_name(survey, set, name) {
+    if survey.all_have_name(set, name) {
       splits_none(set, result) == interfaces.splits_no_methods(survey, set)
     }
   }
@@ -85,7 +137,7 @@ fn by_interface(survey: Survey, name: Str) -> List<Link> {
   for i, interface in candidates.interfaces {
     invariant join_only(survey, links, name)
     invariant every set: Set<DeclarationId> {
-      if all_have_name(survey, set, name) {
+      if survey.all_have_name(set, name) {
         splits_none(set, links) == every done in candidates.interfaces[..i] {
           every type_id in candidates.types {
             interfaces.keeps_pair(survey, set, Pair { type_id, interface: done })
@@ -99,7 +151,7 @@ fn by_interface(survey: Survey, name: Str) -> List<Link> {
 
   prove every set: Set<DeclarationId> {
     every pair: Pair {
-      if all_have_name(survey, set, name)
+      if survey.all_have_name(set, name)
           and not (candidates.interfaces.has(pair.interface)
             and candidates.types.has(pair.type_id)) {
         interfaces.keeps_pair(survey, set, pair)
@@ -115,7 +167,7 @@ fn by_interface(survey: Survey, name: Str) -> List<Link> {
 // A pair can't be split by renaming a name that one of its types doesn't have.
 proof fn out_of_reach(survey: Survey, set: Set<DeclarationId>, name: Str, pair: Pair) {
   claim every shapes: Set<ShapeId> {
-    if all_have_name(survey, set, name)
+    if survey.all_have_name(set, name)
         and (shapes.has(pair.type_id) or shapes.has(pair.interface))
         and View.before(survey).lack(shapes, [name]) {
       interfaces.keeps_pair(survey, set, pair)
@@ -127,7 +179,7 @@ fn to_interface(survey: Survey, name: Str, interface: ShapeId, types: [ShapeId])
   require survey.shapes[interface].is_interface
   claim join_only(survey, result, name)
   claim every set: Set<DeclarationId> {
-    if all_have_name(survey, set, name) {
+    if survey.all_have_name(set, name) {
       splits_none(set, result) == every type_id in types {
         interfaces.keeps_pair(survey, set, Pair { type_id, interface })
       }
@@ -138,7 +190,7 @@ fn to_interface(survey: Survey, name: Str, interface: ShapeId, types: [ShapeId])
   for i, type_id in types {
     invariant join_only(survey, links, name)
     invariant every set: Set<DeclarationId> {
-      if all_have_name(survey, set, name) {
+      if survey.all_have_name(set, name) {
         splits_none(set, links) == every done in types[..i] {
           interfaces.keeps_pair(survey, set, Pair { type_id: done, interface })
         }
@@ -155,7 +207,7 @@ fn by_pair(survey: Survey, name: Str, pair: Pair) -> List<Link> {
   require survey.shapes[pair.interface].is_interface
   claim join_only(survey, result, name)
   claim every set: Set<DeclarationId> {
-    if all_have_name(survey, set, name) {
+    if survey.all_have_name(set, name) {
       splits_none(set, result) == interfaces.keeps_pair(survey, set, pair)
     }
   }
@@ -171,7 +223,7 @@ fn by_pair(survey: Survey, name: Str, pair: Pair) -> List<Link> {
   for i, wanted in members {
     invariant join_only(survey, links, name)
     invariant every set: Set<DeclarationId> {
-      if all_have_name(survey, set, name) {
+      if survey.all_have_name(set, name) {
         splits_none(set, links)
           == every j in 0..i { set.has(members[j].declaration) == set.has(methods[j]) }
       }
@@ -186,13 +238,54 @@ fn by_pair(survey: Survey, name: Str, pair: Pair) -> List<Link> {
 }
 
 fn by_struct(survey: Survey, name: Str) -> List<Link> {
+  claim join_only(survey, result, name)
+  claim every set: Set<DeclarationId> {
+    if survey.all_have_name(set, name) {
+      splits_none(set, result) == structs.splits_no_fields(survey, set)
+    }
+  }
+
   var links = List<Link>()
-  for twins in structs.twins_with_field(survey, name) {
-    for i, member in survey.shapes[twins.a].members {
-      if member.form is :field(_) and survey.declarations[member.declaration].name == name {
-        other = survey.shapes[twins.b].members[i].declaration
-        links.push(Link { a: member.declaration, b: other, reason: :same_fields(twins) })
+  all_twins = structs.twins_with_field(survey, name)
+  for i, twins in all_twins {
+    invariant join_only(survey, links, name)
+    invariant every set: Set<DeclarationId> {
+      if survey.all_have_name(set, name) {
+        splits_none(set, links)
+          == every done in all_twins[..i] { structs.keeps_twins(survey, set, done) }
       }
+    }
+
+    links.append(by_twins(survey, name, twins))
+  }
+
+  links
+}
+
+fn by_twins(survey: Survey, name: Str, twins: Twins) -> List<Link> {
+  claim join_only(survey, result, name)
+  claim every set: Set<DeclarationId> {
+    if survey.all_have_name(set, name) {
+      splits_none(set, result) == structs.keeps_twins(survey, set, twins)
+    }
+  }
+
+  var links = List<Link>()
+  for i, member in survey.shapes[twins.a].members {
+    invariant join_only(survey, links, name)
+    invariant every set: Set<DeclarationId> {
+      if survey.all_have_name(set, name) {
+        splits_none(set, links) == every j in 0..i { structs.keeps_field(survey, set, twins, j) }
+      }
+    }
+
+    if member.form is :field(_) and survey.declarations[member.declaration].name == name {
+      other = survey.shapes[twins.b].members[i]
+      if other.form is not :field(_) or survey.declarations[other.declaration].name != name {
+        panic("twins have the same fields")
+      }
+
+      links.push(Link { a: member.declaration, b: other.declaration, reason: :same_fields(twins) })
     }
   }
 

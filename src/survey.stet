@@ -129,6 +129,14 @@ pub spec fn Survey.has_name(self, id: DeclarationId, name: Str) -> Bool {
   @declarations.get(id) is some(declaration) and declaration.name == name
 }
 
+pub spec fn Survey.all_have_name(self, ids: Set<DeclarationId>, name: Str) -> Bool {
+  every id in ids { @has_name(id, name) }
+}
+
+pub spec fn Survey.are_namesakes(self, a: DeclarationId, b: DeclarationId) -> Bool {
+  @declarations.get(a) is some(declaration) and @has_name(b, declaration.name)
+}
+
 // The uses of the identifier that covers this byte.
 pub fn Survey.uses_at(self, byte: Place) -> List<Use> {
   @uses.filter(use => {
