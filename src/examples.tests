@@ -1,9 +1,10 @@
 // Helpers for writing a small Go module in a test.
 import grants
 import ./planner
-import ./renames { Refusal }
+import ./renames { Program, Refusal }
+import ./requests { Request }
 import ./sources { Position, Source }
-import ./survey { Survey }
+import ./survey { DeclarationId, Survey }
 
 // Splits the text at lines such as "-- p/a.go --". What comes before the first of them is a.go, in
 // the package m. The module's path is m too.
@@ -25,6 +26,15 @@ pub fn module_of(text: Str) -> List<Source> {
 }
 
 pub fn survey_of(files: [Source]) -> Survey { Survey.of(files, grants.readable("testdata/goroot")) }
+
+// Points at the place where something is declared.
+pub fn request_for(program: Program, id: DeclarationId, name: Str) -> Request {
+  :identifier(identifier) =
+    program.survey.declarations[id].origin else panic("the module declares it")
+
+  place = program.survey.identifiers[identifier]
+  Request { position: program.files[place.file].position_of(place.offset), name }
+}
 
 // An example marks each identifier that should change with ‹ and ›, or the one that the developer
 // points at with « and ».
@@ -50,7 +60,11 @@ fn pointed_at(example: Str) -> Position {
 
 fn plan(example: Str, name: Str) -> planner.Outcome {
   files = module_of(unmarked(example))
-  planner.plan(files, pointed_at(example), name, grants.readable("testdata/goroot"))
+  planner.plan(
+    files,
+    Request { position: pointed_at(example), name },
+    grants.readable("testdata/goroot"),
+  )
 }
 
 fn contents(files: [Source]) -> List<Text> { files.map(file => file.bytes.utf8_lossy()) }

@@ -30,6 +30,10 @@ pub fn group_of(start: DeclarationId, links: [Link]) -> Group {
     if other.has(start) and splits_none(other, links) { other.has_all(result.chosen) }
   }
 
+  claim every id in result.chosen {
+    id == start or any link in links { id == link.a or id == link.b }
+  }
+
   var chosen = Set.of([start]), followers = List<Follower>()
   while links.any(link => chosen.has(link.a) != chosen.has(link.b)) {
     for link in links {

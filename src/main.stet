@@ -9,6 +9,7 @@ import system
 import ./planner
 import ./plans
 import ./renames { Refusal }
+import ./requests { Request }
 import ./sources { Position }
 
 // Prints a patch that gives the identifier at FILE:LINE:COLUMN a new name throughout a Go module.
@@ -27,12 +28,12 @@ claim before io.write_stdout(bytes) {
   any plans.Plan.patch(_) returned patch { patch == bytes }
 }
 
-fn run(module: Path, position: Position, name: Str) {
+fn run(module: Path, request: Request) {
   claim if fails Refusal(_) { io.write_stdout never called }
   claim never uses Stdout except [io.write_stdout]
 
   goroot = grants.readable(settings.path("GOROOT") else "/usr/local/go")
-  outcome = planner.plan(sources.read_module(module), position, name, goroot)
+  outcome = planner.plan(sources.read_module(module), request, goroot)
   io.write_stdout(outcome.plan.patch()) catch error { fail LostOutput { error } }
   for line in outcome.summary { Log.line(system.unquoted_line(line)) }
 }
@@ -44,7 +45,7 @@ fn main() -> u8 {
   position = Position.parse(options.position)
     else return cli.report(cli.invalid("saferename", "a position looks like shapes/circle.go:12:6"))
 
-  run(options.module.path(), position, options.name) catch failure {
+  run(options.module.path(), Request { position, name: options.name }) catch failure {
     return match failure {
       Refusal(refusal) =>
         io.report(1, "saferename: refused: {system.unquoted_line(refusal.reason)}")

@@ -8,31 +8,29 @@ import ./members
 import ./plans { Plan }
 import ./privacy
 import ./renames { Name, Program, Refusal, Rename }
+import ./requests { Request }
 import ./roles
 import ./scopes
 import ./sources { Position, Source }
 import ./survey { DeclarationId, Place }
 
-data Proposal { rename: Rename, target: DeclarationId, followers: List<Follower> }
+data Proposal { rename: Rename, followers: List<Follower> }
 
 // The summary tells the developer what the plan does, a line at a time.
 pub data Outcome { plan: Plan, summary: List<Text> }
 
-pub fn plan(
-  take files: List<Source>,
-  position: Position,
-  name: Str,
-  goroot: grants.Readable,
-) -> Outcome {
-  to = Name.of(name)
+pub fn plan(take files: List<Source>, request: Request, goroot: grants.Readable) -> Outcome {
+  to = Name.of(request.name)
   program = Program.of(files, goroot)
-  proposal = propose(program, target_at(program, position), to)
+  proposal = propose(program, target_at(program, request.position), to)
   if obstacle(program, proposal.rename) is some(reason) { fail Refusal { reason } }
   summary = summarize(program, proposal)
-  Outcome { plan: Plan.confirm(program, proposal.rename, goroot), summary }
+  Outcome { plan: Plan.confirm(request, program, proposal.rename, goroot), summary }
 }
 
 fn target_at(program: Program, position: Position) -> DeclarationId {
+  claim if succeeds { requests.is_named_at(program, position, result) }
+
   // Many modules don't compile for every platform, so only this machine's build has to.
   problems = program.survey.problems
   if problems.first_where(found => found.compilation.other_build is none) is some(problem) {
@@ -52,6 +50,9 @@ fn target_at(program: Program, position: Position) -> DeclarationId {
 }
 
 fn propose(program: Program, target: DeclarationId, take to: Name) -> Proposal {
+  claim if succeeds { result.rename.target == target and result.rename.to == to }
+  claim if succeeds { requests.is_whole_group(program.survey, result.rename) }
+
   from = Name.of(program.survey.declarations[target].name)
   if from == to {
     fail Refusal { reason: "{program.describe(target)} already has that name" }
@@ -74,7 +75,7 @@ fn propose(program: Program, target: DeclarationId, take to: Name) -> Proposal {
     }
   }
 
-  Proposal { rename: Rename { chosen: group.chosen, from, to }, target, followers: group.followers }
+  Proposal { rename: Rename { target, chosen: group.chosen, from, to }, followers: group.followers }
 }
 
 fn obstacle(program: Program, rename: Rename) -> Text? {
@@ -91,7 +92,7 @@ fn summarize(program: Program, proposal: Proposal) -> List<Text> {
   files = Set.of(identifiers.map(id => program.survey.identifiers[id].file))
   extent = "{identifiers.size.with_noun("identifier", "identifiers")} in {files.size.with_noun("file", "files")}"
   var lines: List<Text> = [
-    "Renames {program.describe(proposal.target)} to {proposal.rename.to.text}: {extent}.",
+    "Renames {program.describe(proposal.rename.target)} to {proposal.rename.to.text}: {extent}.",
   ]
 
   for follower in proposal.followers { lines.push("Also renames {follower.explain(program)}.") }

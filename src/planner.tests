@@ -1,4 +1,4 @@
-import ./examples { expect_renamed, module_of, refusal_of, survey_of }
+import ./examples { expect_renamed, module_of, refusal_of, request_for, survey_of }
 
 test "a declaration and its uses change, and nothing else that's spelled like them" {
   expect_renamed(
@@ -233,7 +233,7 @@ fn expect_agreement_with_go(text: Str) {
     for letter in Letter.all.filter(other => other.name != declaration.name) {
       rename = propose(program, id, Name.of(letter.name)).rename
       is_confirmed = {
-        _ = Plan.confirm(program, rename, goroot)
+        _ = Plan.confirm(request_for(program, id, letter.name), program, rename, goroot)
         true
       } catch Refusal(_) {
         false

@@ -1,19 +1,29 @@
 // A Plan is a rename that has been made in memory and checked. The rest of the program only
 // proposes one, and a mistake there can't get past the claims here.
 import grants
+import ./interfaces
 import ./patch
 import ./privacy
 import ./renames { Program, Refusal, Rename }
+import ./requests { Request }
 import ./rewrite
 import ./sources { Source }
 import ./survey { DeclarationId, IdentifierId, Place, Problem, Survey, Use }
 
 pub type Plan {
+  pub readonly request: Request,
   pub readonly rename: Rename,
   pub readonly before: Program,
   pub readonly after: Program,
   offsets: List<List<Size>>,  // for each file, where the chosen identifiers were
 }
+  // **As requested.** The name that was given goes to the declaration at the position, to those
+  // that are linked to it, and to no others.
+  claim @request.is_met_by(@before, @rename)
+
+  // **Together or not at all.** A method is chosen just if those that an interface ties it to are.
+  claim interfaces.splits_no_methods(@before.survey, @rename.chosen)
+
   // **Same meaning.** Every use refers to the same declaration as before.
   claim has_same_meaning(@before.survey, @after.survey)
 
@@ -71,7 +81,14 @@ spec fn has_same_meaning(before: Survey, after: Survey) -> Bool {
 }
 
 // Makes the rename, has Go check the result from scratch, and compares the two surveys.
-pub fn Plan.confirm(take before: Program, take rename: Rename, goroot: grants.Readable) -> Plan {
+pub fn Plan.confirm(
+  request: Request,
+  take before: Program,
+  take rename: Rename,
+  goroot: grants.Readable,
+) -> Plan {
+  proved require request.is_met_by(before, rename)
+
   if privacy.outside_use(before, rename) is some(reason) { fail Refusal { reason } }
   offsets = chosen_offsets(before, rename)
   after = Program.of(renamed_files(before.files, offsets, rename), goroot)
@@ -80,7 +97,7 @@ pub fn Plan.confirm(take before: Program, take rename: Rename, goroot: grants.Re
   }
 
   require_same_meaning(before, after)
-  Plan { rename, before, after, offsets }
+  Plan { request, rename, before, after, offsets }
 }
 
 fn is_new(problem: Problem, before: Survey) -> Bool {

@@ -1,4 +1,4 @@
-import ./examples { module_of }
+import ./examples { module_of, request_for }
 import ./renames { Name }
 
 // Renames the first declaration that has the name, with none of the planner's checks.
@@ -9,8 +9,9 @@ fn confirm(text: Str, from: Str, to: Str) -> Plan {
     use => program.survey.declarations[use.declaration].name == from
   ) else panic("the test names a declaration")
 
-  rename = Rename { chosen: Set.of([use.declaration]), from: Name.of(from), to: Name.of(to) }
-  Plan.confirm(program, rename, goroot)
+  target = use.declaration
+  rename = Rename { target, chosen: Set.of([target]), from: Name.of(from), to: Name.of(to) }
+  Plan.confirm(request_for(program, target, to), program, rename, goroot)
 }
 
 test "a capture that still compiles is refused" {

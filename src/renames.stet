@@ -17,6 +17,8 @@ pub fn Program.of(take files: List<Source>, goroot: grants.Readable) -> Program 
 pub data Name { text: Text, is_exported: Bool }
 
 pub fn Name.of(text: Str) -> Name {
+  claim if succeeds { result.text == text }
+
   spelling = Go.classify(text)
   if spelling == :not_an_identifier or text == "_" {
     fail Refusal { reason: "\"{text}\" isn't a name that Go code can refer to" }
@@ -25,8 +27,8 @@ pub fn Name.of(text: Str) -> Name {
   Name { text, is_exported: spelling == :exported }
 }
 
-// `chosen` has the declarations that get the new name.
-pub data Rename { chosen: Set<DeclarationId>, from: Name, to: Name }
+// `chosen` has the declarations that get the new name, and `target` is the one that was pointed at.
+pub data Rename { target: DeclarationId, chosen: Set<DeclarationId>, from: Name, to: Name }
 
 pub fn Rename.uses(self, survey: Survey) -> List<Use> {
   survey.uses.filter(use => @chosen.has(use.declaration))
