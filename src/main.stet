@@ -7,7 +7,7 @@ import io
 import settings
 import system
 import ./planner
-import ./plans
+import ./patch
 import ./renames { Refusal }
 import ./requests { Request }
 import ./sources { Position }
@@ -24,8 +24,21 @@ Options is cli.Cli {
 claim never uses files except [files.read]
 claim never uses programs
 
+claim never uses Stdout except [io.write_stdout, cli.read, cli.report]  // Those two print help.
+
+// **The patch is the plan's,** for the module, the position and the name on the command line.
 claim before io.write_stdout(bytes) {
-  any plans.Plan.patch(_) returned patch { patch == bytes }
+  any cli.read<Options>(_, _, _, _, _) returned options {
+    any sources.read_module(folder) returned files {
+      any planner.plan(_, _, _) returned outcome {
+        folder == options.module.path()
+          and outcome.plan.before.files == files
+          and Position.parse(options.position) == some(outcome.plan.request.position)
+          and outcome.plan.request.name == options.name
+          and patch.changes_files(bytes, files, outcome.plan.after.files)
+      }
+    }
+  }
 }
 
 fn run(module: Path, request: Request) {
@@ -41,6 +54,10 @@ fn run(module: Path, request: Request) {
 data LostOutput { error: io.Error }
 
 fn main() -> u8 {
+  claim io.write_stdout.calls.size <= 1
+  claim if planner.plan failed Refusal(_) { result == 1 and io.write_stdout never called }
+  claim if planner.plan called { (result == 0) == (io.write_stdout returned _) }
+
   options = cli.read<Options>("saferename") catch e { return cli.report(e) }
   position = Position.parse(options.position)
     else return cli.report(cli.invalid("saferename", "a position looks like shapes/circle.go:12:6"))

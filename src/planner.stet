@@ -20,6 +20,10 @@ data Proposal { rename: Rename, followers: List<Follower> }
 pub data Outcome { plan: Plan, summary: List<Text> }
 
 pub fn plan(take files: List<Source>, request: Request, goroot: grants.Readable) -> Outcome {
+  claim if succeeds {
+    result.plan.request == request and result.plan.before.files == files
+  }
+
   to = Name.of(request.name)
   program = Program.of(files, goroot)
   proposal = propose(program, target_at(program, request.position), to)

@@ -88,6 +88,9 @@ pub fn Plan.confirm(
   goroot: grants.Readable,
 ) -> Plan {
   proved require request.is_met_by(before, rename)
+  claim if succeeds {
+    result.request == request and result.before.files == before.files
+  }
 
   if privacy.outside_use(before, rename) is some(reason) { fail Refusal { reason } }
   offsets = chosen_offsets(before, rename)

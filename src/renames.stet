@@ -10,14 +10,26 @@ pub data Refusal { reason: Text }
 pub type Program { pub readonly files: List<Source>, pub readonly survey: Survey }
 
 pub fn Program.of(take files: List<Source>, goroot: grants.Readable) -> Program {
+  claim if succeeds {
+    result.files == files
+      and any Go.survey(asked, _) returned answer {
+        asked == files and answer == :ok(result.survey)
+      }
+  }
+
   survey = Survey.of(files, goroot)
   Program { files, survey }
 }
 
-pub data Name { text: Text, is_exported: Bool }
+pub data Name { pub readonly text: Text, pub readonly is_exported: Bool }
 
 pub fn Name.of(text: Str) -> Name {
-  claim if succeeds { result.text == text }
+  claim if succeeds {
+    result.text == text
+      and any Go.classify(asked) returned spelling {
+        asked == text and spelling == if result.is_exported { :exported } else { :private }
+      }
+  }
 
   spelling = Go.classify(text)
   if spelling == :not_an_identifier or text == "_" {
