@@ -34,6 +34,7 @@ pub fn plan(take files: List<Source>, request: Request, goroot: grants.Readable)
 
 fn target_at(program: Program, position: Position) -> DeclarationId {
   claim if succeeds { requests.is_named_at(program, position, result) }
+  claim if succeeds { program.survey.compiles_here() }
 
   // Many modules don't compile for every platform, so only this machine's build has to.
   problems = program.survey.problems

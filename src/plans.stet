@@ -27,7 +27,9 @@ pub type Plan {
   // **Same meaning.** Every use refers to the same declaration as before.
   claim has_same_meaning(@before.survey, @after.survey)
 
-  // **Still compiles.** A package only has an error in a build where it had one already.
+  // **Still compiles.** This machine's build has no error. In any other, a package only has an
+  // error if it had one there already.
+  claim @before.survey.compiles_here() and @after.survey.compiles_here()
   claim every problem in @after.survey.problems {
     any known in @before.survey.problems { known.compilation == problem.compilation }
   }
@@ -87,7 +89,7 @@ pub fn Plan.confirm(
   take rename: Rename,
   goroot: grants.Readable,
 ) -> Plan {
-  proved require request.is_met_by(before, rename)
+  proved require request.is_met_by(before, rename) and before.survey.compiles_here()
   claim if succeeds {
     result.request == request and result.before.files == before.files
   }

@@ -125,6 +125,10 @@ pub fn Survey.of(files: [Source], goroot: grants.Readable) -> Survey {
   survey
 }
 
+pub spec fn Survey.compiles_here(self) -> Bool {
+  every problem in @problems { problem.compilation.other_build is not none }
+}
+
 pub spec fn Survey.has_name(self, id: DeclarationId, name: Str) -> Bool {
   @declarations.get(id) is some(declaration) and declaration.name == name
 }
