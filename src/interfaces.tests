@@ -1,4 +1,4 @@
-import ./examples { expect_renamed, refusal_of }
+import ./examples { expect_renamed, module_of, refusal_of, survey_of }
 
 test "an interface's method and its implementations change together" {
   example = `
@@ -140,4 +140,118 @@ test "calls can't fall through to an embedded method" {
 
   expect refusal_of(example, "Count")
     == "as io.Writer, m.Counter would use method Write of package io, and not method Write (a.go:4:16)"
+}
+
+// The claims on a plan rest on `implementation`, so the tests below compare it with Go's compiler.
+// Each question for Go is a package of its own, which compiles just if the answer is yes.
+fn question(package: Str, type_name: Str, interface: Str, methods: [Text]) -> Text {
+  selectors = methods.map(method => "var _ = (*m.{type_name}).{method}\n").join("")
+  assignment = "var _ m.{interface} = (*m.{type_name})(nil)"
+  "-- {package}/q.go --\npackage {package}\nimport \"m\"\n{assignment}\n{selectors}"
+}
+
+// The methods that the question's selectors found, or none if it doesn't compile.
+fn go_answer(survey: Survey, package: Str) -> List<DeclarationId>? {
+  if survey.problems.any(problem => problem.compilation.package == "m/{package}") { return none }
+  file = survey.packages.find_where(found => found?.name == package) else panic("it was checked")
+  survey.uses
+    .filter(use => survey.identifiers[use.identifier].file == file)
+    .map(use => use.declaration)
+    .filter(id => survey.declarations[id].kind == :method)
+}
+
+fn our_answer(survey: Survey, type_name: Str, interface: Str) -> List<DeclarationId>? {
+  pair = Pair { type_id: shape_named(survey, type_name), interface: shape_named(survey, interface) }
+  implementation(View.before(survey), pair)
+}
+
+fn shape_named(survey: Survey, name: Str) -> ShapeId {
+  survey.shapes.find_where(shape => shape.name.cut('[').0 == "m.{name}")
+    else panic("the module declares it")
+}
+
+type Holding = nothing | field | method | pointer_method | other_signature
+data Struct { a: Holding, b: Holding, embeds: [Bool; 4], embeds_interface: Bool }
+
+fn declaration_of(owner: Str, shape: Struct) -> Text {
+  var fields = "", methods = ""
+  for i, is_embedded in shape.embeds {
+    if is_embedded { fields.add("*T{i}\n") }
+  }
+
+  if shape.embeds_interface { fields.add("IA\n") }
+  for (name, holding) in [("A", shape.a), ("B", shape.b)] {
+    match holding {
+      :nothing => {}
+      :field => fields.add("{name} func()\n")
+      :method => methods.add("func ({owner}) {name}() \{}\n")
+      :pointer_method => methods.add("func (*{owner}) {name}() \{}\n")
+      :other_signature => methods.add("func ({owner}) {name}(int) \{}\n")
+    }
+  }
+
+  "type {owner} struct \{\n{fields}}\n{methods}"
+}
+
+test "among embedded fields, a type implements an interface with the methods that Go finds" (
+  types: [Struct; 4],
+) {
+  set_time_limit(120s)
+  interfaces: List<(Text, List<Text>)> = [("IA", ["A"]), ("IB", ["B"]), ("IAB", ["A", "B"])]
+  var text = "type IA interface\{ A() }; type IB interface\{ B() }; type IAB interface\{ IA; IB }\n"
+  for i, shape in types { text.add(declaration_of("T{i}", shape)) }
+  for i in 0..types.size {
+    for (name, methods) in interfaces { text.add(question("q{i}{name}", "T{i}", name, methods)) }
+  }
+
+  survey = survey_of(module_of(text))
+  expect survey.problems.first_where(problem => problem.compilation.package == "m") == none
+  for i in 0..types.size {
+    for (name, _) in interfaces {
+      expect our_answer(survey, "T{i}", name) == go_answer(survey, "q{i}{name}")
+    }
+  }
+}
+
+// Many of these are one type in two spellings, or two types that differ in one detail.
+const spellings = """
+  int | Alias | (int) | Named | other.Named | int32 | rune | byte | uint8 | error | Error
+  *int | *Alias | **int | []int | [2]int | [1 + 1]Alias | [3]int | chan int | <-chan int
+  chan<- int | map[int]byte | map[Alias]uint8 | map[byte]int | Box[int] | Box[Alias] | Box[byte]
+  Slice[int] | func(int) | func(x Alias) | func() int | func() (x int) | func([]int) | func(...int)
+  func(int, int) | func(x, y int) | func(int) int | struct\{ x int } | struct\{ x Alias }
+  struct\{ y int } | struct\{} | any | interface\{} | interface\{ Error() string }
+  interface\{ error } | interface\{ a(); b() } | interface\{ b(); a() } | interface\{ a() }
+  """
+
+test "signatures match just when Go says so, and a type parameter can stand for any part" {
+  set_time_limit(120s)
+  types = spellings.replace("\n", " | ").split_text(" | ").list()
+  var text = `
+    import "m/other"
+    type ( Alias = int; Named int; Error = error; Box[T any] struct{}; Slice[T any] = []T )
+
+    `
+
+  for i, spelling in types {
+    generic = spelling.replace("(int", "(P").replace("]int", "]P").replace("[int", "[P")
+    text.add("type I{i} interface\{ M({spelling}) }\n")
+    text.add("type T{i} int; func (T{i}) M({spelling}) \{}\n")
+    text.add("type G{i}[P comparable] int; func (G{i}[P]) M({generic}) \{}\n")
+  }
+
+  text.add("-- other/other.go --\npackage other\ntype Named int\n")
+  for i in 0..types.size {
+    for j in 0..types.size { text.add(question("q{i}_{j}", "T{i}", "I{j}", [])) }
+  }
+
+  survey = survey_of(module_of(text))
+  expect survey.problems.first_where(problem => problem.compilation.package == "m") == none
+  for i, has in types {
+    for j, needs in types {
+      is_same = go_answer(survey, "q{i}_{j}") is not none
+      expect (has, needs, our_answer(survey, "T{i}", "I{j}") is not none) == (has, needs, is_same)
+      if is_same { expect our_answer(survey, "G{i}", "I{j}") is not none }
+    }
+  }
 }
