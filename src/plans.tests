@@ -43,6 +43,23 @@ test "a broken test doesn't excuse a new error in its package" {
   }
 }
 
+test "a name that another package uses isn't made private" {
+  expect confirm(
+    "var X int\n-- p/p.go --\npackage p\nimport \"m\"\nvar _ = m.X",
+    "X",
+    "x",
+  ) fails Refusal {
+    reason: "variable X (a.go:2:5) would become private, but package m/p uses it at p/p.go:3:11",
+  }
+}
+
+test "code that would start to compile in another build is refused" {
+  other = "-- a_plan9.go --\npackage m\nvar _ = y"
+  expect confirm("var x int\n{other}", "x", "y") fails Refusal {
+    reason: "the name at a.go:2:5 would gain or lose a meaning",
+  }
+}
+
 test "the patch has only the files that change" {
   expect confirm("var x int\n-- b.go --\npackage m", "x", "y").patch().utf8()
     == "--- a/a.go\n+++ b/a.go\n@@ -1,2 +1,2 @@\n package m\n-var x int\n+var y int\n"

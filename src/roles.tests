@@ -27,6 +27,14 @@ test "a test stays a test" {
   expect_renamed(function_in("p_test.go", "p", "TestSum"), each("TestTotal", "Test_total", "Test"))
 }
 
+test "a benchmark and a fuzz test stay what they are" {
+  expect refusal_of(function_in("p_test.go", "p", "BenchmarkSum"), "timeSum")
+    == "function BenchmarkSum (p/p_test.go:2:6) would no longer be a benchmark"
+
+  expect refusal_of(function_in("p_test.go", "p", "FuzzSum"), "trySum")
+    == "function FuzzSum (p/p_test.go:2:6) would no longer be a fuzz test"
+}
+
 test "those names are ordinary anywhere else" {
   expect_renamed(function_in("p.go", "p", each("main", "TestSum")), "run")
   expect_renamed(`type T int; func (T) «setup»() {}`, "init")

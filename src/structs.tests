@@ -29,3 +29,14 @@ test "a conversion to a struct from outside pins its fields" {
   expect refusal_of(`import "io"; type A struct{ «Size» int }; var _ = io.Info(A{})`, "Length")
     == "it would have to reach outside the module, to field Size of package io, because m.A has to match io.Info"
 }
+
+test "structs that only look alike are left alone" {
+  other = each(
+    `var b struct{ x int }`,
+    `var b struct{ x, y, z int }`,
+    `var b struct{ y, x int }`,
+    "-- p/p.go --\npackage p\nvar b struct\{ x, y int }",
+  )
+
+  expect_renamed("var a struct\{ «x», y int }\n{other}", "left")
+}
