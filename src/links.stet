@@ -30,6 +30,7 @@ pub fn group_of(start: DeclarationId, links: [Link]) -> Group {
     if other.has(start) and splits_none(other, links) { other.has_all(result.chosen) }
   }
 
+  // So each one was found in a link, which tells what its name is.
   claim every id in result.chosen {
     id == start or any link in links { id == link.a or id == link.b }
   }
@@ -72,7 +73,8 @@ spec fn splits_no_identifier(survey: Survey, set: Set<DeclarationId>) -> Bool {
   }
 }
 
-// Every link between declarations that have this name.
+// Every link between declarations that have this name, and no other: a set of those declarations
+// is closed just if it splits none of the links. Each kind of link has the same claims below.
 pub fn all_named(survey: Survey, name: Str) -> List<Link> {
   claim join_only(survey, result, name)
   claim every set: Set<DeclarationId> {
@@ -92,7 +94,6 @@ fn by_identifier(survey: Survey, name: Str) -> List<Link> {
 
   var links = List<Link>(), first_meaning = Map<IdentifierId, DeclarationId>()
   for i, use in survey.uses {
-    invariant join_only(survey, links, name)
     invariant every identifier, first in first_meaning {
       survey.has_name(first, name) and any known in survey.uses {
         known.identifier == identifier and known.declaration == first
@@ -101,12 +102,6 @@ fn by_identifier(survey: Survey, name: Str) -> List<Link> {
 
     invariant every set: Set<DeclarationId> {
       if splits_no_identifier(survey, set) { splits_none(set, links) }
-    }
-
-    invariant every j in 0..i {
-      if survey.has_name(survey.uses[j].declaration, name) {
-        first_meaning.has(survey.uses[j].identifier)
-      }
     }
 
     invariant every set: Set<DeclarationId> {
@@ -139,7 +134,6 @@ fn by_interface(survey: Survey, name: Str) -> List<Link> {
   var links = List<Link>()
   candidates = Candidates.of(View.before(survey), [name])
   for i, interface in candidates.interfaces {
-    invariant join_only(survey, links, name)
     invariant every set: Set<DeclarationId> {
       if survey.all_have_name(set, name) {
         splits_none(set, links) == every done in candidates.interfaces[..i] {
@@ -191,16 +185,7 @@ fn to_interface(survey: Survey, name: Str, interface: ShapeId, types: [ShapeId])
   }
 
   var links = List<Link>()
-  for i, type_id in types {
-    invariant join_only(survey, links, name)
-    invariant every set: Set<DeclarationId> {
-      if survey.all_have_name(set, name) {
-        splits_none(set, links) == every done in types[..i] {
-          interfaces.keeps_pair(survey, set, Pair { type_id: done, interface })
-        }
-      }
-    }
-
+  for type_id in types {
     links.append(by_pair(survey, name, Pair { type_id, interface }))
   }
 
@@ -220,12 +205,7 @@ fn by_pair(survey: Survey, name: Str, pair: Pair) -> List<Link> {
   if pair.type_id == pair.interface or not pair.is_binding(survey.shapes) { return links }
   methods = interfaces.implementation(View.before(survey), pair) else return links
   members = survey.shapes[pair.interface].members
-  prove every i, wanted in members {
-    survey.has_name(wanted.declaration, name) == survey.has_name(methods[i], name)
-  }
-
   for i, wanted in members {
-    invariant join_only(survey, links, name)
     invariant every set: Set<DeclarationId> {
       if survey.all_have_name(set, name) {
         splits_none(set, links)
@@ -252,7 +232,6 @@ fn by_struct(survey: Survey, name: Str) -> List<Link> {
   var links = List<Link>()
   all_twins = structs.twins_with_field(survey, name)
   for i, twins in all_twins {
-    invariant join_only(survey, links, name)
     invariant every set: Set<DeclarationId> {
       if survey.all_have_name(set, name) {
         splits_none(set, links)
@@ -277,11 +256,6 @@ fn by_twins(survey: Survey, name: Str, twins: Twins) -> List<Link> {
   var links = List<Link>()
   for i, member in survey.shapes[twins.a].members {
     invariant join_only(survey, links, name)
-    invariant every set: Set<DeclarationId> {
-      if survey.all_have_name(set, name) {
-        splits_none(set, links) == every j in 0..i { structs.keeps_field(survey, set, twins, j) }
-      }
-    }
 
     if member.form is :field(_) and survey.declarations[member.declaration].name == name {
       other = survey.shapes[twins.b].members[i]

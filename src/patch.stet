@@ -57,6 +57,7 @@ pub fn for_files(before: [Source], after: [Source]) -> List<u8> {
 
   var text = List<u8>()
   for id, file in before {
+    // The text so far is a whole patch for the files so far.
     invariant changes_files(text, before[..id], after[..id])
 
     if file == after[id] { continue }
@@ -105,10 +106,6 @@ proof fn one_more_file(earlier: [u8], part: [u8], before: [Source], after: [Sour
   require changes_file(part, before[last], after[last])
 
   claim changes_files(earlier + part, before, after)
-
-  prove (earlier + part)[..earlier.size] == earlier and (earlier + part)[earlier.size..] == part
-  prove changes_files((earlier + part)[..earlier.size], before[..last], after[..last])
-  prove changes_file((earlier + part)[earlier.size..], before[last], after[last])
 }
 
 proof fn escapes_read_back(name: [u8]) {
@@ -117,7 +114,6 @@ proof fn escapes_read_back(name: [u8]) {
 
   if name.size > 0 {
     escapes_read_back(name[1..])
-    flat_map_join([name[0]], name[1..], byte => escape(byte))
     prove name == [name[0]] + name[1..]
     escape_reads_back(name[0], name[1..].flat_map(byte => escape(byte)) + "\"")
   }

@@ -50,7 +50,6 @@ pub fn Source.offset_of(self, line: Int, column: Int) -> Size? {
     invariant every at in start..offset { @bytes[at] != '\n' }
     invariant number == @bytes[..offset].count_of('\n') + 1
     invariant number == @bytes[..start].count_of('\n') + 1
-    invariant every earlier in 0..offset { not is_at(@bytes, earlier, line, column) }
 
     if byte == '\n' {
       (start, number) = (offset + 1, number + 1)

@@ -80,12 +80,6 @@ fn alike_with_field(survey: Survey, name: Str) -> List<Twins> {
   var twins = List<Twins>()
   owners = owners_of(survey, name)
   for i, a in owners {
-    invariant every j in 0..i {
-      every k in 0..j {
-        is_covered(survey, twins, Twins { a: owners[j], b: owners[k] })
-      }
-    }
-
     for count, b in owners[..i] {
       invariant every j in 0..i {
         every k in 0..j {
