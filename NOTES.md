@@ -1,6 +1,7 @@
 # Notes
 
 ## Open questions
+- **Should a rename be refused if it makes two structs with no name identical?** Renaming x to y in `any(struct{ x int }{}).(struct{ y int })` makes that assertion succeed, although every use keeps its declaration. It's accepted, with no warning, since refusing would stop many harmless renames in tables of test cases.
 - **Should the command also apply the patch?** The spec only says that it prints one, so it never writes a file.
 - **What's a "self-contained" module?** It's taken to be one that needs nothing fetched. It may use Go's standard library and its own vendor folder. go.work and `replace` lines aren't followed.
 - **Is "another package" only one in the module?** Other modules can't be seen. So an exported name may be renamed, or made private if no other package in this module uses it.
@@ -12,6 +13,9 @@
 3. Methods that are tied by an interface are renamed together or not at all.
 4. A name that another package uses is never made private.
 5. A refusal changes nothing: it prints no patch, and no file is touched.
+6. The name that was given goes to the declaration at the position and those linked to it, and to no others.
+7. Every package that compiled still does, in each build that's tried.
+8. Applying the patch gives exactly the files that were checked.
 
 ## Other rules
 What changes together:

@@ -31,16 +31,29 @@ It type-checks the module twice, along with the standard library that it imports
 Go's go/parser and go/types run in a sandbox, and report declarations, uses, scopes and types (src/survey.go and src/loader). From those facts, src/planner.stet finds what has to change together, and looks for an obstacle. Then src/plans.stet makes the rename in memory, has Go check the result from scratch, and compares the two reports.
 
 ## What's proved
-These take Go's reports as true. Nothing is proved about the Go code.
+These take Go's reports as true. Nothing is proved about the Go code, or that the command finishes. The claims are on `Plan` in src/plans.stet, and at the top of src/main.stet.
 
-- In the renamed files, the new name replaces the old at every reported use of the chosen declarations, and no other byte changes. Writing those files as a patch is only tested.
-- A name isn't made private if Go reports a use of it in another package.
-- Given the links between declarations, the group that's found leaves none of them behind. Finding the links is only tested.
-- No file is written, a refused rename prints nothing on standard output, and a patch is only printed for a plan that passed its checks.
+- **It's the rename that was asked for.** The name on the command line goes to a declaration that's named at that line and column, to those that are linked to it, and to no others. Two declarations of one name are linked if an identifier stands for both, an interface ties them, or they're fields of structs that have to match.
+- **Methods that an interface ties are renamed together or not at all.** That includes a tie that only a type assertion depends on.
+- **Only the chosen identifiers change.** The new name replaces the old at every reported use of the chosen declarations, and no other byte changes.
+- **The patch gives exactly those files,** when it's applied to the files that were read from MODULE. It has a part for each file that changes, and nothing else.
+- **A name isn't made private** if Go reports a use of it in another package.
+- **A refusal changes nothing.** No file is ever written. A refused rename prints nothing on standard output, and exits with 1. Once planning has begun, the exit code is 0 just if the whole patch was written.
 
-**Checked on every run:** after the rename, every package that compiled still does, and every use refers to the same declaration as before. It's proved that no plan can skip the comparison of uses.
+### Checked on every run
+Go checks the renamed files from scratch. It's proved that no patch is printed unless both of these hold:
+
+- Every use that Go reports refers to the same declaration as before.
+- The module compiles on this machine, before and after. In each other build that's tried, every package that compiled still does.
+
+### Where the proofs stop
+- The ties are stated with the program's own answers to three questions: which member a name finds through embedded fields, whether two signatures match, and whether two structs have the same fields. Those answers are only tested, and the proofs assume that working them out doesn't panic or loop.
+- How `git apply` and `patch` read a patch is written down in src/patch.stet for the headers, and in Stet's diff library for the hunks. That the real tools agree is only tested.
+- A command that refused every rename would meet all of these claims. That a safe rename is accepted is only tested.
 
 ## What's only tested
-- Which methods an interface ties together, which structs have to match, and that type assertions to interfaces keep their answers. A script runs a program before and after each of 28 attempted renames.
+- Which types implement which interfaces, and with which methods. The answers are compared with Go's compiler on generated structs that embed each other, and on every pair from a list of parameter types. Matching structs have a few examples.
+- That type assertions to interfaces keep their answers. A script runs a program before and after each of 28 attempted renames.
+- That git and patch give the renamed files. A script tries both on 300 generated files with awkward names and lines.
 - The explanations for scopes and embedded fields. On generated programs, they refuse just when Go's second look does.
-- The other refusals in NOTES.md, finding the identifier at a position, and choosing the files and builds.
+- The other refusals in NOTES.md, the summary, splitting FILE:LINE:COLUMN into its parts, and choosing the files and builds.
