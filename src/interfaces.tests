@@ -142,6 +142,20 @@ test "calls can't fall through to an embedded method" {
     == "as io.Writer, m.Counter would use method Write of package io, and not method Write (a.go:4:16)"
 }
 
+test "a method keeps its name if its interface also gets it from one outside" {
+  example = `
+    import "io"
+    type Sink interface{ io.Writer; «Write»([]byte); flush() }
+    type T int
+    func (T) Write([]byte) {}
+    func (T) flush() {}
+    var _ = any(T(0)).(Sink)
+    `
+
+  expect refusal_of(example, "Put")
+    == "it would have to reach outside the module, to method Write of package io, because m.Sink implements io.Writer"
+}
+
 // The claims on a plan rest on `implementation`, so the tests below compare it with Go's compiler.
 // Each question for Go is a package of its own, which compiles just if the answer is yes.
 fn question(package: Str, type_name: Str, interface: Str, methods: [Text]) -> Text {
