@@ -1,6 +1,7 @@
 // Helpers for writing a small Go module in a test.
 import grants
 import ./planner
+import ./plans { Plan }
 import ./renames { Program, Refusal }
 import ./requests { Request }
 import ./sources { Position, Source }
@@ -81,3 +82,21 @@ pub fn refusal_of(example: Str, name: Str) -> Text? {
 }
 
 pub fn summary_of(example: Str, name: Str) -> List<Text> { plan(example, name).summary }
+
+// Tries the new name on each of the module's declarations that has the old one.
+pub fn accepted_plans(text: Str, from: Str, to: Str) -> List<Plan> {
+  goroot = grants.readable("testdata/goroot")
+  program = Program.of(module_of(text), goroot)
+  expect program.survey.problems.first_where(found => found.compilation.other_build is none) == none
+  var plans = List<Plan>()
+  for id, declaration in program.survey.declarations {
+    if declaration.name != from or declaration.origin is not :identifier(_) { continue }
+    outcome = planner.plan(program.files, request_for(program, id, to), goroot) catch Refusal(_) {
+      continue
+    }
+
+    plans.push(outcome.plan)
+  }
+
+  plans
+}

@@ -1,4 +1,5 @@
-import ./examples { expect_renamed, module_of, refusal_of, survey_of }
+import ./examples { accepted_plans, expect_renamed, module_of, refusal_of, survey_of }
+import ./sources { Source }
 
 test "an interface's method and its implementations change together" {
   example = `
@@ -267,5 +268,39 @@ test "signatures match just when Go says so, and a type parameter can stand for 
       expect (has, needs, our_answer(survey, "T{i}", "I{j}") is not none) == (has, needs, is_same)
       if is_same { expect our_answer(survey, "G{i}", "I{j}") is not none }
     }
+  }
+}
+
+type Element = own_method | from_outside | earlier_interface
+type Elements = List<Element> where it.size <= 3
+
+// Whether Go says that T implements each of the interfaces I0, I1 and so on.
+fn go_answers(files: [Source], count: Int) -> List<Bool> {
+  questions = module_of(List.filled_by(count, i => question("q{i}", "T", "I{i}", [])).join(""))
+  survey = survey_of(files + questions[2..])
+  List.filled_by(count, i => go_answer(survey, "q{i}") is not none)
+}
+
+test "however interfaces get a method, renaming it changes no type assertion's answer" (
+  interfaces: [Elements; 3],
+) {
+  set_time_limit(120s)
+  var text = "import \"io\"\nvar _ io.Writer\ntype T int\nfunc (T) Write([]byte) \{}\n"
+  for i, elements in interfaces {
+    var lines = Set<Text>()
+    for element in elements {
+      lines.add(match element {
+        :own_method => "Write([]byte)"
+        :from_outside => "io.Writer"
+        :earlier_interface => if i == 0 { "any" } else { "I{i - 1}" }
+      })
+    }
+
+    text.add("type I{i} interface\{ m{i}(); {lines.keys().join("; ")} }\n")
+    text.add("func (T) m{i}() \{}\nvar _ = any(T(0)).(I{i})\n")
+  }
+
+  for plan in accepted_plans(text, "Write", "Put") {
+    expect go_answers(plan.after.files, interfaces.size) == [true, true, true]
   }
 }
