@@ -18,7 +18,8 @@ pub spec fn keeps_pair(survey: Survey, set: Set<DeclarationId>, pair: Pair) -> B
   is_tied = interface.is_interface
     and pair.type_id != pair.interface
     and ((owner.is_in_module and interface.is_in_module)
-      or (interface.is_asserted and not owner.is_interface))
+      or (interface.is_asserted and not owner.is_interface)
+      or (owner.is_interface and owner.embedded.has(pair.interface)))
 
   if is_tied and implementation(View.before(survey), pair) returns some(methods) {
     every i, wanted in interface.members { set.has(wanted.declaration) == set.has(methods[i]) }
@@ -98,7 +99,14 @@ pub fn Candidates.of(view: View, names: [Str]) -> Candidates {
 // ask at run time. Where it assigns one to the other, the compiler objects when the plan is
 // confirmed.
 pub fn Pair.is_binding(self, shapes: [Shape]) -> Bool {
-  (shapes[@type_id].is_in_module and shapes[@interface].is_in_module) or @can_be_asked(shapes)
+  (shapes[@type_id].is_in_module and shapes[@interface].is_in_module)
+    or @can_be_asked(shapes)
+    or @is_by_embedding(shapes)
+}
+
+// An interface has the methods of those that it embeds, even if it declares them again.
+fn Pair.is_by_embedding(self, shapes: [Shape]) -> Bool {
+  shapes[@type_id].is_interface and shapes[@type_id].embedded.has(@interface)
 }
 
 // At run time, a value's type is never an interface.

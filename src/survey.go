@@ -327,6 +327,11 @@ func (s *surveyor) shape(t types.Type) int {
 		for method := range underlying.Methods() {
 			shape.Members = append(shape.Members, s.member(method))
 		}
+		for embedded := range underlying.EmbeddedTypes() {
+			if types.IsInterface(embedded) {
+				shape.Embedded = append(shape.Embedded, s.shape(embedded))
+			}
+		}
 	}
 	if named, ok := t.(*types.Named); ok {
 		shape.IsNamed, shape.IsExported = true, named.Obj().Exported()

@@ -77,9 +77,10 @@ pub data Shape {
   is_exported: Bool,
   is_interface: Bool,
   is_in_module: Bool,
-  is_asserted: Bool,        // Whether a type assertion, a type switch or reflection may ask for it.
-  members: List<Member>,    // Fields come first. An interface's include those that it embeds.
-  embedded: List<ShapeId>,  // The types of a struct's embedded fields.
+  is_asserted: Bool,      // Whether a type assertion, a type switch or reflection may ask for it.
+  members: List<Member>,  // Fields come first. An interface's include those that it embeds.
+  // The types of a struct's embedded fields, or an interface's interfaces.
+  embedded: List<ShapeId>,
 }
 
 // An explicit conversion between structs, or pointers to them.
