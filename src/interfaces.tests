@@ -157,6 +157,19 @@ test "a method keeps its name if its interface also gets it from one outside" {
     == "it would have to reach outside the module, to method Write of package io, because m.Sink implements io.Writer"
 }
 
+test "an error keeps its message, in a module that imports nothing" {
+  example = `
+    type Base struct{}
+    func (Base) Error() string { return "base" }
+    type Timeout struct{ Base }
+    func (Timeout) «Error»() string { return "timeout" }
+    func Wait() error { return Timeout{} }
+    `
+
+  expect refusal_of(example, "Describe")
+    == "it would have to reach outside the module, to the built-in method Error, because m.Timeout implements error"
+}
+
 // The claims on a plan rest on `implementation`, so the tests below compare it with Go's compiler.
 // Each question for Go is a package of its own, which compiles just if the answer is yes.
 fn question(package: Str, type_name: Str, interface: Str, methods: [Text]) -> Text {
