@@ -170,6 +170,34 @@ test "an error keeps its message, in a module that imports nothing" {
     == "it would have to reach outside the module, to the built-in method Error, because m.Timeout implements error"
 }
 
+test "wherever an interface is declared, a call through it reaches the same method afterward" {
+  (header, interface, method) = each(
+    ("", "error", "Error() string"),
+    ("", "interface\{ Name() string }", "Name() string"),
+    ("type I interface\{ Name() string }", "I", "Name() string"),
+    ("type I[T any] interface\{ Name() T }", "I[string]", "Name() string"),
+    (`import "io"`, "io.Writer", "Write([]byte)"),
+    (`import "example.com/lib"`, "lib.Namer", "Name() string"),
+  )
+
+  text = """
+    {header}
+    type Inner struct\{}
+    func (Inner) {method} \{ panic(0) }
+    type Outer struct\{ Inner }
+    func (Outer) {method} \{ panic(1) }
+    var _ {interface} = Outer\{}
+    -- vendor/example.com/lib/lib.go --
+    package lib
+    type Namer interface\{ Name() string }
+    """
+
+  for plan in accepted_plans(text, method.cut('(').0, "Fresh") {
+    after = plan.after.files[1].bytes
+    expect after.contains("(Outer) Fresh") == after.contains("interface\{ Fresh")
+  }
+}
+
 // The claims on a plan rest on `implementation`, so the tests below compare it with Go's compiler.
 // Each question for Go is a package of its own, which compiles just if the answer is yes.
 fn question(package: Str, type_name: Str, interface: Str, methods: [Text]) -> Text {
