@@ -52,6 +52,11 @@ func SurveyOf(_ context.Context, files []Source, goroot string) Survey {
 		s.addProblem(err, Compilation{})
 		return s.Survey
 	}
+
+	// No package declares error, and any program asks for it when it panics.
+	id := s.shape(types.Universe.Lookup("error").Type())
+	s.Shapes[id].IsAsserted = true
+
 	for i, build := range module.Builds() {
 		var otherBuild *string
 		if label := build.String(); i > 0 {
