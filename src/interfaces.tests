@@ -105,6 +105,20 @@ test "a type can't start to implement an interface that's asked for at run time"
     == "m.T would start to implement m.I, which code asks for at run time"
 }
 
+test "reflection can ask for an interface through a variable that holds a pointer to it" {
+  example = `
+    import "reflect"
+    type I interface{ n() }
+    type T int
+    func (T) «m»() {}
+    var target any = new(I)
+    var wanted = reflect.TypeOf(target)
+    `
+
+  expect refusal_of(example, "n")
+    == "m.T would start to implement m.I, which code asks for at run time"
+}
+
 test "a type may start to implement an interface that nothing asks for" {
   expect_renamed(
     `type I interface{ n() }; type T int; func (T) «m»() {}; type L[P any] []P; var _ L[I]`,
