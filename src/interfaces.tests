@@ -119,6 +119,33 @@ test "reflection can ask for an interface through a variable that holds a pointe
     == "m.T would start to implement m.I, which code asks for at run time"
 }
 
+test "a pointer to an interface is asked for just if it's put in an `any`, by whatever means" {
+  statement = each(
+    "func(D) \{}(new(P))",
+    "func(D) \{}((new(P)))",
+    "func(int, ...D) \{}(0, nil, new(P))",
+    "type F func(D); F(nil)(new(P))",
+    "_ = append([]D\{}, new(P))",
+    "_ = D(new(P))",
+    "var _, _ D = nil, new(P)",
+    "var d D; _, d = d, new(P)",
+    "_ = func() (int, D) \{ return 0, new(P) }",
+    "_ = []D\{new(P)}",
+    "_ = map[int]D\{0: new(P)}",
+    "_ = map[D]int\{new(P): 0}",
+    "_ = struct\{ n int; d D }\{0, new(P)}",
+    "_ = []*struct\{ n int; d D }\{\{d: new(P)}}",
+    "make(chan D) <- new(P)",
+  )
+
+  user = each("type P = I; func f()", "var _ = f[I]; func f[P any]()")
+  types = "type I interface\{ n() }; type T int; func (T) «m»() \{}"
+  expect refusal_of("{types}\n{user} \{ type D = any; {statement} }", "n")
+    == "m.T would start to implement m.I, which code asks for at run time"
+
+  expect refusal_of("{types}\n{user} \{ type D = *P; {statement} }", "n") == none
+}
+
 test "a type may start to implement an interface that nothing asks for" {
   expect_renamed(
     `type I interface{ n() }; type T int; func (T) «m»() {}; type L[P any] []P; var _ L[I]`,
