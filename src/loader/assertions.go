@@ -28,12 +28,13 @@ func (p *Package) findTypes(files []*ast.File) {
 						p.assert(p.Info.TypeOf(expr))
 					}
 				}
-			case *ast.CallExpr:
-				p.assertReflected(node)
 			case *ast.Ident:
 				if _, ok := p.Info.Instances[node]; ok {
 					instances = append(instances, node)
 				}
+			}
+			if value, ok := node.(ast.Expr); ok {
+				p.assertReflected(value, parents)
 			}
 			return true
 		})
@@ -69,19 +70,17 @@ func (p *Package) assert(t types.Type) {
 	}
 }
 
-// Reflection gets at an interface type through a pointer that's passed as `any`, as in
+// Reflection gets at an interface type through a pointer that's put in an `any`, as in
 // errors.As(err, &target) and reflect.TypeOf((*T)(nil)).
-func (p *Package) assertReflected(call *ast.CallExpr) {
-	signature, ok := p.Info.TypeOf(call.Fun).(*types.Signature)
-	if !ok {
+func (p *Package) assertReflected(value ast.Expr, parents []ast.Node) {
+	pointer, ok := types.Unalias(p.Info.TypeOf(value)).(*types.Pointer)
+	if !ok || !types.IsInterface(pointer.Elem()) {
 		return
 	}
 
-	for i, argument := range call.Args[:min(len(call.Args), signature.Params().Len())] {
-		pointer, ok := types.Unalias(p.Info.TypeOf(argument)).(*types.Pointer)
-		if ok && types.IsInterface(signature.Params().At(i).Type()) {
-			p.assert(pointer.Elem())
-		}
+	to := destination(p.Info, value, parents)
+	if _, isParameter := types.Unalias(to).(*types.TypeParam); to != nil && !isParameter && types.IsInterface(to) {
+		p.assert(pointer.Elem())
 	}
 }
 

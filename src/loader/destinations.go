@@ -1,0 +1,107 @@
+package loader
+
+import (
+	"go/ast"
+	"go/types"
+	"slices"
+)
+
+// destination returns the type that a value is converted to where it stands, or nil if there's
+// none. go/types doesn't record the conversions that are implicit.
+func destination(info *types.Info, value ast.Expr, parents []ast.Node) types.Type {
+	switch parent := parents[len(parents)-1].(type) {
+	case *ast.CallExpr:
+		if i := slices.Index(parent.Args, value); i >= 0 {
+			return parameterType(info.Types[parent.Fun], i)
+		}
+	case *ast.AssignStmt:
+		if i := slices.Index(parent.Rhs, value); i >= 0 {
+			return info.TypeOf(parent.Lhs[i])
+		}
+	case *ast.ValueSpec:
+		return info.TypeOf(parent.Type)
+	case *ast.ReturnStmt:
+		return resultType(info, parents, slices.Index(parent.Results, value))
+	case *ast.SendStmt:
+		if channel, ok := underlying(info.TypeOf(parent.Chan)).(*types.Chan); ok {
+			return channel.Elem()
+		}
+	case *ast.CompositeLit:
+		return elementType(info.TypeOf(parent), slices.Index(parent.Elts, value))
+	case *ast.KeyValueExpr:
+		literal := info.TypeOf(parents[len(parents)-2].(*ast.CompositeLit))
+		if table, ok := literalType(literal).(*types.Map); ok && value == parent.Key {
+			return table.Key()
+		}
+		if _, ok := literalType(literal).(*types.Struct); ok {
+			return info.TypeOf(parent.Key)
+		}
+		return elementType(literal, 0)
+	}
+	return nil
+}
+
+func parameterType(called types.TypeAndValue, i int) types.Type {
+	if called.IsType() {
+		return called.Type
+	}
+	signature, ok := underlying(called.Type).(*types.Signature)
+	if !ok {
+		return nil
+	}
+	if last := signature.Params().Len() - 1; signature.Variadic() && i >= last {
+		return elementType(signature.Params().At(last).Type(), 0)
+	}
+	return typeAt(signature.Params(), i)
+}
+
+func resultType(info *types.Info, parents []ast.Node, i int) types.Type {
+	for _, parent := range slices.Backward(parents) {
+		var function types.Type
+		switch parent := parent.(type) {
+		case *ast.FuncLit:
+			function = info.TypeOf(parent)
+		case *ast.FuncDecl:
+			function = info.TypeOf(parent.Name)
+		}
+		if signature, ok := function.(*types.Signature); ok {
+			return typeAt(signature.Results(), i)
+		}
+	}
+	return nil
+}
+
+func elementType(container types.Type, i int) types.Type {
+	switch container := literalType(container).(type) {
+	case *types.Struct:
+		if 0 <= i && i < container.NumFields() {
+			return container.Field(i).Type()
+		}
+	case interface{ Elem() types.Type }:
+		return container.Elem()
+	}
+	return nil
+}
+
+// A literal inside another has a pointer's type if it leaves out the &.
+func literalType(t types.Type) types.Type {
+	if pointer, ok := underlying(t).(*types.Pointer); ok {
+		t = pointer.Elem()
+	}
+	return underlying(t)
+}
+
+// Types are missing or don't line up where they depend on C, and where the library has errors.
+func underlying(t types.Type) types.Type {
+	if t == nil {
+		return nil
+	}
+	return t.Underlying()
+}
+
+func typeAt(variables *types.Tuple, i int) types.Type {
+	if i >= variables.Len() {
+		return nil
+	}
+	return variables.At(i).Type()
+}
