@@ -49,3 +49,9 @@ test "a name in assembly keeps its spelling" {
   expect refusal_of("{code}\n{assembly}", "other")?.contains("is in assembly") == true
   expect_renamed("func f(«sum» int) \{}\n{assembly}", "other")
 }
+
+test "a variable can't take the name of one that only assembly declares" {
+  assembly = "-- a_amd64.s --\nDATA ·table(SB)/8, $42\nGLOBL ·table(SB), NOPTR, $8"
+  expect refusal_of("var «count» int64\n{assembly}", "table")
+    == "table at a_amd64.s:1:8 is in assembly or a directive, which can't be checked"
+}
