@@ -55,3 +55,18 @@ test "a variable can't take the name of one that only assembly declares" {
   expect refusal_of("var «count» int64\n{assembly}", "table")
     == "table at a_amd64.s:1:8 is in assembly or a directive, which can't be checked"
 }
+
+test "no rename takes a symbol from the linker or gives it one" {
+  mention = each(
+    "-- a_arm64.s --\nCALL ·sum(SB)",
+    "-- p/p_arm64.s --\nCALL m·sum(SB)",
+    "-- p/p.go --\npackage p\nimport _ \"unsafe\"\n//go:linkname total m.sum\nfunc total() \{}",
+  )
+
+  (keyword, rest) = each(("func", "() \{}"), ("var", " int"))
+  (from, to) = each(("sum", "other"), ("other", "sum"))
+  expect refusal_of("{keyword} «{from}»{rest}\n{mention}", to)?.contains("is in assembly") == true
+
+  // A field is no symbol.
+  expect_renamed("type S struct\{ «other» int }\n{mention}", "sum")
+}
