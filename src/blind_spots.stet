@@ -21,8 +21,15 @@ fn in_code(program: Program, rename: Rename, name: Name) -> Text? {
 }
 
 fn for_linker(program: Program, rename: Rename) -> Text? {
-  if rename.chosen.all(id => is_local(program.survey.declarations[id])) { return none }
-  word = try program.survey.linker_words.first_where(found => spells(found, rename.from.text))
+  chosen = rename.chosen.map(id => program.survey.declarations[id])
+  if chosen.all(declaration => is_local(declaration)) { return none }
+
+  // The linker takes two symbols that have one name for the same thing.
+  is_symbol = chosen.any(declaration => declaration.is_top_level)
+  word = try program.survey.linker_words.first_where(found => {
+    spells(found, rename.from.text) or (is_symbol and found.text == rename.to.text)
+  })
+
   "{word.text} at {program.at(word.place)} is in assembly or a directive, which can't be checked"
 }
 
