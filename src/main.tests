@@ -65,3 +65,13 @@ test "a patch that can't be written exits with 3" with scenarios {
     expect process.wait_for_exit(1m) == 3
   })
 }
+
+test "a name in a header that assembly includes keeps its spelling" with scenarios {
+  with_module(() => {
+    scenarios.write_file("m/a_amd64.s", "#include \"textflag.h\"\n#include \"load.h\"\nLOAD\n")
+    scenarios.write_file("m/load.h", "#define LOAD MOVQ $User__size, AX\n")
+    reason = "User__size at load.h:1:20 is in assembly or a directive, which can't be checked"
+    expect run_command("m a.go:3:6 Account")
+      == CommandResult { exit_code: 1, stderr: "saferename: refused: {reason}\n" }
+  })
+}
