@@ -41,3 +41,25 @@ test "each byte's position leads back to it" (lines: List<List<u8>>) {
     }
   }
 }
+
+test "whatever the assembler would include from the module is read, and no other header" {
+  (written, path) = each(
+    ("x.h", "p/x.h"),
+    ("./x.inc", "p/x.inc"),
+    ("_macros/x.h", "p/_macros/x.h"),
+    ("../x.h", "x.h"),
+    ("../q//./r/../x.h", "q/x.h"),
+  )
+
+  include = each(`#include "{}"`, "  # include\t\"\{}\" // Why.\r").replace("\{}", written)
+  is_direct = each(true, false)
+  others = "#include \"textflag.h\"\n#include \"../../up.h\"\n#include \"../q\"\n"
+  Fs.files["m/p/h.s"] = concat([others, if is_direct { include } else { `#include "first.h"` }])
+  Fs.files["m/p/first.h"] = concat([include])
+  Fs.files["m/p/for_c.h"] = []
+  Fs.files["m/q/r/for_c.h"] = []
+  Fs.files["m/{path}"] = concat([include])  // It includes itself.
+
+  paths = read_module("m").map(file => file.path)
+  expect paths[6..] == if is_direct { [path] } else { ["p/first.h", path] }
+}
