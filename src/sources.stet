@@ -1,5 +1,6 @@
 // The files of a Go module, and places in them.
 import io
+import ./headers
 
 // The path is relative to the module's folder, with / between its names.
 pub data Source { path: Text, bytes: List<u8> }
@@ -71,8 +72,8 @@ pub fn Source.position_of(self, offset: Size) -> Position {
   }
 }
 
-// Reads go.mod, the files that `go build ./...` looks at, and those in vendor/. A link among them
-// is an error, since a patch can't change the file behind it.
+// Reads go.mod, the files that `go build ./...` looks at, those in vendor/, and whatever assembly
+// includes. A link among them is an error, since a patch can't change the file behind it.
 pub fn read_module(path: Path) -> List<Source> {
   folder = io.Folder.open_to_read(path)
   var files: List<Source> = [Source { path: "go.mod", bytes: folder.read("go.mod") }]
@@ -82,7 +83,7 @@ pub fn read_module(path: Path) -> List<Source> {
     }
   }
 
-  files
+  files + headers.included_by(files, folder)
 }
 
 fn is_searched(module: io.Folder, folder: Str) -> Bool {

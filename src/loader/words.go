@@ -5,7 +5,6 @@ import (
 	"go/token"
 	"iter"
 	"regexp"
-	"strings"
 )
 
 // A Word may be the name of a declaration.
@@ -48,9 +47,10 @@ var (
 	assemblyName = regexp.MustCompile(`·([\pL\pN_]+)|([\pL\pN_]+_[\pL\pN_]+)`)
 )
 
-// LinkerWords returns the names in an assembly file, or in a Go file's //go:linkname and //export.
+// LinkerWords returns the names in an assembly file or one that it includes, or in a Go file's
+// //go:linkname and //export.
 func (f *File) LinkerWords() (words []Word) {
-	if strings.HasSuffix(f.Path, ".s") {
+	if f.Syntax == nil && f.Path != "go.mod" {
 		return f.matches(assemblyName, 0, len(f.Bytes))
 	}
 	for _, line := range f.matches(directive, 0, len(f.Bytes)) {
