@@ -70,3 +70,9 @@ test "no rename takes a symbol from the linker or gives it one" {
   // A field is no symbol.
   expect_renamed("type S struct\{ «other» int }\n{mention}", "sum")
 }
+
+test "a Go variable named C isn't taken for cgo's" {
+  broken = "-- b_plan9.go --\npackage m\nvar _ = missing + C.size"
+  expect refusal_of("var C struct\{ «size» int }\n{broken}", "length")
+    == "size at b_plan9.go:2:21 can't be checked, because no build was found in which its file compiles"
+}
