@@ -1,4 +1,4 @@
-import ./examples { expect_renamed, refusal_of }
+import ./examples { accepted_plans, expect_renamed, refusal_of }
 
 test "a file that never compiles can't have the old name or the new one" {
   (broken, word) =
@@ -75,4 +75,36 @@ test "a Go variable named C isn't taken for cgo's" {
   broken = "-- b_plan9.go --\npackage m\nvar _ = missing + C.size"
   expect refusal_of("var C struct\{ «size» int }\n{broken}", "length")
     == "size at b_plan9.go:2:21 can't be checked, because no build was found in which its file compiles"
+}
+
+test "wherever a field is used and however it's reached, that use is renamed or else none is" {
+  types = "type S struct\{ Size int; C *S }\nvar V, C S"
+  (path, start) = each(
+    ("p/p.go", "package p"),
+    ("p/p_test.go", "package p_test"),
+    ("p/p_plan9.go", "package p"),
+    ("p/gen.go", "//go:build ignore\n\npackage main"),
+    ("p/p_plan9.go", "package p\nimport _ \"missing\""),
+    ("p/p.go", "package p\nimport \"C\""),
+  )
+
+  (declaration, use) = each(
+    ("", "m.V.Size"),
+    ("", "m.C.Size"),
+    ("", "m.V.C.Size"),
+    ("", "m.S\{Size: 1}"),
+    ("C := m.V;", "C.Size"),
+  )
+
+  // With cgo, nothing is known about an expression that starts in C.
+  body = if start.ends_with("\"C\"") {
+    "_ = m.V; _ = C.f().C.Size"
+  } else {
+    "{declaration} _ = {use}"
+  }
+
+  text = "{types}\n-- {path} --\n{start}\nimport \"m\"\nfunc f() \{ {body} }"
+  for plan in accepted_plans(text, "Size", "Length") {
+    expect not plan.after.files.any(file => file.bytes.contains("Size"))
+  }
 }
