@@ -3,7 +3,6 @@ package loader
 import (
 	"crypto/sha256"
 	"fmt"
-	"strconv"
 )
 
 // A fingerprint stands for the files of a package, and of the module's packages that it imports.
@@ -16,8 +15,7 @@ func (c *checker) fingerprint(files []*File) fingerprint {
 	hash := sha256.New()
 	for _, file := range files {
 		fmt.Fprintf(hash, "%q", file.Path)
-		for _, spec := range file.Syntax.Imports {
-			path, _ := strconv.Unquote(spec.Path.Value) // The type checker reports a bad one.
+		for _, path := range file.imports() {
 			if _, ok := c.fingerprints[path]; !ok {
 				c.fingerprints[path] = fingerprint{} // This ends an import cycle.
 				c.fingerprints[path] = c.fingerprint(c.filesOf(path))

@@ -9,6 +9,8 @@ import (
 	"go/token"
 	"path"
 	"regexp"
+	"slices"
+	"strconv"
 	"strings"
 )
 
@@ -35,6 +37,17 @@ func (f *File) IsTest() bool { return strings.HasSuffix(f.Path, "_test.go") }
 
 // A vendored file is a copy of another module's, so it's read but never renamed.
 func (f *File) IsVendored() bool { return strings.HasPrefix(f.Path, "vendor/") }
+
+// The paths that a Go file imports.
+func (f *File) imports() (paths []string) {
+	for _, spec := range f.Syntax.Imports {
+		path, _ := strconv.Unquote(spec.Path.Value) // The type checker reports a bad one.
+		paths = append(paths, path)
+	}
+	return paths
+}
+
+func (f *File) usesCgo() bool { return slices.Contains(f.imports(), "C") }
 
 type Error struct {
 	Pos     token.Pos

@@ -24,16 +24,18 @@ func (f *File) CodeWords() iter.Seq[Word] {
 		var s scanner.Scanner
 		tokens := token.NewFileSet().AddFile(f.Path, -1, len(f.Bytes))
 		s.Init(tokens, f.Bytes, nil, 0)
-		var last, beforeLast string
+		usesCgo := f.usesCgo()
+		var last [3]string // The tokens before this one, in order.
 		for pos, kind, text := s.Scan(); kind != token.EOF; pos, kind, text = s.Scan() {
-			isName := kind == token.IDENT && text != "_" && last != "package" && (beforeLast != "C" || last != ".")
+			isFromC := usesCgo && last[0] != "." && last[1] == "C" && last[2] == "."
+			isName := kind == token.IDENT && text != "_" && last[2] != "package" && !isFromC
 			if isName && !yield(Word{tokens.Offset(pos), text}) {
 				return
 			}
 			if kind != token.IDENT {
 				text = kind.String()
 			}
-			beforeLast, last = last, text
+			last = [3]string{last[1], last[2], text}
 		}
 	}
 }
