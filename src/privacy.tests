@@ -64,3 +64,20 @@ test "a field with a tag stays exported" {
 test "a name that only its own package uses may become private" {
   expect_renamed("const «N» = 1\n-- a_test.go --\npackage m\nconst _ = ‹N›", each("n", "数"))
 }
+
+test "a name that a vendored package uses stays exported" {
+  example = `
+    type Base struct{ N int }
+    var V struct{ Base; «N» int }
+    -- p/p.go --
+    package p
+    import _ "example.com/lib"
+    -- vendor/example.com/lib/lib.go --
+    package lib
+    import "m"
+    var _ = m.V.N
+    `
+
+  expect refusal_of(example, "n")
+    == "N at vendor/example.com/lib/lib.go:3:13 can't be checked, because it's in vendored code that depends on this module"
+}
