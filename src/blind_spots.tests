@@ -86,6 +86,7 @@ test "wherever a field is used and however it's reached, that use is renamed or 
     ("p/gen.go", "//go:build ignore\n\npackage main"),
     ("p/p_plan9.go", "package p\nimport _ \"missing\""),
     ("p/p.go", "package p\nimport \"C\""),
+    ("vendor/example.com/lib/lib.go", "package lib"),
   )
 
   (declaration, use) = each(
@@ -107,4 +108,28 @@ test "wherever a field is used and however it's reached, that use is renamed or 
   for plan in accepted_plans(text, "Size", "Length") {
     expect not plan.after.files.any(file => file.bytes.contains("Size"))
   }
+}
+
+test "vendored code is in the way just if its imports lead back to the module" {
+  (imported, is_in_the_way) =
+    each(("m", true), ("example.com/near", true), ("example.com/far", false))
+  example = """
+    var V struct\{ «Size» int }
+    -- vendor/example.com/lib/lib.go --
+    package lib
+    var _ = value.{each("Size", "Length")}
+    -- vendor/example.com/lib/value.go --
+    package lib
+    import other "{imported}"
+    var value = other.V
+    -- vendor/example.com/near/near.go --
+    package near
+    import "m"
+    var V = m.V
+    -- vendor/example.com/far/far.go --
+    package far
+    var V struct\{ Size, Length int }
+    """
+
+  expect (refusal_of(example, "Length") is not none) == is_in_the_way
 }
