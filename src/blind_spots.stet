@@ -51,7 +51,9 @@ fn spells(word: Word, name: Str) -> Bool {
 }
 
 fn why_unchecked(program: Program, word: Word) -> Str {
-  if program.survey.packages[word.place.file] is none {
+  if program.files[word.place.file].path.starts_with("vendor/") {
+    "because it's in vendored code that depends on this module"
+  } else if program.survey.packages[word.place.file] is none {
     "because no build was found in which its file compiles"
   } else {
     "because its meaning depends on C code"

@@ -133,8 +133,9 @@ func (s *surveyor) addWords(module *loader.Module) {
 		hasUse[use.Identifier] = true
 	}
 
+	dependents := module.Dependents()
 	for i, file := range module.Files {
-		if file.IsVendored() {
+		if file.IsVendored() && !dependents[file] {
 			continue
 		}
 		for word := range file.CodeWords() {

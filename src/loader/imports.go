@@ -1,0 +1,59 @@
+package loader
+
+import "slices"
+
+// An importGraph has the paths that each package imports in any build, apart from its tests.
+type importGraph map[string][]string
+
+func (m *Module) importGraph() importGraph {
+	graph := importGraph{}
+	for _, file := range m.Files {
+		if file.isImportable() {
+			path := m.importPath(file)
+			graph[path] = append(graph[path], file.imports()...)
+		}
+	}
+	for path, imports := range graph {
+		slices.Sort(imports)
+		graph[path] = slices.Compact(imports)
+	}
+	return graph
+}
+
+func (f *File) isImportable() bool { return f.Syntax != nil && !f.IsTest() && !f.standsAlone() }
+
+// reach returns these packages, and all that they import, directly or not.
+func (g importGraph) reach(paths ...string) map[string]bool {
+	reached := map[string]bool{}
+	for waiting := slices.Clone(paths); len(waiting) > 0; waiting = waiting[1:] {
+		if path := waiting[0]; !reached[path] {
+			reached[path] = true
+			waiting = append(waiting, g[path]...)
+		}
+	}
+	return reached
+}
+
+// Dependents returns the vendored files that could name something in the module, because their
+// packages import one of its own, directly or not.
+func (m *Module) Dependents() map[*File]bool {
+	importers := importGraph{}
+	for path, imports := range m.importGraph() {
+		for _, imported := range imports {
+			importers[imported] = append(importers[imported], path)
+		}
+	}
+
+	var own []string
+	for _, file := range m.Files {
+		if file.isImportable() && !file.IsVendored() {
+			own = append(own, m.importPath(file))
+		}
+	}
+
+	reached, dependents := importers.reach(own...), map[*File]bool{}
+	for _, file := range m.Files {
+		dependents[file] = file.IsVendored() && reached[m.importPath(file)]
+	}
+	return dependents
+}
