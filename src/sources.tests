@@ -16,6 +16,11 @@ test "a module has the files that the go command would look at" {
     == ["go.mod", "a.go", "folder.go/g.go", "p/b.go", "p/b_test.go", "p/h.s"]
 }
 
+test "only a file named go.mod starts another module" {
+  Fs.files["m/p/go.mod/notes.txt"] = []
+  expect read_module("m").any(file => file.path == "p/b.go")
+}
+
 test "a folder with no go.mod isn't a module" {
   expect read_module("m/p") fails io.Error { reason: :missing, .. }
 }
