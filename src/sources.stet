@@ -90,7 +90,7 @@ fn is_searched(module: io.Folder, folder: Str) -> Bool {
   if is_hidden(folder) or last_name(folder) == "testdata" { return false }
 
   // Any other folder that has a go.mod is a module of its own.
-  folder.starts_with("vendor/") or not module.exists("{folder}/go.mod")
+  folder.starts_with("vendor/") or module.stat("{folder}/go.mod")?.kind is none | some(:folder)
 }
 
 fn is_source(path: Str) -> Bool {

@@ -92,7 +92,7 @@ func (b Build) String() string {
 }
 
 func (b Build) includes(file *File) bool {
-	if file.Syntax == nil {
+	if file.Syntax == nil || (file.usesCgo() && slices.Contains(b.Flipped, "cgo")) {
 		return false
 	}
 

@@ -84,7 +84,9 @@ func (m *Module) Check(build Build, visit func(*Package)) {
 func (c *checker) checkTests(path string, tests []*File) {
 	var internal, external []*File
 	for _, file := range tests {
-		if strings.HasSuffix(file.Syntax.Name.Name, "_test") {
+		name := file.Syntax.Name.Name
+		isInPackage := func(source *File) bool { return source.Syntax.Name.Name == name }
+		if strings.HasSuffix(name, "_test") && !slices.ContainsFunc(c.sources[path], isInPackage) {
 			external = append(external, file)
 		} else {
 			internal = append(internal, file)
