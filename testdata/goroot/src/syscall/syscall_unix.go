@@ -1,0 +1,7 @@
+//go:build unix
+
+package syscall
+
+type SysProcAttr struct{ Setsid bool }
+
+func Kill() {}

@@ -1,0 +1,3 @@
+package syscall
+
+type SysProcAttr struct{ HideWindow bool }
