@@ -57,9 +57,9 @@ func SurveyOf(_ context.Context, files []Source, goroot string) Survey {
 	id := s.shape(types.Universe.Lookup("error").Type())
 	s.Shapes[id].IsAsserted = true
 
-	for i, build := range module.Builds() {
+	for build := range module.Builds() {
 		var otherBuild *string
-		if label := build.String(); i > 0 {
+		if label := build.String(); build != loader.Host {
 			otherBuild = &label
 		}
 

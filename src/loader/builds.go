@@ -5,6 +5,7 @@ import (
 	"go/build"
 	"go/build/constraint"
 	"io"
+	"iter"
 	"path"
 	"runtime"
 	"slices"
@@ -14,55 +15,146 @@ import (
 // A Build chooses which of a module's files are compiled.
 type Build struct {
 	OS, Arch string
-	Flipped  []string // The tags that are the opposite of their defaults.
+	Flipped  string // The tags that are the opposite of their defaults, with tagSeparator between them.
 }
+
+const tagSeparator = ", "
 
 var Host = Build{OS: runtime.GOOS, Arch: runtime.GOARCH}
 
 var platforms = strings.Fields(`
-	linux/amd64 windows/amd64 darwin/arm64 linux/arm64 linux/386 linux/arm js/wasm wasip1/wasm
-	freebsd/amd64 netbsd/amd64 openbsd/amd64 dragonfly/amd64 solaris/amd64 illumos/amd64
+	linux/amd64 windows/amd64 darwin/arm64 linux/arm64 linux/386 linux/arm freebsd/amd64 js/wasm
+	wasip1/wasm netbsd/amd64 openbsd/amd64 dragonfly/amd64 solaris/amd64 illumos/amd64
 	plan9/amd64 aix/ppc64 android/arm64 ios/arm64 darwin/amd64 windows/arm64 windows/386
 	freebsd/arm64 freebsd/386 freebsd/arm netbsd/arm64 netbsd/386 netbsd/arm openbsd/arm64
 	openbsd/386 openbsd/arm linux/riscv64 linux/loong64 linux/s390x linux/ppc64 linux/ppc64le
 	linux/mips linux/mipsle linux/mips64 linux/mips64le`)
 
-// Builds returns the host's build, and then one more for each file that isn't in an earlier one.
-func (m *Module) Builds() []Build {
-	builds := []Build{Host}
-	for _, file := range m.Files {
-		includesFile := func(b Build) bool { return b.includes(file) }
-		if file.Syntax != nil && !file.IsVendored() && !slices.ContainsFunc(builds, includesFile) {
-			if b, ok := buildFor(file); ok {
-				builds = append(builds, b)
+// A file for "every other system" often doesn't compile on Windows, so it gets a second try.
+const maxSystemsTried = 2
+
+// Builds returns the host's build, and then more until each file has compiled, both by itself and
+// with each other file that it may depend on. A build has to be checked before the next is chosen.
+// Those that it adds have the tags of one file, since all pairs of tags could be too many.
+func (m *Module) Builds() iter.Seq[Build] {
+	return func(yield func(Build) bool) {
+		if !yield(Host) {
+			return
+		}
+
+		tried := []Build{Host}
+		for group := range m.groups() {
+			for b, ok := m.nextBuild(group, tried); ok; b, ok = m.nextBuild(group, tried) {
+				if tried = append(tried, b); !yield(b) {
+					return
+				}
 			}
 		}
 	}
-	return builds
+}
+
+// groups returns each file that's only in some builds, and then each pair of them in which the first
+// can see the second's declarations.
+func (m *Module) groups() iter.Seq[[]*File] {
+	files := slices.DeleteFunc(slices.Clone(m.Files), func(f *File) bool { return !f.isConditional() })
+	return func(yield func([]*File) bool) {
+		for _, file := range files {
+			if !yield([]*File{file}) {
+				return
+			}
+		}
+
+		graph := m.importGraph()
+		for _, file := range files {
+			home, roots := m.importPath(file), file.imports()
+			if !file.standsAlone() {
+				roots = append(roots, home)
+			}
+
+			reached := graph.reach(roots...)
+			for _, other := range files {
+				path := m.importPath(other)
+				isVisible := reached[path] && (other.isImportable() || other.IsTest() && path == home)
+				if isVisible && !yield([]*File{file, other}) {
+					return
+				}
+			}
+		}
+	}
+}
+
+// It returns false if the files have compiled together, or there's nothing more to try.
+func (m *Module) nextBuild(group []*File, tried []Build) (Build, bool) {
+	systems := map[string]bool{}
+	for _, b := range tried {
+		if m.hasCompiled(b, group...) {
+			return Build{}, false
+		} else if b.includesAll(group) {
+			systems[b.OS] = true
+		}
+	}
+
+	for _, file := range group {
+		for _, b := range file.builds() {
+			if len(systems) >= maxSystemsTried || systems[b.OS] || !b.includesAll(group) {
+				continue
+			}
+
+			// Tags that didn't work for a file by itself aren't tried again for each of its partners.
+			worked := func(other Build) bool { return other.Flipped == b.Flipped && m.hasCompiled(other, file) }
+			if len(group) == 1 || b.Flipped == "" || slices.ContainsFunc(tried, worked) {
+				return b, true
+			}
+		}
+	}
+	return Build{}, false
+}
+
+func (m *Module) hasCompiled(checked Build, files ...*File) bool {
+	hasFailed := func(file *File) bool { return m.failed[fileInBuild{file, checked}] }
+	return checked.includesAll(files) && !slices.ContainsFunc(files, hasFailed)
+}
+
+type fileInBuild struct {
+	file  *File
+	build Build
 }
 
 // The search is exponential in a file's tags, so it only flips the first few. A file that it finds
 // no build for is left unchecked.
 const maxFlippedTags = 8
 
-func buildFor(file *File) (Build, bool) {
-	tags := slices.DeleteFunc(file.tags(), isPlatformTag)
+// The builds that include a file and flip no tags but its own.
+func (f *File) builds() []Build {
+	if f.ownBuilds != nil {
+		return f.ownBuilds
+	}
+
+	f.ownBuilds = []Build{}
+	tags := slices.DeleteFunc(f.tags(), isPlatformTag)
 	tags = tags[:min(len(tags), maxFlippedTags)]
 	for subset := range 1 << len(tags) {
-		var b Build
+		var flipped []string
 		for i, tag := range tags {
 			if subset>>i&1 == 1 {
-				b.Flipped = append(b.Flipped, tag)
+				flipped = append(flipped, tag)
 			}
 		}
 
+		b := Build{Flipped: strings.Join(flipped, tagSeparator)}
 		for _, platform := range slices.Concat([]string{Host.String()}, platforms) {
-			if b.OS, b.Arch, _ = strings.Cut(platform, "/"); b.includes(file) {
-				return b, true
+			if b.OS, b.Arch, _ = strings.Cut(platform, "/"); b.includes(f) {
+				f.ownBuilds = append(f.ownBuilds, b)
 			}
 		}
 	}
-	return Build{}, false
+	return f.ownBuilds
+}
+
+// Whether it's one of the module's own Go files, and its tags or its name keep it out of some builds.
+func (f *File) isConditional() bool {
+	nowhere := Build{OS: "none", Arch: "none"}
+	return f.Syntax != nil && !f.IsVendored() && (len(f.tags()) > 0 || !nowhere.includes(f))
 }
 
 func isPlatformTag(tag string) bool {
@@ -88,17 +180,38 @@ func (f *File) tags() (tags []string) {
 func (f *File) standsAlone() bool { return slices.Contains(f.tags(), "ignore") && !Host.includes(f) }
 
 func (b Build) String() string {
-	return strings.Join(slices.Concat([]string{b.OS + "/" + b.Arch}, b.Flipped), ", ")
+	return strings.Join(slices.Concat([]string{b.OS + "/" + b.Arch}, b.flippedTags()), tagSeparator)
 }
 
+func (b Build) flippedTags() []string {
+	if b.Flipped == "" {
+		return nil
+	}
+	return strings.Split(b.Flipped, tagSeparator)
+}
+
+func (b Build) includesAll(files []*File) bool {
+	return !slices.ContainsFunc(files, func(file *File) bool { return !b.includes(file) })
+}
+
+// This is asked for each pair of files, so it remembers its answers.
 func (b Build) includes(file *File) bool {
-	if file.Syntax == nil || (file.usesCgo() && slices.Contains(b.Flipped, "cgo")) {
+	answer, ok := file.isInBuild[b]
+	if !ok {
+		answer = b.matches(file)
+		file.isInBuild[b] = answer
+	}
+	return answer
+}
+
+func (b Build) matches(file *File) bool {
+	if file.Syntax == nil || (file.usesCgo() && slices.Contains(b.flippedTags(), "cgo")) {
 		return false
 	}
 
 	context := build.Default
 	context.GOOS, context.GOARCH, context.CgoEnabled = b.OS, b.Arch, true
-	for _, tag := range b.Flipped {
+	for _, tag := range b.flippedTags() {
 		if tag == "cgo" {
 			context.CgoEnabled = false
 		} else if release := slices.Index(context.ReleaseTags, tag); release >= 0 {

@@ -203,6 +203,13 @@ func (c *checker) check(pkg *Package) {
 		}
 	}
 
+	for _, file := range pkg.Files {
+		// An error in a package's tests says nothing about its other files.
+		if pkg.Error != nil && (file.IsTest() || pkg.UnderTest == "") {
+			c.module.failed[fileInBuild{file, c.build}] = true
+		}
+	}
+
 	if isNew || pkg.Error != nil {
 		c.visit(pkg)
 	}

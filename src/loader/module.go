@@ -23,6 +23,7 @@ type Module struct {
 	goVersion string
 	goroot    string
 	compiled  map[fingerprint]bool
+	failed    map[fileInBuild]bool
 }
 
 type File struct {
@@ -31,6 +32,9 @@ type File struct {
 	Syntax *ast.File // It's nil if this isn't a Go file, and partial if it doesn't parse.
 	Tokens *token.File
 	broken *Error
+
+	isInBuild map[Build]bool
+	ownBuilds []Build
 }
 
 func (f *File) IsTest() bool { return strings.HasSuffix(f.Path, "_test.go") }
@@ -62,7 +66,7 @@ var (
 // NewModule starts a module whose only file is go.mod.
 func NewModule(goMod []byte, goroot string) (*Module, *Error) {
 	// The go command assumes this version too, if go.mod gives none.
-	m := &Module{goVersion: "go1.16", goroot: goroot, compiled: map[fingerprint]bool{}}
+	m := &Module{goVersion: "go1.16", goroot: goroot, compiled: map[fingerprint]bool{}, failed: map[fileInBuild]bool{}}
 	file := m.Add("go.mod", goMod)
 	if match := versionLine.FindSubmatch(goMod); match != nil {
 		m.goVersion = "go" + string(match[1])
@@ -77,7 +81,7 @@ func NewModule(goMod []byte, goroot string) (*Module, *Error) {
 }
 
 func (m *Module) Add(name string, bytes []byte) *File {
-	file := &File{Path: name, Bytes: bytes}
+	file := &File{Path: name, Bytes: bytes, isInBuild: map[Build]bool{}}
 	m.Files = append(m.Files, file)
 	if !strings.HasSuffix(name, ".go") {
 		file.Tokens = Files.AddFile(name, -1, len(bytes))
