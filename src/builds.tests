@@ -104,3 +104,35 @@ test "a use is renamed with just the declarations that it can be built with" {
 
   expect_renamed(example, "Length")
 }
+
+test "a generic function's type assertion counts in every build" {
+  example = `
+    -- p/p.go --
+    package p
+    func Is[T any](x any) bool { _, ok := x.(T); return ok }
+    -- b_plan9.go --
+    package m
+    import "m/p"
+    type I interface{ n() }
+    type T int
+    func (T) «m»() {}
+    var _ = p.Is[I](T(0))
+    `
+
+  expect refusal_of(example, "n")
+    == "m.T would start to implement m.I, which code asks for at run time"
+}
+
+test "a field can't clash with one that the library only has on another platform" {
+  example = `
+    import "syscall"
+    type Options struct{ «Quiet» bool }
+    type Process struct{ Options; syscall.SysProcAttr }
+    var _ = Process{}.Quiet
+    -- p/p_windows.go --
+    package p
+    `
+
+  expect refusal_of(example, "HideWindow")
+    == "Quiet at a.go:5:19 would be ambiguous between field Quiet (a.go:3:22) and field HideWindow of package syscall"
+}
