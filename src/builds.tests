@@ -136,3 +136,35 @@ test "a field can't clash with one that the library only has on another platform
   expect refusal_of(example, "HideWindow")
     == "Quiet at a.go:5:19 would be ambiguous between field Quiet (a.go:3:22) and field HideWindow of package syscall"
 }
+
+test "skipping the packages that an earlier build has compiled changes no answer" {
+  (library, user) = each(
+    ("func Use[T any](x any) \{ _ = x.(T) }", "var _ = p.Use[I]"),
+    ("func Use[T any]() any \{ return new(T) }", "var _ = p.Use[I]"),
+    ("func Use[T any]() \{}", "var _ = p.Use[I]"),
+    ("type Use[T any] int; func (Use[T]) f(x any) \{ _ = x.(T) }", "var _ p.Use[I]"),
+    ("func Use(x any) \{ _ = x.(interface\{ HideWindow() }) }", "var _ = p.Use"),
+    ("import \"syscall\"; type Use = syscall.SysProcAttr", "var _ = struct\{ T; p.Use }.Quiet"),
+    ("import . \"syscall\"; type Use struct\{ SysProcAttr }", "var _ = struct\{ U; p.Use }.Quiet"),
+  )
+
+  example = """
+    -- p/p.go --
+    package p
+    {library}
+    -- q/{each("q.go", "q_windows.go", "q_windows_test.go")} --
+    package q
+    import "m/p"
+    type I interface\{ HideWindow() }
+    type T int
+    type U struct\{ T }
+    func (T) «Quiet»() \{}
+    {user}
+    -- r/r_windows.go --
+    package r
+    """
+
+  // An empty file makes p a new package on windows, along with whatever imports it.
+  unskipped = "{example}\n-- p/empty_windows.go --\npackage p"
+  expect refusal_of(example, "HideWindow") == refusal_of(unskipped, "HideWindow")
+}
