@@ -197,9 +197,12 @@ func (c *checker) check(pkg *Package) {
 		pkg.isChecking = false
 		if err != nil {
 			pkg.Error = firstError(err, pkg)
-		} else {
+		} else if isNew {
 			pkg.findTypes(syntax)
-			c.module.compiled[c.fingerprint(pkg.Files)] = true
+			c.module.compiled[c.fingerprint(pkg.Files)] = &summary{pkg.assertsArguments}
+		} else {
+			pkg.assertsArguments = c.module.compiled[c.fingerprint(pkg.Files)].assertsArguments
+			pkg.findTypes(syntax)
 		}
 	}
 

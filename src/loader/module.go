@@ -22,7 +22,7 @@ type Module struct {
 	Files     []*File
 	goVersion string
 	goroot    string
-	compiled  map[fingerprint]bool
+	compiled  map[fingerprint]*summary
 	failed    map[fileInBuild]bool
 }
 
@@ -66,7 +66,7 @@ var (
 // NewModule starts a module whose only file is go.mod.
 func NewModule(goMod []byte, goroot string) (*Module, *Error) {
 	// The go command assumes this version too, if go.mod gives none.
-	m := &Module{goVersion: "go1.16", goroot: goroot, compiled: map[fingerprint]bool{}, failed: map[fileInBuild]bool{}}
+	m := &Module{goVersion: "go1.16", goroot: goroot, compiled: map[fingerprint]*summary{}, failed: map[fileInBuild]bool{}}
 	file := m.Add("go.mod", goMod)
 	if match := versionLine.FindSubmatch(goMod); match != nil {
 		m.goVersion = "go" + string(match[1])
