@@ -133,3 +133,11 @@ test "vendored code is in the way just if its imports lead back to the module" {
 
   expect (refusal_of(example, "Length") is not none) == is_in_the_way
 }
+
+test "a package that uses cgo can't declare a name that cgo's own code needs" {
+  expect refusal_of("import \"C\"\nvar «x» int", "syscall")
+    == "variable x (a.go:3:5) can't be called syscall, which the code that cgo adds to its package may need"
+
+  expect_renamed("import \"C\"\ntype S struct\{ «x» int }", "syscall")
+  expect_renamed("var «x» int\n-- p/p.go --\npackage p\nimport \"C\"", "syscall")
+}
