@@ -7,6 +7,7 @@ pub fn obstacle(program: Program, rename: Rename) -> Text? {
   in_code(program, rename, rename.from)
     else in_code(program, rename, rename.to)
     else for_linker(program, rename)
+    else for_cgo(program, rename)
 }
 
 fn in_code(program: Program, rename: Rename, name: Name) -> Text? {
@@ -31,6 +32,25 @@ fn for_linker(program: Program, rename: Rename) -> Text? {
   })
 
   "{word.text} at {program.at(word.place)} is in assembly or a directive, which can't be checked"
+}
+
+// cgo adds a file to each package that imports "C".
+fn for_cgo(program: Program, rename: Rename) -> Text? {
+  declarations = program.survey.declarations
+  name = rename.to.text
+  is_built_in = declarations.any(other => other.name == name and other.package.is_empty())
+  is_generated = ["_C", "_cgo", "__cgo"].any(prefix => name.starts_with(prefix))
+  if not (is_built_in or is_generated or name is "syscall" | "unsafe" | "runtime_throw") {
+    return none
+  }
+
+  imports = declarations.filter(other => other.name == "C" and other.origin is :unnamed_import(_))
+  id = try rename.chosen.keys().first_where(chosen => {
+    declarations[chosen].is_top_level
+      and imports.any(cgo => cgo.package == declarations[chosen].package)
+  })
+
+  "{program.describe(id)} can't be called {name}, which the code that cgo adds to its package may need"
 }
 
 // Whether the word might refer to the declaration, if that had this name.
