@@ -57,3 +57,7 @@ test "a repeated constant expression keeps each of its meanings" {
   expect refusal_of(`const x = 1; func f() { const (first = x; «second»; third) }`, "x")
     == "the name at a.go:2:40 would gain or lose a meaning"
 }
+
+test "a name that becomes private leaves the files that dot-import its package" {
+  expect_renamed("import . \"m/p\"\nvar x = Y\n-- p/p.go --\npackage p\nconst «X», Y = 1, 2", "x")
+}
