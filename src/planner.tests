@@ -232,16 +232,28 @@ fn expect_agreement_with_go(text: Str) {
     if Letter.from_name(declaration.name) is none { continue }
     for letter in Letter.all.filter(other => other.name != declaration.name) {
       rename = propose(program, id, Name.of(letter.name)).rename
-      is_confirmed = {
-        _ = Plan.confirm(request_for(program, id, letter.name), program, rename, goroot)
-        true
-      } catch Refusal(_) {
-        false
-      }
-
-      expect (obstacle(program, rename) is none) == is_confirmed
+      expect (obstacle(program, rename) is none) == is_confirmed(program, rename)
     }
   }
+}
+
+fn is_confirmed(program: Program, rename: Rename) -> Bool {
+  request = request_for(program, rename.target, rename.to.text)
+  _ = Plan.confirm(request, program, rename, grants.readable("testdata/goroot")) catch Refusal(_) {
+    return false
+  }
+
+  true
+}
+
+test "across a dot import, a rename is refused just when Go would see a change" {
+  user =
+    each("", "var x int", "var Y int", "var _ = len(\"\")", "var _ = X", "func f(Y int) \{ _ = X }")
+  text = "import . \"m/p\"\nvar _ = Z\n{user}\n-- p/p.go --\npackage p\nconst X, Z = 1, 2"
+  program = Program.of(module_of(text), grants.readable("testdata/goroot"))
+  target = target_at(program, Position { path: "p/p.go", line: 2, column: 7 })
+  rename = propose(program, target, Name.of(each("x", "Y", "len"))).rename
+  expect (obstacle(program, rename) is none) == is_confirmed(program, rename)
 }
 
 type Letter = a | b | c
