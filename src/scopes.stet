@@ -6,7 +6,13 @@ import ./survey { DeclarationId, Entry, ScopeId, Survey }
 pub fn obstacle(program: Program, rename: Rename) -> Text? {
   // For each scope, the entries that would have the new name. No other can be affected.
   rivals = program.survey.scopes.map(scope => {
-    scope.entries.filter(entry => rename.would_have_name(program.survey, entry.declaration))
+    scope.entries.filter(entry => {
+      // A dot import only brings in the names that are exported.
+      is_imported =
+        scope.level == :file and program.survey.declarations[entry.declaration].is_top_level
+      rename.would_have_name(program.survey, entry.declaration)
+        and (rename.to.is_exported or not is_imported)
+    })
   })
 
   clash(program, rename, rivals) else capture(program, rename, rivals)
