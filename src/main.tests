@@ -1,5 +1,6 @@
 // These tests run the real main on a simulated machine.
 import server/scenarios { CommandResult, run_command, start_command }
+import ./survey { Go }
 
 const source = `
   package m
@@ -73,5 +74,13 @@ test "a name in a header that assembly includes keeps its spelling" with scenari
     reason = "User__size at load.h:1:20 is in assembly or a directive, which can't be checked"
     expect run_command("m a.go:3:6 Account")
       == CommandResult { exit_code: 1, stderr: "saferename: refused: {reason}\n" }
+  })
+}
+
+test "a type checker that doesn't answer exits with 3" with scenarios {
+  with_module(() => {
+    Go.survey.answer_next(:malformed)
+    expect run_command("m a.go:2:6 Core")
+      == CommandResult { exit_code: 3, stderr: "saferename: Go's type checker didn't answer\n" }
   })
 }
