@@ -145,6 +145,11 @@ test "skipping the packages that an earlier build has compiled changes no answer
     ("type Use[T any] int; func (Use[T]) f(x any) \{ _ = x.(T) }", "var _ p.Use[I]"),
     ("func Use(x any) \{ _ = x.(interface\{ HideWindow() }) }", "var _ = p.Use"),
     ("import \"syscall\"; type Use = syscall.SysProcAttr", "var _ = struct\{ T; p.Use }.Quiet"),
+    ("import \"syscall\"; type Use (syscall.SysProcAttr)", "var _ = struct\{ T; p.Use }.Quiet"),
+    (
+      "import s \"syscall\"; type Use struct\{ *s.SysProcAttr }",
+      "var _ = struct\{ U; p.Use }.Quiet",
+    ),
     ("import . \"syscall\"; type Use struct\{ SysProcAttr }", "var _ = struct\{ U; p.Use }.Quiet"),
   )
 

@@ -3,6 +3,8 @@ package loader
 import (
 	"crypto/sha256"
 	"fmt"
+	"go/ast"
+	"slices"
 )
 
 // A fingerprint stands for the files of a package, and of the module's packages that it imports.
@@ -18,12 +20,10 @@ func (c *checker) fingerprint(files []*File) fingerprint {
 	hash := sha256.New()
 	for _, file := range files {
 		fmt.Fprintf(hash, "%q", file.Path)
+		if file.takesNamesFromSyscall() {
+			fmt.Fprintf(hash, "%s/%s", c.build.OS, c.build.Arch)
+		}
 		for _, path := range file.imports() {
-			// The rest of the standard library has the same names wherever it compiles.
-			if path == "syscall" {
-				fmt.Fprintf(hash, "%s/%s", c.build.OS, c.build.Arch)
-			}
-
 			if _, ok := c.fingerprints[path]; !ok {
 				c.fingerprints[path] = fingerprint{} // This ends an import cycle.
 				c.fingerprints[path] = c.fingerprint(c.filesOf(path))
@@ -32,4 +32,51 @@ func (c *checker) fingerprint(files []*File) fingerprint {
 		}
 	}
 	return fingerprint(hash.Sum(nil))
+}
+
+// Unlike the rest of the standard library, syscall has different names on each platform. They can
+// meet the module's own through a dot import, or a type that embeds one of its types or stands for one.
+func (f *File) takesNamesFromSyscall() bool {
+	for i, path := range f.imports() {
+		if path != "syscall" {
+			continue
+		}
+
+		name := "syscall"
+		if given := f.Syntax.Imports[i].Name; given != nil {
+			name = given.Name
+		}
+		if name == "." || slices.ContainsFunc(f.baseTypes(), func(t ast.Expr) bool { return isFrom(name, t) }) {
+			return true
+		}
+	}
+	return false
+}
+
+// The types that a file's structs embed, and those that its own are declared as.
+func (f *File) baseTypes() (bases []ast.Expr) {
+	for node := range ast.Preorder(f.Syntax) {
+		switch node := node.(type) {
+		case *ast.TypeSpec:
+			bases = append(bases, node.Type)
+		case *ast.StructType:
+			for _, field := range node.Fields.List {
+				if field.Names == nil {
+					bases = append(bases, field.Type)
+				}
+			}
+		}
+	}
+	return bases
+}
+
+func isFrom(packageName string, t ast.Expr) bool {
+	switch t := ast.Unparen(t).(type) {
+	case *ast.StarExpr:
+		return isFrom(packageName, t.X)
+	case *ast.SelectorExpr:
+		qualifier, ok := t.X.(*ast.Ident)
+		return ok && qualifier.Name == packageName
+	}
+	return false
 }
