@@ -1,11 +1,15 @@
 # Notes
 
 ## Open questions
+- **Should code that `go build ./...` skips be renamed too?** A program in _examples/ or testdata/ isn't read, so its uses are left behind, and a name that only it uses can be made private. A module that imports such a folder is refused. Reading them would bring in code that's often broken on purpose.
+- **Should tags from different files be tried together?** If a file tagged `integration` is the only user of a function that's declared for both `fast` and `!fast`, only one of the two is renamed, and the build with both tags breaks. Trying every pair would take time that grows with the square of the tags. The same goes for a build that takes three files to single out.
+- **Should any file that can't be checked stop a rename?** It only does if it has the old name or the new one. So it can still be broken by a method that it needs for an interface and never spells. Refusing would stop most renames in a module that has one stale file.
 - **Should a rename be refused if it makes two structs with no name identical?** Renaming x to y in `any(struct{ x int }{}).(struct{ y int })` makes that assertion succeed, although every use keeps its declaration. It's accepted, with no warning, since refusing would stop many harmless renames in tables of test cases.
 - **Should the command also apply the patch?** The spec only says that it prints one, so it never writes a file.
 - **What's a "self-contained" module?** It's taken to be one that needs nothing fetched. It may use Go's standard library and its own vendor folder. go.work and `replace` lines aren't followed.
 - **Is "another package" only one in the module?** Other modules can't be seen. So an exported name may be renamed, or made private if no other package in this module uses it.
-- **Should an exported field with no tag be renamed?** That changes its key in JSON, but nothing shows whether it's ever encoded. It's renamed, with a warning.
+- **Should an exported field with no tag be renamed?** That changes its key in JSON, but nothing shows whether it's ever encoded. It's renamed, with a warning. Exporting a private field adds it to the JSON, and that gets no warning.
+- **Should examples follow what they're named after?** Once Sum is renamed, `go test` fails on ExampleSum, by way of `go vet`. It isn't a use, so there's only a warning.
 
 ## Rules that must always hold
 1. After a rename, every use refers to the same declaration as before.
@@ -20,6 +24,7 @@
 ## Other rules
 What changes together:
 - A method changes with that of every interface in the module that its type implements, even if it's never assigned to one. A pointer's methods count, and a type parameter matches any type.
+- An interface's method changes with the same one in an interface that it embeds.
 - A type changes with the fields that embed it.
 - The fields of a struct with no name change with those of every struct in the module that has the same fields. Two named structs are only tied by a conversion between them.
 - Declarations for different platforms change together if they share a use.
@@ -29,14 +34,17 @@ What's refused:
 - A module that doesn't compile on this machine, with its tests.
 - A name that's declared outside the module or tied to one that is, and an import that has no name of its own.
 - The name that it already has, and `_`.
-- A method that a type needs for an interface that some code asks for at run time, by an assertion, a type switch or reflection, if that interface is outside the module. The same goes for such an interface in the module, if a type outside fits it. Whether a value ever gets there isn't considered, so `String` and `Close` are usually refused.
+- A method that a type needs for an interface that some code asks for at run time, by an assertion, a type switch or reflection, if that interface is outside the module. The same goes for such an interface in the module, if a type outside fits it. Whether a value ever gets there isn't considered, so `String` and `Close` are usually refused, and `Error` always is. Reflection counts where a pointer to the interface is passed, assigned, returned, sent or listed as an `any`.
 - A name that would make a type start to implement such an interface, stop implementing one of the module's, or implement any with a different method.
 - A name that would merge two methods of an interface.
 - Making a field private if it has a tag. An external test counts as another package.
 - A name that would change whether a function is `init`, `main`, a test, a benchmark, a fuzz test or an example.
-- An old name that's in assembly, `//go:linkname` or `//export`.
-- An old or new name in code that can't be type-checked, if it could refer to the declaration from there. That's a file that compiles in none of the builds tried, or an expression that depends on C's types.
+- An old name that's in assembly, a file that it includes, `//go:linkname` or `//export`. The same goes for the new name of a package-level declaration.
+- In a package that uses cgo, a package-level name that cgo's own code may need: a built-in one, `syscall`, `unsafe`, `runtime_throw`, or one that begins with `_C`, `_cgo` or `__cgo`.
+- A field of a named struct that's only converted to another through a type parameter. The other's field doesn't follow, so the module wouldn't compile.
+- An old or new name in code that can't be type-checked, if it could refer to the declaration from there. That's a file that compiles in none of the builds tried, an expression that depends on C's types, or vendored code that depends on the module.
 
 Which files are read:
 - Those that `go build ./...` looks at, with tests. So testdata, nested modules and names that begin with `.` or `_` are left out, and can't be imported. A source file that's a symbolic link is an error.
-- A file for another platform or tag is checked in at least one build that includes it, but not in every combination. One with the tag `ignore` is a program by itself.
+- Unlike the go command, it also reads the folders in go.mod's `ignore` lines, and a vendor folder that isn't at the top. They have to compile.
+- A file for another platform or tag is checked in a build that includes it, and on a second system if it doesn't compile there. It's also checked together with each such file in its package or one that it depends on, if a platform and the tags of one of the two allow that. One with the tag `ignore` is a program by itself.

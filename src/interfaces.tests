@@ -119,7 +119,7 @@ test "reflection can ask for an interface through a variable that holds a pointe
     == "m.T would start to implement m.I, which code asks for at run time"
 }
 
-test "a pointer to an interface is asked for just if it's put in an `any`, by whatever means" {
+test "a pointer to an interface is asked for just if it's passed or stored as an `any`" {
   statement = each(
     "func(D) \{}(new(P))",
     "func(D) \{}((new(P)))",

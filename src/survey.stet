@@ -108,7 +108,7 @@ pub data Survey {
   shapes: List<Shape>,
   conversions: List<Conversion>,
   unchecked_words: List<Word>,  // identifiers that no build gave a meaning
-  linker_words: List<Word>,     // names in assembly, //go:linkname and //export
+  linker_words: List<Word>,     // names in assembly, its headers, //go:linkname and //export
   problems: List<Problem>,
 }
 
