@@ -27,6 +27,8 @@ def write(path, start, rest=""):
     path.write_text(f'{start}\nimport "demo"\nvar _ = demo.Unit\n{rest}\n')
 
 
+os.mkdir("module")
+os.chdir("module")
 pathlib.Path("go.mod").write_text("module demo\n\ngo 1.22\n")
 pathlib.Path("unit.go").write_text("package demo\nconst Unit = 1\n")
 for number, (name, declarers, extra) in enumerate(itertools.product(PACKAGES, DECLARERS, EXTRAS)):
@@ -41,7 +43,7 @@ for number, (name, declarers, extra) in enumerate(itertools.product(PACKAGES, DE
 listed = set()
 template = "".join("{{range .%sFiles}}{{$.Dir}}/{{.}}\n{{end}}" % kind for kind in ["Go", "Cgo", "TestGo", "XTestGo"])
 for build in BUILDS:
-    env = {**os.environ, "GOCACHE": os.path.abspath("_cache"), "GOARCH": "amd64", "GOFLAGS": "-buildvcs=false", **build}
+    env = {**os.environ, "GOCACHE": os.path.abspath("../cache"), "GOARCH": "amd64", "GOFLAGS": "-buildvcs=false", **build}
     paths = subprocess.check_output(["go", "list", "-f", template, "./..."], env=env, text=True)
     listed |= {os.path.relpath(path) for path in paths.splitlines() if path}
 
