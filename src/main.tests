@@ -1,5 +1,6 @@
 // These tests run the real main on a simulated machine.
 import server/scenarios { CommandResult, run_command, start_command }
+import ./examples { module_of }
 import ./survey { Go }
 
 const source = `
@@ -16,6 +17,22 @@ fn with_module(scene: fn()) {
     files: [("m/go.mod", "module m"), ("m/a.go", source)],
     scene,
   )
+}
+
+// Puts a module in the folder m. `module_of` says how the text is split into files.
+fn with_files(text: Str, scene: fn()) {
+  with_module(() => {
+    for file in module_of(text) { scenarios.write_file("m/{file.path}", file.bytes) }
+    scene()
+  })
+}
+
+fn refusal(reason: Str) -> CommandResult {
+  CommandResult { exit_code: 1, stderr: "saferename: refused: {reason}\n" }
+}
+
+fn cautions_in(result: CommandResult) -> List<Text> {
+  result.stderr.lines().filter_map(line => "{try line.strip_prefix("Check by hand: ")}")
 }
 
 test "the patch goes to standard output, and a summary to standard error" with scenarios {
@@ -82,5 +99,53 @@ test "a type checker that doesn't answer exits with 3" with scenarios {
     Go.survey.answer_next(:malformed)
     expect run_command("m a.go:2:6 Core")
       == CommandResult { exit_code: 3, stderr: "saferename: Go's type checker didn't answer\n" }
+  })
+}
+
+const sum = "\nfunc Sum(a, b int) int \{ return a + b }"
+const demo = "package main\n\nimport \"m\"\n\nfunc main() \{ println(m.Sum(1, 2)) }"
+
+fn patch_of_sum(name: Str) -> Text {
+  header = "--- a/a.go\n+++ b/a.go\n@@ -1,3 +1,3 @@\n package m\n \n"
+  rest = "(a, b int) int \{ return a + b }\n"
+  "{header}-func Sum{rest}+func {name}{rest}"
+}
+
+test "a name that a demo uses isn't made private" with scenarios {
+  with_files("{sum}\n-- _examples/demo/main.go --\n{demo}", () => {
+    expect run_command("m a.go:3:6 sum") == refusal(
+      "function Sum (a.go:3:6) would become private, but a skipped file mentions it at _examples/demo/main.go:5:25"
+    )
+  })
+}
+
+test "any other rename leaves a demo as it is, with a warning" with scenarios {
+  with_files("{sum}\n-- testdata/demo/main.go --\n{demo}", () => {
+    result = run_command("m a.go:3:6 Add")
+    expect result.exit_code == 0 and result.stdout == patch_of_sum("Add")
+    expect cautions_in(result)
+      == ["Sum at testdata/demo/main.go:5:25 is in a skipped file, which doesn't change."]
+  })
+}
+
+test "a broken file, a comment and a string are no mention" with scenarios {
+  skipped = `
+    -- testdata/bad.go --
+    package bad
+
+    func Sum( {
+    -- _examples/demo/main.go --
+    package main
+
+    import _ "m"
+
+    // Sum is not called.
+    func main() { println("Sum") }
+    `
+
+  with_files("{sum}\n{skipped}", () => {
+    result = run_command("m a.go:3:6 sum")
+    expect result.exit_code == 0 and result.stdout == patch_of_sum("sum")
+    expect cautions_in(result).is_empty()
   })
 }
