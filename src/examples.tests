@@ -17,7 +17,7 @@ pub fn module_of(text: Str) -> List<Source> {
 
   for line in text.lines() {
     if line.strip_prefix("-- ")?.strip_suffix(" --") is some(path) {
-      files.push(Source { path, bytes: [] })
+      files.push(Source { path, bytes: [], is_skipped: sources.is_skipped(path) })
     } else {
       files[files.size - 1].bytes.extend("{line}\n")
     }

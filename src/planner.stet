@@ -42,9 +42,10 @@ fn target_at(program: Program, position: Position) -> DeclarationId {
     fail Refusal { reason: "the module doesn't compile: {program.describe_problem(problem)}" }
   }
 
-  file = program.files.find_where(each_file => each_file.path == position.path) else fail Refusal {
-    reason: "{position.path} isn't the path of a source file, from the module's folder",
-  }
+  file = program.files.find_where(found => found.path == position.path and not found.is_skipped)
+    else fail Refusal {
+      reason: "{position.path} isn't the path of a source file, from the module's folder",
+    }
 
   offset = program.files[file].offset_of(position.line, position.column)
     else fail Refusal { reason: "there's no {position}" }

@@ -82,6 +82,11 @@ test "the position has to be on a name" {
   }
 }
 
+test "the position can't be in a skipped file" {
+  expect refusal_of("-- _b.go --\npackage m\nvar «x» int", "y")
+    == "_b.go isn't the path of a source file, from the module's folder"
+}
+
 test "a module that doesn't compile is refused" {
   expect refusal_of("var «x» = y", "z") == "the module doesn't compile: a.go:2:9: undefined: y"
 }

@@ -68,6 +68,7 @@ spec fn are_chosen_offsets(
 
 spec fn is_renamed(before: Source, after: Source, offsets: [Size], rename: Rename) -> Bool {
   after.path == before.path
+    and after.is_skipped == before.is_skipped
     and rewrite.is_at_each(before.bytes, offsets, rename.from.text)
     and after.bytes
       == rewrite.replaced(before.bytes, offsets, rename.from.text.size, rename.to.text)
@@ -169,7 +170,7 @@ fn renamed_files(files: [Source], offsets: [List<Size>], rename: Rename) -> List
     bytes = rewrite.replace_at(file.bytes, offsets[id], rename.from.text, rename.to.text)
       else panic("each use of a declaration spells its name")
 
-    renamed.push(Source { path: file.path, bytes })
+    renamed.push(Source { ..file, bytes })
   }
 
   renamed

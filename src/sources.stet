@@ -2,8 +2,11 @@
 import io
 import ./headers
 
-// The path is relative to the module's folder, with / between its names.
-pub data Source { path: Text, bytes: List<u8> }
+pub data Source {
+  path: Text,  // It's relative to the module's folder, with / between its names.
+  bytes: List<u8>,
+  is_skipped: Bool = false,  // A Go file that `go build ./...` skips is searched, but not compiled.
+}
 
 pub fn Source.folder(self) -> Str { @path[..@path.find_last('/') else 0] }
 
@@ -73,30 +76,57 @@ pub fn Source.position_of(self, offset: Size) -> Position {
 }
 
 // Reads go.mod, the files that `go build ./...` looks at, those in vendor/, and whatever assembly
-// includes. A link among them is an error, since a patch can't change the file behind it.
+// includes. A link among them is an error, since a patch can't change the file behind it. The Go
+// files that it skips come last.
 pub fn read_module(path: Path) -> List<Source> {
   folder = io.Folder.open_to_read(path)
   var files: List<Source> = [Source { path: "go.mod", bytes: folder.read("go.mod") }]
+  var skipped = List<Source>()
   for entry in folder.walk("", below => is_searched(folder, below)) {
-    if entry.stat.kind != :folder and is_source(entry.name) {
+    if is_skipped(entry.name) {
+      skipped.append(read_skipped(folder, entry.name))
+    } else if entry.stat.kind != :folder and is_source(entry.name) {
       files.push(Source { path: entry.name, bytes: folder.read(entry.name) })
     }
   }
 
-  files + headers.included_by(files, folder)
+  files + headers.included_by(files, folder) + skipped
+}
+
+// The Go files at a skipped path or below it. They never change, so a link or anything else that
+// can't be read is left out. `walk` would lose a whole folder for one entry that it can't look up.
+fn read_skipped(module: io.Folder, path: Str) -> List<Source> {
+  if is_hidden(path) { return [] }
+  {
+    if module.stat(path)?.kind == :folder {
+      if is_nested_module(module, path) { return [] }
+      module.list_names(path).flat_map(name => read_skipped(module, "{path}/{name}"))
+    } else {
+      if not path.ends_with(".go") { return [] }
+      [Source { path, bytes: module.read(path), is_skipped: true }]
+    }
+  } catch io.Error(_) {
+    []
+  }
 }
 
 fn is_searched(module: io.Folder, folder: Str) -> Bool {
-  if is_hidden(folder) or last_name(folder) == "testdata" { return false }
+  if is_hidden(folder) or is_skipped(folder) { return false }
+  folder.starts_with("vendor/") or not is_nested_module(module, folder)
+}
 
-  // Any other folder that has a go.mod is a module of its own.
-  folder.starts_with("vendor/") or module.stat("{folder}/go.mod")?.kind is none | some(:folder)
+fn is_nested_module(module: io.Folder, folder: Str) -> Bool {
+  module.stat("{folder}/go.mod") is some(stat) and stat.kind != :folder
+}
+
+pub fn is_skipped(path: Str) -> Bool {
+  path.split('/').any(name => name == "testdata" or name.starts_with("_"))
 }
 
 fn is_source(path: Str) -> Bool {
   not is_hidden(path) and (path.ends_with(".go") or path.ends_with(".s"))
 }
 
-fn is_hidden(path: Str) -> Bool { last_name(path).get(0) is some('.' | '_') }
+fn is_hidden(path: Str) -> Bool { last_name(path).starts_with(".") }
 
 fn last_name(path: Str) -> Str { path.cut_last('/').1 else path }

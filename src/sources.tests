@@ -1,3 +1,4 @@
+import file_details
 import system { FakeDisk }
 
 fn disk_with(paths: [Str]) -> FakeDisk {
@@ -11,9 +12,37 @@ with Fs, Disk, FileInfo, FileControl = disk_with([
   ".git/d.go", "_attic/e.go", "nested/go.mod", "nested/f.go", "folder.go/g.go", "p/h.s",
 ])
 
-test "a module has the files that the go command would look at" {
-  expect read_module("m").map(file => file.path)
+fn paths_read(is_skipped: Bool) -> List<Text> {
+  read_module("m").filter(file => file.is_skipped == is_skipped).map(file => file.path)
+}
+
+test "a module has the files that the go command would look at, and those that it skips" {
+  expect paths_read(is_skipped: false)
     == ["go.mod", "a.go", "folder.go/g.go", "p/b.go", "p/b_test.go", "p/h.s"]
+
+  expect paths_read(is_skipped: true) == ["_attic/e.go", "_old.go", "p/testdata/c.go"]
+}
+
+type Damage = denied_file | denied_folder | link | dangling_link
+
+test "a link or a file that can't be read is only an error if it isn't skipped" {
+  folder = each("p", "_attic", "testdata")
+  Fs.files["m/{folder}/bad/notes.txt"] = []
+  match each(Damage.all) {
+    :denied_file => {
+      Fs.files["m/{folder}/bad/x.go"] = []
+      Fs.denied = ["m/{folder}/bad/x.go"]
+    }
+    :denied_folder => Fs.denied = ["m/{folder}/bad"]
+    :link => file_details.make_symlink("notes.txt", "m/{folder}/bad/x.go")
+    :dangling_link => file_details.make_symlink("missing", "m/{folder}/bad/x.go")
+  }
+
+  if folder == "p" {
+    expect read_module("m") fails io.Error { reason: :denied | :link, .. }
+  } else {
+    expect paths_read(is_skipped: true) == ["_attic/e.go", "_old.go", "p/testdata/c.go"]
+  }
 }
 
 test "only a file named go.mod starts another module" {
@@ -65,6 +94,6 @@ test "whatever the assembler would include from the module is read, and no other
   Fs.files["m/q/r/for_c.h"] = []
   Fs.files["m/{path}"] = concat([include])  // It includes itself.
 
-  paths = read_module("m").map(file => file.path)
+  paths = paths_read(is_skipped: false)
   expect paths[6..] == if is_direct { [path] } else { ["p/first.h", path] }
 }

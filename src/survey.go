@@ -42,7 +42,7 @@ func SurveyOf(_ context.Context, files []Source, goroot string) Survey {
 	}
 	module, err := loader.NewModule(files[0].Bytes, goroot)
 	for _, file := range files[1:] {
-		module.Add(file.Path, file.Bytes)
+		module.Add(file.Path, file.Bytes, file.IsSkipped)
 	}
 	for _, file := range module.Files {
 		s.addFile(file)
@@ -77,6 +77,9 @@ func SurveyOf(_ context.Context, files []Source, goroot string) Survey {
 		clear(s.hasTypesOf)
 	}
 	s.addWords(module)
+	for file, word := range module.Mentions() {
+		s.Mentions = append(s.Mentions, Word{Place{s.fileIds[file.Tokens], word.Offset}, word.Text})
+	}
 	return s.Survey
 }
 

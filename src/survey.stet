@@ -109,6 +109,8 @@ pub data Survey {
   conversions: List<Conversion>,
   unchecked_words: List<Word>,  // identifiers that no build gave a meaning
   linker_words: List<Word>,     // names in assembly, its headers, //go:linkname and //export
+  // Each exported name's first place in each skipped file that imports a package of the module.
+  mentions: List<Word>,
   problems: List<Problem>,
 }
 

@@ -62,3 +62,11 @@ test "errors are reported with their places" {
   expect first_problem([Source { path: "go.mod", bytes: [] }])
     == "go.mod:1:1: missing module declaration"
 }
+
+test "a skipped file isn't compiled, and only its exported names are reported" {
+  skipped = "package d\nimport \"m\"\n//go:linkname x m.x\nvar x = m.A + m.A + B +"
+  survey = survey_of(module_of("-- _d.go --\n{skipped}"))
+  expect survey.mentions.map(word => word.text) == ["A", "B"]
+  expect survey.identifiers.all(place => place.file == 1) and survey.problems.is_empty()
+  expect survey.unchecked_words.is_empty() and survey.linker_words.is_empty()
+}

@@ -29,10 +29,11 @@ type Module struct {
 type File struct {
 	Path   string
 	Bytes  []byte
-	Syntax *ast.File // It's nil if this isn't a Go file, and partial if it doesn't parse.
+	Syntax *ast.File // It's nil if this is skipped or isn't a Go file, and partial if it doesn't parse.
 	Tokens *token.File
 	broken *Error
 
+	isSkipped bool
 	isInBuild map[Build]bool
 	ownBuilds []Build
 }
@@ -67,7 +68,7 @@ var (
 func NewModule(goMod []byte, goroot string) (*Module, *Error) {
 	// The go command assumes this version too, if go.mod gives none.
 	m := &Module{goVersion: "go1.16", goroot: goroot, compiled: map[fingerprint]*summary{}, failed: map[fileInBuild]bool{}}
-	file := m.Add("go.mod", goMod)
+	file := m.Add("go.mod", goMod, false)
 	if match := versionLine.FindSubmatch(goMod); match != nil {
 		m.goVersion = "go" + string(match[1])
 	}
@@ -80,10 +81,10 @@ func NewModule(goMod []byte, goroot string) (*Module, *Error) {
 	return m, nil
 }
 
-func (m *Module) Add(name string, bytes []byte) *File {
-	file := &File{Path: name, Bytes: bytes, isInBuild: map[Build]bool{}}
+func (m *Module) Add(name string, bytes []byte, isSkipped bool) *File {
+	file := &File{Path: name, Bytes: bytes, isSkipped: isSkipped, isInBuild: map[Build]bool{}}
 	m.Files = append(m.Files, file)
-	if !strings.HasSuffix(name, ".go") {
+	if isSkipped || !strings.HasSuffix(name, ".go") {
 		file.Tokens = Files.AddFile(name, -1, len(bytes))
 		return file
 	}

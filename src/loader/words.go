@@ -13,6 +13,20 @@ type Word struct {
 	Text   string
 }
 
+// scan returns each token of a Go file with its kind. It leaves out comments, and goes on past errors.
+func (f *File) scan() iter.Seq2[token.Token, Word] {
+	return func(yield func(token.Token, Word) bool) {
+		var s scanner.Scanner
+		tokens := token.NewFileSet().AddFile(f.Path, -1, len(f.Bytes))
+		s.Init(tokens, f.Bytes, nil, 0)
+		for pos, kind, text := s.Scan(); kind != token.EOF; pos, kind, text = s.Scan() {
+			if !yield(kind, Word{tokens.Offset(pos), text}) {
+				return
+			}
+		}
+	}
+}
+
 // CodeWords returns the identifiers in a Go file, even one that doesn't parse. It leaves out the
 // package's name, and the x in cgo's C.x.
 func (f *File) CodeWords() iter.Seq[Word] {
@@ -21,15 +35,13 @@ func (f *File) CodeWords() iter.Seq[Word] {
 			return
 		}
 
-		var s scanner.Scanner
-		tokens := token.NewFileSet().AddFile(f.Path, -1, len(f.Bytes))
-		s.Init(tokens, f.Bytes, nil, 0)
 		usesCgo := f.usesCgo()
 		var last [3]string // The tokens before this one, in order.
-		for pos, kind, text := s.Scan(); kind != token.EOF; pos, kind, text = s.Scan() {
+		for kind, word := range f.scan() {
+			text := word.Text
 			isFromC := usesCgo && last[0] != "." && last[1] == "C" && last[2] == "."
 			isName := kind == token.IDENT && text != "_" && last[2] != "package" && !isFromC
-			if isName && !yield(Word{tokens.Offset(pos), text}) {
+			if isName && !yield(word) {
 				return
 			}
 			if kind != token.IDENT {
@@ -52,6 +64,9 @@ var (
 // LinkerWords returns the names in an assembly file or one that it includes, or in a Go file's
 // //go:linkname and //export.
 func (f *File) LinkerWords() (words []Word) {
+	if f.isSkipped {
+		return nil
+	}
 	if f.Syntax == nil && f.Path != "go.mod" {
 		return f.matches(assemblyName, 0, len(f.Bytes))
 	}

@@ -1,0 +1,54 @@
+package loader
+
+import (
+	"go/token"
+	"iter"
+	"strconv"
+)
+
+// Mentions returns each exported name's first place in each skipped file that imports one of the
+// module's packages. A package in a skipped folder counts, since it can pass on the others' types.
+func (m *Module) Mentions() iter.Seq2[*File, Word] {
+	packages := map[string]bool{}
+	for _, file := range m.Files {
+		if (file.Syntax != nil || file.isSkipped) && !file.IsVendored() {
+			packages[m.importPath(file)] = true
+		}
+	}
+
+	return func(yield func(*File, Word) bool) {
+		for _, file := range m.Files {
+			if !file.isSkipped || !file.importsAny(packages) {
+				continue
+			}
+
+			seen := map[string]bool{}
+			for kind, word := range file.scan() {
+				if kind != token.IDENT || !token.IsExported(word.Text) || seen[word.Text] {
+					continue
+				}
+				if seen[word.Text] = true; !yield(file, word) {
+					return
+				}
+			}
+		}
+	}
+}
+
+// This goes by tokens, because go/parser drops the imports that follow some errors.
+func (f *File) importsAny(packages map[string]bool) bool {
+	isInImport, isInGroup := false, false
+	for kind, word := range f.scan() {
+		switch {
+		case kind.IsKeyword(), kind == token.RPAREN, kind == token.SEMICOLON && !isInGroup:
+			isInImport, isInGroup = kind == token.IMPORT, false
+		case kind == token.LPAREN:
+			isInGroup = true
+		case kind == token.STRING && isInImport:
+			if path, err := strconv.Unquote(word.Text); err == nil && packages[path] {
+				return true
+			}
+		}
+	}
+	return false
+}
