@@ -34,8 +34,10 @@ pub type Plan {
     any known in @before.survey.problems { known.compilation == problem.compilation }
   }
 
-  // **Still reachable.** A name that another package uses is never made private.
+  // **Still reachable.** A name that another package uses is never made private, and nor is one
+  // that a skipped file mentions.
   claim @rename.to.is_exported or privacy.is_used_only_at_home(@before.survey, @rename.chosen)
+  claim @rename.to.is_exported or not privacy.is_mentioned(@before.survey, @rename.chosen)
 
   // **Byte for byte.** Each file has the new name in place of the old one wherever a chosen
   // declaration was used, and is otherwise the same.

@@ -14,6 +14,15 @@ pub spec fn is_used_only_at_home(survey: Survey, chosen: Set<DeclarationId>) -> 
   }
 }
 
+// Whether a skipped file mentions any package-level name, field or method among these.
+pub spec fn is_mentioned(survey: Survey, chosen: Set<DeclarationId>) -> Bool {
+  any id in chosen {
+    survey.declarations.get(id) is some(declaration)
+      and (declaration.is_top_level or declaration.kind is :field | :method)
+      and any word in survey.mentions { word.text == declaration.name }
+  }
+}
+
 pub fn obstacle(program: Program, rename: Rename) -> Text? {
   if rename.to.is_exported or not rename.from.is_exported { return none }
   outside_use(program, rename) else outside_link(program, rename) else tagged_field(program, rename)
