@@ -1,7 +1,6 @@
 # Notes
 
 ## Open questions
-- **Should code that `go build ./...` skips be renamed too?** A program in _examples/ or testdata/ isn't read, so its uses are left behind, and a name that only it uses can be made private. A module that imports such a folder is refused. Reading them would bring in code that's often broken on purpose.
 - **Should tags from different files be tried together?** If a file tagged `integration` is the only user of a function that's declared for both `fast` and `!fast`, only one of the two is renamed, and the build with both tags breaks. Trying every pair would take time that grows with the square of the tags. The same goes for a build that takes three files to single out.
 - **Should any file that can't be checked stop a rename?** It only does if it has the old name or the new one. So it can still be broken by a method that it needs for an interface and never spells. Refusing would stop most renames in a module that has one stale file.
 - **Should a rename be refused if it makes two structs with no name identical?** Renaming x to y in `any(struct{ x int }{}).(struct{ y int })` makes that assertion succeed, although every use keeps its declaration. It's accepted, with no warning, since refusing would stop many harmless renames in tables of test cases.
@@ -15,11 +14,12 @@
 1. After a rename, every use refers to the same declaration as before.
 2. Only the chosen identifiers change, byte for byte.
 3. Methods that are tied by an interface are renamed together or not at all.
-4. A name that another package uses is never made private.
+4. A name that another package of the module uses is never made private, even if that's a demo in a skipped folder.
 5. A refusal changes nothing: it prints no patch, and no file is touched.
 6. The name that was given goes to the declaration at the position and those linked to it, and to no others.
 7. Every package that compiled still does, in each build that's tried.
 8. Applying the patch gives exactly the files that were checked.
+9. A warning never changes the patch or the exit code.
 
 ## Other rules
 What changes together:
@@ -37,6 +37,7 @@ What's refused:
 - A method that a type needs for an interface that some code asks for at run time, by an assertion, a type switch or reflection, if that interface is outside the module. The same goes for such an interface in the module, if a type outside fits it. Whether a value ever gets there isn't considered, so `String` and `Close` are usually refused, and `Error` always is. Reflection counts where a pointer to the interface is passed, assigned, returned, sent or listed as an `any`.
 - A name that would make a type start to implement such an interface, stop implementing one of the module's, or implement any with a different method.
 - A name that would merge two methods of an interface.
+- Making a name private if a skipped file mentions it. Any other rename of it gets a warning for each such file, with its first mention.
 - Making a field private if it has a tag. An external test counts as another package.
 - A name that would change whether a function is `init`, `main`, a test, a benchmark, a fuzz test or an example.
 - An old name that's in assembly, a file that it includes, `//go:linkname` or `//export`. The same goes for the new name of a package-level declaration.
@@ -45,6 +46,8 @@ What's refused:
 - An old or new name in code that can't be type-checked, if it could refer to the declaration from there. That's a file that compiles in none of the builds tried, an expression that depends on C's types, or vendored code that depends on the module.
 
 Which files are read:
-- Those that `go build ./...` looks at, with tests. So testdata, nested modules and names that begin with `.` or `_` are left out, and can't be imported. A source file that's a symbolic link is an error.
+- Those that `go build ./...` looks at, with tests. So testdata, nested modules and names that begin with `.` or `_` aren't compiled or changed, and can't be imported. Any other source file that's a symbolic link is an error.
+- The skipped Go files, under testdata or a name that begins with `_`, are only searched for mentions. One that's unreadable or a symbolic link is passed over in silence, and a broken one is searched like any other. Nested modules and names that begin with `.` stay unread.
+- A skipped file mentions an exported package-level name, field or method if it imports any package of the module, and has that name as a whole word outside comments and strings. A package in a skipped folder counts as the module's, and a vendored one doesn't.
 - Unlike the go command, it also reads the folders in go.mod's `ignore` lines, and a vendor folder that isn't at the top. They have to compile.
 - A file for another platform or tag is checked in a build that includes it, and on a second system if it doesn't compile there. It's also checked together with each such file in its package or one that it depends on, if a platform and the tags of one of the two allow that. One with the tag `ignore` is a program by itself.

@@ -23,7 +23,7 @@ fn in_code(program: Program, rename: Rename, name: Name) -> Text? {
 
 fn for_linker(program: Program, rename: Rename) -> Text? {
   chosen = rename.chosen.map(id => program.survey.declarations[id])
-  if chosen.all(declaration => is_local(declaration)) { return none }
+  if chosen.all(declaration => declaration.is_local()) { return none }
 
   // The linker takes two symbols that have one name for the same thing.
   is_symbol = chosen.any(declaration => declaration.is_top_level)
@@ -57,12 +57,8 @@ fn for_cgo(program: Program, rename: Rename) -> Text? {
 fn could_reach(program: Program, word: Word, declaration: Declaration, name: Name) -> Bool {
   :identifier(id) = declaration.origin else panic("only the module's own declarations are chosen")
   home = program.survey.identifiers[id].file
-  if is_local(declaration) { return word.place.file == home }
+  if declaration.is_local() { return word.place.file == home }
   name.is_exported or program.files[word.place.file].folder() == program.files[home].folder()
-}
-
-fn is_local(declaration: Declaration) -> Bool {
-  not declaration.is_top_level and declaration.kind is not :field | :method
 }
 
 // Assembly joins names with an underscore, as in Point_x and const_limit.

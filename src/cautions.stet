@@ -24,5 +24,10 @@ pub fn of(program: Program, rename: Rename) -> List<Text> {
     }
   }
 
+  for word in rename.mentions(program.survey) {
+    mention = "{word.text} at {program.at(word.place)}"
+    lines.push("Check by hand: {mention} is in a skipped file, which doesn't change.")
+  }
+
   lines
 }

@@ -98,6 +98,7 @@ pub fn Plan.confirm(
   }
 
   if privacy.outside_use(before, rename) is some(reason) { fail Refusal { reason } }
+  if privacy.mention(before, rename) is some(reason) { fail Refusal { reason } }
   offsets = chosen_offsets(before, rename)
   after = Program.of(renamed_files(before.files, offsets, rename), goroot)
   if after.survey.problems.first_where(found => is_new(found, before.survey)) is some(problem) {

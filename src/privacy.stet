@@ -47,6 +47,17 @@ pub fn outside_use(program: Program, rename: Rename) -> Text? {
   none
 }
 
+pub fn mention(program: Program, rename: Rename) -> Text? {
+  proved require program.survey.all_have_name(rename.chosen, rename.from.text)
+  claim (result is none)
+    == (rename.to.is_exported or not is_mentioned(program.survey, rename.chosen))
+
+  if rename.to.is_exported { return none }
+  mentions = rename.mentions(program.survey)
+  place = program.at((try mentions.first()).place)
+  "{program.describe(rename.target)} would become private, but a skipped file mentions it at {place}"
+}
+
 fn outside_link(program: Program, rename: Rename) -> Text? {
   chosen = rename.chosen.keys()
   package = program.survey.declarations[chosen[0]].package

@@ -1,7 +1,7 @@
 // A rename that's being considered, and the ways in which one can be refused.
 import grants
 import ./sources { Source }
-import ./survey { DeclarationId, Go, Place, Problem, Survey, Use }
+import ./survey { DeclarationId, Go, Place, Problem, Survey, Use, Word }
 
 // Why a rename can't be made, in words for the developer.
 pub data Refusal { reason: Text }
@@ -44,6 +44,12 @@ pub data Rename { target: DeclarationId, chosen: Set<DeclarationId>, from: Name,
 
 pub fn Rename.uses(self, survey: Survey) -> List<Use> {
   survey.uses.filter(use => @chosen.has(use.declaration))
+}
+
+// The first mention of what's renamed, in each skipped file that has one.
+pub fn Rename.mentions(self, survey: Survey) -> List<Word> {
+  if @chosen.all(id => survey.declarations[id].is_local()) { return [] }
+  survey.mentions.filter(word => word.text == @from.text)
 }
 
 // Whether a declaration would have the new name afterward, because it gets it or has it already.

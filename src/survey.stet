@@ -38,6 +38,9 @@ pub data Declaration {
   package: Text,  // The import path, which is empty for what's built into the language.
 }
 
+// Whether only its own file can name it.
+pub fn Declaration.is_local(self) -> Bool { not @is_top_level and @kind is not :field | :method }
+
 // An identifier that declares or refers to something. One identifier may have several uses: a file
 // is checked in each build, with and without tests, and an embedded field also refers to its type.
 pub data Use { identifier: IdentifierId, declaration: DeclarationId, lookup: Lookup }
