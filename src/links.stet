@@ -73,6 +73,17 @@ spec fn splits_no_identifier(survey: Survey, set: Set<DeclarationId>) -> Bool {
   }
 }
 
+// Whether the set has all or none of a declaration's versions for different builds.
+pub spec fn splits_no_versions(survey: Survey, set: Set<DeclarationId>) -> Bool {
+  every a in survey.versions {
+    every b in survey.versions {
+      if a.name == b.name and survey.are_namesakes(a.declaration, b.declaration) {
+        set.has(a.declaration) == set.has(b.declaration)
+      }
+    }
+  }
+}
+
 // Every link between declarations that have this name, and no other: a set of those declarations
 // is closed just if it splits none of the links. Each kind of link has the same claims below.
 pub fn all_named(survey: Survey, name: Str) -> List<Link> {

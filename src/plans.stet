@@ -2,6 +2,7 @@
 // proposes one, and a mistake there can't get past the claims here.
 import grants
 import ./interfaces
+import ./links
 import ./patch
 import ./privacy
 import ./renames { Program, Refusal, Rename }
@@ -21,8 +22,10 @@ pub type Plan {
   // that are linked to it, and to no others.
   claim @request.is_met_by(@before, @rename)
 
-  // **Together or not at all.** A method is chosen just if those that an interface ties it to are.
+  // **Together or not at all.** A method is chosen just if those that an interface ties it to are,
+  // and a declaration just if its versions for other builds are.
   claim interfaces.splits_no_methods(@before.survey, @rename.chosen)
+  claim links.splits_no_versions(@before.survey, @rename.chosen)
 
   // **Same meaning.** Every use refers to the same declaration as before.
   claim has_same_meaning(@before.survey, @after.survey)

@@ -7,6 +7,7 @@ import (
 	"go/ast"
 	"go/token"
 	"go/types"
+	"path"
 	"sort"
 	"strings"
 	"sync"
@@ -36,6 +37,7 @@ func SurveyOf(_ context.Context, files []Source, goroot string) Survey {
 		fileIds:        map[*token.File]int{},
 		identifierIds:  map[token.Pos]int{},
 		declarationIds: map[Origin]int{},
+		hasVersion:     map[Version]bool{},
 		scopeIds:       map[*types.Scope]int{},
 		shapeIds:       map[types.Type]int{},
 		hasTypesOf:     map[*loader.Package]bool{},
@@ -89,6 +91,7 @@ type surveyor struct {
 	fileIds        map[*token.File]int
 	identifierIds  map[token.Pos]int
 	declarationIds map[Origin]int
+	hasVersion     map[Version]bool
 	scopeIds       map[*types.Scope]int
 	shapeIds       map[types.Type]int
 	hasTypesOf     map[*loader.Package]bool
@@ -128,6 +131,51 @@ func (s *surveyor) addPackage(pkg *loader.Package) {
 		s.Packages[s.fileIds[file.Tokens]] = &Package{Path: pkg.Path, Name: pkg.Types.Name()}
 		s.addUses(file.Syntax, pkg.Info)
 	}
+	s.addVersions(pkg)
+}
+
+func (s *surveyor) addVersions(pkg *loader.Package) {
+	folder := path.Dir(pkg.Files[0].Path)
+	add := func(name string, object types.Object) {
+		version := Version{FullName{folder, pkg.Path + "." + name}, s.declaration(object)}
+		if !s.hasVersion[version] {
+			s.hasVersion[version] = true
+			s.Versions = append(s.Versions, version)
+		}
+	}
+
+	for _, name := range pkg.Types.Scope().Names() {
+		object := pkg.Types.Scope().Lookup(name)
+		add(name, object)
+		if kindOf(object) != KindTypeName {
+			continue
+		}
+		for _, member := range ownMembers(object.Type()) {
+			if member.Pkg() == pkg.Types {
+				add(name+"."+member.Name(), member)
+			}
+		}
+	}
+}
+
+// A type's fields and methods, apart from those that it gets by embedding.
+func ownMembers(t types.Type) (members []types.Object) {
+	switch underlying := t.Underlying().(type) {
+	case *types.Struct:
+		for field := range underlying.Fields() {
+			members = append(members, field)
+		}
+	case *types.Interface:
+		for method := range underlying.ExplicitMethods() {
+			members = append(members, method)
+		}
+	}
+	if named, ok := types.Unalias(t).(*types.Named); ok {
+		for method := range named.Methods() {
+			members = append(members, method)
+		}
+	}
+	return members
 }
 
 func (s *surveyor) addWords(module *loader.Module) {

@@ -45,6 +45,13 @@ pub fn Declaration.is_local(self) -> Bool { not @is_top_level and @kind is not :
 // is checked in each build, with and without tests, and an embedded field also refers to its type.
 pub data Use { identifier: IdentifierId, declaration: DeclarationId, lookup: Lookup }
 
+// A package-level name, such as m/p.step, or a member of a package-level type, such as m/p.T.step.
+// Packages in two folders can have one path, as p's external tests and the folder p_test do.
+pub data FullName { folder: Text, text: Text }
+
+// What a full name stands for in some build.
+pub data Version { name: FullName, declaration: DeclarationId }
+
 // Where the search for a name starts. It's `direct` if nothing could come between the identifier
 // and its declaration, as in the declaration itself, a struct literal's key or `fmt.Println`.
 pub type Lookup = direct | in_scope(ScopeId) | member_of(ShapeId)
@@ -107,6 +114,7 @@ pub data Survey {
   identifiers: List<Place>,
   declarations: List<Declaration>,
   uses: List<Use>,
+  versions: List<Version>,
   scopes: List<Scope>,
   shapes: List<Shape>,
   conversions: List<Conversion>,
