@@ -1,7 +1,6 @@
 # Notes
 
 ## Open questions
-- **Should tags from different files be tried together?** If a file tagged `integration` is the only user of a function that's declared for both `fast` and `!fast`, only one of the two is renamed, and the build with both tags breaks. Trying every pair would take time that grows with the square of the tags. The same goes for a build that takes three files to single out.
 - **Should any file that can't be checked stop a rename?** It only does if it has the old name or the new one. So it can still be broken by a method that it needs for an interface and never spells. Refusing would stop most renames in a module that has one stale file.
 - **Should a rename be refused if it makes two structs with no name identical?** Renaming x to y in `any(struct{ x int }{}).(struct{ y int })` makes that assertion succeed, although every use keeps its declaration. It's accepted, with no warning, since refusing would stop many harmless renames in tables of test cases.
 - **Should the command also apply the patch?** The spec only says that it prints one, so it never writes a file.
@@ -13,7 +12,7 @@
 ## Rules that must always hold
 1. After a rename, every use refers to the same declaration as before.
 2. Only the chosen identifiers change, byte for byte.
-3. Methods that are tied by an interface are renamed together or not at all.
+3. Methods that are tied by an interface are renamed together or not at all, and so are a declaration's versions for different builds.
 4. A name that another package of the module uses is never made private, even if that's a demo in a skipped folder.
 5. A refusal changes nothing: it prints no patch, and no file is touched.
 6. The name that was given goes to the declaration at the position and those linked to it, and to no others.
@@ -27,7 +26,9 @@ What changes together:
 - An interface's method changes with the same one in an interface that it embeds.
 - A type changes with the fields that embed it.
 - The fields of a struct with no name change with those of every struct in the module that has the same fields. Two named structs are only tied by a conversion between them.
-- Declarations for different platforms change together if they share a use.
+- A package's package-level declarations of one name, for different platforms or tags, change together whatever their kinds. So do the fields and methods of one name on its package-level types of one name. An external test is another package.
+- There, a type that's declared as another, with or without `=`, has that one's members as Go gives them, if its own package declares them. A member that's only promoted by embedding doesn't count.
+- Any other declarations for different builds change together if they share a use.
 - Comments, strings and the names of example functions don't change, and nothing is formatted again. A warning names any example that may be affected.
 
 What's refused:

@@ -99,7 +99,9 @@ test "a use is renamed with just the declarations that it can be built with" {
 
     // This one doesn't compile on Windows, which is the first system that it's meant for.
     if constraint == "!linux" { example.add("import \"syscall\"\nvar _ = syscall.Kill\n") }
-    example.add("type handle struct\{ {name} int }\nvar Handle handle\n")
+
+    // Types of one name would be linked as versions, whichever builds were tried.
+    example.add("type handle{i} struct\{ {name} int }\nvar Handle handle{i}\n")
   }
 
   expect_renamed(example, "Length")

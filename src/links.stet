@@ -3,12 +3,16 @@ import ./interfaces { Candidates, Pair }
 import ./members { View }
 import ./renames { Program }
 import ./structs { Twins }
-import ./survey { DeclarationId, IdentifierId, ShapeId, Survey }
+import ./survey { DeclarationId, FullName, IdentifierId, ShapeId, Survey }
 
 // Two declarations that have to keep the same name.
 pub data Link { a: DeclarationId, b: DeclarationId, reason: Reason }
 
-pub type Reason = same_identifier(IdentifierId) | implements(Pair) | same_fields(Twins)
+pub type Reason =
+  | same_identifier(IdentifierId)
+  | implements(Pair)
+  | same_fields(Twins)
+  | version_of(FullName)
 
 // A declaration that's brought along, and why.
 pub data Follower { declaration: DeclarationId, reason: Reason }
@@ -60,6 +64,7 @@ pub spec fn is_closed(survey: Survey, set: Set<DeclarationId>) -> Bool {
   splits_no_identifier(survey, set)
     and interfaces.splits_no_methods(survey, set)
     and structs.splits_no_fields(survey, set)
+    and splits_no_versions(survey, set)
 }
 
 // Whether the set has all or none of the declarations that one identifier names.
@@ -92,7 +97,10 @@ pub fn all_named(survey: Survey, name: Str) -> List<Link> {
     if survey.all_have_name(set, name) { splits_none(set, result) == is_closed(survey, set) }
   }
 
-  by_identifier(survey, name) + by_interface(survey, name) + by_struct(survey, name)
+  by_identifier(survey, name)
+    + by_interface(survey, name)
+    + by_struct(survey, name)
+    + by_version(survey, name)
 }
 
 fn by_identifier(survey: Survey, name: Str) -> List<Link> {
@@ -281,6 +289,44 @@ fn by_twins(survey: Survey, name: Str, twins: Twins) -> List<Link> {
   links
 }
 
+fn by_version(survey: Survey, name: Str) -> List<Link> {
+  claim join_only(survey, result, name)
+  claim every set: Set<DeclarationId> {
+    if survey.all_have_name(set, name) {
+      splits_none(set, result) == splits_no_versions(survey, set)
+    }
+  }
+
+  var links = List<Link>(), first_version = Map<FullName, DeclarationId>()
+  for i, version in survey.versions {
+    invariant every full_name, first in first_version {
+      survey.has_name(first, name)
+        and any known in survey.versions { known.name == full_name and known.declaration == first }
+    }
+
+    invariant every set: Set<DeclarationId> {
+      if splits_no_versions(survey, set) { splits_none(set, links) }
+    }
+
+    invariant every set: Set<DeclarationId> {
+      every j in 0..i {
+        if splits_none(set, links) and survey.has_name(survey.versions[j].declaration, name) {
+          first_version.get(survey.versions[j].name) is some(first)
+            and set.has(first) == set.has(survey.versions[j].declaration)
+        }
+      }
+    }
+
+    if survey.declarations[version.declaration].name != name { continue }
+    first = first_version.get_or_insert(version.name, version.declaration)
+    if first != version.declaration {
+      links.push(Link { a: first, b: version.declaration, reason: :version_of(version.name) })
+    }
+  }
+
+  links
+}
+
 pub fn Follower.explain(self, program: Program) -> Text {
   shapes = program.survey.shapes
   why = match @reason {
@@ -288,6 +334,7 @@ pub fn Follower.explain(self, program: Program) -> Text {
       "the name at {program.at(program.survey.identifiers[id])} stands for both"
     :implements(pair) => "{shapes[pair.type_id].name} implements {shapes[pair.interface].name}"
     :same_fields(twins) => "{shapes[twins.a].name} has to match {shapes[twins.b].name}"
+    :version_of(name) => "it's another build's version of {name.text}"
   }
 
   "{program.describe(@declaration)}, because {why}"
