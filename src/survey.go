@@ -7,12 +7,15 @@ import (
 	"go/ast"
 	"go/token"
 	"go/types"
+	"maps"
 	"path"
+	"slices"
 	"sort"
 	"strings"
 	"sync"
 
 	"saferename/src/loader"
+	"saferename/src/typeparts"
 	"saferename/src/typetext"
 )
 
@@ -40,6 +43,10 @@ func SurveyOf(_ context.Context, files []Source, goroot string) Survey {
 		hasVersion:     map[Version]bool{},
 		scopeIds:       map[*types.Scope]int{},
 		shapeIds:       map[types.Type]int{},
+		typeIds:        map[types.Type]int{},
+		typeIdsByText:  map[string]int{},
+		firstFields:    map[int]token.Pos{},
+		demands:        map[loader.Demand]bool{},
 		hasTypesOf:     map[*loader.Package]bool{},
 	}
 	module, err := loader.NewModule(files[0].Bytes, goroot)
@@ -76,8 +83,10 @@ func SurveyOf(_ context.Context, files []Source, goroot string) Survey {
 		// These would keep every build's packages in memory.
 		clear(s.scopeIds)
 		clear(s.shapeIds)
+		clear(s.typeIds)
 		clear(s.hasTypesOf)
 	}
+	s.addUnnamedStructs()
 	s.addWords(module)
 	for file, word := range module.Mentions() {
 		s.Mentions = append(s.Mentions, Word{Place{s.fileIds[file.Tokens], word.Offset}, word.Text})
@@ -94,6 +103,10 @@ type surveyor struct {
 	hasVersion     map[Version]bool
 	scopeIds       map[*types.Scope]int
 	shapeIds       map[types.Type]int
+	typeIds        map[types.Type]int
+	typeIdsByText  map[string]int
+	firstFields    map[int]token.Pos // by the type id of each unnamed struct in the module
+	demands        map[loader.Demand]bool
 	hasTypesOf     map[*loader.Package]bool
 }
 
@@ -132,6 +145,9 @@ func (s *surveyor) addPackage(pkg *loader.Package) {
 		s.addUses(file.Syntax, pkg.Info)
 	}
 	s.addVersions(pkg)
+	for _, t := range pkg.Structs {
+		s.firstFields[s.typeId(t)] = t.Field(0).Pos()
+	}
 }
 
 func (s *surveyor) addVersions(pkg *loader.Package) {
@@ -347,9 +363,63 @@ func (s *surveyor) addTypes(pkg *loader.Package) {
 		id := s.shape(t)
 		s.Shapes[id].IsAsserted = true
 	}
+	for _, demand := range pkg.Demands {
+		s.demands[demand] = true
+	}
 	for _, imported := range pkg.Imports {
 		s.addTypes(imported)
 	}
+}
+
+func (s *surveyor) addUnnamedStructs() {
+	demanded := loader.Demanded(s.demands)
+	for _, id := range slices.Sorted(maps.Keys(s.firstFields)) {
+		s.UnnamedStructs = append(s.UnnamedStructs, UnnamedStruct{id, demanded[s.firstFields[id]]})
+	}
+}
+
+func (s *surveyor) typeId(t types.Type) int {
+	t = types.Unalias(t)
+	if id, ok := s.typeIds[t]; ok {
+		return id
+	}
+
+	kind := TypeKindOther
+	switch t.(type) {
+	case *types.TypeParam:
+		kind = TypeKindUnknown
+	case *types.Struct:
+		kind = TypeKindStructure
+	case *types.Interface:
+		kind = TypeKindInterface
+		s.typeIds[t] = s.addType(TypeKindUnknown, "", nil) // Its methods can lead back to it.
+	}
+	details, parts := typeparts.Of(t)
+	s.typeIds[t] = s.addType(kind, details, parts)
+	return s.typeIds[t]
+}
+
+// A type is only listed once, however many builds have it.
+func (s *surveyor) addType(kind TypeKind, details string, parts []typeparts.Part) int {
+	result := Type{Kind: kind, Details: details}
+	text := fmt.Appendf(nil, "%s %q", kind, details)
+	for _, found := range parts {
+		part := Part{TypeID: s.typeId(found.Type)}
+		text = fmt.Append(text, ";", part.TypeID)
+		if found.Member != nil {
+			member := s.declaration(found.Member)
+			part.Member, text = &member, fmt.Append(text, ",", member)
+		}
+		result.Parts = append(result.Parts, part)
+	}
+
+	id, ok := s.typeIdsByText[string(text)]
+	if !ok {
+		id = len(s.Types)
+		s.typeIdsByText[string(text)] = id
+		s.Types = append(s.Types, result)
+	}
+	return id
 }
 
 func (s *surveyor) shape(t types.Type) int {

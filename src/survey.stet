@@ -9,6 +9,7 @@ pub type IdentifierId = Size
 pub type DeclarationId = Size
 pub type ScopeId = Size
 pub type ShapeId = Size
+pub type TypeId = Size
 
 // `file` is a position in the list of files that was surveyed.
 pub data Place { file: Size, offset: Size }
@@ -96,6 +97,20 @@ pub data Shape {
 // An explicit conversion between structs, or pointers to them.
 pub data Conversion { from: ShapeId, to: ShapeId }
 
+// A type that's `unknown` could be any: it's a type parameter, or an interface inside itself.
+pub type TypeKind = structure | interface | unknown | other
+
+// The type of a field, a method, an element, a parameter or a type argument.
+pub data Part { member: DeclarationId?, type_id: TypeId }
+
+// All that a type's identity depends on. `details` has what no rename affects, such as an array's
+// length, a struct's tags or which named type it is. A type's parts have lower ids than its own.
+pub data Type { kind: TypeKind, details: Text, parts: List<Part> }
+
+// It's asserted if it's any part of the type in an assertion or a type switch's case, even by way
+// of a type parameter.
+pub data UnnamedStruct { type_id: TypeId, is_asserted: Bool }
+
 pub data Word { place: Place, text: Text }
 
 // A package is compiled in each build, and again for any tests that add files to it or to what it
@@ -118,8 +133,10 @@ pub data Survey {
   scopes: List<Scope>,
   shapes: List<Shape>,
   conversions: List<Conversion>,
+  unnamed_structs: List<UnnamedStruct>,  // those of the module that have fields
+  types: List<Type>,  // those structs, and all of their parts
   unchecked_words: List<Word>,  // identifiers that no build gave a meaning
-  linker_words: List<Word>,     // names in assembly, its headers, //go:linkname and //export
+  linker_words: List<Word>,  // names in assembly, its headers, //go:linkname and //export
   // Each exported name's first place in each skipped file that imports a package of the module.
   mentions: List<Word>,
   problems: List<Problem>,

@@ -70,3 +70,22 @@ test "a skipped file isn't compiled, and only its exported names are reported" {
   expect survey.identifiers.all(place => place.file == 1) and survey.problems.is_empty()
   expect survey.unchecked_words.is_empty() and survey.linker_words.is_empty()
 }
+
+test "each unnamed struct is reported once, with whether it's asserted" {
+  text = `
+    type Named struct{ a int }
+    var _ struct{ b struct{} }
+    func is[T any](v any) { _ = v.([]T) }
+    var _ = is[struct{ c int }]
+    -- a_windows.go --
+    package m
+    `
+
+  survey = survey_of(module_of(text))
+  found = survey.unnamed_structs.map(unnamed => {
+    field = survey.types[unnamed.type_id].parts[0].member else panic("a struct's parts are fields")
+    "{survey.declarations[field].name} {unnamed.is_asserted}"
+  })
+
+  expect found == ["b false", "c true"]
+}

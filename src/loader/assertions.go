@@ -2,11 +2,12 @@ package loader
 
 import (
 	"go/ast"
+	"go/token"
 	"go/types"
 	"slices"
 )
 
-// findTypes fills in Declared and Asserted, from a package that has just been checked.
+// findTypes fills in Declared, Asserted, Structs and Demands, from a package that has just been checked.
 func (p *Package) findTypes(files []*ast.File) {
 	var instances []*ast.Ident
 	for _, file := range files {
@@ -20,17 +21,27 @@ func (p *Package) findTypes(files []*ast.File) {
 				if spec, ok := parents[len(parents)-1].(*ast.TypeSpec); !ok || spec.Assign.IsValid() {
 					p.declare(p.Info.TypeOf(node.(ast.Expr)))
 				}
+				if t, ok := p.Info.TypeOf(node.(ast.Expr)).(*types.Struct); ok && t.NumFields() > 0 && !isDefinition(parents) {
+					p.Structs = append(p.Structs, t)
+				}
+			case *ast.FuncDecl:
+				if signature, ok := p.Info.TypeOf(node.Name).(*types.Signature); ok {
+					p.demandReceiver(signature)
+				}
 			case *ast.TypeAssertExpr:
 				p.assert(p.Info.TypeOf(node.Type))
+				p.demand(token.NoPos, p.Info.TypeOf(node.Type))
 			case *ast.TypeSwitchStmt:
 				for _, clause := range node.Body.List {
 					for _, expr := range clause.(*ast.CaseClause).List {
 						p.assert(p.Info.TypeOf(expr))
+						p.demand(token.NoPos, p.Info.TypeOf(expr))
 					}
 				}
 			case *ast.Ident:
-				if _, ok := p.Info.Instances[node]; ok {
+				if instance, ok := p.Info.Instances[node]; ok {
 					instances = append(instances, node)
+					p.demandArguments(p.Info.Uses[node], instance.TypeArgs)
 				}
 			}
 			if value, ok := node.(ast.Expr); ok {

@@ -22,6 +22,9 @@ type Package struct {
 	Declared []types.Type // Its named types, and its structs and interfaces that have no name.
 	Asserted []types.Type // The interfaces that it may ask a value for at run time.
 
+	Structs []*types.Struct // Its structs that have fields and no name.
+	Demands []Demand        // These say which structs it may ask a value for.
+
 	assertsArguments bool // Whether its generic code may do so with a type argument.
 	isChecking       bool
 	dependencies     map[string]bool // The module's packages that it imports, directly or not.

@@ -2,8 +2,10 @@ package loader
 
 import "slices"
 
+type graph[Node comparable] map[Node][]Node
+
 // An importGraph has the paths that each package imports in any build, apart from its tests.
-type importGraph map[string][]string
+type importGraph = graph[string]
 
 func (m *Module) importGraph() importGraph {
 	graph := importGraph{}
@@ -22,13 +24,13 @@ func (m *Module) importGraph() importGraph {
 
 func (f *File) isImportable() bool { return f.Syntax != nil && !f.IsTest() && !f.standsAlone() }
 
-// reach returns these packages, and all that they import, directly or not.
-func (g importGraph) reach(paths ...string) map[string]bool {
-	reached := map[string]bool{}
-	for waiting := slices.Clone(paths); len(waiting) > 0; waiting = waiting[1:] {
-		if path := waiting[0]; !reached[path] {
-			reached[path] = true
-			waiting = append(waiting, g[path]...)
+// reach returns these nodes, and all that they lead to, directly or not.
+func (g graph[Node]) reach(nodes ...Node) map[Node]bool {
+	reached := map[Node]bool{}
+	for waiting := slices.Clone(nodes); len(waiting) > 0; waiting = waiting[1:] {
+		if node := waiting[0]; !reached[node] {
+			reached[node] = true
+			waiting = append(waiting, g[node]...)
 		}
 	}
 	return reached
