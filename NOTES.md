@@ -2,7 +2,6 @@
 
 ## Open questions
 - **Should any file that can't be checked stop a rename?** It only does if it has the old name or the new one. So it can still be broken by a method that it needs for an interface and never spells. Refusing would stop most renames in a module that has one stale file.
-- **Should a rename be refused if it makes two structs with no name identical?** Renaming x to y in `any(struct{ x int }{}).(struct{ y int })` makes that assertion succeed, although every use keeps its declaration. It's accepted, with no warning, since refusing would stop many harmless renames in tables of test cases.
 - **Should the command also apply the patch?** The spec only says that it prints one, so it never writes a file.
 - **What's a "self-contained" module?** It's taken to be one that needs nothing fetched. It may use Go's standard library and its own vendor folder. go.work and `replace` lines aren't followed.
 - **Is "another package" only one in the module?** Other modules can't be seen. So an exported name may be renamed, or made private if no other package in this module uses it.
@@ -37,6 +36,7 @@ What's refused:
 - The name that it already has, and `_`.
 - A method that a type needs for an interface that some code asks for at run time, by an assertion, a type switch or reflection, if that interface is outside the module. The same goes for such an interface in the module, if a type outside fits it. Whether a value ever gets there isn't considered, so `String` and `Close` are usually refused, and `Error` always is. Reflection counts where a pointer to the interface is passed, assigned, returned, sent or listed as an `any`.
 - A name that would make a type start to implement such an interface, stop implementing one of the module's, or implement any with a different method.
+- A name that would make two different unnamed structs of the module identical, if either is the type in an assertion or a type switch's case, or a part of it. That includes through an alias, a type argument or a method of the interface that's asked for. Otherwise it gets a warning. A type parameter matches any type, and structs in different builds are compared too. A named type stays distinct, and gets neither.
 - A name that would merge two methods of an interface.
 - Making a name private if a skipped file mentions it. Any other rename of it gets a warning for each such file, with its first mention.
 - Making a field private if it has a tag. An external test counts as another package.

@@ -1,12 +1,13 @@
 // What a developer should look at by hand after a rename. These aren't uses, so they don't change
 // and aren't a reason to refuse.
+import ./identities
 import ./renames { Program, Rename }
 
 pub fn of(program: Program, rename: Rename) -> List<Text> {
   chosen = rename.chosen.map(id => program.survey.declarations[id])
   has_member = chosen.any(declaration => declaration.kind is :field | :method)
   is_top_level = chosen.any(declaration => declaration.is_top_level)
-  var lines = List<Text>()
+  var lines = identical_structs(program, rename)
   if not rename.from.is_exported { return lines }
 
   if has_member {
@@ -30,4 +31,11 @@ pub fn of(program: Program, rename: Rename) -> List<Text> {
   }
 
   lines
+}
+
+fn identical_structs(program: Program, rename: Rename) -> List<Text> {
+  merges = identities.merges(program.survey, rename)
+
+  // The structs around two that become identical may do so too, for the same two fields.
+  Set.of(merges.map(merge => "Check by hand: {merge.explain(program, "will be")}.")).keys()
 }

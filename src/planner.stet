@@ -2,6 +2,7 @@
 import grants
 import ./blind_spots
 import ./cautions
+import ./identities
 import ./interfaces
 import ./links { Follower }
 import ./members
@@ -91,6 +92,7 @@ fn obstacle(program: Program, rename: Rename) -> Text? {
     else scopes.obstacle(program, rename)
     else members.obstacle(program, rename)
     else interfaces.obstacle(program, rename)
+    else identities.obstacle(program, rename)
 }
 
 fn summarize(program: Program, proposal: Proposal) -> List<Text> {
