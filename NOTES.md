@@ -5,7 +5,6 @@
 - **Should the command also apply the patch?** The spec only says that it prints one, so it never writes a file.
 - **What's a "self-contained" module?** It's taken to be one that needs nothing fetched. It may use Go's standard library and its own vendor folder. go.work and `replace` lines aren't followed.
 - **Is "another package" only one in the module?** Other modules can't be seen. So an exported name may be renamed, or made private if no other package in this module uses it.
-- **Should an exported field with no tag be renamed?** That changes its key in JSON, but nothing shows whether it's ever encoded. It's renamed, with a warning. Exporting a private field adds it to the JSON, and that gets no warning.
 - **Should examples follow what they're named after?** Once Sum is renamed, `go test` fails on ExampleSum, by way of `go vet`. It isn't a use, so there's only a warning.
 
 ## Rules that must always hold
@@ -29,6 +28,10 @@ What changes together:
 - There, a type that's declared as another, with or without `=`, has that one's members as Go gives them, if its own package declares them. A member that's only promoted by embedding doesn't count.
 - Any other declarations for different builds change together if they share a use.
 - Comments, strings and the names of example functions don't change, and nothing is formatted again. A warning names any example that may be affected.
+
+What's accepted with a warning about reflection:
+- A field that becomes exported, which reflection "will now see", or private, which it "will no longer see". An embedded field that follows its type counts.
+- Any other rename of an exported field or method, which reflection may know by its old name.
 
 What's refused:
 - A module that doesn't compile on this machine, with its tests.

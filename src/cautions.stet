@@ -8,11 +8,12 @@ pub fn of(program: Program, rename: Rename) -> List<Text> {
   has_member = chosen.any(declaration => declaration.kind is :field | :method)
   is_top_level = chosen.any(declaration => declaration.is_top_level)
   var lines = identical_structs(program, rename)
-  if not rename.from.is_exported { return lines }
-
-  if has_member {
-    lines.push("Check by hand: reflection, as in JSON and templates, may know it by its old name.")
+  has_field = chosen.any(declaration => declaration.kind == :field)
+  if has_member and effect_on_reflection(rename, has_field) is some(effect) {
+    lines.push("Check by hand: reflection, as in JSON and templates, {effect}.")
   }
+
+  if not rename.from.is_exported { return lines }
 
   // `go vet` reports an example that's named after something that doesn't exist.
   for id, declaration in program.survey.declarations {
@@ -31,6 +32,15 @@ pub fn of(program: Program, rename: Rename) -> List<Text> {
   }
 
   lines
+}
+
+fn effect_on_reflection(rename: Rename, has_field: Bool) -> Text? {
+  match (rename.from.is_exported, rename.to.is_exported) {
+    (false, true) if has_field => "will now see the field {rename.to.text}"
+    (true, false) if has_field => "will no longer see the field {rename.from.text}"
+    (true, _) => "may know it by its old name"
+    (false, _) => none
+  }
 }
 
 fn identical_structs(program: Program, rename: Rename) -> List<Text> {
