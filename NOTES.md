@@ -1,11 +1,7 @@
 # Notes
 
 ## Open questions
-- **Should any file that can't be checked stop a rename?** It only does if it has the old name or the new one. So it can still be broken by a method that it needs for an interface and never spells. Refusing would stop most renames in a module that has one stale file.
-- **Should the command also apply the patch?** The spec only says that it prints one, so it never writes a file.
-- **What's a "self-contained" module?** It's taken to be one that needs nothing fetched. It may use Go's standard library and its own vendor folder. go.work and `replace` lines aren't followed.
-- **Is "another package" only one in the module?** Other modules can't be seen. So an exported name may be renamed, or made private if no other package in this module uses it.
-- **Should examples follow what they're named after?** Once Sum is renamed, `go test` fails on ExampleSum, by way of `go vet`. It isn't a use, so there's only a warning.
+None.
 
 ## Rules that must always hold
 1. After a rename, every use refers to the same declaration as before.
@@ -34,7 +30,7 @@ What's accepted with a warning about reflection:
 - Any other rename of an exported field or method, which reflection may know by its old name.
 
 What's refused:
-- A module that doesn't compile on this machine, with its tests.
+- A module that doesn't compile on this machine, with its tests. Nothing is fetched, so it may only use Go's standard library and its own vendor folder. go.work and `replace` lines aren't followed.
 - A name that's declared outside the module or tied to one that is, and an import that has no name of its own.
 - The name that it already has, and `_`.
 - A method that a type needs for an interface that some code asks for at run time, by an assertion, a type switch or reflection, if that interface is outside the module. The same goes for such an interface in the module, if a type outside fits it. Whether a value ever gets there isn't considered, so `String` and `Close` are usually refused, and `Error` always is. Reflection counts where a pointer to the interface is passed, assigned, returned, sent or listed as an `any`.
@@ -42,7 +38,7 @@ What's refused:
 - A name that would make two different unnamed structs of the module identical, if either is the type in an assertion or a type switch's case, or a part of it. That includes through an alias, a type argument or a method of the interface that's asked for. Otherwise it gets a warning. A type parameter matches any type, and structs in different builds are compared too. A named type stays distinct, and gets neither.
 - A name that would merge two methods of an interface.
 - Making a name private if a skipped file mentions it. Any other rename of it gets a warning for each such file, with its first mention.
-- Making a field private if it has a tag. An external test counts as another package.
+- Making a field private if it has a tag. An external test counts as another package. Other modules' uses don't count.
 - A name that would change whether a function is `init`, `main`, a test, a benchmark, a fuzz test or an example.
 - An old name that's in assembly, a file that it includes, `//go:linkname` or `//export`. The same goes for the new name of a package-level declaration.
 - In a package that uses cgo, a package-level name that cgo's own code may need: a built-in one, `syscall`, `unsafe`, `runtime_throw`, or one that begins with `_C`, `_cgo` or `__cgo`.

@@ -25,7 +25,16 @@ You need Go 1.25 or later, and a C compiler. `stet build` writes tmp/main, which
 
 The patch's paths start at the module's folder. The exit code is 0 for a patch, 1 for a refusal, 2 for a wrong command line or a file that can't be read, and 3 if the patch couldn't be finished. NOTES.md says what's renamed together, and what's refused.
 
+Read the summary's "Check by hand" lines. They point out a skipped file that still has the old name, two unnamed structs that become identical, a member that reflection will see differently, and an example that may be named after what's renamed. They never change the patch or the exit code.
+
 It type-checks the module twice, along with the standard library that it imports. A module of 70,000 lines takes about 4 seconds. The Go toolchain's own, with 900,000 lines and 50 combinations of platform and tags, takes about 10 minutes and over 2 gigabytes.
+
+## Limits
+- Not every combination of tags is tried. A declaration's versions are renamed together anyway, but a clash or a tie that only shows with the tags of two different files can be missed.
+- A file that compiles in no build tried stops a rename only by having the old name or the new. So it can lose a method that it needs for an interface and never spells.
+- A file under testdata, or whose name or folder begins with `_`, is only searched for the old name, and never changes. One that's unreadable or a symbolic link isn't searched.
+- Only the module's own unnamed structs are checked for becoming identical. An assertion can still change its answer if it asks for a struct that's written in vendored code, or for a type such as `[]interface{ y() }` when a method x is renamed to y.
+- Other modules' uses don't count.
 
 ## How it works
 Go's go/parser and go/types run in a sandbox, and report declarations, uses, scopes and types (src/survey.go and src/loader). From those facts, src/planner.stet finds what has to change together, and looks for an obstacle. Then src/plans.stet makes the rename in memory, has Go check the result from scratch, and compares the two reports.
@@ -33,11 +42,12 @@ Go's go/parser and go/types run in a sandbox, and report declarations, uses, sco
 ## What's proved
 These take Go's reports as true. Nothing is proved about the Go code, or that the command finishes. The claims are on `Plan` in src/plans.stet, and at the top of src/main.stet.
 
-- **It's the rename that was asked for.** The name on the command line goes to a declaration that's named at that line and column, to those that are linked to it, and to no others. Two declarations of one name are linked if an identifier stands for both, an interface ties them, or they're fields of structs that have to match.
+- **It's the rename that was asked for.** The name on the command line goes to a declaration that's named at that line and column, to those that are linked to it, and to no others. Two declarations of one name are linked if an identifier stands for both, an interface ties them, they're fields of structs that have to match, or they're versions of one declaration for different builds.
 - **Methods that an interface ties are renamed together or not at all.** That covers a type and an interface that are both in the module, an interface that Go reports is asked for at run time, and one that another embeds. Any other tie is left to the check that the module still compiles.
+- **A declaration's versions are renamed together or not at all.** Those are all that Go reports, in any build tried, for one package-level name or one member of a package-level type.
 - **Only the chosen identifiers change.** The new name replaces the old at every reported use of the chosen declarations, and no other byte changes.
 - **The patch gives exactly those files,** when it's applied to the files that were read from MODULE. It has a part for each file that changes, and nothing else.
-- **A name isn't made private** if Go reports a use of it in another package.
+- **A name isn't made private** if Go reports a use of it in another package, or a mention of it in a skipped file.
 - **A refusal changes nothing.** No file is ever written. A refused rename prints nothing on standard output, and exits with 1. Once planning has begun, the exit code is 0 just if the whole patch was written.
 
 ### Checked on every run
@@ -48,13 +58,16 @@ Go checks the renamed files from scratch. It's proved that no patch is printed u
 
 ### Where the proofs stop
 - The ties are stated with the program's own answers to three questions: which member a name finds through embedded fields, whether two signatures match, and whether two structs have the same fields. Those answers are only tested, and the proofs assume that working them out doesn't panic or loop.
-- Go reports no uses in assembly, vendored code or a file that doesn't compile, and only those of the builds that are tried. Which builds those are, and which interfaces are asked for at run time, is only tested. NOTES.md lists what's still missed.
+- Go reports no uses in assembly, vendored code or a file that doesn't compile, and only those of the builds that are tried. Which builds those are, and which interfaces are asked for at run time, is only tested. So is finding the versions and the mentions. Limits, above, lists what's still missed.
 - How `git apply` and `patch` read a patch is written down in src/patch.stet for the headers, and in Stet's diff library for the hunks. That the real tools agree is only tested.
 - A command that refused every rename would meet all of these claims. That a safe rename is accepted is only tested.
 
 ## What's only tested
 - Which types implement which interfaces, and with which methods. The answers are compared with Go's compiler on generated structs that embed each other, and on every pair from a list of parameter types. Matching structs have a few examples.
 - That type assertions to interfaces keep their answers, and that a call through an interface doesn't fall through to an embedded method. A script runs a program before and after each of 28 attempted renames, and Go is asked about generated interfaces.
+- Which unnamed structs would become identical, and which of them are asserted. The answers are compared with Go's on every pair from a list of structs, and a script runs over 100 assertions before and after a rename.
+- The warnings about fields. A script compares them with what encoding/json writes before and after.
+- Which skipped files mention a name, that they never change, and that a broken or unreadable one stops nothing.
 - That git and patch give the renamed files. A script tries both on 300 generated files with awkward names and lines.
 - The explanations for scopes and embedded fields. On generated programs, they refuse just when Go's second look does.
 - Choosing the files and builds. The files are compared with `go list`, the builds with a model of constraints, and a run that skips packages it has seen with one that doesn't.
