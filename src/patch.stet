@@ -115,6 +115,8 @@ proof fn escapes_read_back(name: [u8]) {
   if name.size > 0 {
     escapes_read_back(name[1..])
     prove name == [name[0]] + name[1..]
+
+    // The first byte's escape reads back as that byte, whatever follows it.
     escape_reads_back(name[0], name[1..].flat_map(byte => escape(byte)) + "\"")
   }
 }
