@@ -1,7 +1,7 @@
 # Notes
 
 ## Open questions
-None.
+- **Should the rule on identical structs cover other unnamed types?** Renaming the method x to y makes `any([]interface{ x() }{}).([]interface{ y() })` succeed. A struct that vendored code asserts can be matched in the same way. Both are accepted with no warning, since the rule only names the module's own structs.
 
 ## Rules that must always hold
 1. After a rename, every use refers to the same declaration as before.

@@ -27,7 +27,7 @@ The patch's paths start at the module's folder. The exit code is 0 for a patch, 
 
 Read the summary's "Check by hand" lines. They point out a skipped file that still has the old name, two unnamed structs that become identical, a member that reflection will see differently, and an example that may be named after what's renamed. They never change the patch or the exit code.
 
-It type-checks the module twice, along with the standard library that it imports. A module of 70,000 lines takes about 4 seconds. The Go toolchain's own, with 900,000 lines and 50 combinations of platform and tags, takes about 10 minutes and over 2 gigabytes.
+It type-checks the module twice, along with the standard library that it imports. A module of 70,000 lines takes about 4 seconds, and 20 megabytes of skipped Go files add about one more. The Go toolchain's own, with 900,000 lines and 50 combinations of platform and tags, takes about 10 minutes and over 2 gigabytes.
 
 ## Limits
 - Not every combination of tags is tried. A declaration's versions are renamed together anyway, but a clash or a tie that only shows with the tags of two different files can be missed.
