@@ -1,11 +1,8 @@
 # Notes
 
-## Open questions
-- **Should the rule on identical structs cover other unnamed types?** Renaming the method x to y makes `any([]interface{ x() }{}).([]interface{ y() })` succeed. A struct that vendored code asserts can be matched in the same way. Both are accepted with no warning, since the rule only names the module's own structs.
-
 ## Rules that must always hold
 1. After a rename, every use refers to the same declaration as before.
-2. Only the chosen identifiers change, byte for byte.
+2. Only the chosen identifiers change, byte for byte. --docs adds only the old name becoming the new in their own comments, in links and in examples' names.
 3. Methods that are tied by an interface are renamed together or not at all, and so are a declaration's versions for different builds.
 4. A name that another package of the module uses is never made private, even if that's a demo in a skipped folder.
 5. A refusal changes nothing: it prints no patch, and no file is touched.
@@ -13,6 +10,7 @@
 7. Every package that compiled still does, in each build that's tried.
 8. Applying the patch gives exactly the files that were checked.
 9. A warning never changes the patch or the exit code.
+10. With --docs, the program does just what it does after the plain rename, and every example that ran still runs, against the same expected output.
 
 ## Other rules
 What changes together:
@@ -23,7 +21,29 @@ What changes together:
 - A package's package-level declarations of one name, for different platforms or tags, change together whatever their kinds. So do the fields and methods of one name on its package-level types of one name. An external test is another package.
 - There, a type that's declared as another, with or without `=`, has that one's members as Go gives them, if its own package declares them. A member that's only promoted by embedding doesn't count.
 - Any other declarations for different builds change together if they share a use.
-- Comments, strings and the names of example functions don't change, and nothing is formatted again. A warning names any example that may be affected.
+- Strings don't change, and nothing is wrapped or formatted again. Comments and examples' names only change with --docs. A warning names any example that may be affected and doesn't follow.
+
+With --docs, a declaration's own comments:
+- Those are the doc comment and the trailing comment of each renamed package-level name, field or method. A function's trailing comment follows its last brace. The comment of `var a, b int` belongs to both, and that of a group in parentheses to none, even in a group of one.
+- The old name changes as the first word, or as the second after "A", "An" or "The". Directive lines aren't counted, and a word with punctuation right before it, as in `-name`, stays.
+- If it has a capital letter, it also changes as any whole word after white space, unless a package-level declaration of that package keeps the name. `//` isn't white space.
+- A comment that still has it as a whole word, outside links, gets one warning, with the first place.
+
+With --docs, links in any comment:
+- Those are `[Name]`, `[Type.Member]`, `[pkg.Name]` and `[pkg.Type.Member]`, perhaps with a `*`. Private names, fields and promoted members count. Each part changes just if it refers to something renamed, even pkg. A bare `[pkg]` stays.
+- They have to be where `go doc` would see one. So there's none in `map[Key]int`, a code block or a heading, or if the comment gives that text a URL. A `[Name]` that names nothing is an ordinary word.
+- pkg is an import's name in that file, or else the package's own name, or else a full import path. `[Name]` may come from a dot import. If `[a.b]` could start with a package or a type, it's the package, unless only the type has a b.
+- A link means what it does in the builds that have its file. If it names nothing there, any build counts.
+- A link from another package to a name that's made private stays, with a warning.
+
+With --docs, examples:
+- ExampleF, ExampleT and ExampleT_M, perhaps with `_` and a suffix that starts in lower case, follow their F, T or M, in the test files of F's or T's folder. M may be promoted. As for `go vet`, F and T may be any exported package-level name, and M may be a field.
+- An example is renamed like any function, with its uses, own comments and links. An obstacle to that refuses the whole rename, and so does a new name that's private or has an underscore.
+
+With --docs, what never changes:
+- Directives, cgo's preamble and an example's expected output, and any comment in a skipped file, vendored code or a file that compiles in no build tried.
+- The old name in a directive gets the warning above. In a comment that isn't the declaration's own, that's for the directive's arguments: anywhere in the module for an exported name, and in its folder for a private one.
+- A word stays, with that warning, if the new name would turn its line into a directive or an expected output, as `line` would in `//row is next`.
 
 What's accepted with a warning about reflection:
 - A field that becomes exported, which reflection "will now see", or private, which it "will no longer see". An embedded field that follows its type counts.
