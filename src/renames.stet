@@ -9,15 +9,19 @@ pub data Refusal { reason: Text }
 // A module's files, and what Go found in them.
 pub type Program { pub readonly files: List<Source>, pub readonly survey: Survey }
 
-pub fn Program.of(take files: List<Source>, goroot: grants.Readable) -> Program {
+pub fn Program.of(
+  take files: List<Source>,
+  goroot: grants.Readable,
+  with_docs: Bool = false,
+) -> Program {
   claim if succeeds {
     result.files == files
-      and any Go.survey(asked, _) returned answer {
-        asked == files and answer == :ok(result.survey)
+      and any Go.survey(asked, _, asked_for_docs) returned answer {
+        asked == files and asked_for_docs == with_docs and answer == :ok(result.survey)
       }
   }
 
-  survey = Survey.of(files, goroot)
+  survey = Survey.of(files, goroot, with_docs)
   Program { files, survey }
 }
 

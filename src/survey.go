@@ -2,6 +2,7 @@
 package main
 
 import (
+	"cmp"
 	"context"
 	"fmt"
 	"go/ast"
@@ -14,6 +15,7 @@ import (
 	"strings"
 	"sync"
 
+	"saferename/src/godoc"
 	"saferename/src/loader"
 	"saferename/src/typeparts"
 	"saferename/src/typetext"
@@ -32,7 +34,7 @@ func Classify(name string) Spelling {
 // The loader keeps the standard library between calls, so only one runs at a time.
 var loading sync.Mutex
 
-func SurveyOf(_ context.Context, files []Source, goroot string) Survey {
+func SurveyOf(_ context.Context, files []Source, goroot string, withDocs bool) Survey {
 	loading.Lock()
 	defer loading.Unlock()
 
@@ -90,6 +92,11 @@ func SurveyOf(_ context.Context, files []Source, goroot string) Survey {
 	s.addWords(module)
 	for file, word := range module.Mentions() {
 		s.Mentions = append(s.Mentions, Word{Place{s.fileIds[file.Tokens], word.Offset}, word.Text})
+	}
+	for i, file := range module.Files {
+		if withDocs && s.Packages[i] != nil {
+			s.addDocs(file)
+		}
 	}
 	return s.Survey
 }
@@ -214,6 +221,42 @@ func (s *surveyor) addWords(module *loader.Module) {
 			s.LinkerWords = append(s.LinkerWords, Word{Place{i, word.Offset}, word.Text})
 		}
 	}
+}
+
+func (s *surveyor) addDocs(file *loader.File) {
+	purposes := map[*ast.CommentGroup]Purpose{}
+	for group := range godoc.Preambles(file.Syntax) {
+		purposes[group] = PurposePreamble
+	}
+	for _, example := range godoc.Examples(file) {
+		purposes[example.OutputComment] = PurposeOutput
+	}
+
+	owners := godoc.Owners(file)
+	for _, group := range file.Syntax.Comments {
+		comment := Comment{File: s.fileIds[file.Tokens]}
+		for _, line := range group.List {
+			purpose := cmp.Or(purposes[group], PurposeProse)
+			if godoc.IsDirective(line.Text) {
+				purpose = PurposeDirective
+			}
+			comment.Lines = append(comment.Lines, CommentLine{file.Tokens.Offset(line.Pos()), godoc.Source(file, line), purpose})
+		}
+		for _, name := range owners[group] {
+			if id, ok := s.declaredAt(name.Pos()); ok {
+				comment.Owners = append(comment.Owners, id)
+			}
+		}
+		s.Comments = append(s.Comments, comment)
+	}
+}
+
+// It only finds the module's own declarations. It adds none, so documentation can't affect a rename.
+func (s *surveyor) declaredAt(pos token.Pos) (id int, ok bool) {
+	if identifier, isInModule := s.identifierIds[pos]; isInModule {
+		id, ok = s.declarationIds[OriginIdentifier{identifier}]
+	}
+	return id, ok
 }
 
 // The innermost scope around a node, and the labels of the innermost function.

@@ -113,6 +113,20 @@ pub data UnnamedStruct { type_id: TypeId, is_asserted: Bool }
 
 pub data Word { place: Place, text: Text }
 
+// Anything but prose does something: cgo compiles a preamble, and `go test` expects an output.
+pub type Purpose = prose | directive | preamble | output
+
+// Its text has its markers. All of a /* */ counts as one line.
+pub data CommentLine { offset: Size, text: Text, purpose: Purpose }
+
+// Lines with no code or blank line between them.
+pub data Comment {
+  file: Size,
+  lines: List<CommentLine>,
+  // The package-level names, fields and methods whose doc comment or trailing comment it is.
+  owners: List<DeclarationId>,
+}
+
 // A package is compiled in each build, and again for any tests that add files to it or to what it
 // imports. It may compile in one of those and not in another.
 pub data Compilation {
@@ -140,6 +154,8 @@ pub data Survey {
   // Each exported name's first place in each skipped file that imports a package of the module.
   mentions: List<Word>,
   problems: List<Problem>,
+  // The rest is only reported `with_docs`, for the module's own files that compile in some build.
+  comments: List<Comment>,
 }
 
 pub type Spelling = exported | private | not_an_identifier
@@ -148,11 +164,12 @@ pub port Go {
   classify(name: Str) readonly -> Spelling
 
   // The first file is go.mod. `goroot` is the Go installation that has the standard library.
-  survey(files: [Source], goroot: grants.Readable) readonly within forever -> Survey
+  survey(files: [Source], goroot: grants.Readable, with_docs: Bool) readonly within forever
+    -> Survey
 }
 
-pub fn Survey.of(files: [Source], goroot: grants.Readable) -> Survey {
-  :ok(survey) = Go.survey(files, goroot) else fail NoAnswer {}
+pub fn Survey.of(files: [Source], goroot: grants.Readable, with_docs: Bool = false) -> Survey {
+  :ok(survey) = Go.survey(files, goroot, with_docs) else fail NoAnswer {}
   survey
 }
 

@@ -89,3 +89,96 @@ test "each unnamed struct is reported once, with whether it's asserted" {
 
   expect found == ["b false", "c true"]
 }
+
+fn survey_with_docs(text: Str) -> Survey {
+  Survey.of(module_of(text), grants.readable("testdata/goroot"), with_docs: true)
+}
+
+test "a comment is reported with the declarations that it belongs to" {
+  // Each comment lists its owners.
+  text = `
+    import "io" //
+    // A B
+    var A, B int // A B
+    //
+    const (
+      // C
+      C = 1 // C
+    ) //
+    // T
+    type T[P any] struct { //
+      // x y
+      x, y int // x y
+      *io.File // File
+      *T[io.Info] // T
+    } // T
+    type I interface {
+      // M
+      M() // M
+      io.Writer //
+    }
+    //
+
+    // f
+    func f(
+      //
+      p int, //
+    ) { //
+      //
+      type local struct {
+        z int // z
+      }
+    } // f
+    func g() {}; func (T[P]) h() {} /* h */
+    //
+    `
+
+  survey = survey_with_docs(text)
+  expect survey.comments.size == 27 and survey_of(module_of(text)).comments.is_empty()
+  for comment in survey.comments {
+    expect comment.owners.map(id => survey.declarations[id].name).join(" ")
+      == comment.lines[0].text.trim_chars(ascii_set("/* "))
+  }
+}
+
+test "each line of a comment is reported with what it does" {
+  // Each line names its purpose.
+  text = `
+    // prose
+    import "io"
+    // int preamble;
+    import "C"
+    // go:generate prose
+    //go:generate directive
+    //Note:prose
+    //lint:ignore directive
+    //line directive.go:1
+    var _ /*line directive.go:1:1*/ io.File
+    func Example() {
+      // Output: prose
+    }
+    -- b.go --
+    package m
+    // prose
+    import (
+      /* int preamble; */
+      "C"
+    )
+    -- a_test.go --
+    // +build !directive
+
+    package m
+    func Example_one() {
+      // Output: prose
+
+      // unordered output:
+      // more output
+    } // prose
+    func Example_two() { /* prose */ }
+    func helper() { /* Output: prose */ }
+    `
+
+  lines = survey_with_docs(text).comments.flat_map(comment => comment.lines)
+  expect lines.size == 18
+  for line in lines { expect line.text.contains(line.purpose.name) }
+}

@@ -1,0 +1,40 @@
+package godoc
+
+import (
+	"go/ast"
+	"go/doc"
+
+	"saferename/src/loader"
+)
+
+type Example struct {
+	Name          *ast.Ident
+	OutputComment *ast.CommentGroup // It's nil if the example is only compiled, and not run.
+}
+
+// Examples returns the functions that `go test` takes for examples.
+func Examples(file *loader.File) (examples []Example) {
+	if !file.IsTest() {
+		return nil
+	}
+
+	byName := map[string]*doc.Example{}
+	for _, found := range doc.Examples(file.Syntax) {
+		byName["Example"+found.Name] = found
+	}
+
+	for _, declaration := range file.Syntax.Decls {
+		function, ok := declaration.(*ast.FuncDecl)
+		if !ok || function.Recv != nil || byName[function.Name.Name] == nil {
+			continue
+		}
+
+		found := byName[function.Name.Name]
+		example := Example{Name: function.Name}
+		if found.Output != "" || found.EmptyOutput {
+			example.OutputComment = file.Syntax.Comments[commentsBefore(file.Syntax, function.End())-1]
+		}
+		examples = append(examples, example)
+	}
+	return examples
+}
