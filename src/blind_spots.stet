@@ -1,7 +1,7 @@
 // Some of a module is beyond the type checker. A name there might refer to what's being renamed, so
 // the rename is refused, since the only other choice is to guess.
 import ./renames { Name, Program, Rename }
-import ./survey { Declaration, Word }
+import ./survey { Word }
 
 pub fn obstacle(program: Program, rename: Rename) -> Text? {
   in_code(program, rename, rename.from)
@@ -14,7 +14,7 @@ fn in_code(program: Program, rename: Rename, name: Name) -> Text? {
   word = try program.survey.unchecked_words.first_where(found => {
     found.text == name.text
       and rename.chosen.any(
-        id => could_reach(program, found, program.survey.declarations[id], name)
+        id => program.could_name(found.place.file, program.survey.declarations[id], name)
       )
   })
 
@@ -51,14 +51,6 @@ fn for_cgo(program: Program, rename: Rename) -> Text? {
   })
 
   "{program.describe(id)} can't be called {name}, which the code that cgo adds to its package may need"
-}
-
-// Whether the word might refer to the declaration, if that had this name.
-fn could_reach(program: Program, word: Word, declaration: Declaration, name: Name) -> Bool {
-  :identifier(id) = declaration.origin else panic("only the module's own declarations are chosen")
-  home = program.survey.identifiers[id].file
-  if declaration.is_local() { return word.place.file == home }
-  name.is_exported or program.files[word.place.file].folder() == program.files[home].folder()
 }
 
 // Assembly joins names with an underscore, as in Point_x and const_limit.

@@ -38,20 +38,20 @@ pub fn request_for(program: Program, id: DeclarationId, name: Str) -> Request {
 }
 
 // An example marks each identifier that should change with ‹ and ›, or the one that the developer
-// points at with « and ».
+// points at with « and ». A † comes before each word of a comment that should get a warning.
 fn unmarked(example: Str) -> Text {
-  example.replace("«", "").replace("»", "").replace("‹", "").replace("›", "")
+  example.replace("«", "").replace("»", "").replace("‹", "").replace("›", "").replace("†", "")
 }
 
 fn with_name(example: Str, name: Str) -> Text {
-  parts = example.replace("«", "‹").replace("»", "›").split_text("‹").list()
+  parts = example.replace("†", "").replace("«", "‹").replace("»", "›").split_text("‹").list()
   parts
     .map(part => if part.cut_text("›").1 is some(rest) { "{name}{rest}" } else { "{part}" })
     .join("")
 }
 
 fn pointed_at(example: Str) -> Position {
-  files = module_of(example.replace("‹", "").replace("›", ""))
+  files = module_of(example.replace("‹", "").replace("›", "").replace("†", ""))
   for file in files {
     if file.bytes.find_bytes("«") is some(offset) { return file.position_of(offset) }
   }
@@ -59,11 +59,11 @@ fn pointed_at(example: Str) -> Position {
   panic("an example has a «")
 }
 
-fn plan(example: Str, name: Str) -> planner.Outcome {
+fn plan(example: Str, name: Str, with_docs: Bool = false) -> planner.Outcome {
   files = module_of(unmarked(example))
   planner.plan(
     files,
-    Request { position: pointed_at(example), name },
+    Request { position: pointed_at(example), name, with_docs },
     grants.readable("testdata/goroot"),
   )
 }
@@ -74,6 +74,24 @@ fn contents(files: [Source]) -> List<Text> { files.map(file => file.bytes.utf8_l
 pub fn expect_renamed(example: Str, name: Str) {
   expect contents(plan(example, name).plan.after.files)
     == contents(module_of(with_name(example, name)))
+}
+
+// The same with --docs, which also has to warn of just the words that are marked.
+pub fn expect_documented(example: Str, name: Str) {
+  outcome = plan(example, name, with_docs: true)
+  expect contents(outcome.plan.after.files) == contents(module_of(with_name(example, name)))
+  warnings = outcome.summary.filter(line => line.contains(" stays as it is "))
+  expect warnings.filter_map(line => "{(try line.cut_text(" at ").1).cut(' ').0}")
+    == warned_of(example)
+}
+
+fn warned_of(example: Str) -> List<Text> {
+  parts = example.split_text("†").list()
+  List.filled_by(parts.size - 1, i => {
+    files = module_of(unmarked(parts[..i + 1].join("")))
+    file = files[files.size - 1]
+    "{file.position_of(file.bytes.size - 1)}"
+  })
 }
 
 pub fn refusal_of(example: Str, name: Str) -> Text? {

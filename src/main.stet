@@ -1,4 +1,4 @@
-// saferename MODULE FILE:LINE:COLUMN NAME
+// saferename [--docs] MODULE FILE:LINE:COLUMN NAME
 //
 // Prints a patch that renames one identifier throughout a Go module, or explains why it can't.
 import cli
@@ -14,7 +14,12 @@ import ./sources { Position }
 
 // Prints a patch that gives the identifier at FILE:LINE:COLUMN a new name throughout a Go module.
 // MODULE is the folder that has go.mod, and FILE is relative to it.
-data Options { module: cli.File, position: Text, name: Text }
+data Options {
+  docs: Bool,  // also rename it in its own comments, in links and in examples' names
+  module: cli.File,
+  position: Text,
+  name: Text,
+}
 
 Options is cli.Cli {
   module as "MODULE", position as "FILE:LINE:COLUMN", name as "NAME"
@@ -35,6 +40,7 @@ claim before io.write_stdout(bytes) {
           and outcome.plan.before.files == files
           and Position.parse(options.position) == some(outcome.plan.request.position)
           and outcome.plan.request.name == options.name
+          and outcome.plan.request.with_docs == options.docs
           and patch.changes_files(bytes, files, outcome.plan.after.files)
       }
     }
@@ -62,7 +68,8 @@ fn main() -> u8 {
   position = Position.parse(options.position)
     else return cli.report(cli.invalid("saferename", "a position looks like shapes/circle.go:12:6"))
 
-  run(options.module.path(), Request { position, name: options.name }) catch failure {
+  request = Request { position, name: options.name, with_docs: options.docs }
+  run(options.module.path(), request) catch failure {
     return match failure {
       Refusal(refusal) =>
         io.report(1, "saferename: refused: {system.unquoted_line(refusal.reason)}")

@@ -235,3 +235,29 @@ test "a mention is a whole word in code, for a name that another package could u
   place = if is_visible { column.map(at => "_demo.go:2:{at}") } else { none }
   expect_mention(code, "a.go:3:1", "-- _demo.go --\npackage d; import \"m\"\n{line}", place)
 }
+
+// The patch's blank lines are written without their space. `summary` leaves out the first line.
+fn expect_patch(files: Str, command: Str, patch: Str, summary: [Str]) {
+  with_files(files, () => {
+    result = run_command(command)
+    expect result.exit_code == 0 and result.stdout == patch.replace("\n\n", "\n \n")
+    expect result.stderr.lines()[1..] == summary
+  })
+}
+
+test "--docs counts the words that it changes in comments" with scenarios {
+  patch = `
+    --- a/a.go
+    +++ b/a.go
+    @@ -1,2 +1,2 @@
+     package m
+    -var size int // size is a size.
+    +var length int // length is a size.
+
+    `
+
+  expect_patch("var size int // size is a size.", "--docs m a.go:2:5 length", patch, [
+    "Changes 1 word in comments.",
+    "Check by hand: size at a.go:2:27 stays as it is in a comment.",
+  ])
+}

@@ -2,6 +2,7 @@
 import grants
 import ./blind_spots
 import ./cautions
+import ./comments
 import ./identities
 import ./interfaces
 import ./links { Follower }
@@ -17,6 +18,9 @@ import ./survey { DeclarationId, Place }
 
 data Proposal { rename: Rename, followers: List<Follower> }
 
+// What --docs adds: more places where the old name becomes the new, and lines for the summary.
+data Docs { places: List<Place> = [], changes: List<Text> = [], cautions: List<Text> = [] }
+
 // The summary tells the developer what the plan does, a line at a time.
 pub data Outcome { plan: Plan, summary: List<Text> }
 
@@ -26,11 +30,12 @@ pub fn plan(take files: List<Source>, request: Request, goroot: grants.Readable)
   }
 
   to = Name.of(request.name)
-  program = Program.of(files, goroot)
+  program = Program.of(files, goroot, request.with_docs)
   proposal = propose(program, target_at(program, request.position), to)
   if obstacle(program, proposal.rename) is some(reason) { fail Refusal { reason } }
-  summary = summarize(program, proposal)
-  Outcome { plan: Plan.confirm(request, program, proposal.rename, goroot), summary }
+  docs = if request.with_docs { document(program, proposal.rename) } else { Docs {} }
+  summary = summarize(program, proposal, docs)
+  Outcome { plan: Plan.confirm(request, program, proposal.rename, goroot, docs.places), summary }
 }
 
 fn target_at(program: Program, position: Position) -> DeclarationId {
@@ -95,7 +100,13 @@ fn obstacle(program: Program, rename: Rename) -> Text? {
     else identities.obstacle(program, rename)
 }
 
-fn summarize(program: Program, proposal: Proposal) -> List<Text> {
+fn document(program: Program, rename: Rename) -> Docs {
+  rewording = comments.reword(program, rename)
+  count = "Changes {rewording.places.size.with_noun("word", "words")} in comments."
+  Docs { places: rewording.places, changes: [count], cautions: rewording.cautions }
+}
+
+fn summarize(program: Program, proposal: Proposal, docs: Docs) -> List<Text> {
   identifiers = Set.of(proposal.rename.uses(program.survey).map(use => use.identifier))
   files = Set.of(identifiers.map(id => program.survey.identifiers[id].file))
   extent = "{identifiers.size.with_noun("identifier", "identifiers")} in {files.size.with_noun("file", "files")}"
@@ -104,5 +115,5 @@ fn summarize(program: Program, proposal: Proposal) -> List<Text> {
   ]
 
   for follower in proposal.followers { lines.push("Also renames {follower.explain(program)}.") }
-  lines + cautions.of(program, proposal.rename)
+  lines + docs.changes + cautions.of(program, proposal.rename) + docs.cautions
 }

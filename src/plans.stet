@@ -16,7 +16,8 @@ pub type Plan {
   pub readonly rename: Rename,
   pub readonly before: Program,
   pub readonly after: Program,
-  offsets: List<List<Size>>,  // for each file, where the chosen identifiers were
+  doc_places: List<Place>,    // where --docs changes the old name too
+  offsets: List<List<Size>>,  // for each file, where those and the chosen identifiers were
 }
   // **As requested.** The name that was given goes to the declaration at the position, to those
   // that are linked to it, and to no others.
@@ -43,10 +44,11 @@ pub type Plan {
   claim @rename.to.is_exported or not privacy.is_mentioned(@before.survey, @rename.chosen)
 
   // **Byte for byte.** Each file has the new name in place of the old one wherever a chosen
-  // declaration was used, and is otherwise the same.
+  // declaration was used or --docs asks for it, and is otherwise the same.
+  claim @request.with_docs or @doc_places.is_empty()
   claim @after.files.size == @before.files.size == @offsets.size
   claim every id in 0..@offsets.size {
-    are_chosen_offsets(@offsets[id], @before.survey, @rename.chosen, id)
+    are_chosen_offsets(@offsets[id], @before.survey, @rename.chosen, @doc_places, id)
       and is_renamed(@before.files[id], @after.files[id], @offsets[id], @rename)
   }
 
@@ -54,16 +56,19 @@ spec fn are_chosen_offsets(
   offsets: [Size],
   survey: Survey,
   chosen: Set<DeclarationId>,
+  doc_places: [Place],
   file: Int,
 ) -> Bool {
   (every offset in offsets {
-    any use in survey.uses {
-      chosen.has(use.declaration)
-        and survey.identifiers.get(use.identifier) is some(place)
-        and place.file == file
-        and place.offset == offset
-    }
+    (any place in doc_places { place.file == file and place.offset == offset })
+      or any use in survey.uses {
+        chosen.has(use.declaration)
+          and survey.identifiers.get(use.identifier) is some(place)
+          and place.file == file
+          and place.offset == offset
+      }
   })
+    and (every place in doc_places { place.file != file or offsets.has(place.offset) })
     and every use in survey.uses {
       if chosen.has(use.declaration) and survey.identifiers.get(use.identifier) is some(place) {
         place.file != file or offsets.has(place.offset)
@@ -94,6 +99,7 @@ pub fn Plan.confirm(
   take before: Program,
   take rename: Rename,
   goroot: grants.Readable,
+  take doc_places: List<Place> = [],
 ) -> Plan {
   proved require request.is_met_by(before, rename) and before.survey.compiles_here()
   claim if succeeds {
@@ -102,14 +108,14 @@ pub fn Plan.confirm(
 
   if privacy.outside_use(before, rename) is some(reason) { fail Refusal { reason } }
   if privacy.mention(before, rename) is some(reason) { fail Refusal { reason } }
-  offsets = chosen_offsets(before, rename)
+  offsets = chosen_offsets(before, rename, doc_places)
   after = Program.of(renamed_files(before.files, offsets, rename), goroot)
   if after.survey.problems.first_where(found => is_new(found, before.survey)) is some(problem) {
     fail Refusal { reason: "the module would no longer compile: {after.describe_problem(problem)}" }
   }
 
   require_same_meaning(before, after)
-  Plan { request, rename, before, after, offsets }
+  Plan { request, rename, before, after, doc_places, offsets }
 }
 
 fn is_new(problem: Problem, before: Survey) -> Bool {
@@ -143,13 +149,14 @@ fn origin(program: Program, use: Use) -> read survey.Origin {
   program.survey.declarations[use.declaration].origin
 }
 
-fn chosen_offsets(program: Program, rename: Rename) -> List<List<Size>> {
+fn chosen_offsets(program: Program, rename: Rename, doc_places: [Place]) -> List<List<Size>> {
   claim result.size == program.files.size
   claim every id in 0..result.size {
-    are_chosen_offsets(result[id], program.survey, rename.chosen, id)
+    are_chosen_offsets(result[id], program.survey, rename.chosen, doc_places, id)
   }
 
-  places = rename.uses(program.survey).map(use => program.survey.identifiers[use.identifier])
+  var places = rename.uses(program.survey).map(use => program.survey.identifiers[use.identifier])
+  places.extend(doc_places)
   var offsets = List<List<Size>>()
   for id in 0..program.files.size { offsets.push(offsets_in(places, id)) }
   offsets
@@ -174,7 +181,7 @@ fn renamed_files(files: [Source], offsets: [List<Size>], rename: Rename) -> List
   var renamed = List<Source>()
   for id, file in files {
     bytes = rewrite.replace_at(file.bytes, offsets[id], rename.from.text, rename.to.text)
-      else panic("each use of a declaration spells its name")
+      else panic("each chosen place has the old name")
 
     renamed.push(Source { ..file, bytes })
   }

@@ -1,7 +1,7 @@
 // A rename that's being considered, and the ways in which one can be refused.
 import grants
 import ./sources { Source }
-import ./survey { DeclarationId, Go, Place, Problem, Survey, Use, Word }
+import ./survey { Declaration, DeclarationId, Go, Place, Problem, Survey, Use, Word }
 
 // Why a rename can't be made, in words for the developer.
 pub data Refusal { reason: Text }
@@ -59,6 +59,14 @@ pub fn Rename.mentions(self, survey: Survey) -> List<Word> {
 // Whether a declaration would have the new name afterward, because it gets it or has it already.
 pub fn Rename.would_have_name(self, survey: Survey, id: DeclarationId) -> Bool {
   @chosen.has(id) or survey.declarations[id].name == @to.text
+}
+
+// Whether a word in the file might refer to the declaration, if that had this name.
+pub fn Program.could_name(self, file: Size, declaration: Declaration, name: Name) -> Bool {
+  :identifier(id) = declaration.origin else panic("only the module's own declarations are chosen")
+  home = @survey.identifiers[id].file
+  if declaration.is_local() { return file == home }
+  name.is_exported or @files[file].folder() == @files[home].folder()
 }
 
 pub fn Program.at(self, place: Place) -> Text { "{@files[place.file].position_of(place.offset)}" }
