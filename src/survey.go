@@ -68,6 +68,7 @@ func SurveyOf(_ context.Context, files []Source, goroot string, withDocs bool) S
 	id := s.shape(types.Universe.Lookup("error").Type())
 	s.Shapes[id].IsAsserted = true
 
+	index := godoc.NewIndex()
 	for build := range module.Builds() {
 		var otherBuild *string
 		if label := build.String(); build != loader.Host {
@@ -79,6 +80,9 @@ func SurveyOf(_ context.Context, files []Source, goroot string, withDocs bool) S
 				s.addProblem(pkg.Error, Compilation{Package: pkg.Path, UnderTest: pkg.UnderTest, OtherBuild: otherBuild})
 			} else if pkg.IsInModule() {
 				s.addPackage(pkg)
+				if withDocs {
+					index.Add(pkg)
+				}
 			}
 		})
 
@@ -95,7 +99,7 @@ func SurveyOf(_ context.Context, files []Source, goroot string, withDocs bool) S
 	}
 	for i, file := range module.Files {
 		if withDocs && s.Packages[i] != nil {
-			s.addDocs(file)
+			s.addDocs(file, index)
 		}
 	}
 	return s.Survey
@@ -223,7 +227,7 @@ func (s *surveyor) addWords(module *loader.Module) {
 	}
 }
 
-func (s *surveyor) addDocs(file *loader.File) {
+func (s *surveyor) addDocs(file *loader.File, index *godoc.Index) {
 	purposes := map[*ast.CommentGroup]Purpose{}
 	for group := range godoc.Preambles(file.Syntax) {
 		purposes[group] = PurposePreamble
@@ -247,8 +251,21 @@ func (s *surveyor) addDocs(file *loader.File) {
 				comment.Owners = append(comment.Owners, id)
 			}
 		}
+		for _, link := range index.Links(file, group) {
+			comment.Links = append(comment.Links, DocLink{link.Start, link.End, s.references(link.Parts)})
+		}
 		s.Comments = append(s.Comments, comment)
 	}
+}
+
+func (s *surveyor) references(found []godoc.Reference) (references []Reference) {
+	for _, reference := range found {
+		id, ok := s.declaredAt(reference.Object.Pos())
+		if ok && !slices.Contains(references, Reference{reference.Offset, id}) {
+			references = append(references, Reference{reference.Offset, id})
+		}
+	}
+	return references
 }
 
 // It only finds the module's own declarations. It adds none, so documentation can't affect a rename.

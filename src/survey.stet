@@ -119,12 +119,19 @@ pub type Purpose = prose | directive | preamble | output
 // Its text has its markers. All of a /* */ counts as one line.
 pub data CommentLine { offset: Size, text: Text, purpose: Purpose }
 
+// A name in documentation, and a declaration of the module that it stands for in some build.
+pub data Reference { offset: Size, declaration: DeclarationId }
+
+// What's between the brackets of a link such as [pkg.Type.Member]. The offsets are in its file.
+pub data DocLink { start: Size, end: Size, parts: List<Reference> }
+
 // Lines with no code or blank line between them.
 pub data Comment {
   file: Size,
   lines: List<CommentLine>,
   // The package-level names, fields and methods whose doc comment or trailing comment it is.
   owners: List<DeclarationId>,
+  links: List<DocLink>,
 }
 
 // A package is compiled in each build, and again for any tests that add files to it or to what it

@@ -182,3 +182,31 @@ test "each line of a comment is reported with what it does" {
   expect lines.size == 18
   for line in lines { expect line.text.contains(line.purpose.name) }
 }
+
+test "a link is reported with what each of its parts refers to in the module" {
+  text = `
+    import q "m/p"
+    // [*q.T.x] [m/p.T] [m.f] [io.Reader] [example.com/x.Y] [missing] map[f]int
+    func f(q.T) {}
+    -- p/p.go --
+    package p
+    type T struct{ x int }
+    `
+
+  survey = survey_with_docs(text)
+  source = module_of(text)[1].bytes
+  found = survey.comments[0].links.map(link => {
+    parts = link.parts.map(
+      part => "{part.offset - link.start} {survey.declarations[part.declaration].kind}"
+    )
+    "{source[link.start..link.end].utf8_lossy()}: {parts.sorted().join(", ")}"
+  })
+
+  expect found == [
+    "q.T.x: 0 import_name, 2 type_name, 4 field",
+    "m/p.T: 4 type_name",
+    "m.f: 2 function",
+    "io.Reader: ",
+    "example.com/x.Y: ",
+  ]
+}
