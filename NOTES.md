@@ -33,7 +33,7 @@ With --docs, links in any comment:
 - Those are `[Name]`, `[Type.Member]`, `[pkg.Name]` and `[pkg.Type.Member]`, perhaps with a `*`. Private names, fields and promoted members count. Each part changes just if it refers to something renamed, even pkg. A bare `[pkg]` stays.
 - They have to be where `go doc` would see one. So there's none in `map[Key]int`, a code block or a heading, or if the comment gives that text a URL. A `[Name]` that names nothing is an ordinary word.
 - pkg is an import's name in that file, or else the package's own name, or else a full import path. `[Name]` may come from a dot import. If `[a.b]` could start with a package or a type, it's the package, unless only the type has a b.
-- A link means what it does in the builds that have its file. If it names nothing there, any build counts.
+- A link means what it does in the builds that have its file. If it names nothing there, or the file's package doesn't import that package, any build counts.
 - A link from another package to a name that's made private stays, with a warning.
 
 With --docs, examples:

@@ -1,7 +1,7 @@
 // Finds the words in comments that follow a rename, and those that a developer has to check.
 import unicode
 import ./renames { Program, Rename }
-import ./survey { Comment, CommentLine, Place }
+import ./survey { Comment, CommentLine, DocLink, Place }
 
 // `places` has each word that changes.
 pub data Rewording { places: List<Place> = [], cautions: List<Text> = [] }
@@ -9,7 +9,8 @@ pub data Rewording { places: List<Place> = [], cautions: List<Text> = [] }
 // A whole word of a comment. `start` is an offset in its line.
 data Word { line: read CommentLine, start: Size, text: Str }
 
-type Verdict = change | stay | warn
+// A link is stranded if its name becomes private to another package.
+type Verdict = change | stay | warn | strand
 
 // A rename, and the folder and path of each package where a package-level name stays as the old
 // one.
@@ -55,6 +56,8 @@ fn Editor.reword(self, comment: Comment) -> Rewording {
         rewording.cautions.push(@caution(place, "stays as it is in a comment"))
         has_warned = true
       }
+      :strand =>
+        rewording.cautions.push(@caution(place, "stays as it is in a link from another package"))
       :warn | :stay => {}
     }
   }
@@ -68,6 +71,11 @@ fn Editor.caution(self, place: Place, problem: Str) -> Text {
 
 // What becomes of a word that spells the old name.
 fn Editor.judge(self, comment: Comment, word: Word, is_subject: Bool) -> Verdict {
+  link = comment.links.first_where(found => found.start <= word.offset() < found.end)
+  if word.line.purpose == :prose and link is some(around) {
+    return @judge_in_link(around, Place { file: comment.file, offset: word.offset() })
+  }
+
   if not comment.owners.any(id => @rename.chosen.has(id)) {
     return if word.is_argument() and @could_be_named_in(comment.file) { :warn } else { :stay }
   }
@@ -76,11 +84,25 @@ fn Editor.judge(self, comment: Comment, word: Word, is_subject: Bool) -> Verdict
   if is_meant and word.line.purpose == :prose { :change } else { :warn }
 }
 
+fn Editor.judge_in_link(self, link: DocLink, place: Place) -> Verdict {
+  renamed = link.parts.first_where(
+    found => found.offset == place.offset and @rename.chosen.has(found.declaration)
+  ) else return :stay
+
+  becomes_private = @rename.from.is_exported and not @rename.to.is_exported
+  is_at_home = @program.survey.declarations[renamed.declaration].package == @package_of(place.file)
+  if becomes_private and not is_at_home { :strand } else { :change }
+}
+
+fn Editor.package_of(self, file: Size) -> Str {
+  package = @program.survey.packages[file] else panic("a file that has comments is in a package")
+  package.path
+}
+
 // Whether the old name is unlikely to be an English word, or to mean another declaration.
 fn Editor.is_distinctive_in(self, file: Size) -> Bool {
-  package = @program.survey.packages[file] else panic("a file that has comments is in a package")
   @rename.from.text.char_list().any(char => unicode.is_upper(char))
-    and not @keepers.has((@program.files[file].folder(), package.path))
+    and not @keepers.has((@program.files[file].folder(), @package_of(file)))
 }
 
 fn Editor.could_be_named_in(self, file: Size) -> Bool {

@@ -110,3 +110,144 @@ test "another build's version follows, unless its file never compiles" {
 
   expect_documented(example, "Start")
 }
+
+test "a link follows only where go doc would see one" {
+  comment = each(
+    "// [‹Key›], ([*‹Key›]), [m.‹Key›]'s and [*m.‹Key›.n].",
+    "//[‹Key›]\r\n// “[‹Key›.n]”\r\n/*[‹Key›]*/",
+    "/*\r\né\r\n[‹Key›]\r\n*/",
+    "/* See [‹Key›],\n   and [‹Key›.gone]. */",
+    "// These:\n//   - [‹Key›]\n//     and [‹Key›]",
+    "// Key map[Key]int [Key]int x[Key] [Key]+1 `[Key]` [**Key] [ Key ] [Key.] [.Key] [Key.n.n.n]",
+    "// Usage:\n//\n//\tcommand [Key]\n//\n// # A [Key]\n//\n// [‹Key›]",
+    "// [Key] isn't [m.‹Key›].\n//\n// [Key]: https://example.com/Key",
+    "// [‹Key›]\n//go:generate x [†Key]\n// [‹Key›]",
+    "_ = \"// [Key]\"",
+  )
+
+  expect_documented("type «Key» struct\{ n int }\nfunc f() \{\n{comment}\n}", "Name")
+}
+
+test "a link's package is an import of its file, its own, or a full path" {
+  example = `
+    // [store.Open] [m/p.v2.‹Open›] [m.Open] [Open] [x.com/m/p.v2.Open]
+    -- p.v2/p.go --
+    // [‹Open›] [store.‹Open›] [m/p.v2.‹Open›] [v2.Open]
+    package store
+    // [os.Open] [x.com/Open.Open] [m/q.Open]
+    func «Open»() {}
+    -- p.v2/p_test.go --
+    package store_test
+    import "m/p.v2"
+    var _ = store.‹Open› // [store.‹Open›] [Open] [store_test.Open]
+    -- q/alias.go --
+    package store
+    import db "m/p.v2"
+    func Open() { db.‹Open›() } // [db.‹Open›] [store.Open] [Open]
+    -- q/other.go --
+    package store // [db.Open]
+    -- r/dot.go --
+    package r
+    import . "m/p.v2"
+    var _ = ‹Open› // [‹Open›] [r.Open]
+    -- _skipped.go --
+    package m // [m/p.v2.Open]
+    -- vendor/lib/lib.go --
+    package lib // [m/p.v2.Open]
+    `
+
+  expect_documented(example, "Start")
+}
+
+test "an import's name follows in the links of its file" {
+  example = `
+    import «in» "io"
+    var _ ‹in›.File // [‹in›.File.Name] [*‹in›.Writer] [in]
+    -- b.go --
+    package m
+    import in "io"
+    var _ in.File // [in.File]
+    `
+
+  expect_documented(example, "stream")
+}
+
+test "a link finds a member as a selector does" {
+  example = `
+    type Base[T any] struct{ «size» T }
+    type Outer struct{ *Base[int] }
+    type Alias = Outer
+    type Copy Base[int]
+    type Hiding struct{ Outer; size int }
+    type Other struct{ size bool }
+    type Torn struct{ Copy; Other }
+    var size, value Outer
+    // [Base.‹size›] [Outer.‹size›] [m.Alias.‹size›] [Copy.‹size›]
+    // [Hiding.size] [Other.size] [Torn.size] [value.size] [size] [m.size]
+    -- p/p.go --
+    package p // [m.Outer.‹size›]
+    `
+
+  expect_documented(example, "length")
+  expect_documented("type «T» struct\{ *‹T› }\ntype U struct\{ T int }\n// [‹T›.‹T›] [U.T]", "V")
+  expect_documented("type T struct \{\n«Size» int // [T.‹Size›], not [†Size]\n}", "Length")
+  expect_documented("// [n]\nfunc f(«n» int) \{ /* [n] */ }", "count")
+}
+
+test "a link can begin with a type that's spelled like a package" {
+  example = `
+    type «m» struct{ next, Len int }
+    func New() {}
+    func Len() {}
+    // [‹m›.next] [m.New] [m.Len] [m.‹m›.Len] [m.‹m›]
+    `
+
+  expect_documented(example, "node")
+}
+
+test "a link means what it does in its file's builds, or else in any" {
+  example = `
+    type A struct{ «Size» int }
+    type B struct{ Size int }
+    // [Box.‹Size›]
+    -- a_linux.go --
+    package m
+    type Box struct{ B } // [Box.Size] [Window.‹Size›]
+    -- a_windows.go --
+    package m
+    type Box struct{ A } // [Box.‹Size›]
+    type Window struct{ A }
+    `
+
+  expect_documented(example, "Length")
+}
+
+test "each link from another package stays when its name becomes private" {
+  example = `
+    type «T» struct{ N int } // [‹T›.N]
+    -- a_test.go --
+    package m_test // [m.†T] and [m.†T.N]
+    `
+
+  expect_documented(example, "t")
+}
+
+test "cgo's preamble and an example's output keep their links" {
+  example = `
+    // [‹Max›]
+
+    // enum { Max = 1 }; int table [Max];
+    import "C"
+    const «Max» = 1
+    -- a_test.go --
+    package m
+    func Example() {
+      // [‹Max›]
+
+      // Output:
+      // [Max]
+    }
+    `
+
+  expect_documented(example, "Limit")
+}

@@ -261,3 +261,184 @@ test "--docs counts the words that it changes in comments" with scenarios {
     "Check by hand: size at a.go:2:27 stays as it is in a comment.",
   ])
 }
+
+test "--docs follows a type into its comment and the links to it" with scenarios {
+  files = `
+
+    // A Store keeps things. Get one from NewStore.
+    // The zero Store is empty, as [Store.Len] shows.
+    type Store struct{ n int }
+
+    // NewStore returns a [*Store]. Store it, or keep a map[Store]int.
+    func NewStore() *Store { return nil }
+
+    // Len counts.
+    func (s Store) Len() int { return s.n }
+    -- b/b.go --
+    package b
+
+    import db "m"
+
+    // Store wraps a [db.Store], also known as [m.Store]. See [Store].
+    type Store struct{ inner db.Store }
+    `
+
+  patch = `
+    --- a/a.go
+    +++ b/a.go
+    @@ -1,11 +1,11 @@
+     package m
+
+    -// A Store keeps things. Get one from NewStore.
+    -// The zero Store is empty, as [Store.Len] shows.
+    -type Store struct{ n int }
+    +// A Vault keeps things. Get one from NewStore.
+    +// The zero Vault is empty, as [Vault.Len] shows.
+    +type Vault struct{ n int }
+
+    -// NewStore returns a [*Store]. Store it, or keep a map[Store]int.
+    -func NewStore() *Store { return nil }
+    +// NewStore returns a [*Vault]. Store it, or keep a map[Store]int.
+    +func NewStore() *Vault { return nil }
+
+     // Len counts.
+    -func (s Store) Len() int { return s.n }
+    +func (s Vault) Len() int { return s.n }
+    --- a/b/b.go
+    +++ b/b/b.go
+    @@ -2,5 +2,5 @@
+
+     import db "m"
+
+    -// Store wraps a [db.Store], also known as [m.Store]. See [Store].
+    -type Store struct{ inner db.Store }
+    +// Store wraps a [db.Vault], also known as [m.Vault]. See [Store].
+    +type Store struct{ inner db.Vault }
+
+    `
+
+  expect_patch(files, "--docs m a.go:5:6 Vault", patch, ["Changes 6 words in comments."])
+}
+
+test "--docs leaves an English word, with a warning" with scenarios {
+  files = `
+
+    type node struct {
+    	// list is the list that holds this node.
+    	list *int
+    }
+
+    // first reads [node.list], the list of a node.
+    func first(n node) *int { return n.list }
+    `
+
+  patch = `
+    --- a/a.go
+    +++ b/a.go
+    @@ -1,9 +1,9 @@
+     package m
+
+     type node struct {
+    -	// list is the list that holds this node.
+    -	list *int
+    +	// owner is the list that holds this node.
+    +	owner *int
+     }
+
+    -// first reads [node.list], the list of a node.
+    -func first(n node) *int { return n.list }
+    +// first reads [node.owner], the list of a node.
+    +func first(n node) *int { return n.owner }
+
+    `
+
+  expect_patch(files, "--docs m a.go:5:2 owner", patch, [
+    "Changes 2 words in comments.",
+    "Check by hand: list at a.go:4:17 stays as it is in a comment.",
+  ])
+}
+
+test "--docs leaves a directive and a skipped file, but not another platform's" with scenarios {
+  files = `
+
+    // Color is a paint. The zero Color is black.
+    //
+    //go:generate stringer -type Color
+    type Color int
+    -- a_windows.go --
+    package m
+
+    // Accent is the desktop's [Color].
+    var Accent Color
+    -- testdata/old.go --
+    package old
+
+    // See [m.Color].
+    `
+
+  patch = `
+    --- a/a.go
+    +++ b/a.go
+    @@ -1,6 +1,6 @@
+     package m
+
+    -// Color is a paint. The zero Color is black.
+    +// Hue is a paint. The zero Hue is black.
+     //
+     //go:generate stringer -type Color
+    -type Color int
+    +type Hue int
+    --- a/a_windows.go
+    +++ b/a_windows.go
+    @@ -1,4 +1,4 @@
+     package m
+
+    -// Accent is the desktop's [Color].
+    -var Accent Color
+    +// Accent is the desktop's [Hue].
+    +var Accent Hue
+
+    `
+
+  expect_patch(files, "--docs m a.go:6:6 Hue", patch, [
+    "Changes 3 words in comments.",
+    "Check by hand: Color at a.go:5:30 stays as it is in a comment.",
+  ])
+}
+
+test "--docs makes a name private despite a link from another package" with scenarios {
+  files = `
+
+    // Sum adds. See [Sum].
+    func Sum(a, b int) int { return a + b }
+
+    const Zero = 0
+    -- b/b.go --
+    package b
+
+    import "m"
+
+    // Start is a first value for [m.Sum].
+    const Start = m.Zero
+    `
+
+  patch = `
+    --- a/a.go
+    +++ b/a.go
+    @@ -1,6 +1,6 @@
+     package m
+
+    -// Sum adds. See [Sum].
+    -func Sum(a, b int) int { return a + b }
+    +// sum adds. See [sum].
+    +func sum(a, b int) int { return a + b }
+
+     const Zero = 0
+
+    `
+
+  expect_patch(files, "--docs m a.go:4:6 sum", patch, [
+    "Changes 2 words in comments.",
+    "Check by hand: Sum at b/b.go:5:34 stays as it is in a link from another package.",
+  ])
+}
