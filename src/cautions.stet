@@ -2,8 +2,10 @@
 // and aren't a reason to refuse.
 import ./identities
 import ./renames { Program, Rename }
+import ./survey { DeclarationId }
 
-pub fn of(program: Program, rename: Rename) -> List<Text> {
+// `followed` has the examples that are renamed too.
+pub fn of(program: Program, rename: Rename, followed: Set<DeclarationId>) -> List<Text> {
   chosen = rename.chosen.map(id => program.survey.declarations[id])
   has_member = chosen.any(declaration => declaration.kind is :field | :method)
   is_top_level = chosen.any(declaration => declaration.is_top_level)
@@ -18,6 +20,7 @@ pub fn of(program: Program, rename: Rename) -> List<Text> {
   // `go vet` reports an example that's named after something that doesn't exist.
   for id, declaration in program.survey.declarations {
     subject = declaration.name.strip_prefix("Example") else continue
+    if followed.has(id) { continue }
     :identifier(identifier) = declaration.origin else continue
     path = program.files[program.survey.identifiers[identifier].file].path
     is_example = declaration.kind == :function and path.ends_with("_test.go")

@@ -94,12 +94,14 @@ fn warned_of(example: Str) -> List<Text> {
   })
 }
 
-pub fn refusal_of(example: Str, name: Str) -> Text? {
-  _ = plan(example, name) catch Refusal(refusal) { return refusal.reason }
+pub fn refusal_of(example: Str, name: Str, with_docs: Bool = false) -> Text? {
+  _ = plan(example, name, with_docs) catch Refusal(refusal) { return refusal.reason }
   none
 }
 
-pub fn summary_of(example: Str, name: Str) -> List<Text> { plan(example, name).summary }
+pub fn summary_of(example: Str, name: Str, with_docs: Bool = false) -> List<Text> {
+  plan(example, name, with_docs).summary
+}
 
 // Tries the new name on each of the module's declarations that has the old one.
 pub fn accepted_plans(text: Str, from: Str, to: Str) -> List<Plan> {

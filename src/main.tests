@@ -14,6 +14,7 @@ fn with_module(scene: fn()) {
   scenarios.run(
     main,
     autostart: false,
+    settings: ["GOROOT=testdata/goroot"],
     files: [("m/go.mod", "module m"), ("m/a.go", source)],
     scene,
   )
@@ -441,4 +442,180 @@ test "--docs makes a name private despite a link from another package" with scen
     "Changes 2 words in comments.",
     "Check by hand: Sum at b/b.go:5:34 stays as it is in a link from another package.",
   ])
+}
+
+test "--docs follows tied methods and their example, but not its output" with scenarios {
+  files = `
+
+    type Shape interface {
+    	Area() int // Area is never negative.
+    }
+
+    type Square struct{}
+
+    // Area implements [Shape.Area], unlike [Plot.Area].
+    func (Square) Area() int { return 1 }
+
+    type Plot struct{}
+
+    // Area names a district.
+    func (Plot) Area() string { return "" }
+    -- a_test.go --
+    package m
+
+    import "fmt"
+
+    // ExampleSquare_Area_unit prints one.
+    func ExampleSquare_Area_unit() {
+    	fmt.Println("[Square.Area] is", Square{}.Area())
+    	// Output: [Square.Area] is 1
+    }
+
+    func ExamplePlot_Area() {}
+    `
+
+  patch = `
+    --- a/a.go
+    +++ b/a.go
+    @@ -1,13 +1,13 @@
+     package m
+
+     type Shape interface {
+    -	Area() int // Area is never negative.
+    +	Size() int // Size is never negative.
+     }
+
+     type Square struct{}
+
+    -// Area implements [Shape.Area], unlike [Plot.Area].
+    -func (Square) Area() int { return 1 }
+    +// Size implements [Shape.Size], unlike [Plot.Area].
+    +func (Square) Size() int { return 1 }
+
+     type Plot struct{}
+
+    --- a/a_test.go
+    +++ b/a_test.go
+    @@ -2,9 +2,9 @@
+
+     import "fmt"
+
+    -// ExampleSquare_Area_unit prints one.
+    -func ExampleSquare_Area_unit() {
+    -	fmt.Println("[Square.Area] is", Square{}.Area())
+    +// ExampleSquare_Size_unit prints one.
+    +func ExampleSquare_Size_unit() {
+    +	fmt.Println("[Square.Area] is", Square{}.Size())
+     	// Output: [Square.Area] is 1
+     }
+
+
+    `
+
+  expect_patch(files, "--docs m a.go:4:2 Size", patch, [
+    "Also renames method Area (a.go:10:15), because m.Square implements m.Shape.",
+    "Also renames function ExampleSquare_Area_unit (a_test.go:6:6) to ExampleSquare_Size_unit, because it's named after what's renamed.",
+    "Changes 4 words in comments.",
+    "Check by hand: reflection, as in JSON and templates, may know it by its old name.",
+    "Check by hand: function ExamplePlot_Area (a_test.go:11:6) may be named after it.",
+  ])
+}
+
+test "--docs follows a promoted method, and leaves the type of the same name" with scenarios {
+  files = `
+
+    type Kind int
+
+    type Value struct{}
+
+    // Kind returns v's Kind. See [Kind] and [Box.Kind].
+    func (v Value) Kind() Kind { return 0 }
+
+    type Box struct{ Value }
+    -- a_test.go --
+    package m_test
+
+    import _ "m"
+
+    func ExampleBox_Kind() {}
+
+    func ExampleKind() {}
+    `
+
+  patch = `
+    --- a/a.go
+    +++ b/a.go
+    @@ -4,7 +4,7 @@
+
+     type Value struct{}
+
+    -// Kind returns v's Kind. See [Kind] and [Box.Kind].
+    -func (v Value) Kind() Kind { return 0 }
+    +// Sort returns v's Kind. See [Kind] and [Box.Sort].
+    +func (v Value) Sort() Kind { return 0 }
+
+     type Box struct{ Value }
+    --- a/a_test.go
+    +++ b/a_test.go
+    @@ -2,6 +2,6 @@
+
+     import _ "m"
+
+    -func ExampleBox_Kind() {}
+    +func ExampleBox_Sort() {}
+
+     func ExampleKind() {}
+
+    `
+
+  expect_patch(files, "--docs m a.go:8:16 Sort", patch, [
+    "Also renames function ExampleBox_Kind (a_test.go:5:6) to ExampleBox_Sort, because it's named after what's renamed.",
+    "Changes 2 words in comments.",
+    "Check by hand: reflection, as in JSON and templates, may know it by its old name.",
+    "Check by hand: function ExampleKind (a_test.go:7:6) may be named after it.",
+    "Check by hand: Kind at a.go:7:21 stays as it is in a comment.",
+  ])
+}
+
+test "--docs doesn't make an example's subject private" with scenarios {
+  files = `
+
+    // Sum adds.
+    func Sum(a, b int) int { return a + b }
+    -- a_test.go --
+    package m
+
+    import "fmt"
+
+    func ExampleSum() {
+    	fmt.Println(Sum(1, 2))
+    	// Output: 3
+    }
+    `
+
+  with_files(files, () => {
+    expect run_command("--docs m a.go:4:6 sum") == refusal(
+      "function ExampleSum (a_test.go:5:6) can't follow: no example can be named after a private name"
+    )
+  })
+}
+
+test "--docs refuses if an example's new name is taken" with scenarios {
+  files = `
+
+    // Sum adds.
+    func Sum(a, b int) int { return a + b }
+
+    var ExampleAdd = "1 + 2"
+    -- a_test.go --
+    package m
+
+    func ExampleSum() { Sum(1, 2) }
+    `
+
+  with_files(files, () => {
+    expect run_command("--docs m a.go:4:6 Add") == refusal(
+      "function ExampleSum (a_test.go:3:6) can't follow: function ExampleSum (a_test.go:3:6) would clash with variable ExampleAdd (a.go:6:5)"
+    )
+  })
 }

@@ -2,7 +2,7 @@
 import grants
 import ./blind_spots
 import ./cautions
-import ./comments
+import ./docs { Docs }
 import ./identities
 import ./interfaces
 import ./links { Follower }
@@ -16,10 +16,7 @@ import ./scopes
 import ./sources { Position, Source }
 import ./survey { DeclarationId, Place }
 
-data Proposal { rename: Rename, followers: List<Follower> }
-
-// What --docs adds: more places where the old name becomes the new, and lines for the summary.
-data Docs { places: List<Place> = [], changes: List<Text> = [], cautions: List<Text> = [] }
+pub data Proposal { rename: Rename, followers: List<Follower> }
 
 // The summary tells the developer what the plan does, a line at a time.
 pub data Outcome { plan: Plan, summary: List<Text> }
@@ -33,9 +30,9 @@ pub fn plan(take files: List<Source>, request: Request, goroot: grants.Readable)
   program = Program.of(files, goroot, request.with_docs)
   proposal = propose(program, target_at(program, request.position), to)
   if obstacle(program, proposal.rename) is some(reason) { fail Refusal { reason } }
-  docs = if request.with_docs { document(program, proposal.rename) } else { Docs {} }
-  summary = summarize(program, proposal, docs)
-  Outcome { plan: Plan.confirm(request, program, proposal.rename, goroot, docs.places), summary }
+  added = if request.with_docs { Docs.of(program, proposal.rename) } else { Docs {} }
+  summary = summarize(program, proposal, added)
+  Outcome { plan: Plan.confirm(request, program, proposal.rename, goroot, added.places), summary }
 }
 
 fn target_at(program: Program, position: Position) -> DeclarationId {
@@ -61,7 +58,7 @@ fn target_at(program: Program, position: Position) -> DeclarationId {
   use.declaration
 }
 
-fn propose(program: Program, target: DeclarationId, take to: Name) -> Proposal {
+pub fn propose(program: Program, target: DeclarationId, take to: Name) -> Proposal {
   claim if succeeds { result.rename.target == target and result.rename.to == to }
   claim if succeeds { requests.is_whole_group(program.survey, result.rename) }
 
@@ -90,7 +87,7 @@ fn propose(program: Program, target: DeclarationId, take to: Name) -> Proposal {
   Proposal { rename: Rename { target, chosen: group.chosen, from, to }, followers: group.followers }
 }
 
-fn obstacle(program: Program, rename: Rename) -> Text? {
+pub fn obstacle(program: Program, rename: Rename) -> Text? {
   privacy.obstacle(program, rename)
     else roles.obstacle(program, rename)
     else blind_spots.obstacle(program, rename)
@@ -100,13 +97,7 @@ fn obstacle(program: Program, rename: Rename) -> Text? {
     else identities.obstacle(program, rename)
 }
 
-fn document(program: Program, rename: Rename) -> Docs {
-  rewording = comments.reword(program, rename)
-  count = "Changes {rewording.places.size.with_noun("word", "words")} in comments."
-  Docs { places: rewording.places, changes: [count], cautions: rewording.cautions }
-}
-
-fn summarize(program: Program, proposal: Proposal, docs: Docs) -> List<Text> {
+fn summarize(program: Program, proposal: Proposal, added: Docs) -> List<Text> {
   identifiers = Set.of(proposal.rename.uses(program.survey).map(use => use.identifier))
   files = Set.of(identifiers.map(id => program.survey.identifiers[id].file))
   extent = "{identifiers.size.with_noun("identifier", "identifiers")} in {files.size.with_noun("file", "files")}"
@@ -114,6 +105,10 @@ fn summarize(program: Program, proposal: Proposal, docs: Docs) -> List<Text> {
     "Renames {program.describe(proposal.rename.target)} to {proposal.rename.to.text}: {extent}.",
   ]
 
-  for follower in proposal.followers { lines.push("Also renames {follower.explain(program)}.") }
-  lines + docs.changes + cautions.of(program, proposal.rename) + docs.cautions
+  lines.append(proposal.explain_followers(program) + added.changes)
+  lines + cautions.of(program, proposal.rename, added.examples) + added.cautions
+}
+
+pub fn Proposal.explain_followers(self, program: Program) -> List<Text> {
+  @followers.map(follower => "Also renames {follower.explain(program)}.")
 }

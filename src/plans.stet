@@ -155,7 +155,7 @@ fn chosen_offsets(program: Program, rename: Rename, doc_places: [Place]) -> List
     are_chosen_offsets(result[id], program.survey, rename.chosen, doc_places, id)
   }
 
-  var places = rename.uses(program.survey).map(use => program.survey.identifiers[use.identifier])
+  var places = rename.places(program.survey)
   places.extend(doc_places)
   var offsets = List<List<Size>>()
   for id in 0..program.files.size { offsets.push(offsets_in(places, id)) }

@@ -50,6 +50,10 @@ pub fn Rename.uses(self, survey: Survey) -> List<Use> {
   survey.uses.filter(use => @chosen.has(use.declaration))
 }
 
+pub fn Rename.places(self, survey: Survey) -> List<Place> {
+  @uses(survey).map(use => survey.identifiers[use.identifier])
+}
+
 // The first mention of what's renamed, in each skipped file that has one.
 pub fn Rename.mentions(self, survey: Survey) -> List<Word> {
   if @chosen.all(id => survey.declarations[id].is_local()) { return [] }

@@ -99,7 +99,7 @@ func SurveyOf(_ context.Context, files []Source, goroot string, withDocs bool) S
 	}
 	for i, file := range module.Files {
 		if withDocs && s.Packages[i] != nil {
-			s.addDocs(file, index)
+			s.addDocs(file, module.ImportPath(file), index)
 		}
 	}
 	return s.Survey
@@ -227,13 +227,17 @@ func (s *surveyor) addWords(module *loader.Module) {
 	}
 }
 
-func (s *surveyor) addDocs(file *loader.File, index *godoc.Index) {
+func (s *surveyor) addDocs(file *loader.File, importPath string, index *godoc.Index) {
 	purposes := map[*ast.CommentGroup]Purpose{}
 	for group := range godoc.Preambles(file.Syntax) {
 		purposes[group] = PurposePreamble
 	}
 	for _, example := range godoc.Examples(file) {
 		purposes[example.OutputComment] = PurposeOutput
+		if id, ok := s.declaredAt(example.Name.Pos()); ok {
+			subjects := s.references(index.Subjects(file, importPath, example))
+			s.Examples = append(s.Examples, Example{id, subjects})
+		}
 	}
 
 	owners := godoc.Owners(file)

@@ -134,6 +134,9 @@ pub data Comment {
   links: List<DocLink>,
 }
 
+// Its subjects are the F, or the T and the M, that it's named after. Their offsets are in its name.
+pub data Example { function: DeclarationId, subjects: List<Reference> }
+
 // A package is compiled in each build, and again for any tests that add files to it or to what it
 // imports. It may compile in one of those and not in another.
 pub data Compilation {
@@ -163,6 +166,7 @@ pub data Survey {
   problems: List<Problem>,
   // The rest is only reported `with_docs`, for the module's own files that compile in some build.
   comments: List<Comment>,
+  examples: List<Example>,
 }
 
 pub type Spelling = exported | private | not_an_identifier

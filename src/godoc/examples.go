@@ -3,6 +3,7 @@ package godoc
 import (
 	"go/ast"
 	"go/doc"
+	"regexp"
 
 	"saferename/src/loader"
 )
@@ -37,4 +38,22 @@ func Examples(file *loader.File) (examples []Example) {
 		examples = append(examples, example)
 	}
 	return examples
+}
+
+var exampleName = regexp.MustCompile(`^Example(\p{Lu}[^_]*)(?:_(\p{Lu}[^_]*))?(?:_\p{Ll}.*)?$`)
+
+// Subjects returns what an example is named after, if all of that exists. It looks in the package
+// of the file's folder, which has this path, and then among the external tests' own names.
+func (x *Index) Subjects(file *loader.File, path string, example Example) []Reference {
+	match := exampleName.FindStringSubmatch(example.Name.Name)
+	if match == nil {
+		return nil
+	}
+
+	for _, path := range []string{path, x.settings[file][0].path} {
+		if found := x.lookUp(file, query{path, match[1], match[2]}); found.isWhole {
+			return found.references(len("Example"))
+		}
+	}
+	return nil
 }

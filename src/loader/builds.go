@@ -66,14 +66,14 @@ func (m *Module) groups() iter.Seq[[]*File] {
 
 		graph := m.importGraph()
 		for _, file := range files {
-			home, roots := m.importPath(file), file.imports()
+			home, roots := m.ImportPath(file), file.imports()
 			if !file.standsAlone() {
 				roots = append(roots, home)
 			}
 
 			reached := graph.reach(roots...)
 			for _, other := range files {
-				path := m.importPath(other)
+				path := m.ImportPath(other)
 				isVisible := reached[path] && (other.isImportable() || other.IsTest() && path == home)
 				if isVisible && !yield([]*File{file, other}) {
 					return

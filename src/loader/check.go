@@ -62,7 +62,7 @@ func (m *Module) Check(build Build, visit func(*Package)) {
 	}
 	tests := map[string][]*File{}
 	for _, file := range m.Files {
-		path := m.importPath(file)
+		path := m.ImportPath(file)
 		switch {
 		case !build.includes(file), file.IsVendored() && file.IsTest():
 		case file.standsAlone():

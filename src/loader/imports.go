@@ -11,7 +11,7 @@ func (m *Module) importGraph() importGraph {
 	graph := importGraph{}
 	for _, file := range m.Files {
 		if file.isImportable() {
-			path := m.importPath(file)
+			path := m.ImportPath(file)
 			graph[path] = append(graph[path], file.imports()...)
 		}
 	}
@@ -49,13 +49,13 @@ func (m *Module) Dependents() map[*File]bool {
 	var own []string
 	for _, file := range m.Files {
 		if file.isImportable() && !file.IsVendored() {
-			own = append(own, m.importPath(file))
+			own = append(own, m.ImportPath(file))
 		}
 	}
 
 	reached, dependents := importers.reach(own...), map[*File]bool{}
 	for _, file := range m.Files {
-		dependents[file] = file.IsVendored() && reached[m.importPath(file)]
+		dependents[file] = file.IsVendored() && reached[m.ImportPath(file)]
 	}
 	return dependents
 }

@@ -12,7 +12,7 @@ func (m *Module) Mentions() iter.Seq2[*File, Word] {
 	packages := map[string]bool{}
 	for _, file := range m.Files {
 		if (file.Syntax != nil || file.isSkipped) && !file.IsVendored() {
-			packages[m.importPath(file)] = true
+			packages[m.ImportPath(file)] = true
 		}
 	}
 

@@ -98,7 +98,7 @@ func (m *Module) Add(name string, bytes []byte, isSkipped bool) *File {
 	return file
 }
 
-func (m *Module) importPath(file *File) string {
+func (m *Module) ImportPath(file *File) string {
 	if file.IsVendored() {
 		return path.Dir(strings.TrimPrefix(file.Path, "vendor/"))
 	}

@@ -16,3 +16,5 @@ func Sprint(value any) string {
 	}
 	return "?"
 }
+
+func Println(...any) {}

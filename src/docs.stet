@@ -1,0 +1,80 @@
+// What --docs adds to a rename: the examples that are named after it, and words in comments.
+import ./cautions
+import ./comments
+import ./planner { Proposal }
+import ./renames { Name, Program, Refusal, Rename }
+import ./rewrite
+import ./survey { DeclarationId, Example, Place }
+
+pub data Docs {
+  places: List<Place> = [],              // where else the old name becomes the new
+  examples: Set<DeclarationId> = Set(),  // the functions that follow
+  changes: List<Text> = [],              // These and the cautions are lines for the summary.
+  cautions: List<Text> = [],
+}
+
+pub fn Docs.of(program: Program, rename: Rename) -> Docs {
+  own = comments.reword(program, rename)
+  var docs = Docs { places: own.places, cautions: own.cautions }, word_count = own.places.size
+  for example in program.survey.examples {
+    offsets = renamed_parts(example, rename)
+    if offsets.is_empty() or docs.examples.has(example.function) { continue }
+    proposal = propose_for(program, rename, example.function, offsets) catch Refusal(refusal) {
+      fail Refusal { reason: "{program.describe(example.function)} can't follow: {refusal.reason}" }
+    }
+
+    docs.examples.add_all(proposal.rename.chosen)
+    rewording = comments.reword(program, proposal.rename)
+    word_count += rewording.places.size
+    docs.places.append(inside(proposal.rename.places(program.survey), offsets))
+    docs.places.append(inside(rewording.places, offsets))
+    docs.changes.append(summarize(program, proposal))
+    docs.cautions.append(cautions.of(program, proposal.rename, docs.examples) + rewording.cautions)
+  }
+
+  docs.changes.push("Changes {word_count.with_noun("word", "words")} in comments.")
+
+  // Two examples of one name can give the same warning.
+  Docs { ..docs, cautions: Set.of(docs.cautions).keys() }
+}
+
+// Where the example's name has something that's renamed, in rising order.
+fn renamed_parts(example: Example, rename: Rename) -> List<Size> {
+  renamed = example.subjects.filter(subject => rename.chosen.has(subject.declaration))
+  Set.of(renamed.map(subject => subject.offset)).keys().sorted()
+}
+
+// An example is renamed like any function, to its name with the new one at these offsets.
+fn propose_for(
+  program: Program,
+  rename: Rename,
+  example: DeclarationId,
+  offsets: [Size],
+) -> Proposal {
+  if not rename.to.is_exported {
+    fail Refusal { reason: "no example can be named after a private name" }
+  }
+
+  if rename.to.text.has('_') {
+    fail Refusal { reason: "no example can be named after a name with an underscore" }
+  }
+
+  old_name = program.survey.declarations[example].name
+  name = rewrite.replace_at(old_name, offsets, rename.from.text, rename.to.text)?.into_text()
+    else panic("an example's name spells its subjects")
+
+  proposal = planner.propose(program, example, Name.of(name))
+  if planner.obstacle(program, proposal.rename) is some(reason) { fail Refusal { reason } }
+  proposal
+}
+
+// The places that are at each offset from each start.
+fn inside(starts: [Place], offsets: [Size]) -> List<Place> {
+  starts.flat_map(start => offsets.map(offset => Place { ..start, offset: start.offset + offset }))
+}
+
+fn summarize(program: Program, example: Proposal) -> List<Text> {
+  renamed = "{program.describe(example.rename.target)} to {example.rename.to.text}"
+  ["Also renames {renamed}, because it's named after what's renamed."]
+    + example.explain_followers(program)
+}
