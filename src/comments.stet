@@ -1,7 +1,7 @@
 // Finds the words in comments that follow a rename, and those that a developer has to check.
 import unicode
 import ./renames { Program, Rename }
-import ./survey { Comment, CommentLine, DocLink, Place }
+import ./survey { Comment, CommentLine, DocLink, Go, Place }
 
 // `places` has each word that changes.
 pub data Rewording { places: List<Place> = [], cautions: List<Text> = [] }
@@ -81,7 +81,16 @@ fn Editor.judge(self, comment: Comment, word: Word, is_subject: Bool) -> Verdict
   }
 
   is_meant = is_subject or (word.follows_space() and @is_distinctive_in(comment.file))
-  if is_meant and word.line.purpose == :prose { :change } else { :warn }
+  if is_meant and word.line.purpose == :prose and @stays_prose(comment, word) {
+    :change
+  } else {
+    :warn
+  }
+}
+
+// The name `line` would make a directive of `//row is next`.
+fn Editor.stays_prose(self, comment: Comment, word: Word) -> Bool {
+  Go.is_prose("{word.before()}{@rename.to.text}{word.after()}", comment.ends_example)
 }
 
 fn Editor.judge_in_link(self, link: DocLink, place: Place) -> Verdict {

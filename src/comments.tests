@@ -251,3 +251,21 @@ test "cgo's preamble and an example's output keep their links" {
 
   expect_documented(example, "Limit")
 }
+
+test "a word stays if the new name would make its comment do something" {
+  (comment, name) = each(
+    ("//# is next", each("line", "export", "extern")),
+    ("/*# a.go:7*/", "line"),
+    ("//#:ignore", "lint"),
+  )
+
+  expect_documented("{comment.replace("#", "†Row")}\nfunc «Row»() \{}", name)
+  expect_documented("{comment.replace("#", "‹Row›")}\nfunc «Row»() \{}", "Line")
+}
+
+test "a word stays if the new name would make an example start to run" {
+  start = "-- a_test.go --\npackage m\nfunc Example() \{ var _ struct \{\n«Result» int"
+  expect_documented("{start} // †Result: the ‹Result›\n} }", "Output")
+  expect_documented("{start} // ‹Result› is last\n} }", "Output")
+  expect_documented("{start} // ‹Result›: the ‹Result›\n} /* The end. */ }", "Output")
+}

@@ -116,3 +116,20 @@ test "an example that can't follow refuses the rename, but only with --docs" {
   expect refusal.contains(reason)
   expect_renamed(example, name)
 }
+
+test "an example's subject can't become ambiguous" {
+  name = each("ExampleBox_Kind", "ExampleBox_Sort")
+  example = """
+    type A struct\{ «Kind» int }
+    type B struct\{ Sort int }
+    type Box struct\{ A; B }
+    -- a_test.go --
+    package m
+    func {name}() \{}
+    """
+
+  expect refusal_of(example, "Sort", with_docs: true)
+    == "function {name} (a_test.go:2:6) would be named after nothing, which makes `go test` fail"
+
+  expect_renamed(example, "Sort")
+}

@@ -9,7 +9,7 @@ import ./renames { Program, Refusal, Rename }
 import ./requests { Request }
 import ./rewrite
 import ./sources { Source }
-import ./survey { DeclarationId, IdentifierId, Place, Problem, Survey, Use }
+import ./survey { Comment, DeclarationId, Example, IdentifierId, Place, Problem, Survey, Use }
 
 pub type Plan {
   pub readonly request: Request,
@@ -42,6 +42,10 @@ pub type Plan {
   // that a skipped file mentions.
   claim @rename.to.is_exported or privacy.is_used_only_at_home(@before.survey, @rename.chosen)
   claim @rename.to.is_exported or not privacy.is_mentioned(@before.survey, @rename.chosen)
+
+  // **Same effects.** The comments that do something are as they were, and there are no new ones.
+  // Each example expects the output that it did, and doesn't lose its subject.
+  claim has_same_effects(@before.survey, @after.survey)
 
   // **Byte for byte.** Each file has the new name in place of the old one wherever a chosen
   // declaration was used or --docs asks for it, and is otherwise the same.
@@ -93,6 +97,23 @@ spec fn has_same_meaning(before: Survey, after: Survey) -> Bool {
   }
 }
 
+spec fn has_same_effects(before: Survey, after: Survey) -> Bool {
+  before.comments.size == after.comments.size
+    and before.examples.size == after.examples.size
+    and (every i, was in before.comments { does_the_same(was, after.comments[i]) })
+    and every i, was in before.examples {
+      was.output == after.examples[i].output
+        and (was.subjects.is_empty() or not after.examples[i].subjects.is_empty())
+    }
+}
+
+spec fn does_the_same(was: Comment, now: Comment) -> Bool {
+  was.lines.size == now.lines.size and every i, line in was.lines {
+    line.purpose == now.lines[i].purpose
+      and (line.purpose == :prose or line.text == now.lines[i].text)
+  }
+}
+
 // Makes the rename, has Go check the result from scratch, and compares the two surveys.
 pub fn Plan.confirm(
   request: Request,
@@ -109,12 +130,13 @@ pub fn Plan.confirm(
   if privacy.outside_use(before, rename) is some(reason) { fail Refusal { reason } }
   if privacy.mention(before, rename) is some(reason) { fail Refusal { reason } }
   offsets = chosen_offsets(before, rename, doc_places)
-  after = Program.of(renamed_files(before.files, offsets, rename), goroot)
+  after = Program.of(renamed_files(before.files, offsets, rename), goroot, request.with_docs)
   if after.survey.problems.first_where(found => is_new(found, before.survey)) is some(problem) {
     fail Refusal { reason: "the module would no longer compile: {after.describe_problem(problem)}" }
   }
 
   require_same_meaning(before, after)
+  require_same_effects(before, after)
   Plan { request, rename, before, after, doc_places, offsets }
 }
 
@@ -137,6 +159,49 @@ fn require_same_meaning(before: Program, after: Program) {
       fail Refusal { reason: "{before.describe_use(was)} would refer to {meaning}" }
     }
   }
+}
+
+fn require_same_effects(before: Program, after: Program) {
+  claim if succeeds { has_same_effects(before.survey, after.survey) }
+
+  if before.survey.comments.size != after.survey.comments.size
+      or before.survey.examples.size != after.survey.examples.size {
+    fail Refusal { reason: "the module would gain or lose a comment or an example" }
+  }
+
+  for i, was in before.survey.comments {
+    if changes_effect(was, after.survey.comments[i]) {
+      place = before.at(Place { file: was.file, offset: was.lines[0].offset })
+      fail Refusal { reason: "the comment at {place} would do something else" }
+    }
+  }
+
+  for i, was in before.survey.examples {
+    if harm_to_example(was, after.survey.examples[i]) is some(harm) {
+      fail Refusal { reason: "{before.describe(was.function)} would {harm}" }
+    }
+  }
+}
+
+fn changes_effect(was: Comment, now: Comment) -> Bool {
+  claim result == not does_the_same(was, now)
+
+  if was.lines.size != now.lines.size { return true }
+  for i, line in was.lines {
+    if line.purpose != now.lines[i].purpose { return true }
+    if line.purpose != :prose and line.text != now.lines[i].text { return true }
+  }
+
+  false
+}
+
+fn harm_to_example(was: Example, now: Example) -> Text? {
+  if was.output != now.output { return "expect another output" }
+  if now.subjects.is_empty() and not was.subjects.is_empty() {
+    return "be named after nothing, which makes `go test` fail"
+  }
+
+  none
 }
 
 // For a use that only one of the surveys has.

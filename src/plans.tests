@@ -1,17 +1,20 @@
 import ./examples { module_of, request_for }
 import ./renames { Name }
 
-// Renames the first declaration that has the name, with none of the planner's checks.
-fn confirm(text: Str, from: Str, to: Str) -> Plan {
+// Renames the first declaration that has the name, with none of the planner's checks. If there are
+// any `doc_places`, that's with --docs.
+fn confirm(text: Str, from: Str, to: Str, doc_places: [Place] = []) -> Plan {
   goroot = grants.readable("testdata/goroot")
-  program = Program.of(module_of(text), goroot)
+  with_docs = not doc_places.is_empty()
+  program = Program.of(module_of(text), goroot, with_docs)
   use = program.survey.uses.first_where(
     use => program.survey.declarations[use.declaration].name == from
   ) else panic("the test names a declaration")
 
   target = use.declaration
   rename = Rename { target, chosen: Set.of([target]), from: Name.of(from), to: Name.of(to) }
-  Plan.confirm(request_for(program, target, to), program, rename, goroot)
+  request = Request { ..request_for(program, target, to), with_docs }
+  Plan.confirm(request, program, rename, goroot, doc_places)
 }
 
 test "a capture that still compiles is refused" {
@@ -63,4 +66,19 @@ test "code that would start to compile in another build is refused" {
 test "the patch has only the files that change" {
   expect confirm("var x int\n-- b.go --\npackage m", "x", "y").patch().utf8()
     == "--- a/a.go\n+++ b/a.go\n@@ -1,2 +1,2 @@\n package m\n-var x int\n+var y int\n"
+}
+
+test "a change to a comment that does something, or would start to, is refused" {
+  (code, place) = each(
+    ("//go:generate row", "a_test.go:2:1"),
+    ("//row a.go:1", "a_test.go:2:1"),
+    ("// int row;\nimport \"C\"", "a_test.go:2:1"),
+    ("func Example() \{\n// Output: row\n}", "a_test.go:3:1"),
+  )
+
+  file = "package m\n{code}"
+  offset = file.find_bytes("row") else panic("each case has the name")
+  expect confirm("var row int\n-- a_test.go --\n{file}", "row", "line", [
+    Place { file: 2, offset },
+  ]) fails Refusal { reason: "the comment at {place} would do something else" }
 }

@@ -31,6 +31,10 @@ func Classify(name string) Spelling {
 	return SpellingPrivate
 }
 
+func IsProse(line string, endsExample bool) bool {
+	return !godoc.IsDirective(line) && !(endsExample && godoc.StartsOutput(line))
+}
+
 // The loader keeps the standard library between calls, so only one runs at a time.
 var loading sync.Mutex
 
@@ -232,17 +236,21 @@ func (s *surveyor) addDocs(file *loader.File, importPath string, index *godoc.In
 	for group := range godoc.Preambles(file.Syntax) {
 		purposes[group] = PurposePreamble
 	}
+	endsExample := map[*ast.CommentGroup]bool{}
 	for _, example := range godoc.Examples(file) {
-		purposes[example.OutputComment] = PurposeOutput
+		endsExample[example.LastComment] = true
+		if example.Output != nil {
+			purposes[example.LastComment] = PurposeOutput
+		}
 		if id, ok := s.declaredAt(example.Name.Pos()); ok {
 			subjects := s.references(index.Subjects(file, importPath, example))
-			s.Examples = append(s.Examples, Example{id, subjects})
+			s.Examples = append(s.Examples, Example{id, subjects, example.Output})
 		}
 	}
 
 	owners := godoc.Owners(file)
 	for _, group := range file.Syntax.Comments {
-		comment := Comment{File: s.fileIds[file.Tokens]}
+		comment := Comment{File: s.fileIds[file.Tokens], EndsExample: endsExample[group]}
 		for _, line := range group.List {
 			purpose := cmp.Or(purposes[group], PurposeProse)
 			if godoc.IsDirective(line.Text) {

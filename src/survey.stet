@@ -132,10 +132,14 @@ pub data Comment {
   // The package-level names, fields and methods whose doc comment or trailing comment it is.
   owners: List<DeclarationId>,
   links: List<DocLink>,
+  ends_example: Bool,  // Whether it's an example's last comment, which could give its output.
 }
 
-// Its subjects are the F, or the T and the M, that it's named after. Their offsets are in its name.
-pub data Example { function: DeclarationId, subjects: List<Reference> }
+pub data Example {
+  function: DeclarationId,
+  subjects: List<Reference>,  // its F, or its T and M, with their offsets in its name
+  output: Text?,              // It's none if the example is only compiled, and not run.
+}
 
 // A package is compiled in each build, and again for any tests that add files to it or to what it
 // imports. It may compile in one of those and not in another.
@@ -173,6 +177,9 @@ pub type Spelling = exported | private | not_an_identifier
 
 pub port Go {
   classify(name: Str) readonly -> Spelling
+
+  // Whether a comment's line, with its markers, would be neither a directive nor start an output.
+  is_prose(line: Str, ends_example: Bool) readonly -> Bool
 
   // The first file is go.mod. `goroot` is the Go installation that has the standard library.
   survey(files: [Source], goroot: grants.Readable, with_docs: Bool) readonly within forever

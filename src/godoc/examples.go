@@ -9,8 +9,9 @@ import (
 )
 
 type Example struct {
-	Name          *ast.Ident
-	OutputComment *ast.CommentGroup // It's nil if the example is only compiled, and not run.
+	Name        *ast.Ident
+	LastComment *ast.CommentGroup // Only this one can give its output.
+	Output      *string           // It's nil if the example is only compiled, and not run.
 }
 
 // Examples returns the functions that `go test` takes for examples.
@@ -33,12 +34,19 @@ func Examples(file *loader.File) (examples []Example) {
 		found := byName[function.Name.Name]
 		example := Example{Name: function.Name}
 		if found.Output != "" || found.EmptyOutput {
-			example.OutputComment = file.Syntax.Comments[commentsBefore(file.Syntax, function.End())-1]
+			example.Output = &found.Output
+		}
+		if end := commentsBefore(file.Syntax, function.End()); end > commentsBefore(file.Syntax, function.Pos()) {
+			example.LastComment = file.Syntax.Comments[end-1]
 		}
 		examples = append(examples, example)
 	}
 	return examples
 }
+
+var outputStart = regexp.MustCompile(`(?i)^/[/*][[:space:]]*(unordered )?output:`)
+
+func StartsOutput(comment string) bool { return outputStart.MatchString(comment) }
 
 var exampleName = regexp.MustCompile(`^Example(\p{Lu}[^_]*)(?:_(\p{Lu}[^_]*))?(?:_\p{Ll}.*)?$`)
 
