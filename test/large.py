@@ -1,6 +1,6 @@
 #!/usr/bin/env python3
 """Runs the built program, $PROGRAM, on a module of 100,000 lines, in which one interface ties
-together the methods of 10,000 types in 200 packages."""
+together the methods of 10,000 types in 200 packages, without --docs and then with it."""
 import os
 import pathlib
 import subprocess
@@ -8,6 +8,7 @@ import subprocess
 TYPE = """
 type Shape{n} struct{{ side int }}
 
+// Area implements [large.Shape.Area] for a [Shape{n}].
 func (s Shape{n}) Area() int {{
 \ttotal := 0
 \tfor i := range s.side {{
@@ -18,15 +19,23 @@ func (s Shape{n}) Area() int {{
 """
 
 pathlib.Path("go.mod").write_text("module large\n\ngo 1.22\n")
-pathlib.Path("shape.go").write_text("package large\n\ntype Shape interface{ Area() int }\n")
 body = "".join(TYPE.format(n=n) for n in range(50))
+example = "package shapes\n\nfunc ExampleShape0_Area() {}\n"
 files = [pathlib.Path(f"p{package}/shapes.go") for package in range(200)]
-for file in files:
-    file.parent.mkdir()
-    file.write_text("package shapes\n" + body)
 
-result = subprocess.run([os.environ["PROGRAM"], ".", "shape.go:3:23", "Size"], capture_output=True, check=True)
-assert b"10,001 identifiers in 201 files" in result.stderr, result.stderr[:200]
-subprocess.run(["patch", "-s", "-p1"], input=result.stdout, check=True)
-for file in files:
-    assert file.read_text() == "package shapes\n" + body.replace("Area", "Size"), file
+for options, old in [([], "Area() int"), (["--docs"], "Area")]:
+    pathlib.Path("shape.go").write_text("package large\n\ntype Shape interface{ Area() int }\n")
+    for file in files:
+        file.parent.mkdir(exist_ok=True)
+        file.write_text("package shapes\n" + body)
+        file.with_name("shapes_test.go").write_text(example)
+
+    command = [os.environ["PROGRAM"], *options, ".", "shape.go:3:23", "Size"]
+    result = subprocess.run(command, capture_output=True, check=True)
+    assert b"10,001 identifiers in 201 files" in result.stderr, result.stderr[:200]
+    assert (b"20,000 words in comments" in result.stderr) == bool(options)
+    subprocess.run(["patch", "-s", "-p1"], input=result.stdout, check=True)
+    new = old.replace("Area", "Size")
+    for file in files:
+        assert file.read_text() == "package shapes\n" + body.replace(old, new), file
+        assert file.with_name("shapes_test.go").read_text() == example.replace(old, new), file

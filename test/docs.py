@@ -1,0 +1,97 @@
+#!/usr/bin/env python3
+"""Renames each exported name of a documented module with the built program, $PROGRAM, and --docs.
+`go test` has to run the same examples and pass, and `go doc` has to see the same links."""
+import os
+import pathlib
+import re
+import subprocess
+
+FILES = {
+    "go.mod": "module example.com/demo\n\ngo 1.22\n",
+    "Motto": "Keep it.",
+    "demo.go": """// Package demo has a [Store], a [*Box], [Open] and a [Motto].
+// See [Box.Len], [demo.Store.Len] and [example.com/demo.Sized].
+package demo
+
+import _ "embed"
+
+// Motto is read from a file.
+//
+//go:embed Motto
+var Motto string
+
+// A Store counts.
+type Store struct {
+\tCount int // Count is never negative.
+}
+
+// Len makes it [Sized].
+func (s Store) Len() int { return s.Count }
+
+type Sized interface{ Len() int }
+
+type Box struct{ Store }
+
+// Open returns a [Box].
+func Open() Box { return Box{Store{Count: 2}} }
+""",
+    "demo_test.go": """package demo_test
+
+import (
+\t"fmt"
+
+\t"example.com/demo"
+)
+""",
+}
+
+EXAMPLE = """
+// Example{0} prints a line.
+func Example{0}() {{
+\tfmt.Println("[demo.Store.Len] [demo.Open]", demo.Open().Len(), demo.Motto)
+\t// Output: [demo.Store.Len] [demo.Open] 2 Keep it.
+}}
+"""
+SUBJECTS = ["", "_more", "Open", "Open_twice", "Motto", "Store", "Store_Count", "Box_Len_empty", "Sized_Len"]
+FILES["demo_test.go"] += "".join(map(EXAMPLE.format, SUBJECTS))
+
+os.environ["GOCACHE"] = os.path.abspath("cache")
+os.environ["GOROOT"] = subprocess.check_output(["go", "env", "GOROOT"], text=True).strip()
+os.mkdir("module")
+os.chdir("module")
+
+
+def write_files(newline):
+    for path, text in FILES.items():
+        pathlib.Path(path).write_bytes(text.replace("\n", newline).encode())
+
+
+def rename(old, new, *options):
+    lines = FILES["demo.go"].splitlines()
+    number = next(n for n, line in enumerate(lines) if old in line.split("//")[0])
+    position = f"demo.go:{number + 1}:{lines[number].index(old) + 1}"
+    patch = subprocess.run([os.environ["PROGRAM"], *options, ".", position, new], capture_output=True, check=True)
+    subprocess.run(["patch", "-s", "--binary", "-p1"], input=patch.stdout, check=True)
+
+
+def observe():
+    """The examples that pass, and the package's comment, in which only a broken link keeps its brackets."""
+    tests = subprocess.check_output(["go", "test", "-v"], text=True)
+    comment = subprocess.check_output(["go", "doc"], text=True).split("\n\n")[1]
+    return " ".join(re.findall(r"--- PASS: (\w+)", tests) + comment.split())
+
+
+write_files("\n")
+before = observe()
+assert before.count("Example") == len(SUBJECTS), before
+assert re.findall(r"\[.*?\]", before) == ["[Box.Len]"], before  # go doc doesn't find a promoted method.
+for count, old in enumerate(["Motto", "Store", "Count", "Len", "Sized", "Box", "Open"]):
+    write_files("\r\n" if count % 2 else "\n")
+    rename(old, "Größe", "--docs")
+    after = observe()
+    assert after == before.replace(old, "Größe"), (old, after)
+
+# Without the option, an example's old name stops the tests.
+write_files("\n")
+rename("Open", "Start")
+assert b"unknown identifier" in subprocess.run(["go", "test"], capture_output=True).stderr
