@@ -1,7 +1,7 @@
 // Finds the words in comments that follow a rename, and those that a developer has to check.
 import unicode
 import ./renames { Program, Rename }
-import ./survey { Comment, CommentLine, DocLink, Go, Place }
+import ./survey { Comment, CommentLine, DocLink, Go, Place, Survey }
 
 // `places` has each word that changes.
 pub data Rewording { places: List<Place> = [], cautions: List<Text> = [] }
@@ -16,7 +16,33 @@ type Verdict = change | stay | warn | strand
 // one.
 data Editor { program: read Program, rename: read Rename, keepers: Set<(Text, Text)> }
 
+// Whether the old name at this place is in prose, and is either in a renamed declaration's own
+// comment or the part of a link that refers to one.
+pub spec fn may_change(survey: Survey, rename: Rename, place: Place) -> Bool {
+  any comment in survey.comments { may_change_in(comment, rename, place) }
+}
+
+spec fn may_change_in(comment: Comment, rename: Rename, place: Place) -> Bool {
+  is_prose = any line in comment.lines {
+    line.purpose == :prose
+      and line.offset <= place.offset
+      and place.offset + rename.from.text.size <= line.offset + line.text.size
+  }
+
+  is_in_link = any link in comment.links { link.start <= place.offset < link.end }
+  is_own = any owner in comment.owners { rename.chosen.has(owner) }
+  refers_to_it = any link in comment.links {
+    any name in link.parts {
+      name.offset == place.offset and rename.chosen.has(name.declaration)
+    }
+  }
+
+  place.file == comment.file and is_prose and if is_in_link { refers_to_it } else { is_own }
+}
+
 pub fn reword(program: Program, rename: Rename) -> Rewording {
+  claim every place in result.places { may_change(program.survey, rename, place) }
+
   editor = Editor { program, rename, keepers: keepers_of_name(program, rename) }
   var rewording = Rewording {}
   for comment in program.survey.comments {
@@ -44,6 +70,8 @@ fn keepers_of_name(program: Program, rename: Rename) -> Set<(Text, Text)> {
 }
 
 fn Editor.reword(self, comment: Comment) -> Rewording {
+  claim every place in result.places { may_change_in(comment, @rename, place) }
+
   words = comment.lines.flat_map(line => words_of(line))
   subjects = subject_offsets(words)
   var rewording = Rewording {}, has_warned = false
@@ -129,6 +157,10 @@ fn subject_offsets(words: [Word]) -> List<Size> {
 }
 
 fn words_of(line: CommentLine) -> List<Word> {
+  claim every word in result {
+    word.line == line and word.start + word.text.size <= line.text.size
+  }
+
   var words = List<Word>(), rest = line.text[..]
   loop {
     (_, from_word) = unicode.split_prefix_where(rest, char => not is_in_word(char))

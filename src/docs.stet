@@ -3,8 +3,9 @@ import ./cautions
 import ./comments
 import ./planner { Proposal }
 import ./renames { Name, Program, Refusal, Rename }
+import ./requests
 import ./rewrite
-import ./survey { DeclarationId, Example, Place }
+import ./survey { DeclarationId, Example, Place, Survey }
 
 pub data Docs {
   places: List<Place> = [],              // where else the old name becomes the new
@@ -13,7 +14,31 @@ pub data Docs {
   cautions: List<Text> = [],
 }
 
+// Whether --docs may change the old name at this place.
+pub spec fn may_change(survey: Survey, rename: Rename, place: Place) -> Bool {
+  comments.may_change(survey, rename, place)
+    or any example in survey.examples { is_subject_of(example, survey, rename, place) }
+}
+
+// Whether the place is the renamed part of an example's name, where renaming the example as a
+// function would change that name.
+spec fn is_subject_of(example: Example, survey: Survey, rename: Rename, place: Place) -> Bool {
+  any own: Rename {
+    own.target == example.function and requests.is_whole_group(survey, own) and any start: Place {
+      (own.is_used_at(survey, start) or comments.may_change(survey, own, start))
+        and start.file == place.file
+        and any subject in example.subjects {
+          rename.chosen.has(subject.declaration) and place.offset == start.offset + subject.offset
+        }
+    }
+  }
+}
+
 pub fn Docs.of(program: Program, rename: Rename) -> Docs {
+  claim if succeeds {
+    every place in result.places { may_change(program.survey, rename, place) }
+  }
+
   own = comments.reword(program, rename)
   var docs = Docs { places: own.places, cautions: own.cautions }, word_count = own.places.size
   for example in program.survey.examples {
@@ -40,6 +65,12 @@ pub fn Docs.of(program: Program, rename: Rename) -> Docs {
 
 // Where the example's name has something that's renamed, in rising order.
 fn renamed_parts(example: Example, rename: Rename) -> List<Size> {
+  claim every offset in result {
+    any subject in example.subjects {
+      rename.chosen.has(subject.declaration) and subject.offset == offset
+    }
+  }
+
   renamed = example.subjects.filter(subject => rename.chosen.has(subject.declaration))
   Set.of(renamed.map(subject => subject.offset)).keys().sorted()
 }
@@ -51,6 +82,10 @@ fn propose_for(
   example: DeclarationId,
   offsets: [Size],
 ) -> Proposal {
+  claim if succeeds {
+    result.rename.target == example and requests.is_whole_group(program.survey, result.rename)
+  }
+
   if not rename.to.is_exported {
     fail Refusal { reason: "no example can be named after a private name" }
   }
@@ -70,6 +105,14 @@ fn propose_for(
 
 // The places that are at each offset from each start.
 fn inside(starts: [Place], offsets: [Size]) -> List<Place> {
+  claim every place in result {
+    any start in starts {
+      any offset in offsets {
+        place.file == start.file and place.offset == start.offset + offset
+      }
+    }
+  }
+
   starts.flat_map(start => offsets.map(offset => Place { ..start, offset: start.offset + offset }))
 }
 

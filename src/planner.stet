@@ -26,6 +26,13 @@ pub fn plan(take files: List<Source>, request: Request, goroot: grants.Readable)
     result.plan.request == request and result.plan.before.files == files
   }
 
+  // --docs adds nothing but the renamed declarations' own comments, links and examples' names.
+  claim if succeeds {
+    every place in result.plan.doc_places {
+      docs.may_change(result.plan.before.survey, result.plan.rename, place)
+    }
+  }
+
   to = Name.of(request.name)
   program = Program.of(files, goroot, request.with_docs)
   proposal = propose(program, target_at(program, request.position), to)

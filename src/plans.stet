@@ -16,7 +16,7 @@ pub type Plan {
   pub readonly rename: Rename,
   pub readonly before: Program,
   pub readonly after: Program,
-  doc_places: List<Place>,    // where --docs changes the old name too
+  pub readonly doc_places: List<Place>,  // where --docs changes the old name too
   offsets: List<List<Size>>,  // for each file, where those and the chosen identifiers were
 }
   // **As requested.** The name that was given goes to the declaration at the position, to those
@@ -123,8 +123,13 @@ pub fn Plan.confirm(
   take doc_places: List<Place> = [],
 ) -> Plan {
   proved require request.is_met_by(before, rename) and before.survey.compiles_here()
+  proved require request.with_docs or doc_places.is_empty()
   claim if succeeds {
-    result.request == request and result.before.files == before.files
+    result.request == request
+      and result.rename == rename
+      and result.doc_places == doc_places
+      and result.before.survey == before.survey
+      and result.before.files == before.files
   }
 
   if privacy.outside_use(before, rename) is some(reason) { fail Refusal { reason } }

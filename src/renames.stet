@@ -50,7 +50,15 @@ pub fn Rename.uses(self, survey: Survey) -> List<Use> {
   survey.uses.filter(use => @chosen.has(use.declaration))
 }
 
+pub spec fn Rename.is_used_at(self, survey: Survey, place: Place) -> Bool {
+  any use in survey.uses {
+    @chosen.has(use.declaration) and survey.identifiers.get(use.identifier) == some(place)
+  }
+}
+
 pub fn Rename.places(self, survey: Survey) -> List<Place> {
+  claim every place in result { @is_used_at(survey, place) }
+
   @uses(survey).map(use => survey.identifiers[use.identifier])
 }
 
