@@ -1,5 +1,8 @@
 # Notes
 
+## Open questions
+- **Should an example in another folder follow, or refuse the rename?** `go vet` lets ExampleSum be named after a Sum that its package imports, and `go test` fails there once Sum is renamed. --docs only covers the subject's own folder, so such an example stays with the usual warning, as in a plain rename.
+
 ## Rules that must always hold
 1. After a rename, every use refers to the same declaration as before.
 2. Only the chosen identifiers change, byte for byte. --docs adds only the old name becoming the new in their own comments, in links and in examples' names.

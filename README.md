@@ -2,7 +2,7 @@
 
 Renames one identifier throughout a Go module. It brings along whatever has to change with it, such as the methods that an interface ties together, and refuses a name that would clash with another or capture it. It prints a patch or explains the obstacle, and never writes a file.
 
-    saferename MODULE FILE:LINE:COLUMN NAME
+    saferename [--docs] MODULE FILE:LINE:COLUMN NAME
 
 MODULE is the folder that has go.mod, and FILE is relative to it. The position can be anywhere in a declaration's name or in a use of it. Lines and columns start at 1, and columns count bytes, as in Go's own messages.
 
@@ -27,7 +27,16 @@ The patch's paths start at the module's folder. The exit code is 0 for a patch, 
 
 Read the summary's "Check by hand" lines. They point out a skipped file that still has the old name, two unnamed structs that become identical, a member that reflection will see differently, and an example that may be named after what's renamed. They never change the patch or the exit code.
 
-It type-checks the module twice, along with the standard library that it imports. A module of 70,000 lines takes about 4 seconds, and 20 megabytes of skipped Go files add about one more. The Go toolchain's own, with 900,000 lines and 50 combinations of platform and tags, takes about 10 minutes and over 2 gigabytes.
+It type-checks the module twice, along with the standard library that it imports. A module of 70,000 lines takes about 4 seconds, and 20 megabytes of skipped Go files add about one more. On a module of 100,000 lines, `--docs` adds about a second for every 80 examples that follow. The Go toolchain's own, with 900,000 lines and 50 combinations of platform and tags, takes about 10 minutes and over 2 gigabytes.
+
+## Bringing the documentation along
+`--docs` makes the same rename, and puts these in the same patch:
+
+- **The declaration's own comments,** above it and after it. The old name changes as the first word, or the second after "A", "An" or "The". If it has a capital letter, it also changes after any white space, unless a package-level declaration there keeps that name.
+- **Links in any comment,** such as `[Store]` and `[*db.Store.Len]`. A part changes only if it refers to what's renamed.
+- **Examples,** such as ExampleStore_Len. If one can't follow, because the new name is private, has an underscore or causes a clash, the whole rename is refused.
+
+Directives, cgo's preamble and an example's expected output never change, and nothing is wrapped again. The summary counts the words that changed in comments. A "Check by hand" line points to an old name that's left in the declaration's own comment, in a directive, or in another package's link to a name that becomes private.
 
 ## Limits
 - Not every combination of tags is tried. A declaration's versions are renamed together anyway, but a clash or a tie that only shows with the tags of two different files can be missed.
@@ -35,30 +44,35 @@ It type-checks the module twice, along with the standard library that it imports
 - A file under testdata, or whose name or folder begins with `_`, is only searched for the old name, and never changes. One that's unreadable or a symbolic link isn't searched.
 - Only the module's own unnamed structs are checked for becoming identical. An assertion can still change its answer if it asks for a struct that's written in vendored code, or for a type such as `[]interface{ y() }` when a method x is renamed to y.
 - Other modules' uses don't count.
+- `--docs` can mistake an English word for the name. Renaming Open also changes "Open files are kept" in its own comment, so read the patch.
+- A link follows its name even if the new one is hidden or ambiguous there, as `[Box.Kind]` does if Box has a Sort besides the promoted Kind that becomes one.
+- An example in another folder than its subject's only gets a warning, though `go test` may reject its old name.
 
 ## How it works
 Go's go/parser and go/types run in a sandbox, and report declarations, uses, scopes and types (src/survey.go and src/loader). From those facts, src/planner.stet finds what has to change together, and looks for an obstacle. Then src/plans.stet makes the rename in memory, has Go check the result from scratch, and compares the two reports.
 
 ## What's proved
-These take Go's reports as true. Nothing is proved about the Go code, or that the command finishes. The claims are on `Plan` in src/plans.stet, and at the top of src/main.stet.
+These take Go's reports as true. Nothing is proved about the Go code, or that the command finishes. The claims are on `Plan` in src/plans.stet, on `plan` in src/planner.stet, and at the top of src/main.stet.
 
 - **It's the rename that was asked for.** The name on the command line goes to a declaration that's named at that line and column, to those that are linked to it, and to no others. Two declarations of one name are linked if an identifier stands for both, an interface ties them, they're fields of structs that have to match, or they're versions of one declaration for different builds.
 - **Methods that an interface ties are renamed together or not at all.** That covers a type and an interface that are both in the module, an interface that Go reports is asked for at run time, and one that another embeds. Any other tie is left to the check that the module still compiles.
 - **A declaration's versions are renamed together or not at all.** Those are all that Go reports, in any build tried, for one package-level name or one member of a package-level type.
-- **Only the chosen identifiers change.** The new name replaces the old at every reported use of the chosen declarations, and no other byte changes.
+- **Only the chosen identifiers change.** The new name replaces the old at every reported use of the chosen declarations. Without `--docs`, no other byte changes.
+- **`--docs` only turns the old name into the new, and only in documentation.** That's a renamed declaration's own comment, the part of a link that refers to it, or its part of an example's name, wherever that example is named. A word of a comment only changes on a line that Go reports as prose.
 - **The patch gives exactly those files,** when it's applied to the files that were read from MODULE. It has a part for each file that changes, and nothing else.
 - **A name isn't made private** if Go reports a use of it in another package, or a mention of it in a skipped file.
 - **A refusal changes nothing.** No file is ever written. A refused rename prints nothing on standard output, and exits with 1. Once planning has begun, the exit code is 0 just if the whole patch was written.
 
 ### Checked on every run
-Go checks the renamed files from scratch. It's proved that no patch is printed unless both of these hold:
+Go checks the renamed files from scratch. It's proved that no patch is printed unless all of these hold:
 
 - Every use that Go reports refers to the same declaration as before.
 - The module compiles on this machine, before and after. In each other build that's tried, every package that compiled still does.
+- With `--docs`, the directives, cgo's preambles and the expected outputs are just as they were. No example is lost, and one that was named after something in its folder still is.
 
 ### Where the proofs stop
 - The ties are stated with the program's own answers to three questions: which member a name finds through embedded fields, whether two signatures match, and whether two structs have the same fields. Those answers are only tested, and the proofs assume that working them out doesn't panic or loop.
-- Go reports no uses in assembly, vendored code or a file that doesn't compile, and only those of the builds that are tried. Which builds those are, and which interfaces are asked for at run time, is only tested. So is finding the versions and the mentions. Limits, above, lists what's still missed.
+- Go reports no uses in assembly, vendored code or a file that doesn't compile, and only those of the builds that are tried. Which builds those are, and which interfaces are asked for at run time, is only tested. So is finding the versions and the mentions, whose a comment is, which comments do something, and what a link or an example's name refers to. Limits, above, lists what's still missed.
 - How `git apply` and `patch` read a patch is written down in src/patch.stet for the headers, and in Stet's diff library for the hunks. That the real tools agree is only tested.
 - A command that refused every rename would meet all of these claims. That a safe rename is accepted is only tested.
 
@@ -72,4 +86,5 @@ Go checks the renamed files from scratch. It's proved that no patch is printed u
 - The explanations for scopes and embedded fields. On generated programs, they refuse just when Go's second look does.
 - Choosing the files and builds. The files are compared with `go list`, the builds with a model of constraints, and a run that skips packages it has seen with one that doesn't.
 - The names that cgo needs. A script builds a package with every word of cgo's code that's accepted.
+- That `--docs` changes every word and example that it should, which words of a declaration's own comment those are, and its warnings. A script runs `go test` and `go doc` before and after seven renames.
 - The other refusals in NOTES.md, the summary, and splitting FILE:LINE:COLUMN into its parts.
