@@ -42,7 +42,7 @@ With --docs, links in any comment:
 With --docs, examples:
 - ExampleF, ExampleT and ExampleT_M, perhaps with `_` and a suffix that starts in lower case, follow their F, T or M, in the test files of F's or T's folder. M may be promoted. As for `go vet`, F and T may be any exported package-level name, and M may be a field.
 - An example is renamed like any function, with its uses, own comments and links. An obstacle to that refuses the whole rename, and so does a new name that's private or has an underscore.
-- It's also refused if an example's T_M would become ambiguous, since `go test` would then run nothing in that package.
+- It's also refused if an example's T_M would become ambiguous, since `go test` would then run nothing in that package. So is renaming an example that has a subject to a name that `go test` rejects.
 
 With --docs, what never changes:
 - Directives, cgo's preamble and an example's expected output, and any comment in a skipped file, vendored code or a file that compiles in no build tried.

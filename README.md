@@ -68,7 +68,7 @@ Go checks the renamed files from scratch. It's proved that no patch is printed u
 
 - Every use that Go reports refers to the same declaration as before.
 - The module compiles on this machine, before and after. In each other build that's tried, every package that compiled still does.
-- With `--docs`, the directives, cgo's preambles and the expected outputs are just as they were. No example is lost, and one that was named after something in its folder still is.
+- With `--docs`, the directives, cgo's preambles and the expected outputs are just as they were. No example is lost, and one that was named after something in its folder is still named after something that exists, or after its package.
 
 ### Where the proofs stop
 - The ties are stated with the program's own answers to three questions: which member a name finds through embedded fields, whether two signatures match, and whether two structs have the same fields. Those answers are only tested, and the proofs assume that working them out doesn't panic or loop.
@@ -86,5 +86,5 @@ Go checks the renamed files from scratch. It's proved that no patch is printed u
 - The explanations for scopes and embedded fields. On generated programs, they refuse just when Go's second look does.
 - Choosing the files and builds. The files are compared with `go list`, the builds with a model of constraints, and a run that skips packages it has seen with one that doesn't.
 - The names that cgo needs. A script builds a package with every word of cgo's code that's accepted.
-- That `--docs` changes every word and example that it should, which words of a declaration's own comment those are, and its warnings. A script runs `go test` and `go doc` before and after seven renames.
+- That `--docs` changes every word and example that it should, which words of a declaration's own comment those are, and its warnings. A script runs `go test` and `go doc` before and after seven renames, and asks `go test` which new names an example can have.
 - The other refusals in NOTES.md, the summary, and splitting FILE:LINE:COLUMN into its parts.

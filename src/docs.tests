@@ -133,3 +133,23 @@ test "an example's subject can't become ambiguous" {
 
   expect_renamed(example, "Sort")
 }
+
+test "an example itself can get any name that go test accepts" {
+  example = `
+    import "io"
+    func Sum(io.Writer) {}
+    type File struct{}
+    -- a_test.go --
+    package m
+    // ‹ExampleSum› adds.
+    func «ExampleSum»() {}
+    `
+
+  accepted = each("Example", "Example_sum", "ExampleSum_two", "ExampleFile", "ExampleWriter_Write")
+  expect_documented(example, accepted)
+
+  // The package's own File hides io's, which has a Name.
+  rejected = each("ExampleAdd", "Example_Sum", "ExampleWriter_Gone", "ExampleFile_Name")
+  expect refusal_of(example, rejected, with_docs: true)
+    == "function ExampleSum (a_test.go:3:6) would be named after nothing, which makes `go test` fail"
+}

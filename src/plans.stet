@@ -44,7 +44,7 @@ pub type Plan {
   claim @rename.to.is_exported or not privacy.is_mentioned(@before.survey, @rename.chosen)
 
   // **Same effects.** The comments that do something are as they were, and there are no new ones.
-  // Each example expects the output that it did, and doesn't lose its subject.
+  // Each example expects the output that it did, and one that had a subject is still well named.
   claim has_same_effects(@before.survey, @after.survey)
 
   // **Byte for byte.** Each file has the new name in place of the old one wherever a chosen
@@ -103,7 +103,7 @@ spec fn has_same_effects(before: Survey, after: Survey) -> Bool {
     and (every i, was in before.comments { does_the_same(was, after.comments[i]) })
     and every i, was in before.examples {
       was.output == after.examples[i].output
-        and (was.subjects.is_empty() or not after.examples[i].subjects.is_empty())
+        and (was.subjects.is_empty() or after.examples[i].is_well_named)
     }
 }
 
@@ -202,7 +202,7 @@ fn changes_effect(was: Comment, now: Comment) -> Bool {
 
 fn harm_to_example(was: Example, now: Example) -> Text? {
   if was.output != now.output { return "expect another output" }
-  if now.subjects.is_empty() and not was.subjects.is_empty() {
+  if not was.subjects.is_empty() and not now.is_well_named {
     return "be named after nothing, which makes `go test` fail"
   }
 

@@ -139,6 +139,8 @@ pub data Example {
   function: DeclarationId,
   subjects: List<Reference>,  // its F, or its T and M, with their offsets in its name
   output: Text?,              // It's none if the example is only compiled, and not run.
+  // Whether it's named after its package, its subjects, or something in a package that's imported.
+  is_well_named: Bool,
 }
 
 // A package is compiled in each build, and again for any tests that add files to it or to what it

@@ -95,3 +95,13 @@ for count, old in enumerate(["Motto", "Store", "Count", "Len", "Sized", "Box", "
 write_files("\n")
 rename("Open", "Start")
 assert b"unknown identifier" in subprocess.run(["go", "test"], capture_output=True).stderr
+
+# An example itself can get a name just if go test accepts that.
+for new in ["Example_open", "ExampleStringer_String", "ExampleStart", "ExampleStringer_Len"]:
+    write_files("\n")
+    tests = FILES["demo_test.go"]
+    number = tests.splitlines().index("func ExampleOpen() {") + 1
+    command = [os.environ["PROGRAM"], "--docs", ".", f"demo_test.go:{number}:6", new]
+    code = subprocess.run(command, capture_output=True).returncode
+    pathlib.Path("demo_test.go").write_text(tests.replace("ExampleOpen(", f"{new}("))
+    assert code == subprocess.run(["go", "test"], capture_output=True).returncode, new

@@ -3,7 +3,9 @@ package godoc
 import (
 	"go/ast"
 	"go/doc"
+	"go/types"
 	"regexp"
+	"slices"
 
 	"saferename/src/loader"
 )
@@ -64,4 +66,20 @@ func (x *Index) Subjects(file *loader.File, path string, example Example) []Refe
 		}
 	}
 	return nil
+}
+
+var packageExample = regexp.MustCompile(`^Example(_\p{Ll}.*)?$`)
+
+// NeedsNoSubject reports whether `go test` accepts an example's name with no subject in its folder.
+// It does if that's a whole package's example, or is named after something in an imported package.
+func (x *Index) NeedsNoSubject(file *loader.File, example Example) bool {
+	match := exampleName.FindStringSubmatch(example.Name.Name)
+	if match == nil {
+		return packageExample.MatchString(example.Name.Name)
+	}
+
+	home := x.settings[file][0].pkg
+	return home.Scope().Lookup(match[1]) == nil && slices.ContainsFunc(home.Imports(), func(pkg *types.Package) bool {
+		return x.lookUp(file, query{pkg.Path(), match[1], match[2]}).isWhole
+	})
 }
