@@ -1,7 +1,8 @@
 # Notes
 
 ## Open questions
-- **Should an example in another folder follow, or refuse the rename?** `go vet` lets ExampleSum be named after a Sum that its package imports, and `go test` fails there once Sum is renamed. --docs only covers the subject's own folder, so such an example stays with the usual warning, as in a plain rename.
+- **Should --skip-broken rename something that a left-out file uses?** That file can't be patched, so its use would be left behind, against rules 1, 3 and 4. It's refused, as for any code that can't be type-checked. So one stale test still stops the rename of whatever its folder's tests name.
+- **Should an example follow if its folder has its subject, but `go test` only finds an imported one?** That's ExampleSum in an external test that imports another package's Sum, and not its own package. It's meant to stay, but `go test` would then reject it, against rule 10. So with --docs, renaming either Sum is refused.
 
 ## Rules that must always hold
 1. After a rename, every use refers to the same declaration as before.
@@ -14,6 +15,8 @@
 8. Applying the patch gives exactly the files that were checked.
 9. A warning never changes the patch or the exit code.
 10. With --docs, the program does just what it does after the plain rename, and every example that ran still runs, against the same expected output.
+11. A file that's left out is never in the patch, not even for a comment.
+12. On a module that compiles, --skip-broken changes nothing in the patch, the summary or the exit code.
 
 ## Other rules
 What changes together:
@@ -41,20 +44,28 @@ With --docs, links in any comment:
 
 With --docs, examples:
 - ExampleF, ExampleT and ExampleT_M, perhaps with `_` and a suffix that starts in lower case, follow their F, T or M, in the test files of F's or T's folder. M may be promoted. As for `go vet`, F and T may be any exported package-level name, and M may be a field.
+- One with no subject in its folder follows an F, T or M that its package imports, if `go test` would otherwise reject its name in any build tried. So it stays, with the warning, if another import has that name too, or another M is promoted in its place.
 - An example is renamed like any function, with its uses, own comments and links. An obstacle to that refuses the whole rename, and so does a new name that's private or has an underscore.
-- It's also refused if an example's T_M would become ambiguous, since `go test` would then run nothing in that package. So is renaming an example that has a subject to a name that `go test` rejects.
+- It's also refused if an example's T_M would become ambiguous, since `go test` would then run nothing in that package. So is renaming an example that has a subject in the module to a name that `go test` rejects, and hiding its imported T behind one that has no M.
 
 With --docs, what never changes:
-- Directives, cgo's preamble and an example's expected output, and any comment in a skipped file, vendored code or a file that compiles in no build tried.
+- Directives, cgo's preamble and an example's expected output, and any comment in a skipped or left-out file, vendored code or a file that compiles in no build tried.
 - The old name in a directive gets the warning above. In a comment that isn't the declaration's own, that's for the directive's arguments: anywhere in the module for an exported name, and in its folder for a private one.
 - A word stays, with that warning, if the new name would turn its line into a directive or an expected output, as `line` would in `//row is next`.
+
+With --skip-broken, what's left out:
+- A package that doesn't compile on this machine, or imports one that's left out. That takes its tests and its files for other platforms and tags, but not a program with the tag `ignore` in its folder. A vendored package counts, if something imports it.
+- All of a folder's test files, internal and external, if any of its tests doesn't compile on this machine or imports a package that's left out.
+- Only this machine's build decides. A file for another platform that imports a broken package is just one that doesn't compile there.
+- Each such folder gets one warning, with its first error. For an import of a left-out package, that error names the package. The top folder is called `.`.
+- A position in a left-out file is refused with the same error.
 
 What's accepted with a warning about reflection:
 - A field that becomes exported, which reflection "will now see", or private, which it "will no longer see". An embedded field that follows its type counts.
 - Any other rename of an exported field or method, which reflection may know by its old name.
 
 What's refused:
-- A module that doesn't compile on this machine, with its tests. Nothing is fetched, so it may only use Go's standard library and its own vendor folder. go.work and `replace` lines aren't followed.
+- A module that doesn't compile on this machine, with its tests, unless --skip-broken leaves those parts out. A go.mod with no module line is always refused. Nothing is fetched, so it may only use Go's standard library and its own vendor folder. go.work and `replace` lines aren't followed.
 - A name that's declared outside the module or tied to one that is, and an import that has no name of its own.
 - The name that it already has, and `_`.
 - A method that a type needs for an interface that some code asks for at run time, by an assertion, a type switch or reflection, if that interface is outside the module. The same goes for such an interface in the module, if a type outside fits it. Whether a value ever gets there isn't considered, so `String` and `Close` are usually refused, and `Error` always is. Reflection counts where a pointer to the interface is passed, assigned, returned, sent or listed as an `any`.
@@ -67,7 +78,8 @@ What's refused:
 - An old name that's in assembly, a file that it includes, `//go:linkname` or `//export`. The same goes for the new name of a package-level declaration.
 - In a package that uses cgo, a package-level name that cgo's own code may need: a built-in one, `syscall`, `unsafe`, `runtime_throw`, or one that begins with `_C`, `_cgo` or `__cgo`.
 - A field of a named struct that's only converted to another through a type parameter. The other's field doesn't follow, so the module wouldn't compile.
-- An old or new name in code that can't be type-checked, if it could refer to the declaration from there. That's a file that compiles in none of the builds tried, an expression that depends on C's types, or vendored code that depends on the module.
+- An old or new name in code that can't be type-checked, if it could refer to the declaration from there. That's a file that's left out or compiles in none of the builds tried, an expression that depends on C's types, or vendored code that depends on the module.
+- In a left-out file of another folder, a word only counts for a package-level name if it could be imported. It has to follow the name of one of the module's packages or one given to an import, or else be in a file with a dot import. For an exported field or method, any word counts.
 
 Which files are read:
 - Those that `go build ./...` looks at, with tests. So testdata, nested modules and names that begin with `.` or `_` aren't compiled or changed, and can't be imported. Any other source file that's a symbolic link is an error.
