@@ -1,11 +1,13 @@
 // What --docs adds to a rename: the examples that are named after it, and words in comments.
+import grants
 import ./cautions
 import ./comments
 import ./planner { Proposal }
+import ./plans
 import ./renames { Name, Program, Refusal, Rename }
 import ./requests
 import ./rewrite
-import ./survey { DeclarationId, Example, Place, Survey }
+import ./survey { DeclarationId, Example, Origin, Place, Survey }
 
 pub data Docs {
   places: List<Place> = [],              // where else the old name becomes the new
@@ -27,23 +29,30 @@ spec fn is_subject_of(example: Example, survey: Survey, rename: Rename, place: P
     own.target == example.function and requests.is_whole_group(survey, own) and any start: Place {
       (own.is_used_at(survey, start) or comments.may_change(survey, own, start))
         and start.file == place.file
-        and any subject in example.subjects {
+        and any subject in if example.subjects.is_empty() {
+          example.imported
+        } else {
+          example.subjects
+        } {
           rename.chosen.has(subject.declaration) and place.offset == start.offset + subject.offset
         }
     }
   }
 }
 
-pub fn Docs.of(program: Program, rename: Rename) -> Docs {
+pub fn Docs.of(program: Program, rename: Rename, goroot: grants.Readable) -> Docs {
   claim if succeeds {
     every place in result.places { may_change(program.survey, rename, place) }
   }
 
   own = comments.reword(program, rename)
   var docs = Docs { places: own.places, cautions: own.cautions }, word_count = own.places.size
+  rejected = rejected_unless_renamed(program, rename, goroot)
   for example in program.survey.examples {
     offsets = renamed_parts(example, rename)
     if offsets.is_empty() or docs.examples.has(example.function) { continue }
+    origin = program.survey.declarations[example.function].origin
+    if example.subjects.is_empty() and not rejected.has(origin) { continue }
     proposal = propose_for(program, rename, example.function, offsets) catch Refusal(refusal) {
       fail Refusal { reason: "{program.describe(example.function)} can't follow: {refusal.reason}" }
     }
@@ -63,15 +72,33 @@ pub fn Docs.of(program: Program, rename: Rename) -> Docs {
   Docs { ..docs, cautions: Set.of(docs.cautions).keys() }
 }
 
+// An example that's named after an import only follows if it has to. Another import may have its
+// name, or another member may be promoted, so Go is asked. That's slow, and is skipped if it can
+// be.
+fn rejected_unless_renamed(
+  program: Program,
+  rename: Rename,
+  goroot: grants.Readable,
+) -> Set<Origin> {
+  is_needed = program.survey.examples.any(
+    example => example.subjects.is_empty() and not renamed_parts(example, rename).is_empty()
+  )
+
+  if not is_needed { return Set() }
+  after = plans.preview(program, rename, goroot)
+  rejected = after.examples.filter(example => not example.is_accepted)
+  Set.of(rejected.map(example => after.declarations[example.function].origin))
+}
+
 // Where the example's name has something that's renamed, in rising order.
 fn renamed_parts(example: Example, rename: Rename) -> List<Size> {
   claim every offset in result {
-    any subject in example.subjects {
+    any subject in example.named_after() {
       rename.chosen.has(subject.declaration) and subject.offset == offset
     }
   }
 
-  renamed = example.subjects.filter(subject => rename.chosen.has(subject.declaration))
+  renamed = example.named_after().filter(subject => rename.chosen.has(subject.declaration))
   Set.of(renamed.map(subject => subject.offset)).keys().sorted()
 }
 

@@ -153,3 +153,92 @@ test "an example itself can get any name that go test accepts" {
   expect refusal_of(example, rejected, with_docs: true)
     == "function ExampleSum (a_test.go:3:6) would be named after nothing, which makes `go test` fail"
 }
+
+// An example in a folder whose only file is a test, with these imports.
+fn elsewhere(imports: Str, function: Str) -> Text {
+  package = each("demo", "demo_test")
+  "-- demo/demo_test.go --\npackage {package}\nimport ({imports})\nfunc {function}() \{}"
+}
+
+test "an example in another folder follows what it imports" {
+  (declaration, function) = each(
+    ("func «F»", "Example‹F›_two"),
+    ("«V»", "Example‹V›_Field"),
+    ("«M»()", "ExampleT_‹M›"),
+    ("«Field»", "ExampleT_‹Field›_x"),
+    ("«Field»", "ExampleBase_Field"),
+  )
+
+  expect_documented("{pointing_at(declaration, "m", "")}{elsewhere(`_ "m"`, function)}", "New")
+}
+
+test "the import may be in any file of the example's package, and in any build" {
+  (file, function) = each(
+    ("p.go --\npackage p", "Example‹Sum›"),
+    ("b_test.go --\npackage p", "Example‹Sum›"),
+    ("p_plan9.go --\npackage p", "Example‹Sum›"),
+    ("b_test.go --\npackage p_test", "ExampleSum"),
+  )
+
+  example = """
+    func «Sum»() \{}
+    -- p/{file}
+    import _ "m"
+    -- p/a_test.go --
+    package p
+    func {function}() \{}
+    """
+
+  expect_documented(example, "Add")
+}
+
+test "an example in another folder stays just if go test still accepts its name" {
+  (code, other, function) = each(
+    ("func «Sum»() \{}", "func Sum() \{}", "ExampleSum"),
+    ("type «Writer» int", "", "ExampleWriter"),
+    ("type «T» struct\{ M int }", "type T struct\{ M int }", "ExampleT_M"),
+    ("type «T» struct\{ M int }", "type T struct\{}", "Example‹T›_M"),
+    ("type T struct\{ «M» int; U }; type U struct\{ M int }", "", "ExampleT_M"),
+    ("type T interface\{ «M»() }", "type T int; func (T) ‹M›() \{}", "ExampleT_‹M›"),
+  )
+
+  tests = elsewhere(`_ "io"; _ "m"; _ "m/q"`, function)
+  example = "{code}\n-- q/q.go --\npackage q\n{other}\n{tests}"
+  expect_documented(example, "New")
+  has_warning = summary_of(example, "New", with_docs: true)
+    .any(line => line.ends_with("may be named after it."))
+
+  expect has_warning == not function.contains("‹")
+}
+
+test "an example in another folder has the same refusals" {
+  (name, more, reason) = each(
+    ("sum", "", "can't follow: no example can be named after a private name"),
+    ("Add_up", "", "can't follow: no example can be named after a name with an underscore"),
+    ("Add", "func ExampleAdd_N() \{}", "would clash with function ExampleAdd_N"),
+    ("Add", "type Add int", "would be named after nothing"),
+  )
+
+  example = "type «Sum» struct\{ N int }\n{elsewhere(`_ "m"`, "ExampleSum_N")}\n{more}"
+  refusal = refusal_of(example, name, with_docs: true) else panic("it's refused")
+  expect refusal.starts_with("function ExampleSum_N (demo/demo_test.go:3:6) ")
+  expect refusal.contains(reason)
+  expect_renamed(example, name)
+}
+
+test "an example stays with its own folder's subject, unless go test only finds the imported one" {
+  example = """
+    func «Sum»() \{}
+    -- p/p.go --
+    package p
+    func Sum() \{}
+    -- p/p_test.go --
+    package p_test
+    import _ "m"
+    func ExampleSum() \{}
+    """
+
+  expect_documented("{example}\n-- p/b_test.go --\npackage p_test\nimport _ \"m/p\"", "Add")
+  expect refusal_of(example, "Add", with_docs: true)
+    == "function ExampleSum (p/p_test.go:3:6) would be named after nothing, which makes `go test` fail"
+}

@@ -619,3 +619,54 @@ test "--docs refuses if an example's new name is taken" with scenarios {
     )
   })
 }
+
+test "--docs follows an example in another folder, unless that has its subject" with scenarios {
+  files = `
+
+    func Sum(a, b int) int { return a + b }
+    -- demo/demo_test.go --
+    package demo
+
+    import (
+    	"fmt"
+    	"m"
+    )
+
+    func ExampleSum() {
+    	fmt.Println(m.Sum(1, 2))
+    	// Output: 3
+    }
+    -- own/own.go --
+    package own
+
+    func Sum() {}
+    -- own/own_test.go --
+    package own
+
+    import _ "m"
+
+    func ExampleSum() { Sum() }
+    `
+
+  patch = `
+    --- a/demo/demo_test.go
+    +++ b/demo/demo_test.go
+    @@ -5,7 +5,7 @@
+     	"m"
+     )
+
+    -func ExampleSum() {
+    -	fmt.Println(m.Sum(1, 2))
+    +func ExampleAdd() {
+    +	fmt.Println(m.Add(1, 2))
+     	// Output: 3
+     }
+
+    `
+
+  expect_patch(files, "--docs m a.go:3:6 Add", patch_of_sum("Add") + patch, [
+    "Also renames function ExampleSum (demo/demo_test.go:8:6) to ExampleAdd, because it's named after what's renamed.",
+    "Changes 0 words in comments.",
+    "Check by hand: function ExampleSum (own/own_test.go:5:6) may be named after it.",
+  ])
+}

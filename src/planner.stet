@@ -37,7 +37,7 @@ pub fn plan(take files: List<Source>, request: Request, goroot: grants.Readable)
   program = Program.of(files, goroot, request.with_docs)
   proposal = propose(program, target_at(program, request.position), to)
   if obstacle(program, proposal.rename) is some(reason) { fail Refusal { reason } }
-  added = if request.with_docs { Docs.of(program, proposal.rename) } else { Docs {} }
+  added = if request.with_docs { Docs.of(program, proposal.rename, goroot) } else { Docs {} }
   summary = summarize(program, proposal, added)
   Outcome { plan: Plan.confirm(request, program, proposal.rename, goroot, added.places), summary }
 }

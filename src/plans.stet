@@ -102,9 +102,13 @@ spec fn has_same_effects(before: Survey, after: Survey) -> Bool {
     and before.examples.size == after.examples.size
     and (every i, was in before.comments { does_the_same(was, after.comments[i]) })
     and every i, was in before.examples {
-      was.output == after.examples[i].output
-        and (was.subjects.is_empty() or after.examples[i].is_well_named)
+      was.output == after.examples[i].output and is_still_well_named(was, after.examples[i])
     }
+}
+
+spec fn is_still_well_named(was: Example, now: Example) -> Bool {
+  (was.subjects.is_empty() or not now.subjects.is_empty() or now.is_accepted)
+    and (was.imported.is_empty() or not was.is_accepted or now.is_accepted)
 }
 
 spec fn does_the_same(was: Comment, now: Comment) -> Bool {
@@ -143,6 +147,12 @@ pub fn Plan.confirm(
   require_same_meaning(before, after)
   require_same_effects(before, after)
   Plan { request, rename, before, after, doc_places, offsets }
+}
+
+// What Go would report after the rename, if no comment or example followed it.
+pub fn preview(before: Program, rename: Rename, goroot: grants.Readable) -> Survey {
+  files = renamed_files(before.files, chosen_offsets(before, rename, []), rename)
+  Survey.of(files, goroot, with_docs: true)
 }
 
 fn is_new(problem: Problem, before: Survey) -> Bool {
@@ -202,7 +212,9 @@ fn changes_effect(was: Comment, now: Comment) -> Bool {
 
 fn harm_to_example(was: Example, now: Example) -> Text? {
   if was.output != now.output { return "expect another output" }
-  if not was.subjects.is_empty() and not now.is_well_named {
+  loses_subject = not was.subjects.is_empty() and now.subjects.is_empty()
+  relies_on_import = not was.imported.is_empty() and was.is_accepted
+  if (loses_subject or relies_on_import) and not now.is_accepted {
     return "be named after nothing, which makes `go test` fail"
   }
 

@@ -244,8 +244,8 @@ func (s *surveyor) addDocs(file *loader.File, importPath string, index *godoc.In
 		}
 		if id, ok := s.declaredAt(example.Name.Pos()); ok {
 			subjects := s.references(index.Subjects(file, importPath, example))
-			isWellNamed := subjects != nil || index.NeedsNoSubject(file, example)
-			s.Examples = append(s.Examples, Example{id, subjects, example.Output, isWellNamed})
+			imported, isAccepted := index.Vet(file, example)
+			s.Examples = append(s.Examples, Example{id, subjects, s.references(imported), example.Output, isAccepted})
 		}
 	}
 

@@ -137,10 +137,15 @@ pub data Comment {
 
 pub data Example {
   function: DeclarationId,
-  subjects: List<Reference>,  // its F, or its T and M, with their offsets in its name
+  subjects: List<Reference>,  // its folder's F, or T and M, with their offsets in its name
+  imported: List<Reference>,  // those that `go test` finds in the packages that its own imports
   output: Text?,              // It's none if the example is only compiled, and not run.
-  // Whether it's named after its package, its subjects, or something in a package that's imported.
-  is_well_named: Bool,
+  is_accepted: Bool,          // Whether `go test` accepts its name, in each build that has it.
+}
+
+// What's in its own folder comes before anything that's imported.
+pub fn Example.named_after(self) -> [Reference] {
+  if @subjects.is_empty() { @imported } else { @subjects }
 }
 
 // A package is compiled in each build, and again for any tests that add files to it or to what it

@@ -54,10 +54,11 @@ func Example{0}() {{
 """
 SUBJECTS = ["", "_more", "Open", "Open_twice", "Motto", "Store", "Store_Count", "Box_Len_empty", "Sized_Len"]
 FILES["demo_test.go"] += "".join(map(EXAMPLE.format, SUBJECTS))
+FILES["tour/tour_test.go"] = FILES["demo_test.go"].replace("demo_test", "tour")  # the same, in another folder
 
 os.environ["GOCACHE"] = os.path.abspath("cache")
 os.environ["GOROOT"] = subprocess.check_output(["go", "env", "GOROOT"], text=True).strip()
-os.mkdir("module")
+os.makedirs("module/tour")
 os.chdir("module")
 
 
@@ -76,14 +77,14 @@ def rename(old, new, *options):
 
 def observe():
     """The examples that pass, and the package's comment, in which only a broken link keeps its brackets."""
-    tests = subprocess.check_output(["go", "test", "-v"], text=True)
+    tests = subprocess.check_output(["go", "test", "-v", "./..."], text=True)
     comment = subprocess.check_output(["go", "doc"], text=True).split("\n\n")[1]
     return " ".join(re.findall(r"--- PASS: (\w+)", tests) + comment.split())
 
 
 write_files("\n")
 before = observe()
-assert before.count("Example") == len(SUBJECTS), before
+assert before.count("Example") == 2 * len(SUBJECTS), before
 assert re.findall(r"\[.*?\]", before) == ["[Box.Len]"], before  # go doc doesn't find a promoted method.
 for count, old in enumerate(["Motto", "Store", "Count", "Len", "Sized", "Box", "Open"]):
     write_files("\r\n" if count % 2 else "\n")

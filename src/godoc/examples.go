@@ -5,7 +5,6 @@ import (
 	"go/doc"
 	"go/types"
 	"regexp"
-	"slices"
 
 	"saferename/src/loader"
 )
@@ -70,16 +69,35 @@ func (x *Index) Subjects(file *loader.File, path string, example Example) []Refe
 
 var packageExample = regexp.MustCompile(`^Example(_\p{Ll}.*)?$`)
 
-// NeedsNoSubject reports whether `go test` accepts an example's name with no subject in its folder.
-// It does if that's a whole package's example, or is named after something in an imported package.
-func (x *Index) NeedsNoSubject(file *loader.File, example Example) bool {
+// Vet looks an example's name up as `go test` does, in each build that has its file. It returns what
+// it finds in imported packages, and whether it accepts the name in all of those builds.
+func (x *Index) Vet(file *loader.File, example Example) (imported []Reference, isAccepted bool) {
 	match := exampleName.FindStringSubmatch(example.Name.Name)
 	if match == nil {
-		return packageExample.MatchString(example.Name.Name)
+		return nil, packageExample.MatchString(example.Name.Name)
 	}
 
-	home := x.settings[file][0].pkg
-	return home.Scope().Lookup(match[1]) == nil && slices.ContainsFunc(home.Imports(), func(pkg *types.Package) bool {
-		return x.lookUp(file, query{pkg.Path(), match[1], match[2]}).isWhole
-	})
+	isAccepted = true
+	for _, here := range x.settings[file] {
+		var own answer
+		own.add(here.pkg.Scope().Lookup(match[1]), match[2], here.pkg)
+		if own.names != nil {
+			isAccepted = isAccepted && own.isWhole
+			continue
+		}
+
+		found := importedSubjects(here.pkg, match[1], match[2])
+		imported, isAccepted = append(imported, found...), isAccepted && found != nil
+	}
+	return imported, isAccepted
+}
+
+func importedSubjects(home *types.Package, name, member string) (subjects []Reference) {
+	for _, pkg := range home.Imports() {
+		var found answer
+		if found.add(pkg.Scope().Lookup(name), member, home); found.isWhole {
+			subjects = append(subjects, found.references(len("Example"))...)
+		}
+	}
+	return subjects
 }
