@@ -1,5 +1,6 @@
 // Some of a module is beyond the type checker. A name there might refer to what's being renamed, so
 // the rename is refused, since the only other choice is to guess.
+import ./left_out
 import ./renames { Name, Program, Rename }
 import ./survey { Word }
 
@@ -58,8 +59,10 @@ fn spells(word: Word, name: Str) -> Bool {
   word.text == name or word.text.starts_with("{name}_") or word.text.ends_with("_{name}")
 }
 
-fn why_unchecked(program: Program, word: Word) -> Str {
-  if program.files[word.place.file].path.starts_with("vendor/") {
+fn why_unchecked(program: Program, word: Word) -> Text {
+  if program.left_out.get(word.place.file) is some(cause) {
+    "since {left_out.explain(program, word.place.file, cause)}"
+  } else if program.files[word.place.file].path.starts_with("vendor/") {
     "because it's in vendored code that depends on this module"
   } else if program.survey.packages[word.place.file] is none {
     "because no build was found in which its file compiles"

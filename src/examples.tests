@@ -59,11 +59,16 @@ fn pointed_at(example: Str) -> Position {
   panic("an example has a «")
 }
 
-fn plan(example: Str, name: Str, with_docs: Bool = false) -> planner.Outcome {
+fn plan(
+  example: Str,
+  name: Str,
+  with_docs: Bool = false,
+  skips_broken: Bool = false,
+) -> planner.Outcome {
   files = module_of(unmarked(example))
   planner.plan(
     files,
-    Request { position: pointed_at(example), name, with_docs },
+    Request { position: pointed_at(example), name, with_docs, skips_broken },
     grants.readable("testdata/goroot"),
   )
 }
@@ -94,8 +99,21 @@ fn warned_of(example: Str) -> List<Text> {
   })
 }
 
-pub fn refusal_of(example: Str, name: Str, with_docs: Bool = false) -> Text? {
-  _ = plan(example, name, with_docs) catch Refusal(refusal) { return refusal.reason }
+// With --skip-broken, this expects just the marked identifiers to get the name, and returns the
+// summary's warnings.
+pub fn skipping_broken(example: Str, name: Str, with_docs: Bool = false) -> List<Text> {
+  outcome = plan(example, name, with_docs, skips_broken: true)
+  expect contents(outcome.plan.after.files) == contents(module_of(with_name(example, name)))
+  outcome.summary.filter_map(line => "{try line.strip_prefix("Check by hand: ")}")
+}
+
+pub fn refusal_of(
+  example: Str,
+  name: Str,
+  with_docs: Bool = false,
+  skips_broken: Bool = false,
+) -> Text? {
+  _ = plan(example, name, with_docs, skips_broken) catch Refusal(refusal) { return refusal.reason }
   none
 }
 

@@ -1,4 +1,4 @@
-// saferename [--docs] MODULE FILE:LINE:COLUMN NAME
+// saferename [--docs] [--skip-broken] MODULE FILE:LINE:COLUMN NAME
 //
 // Prints a patch that renames one identifier throughout a Go module, or explains why it can't.
 import cli
@@ -15,7 +15,8 @@ import ./sources { Position }
 // Prints a patch that gives the identifier at FILE:LINE:COLUMN a new name throughout a Go module.
 // MODULE is the folder that has go.mod, and FILE is relative to it.
 data Options {
-  docs: Bool,  // also rename it in its own comments, in links and in examples' names
+  docs: Bool,         // also rename it in its own comments, in links and in examples' names
+  skip_broken: Bool,  // leave out the packages and tests that don't compile
   module: cli.File,
   position: Text,
   name: Text,
@@ -41,6 +42,7 @@ claim before io.write_stdout(bytes) {
           and Position.parse(options.position) == some(outcome.plan.request.position)
           and outcome.plan.request.name == options.name
           and outcome.plan.request.with_docs == options.docs
+          and outcome.plan.request.skips_broken == options.skip_broken
           and patch.changes_files(bytes, files, outcome.plan.after.files)
       }
     }
@@ -68,7 +70,13 @@ fn main() -> u8 {
   position = Position.parse(options.position)
     else return cli.report(cli.invalid("saferename", "a position looks like shapes/circle.go:12:6"))
 
-  request = Request { position, name: options.name, with_docs: options.docs }
+  request = Request {
+    position,
+    name: options.name,
+    with_docs: options.docs,
+    skips_broken: options.skip_broken,
+  }
+
   run(options.module.path(), request) catch failure {
     return match failure {
       Refusal(refusal) =>

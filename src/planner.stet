@@ -5,6 +5,7 @@ import ./cautions
 import ./docs { Docs }
 import ./identities
 import ./interfaces
+import ./left_out
 import ./links { Follower }
 import ./members
 import ./plans { Plan }
@@ -34,7 +35,11 @@ pub fn plan(take files: List<Source>, request: Request, goroot: grants.Readable)
   }
 
   to = Name.of(request.name)
-  program = Program.of(files, goroot, request.with_docs)
+  var program = Program.of(files, goroot, request.with_docs)
+  if request.skips_broken {
+    program = left_out.without_broken(program, goroot, request.with_docs)
+  }
+
   proposal = propose(program, target_at(program, request.position), to)
   if obstacle(program, proposal.rename) is some(reason) { fail Refusal { reason } }
   added = if request.with_docs { Docs.of(program, proposal.rename, goroot) } else { Docs {} }
@@ -44,11 +49,10 @@ pub fn plan(take files: List<Source>, request: Request, goroot: grants.Readable)
 
 fn target_at(program: Program, position: Position) -> DeclarationId {
   claim if succeeds { requests.is_named_at(program, position, result) }
-  claim if succeeds { program.survey.compiles_here() }
+  claim if succeeds { program.may_have(program.survey.problems) }
 
-  // Many modules don't compile for every platform, so only this machine's build has to.
   problems = program.survey.problems
-  if problems.first_where(found => found.compilation.other_build is none) is some(problem) {
+  if problems.first_where(found => not program.may_fail(found.compilation)) is some(problem) {
     fail Refusal { reason: "the module doesn't compile: {program.describe_problem(problem)}" }
   }
 
@@ -56,6 +60,10 @@ fn target_at(program: Program, position: Position) -> DeclarationId {
     else fail Refusal {
       reason: "{position.path} isn't the path of a source file, from the module's folder",
     }
+
+  if program.left_out.get(file) is some(cause) {
+    fail Refusal { reason: left_out.explain(program, file, cause) }
+  }
 
   offset = program.files[file].offset_of(position.line, position.column)
     else fail Refusal { reason: "there's no {position}" }
@@ -113,7 +121,10 @@ fn summarize(program: Program, proposal: Proposal, added: Docs) -> List<Text> {
   ]
 
   lines.append(proposal.explain_followers(program) + added.changes)
-  lines + cautions.of(program, proposal.rename, added.examples) + added.cautions
+  lines
+    + cautions.of(program, proposal.rename, added.examples)
+    + added.cautions
+    + left_out.cautions(program)
 }
 
 pub fn Proposal.explain_followers(self, program: Program) -> List<Text> {

@@ -31,9 +31,10 @@ pub type Plan {
   // **Same meaning.** Every use refers to the same declaration as before.
   claim has_same_meaning(@before.survey, @after.survey)
 
-  // **Still compiles.** This machine's build has no error. In any other, a package only has an
-  // error if it had one there already.
-  claim @before.survey.compiles_here() and @after.survey.compiles_here()
+  // **Still compiles.** This machine's build has no error, but in what --skip-broken leaves out. In
+  // any build, a package only has an error if it had one there already.
+  claim @request.skips_broken or (@before.survey.compiles_here() and @after.survey.compiles_here())
+  claim @before.may_have(@before.survey.problems) and @before.may_have(@after.survey.problems)
   claim every problem in @after.survey.problems {
     any known in @before.survey.problems { known.compilation == problem.compilation }
   }
@@ -46,6 +47,12 @@ pub type Plan {
   // **Same effects.** The comments that do something are as they were, and there are no new ones.
   // Each example expects the output that it did, and one that had a subject is still well named.
   claim has_same_effects(@before.survey, @after.survey)
+
+  // **Left out.** Nothing is without --skip-broken, and a file that is doesn't change.
+  claim @request.skips_broken or @before.left_out.is_empty()
+  claim every id in 0..@before.files.size {
+    if @before.left_out.has(id) { @after.files.get(id) == some(@before.files[id]) }
+  }
 
   // **Byte for byte.** Each file has the new name in place of the old one wherever a chosen
   // declaration was used or --docs asks for it, and is otherwise the same.
@@ -126,7 +133,8 @@ pub fn Plan.confirm(
   goroot: grants.Readable,
   take doc_places: List<Place> = [],
 ) -> Plan {
-  proved require request.is_met_by(before, rename) and before.survey.compiles_here()
+  proved require request.is_met_by(before, rename) and before.may_have(before.survey.problems)
+  proved require request.skips_broken or before.left_out.is_empty()
   proved require request.with_docs or doc_places.is_empty()
   claim if succeeds {
     result.request == request
@@ -134,12 +142,15 @@ pub fn Plan.confirm(
       and result.doc_places == doc_places
       and result.before.survey == before.survey
       and result.before.files == before.files
+      and result.before.left_out == before.left_out
   }
 
   if privacy.outside_use(before, rename) is some(reason) { fail Refusal { reason } }
   if privacy.mention(before, rename) is some(reason) { fail Refusal { reason } }
   offsets = chosen_offsets(before, rename, doc_places)
-  after = Program.of(renamed_files(before.files, offsets, rename), goroot, request.with_docs)
+  files = renamed_files(before.files, offsets, rename)
+  require_left_alone(before, files)
+  after = Program.of(files, goroot, request.with_docs, before.left_out)
   if after.survey.problems.first_where(found => is_new(found, before.survey)) is some(problem) {
     fail Refusal { reason: "the module would no longer compile: {after.describe_problem(problem)}" }
   }
@@ -152,7 +163,21 @@ pub fn Plan.confirm(
 // What Go would report after the rename, if no comment or example followed it.
 pub fn preview(before: Program, rename: Rename, goroot: grants.Readable) -> Survey {
   files = renamed_files(before.files, chosen_offsets(before, rename, []), rename)
-  Survey.of(files, goroot, with_docs: true)
+  Survey.of(files, goroot, with_docs: true, left_out: before.left_out.keys())
+}
+
+fn require_left_alone(before: Program, renamed: [Source]) {
+  claim if succeeds {
+    every id in 0..before.files.size {
+      if before.left_out.has(id) { renamed.get(id) == some(before.files[id]) }
+    }
+  }
+
+  for id, file in before.files {
+    if before.left_out.has(id) and renamed[id] != file {
+      fail Refusal { reason: "{file.path} would have to change, but it's left out" }
+    }
+  }
 }
 
 fn is_new(problem: Problem, before: Survey) -> Bool {

@@ -1,28 +1,54 @@
 // A rename that's being considered, and the ways in which one can be refused.
 import grants
 import ./sources { Source }
-import ./survey { Declaration, DeclarationId, Go, Place, Problem, Survey, Use, Word }
+import ./survey { Compilation, Declaration, DeclarationId, Go, Place, Problem, Survey, Use, Word }
 
 // Why a rename can't be made, in words for the developer.
 pub data Refusal { reason: Text }
 
 // A module's files, and what Go found in them.
-pub type Program { pub readonly files: List<Source>, pub readonly survey: Survey }
+pub type Program {
+  pub readonly files: List<Source>,
+  pub readonly survey: Survey,
+  pub readonly left_out: Map<Size, Problem>,  // the files that --skip-broken leaves out, and why
+}
 
 pub fn Program.of(
   take files: List<Source>,
   goroot: grants.Readable,
   with_docs: Bool = false,
+  take left_out: Map<Size, Problem> = Map(),
 ) -> Program {
   claim if succeeds {
     result.files == files
-      and any Go.survey(asked, _, asked_for_docs) returned answer {
+      and result.left_out == left_out
+      and any Go.survey(asked, _, asked_for_docs, _) returned answer {
         asked == files and asked_for_docs == with_docs and answer == :ok(result.survey)
       }
   }
 
-  survey = Survey.of(files, goroot, with_docs)
-  Program { files, survey }
+  survey = Survey.of(files, goroot, with_docs, left_out.keys())
+  Program { files, survey, left_out }
+}
+
+// Whether an error in this compilation keeps the file from being built on this machine. An error in
+// a package takes its tests along, and one in any of its tests takes all the others.
+pub fn Program.is_broken_by(self, file: Size, failed: Compilation) -> Bool {
+  if failed.other_build is not none { return false }
+  path = @survey.import_paths[file] else return false
+  if failed.under_test.is_empty() { return path == failed.package }
+  path == failed.under_test and @files[file].path.ends_with("_test.go")
+}
+
+// Many modules don't compile for every platform, so only this machine's build has to, and only the
+// part of it that isn't left out.
+pub fn Program.may_fail(self, compilation: Compilation) -> Bool {
+  compilation.other_build is not none
+    or @left_out.any((file, _) => @is_broken_by(file, compilation))
+}
+
+pub spec fn Program.may_have(self, problems: [Problem]) -> Bool {
+  every problem in problems { @may_fail(problem.compilation) }
 }
 
 pub data Name { pub readonly text: Text, pub readonly is_exported: Bool }

@@ -4,7 +4,12 @@ import ./renames { Program, Rename }
 import ./sources { Position }
 import ./survey { DeclarationId, Survey }
 
-pub data Request { position: Position, name: Text, with_docs: Bool = false }
+pub data Request {
+  position: Position,
+  name: Text,
+  with_docs: Bool = false,
+  skips_broken: Bool = false,
+}
 
 // Whether the rename gives the new name to a declaration that's named at the position, to those
 // that are linked to it, and to no others.

@@ -38,7 +38,7 @@ func IsProse(line string, endsExample bool) bool {
 // The loader keeps the standard library between calls, so only one runs at a time.
 var loading sync.Mutex
 
-func SurveyOf(_ context.Context, files []Source, goroot string, withDocs bool) Survey {
+func SurveyOf(_ context.Context, files []Source, goroot string, withDocs bool, leftOut []int) Survey {
 	loading.Lock()
 	defer loading.Unlock()
 
@@ -60,7 +60,7 @@ func SurveyOf(_ context.Context, files []Source, goroot string, withDocs bool) S
 		module.Add(file.Path, file.Bytes, file.IsSkipped)
 	}
 	for _, file := range module.Files {
-		s.addFile(file)
+		s.addFile(file, module.ImportPath(file))
 	}
 
 	if err != nil {
@@ -72,6 +72,11 @@ func SurveyOf(_ context.Context, files []Source, goroot string, withDocs bool) S
 	id := s.shape(types.Universe.Lookup("error").Type())
 	s.Shapes[id].IsAsserted = true
 
+	isLeftOut := map[*loader.File]bool{}
+	for _, id := range leftOut {
+		isLeftOut[module.Files[id]] = true
+	}
+
 	index := godoc.NewIndex()
 	for build := range module.Builds() {
 		var otherBuild *string
@@ -82,7 +87,7 @@ func SurveyOf(_ context.Context, files []Source, goroot string, withDocs bool) S
 		module.Check(build, func(pkg *loader.Package) {
 			if pkg.Error != nil {
 				s.addProblem(pkg.Error, Compilation{Package: pkg.Path, UnderTest: pkg.UnderTest, OtherBuild: otherBuild})
-			} else if pkg.IsInModule() {
+			} else if pkg.IsInModule() && !slices.ContainsFunc(pkg.Files, func(f *loader.File) bool { return isLeftOut[f] }) {
 				s.addPackage(pkg)
 				if withDocs {
 					index.Add(pkg)
@@ -125,9 +130,13 @@ type surveyor struct {
 	hasTypesOf     map[*loader.Package]bool
 }
 
-func (s *surveyor) addFile(file *loader.File) {
+func (s *surveyor) addFile(file *loader.File, importPath string) {
 	s.fileIds[file.Tokens] = len(s.fileIds)
 	s.Packages = append(s.Packages, nil)
+	s.ImportPaths = append(s.ImportPaths, nil)
+	if file.BelongsToFolder() {
+		s.ImportPaths[len(s.ImportPaths)-1] = &importPath
+	}
 	if file.Syntax == nil || file.IsVendored() {
 		return
 	}

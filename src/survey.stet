@@ -161,6 +161,8 @@ pub data Problem { place: Place, message: Text, compilation: Compilation }
 
 pub data Survey {
   packages: List<Package?>,  // for each file, the package that it was checked in
+  // For each Go file, the import path of its folder. It's none for a program that stands alone.
+  import_paths: List<Text?>,
   identifiers: List<Place>,
   declarations: List<Declaration>,
   uses: List<Use>,
@@ -189,12 +191,23 @@ pub port Go {
   is_prose(line: Str, ends_example: Bool) readonly -> Bool
 
   // The first file is go.mod. `goroot` is the Go installation that has the standard library.
-  survey(files: [Source], goroot: grants.Readable, with_docs: Bool) readonly within forever
-    -> Survey
+  // The files that are `left_out` are still compiled for their problems, but all of their words are
+  // reported as unchecked.
+  survey(
+    files: [Source],
+    goroot: grants.Readable,
+    with_docs: Bool,
+    left_out: [Size],
+  ) readonly within forever -> Survey
 }
 
-pub fn Survey.of(files: [Source], goroot: grants.Readable, with_docs: Bool = false) -> Survey {
-  :ok(survey) = Go.survey(files, goroot, with_docs) else fail NoAnswer {}
+pub fn Survey.of(
+  files: [Source],
+  goroot: grants.Readable,
+  with_docs: Bool = false,
+  left_out: [Size] = [],
+) -> Survey {
+  :ok(survey) = Go.survey(files, goroot, with_docs, left_out) else fail NoAnswer {}
   survey
 }
 

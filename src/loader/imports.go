@@ -24,6 +24,9 @@ func (m *Module) importGraph() importGraph {
 
 func (f *File) isImportable() bool { return f.Syntax != nil && !f.IsTest() && !f.standsAlone() }
 
+// BelongsToFolder reports whether it's part of its folder's package or tests.
+func (f *File) BelongsToFolder() bool { return f.isImportable() || f.Syntax != nil && f.IsTest() }
+
 // reach returns these nodes, and all that they lead to, directly or not.
 func (g graph[Node]) reach(nodes ...Node) map[Node]bool {
 	reached := map[Node]bool{}
