@@ -79,7 +79,7 @@ What's refused:
 - In a package that uses cgo, a package-level name that cgo's own code may need: a built-in one, `syscall`, `unsafe`, `runtime_throw`, or one that begins with `_C`, `_cgo` or `__cgo`.
 - A field of a named struct that's only converted to another through a type parameter. The other's field doesn't follow, so the module wouldn't compile.
 - An old or new name in code that can't be type-checked, if it could refer to the declaration from there. That's a file that's left out or compiles in none of the builds tried, an expression that depends on C's types, or vendored code that depends on the module.
-- In a left-out file of another folder, a word only counts for a package-level name if it could be imported. It has to follow the name of one of the module's packages or one given to an import, or else be in a file with a dot import. For an exported field or method, any word counts.
+- In a left-out file of another folder, a word only counts for a package-level name if it could be imported. It has to follow the name of one of the module's packages or one given to an import, or else have no qualifier in a file with a dot import. For an exported field or method, any word counts.
 
 Which files are read:
 - Those that `go build ./...` looks at, with tests. So testdata, nested modules and names that begin with `.` or `_` aren't compiled or changed, and can't be imported. Any other source file that's a symbolic link is an error.

@@ -2,7 +2,7 @@
 // the rename is refused, since the only other choice is to guess.
 import ./left_out
 import ./renames { Name, Program, Rename }
-import ./survey { Word }
+import ./survey { Declaration, UncheckedWord, Word }
 
 pub fn obstacle(program: Program, rename: Rename) -> Text? {
   in_code(program, rename, rename.from)
@@ -14,12 +14,20 @@ pub fn obstacle(program: Program, rename: Rename) -> Text? {
 fn in_code(program: Program, rename: Rename, name: Name) -> Text? {
   word = try program.survey.unchecked_words.first_where(found => {
     found.text == name.text
-      and rename.chosen.any(
-        id => program.could_name(found.place.file, program.survey.declarations[id], name)
-      )
+      and rename.chosen.any(id => could_mean(program, found, program.survey.declarations[id], name))
   })
 
   "{word.text} at {program.at(word.place)} can't be checked, {why_unchecked(program, word)}"
+}
+
+// Whole packages are left out, so their own namesakes would be in the way of most common names.
+fn could_mean(program: Program, word: UncheckedWord, declaration: Declaration, name: Name) -> Bool {
+  file = word.place.file
+  if declaration.is_top_level and program.left_out.has(file) and not word.may_be_imported {
+    return program.is_in_folder_of(file, declaration)
+  }
+
+  program.could_name(file, declaration, name)
 }
 
 fn for_linker(program: Program, rename: Rename) -> Text? {
@@ -59,7 +67,7 @@ fn spells(word: Word, name: Str) -> Bool {
   word.text == name or word.text.starts_with("{name}_") or word.text.ends_with("_{name}")
 }
 
-fn why_unchecked(program: Program, word: Word) -> Text {
+fn why_unchecked(program: Program, word: UncheckedWord) -> Text {
   if program.left_out.get(word.place.file) is some(cause) {
     "since {left_out.explain(program, word.place.file, cause)}"
   } else if program.files[word.place.file].path.starts_with("vendor/") {

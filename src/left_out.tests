@@ -90,7 +90,7 @@ test "one broken test takes all of its folder's tests, and nothing else" {
     var _ = m.‹Sum›
     -- p/p_test.go --
     package p
-    func f() \{} // [m.‹Sum›]
+    func Example‹Sum›() \{} // [m.‹Sum›]
     """
 
   place = if inside == "missing" { "a_test.go:2:9" } else { "b_test.go:3:9" }
@@ -154,6 +154,35 @@ test "a name that a left-out file could use keeps its spelling, and stays export
     else panic("it's refused")
 
   expect refusal.starts_with("Sum at wip/b") and refusal.ends_with(" can't be checked, since {wip}")
+}
+
+test "another folder's word is only in a package-level name's way if it could be imported" {
+  (code, is_in_the_way) = each(
+    ("var _ = m.Sum", true),
+    ("var _ = m. /* */\nSum", true),
+    (`import other "m"; var _ = other.Sum`, true),
+    ("import (_ \"io\"; other `m`); var _ = other.Sum", true),
+    (`func ( {; import other "m"; var _ = other.Sum`, true),
+    (`import . "m"; var _ = Sum`, true),
+    (`import "m"; func Sum( {`, false),
+    (`import "m"; var _ = Sum + total.Sum + f(m).Sum`, false),
+    (`import . "m"; var _ = total.Sum`, false),
+    (`import "m"; var _ = "m.Sum" // m.Sum`, false),
+  )
+
+  (from, to) = each(("Sum", "Add"), ("Sum", "sum"), ("Add", "Sum"))
+  example = "func «{from}»() \{}\n{broken}\n-- wip/b.go --\npackage wip\n{code}"
+  expect (refusal_of(example, to, skips_broken: true) is not none) == is_in_the_way
+}
+
+test "any word counts in the declaration's own folder, and for a field that embeds the type" {
+  example = each(
+    "func «sum»() \{}\n-- a_test.go --\npackage m\nvar _ = missing + sum",
+    "func «Sum»() \{}\n-- a_test.go --\npackage m\nvar _ = missing\nfunc add() \{}",
+    "type «Sum» int; var V struct\{ Sum }\n{broken} + m.V.Sum",
+  )
+
+  expect refusal_of(example, "add", skips_broken: true)?.contains("can't be checked") == true
 }
 
 test "a left-out test that compiled still has to" {

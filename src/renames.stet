@@ -101,10 +101,17 @@ pub fn Rename.would_have_name(self, survey: Survey, id: DeclarationId) -> Bool {
 
 // Whether a word in the file might refer to the declaration, if that had this name.
 pub fn Program.could_name(self, file: Size, declaration: Declaration, name: Name) -> Bool {
+  if declaration.is_local() { return file == @file_of(declaration) }
+  name.is_exported or @is_in_folder_of(file, declaration)
+}
+
+pub fn Program.is_in_folder_of(self, file: Size, declaration: Declaration) -> Bool {
+  @files[file].folder() == @files[@file_of(declaration)].folder()
+}
+
+fn Program.file_of(self, declaration: Declaration) -> Size {
   :identifier(id) = declaration.origin else panic("only the module's own declarations are chosen")
-  home = @survey.identifiers[id].file
-  if declaration.is_local() { return file == home }
-  name.is_exported or @files[file].folder() == @files[home].folder()
+  @survey.identifiers[id].file
 }
 
 pub fn Program.at(self, place: Place) -> Text { "{@files[place.file].position_of(place.offset)}" }

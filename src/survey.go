@@ -224,14 +224,23 @@ func (s *surveyor) addWords(module *loader.Module) {
 		hasUse[use.Identifier] = true
 	}
 
+	isPackageName := map[string]bool{}
+	for _, file := range module.Files {
+		if file.Syntax != nil && !file.IsVendored() {
+			isPackageName[file.Syntax.Name.Name] = true
+		}
+	}
+
 	dependents := module.Dependents()
 	for i, file := range module.Files {
 		if file.IsVendored() && !dependents[file] {
 			continue
 		}
-		for word := range file.CodeWords() {
+		importNames := sync.OnceValue(file.ImportNames)
+		for word, qualifier := range file.CodeWords() {
 			if id, ok := s.identifierIds[file.Tokens.Pos(word.Offset)]; !ok || !hasUse[id] {
-				s.UncheckedWords = append(s.UncheckedWords, Word{Place{i, word.Offset}, word.Text})
+				mayBeImported := isPackageName[qualifier] || importNames()[qualifier]
+				s.UncheckedWords = append(s.UncheckedWords, UncheckedWord{Place{i, word.Offset}, word.Text, mayBeImported})
 			}
 		}
 		for _, word := range file.LinkerWords() {

@@ -113,6 +113,10 @@ pub data UnnamedStruct { type_id: TypeId, is_asserted: Bool }
 
 pub data Word { place: Place, text: Text }
 
+// An identifier that no build gave a meaning. It may be imported if it follows the name of one of
+// the module's packages or one given to an import, or has no qualifier in a file with a dot import.
+pub data UncheckedWord { place: Place, text: Text, may_be_imported: Bool }
+
 // Anything but prose does something: cgo compiles a preamble, and `go test` expects an output.
 pub type Purpose = prose | directive | preamble | output
 
@@ -171,8 +175,8 @@ pub data Survey {
   shapes: List<Shape>,
   conversions: List<Conversion>,
   unnamed_structs: List<UnnamedStruct>,  // those of the module that have fields
-  types: List<Type>,  // those structs, and all of their parts
-  unchecked_words: List<Word>,  // identifiers that no build gave a meaning
+  types: List<Type>,                     // those structs, and all of their parts
+  unchecked_words: List<UncheckedWord>,
   linker_words: List<Word>,  // names in assembly, its headers, //go:linkname and //export
   // Each exported name's first place in each skipped file that imports a package of the module.
   mentions: List<Word>,

@@ -28,9 +28,10 @@ func (f *File) scan() iter.Seq2[token.Token, Word] {
 }
 
 // CodeWords returns the identifiers in a Go file, even one that doesn't parse. It leaves out the
-// package's name, and the x in cgo's C.x.
-func (f *File) CodeWords() iter.Seq[Word] {
-	return func(yield func(Word) bool) {
+// package's name, and the x in cgo's C.x. Each has its qualifier, which is the token before its dot.
+// If it has no dot, that's ".", the name of an import that needs no qualifier.
+func (f *File) CodeWords() iter.Seq2[Word, string] {
+	return func(yield func(Word, string) bool) {
 		if f.Syntax == nil {
 			return
 		}
@@ -41,7 +42,11 @@ func (f *File) CodeWords() iter.Seq[Word] {
 			text := word.Text
 			isFromC := usesCgo && last[0] != "." && last[1] == "C" && last[2] == "."
 			isName := kind == token.IDENT && text != "_" && last[2] != "package" && !isFromC
-			if isName && !yield(word) {
+			qualifier := "."
+			if last[2] == "." {
+				qualifier = last[1]
+			}
+			if isName && !yield(word, qualifier) {
 				return
 			}
 			if kind != token.IDENT {
@@ -50,6 +55,21 @@ func (f *File) CodeWords() iter.Seq[Word] {
 			last = [3]string{last[1], last[2], text}
 		}
 	}
+}
+
+// ImportNames returns the names that a Go file gives to its imports, along with any type that comes
+// before a struct's tag. It goes by tokens, because go/parser drops the imports that follow some errors.
+func (f *File) ImportNames() map[string]bool {
+	names, last := map[string]bool{}, ""
+	for kind, word := range f.scan() {
+		if kind == token.STRING {
+			names[last] = true
+		}
+		if last = word.Text; kind == token.PERIOD {
+			last = "."
+		}
+	}
+	return names
 }
 
 var (
