@@ -4,7 +4,40 @@ import ./left_out
 import ./renames { Name, Program, Rename }
 import ./survey { Declaration, UncheckedWord, Word }
 
+// Whether a file that's left out has the old name, where that could mean something that's renamed.
+pub spec fn leaves_use_behind(program: Program, rename: Rename) -> Bool {
+  any word in program.survey.unchecked_words {
+    program.left_out.has(word.place.file)
+      and word.text == rename.from.text
+      and any id in rename.chosen {
+        program.survey.declarations.get(id) is some(declaration)
+          and is_visible(program, word, declaration, rename.from)
+      }
+  }
+}
+
+spec fn is_visible(
+  program: Program,
+  word: UncheckedWord,
+  declaration: Declaration,
+  name: Name,
+) -> Bool {
+  :identifier(id) = declaration.origin else return false
+  home = program.survey.identifiers.get(id) else return false
+  is_at_home = program.files.get(home.file) is some(declarer)
+    and program.files.get(word.place.file) is some(user)
+    and declarer.folder() == user.folder()
+
+  if declaration.is_top_level {
+    return is_at_home or (name.is_exported and word.may_be_imported)
+  }
+
+  declaration.kind is :field | :method and (is_at_home or name.is_exported)
+}
+
 pub fn obstacle(program: Program, rename: Rename) -> Text? {
+  claim if result is none { not leaves_use_behind(program, rename) }
+
   in_code(program, rename, rename.from)
     else in_code(program, rename, rename.to)
     else for_linker(program, rename)

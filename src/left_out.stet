@@ -20,6 +20,12 @@ pub fn without_broken(take whole: Program, goroot: grants.Readable, with_docs: B
 
 // The error that each file is left out for. A package's own is reported before any in its tests.
 fn first_errors(program: Program) -> Map<Size, Problem> {
+  // A file is left out just if an error on this machine keeps it from being built.
+  claim every file in 0..program.files.size {
+    result.has(file)
+      == any problem in program.survey.problems { program.is_broken_by(file, problem.compilation) }
+  }
+
   var causes = Map<Size, Problem>()
   for file in 0..program.files.size {
     cause = program.survey.problems.first_where(

@@ -34,6 +34,11 @@ pub fn plan(take files: List<Source>, request: Request, goroot: grants.Readable)
     }
   }
 
+  // No file that's left out could still be using the old name.
+  claim if succeeds {
+    not blind_spots.leaves_use_behind(result.plan.before, result.plan.rename)
+  }
+
   to = Name.of(request.name)
   var program = Program.of(files, goroot, request.with_docs)
   if request.skips_broken {
@@ -103,6 +108,8 @@ pub fn propose(program: Program, target: DeclarationId, take to: Name) -> Propos
 }
 
 pub fn obstacle(program: Program, rename: Rename) -> Text? {
+  claim if result is none { not blind_spots.leaves_use_behind(program, rename) }
+
   privacy.obstacle(program, rename)
     else roles.obstacle(program, rename)
     else blind_spots.obstacle(program, rename)
