@@ -2,7 +2,7 @@
 
 Renames one identifier throughout a Go module. It brings along whatever has to change with it, such as the methods that an interface ties together, and refuses a name that would clash with another or capture it. It prints a patch or explains the obstacle, and never writes a file.
 
-    saferename [--docs] MODULE FILE:LINE:COLUMN NAME
+    saferename [--docs] [--skip-broken] MODULE FILE:LINE:COLUMN NAME
 
 MODULE is the folder that has go.mod, and FILE is relative to it. The position can be anywhere in a declaration's name or in a use of it. Lines and columns start at 1, and columns count bytes, as in Go's own messages.
 
@@ -25,7 +25,7 @@ You need Go 1.25 or later, and a C compiler. `stet build` writes tmp/main, which
 
 The patch's paths start at the module's folder. The exit code is 0 for a patch, 1 for a refusal, 2 for a wrong command line or a file that can't be read, and 3 if the patch couldn't be finished. NOTES.md says what's renamed together, and what's refused.
 
-Read the summary's "Check by hand" lines. They point out a skipped file that still has the old name, two unnamed structs that become identical, a member that reflection will see differently, and an example that may be named after what's renamed. They never change the patch or the exit code.
+Read the summary's "Check by hand" lines. They point out a skipped file that still has the old name, two unnamed structs that become identical, a member that reflection will see differently, an example that may be named after what's renamed, and a folder that `--skip-broken` leaves out. They never change the patch or the exit code.
 
 It type-checks the module twice, along with the standard library that it imports. A module of 70,000 lines takes about 4 seconds, and 20 megabytes of skipped Go files add about one more. On a module of 100,000 lines, `--docs` adds about a second for every 80 examples that follow. The Go toolchain's own, with 900,000 lines and 50 combinations of platform and tags, takes about 10 minutes and over 2 gigabytes.
 
@@ -34,25 +34,33 @@ It type-checks the module twice, along with the standard library that it imports
 
 - **The declaration's own comments,** above it and after it. The old name changes as the first word, or the second after "A", "An" or "The". If it has a capital letter, it also changes after any white space, unless a package-level declaration there keeps that name.
 - **Links in any comment,** such as `[Store]` and `[*db.Store.Len]`. A part changes only if it refers to what's renamed.
-- **Examples,** such as ExampleStore_Len. If one can't follow, because the new name is private, has an underscore or causes a clash, the whole rename is refused.
+- **Examples,** such as ExampleStore_Len. One that's named after an import follows too, if `go test` would otherwise reject its name, and finding that out takes one more type check. If one can't follow, because the new name is private, has an underscore or causes a clash, the whole rename is refused.
 
 Directives, cgo's preamble and an example's expected output never change, and nothing is wrapped again. The summary counts the words that changed in comments. A "Check by hand" line points to an old name that's left in the declaration's own comment, in a directive, or in another package's link to a name that becomes private.
 
+## Getting past a broken package
+A module that doesn't compile on this machine is refused. `--skip-broken` leaves out each package that doesn't compile, and whatever imports it, and renames the rest. If only a folder's tests don't compile, it leaves out just those. On a broken module, that takes one more type check.
+
+A file that's left out is never in the patch, and a position in it is refused. Each such folder gets a line in the summary:
+
+    Check by hand: the package in folder wip is left out, because of wip/w.go:3:17: undefined: many.
+
+**The rename is still refused if a left-out file could be using the old name or the new,** since that use couldn't follow. Mend that file first. For an exported field or method, any identifier that's spelled like it counts.
+
 ## Limits
 - Not every combination of tags is tried. A declaration's versions are renamed together anyway, but a clash or a tie that only shows with the tags of two different files can be missed.
-- A file that compiles in no build tried stops a rename only by having the old name or the new. So it can lose a method that it needs for an interface and never spells.
+- A file that compiles in no build tried, such as a broken package's, stops a rename only by having the old name or the new. So it can lose a method that it needs for an interface and never spells. A left-out file's type assertions aren't seen either.
 - A file under testdata, or whose name or folder begins with `_`, is only searched for the old name, and never changes. One that's unreadable or a symbolic link isn't searched.
 - Only the module's own unnamed structs are checked for becoming identical. An assertion can still change its answer if it asks for a struct that's written in vendored code, or for a type such as `[]interface{ y() }` when a method x is renamed to y.
 - Other modules' uses don't count.
 - `--docs` can mistake an English word for the name. Renaming Open also changes "Open files are kept" in its own comment, so read the patch.
 - A link follows its name even if the new one is hidden or ambiguous there, as `[Box.Kind]` does if Box has a Sort besides the promoted Kind that becomes one.
-- An example in another folder than its subject's only gets a warning, though `go test` may reject its old name.
 
 ## How it works
 Go's go/parser and go/types run in a sandbox, and report declarations, uses, scopes and types (src/survey.go and src/loader). From those facts, src/planner.stet finds what has to change together, and looks for an obstacle. Then src/plans.stet makes the rename in memory, has Go check the result from scratch, and compares the two reports.
 
 ## What's proved
-These take Go's reports as true. Nothing is proved about the Go code, or that the command finishes. The claims are on `Plan` in src/plans.stet, on `plan` in src/planner.stet, and at the top of src/main.stet.
+These take Go's reports as true. Nothing is proved about the Go code, or that the command finishes. The claims are on `Plan` in src/plans.stet, on `plan` in src/planner.stet, in src/left_out.stet, and at the top of src/main.stet.
 
 - **It's the rename that was asked for.** The name on the command line goes to a declaration that's named at that line and column, to those that are linked to it, and to no others. Two declarations of one name are linked if an identifier stands for both, an interface ties them, they're fields of structs that have to match, or they're versions of one declaration for different builds.
 - **Methods that an interface ties are renamed together or not at all.** That covers a type and an interface that are both in the module, an interface that Go reports is asked for at run time, and one that another embeds. Any other tie is left to the check that the module still compiles.
@@ -61,18 +69,21 @@ These take Go's reports as true. Nothing is proved about the Go code, or that th
 - **`--docs` only turns the old name into the new, and only in documentation.** That's a renamed declaration's own comment, the part of a link that refers to it, or its part of an example's name, wherever that example is named. A word of a comment only changes on a line that Go reports as prose.
 - **The patch gives exactly those files,** when it's applied to the files that were read from MODULE. It has a part for each file that changes, and nothing else.
 - **A name isn't made private** if Go reports a use of it in another package, or a mention of it in a skipped file.
+- **`--skip-broken` leaves nothing out of a module that compiles,** and plans from the same report as without it. Nothing is left out without the option.
+- **No left-out file is left using the old name.** A rename is refused if Go reports that name there and it could mean a renamed package-level name, field or method: in the declaration's own folder, through an import, or as an exported member.
 - **A refusal changes nothing.** No file is ever written. A refused rename prints nothing on standard output, and exits with 1. Once planning has begun, the exit code is 0 just if the whole patch was written.
 
 ### Checked on every run
 Go checks the renamed files from scratch. It's proved that no patch is printed unless all of these hold:
 
 - Every use that Go reports refers to the same declaration as before.
-- The module compiles on this machine, before and after. In each other build that's tried, every package that compiled still does.
-- With `--docs`, the directives, cgo's preambles and the expected outputs are just as they were. No example is lost, and one that was named after something in its folder is still named after something that exists, or after its package.
+- The module compiles on this machine, before and after, apart from what's left out. In each build that's tried, every package that compiled still does, even if it's left out.
+- A file that's left out doesn't change.
+- With `--docs`, the directives, cgo's preambles and the expected outputs are just as they were. No example is lost, and one that was named after something in its folder is still named after something that exists, or after its package. If `go test` accepted one for something that it imports from the module, it still does.
 
 ### Where the proofs stop
 - The ties are stated with the program's own answers to three questions: which member a name finds through embedded fields, whether two signatures match, and whether two structs have the same fields. Those answers are only tested, and the proofs assume that working them out doesn't panic or loop.
-- Go reports no uses in assembly, vendored code or a file that doesn't compile, and only those of the builds that are tried. Which builds those are, and which interfaces are asked for at run time, is only tested. So is finding the versions and the mentions, whose a comment is, which comments do something, and what a link or an example's name refers to. Limits, above, lists what's still missed.
+- Go reports no uses in assembly, vendored code or a file that's left out or doesn't compile, and only those of the builds that are tried. Which builds those are, and which interfaces are asked for at run time, is only tested. So is finding the versions and the mentions, whose a comment is, which comments do something, and what a link or an example's name refers to. Limits, above, lists what's still missed.
 - How `git apply` and `patch` read a patch is written down in src/patch.stet for the headers, and in Stet's diff library for the hunks. That the real tools agree is only tested.
 - A command that refused every rename would meet all of these claims. That a safe rename is accepted is only tested.
 
@@ -82,9 +93,10 @@ Go checks the renamed files from scratch. It's proved that no patch is printed u
 - Which unnamed structs would become identical, and which of them are asserted. The answers are compared with Go's on every pair from a list of structs, and a script runs over 100 assertions before and after a rename.
 - The warnings about fields. A script compares them with what encoding/json writes before and after.
 - Which skipped files mention a name, that they never change, and that a broken or unreadable one stops nothing.
+- Which files an error leaves out, which of their words could be imported, and that `--skip-broken` gives the same output on a module that compiles. A script compares what's left out of 60 generated packages with what the go command can't build.
 - That git and patch give the renamed files. A script tries both on 300 generated files with awkward names and lines.
 - The explanations for scopes and embedded fields. On generated programs, they refuse just when Go's second look does.
 - Choosing the files and builds. The files are compared with `go list`, the builds with a model of constraints, and a run that skips packages it has seen with one that doesn't.
 - The names that cgo needs. A script builds a package with every word of cgo's code that's accepted.
-- That `--docs` changes every word and example that it should, which words of a declaration's own comment those are, and its warnings. A script runs `go test` and `go doc` before and after seven renames, and asks `go test` which new names an example can have.
+- That `--docs` changes every word and example that it should, which words of a declaration's own comment those are, and its warnings. A script runs `go test` and `go doc` before and after seven renames, with examples in two folders, and asks `go test` which new names an example can have.
 - The other refusals in NOTES.md, the summary, and splitting FILE:LINE:COLUMN into its parts.
