@@ -60,17 +60,19 @@ A file that's left out is never in the patch, and a position in it is refused. E
 Go's go/parser and go/types run in a sandbox, and report declarations, uses, scopes and types (src/survey.go and src/loader). From those facts, src/planner.stet finds what has to change together, and looks for an obstacle. Then src/plans.stet makes the rename in memory, has Go check the result from scratch, and compares the two reports.
 
 ## What's proved
-These take Go's reports as true. Nothing is proved about the Go code, or that the command finishes. The claims are on `Plan` in src/plans.stet, on `plan` in src/planner.stet, in src/left_out.stet, and at the top of src/main.stet.
+These take Go's reports as true. The reports come from Go's type checker, by way of this project's own Go code. Nothing is proved about that code, or that the command finishes. The claims are on `Plan` in src/plans.stet, on `plan` in src/planner.stet, in src/left_out.stet, and at the top of src/main.stet.
+
+Here, "compiles" means that the type checker finds no error. `go build` is never run, and the two can disagree, **above all on cgo,** so build and test after you apply a patch. "Where the proofs stop" has the cases.
 
 - **It's the rename that was asked for.** The name on the command line goes to a declaration that's named at that line and column, to those that are linked to it, and to no others. Two declarations of one name are linked if an identifier stands for both, an interface ties them, they're fields of structs that have to match, or they're versions of one declaration for different builds.
-- **Methods that an interface ties are renamed together or not at all.** That covers a type and an interface that are both in the module, an interface that Go reports is asked for at run time, and one that another embeds. Any other tie is left to the check that the module still compiles.
+- **Methods that an interface ties are renamed together or not at all.** That's proved if the type and the interface are both in the module, if code asks for the interface at run time, or if one interface embeds the other. Any other tie, such as one to sort.Interface, is left to the check that the module still compiles.
 - **A declaration's versions are renamed together or not at all.** Those are all that Go reports, in any build tried, for one package-level name or one member of a package-level type.
 - **Only the chosen identifiers change.** The new name replaces the old at every reported use of the chosen declarations. Without `--docs`, no other byte changes.
 - **`--docs` only turns the old name into the new, and only in documentation.** That's a renamed declaration's own comment, the part of a link that refers to it, or its part of an example's name, wherever that example is named. A word of a comment only changes on a line that Go reports as prose.
 - **The patch gives exactly those files,** when it's applied to the files that were read from MODULE. It has a part for each file that changes, and nothing else.
 - **A name isn't made private** if Go reports a use of it in another package, or a mention of it in a skipped file.
-- **`--skip-broken` leaves nothing out of a module that compiles,** and plans from the same report as without it. Nothing is left out without the option.
-- **No left-out file is left using the old name.** A rename is refused if Go reports that name there and it could mean a renamed package-level name, field or method: in the declaration's own folder, through an import, or as an exported member.
+- **Nothing is left out without `--skip-broken`.** With it, the step that leaves files out does nothing to a module that compiles. That the output is then the same is only tested.
+- **A rename is refused if a left-out file spells the old name and could mean what's renamed.** For a package-level name, that's in its own folder or through an import. For a field or method, it's in its own folder, or anywhere if it's exported.
 - **A refusal changes nothing.** No file is ever written. A refused rename prints nothing on standard output, and exits with 1. Once planning has begun, the exit code is 0 just if the whole patch was written.
 
 ### Checked on every run
@@ -79,9 +81,12 @@ Go checks the renamed files from scratch. It's proved that no patch is printed u
 - Every use that Go reports refers to the same declaration as before.
 - The module compiles on this machine, before and after, apart from what's left out. In each build that's tried, every package that compiled still does, even if it's left out.
 - A file that's left out doesn't change.
-- With `--docs`, the directives, cgo's preambles and the expected outputs are just as they were. No example is lost, and one that was named after something in its folder is still named after something that exists, or after its package. If `go test` accepted one for something that it imports from the module, it still does.
+- With `--docs`, the directives, cgo's preambles and the expected outputs are just as they were. No example is lost, and one that was named after something in the module still has a name that refers to something, or to its package. That doesn't cover an example that's named after the standard library, which a rename can make `go test` reject.
 
 ### Where the proofs stop
+- The type checker doesn't know C's types, or how cgo reads `C.x`. So a rename can break a build by taking a method from a type such as `type T C.int`, and renaming a local to `C` can silently change what a program does. Code that uses such a type can also be called broken when it builds.
+- The type checker passes some code that `go build` rejects, such as a function with no body. That's neither refused nor left out.
+- A left-out file is only protected where it spells the name. A rename can still take away a method that it needs, or make private a field that it fills by position. Its imports aren't seen either, so MarshalJSON can be renamed if only left-out packages import encoding/json.
 - The ties are stated with the program's own answers to three questions: which member a name finds through embedded fields, whether two signatures match, and whether two structs have the same fields. Those answers are only tested, and the proofs assume that working them out doesn't panic or loop.
 - Go reports no uses in assembly, vendored code or a file that's left out or doesn't compile, and only those of the builds that are tried. Which builds those are, and which interfaces are asked for at run time, is only tested. So is finding the versions and the mentions, whose a comment is, which comments do something, and what a link or an example's name refers to. Limits, above, lists what's still missed.
 - How `git apply` and `patch` read a patch is written down in src/patch.stet for the headers, and in Stet's diff library for the hunks. That the real tools agree is only tested.
