@@ -4,7 +4,7 @@
 
 ### What I tried
 - About 90 small modules, compared with `go build`, `go run` or `go test` before and after: cgo, many ways to be broken, examples in other folders, symbolic links, a nested module, CRLF and a byte order mark.
-- 3,810 random renames in the programs of Go's own test folder, some with `--docs`. None crashed. The 1,612 patches all applied, and left the program's build or exit code as it was, apart from one that compares a type's name with a string.
+- 3,810 random renames in the programs of Go's own test folder, some with `--docs`. None crashed. The 1,612 patches all applied, and left the program's build or exit code as it was, apart from one that reads a panic's message, which depends on a type's name.
 - 2,500 of those programs, most of them cut short or damaged, beside a sound package with `--docs --skip-broken`. Every rename went through.
 - Size. 60,000 uses in one file took 2 s, 6,000 tied methods 5 s, and a byte table of 29 MB 27 s. A package with 300 different tags took 40 s, or 64 s when broken.
 
