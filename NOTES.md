@@ -1,9 +1,5 @@
 # Notes
 
-## Open questions
-- **Should --skip-broken rename something that a left-out file uses?** That file can't be patched, so its use would be left behind, against rules 1, 3 and 4. It's refused, as for any code that can't be type-checked. So one stale test still stops the rename of whatever its folder's tests name.
-- **Should an example follow if its folder has its subject, but `go test` only finds an imported one?** That's ExampleSum in an external test that imports another package's Sum, and not its own package. It's meant to stay, but `go test` would then reject it, against rule 10. So with --docs, renaming either Sum is refused.
-
 ## Rules that must always hold
 1. After a rename, every use refers to the same declaration as before.
 2. Only the chosen identifiers change, byte for byte. --docs adds only the old name becoming the new in their own comments, in links and in examples' names.
@@ -45,6 +41,7 @@ With --docs, links in any comment:
 With --docs, examples:
 - ExampleF, ExampleT and ExampleT_M, perhaps with `_` and a suffix that starts in lower case, follow their F, T or M, in the test files of F's or T's folder. M may be promoted. As for `go vet`, F and T may be any exported package-level name, and M may be a field.
 - One with no subject in its folder follows an F, T or M that its package imports, if `go test` would otherwise reject its name in any build tried. So it stays, with the warning, if another import has that name too, or another M is promoted in its place.
+- One whose folder has its subject never follows an import. So if it's an external test that imports another package's Sum, and not its own package, renaming either Sum is refused, since `go test` would then reject ExampleSum.
 - An example is renamed like any function, with its uses, own comments and links. An obstacle to that refuses the whole rename, and so does a new name that's private or has an underscore.
 - It's also refused if an example's T_M would become ambiguous, since `go test` would then run nothing in that package. So is renaming an example that has a subject in the module to a name that `go test` rejects, and hiding its imported T behind one that has no M.
 
@@ -59,6 +56,7 @@ With --skip-broken, what's left out:
 - Only this machine's build decides. A file for another platform that imports a broken package is just one that doesn't compile there.
 - Each such folder gets one warning, with its first error. For an import of a left-out package, that error names the package. The top folder is called `.`.
 - A position in a left-out file is refused with the same error.
+- What a left-out file uses isn't renamed, since that use couldn't follow. So one stale test stops the rename of whatever its folder's tests name.
 
 What's accepted with a warning about reflection:
 - A field that becomes exported, which reflection "will now see", or private, which it "will no longer see". An embedded field that follows its type counts.
