@@ -30,3 +30,110 @@ test "an override is renamed with the method that the other builds use" {
   from_base = users.replace("(base) ‹sync›", "(base) «sync»")
   expect_renamed("{from_base}\n-- {start}\nfunc (file) ‹sync›() \{}", "flush")
 }
+
+// Each build is the tags that hold in it. This leaves out those that take the tags of two files.
+fn all_builds() -> List<List<Text>> {
+  var builds = List<List<Text>>()
+  for system in ["linux", "darwin", "windows", "freebsd"] {
+    for processor in ["amd64", "arm64"] {
+      for tags in ["cgo", "cgo purego", "cgo other", ""] {
+        builds.push("any {system} {processor} {tags}".words().map(word => "{word}"))
+      }
+    }
+  }
+
+  builds
+}
+
+fn holds(constraint: Str, build: [Text]) -> Bool {
+  constraint.split_text(" || ").any(choice => {
+    choice.split_text(" && ").all(term => {
+      build.any(tag => tag == term.trim_prefix("!")) != term.starts_with("!")
+    })
+  })
+}
+
+// The constraint "cgo" is written as an import.
+fn file_for(path: Str, constraint: Str, code: Str) -> Text {
+  header = if constraint == "cgo" {
+    "package p\nimport \"C\""
+  } else {
+    "//go:build {constraint}\n\npackage p"
+  }
+
+  "-- p/{path} --\n{header}\n{code}\n"
+}
+
+test "a use is renamed with just the methods that it means in some build" {
+  set_time_limit(120s)
+
+  // File embeds Middle, which embeds Base. Each of File's constraints has a file of its own.
+  outer = each("!purego", "cgo", "linux", "amd64", "linux | windows", "linux && !purego | darwin")
+    .split_text(" | ")
+    .list()
+
+  middle = each("freebsd", "linux || darwin", "!windows", "!other")
+  (start, user) = each(
+    ("p/use.go --\npackage p", "any"),
+    ("p/use_test.go --\npackage p_test\nimport . \"m/p\"", "any"),
+    ("q/use_arm64.go --\npackage q\nimport . \"m/p\"", "arm64"),
+    ("q/use.go --\npackage q\nimport (. \"m/p\"; \"syscall\")\nvar _ = syscall.Kill", "!windows"),
+  )
+
+  meant = all_builds().filter(build => holds(user, build)).map(build => {
+    if outer.any(constraint => holds(constraint, build)) { return "File" }
+    if holds(middle, build) { "Middle" } else { "Base" }
+  })
+
+  var example = "-- {start}\nvar _ = File\{}.«Sync»\n-- p/types.go --\npackage p\n"
+  example.add("type File struct\{ Middle }; type Middle struct\{ *Base }; type Base int\n")
+  example.add(method_of("Base", meant))
+  example.add(file_for("middle.go", middle, method_of("Middle", meant)))
+  for i, constraint in outer {
+    example.add(file_for("outer{i}.go", constraint, method_of("File", meant)))
+  }
+
+  expect_renamed(example, "Flush")
+}
+
+fn method_of(owner: Str, renamed: [Str]) -> Text {
+  "func ({owner}) {if renamed.has(owner) { "‹Sync›" } else { "Sync" }}() \{}\n"
+}
+
+test "whatever an override hides follows it, however it's reached" {
+  (types, receiver) = each(
+    (`type base struct{ ‹sync› func() }; type file struct{ base }; var _ = file{}.‹sync›`, "file"),
+    (`type base interface{ ‹sync›() }; type file struct{ base }; var _ = file.‹sync›`, "file"),
+    (`#; type file[T any] struct{ base }; var _ = file[int].‹sync›`, "file[T]"),
+    (`#; type file struct{ base }; type alias = file; var _ = new(alias).‹sync›`, "*alias"),
+    (`#; type inner struct{ base }; type file inner; var _ = file.‹sync›`, "file"),
+    (`#; type near int; type far struct{ base }; var _ = struct{ near; far }.‹sync›`, "near"),
+    (
+      `#; type file struct{ base; both }; type both interface{ n() }; type I interface{ both; ‹sync›() }`,
+      "file",
+    ),
+  )
+
+  code = types.replace("#", `type base int; func (base) ‹sync›() {}`)
+  fast = file_for("fast.go", each("linux", "!purego", "cgo"), "func ({receiver}) «sync»() \{}")
+  expect_renamed("-- p/p.go --\npackage p\n{code}\n{fast}", "flush")
+}
+
+test "a new name can't capture a use in a build that lacks the override" {
+  example = `
+    type base int; type middle struct{ base }; type file struct{ middle }
+    func (base) sync() {}
+    var _ = file{}.sync
+    -- fast_linux.go --
+    package m
+    func (file) sync() {}
+    -- wipe.go --
+    //go:build linux || darwin
+
+    package m
+    func (middle) «wipe»() {}
+    `
+
+  expect refusal_of(example, "sync")
+    == "sync at a.go:4:16 would refer to method wipe (wipe.go:4:15), and not to method sync (a.go:3:13)"
+}
