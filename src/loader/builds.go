@@ -34,8 +34,9 @@ var platforms = strings.Fields(`
 const maxSystemsTried = 2
 
 // Builds returns the host's build, and then more until each file has compiled, both by itself and
-// with each other file that it may depend on. A build has to be checked before the next is chosen.
-// Those that it adds have the tags of one file, since all pairs of tags could be too many.
+// with each other file that it may depend on, and also without any override that it can see. A build
+// has to be checked before the next is chosen. Those that it adds have the tags of one file, since all
+// pairs of tags could be too many.
 func (m *Module) Builds() iter.Seq[Build] {
 	return func(yield func(Build) bool) {
 		if !yield(Host) {
@@ -53,56 +54,83 @@ func (m *Module) Builds() iter.Seq[Build] {
 	}
 }
 
+// A group's files have to compile together, in a build that makes its split, which may be empty.
+type group struct {
+	files []*File
+	split
+}
+
+func (g group) isIn(b Build) bool {
+	return b.includesAll(g.files) && b.includesAll(g.with) && !slices.ContainsFunc(g.without, b.includes)
+}
+
 // groups returns each file that's only in some builds, and then each pair of them in which the first
-// can see the second's declarations.
-func (m *Module) groups() iter.Seq[[]*File] {
+// can see the second's declarations. The groups for overrides come last, as they're found on the way.
+func (m *Module) groups() iter.Seq[group] {
 	files := slices.DeleteFunc(slices.Clone(m.Files), func(f *File) bool { return !f.isConditional() })
-	return func(yield func([]*File) bool) {
+	return func(yield func(group) bool) {
 		for _, file := range files {
-			if !yield([]*File{file}) {
+			if !yield(group{files: []*File{file}}) {
 				return
 			}
 		}
 
 		graph := m.importGraph()
 		for _, file := range files {
-			home, roots := m.ImportPath(file), file.imports()
-			if !file.standsAlone() {
-				roots = append(roots, home)
-			}
-
-			reached := graph.reach(roots...)
+			canSee := m.viewFrom(file, graph)
 			for _, other := range files {
-				path := m.ImportPath(other)
-				isVisible := reached[path] && (other.isImportable() || other.IsTest() && path == home)
-				if isVisible && !yield([]*File{file, other}) {
+				if canSee(other) && !yield(group{files: []*File{file, other}}) {
 					return
 				}
 			}
 		}
+
+		m.overrideGroups(graph)(yield)
+	}
+}
+
+// viewFrom returns a test of whether the file may depend on another's declarations.
+func (m *Module) viewFrom(file *File, graph importGraph) func(*File) bool {
+	home, roots := m.ImportPath(file), file.imports()
+	if !file.standsAlone() {
+		roots = append(roots, home)
+	}
+
+	reached := graph.reach(roots...)
+	return func(other *File) bool {
+		path := m.ImportPath(other)
+		return reached[path] && (other.isImportable() || other.IsTest() && path == home)
 	}
 }
 
 // It returns false if the files have compiled together, or there's nothing more to try.
-func (m *Module) nextBuild(group []*File, tried []Build) (Build, bool) {
+func (m *Module) nextBuild(g group, tried []Build) (Build, bool) {
 	systems := map[string]bool{}
 	for _, b := range tried {
-		if m.hasCompiled(b, group...) {
-			return Build{}, false
-		} else if b.includesAll(group) {
-			systems[b.OS] = true
+		if !g.isIn(b) {
+			continue
 		}
+		if m.hasCompiled(b, g.files...) {
+			return Build{}, false
+		}
+		systems[b.OS] = true
 	}
 
-	for _, file := range group {
+	isUntried := func(b Build) bool { return len(systems) < maxSystemsTried && !systems[b.OS] && g.isIn(b) }
+	if i := slices.IndexFunc(g.builds, isUntried); i >= 0 {
+		return g.builds[i], true
+	}
+
+	for _, file := range g.files {
 		for _, b := range file.builds() {
-			if len(systems) >= maxSystemsTried || systems[b.OS] || !b.includesAll(group) {
+			if !isUntried(b) {
 				continue
 			}
 
 			// Tags that didn't work for a file by itself aren't tried again for each of its partners.
 			worked := func(other Build) bool { return other.Flipped == b.Flipped && m.hasCompiled(other, file) }
-			if len(group) == 1 || b.Flipped == "" || slices.ContainsFunc(tried, worked) {
+			isAlone := len(g.files) == 1 && g.builds == nil
+			if isAlone || b.Flipped == "" || slices.ContainsFunc(tried, worked) {
 				return b, true
 			}
 		}
@@ -131,24 +159,39 @@ func (f *File) builds() []Build {
 	}
 
 	f.ownBuilds = []Build{}
-	tags := slices.DeleteFunc(f.tags(), isPlatformTag)
-	tags = tags[:min(len(tags), maxFlippedTags)]
-	for subset := range 1 << len(tags) {
-		var flipped []string
-		for i, tag := range tags {
-			if subset>>i&1 == 1 {
-				flipped = append(flipped, tag)
-			}
-		}
-
-		b := Build{Flipped: strings.Join(flipped, tagSeparator)}
-		for _, platform := range slices.Concat([]string{Host.String()}, platforms) {
-			if b.OS, b.Arch, _ = strings.Cut(platform, "/"); b.includes(f) {
-				f.ownBuilds = append(f.ownBuilds, b)
-			}
+	for b := range f.variants() {
+		if b.includes(f) {
+			f.ownBuilds = append(f.ownBuilds, b)
 		}
 	}
 	return f.ownBuilds
+}
+
+// The builds that flip no tags but a file's own, whether or not they include it.
+func (f *File) variants() iter.Seq[Build] {
+	tags := slices.DeleteFunc(f.tags(), isPlatformTag)
+	if f.usesCgo() && !slices.Contains(tags, "cgo") {
+		tags = append(tags, "cgo")
+	}
+	tags = tags[:min(len(tags), maxFlippedTags)]
+
+	return func(yield func(Build) bool) {
+		for subset := range 1 << len(tags) {
+			var flipped []string
+			for i, tag := range tags {
+				if subset>>i&1 == 1 {
+					flipped = append(flipped, tag)
+				}
+			}
+
+			b := Build{Flipped: strings.Join(flipped, tagSeparator)}
+			for _, platform := range slices.Concat([]string{Host.String()}, platforms) {
+				if b.OS, b.Arch, _ = strings.Cut(platform, "/"); !yield(b) {
+					return
+				}
+			}
+		}
+	}
 }
 
 // Whether it's one of the module's own Go files, and its tags or its name keep it out of some builds.

@@ -202,6 +202,7 @@ func (c *checker) check(pkg *Package) {
 			pkg.Error = firstError(err, pkg)
 		} else if isNew {
 			pkg.findTypes(syntax)
+			c.module.findFamilies(pkg)
 			c.module.compiled[c.fingerprint(pkg.Files)] = &summary{pkg.assertsArguments}
 		} else {
 			pkg.assertsArguments = c.module.compiled[c.fingerprint(pkg.Files)].assertsArguments

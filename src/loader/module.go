@@ -24,6 +24,11 @@ type Module struct {
 	goroot    string
 	compiled  map[fingerprint]*summary
 	failed    map[fileInBuild]bool
+	byTokens  map[*token.File]*File // only the Go files that are compiled
+	optional  map[*File]bool
+
+	families    []*family // in the order that they were found
+	familyByKey map[string]*family
 }
 
 type File struct {
@@ -67,7 +72,9 @@ var (
 // NewModule starts a module whose only file is go.mod.
 func NewModule(goMod []byte, goroot string) (*Module, *Error) {
 	// The go command assumes this version too, if go.mod gives none.
-	m := &Module{goVersion: "go1.16", goroot: goroot, compiled: map[fingerprint]*summary{}, failed: map[fileInBuild]bool{}}
+	m := &Module{goVersion: "go1.16", goroot: goroot}
+	m.compiled, m.failed = map[fingerprint]*summary{}, map[fileInBuild]bool{}
+	m.byTokens, m.optional, m.familyByKey = map[*token.File]*File{}, map[*File]bool{}, map[string]*family{}
 	file := m.Add("go.mod", goMod, false)
 	if match := versionLine.FindSubmatch(goMod); match != nil {
 		m.goVersion = "go" + string(match[1])
@@ -94,6 +101,10 @@ func (m *Module) Add(name string, bytes []byte, isSkipped bool) *File {
 	file.Syntax, file.Tokens = syntax, Files.File(base)
 	if errors, ok := err.(scanner.ErrorList); ok {
 		file.broken = &Error{file.Tokens.Pos(errors[0].Pos.Offset), errors[0].Msg}
+	}
+	m.byTokens[file.Tokens] = file
+	if file.isOptional() {
+		m.optional[file] = true
 	}
 	return file
 }

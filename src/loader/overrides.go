@@ -1,0 +1,198 @@
+package loader
+
+import (
+	"fmt"
+	"go/token"
+	"go/types"
+	"iter"
+	"slices"
+)
+
+// A family is the optional files that decide what the members of one struct are. Where a build lacks
+// one of them, a name can fall through to an embedded type, so it matters which ones are missing.
+type family struct {
+	homes       []*File // Those that declare the struct, in any build.
+	files       []*File
+	hasOverride bool // Whether one of the files has a member that could hide another.
+}
+
+// Whether some builds lack it. cgo's files aren't conditional, as any platform may have them.
+func (f *File) isOptional() bool { return f.isConditional() || !f.IsVendored() && f.usesCgo() }
+
+// findFamilies adds to them from a package that has just been checked.
+func (m *Module) findFamilies(pkg *Package) {
+	if len(m.optional) == 0 || !pkg.IsInModule() {
+		return
+	}
+
+	for _, t := range pkg.Declared {
+		if len(embeddedIn(t)) == 0 {
+			continue
+		}
+
+		pos := t.Underlying().(*types.Struct).Field(0).Pos()
+		key := fmt.Sprint(pos)
+		if named, ok := t.(*types.Named); ok {
+			pos, key = named.Obj().Pos(), pkg.Path+"."+named.Obj().Name()
+		}
+
+		found := m.familyOf(key)
+		found.homes = appendNew(found.homes, m.fileAt(pos))
+		m.addMembers(found, t, false, map[types.Type]bool{})
+	}
+}
+
+func (m *Module) familyOf(key string) *family {
+	if m.familyByKey[key] == nil {
+		m.familyByKey[key] = &family{}
+		m.families = append(m.families, m.familyByKey[key])
+	}
+	return m.familyByKey[key]
+}
+
+// A type's members can hide those of a type that it embeds, or of one that's embedded beside it.
+func (m *Module) addMembers(to *family, t types.Type, hasNeighbors bool, seen map[types.Type]bool) {
+	embedded := embeddedIn(t)
+	add := func(declaration types.Object) {
+		if file := m.fileAt(declaration.Pos()); m.optional[file] {
+			to.files = appendNew(to.files, file)
+			to.hasOverride = to.hasOverride || hasNeighbors || len(embedded) > 0
+		}
+	}
+
+	if named, ok := t.(*types.Named); ok {
+		add(named.Obj())
+		for method := range named.Methods() {
+			add(method)
+		}
+	}
+
+	seen[t] = true
+	for _, inner := range embedded {
+		if !seen[inner] {
+			m.addMembers(to, inner, hasNeighbors || len(embedded) > 1, seen)
+		}
+	}
+}
+
+// The types of a struct's embedded fields, without their pointers or type arguments.
+func embeddedIn(t types.Type) (embedded []types.Type) {
+	fields, ok := t.Underlying().(*types.Struct)
+	if !ok {
+		return nil
+	}
+
+	for field := range fields.Fields() {
+		inner := types.Unalias(field.Type())
+		if pointer, ok := inner.(*types.Pointer); ok {
+			inner = types.Unalias(pointer.Elem())
+		}
+		if named, ok := inner.(*types.Named); ok {
+			inner = named.Origin()
+		}
+		if field.Embedded() {
+			embedded = append(embedded, inner)
+		}
+	}
+	return embedded
+}
+
+func appendNew(files []*File, file *File) []*File {
+	if slices.Contains(files, file) {
+		return files
+	}
+	return append(files, file)
+}
+
+// It's nil for a position in the standard library.
+func (m *Module) fileAt(pos token.Pos) *File { return m.byTokens[Files.File(pos)] }
+
+// A split is one choice of a family's files, and the builds that make it.
+type split struct {
+	with, without []*File
+	builds        []Build
+}
+
+// splits returns each choice that a platform and the tags of one file can make.
+func (f *family) splits() (splits []split) {
+	files := slices.Clone(f.files)
+	for _, home := range f.homes {
+		files = appendNew(files, home)
+	}
+
+	positions, seen := map[string]int{}, map[Build]bool{}
+	for _, file := range files {
+		for b := range file.variants() {
+			if seen[b] || !slices.ContainsFunc(f.homes, b.includes) {
+				continue
+			}
+			seen[b] = true
+
+			choice := make([]byte, len(files))
+			for i, other := range files {
+				if b.includes(other) {
+					choice[i] = 1
+				}
+			}
+			if _, ok := positions[string(choice)]; !ok {
+				positions[string(choice)] = len(splits)
+				splits = append(splits, b.split(files))
+			}
+			found := &splits[positions[string(choice)]]
+			found.builds = append(found.builds, b)
+		}
+	}
+
+	for _, choice := range splits {
+		slices.SortStableFunc(choice.builds, func(a, b Build) int { return a.oddness() - b.oddness() })
+	}
+	return splits
+}
+
+// Much code doesn't compile for these, so they'd use up the systems that are tried.
+func (b Build) oddness() int {
+	if b.Arch == "wasm" || b.OS == "plan9" {
+		return 1
+	}
+	return 0
+}
+
+func (b Build) split(files []*File) (result split) {
+	for _, file := range files {
+		if b.includes(file) {
+			result.with = append(result.with, file)
+		} else {
+			result.without = append(result.without, file)
+		}
+	}
+	return result
+}
+
+// overrideGroups returns each file that can see an override, with each split of its family.
+func (m *Module) overrideGroups(graph importGraph) iter.Seq[group] {
+	return func(yield func(group) bool) {
+		families := slices.DeleteFunc(slices.Clone(m.families), func(f *family) bool { return !f.hasOverride })
+		splits := make([][]split, len(families))
+		for i, found := range families {
+			splits[i] = found.splits()
+		}
+
+		for _, user := range m.Files {
+			if len(families) == 0 || user.Syntax == nil || user.IsVendored() {
+				continue
+			}
+
+			canSee := m.viewFrom(user, graph)
+			for i, found := range families {
+				if !slices.Contains(found.homes, user) && !slices.ContainsFunc(found.homes, canSee) {
+					continue
+				}
+				for _, choice := range splits[i] {
+					if !yield(group{[]*File{user}, choice}) {
+						return
+					}
+				}
+			}
+		}
+	}
+}
