@@ -137,3 +137,15 @@ test "a new name can't capture a use in a build that lacks the override" {
   expect refusal_of(example, "sync")
     == "sync at a.go:4:16 would refer to method wipe (wipe.go:4:15), and not to method sync (a.go:3:13)"
 }
+
+test "a name that hides a built-in one in only some builds isn't renamed without it" {
+  constraint = each("linux", "!purego", "cgo")
+  fast = file_for("fast.go", constraint, "func «min»(a, b int) int \{ return a }")
+  expect refusal_of("-- p/p.go --\npackage p\nvar _ = min(1, 2)\n{fast}", "least")
+    == "it would have to reach outside the module, to the built-in function min, because the name at p/p.go:3:9 stands for both"
+
+  // Here, no use means both.
+  own = file_for("fast.go", constraint, "func «#»(a, b int) int \{ return ‹#›(b, a) }")
+  (from, to) = each(("min", "least"), ("least", "min"))
+  expect_renamed("-- p/p.go --\npackage p\nvar _ = max(1, 2)\n{own.replace("#", from)}", to)
+}
