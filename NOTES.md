@@ -22,7 +22,7 @@ What changes together:
 - The fields of a struct with no name change with those of every struct in the module that has the same fields. Two named structs are only tied by a conversion between them.
 - A package's package-level declarations of one name, for different platforms or tags, change together whatever their kinds. So do the fields and methods of one name on its package-level types of one name. An external test is another package.
 - There, a type that's declared as another, with or without `=`, has that one's members as Go gives them, if its own package declares them. A member that's only promoted by embedding doesn't count.
-- Any other declarations for different builds change together if they share a use. That includes an override that only some builds have, and the embedded member that the others use.
+- Any other declarations for different builds change together if they share a use. That includes an override that only some builds have, and the embedded member that the others use. So a package's own `min` can't be renamed if a use of it means the built-in one in another build.
 - Strings don't change, and nothing is wrapped or formatted again. Comments and examples' names only change with --docs. A warning names any example that may be affected and doesn't follow.
 
 With --docs, a declaration's own comments:
@@ -85,4 +85,4 @@ Which files are read:
 - A skipped file mentions an exported package-level name, field or method if it imports any package of the module, and has that name as a whole word outside comments and strings. A package in a skipped folder counts as the module's, and a vendored one doesn't.
 - Unlike the go command, it also reads the folders in go.mod's `ignore` lines, and a vendor folder that isn't at the top. They have to compile.
 - A file for another platform or tag is checked in a build that includes it, and on a second system if it doesn't compile there. It's also checked together with each such file in its package or one that it depends on, if a platform and the tags of one of the two allow that. One with the tag `ignore` is a program by itself.
-- A file that can see an override is also checked with each choice of the files that give that struct its members, if a platform and one file's tags allow it. `import "C"` counts as the tag `cgo`.
+- A file that can see an override is also checked with each choice of the files that give that struct its members, or that declare that built-in name, if a platform and one file's tags allow it. `import "C"` counts as the tag `cgo`.

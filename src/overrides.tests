@@ -119,6 +119,23 @@ test "whatever an override hides follows it, however it's reached" {
   expect_renamed("-- p/p.go --\npackage p\n{code}\n{fast}", "flush")
 }
 
+test "a struct with no name counts, in a file with a tag" {
+  example = `
+    type base int; type near int; type far struct{ base }
+    func (base) ‹sync›() {}
+    -- fast_linux.go --
+    package m
+    func (near) «sync»() {}
+    -- use.go --
+    //go:build extra
+
+    package m
+    var _ = struct{ near; far }.‹sync›
+    `
+
+  expect_renamed(example, "flush")
+}
+
 test "a new name can't capture a use in a build that lacks the override" {
   example = `
     type base int; type middle struct{ base }; type file struct{ middle }
@@ -139,13 +156,19 @@ test "a new name can't capture a use in a build that lacks the override" {
 }
 
 test "a name that hides a built-in one in only some builds isn't renamed without it" {
-  constraint = each("linux", "!purego", "cgo")
-  fast = file_for("fast.go", constraint, "func «min»(a, b int) int \{ return a }")
+  fast =
+    file_for("fast.go", each("linux", "!purego", "cgo"), "func «min»(a, b int) int \{ return a }")
   expect refusal_of("-- p/p.go --\npackage p\nvar _ = min(1, 2)\n{fast}", "least")
-    == "it would have to reach outside the module, to the built-in function min, because the name at p/p.go:3:9 stands for both"
+    == "it would have to reach outside the module, to the built-in function min, because the name at p/p.go:2:9 stands for both"
+}
 
-  // Here, no use means both.
-  own = file_for("fast.go", constraint, "func «#»(a, b int) int \{ return ‹#›(b, a) }")
+// A package that uses cgo can't take a built-in name at all.
+test "a built-in name can be given up or taken if no use means both" {
+  own = file_for(
+    "fast.go",
+    each("linux", "!purego"),
+    "func «#»(a, b int) int \{ return ‹#›(b, a) }",
+  )
   (from, to) = each(("min", "least"), ("least", "min"))
   expect_renamed("-- p/p.go --\npackage p\nvar _ = max(1, 2)\n{own.replace("#", from)}", to)
 }

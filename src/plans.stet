@@ -150,7 +150,7 @@ pub fn Plan.confirm(
   offsets = chosen_offsets(before, rename, doc_places)
   files = renamed_files(before.files, offsets, rename)
   require_left_alone(before, files)
-  after = Program.of(files, goroot, request.with_docs, before.left_out)
+  after = Program.of(files, goroot, request.with_docs, before.left_out, before.survey.builds)
   if after.survey.problems.first_where(found => is_new(found, before.survey)) is some(problem) {
     fail Refusal { reason: "the module would no longer compile: {after.describe_problem(problem)}" }
   }
@@ -163,7 +163,13 @@ pub fn Plan.confirm(
 // What Go would report after the rename, if no comment or example followed it.
 pub fn preview(before: Program, rename: Rename, goroot: grants.Readable) -> Survey {
   files = renamed_files(before.files, chosen_offsets(before, rename, []), rename)
-  Survey.of(files, goroot, with_docs: true, left_out: before.left_out.keys())
+  Survey.of(
+    files,
+    goroot,
+    with_docs: true,
+    left_out: before.left_out.keys(),
+    builds: before.survey.builds,
+  )
 }
 
 fn require_left_alone(before: Program, renamed: [Source]) {

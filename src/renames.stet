@@ -1,7 +1,9 @@
 // A rename that's being considered, and the ways in which one can be refused.
 import grants
 import ./sources { Source }
-import ./survey { Compilation, Declaration, DeclarationId, Go, Place, Problem, Survey, Use, Word }
+import ./survey {
+  Build, Compilation, Declaration, DeclarationId, Go, Place, Problem, Survey, Use, Word,
+}
 
 // Why a rename can't be made, in words for the developer.
 pub data Refusal { reason: Text }
@@ -18,16 +20,17 @@ pub fn Program.of(
   goroot: grants.Readable,
   with_docs: Bool = false,
   take left_out: Map<Size, Problem> = Map(),
+  builds: [Build] = [],
 ) -> Program {
   claim if succeeds {
     result.files == files
       and result.left_out == left_out
-      and any Go.survey(asked, _, asked_for_docs, _) returned answer {
+      and any Go.survey(asked, _, asked_for_docs, _, _) returned answer {
         asked == files and asked_for_docs == with_docs and answer == :ok(result.survey)
       }
   }
 
-  survey = Survey.of(files, goroot, with_docs, left_out.keys())
+  survey = Survey.of(files, goroot, with_docs, left_out.keys(), builds)
   Program { files, survey, left_out }
 }
 

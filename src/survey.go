@@ -8,6 +8,7 @@ import (
 	"go/ast"
 	"go/token"
 	"go/types"
+	"iter"
 	"maps"
 	"path"
 	"slices"
@@ -38,7 +39,7 @@ func IsProse(line string, endsExample bool) bool {
 // The loader keeps the standard library between calls, so only one runs at a time.
 var loading sync.Mutex
 
-func SurveyOf(_ context.Context, files []Source, goroot string, withDocs bool, leftOut []int) Survey {
+func SurveyOf(_ context.Context, files []Source, goroot string, withDocs bool, leftOut []int, builds []Build) Survey {
 	loading.Lock()
 	defer loading.Unlock()
 
@@ -78,7 +79,8 @@ func SurveyOf(_ context.Context, files []Source, goroot string, withDocs bool, l
 	}
 
 	index := godoc.NewIndex()
-	for build := range module.Builds() {
+	for build := range buildsToTry(module, builds) {
+		s.Builds = append(s.Builds, Build{build.OS, build.Arch, build.Flipped})
 		var otherBuild *string
 		if label := build.String(); build != loader.Host {
 			otherBuild = &label
@@ -112,6 +114,18 @@ func SurveyOf(_ context.Context, files []Source, goroot string, withDocs bool, l
 		}
 	}
 	return s.Survey
+}
+
+func buildsToTry(module *loader.Module, given []Build) iter.Seq[loader.Build] {
+	if len(given) == 0 {
+		return module.Builds()
+	}
+
+	var builds []loader.Build
+	for _, build := range given {
+		builds = append(builds, loader.Build{OS: build.System, Arch: build.Processor, Flipped: build.Flipped})
+	}
+	return slices.Values(builds)
 }
 
 // A surveyor fills in a Survey, and remembers the ids that it has given out.

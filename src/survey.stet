@@ -163,7 +163,11 @@ pub data Compilation {
 // The first error in a package that doesn't compile.
 pub data Problem { place: Place, message: Text, compilation: Compilation }
 
+// A platform, and the tags that are the opposite of their defaults.
+pub data Build { system: Text, processor: Text, flipped: Text }
+
 pub data Survey {
+  builds: List<Build>,       // those that were tried, in order
   packages: List<Package?>,  // for each file, the package that it was checked in
   // For each Go file, the import path of its folder. It's none for a program that stands alone.
   import_paths: List<Text?>,
@@ -196,12 +200,14 @@ pub port Go {
 
   // The first file is go.mod. `goroot` is the Go installation that has the standard library.
   // The files that are `left_out` are still compiled for their problems, but all of their words are
-  // reported as unchecked.
+  // reported as unchecked. It chooses the builds unless some are given, as they have to be if two
+  // surveys will be compared, because the choice depends on names.
   survey(
     files: [Source],
     goroot: grants.Readable,
     with_docs: Bool,
     left_out: [Size],
+    builds: [Build],
   ) readonly within forever -> Survey
 }
 
@@ -210,8 +216,9 @@ pub fn Survey.of(
   goroot: grants.Readable,
   with_docs: Bool = false,
   left_out: [Size] = [],
+  builds: [Build] = [],
 ) -> Survey {
-  :ok(survey) = Go.survey(files, goroot, with_docs, left_out) else fail NoAnswer {}
+  :ok(survey) = Go.survey(files, goroot, with_docs, left_out, builds) else fail NoAnswer {}
   survey
 }
 

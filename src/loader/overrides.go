@@ -10,8 +10,9 @@ import (
 
 // A family is the optional files that decide what the members of one struct are. Where a build lacks
 // one of them, a name can fall through to an embedded type, so it matters which ones are missing.
+// The files of a package that declare a built-in name, such as min, are a family too.
 type family struct {
-	homes       []*File // Those that declare the struct, in any build.
+	homes       []*File // Those that declare the struct in any build, or else the package's.
 	files       []*File
 	hasOverride bool // Whether one of the files has a member that could hide another.
 }
@@ -36,9 +37,19 @@ func (m *Module) findFamilies(pkg *Package) {
 			pos, key = named.Obj().Pos(), pkg.Path+"."+named.Obj().Name()
 		}
 
-		found := m.familyOf(key)
-		found.homes = appendNew(found.homes, m.fileAt(pos))
+		found, home := m.familyOf(key), m.fileAt(pos)
+		if found.homes = appendNew(found.homes, home); m.optional[home] {
+			found.files = appendNew(found.files, home)
+		}
 		m.addMembers(found, t, false, map[types.Type]bool{})
+	}
+
+	for _, name := range types.Universe.Names() {
+		if own := pkg.Types.Scope().Lookup(name); own != nil && m.optional[m.fileAt(own.Pos())] {
+			found := m.familyOf(name + " in " + pkg.Path)
+			found.files, found.hasOverride = appendNew(found.files, m.fileAt(own.Pos())), true
+			found.homes = appendNew(found.homes, pkg.Files...)
+		}
 	}
 }
 
@@ -97,11 +108,13 @@ func embeddedIn(t types.Type) (embedded []types.Type) {
 	return embedded
 }
 
-func appendNew(files []*File, file *File) []*File {
-	if slices.Contains(files, file) {
-		return files
+func appendNew(files []*File, more ...*File) []*File {
+	for _, file := range more {
+		if !slices.Contains(files, file) {
+			files = append(files, file)
+		}
 	}
-	return append(files, file)
+	return files
 }
 
 // It's nil for a position in the standard library.
@@ -115,28 +128,23 @@ type split struct {
 
 // splits returns each choice that a platform and the tags of one file can make.
 func (f *family) splits() (splits []split) {
-	files := slices.Clone(f.files)
-	for _, home := range f.homes {
-		files = appendNew(files, home)
-	}
-
 	positions, seen := map[string]int{}, map[Build]bool{}
-	for _, file := range files {
+	for _, file := range f.files {
 		for b := range file.variants() {
 			if seen[b] || !slices.ContainsFunc(f.homes, b.includes) {
 				continue
 			}
 			seen[b] = true
 
-			choice := make([]byte, len(files))
-			for i, other := range files {
+			choice := make([]byte, len(f.files))
+			for i, other := range f.files {
 				if b.includes(other) {
 					choice[i] = 1
 				}
 			}
 			if _, ok := positions[string(choice)]; !ok {
 				positions[string(choice)] = len(splits)
-				splits = append(splits, b.split(files))
+				splits = append(splits, b.split(f.files))
 			}
 			found := &splits[positions[string(choice)]]
 			found.builds = append(found.builds, b)
