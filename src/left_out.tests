@@ -206,3 +206,42 @@ test "the other refusals stay" {
   expect refusal_of("var «x», y int\n{broken}", "y", skips_broken: true)
     == "variable x (a.go:2:5) would clash with variable y (a.go:2:8)"
 }
+
+const marshaler = `
+  -- a/a.go --
+  package a
+  type T struct{}
+  func (T) MarshalJSON() ([]byte, error) { return []byte("1"), nil }
+  func (T) Weight() int { return 1 }
+  -- main/main.go --
+  package main
+  import ("encoding/json"; "m/a"; "m/wip")
+  func main() { b, _ := json.Marshal(a.T{}); println(string(b), wip.Count) }
+  `
+
+test "a method keeps its name if only a left-out file imports the package that asks for it" {
+  example = "{marshaler}\n{broken}"
+  expect refusal_of(example.replace("MarshalJSON", "«MarshalJSON»"), "Encode", skips_broken: true)
+    == "it would have to reach outside the module, to method MarshalJSON of package encoding/json, because a.T implements json.Marshaler"
+
+  expect skipping_broken(example.replace("Weight", "«Weight»"), "Volume").has("{wip}.")
+}
+
+const sortable = `
+  type T struct{}
+  func (T) «Len»() int { return 0 }
+  func (T) Less(i, j int) bool { return false }
+  func (T) Swap(i, j int) {}
+  `
+
+test "a method keeps its name if a left-out test could need it for an interface" {
+  tests = `
+    -- a_test.go --
+    package m_test
+    import ("m"; "sort")
+    func sorted() { sort.Sort(m.T{}); gone() }
+    `
+
+  expect refusal_of("{sortable}\n{tests}", "Size", skips_broken: true)
+    == "it would have to reach outside the module, to method Len of package sort, because m.T implements sort.Interface, which code that can't be checked may rely on"
+}
