@@ -19,6 +19,7 @@ pub spec fn keeps_pair(survey: Survey, set: Set<DeclarationId>, pair: Pair) -> B
     and pair.type_id != pair.interface
     and ((owner.is_in_module and interface.is_in_module)
       or (interface.is_asserted and not owner.is_interface)
+      or (owner.is_in_module and interface.takes_unchecked)
       or (owner.is_interface and owner.embedded.has(pair.interface)))
 
   if is_tied and implementation(View.before(survey), pair) returns some(methods) {

@@ -228,7 +228,6 @@ test "a method keeps its name if only a left-out file imports the package that a
 }
 
 const sortable = `
-  type T struct{}
   func (T) «Len»() int { return 0 }
   func (T) Less(i, j int) bool { return false }
   func (T) Swap(i, j int) {}
@@ -242,6 +241,85 @@ test "a method keeps its name if a left-out test could need it for an interface"
     func sorted() { sort.Sort(m.T{}); gone() }
     `
 
-  expect refusal_of("{sortable}\n{tests}", "Size", skips_broken: true)
+  expect refusal_of("type T struct\{}\n{sortable}\n{tests}", "Size", skips_broken: true)
     == "it would have to reach outside the module, to method Len of package sort, because m.T implements sort.Interface, which code that can't be checked may rely on"
+}
+
+const vendored = `
+  -- vendor/lib/lib.go --
+  package lib
+  import ("deep"; "io")
+  type Writer = io.Writer
+  func Ask(x any) { _ = x.(interface{ Start() }); deep.Ask(x) }
+  func Run(interface{ Run() }) {}
+  -- vendor/deep/deep.go --
+  package deep
+  func Ask(x any) { _ = x.(interface{ Stop() }) }
+  `
+
+test "what's refused because of an import still is when the importer is left out" {
+  set_time_limit(120s)
+  (path, code, methods, name) = each(
+    ("fmt", "fmt.Sprint(m.T\{})", `func (T) «String»() string { return "" }`, "Text"),
+    ("fmt", "fmt.Sprint(m.T\{})", `func (T) «Text»() string { return "" }`, "String"),
+    ("io", "io.Copy(m.T\{})", `func (T) «Write»([]byte) {}`, "Put"),
+    ("io", "io.Copy(m.T\{}.I)", `type I interface{ «Write»([]byte) }`, "Put"),
+    ("io", "io.Copy(m.T\{})", `func (Inner) Write([]byte) {}; func (T) «Put»() {}`, "Write"),
+    ("lib", "lib.Ask(m.T\{})", each(`func (T) «Start»() {}`, `func (*Inner) «Stop»() {}`), "Go"),
+    ("lib", "lib.Run(m.T\{})", `func (Inner) «Run»() {}`, "Go"),
+    ("lib", "_ = lib.Writer(m.T\{})", `func (T) «Write»([]byte) {}`, "Put"),
+  )
+
+  // Each file has a # where it can be broken, and what breaks it.
+  imports = "import (\"m\"; \"{path}\")"
+  (start, fault) = each(
+    ("p/p.go --\npackage p\n#\n{imports}", `import _ "lost"`),
+    ("p/p.go --\npackage p\n#\n{imports}", "func early( \{"),
+    ("p/p_plan9.go --\npackage p\n{imports}", ""),
+    ("p/p_test.go --\npackage p_test\n{imports}", ""),
+    ("a_test.go --\npackage m_test\n{imports}\n#", "var _ = missing"),
+  )
+
+  fields = if methods.starts_with("type I") { "I I" } else { "Inner" }
+  example = """
+    type T struct\{ {fields} }; type Inner int
+    {methods}
+    -- {start}
+    func use() \{ {code} }
+    -- p/other.go --
+    package p
+    @
+    {vendored}
+    """
+
+  mended = example.replace("#", "").replace("@", "")
+  expect refusal_of(mended, name)?.contains("doesn't compile") == false
+
+  left_out = example.replace("#", fault).replace("@", if fault == "" { "var _ = gone" } else { "" })
+  expect refusal_of(left_out, name, skips_broken: true) is not none
+}
+
+test "a vendored package's interfaces count even if it's broken" {
+  package = each("lib", "deep")
+  library = "{vendored}\n-- vendor/{package}/wip.go --\npackage {package}\nvar _ = missing"
+  example = "type T int\nfunc (T) «{each("Start", "Stop", "Run")}»() \{}\n{library}"
+  refusal =
+    refusal_of("{example}\n-- p/p.go --\npackage p\nimport _ \"lib\"", "Go", skips_broken: true)
+  expect refusal?.starts_with("it would have to reach outside the module") == true
+}
+
+test "a left-out file's imports are in the way of no other method" {
+  (path, methods) = each(
+    ("sort", `func (T) «Len»() int { return 0 }`),
+    ("sort", "{sortable.replace("«Len»", "Len")}\nfunc (T) «Weight»() \{}"),
+    ("io", `func (T) «Write»(string) {}`),
+    ("io", `type I interface{ «Name»() string }`),
+    ("fmt", `func (T) «Write»([]byte) {}`),
+    ("near", `func (T) «Write»([]byte) {}`),
+  )
+
+  near = "-- vendor/near/near.go --\npackage near\nimport _ \"io\""
+  importer = "-- wip/b.go --\npackage wip\nimport _ \"{path}\""
+  expect skipping_broken("type T int\n{methods}\n{broken}\n{importer}\n{near}", "Other")
+    == ["reflection, as in JSON and templates, may know it by its old name.", "{wip}."]
 }
