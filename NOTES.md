@@ -1,7 +1,7 @@
 # Notes
 
 ## Rules that must always hold
-1. After a rename, every use refers to the same declaration as before.
+1. After a rename, every use refers to the same declaration as before, whether or not the build has its override.
 2. Only the chosen identifiers change, byte for byte. --docs adds only the old name becoming the new in their own comments, in links and in examples' names.
 3. Methods that are tied by an interface are renamed together or not at all, and so are a declaration's versions for different builds.
 4. A name that another package of the module uses is never made private, even if that's a demo in a skipped folder.
@@ -13,6 +13,7 @@
 10. With --docs, the program does just what it does after the plain rename, and every example that ran still runs, against the same expected output.
 11. A file that's left out is never in the patch, not even for a comment.
 12. On a module that compiles, --skip-broken changes nothing in the patch, the summary or the exit code.
+13. A patch never takes from a type a method that an imported interface needs, just because the importer is left out.
 
 ## Other rules
 What changes together:
@@ -56,6 +57,8 @@ With --skip-broken, what's left out:
 - Only this machine's build decides. A file for another platform that imports a broken package is just one that doesn't compile there.
 - Each such folder gets one warning, with its first error. For an import of a left-out package, that error names the package. The top folder is called `.`.
 - A position in a left-out file is refused with the same error.
+- The outside packages that left-out files import count as if those files compiled, and so does all that they import. That includes a vendored one that's broken, apart from its files that don't parse.
+- A type of the module also keeps the methods that it needs for any interface of an outside package that a left-out file itself imports, even if nothing uses it as one. An alias counts as its package's interface.
 - What a left-out file uses isn't renamed, since that use couldn't follow. So one stale test stops the rename of whatever its folder's tests name.
 
 What's accepted with a warning about reflection:

@@ -98,11 +98,19 @@ pub fn Candidates.of(view: View, names: [Str]) -> Candidates {
 // Whether the type has to go on implementing the interface, even if the compiler wouldn't mind.
 // Many types outside the module happen to fit a small interface, so those only count if code can
 // ask at run time. Where it assigns one to the other, the compiler objects when the plan is
-// confirmed.
+// confirmed, unless that code can't be checked.
 pub fn Pair.is_binding(self, shapes: [Shape]) -> Bool {
+  @is_always_binding(shapes) or @may_be_used_unchecked(shapes)
+}
+
+pub fn Pair.is_always_binding(self, shapes: [Shape]) -> Bool {
   (shapes[@type_id].is_in_module and shapes[@interface].is_in_module)
     or @can_be_asked(shapes)
     or @is_by_embedding(shapes)
+}
+
+fn Pair.may_be_used_unchecked(self, shapes: [Shape]) -> Bool {
+  shapes[@type_id].is_in_module and shapes[@interface].takes_unchecked
 }
 
 // An interface has the methods of those that it embeds, even if it declares them again.

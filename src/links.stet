@@ -332,7 +332,14 @@ pub fn Follower.explain(self, program: Program) -> Text {
   why = match @reason {
     :same_identifier(id) =>
       "the name at {program.at(program.survey.identifiers[id])} stands for both"
-    :implements(pair) => "{shapes[pair.type_id].name} implements {shapes[pair.interface].name}"
+    :implements(pair) => {
+      tie = "{shapes[pair.type_id].name} implements {shapes[pair.interface].name}"
+      if pair.is_always_binding(shapes) {
+        tie
+      } else {
+        "{tie}, which code that can't be checked may rely on"
+      }
+    }
     :same_fields(twins) => "{shapes[twins.a].name} has to match {shapes[twins.b].name}"
     :version_of(name) => "it's another build's version of {name.text}"
   }

@@ -55,6 +55,8 @@ func SurveyOf(_ context.Context, files []Source, goroot string, withDocs bool, l
 		firstFields:    map[int]token.Pos{},
 		demands:        map[loader.Demand]bool{},
 		hasTypesOf:     map[*loader.Package]bool{},
+
+		hasLeftOutImport: map[*loader.Package]bool{},
 	}
 	module, err := loader.NewModule(files[0].Bytes, goroot)
 	for _, file := range files[1:] {
@@ -73,9 +75,8 @@ func SurveyOf(_ context.Context, files []Source, goroot string, withDocs bool, l
 	id := s.shape(types.Universe.Lookup("error").Type())
 	s.Shapes[id].IsAsserted = true
 
-	isLeftOut := map[*loader.File]bool{}
 	for _, id := range leftOut {
-		isLeftOut[module.Files[id]] = true
+		module.Files[id].IsLeftOut = true
 	}
 
 	index := godoc.NewIndex()
@@ -86,16 +87,19 @@ func SurveyOf(_ context.Context, files []Source, goroot string, withDocs bool, l
 			otherBuild = &label
 		}
 
-		module.Check(build, func(pkg *loader.Package) {
+		leftOutImports := module.Check(build, func(pkg *loader.Package) {
 			if pkg.Error != nil {
 				s.addProblem(pkg.Error, Compilation{Package: pkg.Path, UnderTest: pkg.UnderTest, OtherBuild: otherBuild})
-			} else if pkg.IsInModule() && !slices.ContainsFunc(pkg.Files, func(f *loader.File) bool { return isLeftOut[f] }) {
+			} else if pkg.IsInModule() && !slices.ContainsFunc(pkg.Files, func(f *loader.File) bool { return f.IsLeftOut }) {
 				s.addPackage(pkg)
 				if withDocs {
 					index.Add(pkg)
 				}
 			}
 		})
+		for _, pkg := range leftOutImports {
+			s.addLeftOutImport(pkg)
+		}
 
 		// These would keep every build's packages in memory.
 		clear(s.scopeIds)
@@ -142,6 +146,8 @@ type surveyor struct {
 	firstFields    map[int]token.Pos // by the type id of each unnamed struct in the module
 	demands        map[loader.Demand]bool
 	hasTypesOf     map[*loader.Package]bool
+
+	hasLeftOutImport map[*loader.Package]bool // Builds for one platform share the standard library.
 }
 
 func (s *surveyor) addFile(file *loader.File, importPath string) {
@@ -473,6 +479,20 @@ func (s *surveyor) addTypes(pkg *loader.Package) {
 	}
 	for _, imported := range pkg.Imports {
 		s.addTypes(imported)
+	}
+}
+
+// Left-out code can't be checked, so it may use any of the interfaces of a package that it imports.
+func (s *surveyor) addLeftOutImport(pkg *loader.Package) {
+	if s.hasLeftOutImport[pkg] {
+		return
+	}
+	s.hasLeftOutImport[pkg] = true
+
+	s.addTypes(pkg)
+	for _, t := range pkg.Interfaces() {
+		id := s.shape(t)
+		s.Shapes[id].TakesUnchecked = true
 	}
 }
 

@@ -88,7 +88,7 @@ pub data Shape {
   is_exported: Bool,
   is_interface: Bool,
   is_in_module: Bool,
-  is_asserted: Bool,      // Whether a type assertion, a type switch or reflection may ask for it.
+  is_asserted: Bool,  // Whether a type assertion, a type switch or reflection may ask for it.
   // Whether code that can't be checked may use any of the module's types as this interface.
   takes_unchecked: Bool,
   members: List<Member>,  // Fields come first. An interface's include those that it embeds.

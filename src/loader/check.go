@@ -51,7 +51,9 @@ type checker struct {
 // Check type-checks the packages in a build, and visits each one after those that it imports. As in
 // the go command, a package that has tests is checked both without them and with them. One that has
 // compiled from the same files in an earlier build isn't visited again.
-func (m *Module) Check(build Build, visit func(*Package)) {
+//
+// It returns the outside packages that the build's left-out files import.
+func (m *Module) Check(build Build, visit func(*Package)) []*Package {
 	c := &checker{
 		module:       m,
 		build:        build,
@@ -82,6 +84,7 @@ func (m *Module) Check(build Build, visit func(*Package)) {
 	for _, path := range slices.Sorted(maps.Keys(tests)) {
 		c.checkTests(path, tests[path])
 	}
+	return c.leftOutImports()
 }
 
 func (c *checker) checkTests(path string, tests []*File) {

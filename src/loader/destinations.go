@@ -15,7 +15,7 @@ func destination(info *types.Info, value ast.Expr, parents []ast.Node) types.Typ
 			return parameterType(info.Types[parent.Fun], i)
 		}
 	case *ast.AssignStmt:
-		if i := slices.Index(parent.Rhs, value); i >= 0 {
+		if i := slices.Index(parent.Rhs, value); 0 <= i && i < len(parent.Lhs) {
 			return info.TypeOf(parent.Lhs[i])
 		}
 	case *ast.ValueSpec:
@@ -91,7 +91,7 @@ func literalType(t types.Type) types.Type {
 	return underlying(t)
 }
 
-// Types are missing or don't line up where they depend on C, and where the library has errors.
+// Types are missing or don't line up where they depend on C, and where an outside package has errors.
 func underlying(t types.Type) types.Type {
 	if t == nil {
 		return nil
@@ -100,7 +100,7 @@ func underlying(t types.Type) types.Type {
 }
 
 func typeAt(variables *types.Tuple, i int) types.Type {
-	if i >= variables.Len() {
+	if i < 0 || i >= variables.Len() {
 		return nil
 	}
 	return variables.At(i).Type()

@@ -42,24 +42,29 @@ func (l *library) find(path string) (*Package, error) {
 
 	pkg := &Package{Path: path, Types: types.NewPackage(path, "")}
 	l.packages[path] = pkg
-	pkg.Info = &types.Info{
+
+	// A GOROOT that's newer than go/types may have errors. If one matters, it shows up in the module.
+	pkg.checkLeniently(files, l.find, l.context.GOARCH)
+	return pkg, nil
+}
+
+// checkLeniently finds the types of a package outside the module, and ignores its errors.
+func (p *Package) checkLeniently(files []*ast.File, find func(string) (*Package, error), arch string) {
+	p.Info = &types.Info{
 		Types:     map[ast.Expr]types.TypeAndValue{},
 		Defs:      map[*ast.Ident]types.Object{},
 		Uses:      map[*ast.Ident]types.Object{},
 		Instances: map[*ast.Ident]types.Instance{},
 	}
 
-	// Errors are ignored, since a GOROOT that's newer than go/types may have some. If one matters,
-	// it shows up as an error in the module.
 	config := types.Config{
-		Importer: importer{pkg, l.find},
-		Sizes:    types.SizesFor("gc", l.context.GOARCH),
+		Importer: importer{p, find},
+		Sizes:    types.SizesFor("gc", arch),
 		Error:    func(error) {},
 	}
-	_ = types.NewChecker(&config, Files, pkg.Types, pkg.Info).Files(files)
-	pkg.findTypes(files)
-	pkg.Info = nil
-	return pkg, nil
+	_ = types.NewChecker(&config, Files, p.Types, p.Info).Files(files)
+	p.findTypes(files)
+	p.Info = nil
 }
 
 func (l *library) parse(path string) ([]*ast.File, error) {

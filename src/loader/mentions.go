@@ -35,20 +35,30 @@ func (m *Module) Mentions() iter.Seq2[*File, Word] {
 	}
 }
 
-// This goes by tokens, because go/parser drops the imports that follow some errors.
 func (f *File) importsAny(packages map[string]bool) bool {
-	isInImport, isInGroup := false, false
-	for kind, word := range f.scan() {
-		switch {
-		case kind.IsKeyword(), kind == token.RPAREN, kind == token.SEMICOLON && !isInGroup:
-			isInImport, isInGroup = kind == token.IMPORT, false
-		case kind == token.LPAREN:
-			isInGroup = true
-		case kind == token.STRING && isInImport:
-			if path, err := strconv.Unquote(word.Text); err == nil && packages[path] {
-				return true
-			}
+	for path := range f.scanImports() {
+		if packages[path] {
+			return true
 		}
 	}
 	return false
+}
+
+// This goes by tokens, because go/parser drops the imports that follow some errors.
+func (f *File) scanImports() iter.Seq[string] {
+	return func(yield func(string) bool) {
+		isInImport, isInGroup := false, false
+		for kind, word := range f.scan() {
+			switch {
+			case kind.IsKeyword(), kind == token.RPAREN, kind == token.SEMICOLON && !isInGroup:
+				isInImport, isInGroup = kind == token.IMPORT, false
+			case kind == token.LPAREN:
+				isInGroup = true
+			case kind == token.STRING && isInImport:
+				if path, err := strconv.Unquote(word.Text); err == nil && !yield(path) {
+					return
+				}
+			}
+		}
+	}
 }

@@ -38,6 +38,7 @@ type File struct {
 	Tokens *token.File
 	broken *Error
 
+	IsLeftOut bool
 	isSkipped bool
 	isInBuild map[Build]bool
 	ownBuilds []Build
