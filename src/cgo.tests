@@ -12,3 +12,40 @@ test "a parameter can't be called C where cgo would take its fields for C's" {
   expect refusal_of(example, "C")
     == "variable p (a.go:5:11) can't be called C, because cgo takes every C.x in its file for C's own"
 }
+
+test "C is refused for just what a function or a signature declares, in just cgo's files" {
+  (code, is_refused) = each(
+    (`func f() { «x» := 1; _ = ‹x› }`, true),
+    (`func f() { const «x» = 1 }`, true),
+    (`func f() { type ‹x› int; _ = struct{ «x» }{} }`, true),
+    (`func f() { type T[«x» any] int }`, true),
+    (`func f(y any) { switch «x» := y.(type) { default: _ = ‹x› } }`, true),
+    (`func f() («x» int) { return }`, true),
+    (`func f[«x» any]() {}`, true),
+    (`type T int; func («x» T) f() {}`, true),
+    (`type T[P any] int; func (T[«x»]) f() {}`, true),
+    (`var f = func() { var «x» int; _ = ‹x› }`, true),
+    (`type F func(«x» int)`, true),
+    (`type I interface{ f(«x» int) }`, true),
+    (`type T[«x» any] []‹x›`, false),
+    (`type T int; func (T) «x»() {}`, false),
+    (`func f(interface{ «x»() }) {}`, false),
+    (`func f(s struct{ «x» int }) { _ = s.‹x› }`, false),
+    (`func f() { «x»: for { break ‹x› } }`, false),
+  )
+
+  refusal = refusal_of("import \"C\"\n{code}", "C")
+  expect (refusal is not none) == is_refused
+  expect not is_refused or refusal?.contains("can't be called C") == true
+  expect_renamed("{code}\n-- c.go --\npackage m\nimport \"C\"", "C")
+}
+
+test "no rename changes which selectors cgo takes for its own" {
+  example = each(
+    `type point struct{ x int }; func show(«C» point) { println(C.x) }`,
+    `type point struct{ «x» int }; func show(C point) { println(C.x) }`,
+  )
+
+  expect refusal_of("import \"C\"\n{example}", "y") is not none
+  expect_renamed("import \"C\"\nfunc show(«C» int) \{ println(‹C›) }", "y")
+}
