@@ -78,6 +78,7 @@ What's refused:
 - A name that would change whether a function is `init`, `main`, a test, a benchmark, a fuzz test or an example.
 - An old name that's in assembly, a file that it includes, `//go:linkname` or `//export`. The same goes for the new name of a package-level declaration.
 - In a package that uses cgo, a package-level name that cgo's own code may need: a built-in one, `syscall`, `unsafe`, `runtime_throw`, or one that begins with `_C`, `_cgo` or `__cgo`.
+- In a file that imports "C", the name `C` for anything that's declared inside a function or a signature, apart from fields, methods and labels. A local that's called `C` there keeps its name if it comes before a dot, since cgo takes that for C's own.
 - A field of a named struct that's only converted to another through a type parameter. The other's field doesn't follow, so the module wouldn't compile.
 - An old or new name in code that can't be type-checked, if it could refer to the declaration from there. That's a file that's left out or compiles in none of the builds tried, an expression that depends on C's types, or vendored code that depends on the module.
 - In a left-out file of another folder, a word only counts for a package-level name if it could be imported. It has to follow the name of one of the module's packages or one given to an import, or else have no qualifier in a file with a dot import. For an exported field or method, any word counts.

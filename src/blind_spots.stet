@@ -42,6 +42,7 @@ pub fn obstacle(program: Program, rename: Rename) -> Text? {
     else in_code(program, rename, rename.to)
     else for_linker(program, rename)
     else for_cgo(program, rename)
+    else local_named_c(program, rename)
 }
 
 fn in_code(program: Program, rename: Rename, name: Name) -> Text? {
@@ -93,6 +94,20 @@ fn for_cgo(program: Program, rename: Rename) -> Text? {
   })
 
   "{program.describe(id)} can't be called {name}, which the code that cgo adds to its package may need"
+}
+
+// A local hides the import from the type checker, but not from cgo.
+fn local_named_c(program: Program, rename: Rename) -> Text? {
+  if rename.to.text != "C" { return none }
+  id = try rename.chosen.keys().first_where(chosen => {
+    declaration = program.survey.declarations[chosen]
+    declaration.is_local()
+      and declaration.kind != :label
+      and declaration.origin is :identifier(identifier)
+      and program.survey.in_cgo_functions.has(identifier)
+  })
+
+  "{program.describe(id)} can't be called C, because cgo takes every C.x in its file for C's own"
 }
 
 // Assembly joins names with an underscore, as in Point_x and const_limit.

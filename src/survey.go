@@ -161,12 +161,25 @@ func (s *surveyor) addFile(file *loader.File, importPath string) {
 		return
 	}
 
-	for node := range ast.Preorder(file.Syntax) {
+	usesCgo := file.UsesCgo()
+	ast.PreorderStack(file.Syntax, nil, func(node ast.Node, parents []ast.Node) bool {
 		if ident, ok := node.(*ast.Ident); ok && ident.Pos().IsValid() {
+			if usesCgo && slices.ContainsFunc(parents, isFunction) {
+				s.InCgoFunctions = append(s.InCgoFunctions, len(s.Identifiers))
+			}
 			s.identifierIds[ident.Pos()] = len(s.Identifiers)
 			s.Identifiers = append(s.Identifiers, s.place(ident.Pos()))
 		}
+		return true
+	})
+}
+
+func isFunction(node ast.Node) bool {
+	switch node.(type) {
+	case *ast.FuncDecl, *ast.FuncLit, *ast.FuncType:
+		return true
 	}
+	return false
 }
 
 func (s *surveyor) place(pos token.Pos) Place {
@@ -186,7 +199,7 @@ func (s *surveyor) addPackage(pkg *loader.Package) {
 	s.addTypes(pkg)
 	for _, file := range pkg.Files {
 		s.Packages[s.fileIds[file.Tokens]] = &Package{Path: pkg.Path, Name: pkg.Types.Name()}
-		s.addUses(file.Syntax, pkg.Info)
+		s.addUses(file, pkg.Info)
 	}
 	s.addVersions(pkg)
 	for _, t := range pkg.Structs {
@@ -333,9 +346,9 @@ type surroundings struct {
 	labels *types.Scope
 }
 
-func (s *surveyor) addUses(file *ast.File, info *types.Info) {
+func (s *surveyor) addUses(file *loader.File, info *types.Info) {
 	around := []surroundings{{}} // It has one entry for each of a node's parents, after this one.
-	ast.PreorderStack(file, nil, func(node ast.Node, parents []ast.Node) bool {
+	ast.PreorderStack(file.Syntax, nil, func(node ast.Node, parents []ast.Node) bool {
 		here := s.enter(node, around[len(parents)], info)
 		around = append(around[:len(parents)+1], here)
 
@@ -349,6 +362,11 @@ func (s *surveyor) addUses(file *ast.File, info *types.Info) {
 					break
 				}
 				s.addUse(node, object, s.lookup(node, parents[len(parents)-1], here, info))
+			}
+		case *ast.SelectorExpr:
+			// cgo takes C.x for its own even where the type checker finds a local that's called C.
+			if left, ok := node.X.(*ast.Ident); ok && left.Name == "C" && info.Selections[node] != nil {
+				return !file.UsesCgo()
 			}
 		case *ast.TypeSwitchStmt:
 			// In `switch x := y.(type)`, each clause declares its own x, at the same position.

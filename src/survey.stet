@@ -184,6 +184,8 @@ pub data Survey {
   types: List<Type>,                     // those structs, and all of their parts
   unchecked_words: List<UncheckedWord>,
   linker_words: List<Word>,  // names in assembly, its headers, //go:linkname and //export
+  // The identifiers inside a function or a signature, in the files that import "C".
+  in_cgo_functions: List<IdentifierId>,
   // Each exported name's first place in each skipped file that imports a package of the module.
   mentions: List<Word>,
   problems: List<Problem>,

@@ -170,7 +170,7 @@ func (f *File) builds() []Build {
 // The builds that flip no tags but a file's own, whether or not they include it.
 func (f *File) variants() iter.Seq[Build] {
 	tags := slices.DeleteFunc(f.tags(), isPlatformTag)
-	if f.usesCgo() && !slices.Contains(tags, "cgo") {
+	if f.UsesCgo() && !slices.Contains(tags, "cgo") {
 		tags = append(tags, "cgo")
 	}
 	tags = tags[:min(len(tags), maxFlippedTags)]
@@ -248,7 +248,7 @@ func (b Build) includes(file *File) bool {
 }
 
 func (b Build) matches(file *File) bool {
-	if file.Syntax == nil || (file.usesCgo() && slices.Contains(b.flippedTags(), "cgo")) {
+	if file.Syntax == nil || (file.UsesCgo() && slices.Contains(b.flippedTags(), "cgo")) {
 		return false
 	}
 

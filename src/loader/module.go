@@ -58,7 +58,7 @@ func (f *File) imports() (paths []string) {
 	return paths
 }
 
-func (f *File) usesCgo() bool { return slices.Contains(f.imports(), "C") }
+func (f *File) UsesCgo() bool { return slices.Contains(f.imports(), "C") }
 
 type Error struct {
 	Pos     token.Pos

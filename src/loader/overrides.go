@@ -18,7 +18,7 @@ type family struct {
 }
 
 // Whether some builds lack it. cgo's files aren't conditional, as any platform may have them.
-func (f *File) isOptional() bool { return f.isConditional() || !f.IsVendored() && f.usesCgo() }
+func (f *File) isOptional() bool { return f.isConditional() || !f.IsVendored() && f.UsesCgo() }
 
 // findFamilies adds to them from a package that has just been checked.
 func (m *Module) findFamilies(pkg *Package) {

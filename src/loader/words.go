@@ -36,7 +36,7 @@ func (f *File) CodeWords() iter.Seq2[Word, string] {
 			return
 		}
 
-		usesCgo := f.usesCgo()
+		usesCgo := f.UsesCgo()
 		var last [3]string // The tokens before this one, in order.
 		for kind, word := range f.scan() {
 			text := word.Text
