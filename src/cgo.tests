@@ -1,5 +1,5 @@
 // Tests of files that import "C", and of types that are declared as C's.
-import ./examples { expect_renamed, refusal_of }
+import ./examples { expect_renamed, refusal_of, skipping_broken, summary_of }
 
 test "a parameter can't be called C where cgo would take its fields for C's" {
   example = `
@@ -48,4 +48,28 @@ test "no rename changes which selectors cgo takes for its own" {
 
   expect refusal_of("import \"C\"\n{example}", "y") is not none
   expect_renamed("import \"C\"\nfunc show(«C» int) \{ println(‹C›) }", "y")
+}
+
+test "a module that uses a type declared as C's isn't called broken" {
+  example = `
+    -- a/a.go --
+    package a
+    func «Sum»() int { return 1 }
+    -- c/c.go --
+    package c
+    // struct p { int x; };
+    import "C"
+    import "m/a"
+    type Mode C.int
+    type P C.struct_p
+    var first Mode = 0
+    func Number(m Mode) int { return int(m + 1) }
+    func X(p *P) int { return int(p.x) }
+    var One = a.‹Sum›()
+    `
+
+  expect_renamed(example, "Total")
+  expect skipping_broken(example, "Total").is_empty()
+  expect summary_of(example, "Total")
+    == ["Renames function Sum (a/a.go:2:6) to Total: 2 identifiers in 2 files."]
 }
