@@ -87,6 +87,7 @@ Which files are read:
 - Those that `go build ./...` looks at, with tests. So testdata, nested modules and names that begin with `.` or `_` aren't compiled or changed, and can't be imported. Any other source file that's a symbolic link is an error.
 - The skipped Go files, under testdata or a name that begins with `_`, are only searched for mentions. One that's unreadable or a symbolic link is passed over in silence, and a broken one is searched like any other. Nested modules and names that begin with `.` stay unread.
 - A skipped file mentions an exported package-level name, field or method if it imports any package of the module, and has that name as a whole word outside comments and strings. A package in a skipped folder counts as the module's, and a vendored one doesn't.
+- An expression that depends on C's types is no error, even if cgo would reject it. That includes a type such as `type Mode C.int`, in any package. Other errors there still count.
 - Unlike the go command, it also reads the folders in go.mod's `ignore` lines, and a vendor folder that isn't at the top. They have to compile.
 - A file for another platform or tag is checked in a build that includes it, and on a second system if it doesn't compile there. It's also checked together with each such file in its package or one that it depends on, if a platform and the tags of one of the two allow that. One with the tag `ignore` is a program by itself.
 - A file that can see an override is also checked with each choice of the files that give that struct its members, or that declare that built-in name, if a platform and one file's tags allow it. `import "C"` counts as the tag `cgo`.

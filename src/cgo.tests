@@ -176,6 +176,8 @@ test "any other error still counts, before or after one that depends on C's type
     (`var _ string = m.Number()`, "cannot use m.Number()"),
     (`_ = m.Number() + "a"`, "m.Number() + \"a\""),
     (`_ = s[n:].X`, "s[n:].X undefined"),
+    (`_ = Modes{}.X`, "Modes\{}.X undefined"),
+    (`_ = Modes{} + 1`, "Modes"),
     (`Take()`, "not enough arguments"),
     (`m.Number(m)`, "too many arguments"),
     (`m, p, n = Pair()`, "assignment mismatch"),

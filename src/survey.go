@@ -374,7 +374,7 @@ func (s *surveyor) addUses(file *loader.File, info *types.Info) {
 				s.addUse(assign.Lhs[0].(*ast.Ident), info.Implicits[node.Body.List[0]], LookupDirect{})
 			}
 		case *ast.CallExpr:
-			if info.Types[node.Fun].IsType() && info.TypeOf(node.Args[0]) != nil {
+			if info.Types[node.Fun].IsType() && len(node.Args) == 1 && info.TypeOf(node.Args[0]) != nil {
 				s.addConversion(info.TypeOf(node.Args[0]), info.TypeOf(node.Fun))
 			}
 		case *ast.LabeledStmt:

@@ -196,11 +196,22 @@ func (c *checker) check(pkg *Package) {
 		config.GoVersion = c.module.goVersion
 	}
 
+	// The checker has to go on past the errors that C's types cause, and only stops if it has no handler.
+	var found []types.Error
+	isNearC := c.module.isNearC(pkg.Files)
+	if isNearC {
+		config.Error = func(err error) { found = append(found, err.(types.Error)) }
+	}
+
 	if pkg.Error == nil {
 		var err error
 		pkg.isChecking = true
 		pkg.Types, err = config.Check(pkg.Path, Files, syntax, pkg.Info)
 		pkg.isChecking = false
+		if isNearC {
+			err = pkg.realError(found)
+		}
+
 		if err != nil {
 			pkg.Error = firstError(err, pkg)
 		} else if isNew {

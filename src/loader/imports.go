@@ -39,16 +39,19 @@ func (g graph[Node]) reach(nodes ...Node) map[Node]bool {
 	return reached
 }
 
+func (g graph[Node]) reversed() graph[Node] {
+	result := graph[Node]{}
+	for from, targets := range g {
+		for _, to := range targets {
+			result[to] = append(result[to], from)
+		}
+	}
+	return result
+}
+
 // Dependents returns the vendored files that could name something in the module, because their
 // packages import one of its own, directly or not.
 func (m *Module) Dependents() map[*File]bool {
-	importers := importGraph{}
-	for path, imports := range m.importGraph() {
-		for _, imported := range imports {
-			importers[imported] = append(importers[imported], path)
-		}
-	}
-
 	var own []string
 	for _, file := range m.Files {
 		if file.isImportable() && !file.IsVendored() {
@@ -56,7 +59,7 @@ func (m *Module) Dependents() map[*File]bool {
 		}
 	}
 
-	reached, dependents := importers.reach(own...), map[*File]bool{}
+	reached, dependents := m.importGraph().reversed().reach(own...), map[*File]bool{}
 	for _, file := range m.Files {
 		dependents[file] = file.IsVendored() && reached[m.ImportPath(file)]
 	}

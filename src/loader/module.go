@@ -26,6 +26,7 @@ type Module struct {
 	failed    map[fileInBuild]bool
 	byTokens  map[*token.File]*File // only the Go files that are compiled
 	optional  map[*File]bool
+	nearC     map[string]bool // "C", and the packages that import it, directly or not
 
 	families    []*family // in the order that they were found
 	familyByKey map[string]*family

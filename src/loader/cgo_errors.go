@@ -1,0 +1,200 @@
+package loader
+
+import (
+	"go/ast"
+	"go/token"
+	"go/types"
+	"reflect"
+	"regexp"
+	"slices"
+	"strings"
+)
+
+// go/types gives C's types no meaning, so it finds errors in some sound code that depends on them.
+// This file tells those from the rest.
+
+// Whether C's types could reach these files, through any chain of imports.
+func (m *Module) isNearC(files []*File) bool {
+	if m.nearC == nil {
+		m.nearC = m.importGraph().reversed().reach("C")
+	}
+	return slices.ContainsFunc(files, func(file *File) bool {
+		return slices.ContainsFunc(file.imports(), func(path string) bool { return m.nearC[path] })
+	})
+}
+
+// Whether it's one of C's types, or is declared as one. Either way, only its methods are known.
+func isFromC(t types.Type) bool { return t != nil && t.Underlying() == types.Typ[types.Invalid] }
+
+// Whether it's from C, or points to such a type or embeds one, at any depth.
+func leadsToC(t types.Type) bool {
+	if pointer, ok := underlying(t).(*types.Pointer); ok {
+		t = pointer.Elem()
+	}
+
+	seen := map[types.Type]bool{nil: true}
+	for waiting := []types.Type{t}; len(waiting) > 0; waiting = waiting[1:] {
+		if next := waiting[0]; isFromC(next) {
+			return true
+		} else if !seen[next] {
+			seen[next] = true
+			waiting = append(waiting, embeddedIn(next)...)
+		}
+	}
+	return false
+}
+
+type span struct{ start, end token.Pos }
+
+// go/types only offers this by reflection. If that stops working, the error just counts.
+func spanOf(err types.Error) span {
+	start, end := reflect.ValueOf(err).FieldByName("go116start"), reflect.ValueOf(err).FieldByName("go116end")
+	if !start.CanInt() || !end.CanInt() {
+		return span{}
+	}
+	return span{token.Pos(start.Int()), token.Pos(end.Int())}
+}
+
+// The errors that say an operand has the wrong type for what's done with it.
+var wrongOperand = regexp.MustCompile(`^(cannot (use|convert|range|index|slice|infer)|invalid (operation|argument|case|append|copy)|non-boolean|in call to)|undefined \(type |does not satisfy`)
+
+// realError returns the first error that doesn't depend on C's types, or nil if there's none.
+func (p *Package) realError(errors []types.Error) error {
+	if len(errors) == 0 {
+		return nil
+	}
+
+	bySpan := map[span][]int{}
+	for i, err := range errors {
+		bySpan[spanOf(err)] = append(bySpan[spanOf(err)], i)
+	}
+
+	// The checker gives up on an expression that depends on C, so it can miss a use or a panic there.
+	isExcused, isUsed, endsInPanic := make([]bool, len(errors)), map[token.Pos]bool{}, map[token.Pos]bool{}
+	hasUnused := slices.ContainsFunc(errors, isUnused)
+	for _, file := range p.Files {
+		ast.PreorderStack(file.Syntax, nil, func(node ast.Node, parents []ast.Node) bool {
+			value, ok := node.(ast.Expr)
+			if !ok {
+				return true
+			}
+
+			for _, i := range bySpan[span{value.Pos(), value.End()}] {
+				isExcused[i] = isExcused[i] || p.dependsOnC(errors[i].Msg, value, parents)
+			}
+			if ident, ok := value.(*ast.Ident); ok && hasUnused {
+				isUsed[p.missedUse(ident, parents)] = true
+			}
+			if body := p.missedPanic(value, parents); body != nil {
+				endsInPanic[body.Rbrace] = true
+			}
+			return true
+		})
+	}
+
+	for i, err := range errors {
+		isMissed := isUsed[err.Pos] && isUnused(err) || endsInPanic[err.Pos] && err.Msg == "missing return"
+		if !isExcused[i] && !isMissed {
+			return err
+		}
+	}
+	return nil
+}
+
+func isUnused(err types.Error) bool { return strings.Contains(err.Msg, " and not used") }
+
+func (p *Package) dependsOnC(message string, value ast.Expr, parents []ast.Node) bool {
+	if !wrongOperand.MatchString(message) || strings.Contains(message, "missing method") {
+		return false
+	}
+
+	// An expression that has no type is the operation that failed, and otherwise it's an operand.
+	from, parent := p.Info.TypeOf(value), parents[len(parents)-1]
+	if _, isSelected := parent.(*ast.SelectorExpr); from == nil && !isSelected {
+		return p.hasOperandFromC(value)
+	}
+
+	// Two types that have names are never assignable, whatever they're declared as.
+	if to := destination(p.Info, value, parents); to != nil && strings.HasPrefix(message, "cannot use") {
+		return (isFromC(from) || isFromC(to)) && !(hasName(from) && hasName(to))
+	}
+
+	if _, isCase := parent.(*ast.CaseClause); isCase {
+		parent = parents[len(parents)-3] // the switch
+	}
+	return leadsToC(from) || p.hasOperandFromC(parent)
+}
+
+// A map's key counts in an index. So do elements in a call, which may be append or a conversion.
+func (p *Package) hasOperandFromC(operation ast.Node) (found bool) {
+	_, isCall := operation.(*ast.CallExpr)
+	_, isIndex := operation.(*ast.IndexExpr)
+	ast.Inspect(operation, func(node ast.Node) bool {
+		if operand, ok := node.(ast.Expr); ok && node != operation {
+			t := p.Info.TypeOf(operand)
+			found = found || leadsToC(t) || (isCall || isIndex) && isFromC(keyType(t)) || isCall && isFromC(elementOf(t))
+		}
+		return node == operation
+	})
+	return found
+}
+
+func keyType(t types.Type) types.Type {
+	if table, ok := underlying(t).(*types.Map); ok {
+		return table.Key()
+	}
+	return nil
+}
+
+func elementOf(t types.Type) types.Type {
+	if container, ok := underlying(t).(interface{ Elem() types.Type }); ok {
+		return container.Elem()
+	}
+	return nil
+}
+
+func hasName(t types.Type) bool {
+	if basic, ok := types.Unalias(t).(*types.Basic); ok {
+		return !isFromC(basic) && basic.Info()&types.IsUntyped == 0
+	}
+	_, isNamed := types.Unalias(t).(*types.Named)
+	return isNamed
+}
+
+// If the checker never reached an identifier, this returns where its scope declares that name.
+func (p *Package) missedUse(ident *ast.Ident, parents []ast.Node) token.Pos {
+	if _, isDeclared := p.Info.Defs[ident]; isDeclared || p.Info.Uses[ident] != nil {
+		return token.NoPos
+	}
+	if selector, ok := parents[len(parents)-1].(*ast.SelectorExpr); ok && selector.Sel == ident {
+		return token.NoPos
+	}
+
+	if scope := p.Types.Scope().Innermost(ident.Pos()); scope != nil {
+		if _, object := scope.LookupParent(ident.Name, ident.Pos()); object != nil {
+			return object.Pos()
+		}
+	}
+	return token.NoPos
+}
+
+// If this is a call of panic that the checker gave up on, it returns the body of its function.
+func (p *Package) missedPanic(value ast.Expr, parents []ast.Node) *ast.BlockStmt {
+	call, ok := value.(*ast.CallExpr)
+	if !ok || p.Info.TypeOf(call) != nil {
+		return nil
+	}
+	if name, _ := ast.Unparen(call.Fun).(*ast.Ident); p.Info.Uses[name] != types.Universe.Lookup("panic") {
+		return nil
+	}
+
+	for _, parent := range slices.Backward(parents) {
+		switch function := parent.(type) {
+		case *ast.FuncLit:
+			return function.Body
+		case *ast.FuncDecl:
+			return function.Body
+		}
+	}
+	return nil
+}
