@@ -215,3 +215,25 @@ test "a field that another package fills by position stays exported, even if its
   expect refusal_of("{types}\n{user}", "x")?.starts_with("the module would no longer compile")
     == true
 }
+
+const sortable = `
+  func (list) «Len»() int { return 0 }
+  func (list) Less(i, j int) bool { return false }
+  func (list) Swap(i, j int) {}
+  `
+
+test "a type that's declared as C's keeps a method that it's used for" {
+  example = """
+    import "C"
+    import "sort"
+    type list C.int
+    {sortable}
+    func (list) Weight() \{}
+    func f() \{ var l list; sort.Sort(l); l.Weight() }
+    """
+
+  expect refusal_of(example, "Size")
+    == "it would have to reach outside the module, to method Len of package sort, because m.list implements sort.Interface, which code that can't be checked may rely on"
+
+  expect_renamed(example.replace("«Len»", "Len").replace("Weight", "«Weight»"), "Size")
+}
