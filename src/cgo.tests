@@ -237,3 +237,99 @@ test "a type that's declared as C's keeps a method that it's used for" {
 
   expect_renamed(example.replace("«Len»", "Len").replace("Weight", "«Weight»"), "Size")
 }
+
+// Each of these uses a list as a sort.Interface.
+const conversions = `
+  sort.Sort(l)
+  sort.Sort(&l)
+  sort.Sort((l))
+  sort.Sort(l + 1)
+  sort.Sort(list(3))
+  sort.Sort(First)
+  v := list(Raw()); sort.Sort(v)
+  sort.Sort(struct{ list }{l})
+  func(sort.Interface, ...any) {}(l, Raw())
+  func(int, ...sort.Interface) {}(Pair())
+  _ = sort.Interface(l)
+  var _ sort.Interface = l
+  _ = func() (int, sort.Interface) { return Pair() }
+  i = l
+  _, i = Pair()
+  i, _ = map[int]list{}[0]
+  _ = func() sort.Interface { return l }
+  _ = []sort.Interface{l}
+  _ = struct{ i sort.Interface }{i: list(1)}
+  _ = map[sort.Interface]int{l: 1}
+  _ = map[sort.Interface]int{}[l]
+  make(chan sort.Interface) <- l
+  _ = append([]sort.Interface{}, l)
+  _ = append([]sort.Interface{}, list(1))
+  delete(map[sort.Interface]int{}, list(1))
+  _ = i == l
+  _ = list(1) != i
+  switch i { case l: }
+  switch l { case i: }
+  for _, i = range []list{} {}
+  Sorted(l)
+  Sorted(list(1))
+  _ = Sorted[list]
+  var _ Box[list]
+  list(1).Use(list(2))
+  h := (*Holder)(C.f()); h.I = l
+  _ = any(list(1)).(sort.Interface)
+  `
+
+fn with_conversion(underlying: Str, statement: Str) -> Text {
+  """
+    import "C"
+    import "sort"
+    type list {underlying}
+    {sortable}
+    func (list) Use(sort.Interface) \{}
+    const First list = C.EOF
+    func Raw() C.int \{ return 1 }
+    func Pair() (int, list) \{ return 0, 0 }
+    func Sorted[T sort.Interface](T) \{}
+    type Box[T sort.Interface] []T
+    type Holder struct\{ I sort.Interface }
+    func f(l list, i sort.Interface) \{ {statement} }
+    """
+}
+
+test "however a value becomes an interface, C's types don't hide that it needs the methods" {
+  set_time_limit(120s)
+  example = with_conversion("C.int", each(conversions.lines()))
+  expect refusal_of(example, "Size")?.contains("implements sort.Interface") == true
+}
+
+test "nor do they for a Go type, in an expression that depends on C" {
+  statement = each(
+    `sort.Sort(First)`,
+    `v := list(C.f()); sort.Sort(v)`,
+    `func(sort.Interface, C.int) {}(l, C.EOF)`,
+    `Sorted(list(C.f()))`,
+  )
+
+  expect refusal_of(with_conversion("int", statement), "Size")
+      ?.contains("implements sort.Interface")
+    == true
+}
+
+test "a type that only happens to fit an interface can lose its method, even if it's C's" {
+  statement = each(
+    `_ = l + 1`,
+    `var other struct{ sort.Interface }; sort.Sort(other); sort.Sort(i)`,
+    `type mode C.int; var other struct{ mode; sort.Interface }; sort.Sort(other)`,
+    `var _ any = l; C.f(C.int(l), l + 1, (*C.int)(&l))`,
+    `_ = Holder{I: i}; l.Use(nil)`,
+  )
+
+  expect_renamed(with_conversion(each("C.int", "int"), statement), "Size")
+}
+
+test "a package that doesn't import \"C\" can need a method of C's type" {
+  user = "-- p/p.go --\npackage p\nimport (\"m\"; \"sort\")\nfunc f() \{ sort.Sort(m.New()) }"
+  example =
+    "import \"C\"\ntype list C.struct_list\n{sortable}\nfunc New() *list \{ return nil }\n{user}"
+  expect refusal_of(example, "Size")?.contains("m.list implements sort.Interface") == true
+}

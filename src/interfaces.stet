@@ -19,7 +19,8 @@ pub spec fn keeps_pair(survey: Survey, set: Set<DeclarationId>, pair: Pair) -> B
     and pair.type_id != pair.interface
     and ((owner.is_in_module and interface.is_in_module)
       or (interface.is_asserted and not owner.is_interface)
-      or (owner.is_in_module and interface.takes_unchecked)
+      or (owner.is_in_module and (interface.takes_unchecked or owner.goes_unchecked))
+      or owner.used_as.has(pair.interface)
       or (owner.is_interface and owner.embedded.has(pair.interface)))
 
   if is_tied and implementation(View.before(survey), pair) returns some(methods) {
