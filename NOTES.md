@@ -13,7 +13,7 @@
 10. With --docs, the program does just what it does after the plain rename, and every example that ran still runs, against the same expected output.
 11. A file that's left out is never in the patch, not even for a comment.
 12. On a module that compiles, --skip-broken changes nothing in the patch, the summary or the exit code.
-13. A patch never takes from a type a method that an imported interface needs, just because the importer is left out.
+13. A patch never takes from a type a method that an imported interface needs, just because the type comes from C or the importer is left out.
 
 ## Other rules
 What changes together:
@@ -70,6 +70,8 @@ What's refused:
 - A name that's declared outside the module or tied to one that is, and an import that has no name of its own.
 - The name that it already has, and `_`.
 - A method that a type needs for an interface that some code asks for at run time, by an assertion, a type switch or reflection, if that interface is outside the module. The same goes for such an interface in the module, if a type outside fits it. Whether a value ever gets there isn't considered, so `String` and `Close` are usually refused, and `Error` always is. Reflection counts where a pointer to the interface is passed, assigned, returned, sent or listed as an `any`.
+- A method that a type needs for an outside interface that it's used as, even if the type is declared as C's or the expression depends on C.
+- Where C hides the type of a value that becomes an interface, as in `sort.Sort(list(C.count()))`, a method that any type of the module needs for that interface. Where it hides the place that a value goes to, as in `p.x = v` or `p.f(v)`, a method that a type declared as C's, or one that embeds it, needs for any interface. That's unless the value's type is plainly Go's, or it's written `C.x` or `C.f(…)`.
 - A name that would make a type start to implement such an interface, stop implementing one of the module's, or implement any with a different method.
 - A name that would make two different unnamed structs of the module identical, if either is the type in an assertion or a type switch's case, or a part of it. That includes through an alias, a type argument or a method of the interface that's asked for. Otherwise it gets a warning. A type parameter matches any type, and structs in different builds are compared too. A named type stays distinct, and gets neither.
 - A name that would merge two methods of an interface.

@@ -111,7 +111,9 @@ pub fn Pair.is_always_binding(self, shapes: [Shape]) -> Bool {
 }
 
 fn Pair.may_be_used_unchecked(self, shapes: [Shape]) -> Bool {
-  shapes[@type_id].is_in_module and shapes[@interface].takes_unchecked
+  owner = shapes[@type_id]
+  owner.used_as.has(@interface)
+    or (owner.is_in_module and (owner.goes_unchecked or shapes[@interface].takes_unchecked))
 }
 
 // An interface has the methods of those that it embeds, even if it declares them again.

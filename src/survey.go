@@ -107,6 +107,9 @@ func SurveyOf(_ context.Context, files []Source, goroot string, withDocs bool, l
 		clear(s.typeIds)
 		clear(s.hasTypesOf)
 	}
+	for _, id := range s.shapesFromC {
+		s.Shapes[id].GoesUnchecked = s.losesTrack
+	}
 	s.addUnnamedStructs()
 	s.addWords(module)
 	for file, word := range module.Mentions() {
@@ -148,6 +151,8 @@ type surveyor struct {
 	hasTypesOf     map[*loader.Package]bool
 
 	hasLeftOutImport map[*loader.Package]bool // Builds for one platform share the standard library.
+	shapesFromC      []int
+	losesTrack       bool // Whether any package does.
 }
 
 func (s *surveyor) addFile(file *loader.File, importPath string) {
@@ -202,8 +207,27 @@ func (s *surveyor) addPackage(pkg *loader.Package) {
 		s.addUses(file, pkg.Info)
 	}
 	s.addVersions(pkg)
+	s.addUsesAsInterfaces(pkg)
 	for _, t := range pkg.Structs {
 		s.firstFields[s.typeId(t)] = t.Field(0).Pos()
+	}
+}
+
+func (s *surveyor) addUsesAsInterfaces(pkg *loader.Package) {
+	s.losesTrack = s.losesTrack || pkg.LosesTrack
+	for _, t := range pkg.Declared {
+		if loader.LeadsToC(t) {
+			s.shapesFromC = append(s.shapesFromC, s.shape(t))
+		}
+	}
+
+	for _, conversion := range pkg.Conversions {
+		to := s.shape(conversion.To)
+		if conversion.From == nil {
+			s.Shapes[to].TakesUnchecked = true
+		} else if from := s.shape(conversion.From); !slices.Contains(s.Shapes[from].UsedAs, to) {
+			s.Shapes[from].UsedAs = append(s.Shapes[from].UsedAs, to)
+		}
 	}
 }
 

@@ -91,7 +91,8 @@ pub data Shape {
   is_asserted: Bool,  // Whether a type assertion, a type switch or reflection may ask for it.
   // Whether code that can't be checked may use any of the module's types as this interface.
   takes_unchecked: Bool,
-  // Whether such code may use this type as any interface. It's only so of one declared as C's.
+  // Whether such code may use this type as any interface. It's only so of one that's declared as
+  // C's, or embeds such a type.
   goes_unchecked: Bool,
   // The interfaces that it's used as where C's types may keep the type checker from noticing.
   used_as: List<ShapeId>,

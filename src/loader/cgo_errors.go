@@ -26,8 +26,8 @@ func (m *Module) isNearC(files []*File) bool {
 // Whether it's one of C's types, or is declared as one. Either way, only its methods are known.
 func isFromC(t types.Type) bool { return t != nil && t.Underlying() == types.Typ[types.Invalid] }
 
-// Whether it's from C, or points to such a type or embeds one, at any depth.
-func leadsToC(t types.Type) bool {
+// LeadsToC reports whether a type is from C, or points to such a type or embeds one, at any depth.
+func LeadsToC(t types.Type) bool {
 	if pointer, ok := underlying(t).(*types.Pointer); ok {
 		t = pointer.Elem()
 	}
@@ -122,7 +122,7 @@ func (p *Package) dependsOnC(message string, value ast.Expr, parents []ast.Node)
 	if _, isCase := parent.(*ast.CaseClause); isCase {
 		parent = parents[len(parents)-3] // the switch
 	}
-	return leadsToC(from) || p.hasOperandFromC(parent)
+	return LeadsToC(from) || p.hasOperandFromC(parent)
 }
 
 // A map's key counts in an index. So do elements in a call, which may be append or a conversion.
@@ -132,7 +132,7 @@ func (p *Package) hasOperandFromC(operation ast.Node) (found bool) {
 	ast.Inspect(operation, func(node ast.Node) bool {
 		if operand, ok := node.(ast.Expr); ok && node != operation {
 			t := p.Info.TypeOf(operand)
-			found = found || leadsToC(t) || (isCall || isIndex) && isFromC(keyType(t)) || isCall && isFromC(elementOf(t))
+			found = found || LeadsToC(t) || (isCall || isIndex) && isFromC(keyType(t)) || isCall && isFromC(elementOf(t))
 		}
 		return node == operation
 	})
@@ -181,10 +181,7 @@ func (p *Package) missedUse(ident *ast.Ident, parents []ast.Node) token.Pos {
 // If this is a call of panic that the checker gave up on, it returns the body of its function.
 func (p *Package) missedPanic(value ast.Expr, parents []ast.Node) *ast.BlockStmt {
 	call, ok := value.(*ast.CallExpr)
-	if !ok || p.Info.TypeOf(call) != nil {
-		return nil
-	}
-	if name, _ := ast.Unparen(call.Fun).(*ast.Ident); p.Info.Uses[name] != types.Universe.Lookup("panic") {
+	if !ok || p.Info.TypeOf(call) != nil || !p.isBuiltIn(call.Fun, "panic") {
 		return nil
 	}
 
@@ -197,4 +194,9 @@ func (p *Package) missedPanic(value ast.Expr, parents []ast.Node) *ast.BlockStmt
 		}
 	}
 	return nil
+}
+
+func (p *Package) isBuiltIn(function ast.Expr, name string) bool {
+	ident, _ := ast.Unparen(function).(*ast.Ident)
+	return p.Info.Uses[ident] == types.Universe.Lookup(name)
 }

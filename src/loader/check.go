@@ -25,6 +25,10 @@ type Package struct {
 	Structs []*types.Struct // Its structs that have fields and no name.
 	Demands []Demand        // These say which structs it may ask a value for.
 
+	// These are only found where C's types can reach.
+	Conversions []Conversion
+	LosesTrack  bool // Whether a value that may be of a type declared as C's could become any interface.
+
 	assertsArguments bool // Whether its generic code may do so with a type argument.
 	isChecking       bool
 	dependencies     map[string]bool // The module's packages that it imports, directly or not.
@@ -216,6 +220,9 @@ func (c *checker) check(pkg *Package) {
 			pkg.Error = firstError(err, pkg)
 		} else if isNew {
 			pkg.findTypes(syntax)
+			if isNearC {
+				pkg.findConversions(syntax)
+			}
 			c.module.findFamilies(pkg)
 			c.module.compiled[c.fingerprint(pkg.Files)] = &summary{pkg.assertsArguments}
 		} else {

@@ -1,7 +1,9 @@
 package loader
 
 import (
+	"cmp"
 	"go/ast"
+	"go/token"
 	"go/types"
 	"slices"
 )
@@ -9,25 +11,34 @@ import (
 // destination returns the type that a value is converted to where it stands, or nil if there's
 // none. go/types doesn't record the conversions that are implicit.
 func destination(info *types.Info, value ast.Expr, parents []ast.Node) types.Type {
+	return nthDestination(info, value, parents, 0)
+}
+
+// This is for each of the values of an expression that has several.
+func nthDestination(info *types.Info, value ast.Expr, parents []ast.Node, n int) types.Type {
 	switch parent := parents[len(parents)-1].(type) {
 	case *ast.CallExpr:
 		if i := slices.Index(parent.Args, value); i >= 0 {
-			return parameterType(info.Types[parent.Fun], i)
+			return parameterType(info.Types[parent.Fun], i+n)
 		}
 	case *ast.AssignStmt:
-		if i := slices.Index(parent.Rhs, value); 0 <= i && i < len(parent.Lhs) {
-			return info.TypeOf(parent.Lhs[i])
+		if i := slices.Index(parent.Rhs, value); 0 <= i && i+n < len(parent.Lhs) {
+			return info.TypeOf(parent.Lhs[i+n])
 		}
 	case *ast.ValueSpec:
 		return info.TypeOf(parent.Type)
 	case *ast.ReturnStmt:
-		return resultType(info, parents, slices.Index(parent.Results, value))
+		return resultType(info, parents, slices.Index(parent.Results, value)+n)
 	case *ast.SendStmt:
 		if channel, ok := underlying(info.TypeOf(parent.Chan)).(*types.Chan); ok {
 			return channel.Elem()
 		}
 	case *ast.CompositeLit:
-		return elementType(info.TypeOf(parent), slices.Index(parent.Elts, value))
+		// A table can be too long to scan for each of its elements.
+		byPosition := func(element ast.Expr, pos token.Pos) int { return cmp.Compare(element.Pos(), pos) }
+		if i, ok := slices.BinarySearchFunc(parent.Elts, value.Pos(), byPosition); ok {
+			return elementType(info.TypeOf(parent), i)
+		}
 	case *ast.KeyValueExpr:
 		literal := info.TypeOf(parents[len(parents)-2].(*ast.CompositeLit))
 		if table, ok := literalType(literal).(*types.Map); ok && value == parent.Key {

@@ -1,0 +1,146 @@
+package loader
+
+import (
+	"go/ast"
+	"go/token"
+	"go/types"
+	"slices"
+)
+
+// go/types lets a type that's declared as C's implement anything, and checks none of a call's
+// arguments if one depends on C. So where C's types can reach, it can't be left to notice that a
+// method is gone, and this file finds each place where a value becomes an interface.
+
+// A Conversion is of a value to an interface that has methods.
+type Conversion struct {
+	From types.Type // It's nil if C hides it.
+	To   types.Type
+}
+
+// findConversions fills in Conversions and LosesTrack, from a package that has just been checked.
+func (p *Package) findConversions(files []*ast.File) {
+	for _, file := range files {
+		ast.PreorderStack(file, nil, func(node ast.Node, parents []ast.Node) bool {
+			p.convertOperands(node, parents)
+			if value, ok := node.(ast.Expr); ok && !p.Info.Types[value].IsType() {
+				p.convertValue(value, parents)
+			}
+			return true
+		})
+	}
+}
+
+func (p *Package) convertValue(value ast.Expr, parents []ast.Node) {
+	from := p.Info.TypeOf(value)
+	if _, isPair := value.(*ast.KeyValueExpr); isPair {
+		return
+	}
+
+	values := []types.Type{from}
+	if tuple, ok := from.(*types.Tuple); ok {
+		values = nil
+		for result := range tuple.Variables() {
+			values = append(values, result.Type())
+		}
+	}
+
+	for i, t := range values {
+		p.convert(t, nthDestination(p.Info, value, parents, i))
+		if (t == nil || LeadsToC(t)) && !isFromCgo(value) && p.hasHiddenDestination(value, parents[len(parents)-1]) {
+			p.LosesTrack = true
+		}
+	}
+}
+
+// These are the conversions that `destination` doesn't know.
+func (p *Package) convertOperands(node ast.Node, parents []ast.Node) {
+	typeOf := p.Info.TypeOf
+	compare := func(a, b ast.Expr) {
+		p.convert(typeOf(a), typeOf(b))
+		p.convert(typeOf(b), typeOf(a))
+	}
+
+	switch node := node.(type) {
+	case *ast.BinaryExpr:
+		compare(node.X, node.Y)
+	case *ast.CaseClause:
+		if statement, ok := parents[len(parents)-2].(*ast.SwitchStmt); ok && statement.Tag != nil {
+			for _, value := range node.List {
+				compare(statement.Tag, value)
+			}
+		}
+	case *ast.IndexExpr:
+		p.convert(typeOf(node.Index), keyType(typeOf(node.X)))
+	case *ast.RangeStmt:
+		if node.Tok == token.ASSIGN { // This is rare, so it's taken for a value of any type.
+			p.convert(nil, typeOf(node.Key))
+			p.convert(nil, typeOf(node.Value))
+		}
+	case *ast.CallExpr:
+		for i := 1; i < len(node.Args); i++ {
+			if p.isBuiltIn(node.Fun, "append") && !node.Ellipsis.IsValid() {
+				p.convert(typeOf(node.Args[i]), elementOf(typeOf(node.Args[0])))
+			} else if p.isBuiltIn(node.Fun, "delete") {
+				p.convert(typeOf(node.Args[i]), keyType(typeOf(node.Args[0])))
+			}
+		}
+	case *ast.Ident:
+		switch generic := p.Info.Uses[node].(type) {
+		case *types.Func, *types.TypeName:
+			arguments := p.Info.Instances[node].TypeArgs
+			for parameter := range typeParametersOf(generic.Type()).TypeParams() {
+				if parameter.Index() < arguments.Len() {
+					p.convert(arguments.At(parameter.Index()), parameter.Constraint())
+				} else {
+					p.convert(nil, parameter.Constraint())
+				}
+			}
+		}
+	}
+}
+
+func (p *Package) convert(from, to types.Type) {
+	if wanted, ok := underlying(to).(*types.Interface); !ok || wanted.NumMethods() == 0 {
+		return
+	}
+	if types.Unalias(from) == types.Typ[types.Invalid] {
+		from = nil
+	}
+	p.Conversions = append(p.Conversions, Conversion{from, to})
+}
+
+// Whether the value is passed, assigned, sent or asserted to something whose type C hides.
+func (p *Package) hasHiddenDestination(value ast.Expr, parent ast.Node) bool {
+	switch parent := parent.(type) {
+	case *ast.CallExpr:
+		name, _ := ast.Unparen(parent.Fun).(*ast.Ident)
+		variable, isVariable := p.Info.Uses[name].(*types.Var)
+		return value != parent.Fun && (p.isHiddenMember(parent.Fun) || isVariable && isFromC(variable.Type()))
+	case *ast.AssignStmt:
+		return value.Pos() > parent.TokPos && slices.ContainsFunc(parent.Lhs, p.isHiddenMember)
+	case *ast.SendStmt:
+		return value == parent.Value && p.isHiddenMember(parent.Chan)
+	case *ast.TypeAssertExpr:
+		return value == parent.X && p.Info.TypeOf(parent.Type) == nil
+	}
+	return false
+}
+
+// Whether it's a field or a method that the checker couldn't find, or an element of one.
+func (p *Package) isHiddenMember(value ast.Expr) bool {
+	switch value := ast.Unparen(value).(type) {
+	case *ast.SelectorExpr:
+		return p.Info.TypeOf(value) == nil && !isFromCgo(value)
+	case *ast.IndexExpr:
+		return p.isHiddenMember(value.X)
+	}
+	return false
+}
+
+// Whether it's written as C.x or C.f(…), so that its type is C's own and has no methods.
+func isFromCgo(value ast.Expr) bool {
+	if call, ok := value.(*ast.CallExpr); ok {
+		value = call.Fun
+	}
+	return isFrom("C", value)
+}
