@@ -119,6 +119,19 @@ test "whatever an override hides follows it, however it's reached" {
   expect_renamed("-- p/p.go --\npackage p\n{code}\n{fast}", "flush")
 }
 
+test "a module that only compiles on this machine is tried here without the override" {
+  example = """
+    import "syscall"
+    {users}
+    var _ = syscall.Gettid
+    -- fast_linux.go --
+    {each("//go:build !purego\n\npackage m", "package m\nimport \"C\"")}
+    func (file) «sync»() \{}
+    """
+
+  expect_renamed(example, "flush")
+}
+
 test "a struct with no name counts, in a file with a tag" {
   example = `
     type base int; type near int; type far struct{ base }

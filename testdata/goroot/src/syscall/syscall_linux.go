@@ -1,0 +1,3 @@
+package syscall
+
+func Gettid() {}
