@@ -105,7 +105,7 @@ func (m *Module) viewFrom(file *File, graph importGraph) func(*File) bool {
 
 // It returns false if the files have compiled together, or there's nothing more to try.
 func (m *Module) nextBuild(g group, tried []Build) (Build, bool) {
-	systems := map[string]bool{}
+	systems, tags := map[string]bool{}, map[string]bool{} // those that didn't work
 	for _, b := range tried {
 		if !g.isIn(b) {
 			continue
@@ -113,10 +113,18 @@ func (m *Module) nextBuild(g group, tried []Build) (Build, bool) {
 		if m.hasCompiled(b, g.files...) {
 			return Build{}, false
 		}
-		systems[b.OS] = true
+
+		// If a split's tags don't work on this machine, another system is unlikely to help.
+		if g.builds != nil && b.isOnHost() && b != Host {
+			tags[b.Flipped] = true
+		} else {
+			systems[b.OS] = true
+		}
 	}
 
-	isUntried := func(b Build) bool { return len(systems) < maxSystemsTried && !systems[b.OS] && g.isIn(b) }
+	isUntried := func(b Build) bool {
+		return len(systems) < maxSystemsTried && !systems[b.OS] && !tags[b.Flipped] && g.isIn(b)
+	}
 	if i := slices.IndexFunc(g.builds, isUntried); i >= 0 {
 		return g.builds[i], true
 	}
@@ -221,6 +229,8 @@ func (f *File) tags() (tags []string) {
 
 // By convention, a file with the tag `ignore` is a program by itself, as for `go run gen.go`.
 func (f *File) standsAlone() bool { return slices.Contains(f.tags(), "ignore") && !Host.includes(f) }
+
+func (b Build) isOnHost() bool { return b.OS == Host.OS && b.Arch == Host.Arch }
 
 func (b Build) String() string {
 	return strings.Join(slices.Concat([]string{b.OS + "/" + b.Arch}, b.flippedTags()), tagSeparator)

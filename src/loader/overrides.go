@@ -152,17 +152,20 @@ func (f *family) splits() (splits []split) {
 	}
 
 	for _, choice := range splits {
-		slices.SortStableFunc(choice.builds, func(a, b Build) int { return a.oddness() - b.oddness() })
+		slices.SortStableFunc(choice.builds, func(a, b Build) int { return a.rank() - b.rank() })
 	}
 	return splits
 }
 
-// Much code doesn't compile for these, so they'd use up the systems that are tried.
-func (b Build) oddness() int {
-	if b.Arch == "wasm" || b.OS == "plan9" {
-		return 1
+// Only a few builds are tried, so those in which code is likeliest to compile come first.
+func (b Build) rank() int {
+	switch {
+	case b.isOnHost():
+		return 0
+	case b.Arch == "wasm" || b.OS == "plan9":
+		return 2
 	}
-	return 0
+	return 1
 }
 
 func (b Build) split(files []*File) (result split) {
