@@ -92,4 +92,4 @@ Which files are read:
 - An expression that depends on C's types is no error, even if cgo would reject it. That includes a type such as `type Mode C.int`, in any package. Other errors there still count.
 - Unlike the go command, it also reads the folders in go.mod's `ignore` lines, and a vendor folder that isn't at the top. They have to compile.
 - A file for another platform or tag is checked in a build that includes it, and on a second system if it doesn't compile there. It's also checked together with each such file in its package or one that it depends on, if a platform and the tags of one of the two allow that. One with the tag `ignore` is a program by itself.
-- A file that can see an override is also checked with each choice of the files that give that struct its members, or that declare that built-in name, if a platform and one file's tags allow it. `import "C"` counts as the tag `cgo`.
+- A file that can see an override, or one that the new name could make, is also checked with each choice of the files that give that struct its members, or that declare that built-in name, if a platform and one file's tags allow it. `import "C"` counts as the tag `cgo`.

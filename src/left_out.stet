@@ -15,7 +15,7 @@ pub fn without_broken(take whole: Program, goroot: grants.Readable, with_docs: B
 
   causes = first_errors(whole)
   if causes.is_empty() { return whole }
-  Program.of(whole.files, goroot, with_docs, causes)
+  Program.of(whole.files, goroot, with_docs, causes, :given(whole.survey.builds))
 }
 
 // The error that each file is left out for. A package's own is reported before any in its tests.

@@ -1,5 +1,5 @@
 // Tests of declarations that hide another in only some builds.
-import ./examples { expect_renamed, refusal_of, summary_of }
+import ./examples { expect_renamed, module_of, refusal_of, summary_of, survey_of }
 
 const users = `
   type base struct{}
@@ -166,6 +166,26 @@ test "a new name can't capture a use in a build that lacks the override" {
 
   expect refusal_of(example, "sync")
     == "sync at a.go:4:16 would refer to method wipe (wipe.go:4:15), and not to method sync (a.go:3:13)"
+}
+
+test "a new name that only some builds override can't change an assertion in the others" {
+  example = `
+    type base int; type file struct{ base }
+    func (base) «wipe»() {}
+    func (file) open() {}
+    var _ = any(file{}).(interface{ open(); sync() })
+    -- fast_linux.go --
+    package m
+    func (file) sync() {}
+    `
+
+  expect refusal_of(example, "sync")?.starts_with("m.file would start to implement") == true
+}
+
+test "a method that overrides nothing adds no build" {
+  fast = file_for("fast.go", each("linux", "!purego", "cgo"), "func (file) flush() \{}")
+  types = "-- p/p.go --\npackage p\n{users.replace("‹sync›", "sync")}"
+  expect survey_of(module_of("{types}\n{fast}")).builds.size == 1
 }
 
 test "a name that hides a built-in one in only some builds isn't renamed without it" {

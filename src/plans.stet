@@ -150,7 +150,8 @@ pub fn Plan.confirm(
   offsets = chosen_offsets(before, rename, doc_places)
   files = renamed_files(before.files, offsets, rename)
   require_left_alone(before, files)
-  after = Program.of(files, goroot, request.with_docs, before.left_out, before.survey.builds)
+  after =
+    Program.of(files, goroot, request.with_docs, before.left_out, :given(before.survey.builds))
   if after.survey.problems.first_where(found => is_new(found, before.survey)) is some(problem) {
     fail Refusal { reason: "the module would no longer compile: {after.describe_problem(problem)}" }
   }
@@ -168,7 +169,7 @@ pub fn preview(before: Program, rename: Rename, goroot: grants.Readable) -> Surv
     goroot,
     with_docs: true,
     left_out: before.left_out.keys(),
-    builds: before.survey.builds,
+    builds: :given(before.survey.builds),
   )
 }
 

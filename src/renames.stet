@@ -2,7 +2,7 @@
 import grants
 import ./sources { Source }
 import ./survey {
-  Build, Compilation, Declaration, DeclarationId, Go, Place, Problem, Survey, Use, Word,
+  Builds, Compilation, Declaration, DeclarationId, Go, Place, Problem, Survey, Use, Word,
 }
 
 // Why a rename can't be made, in words for the developer.
@@ -20,7 +20,7 @@ pub fn Program.of(
   goroot: grants.Readable,
   with_docs: Bool = false,
   take left_out: Map<Size, Problem> = Map(),
-  builds: [Build] = [],
+  builds: Builds = :for_name(""),
 ) -> Program {
   claim if succeeds {
     result.files == files

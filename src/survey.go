@@ -39,7 +39,7 @@ func IsProse(line string, endsExample bool) bool {
 // The loader keeps the standard library between calls, so only one runs at a time.
 var loading sync.Mutex
 
-func SurveyOf(_ context.Context, files []Source, goroot string, withDocs bool, leftOut []int, builds []Build) Survey {
+func SurveyOf(_ context.Context, files []Source, goroot string, withDocs bool, leftOut []int, builds Builds) Survey {
 	loading.Lock()
 	defer loading.Unlock()
 
@@ -123,13 +123,13 @@ func SurveyOf(_ context.Context, files []Source, goroot string, withDocs bool, l
 	return s.Survey
 }
 
-func buildsToTry(module *loader.Module, given []Build) iter.Seq[loader.Build] {
-	if len(given) == 0 {
-		return module.Builds()
+func buildsToTry(module *loader.Module, choice Builds) iter.Seq[loader.Build] {
+	if rename, ok := choice.(BuildsForName); ok {
+		return module.Builds(rename.Value)
 	}
 
 	var builds []loader.Build
-	for _, build := range given {
+	for _, build := range choice.(BuildsGiven).Value {
 		builds = append(builds, loader.Build{OS: build.System, Arch: build.Processor, Flipped: build.Flipped})
 	}
 	return slices.Values(builds)
@@ -247,32 +247,12 @@ func (s *surveyor) addVersions(pkg *loader.Package) {
 		if kindOf(object) != KindTypeName {
 			continue
 		}
-		for _, member := range ownMembers(object.Type()) {
+		for _, member := range typeparts.Members(object.Type()) {
 			if member.Pkg() == pkg.Types {
 				add(name+"."+member.Name(), member)
 			}
 		}
 	}
-}
-
-// A type's fields and methods, apart from those that it gets by embedding.
-func ownMembers(t types.Type) (members []types.Object) {
-	switch underlying := t.Underlying().(type) {
-	case *types.Struct:
-		for field := range underlying.Fields() {
-			members = append(members, field)
-		}
-	case *types.Interface:
-		for method := range underlying.ExplicitMethods() {
-			members = append(members, method)
-		}
-	}
-	if named, ok := types.Unalias(t).(*types.Named); ok {
-		for method := range named.Methods() {
-			members = append(members, method)
-		}
-	}
-	return members
 }
 
 func (s *surveyor) addWords(module *loader.Module) {

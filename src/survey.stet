@@ -173,6 +173,9 @@ pub data Problem { place: Place, message: Text, compilation: Compilation }
 // A platform, and the tags that are the opposite of their defaults.
 pub data Build { system: Text, processor: Text, flipped: Text }
 
+// The builds to try depend on names, so a survey that's compared with another is given its builds.
+pub type Builds = for_name(Text) | given(List<Build>)
+
 pub data Survey {
   builds: List<Build>,       // those that were tried, in order
   packages: List<Package?>,  // for each file, the package that it was checked in
@@ -209,14 +212,13 @@ pub port Go {
 
   // The first file is go.mod. `goroot` is the Go installation that has the standard library.
   // The files that are `left_out` are still compiled for their problems, but all of their words are
-  // reported as unchecked. It chooses the builds unless some are given, as they have to be if two
-  // surveys will be compared, because the choice depends on names.
+  // reported as unchecked.
   survey(
     files: [Source],
     goroot: grants.Readable,
     with_docs: Bool,
     left_out: [Size],
-    builds: [Build],
+    builds: Builds,
   ) readonly within forever -> Survey
 }
 
@@ -225,7 +227,7 @@ pub fn Survey.of(
   goroot: grants.Readable,
   with_docs: Bool = false,
   left_out: [Size] = [],
-  builds: [Build] = [],
+  builds: Builds = :for_name(""),
 ) -> Survey {
   :ok(survey) = Go.survey(files, goroot, with_docs, left_out, builds) else fail NoAnswer {}
   survey

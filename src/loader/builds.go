@@ -34,17 +34,17 @@ var platforms = strings.Fields(`
 const maxSystemsTried = 2
 
 // Builds returns the host's build, and then more until each file has compiled, both by itself and
-// with each other file that it may depend on, and also without any override that it can see. A build
-// has to be checked before the next is chosen. Those that it adds have the tags of one file, since all
-// pairs of tags could be too many.
-func (m *Module) Builds() iter.Seq[Build] {
+// with each other file that it may depend on, and also without any override that it can see, or that
+// the new name could make. A build has to be checked before the next is chosen. Those that it adds
+// have the tags of one file, since all pairs of tags could be too many.
+func (m *Module) Builds(newName string) iter.Seq[Build] {
 	return func(yield func(Build) bool) {
 		if !yield(Host) {
 			return
 		}
 
 		tried := []Build{Host}
-		for group := range m.groups() {
+		for group := range m.groups(newName) {
 			for b, ok := m.nextBuild(group, tried); ok; b, ok = m.nextBuild(group, tried) {
 				if tried = append(tried, b); !yield(b) {
 					return
@@ -66,7 +66,7 @@ func (g group) isIn(b Build) bool {
 
 // groups returns each file that's only in some builds, and then each pair of them in which the first
 // can see the second's declarations. The groups for overrides come last, as they're found on the way.
-func (m *Module) groups() iter.Seq[group] {
+func (m *Module) groups(newName string) iter.Seq[group] {
 	files := slices.DeleteFunc(slices.Clone(m.Files), func(f *File) bool { return !f.isConditional() })
 	return func(yield func(group) bool) {
 		for _, file := range files {
@@ -85,7 +85,7 @@ func (m *Module) groups() iter.Seq[group] {
 			}
 		}
 
-		m.overrideGroups(graph)(yield)
+		m.overrideGroups(graph, newName)(yield)
 	}
 }
 

@@ -6,15 +6,18 @@ import (
 	"go/types"
 	"iter"
 	"slices"
+
+	"saferename/src/typeparts"
 )
 
 // A family is the optional files that decide what the members of one struct are. Where a build lacks
 // one of them, a name can fall through to an embedded type, so it matters which ones are missing.
 // The files of a package that declare a built-in name, such as min, are a family too.
 type family struct {
-	homes       []*File // Those that declare the struct in any build, or else the package's.
-	files       []*File
-	hasOverride bool // Whether one of the files has a member that could hide another.
+	homes      []*File // Those that declare the struct in any build, or else the package's.
+	files      []*File
+	owners     map[string][]string // For each name, the types or scopes that declare it.
+	isOptional map[string]bool     // The names that the optional files declare.
 }
 
 // Whether some builds lack it. cgo's files aren't conditional, as any platform may have them.
@@ -34,56 +37,74 @@ func (m *Module) findFamilies(pkg *Package) {
 		pos := t.Underlying().(*types.Struct).Field(0).Pos()
 		key := fmt.Sprint(pos)
 		if named, ok := t.(*types.Named); ok {
-			pos, key = named.Obj().Pos(), pkg.Path+"."+named.Obj().Name()
+			pos, key = named.Obj().Pos(), typeparts.NameOf(named.Obj())
 		}
 
-		found, home := m.familyOf(key), m.fileAt(pos)
-		if found.homes = appendNew(found.homes, home); m.optional[home] {
-			found.files = appendNew(found.files, home)
-		}
-		m.addMembers(found, t, false, map[types.Type]bool{})
+		found := m.familyOf(key)
+		found.homes = appendNew(found.homes, m.byTokens[Files.File(pos)])
+		found.addFile(m.optionalFileAt(pos))
+		m.addMembers(found, t, map[types.Type]bool{})
 	}
 
 	for _, name := range types.Universe.Names() {
-		if own := pkg.Types.Scope().Lookup(name); own != nil && m.optional[m.fileAt(own.Pos())] {
+		if own := pkg.Types.Scope().Lookup(name); own != nil && m.optionalFileAt(own.Pos()) != nil {
 			found := m.familyOf(name + " in " + pkg.Path)
-			found.files, found.hasOverride = appendNew(found.files, m.fileAt(own.Pos())), true
 			found.homes = appendNew(found.homes, pkg.Files...)
+			found.addFile(m.optionalFileAt(own.Pos()))
+			found.owners[name], found.isOptional[name] = []string{pkg.Path, "universe"}, true
 		}
 	}
 }
 
 func (m *Module) familyOf(key string) *family {
 	if m.familyByKey[key] == nil {
-		m.familyByKey[key] = &family{}
+		m.familyByKey[key] = &family{owners: map[string][]string{}, isOptional: map[string]bool{}}
 		m.families = append(m.families, m.familyByKey[key])
 	}
 	return m.familyByKey[key]
 }
 
-// A type's members can hide those of a type that it embeds, or of one that's embedded beside it.
-func (m *Module) addMembers(to *family, t types.Type, hasNeighbors bool, seen map[types.Type]bool) {
-	embedded := embeddedIn(t)
-	add := func(declaration types.Object) {
-		if file := m.fileAt(declaration.Pos()); m.optional[file] {
-			to.files = appendNew(to.files, file)
-			to.hasOverride = to.hasOverride || hasNeighbors || len(embedded) > 0
-		}
+// It adds those of a type and of all that it embeds.
+func (m *Module) addMembers(to *family, t types.Type, seen map[types.Type]bool) {
+	owner := ""
+	if named, ok := t.(*types.Named); ok {
+		owner = typeparts.NameOf(named.Obj())
+		to.addFile(m.optionalFileAt(named.Obj().Pos()))
 	}
 
-	if named, ok := t.(*types.Named); ok {
-		add(named.Obj())
-		for method := range named.Methods() {
-			add(method)
+	for _, member := range typeparts.Members(t) {
+		name := member.Name()
+		if file := m.optionalFileAt(member.Pos()); file != nil {
+			to.addFile(file)
+			to.isOptional[name] = true
+		}
+		if !slices.Contains(to.owners[name], owner) {
+			to.owners[name] = append(to.owners[name], owner)
 		}
 	}
 
 	seen[t] = true
-	for _, inner := range embedded {
+	for _, inner := range embeddedIn(t) {
 		if !seen[inner] {
-			m.addMembers(to, inner, hasNeighbors || len(embedded) > 1, seen)
+			m.addMembers(to, inner, seen)
 		}
 	}
+}
+
+func (f *family) addFile(file *File) {
+	if file != nil {
+		f.files = appendNew(f.files, file)
+	}
+}
+
+// Whether a member that some builds lack shares its name with another, or could after a rename.
+func (f *family) hasOverride(newName string) bool {
+	for name := range f.isOptional {
+		if len(f.owners[name]) > 1 || name == newName {
+			return true
+		}
+	}
+	return false
 }
 
 // The types of a struct's embedded fields, without their pointers or type arguments.
@@ -117,8 +138,13 @@ func appendNew(files []*File, more ...*File) []*File {
 	return files
 }
 
-// It's nil for a position in the standard library.
-func (m *Module) fileAt(pos token.Pos) *File { return m.byTokens[Files.File(pos)] }
+// It's nil if the file there isn't optional.
+func (m *Module) optionalFileAt(pos token.Pos) *File {
+	if file := m.byTokens[Files.File(pos)]; m.optional[file] {
+		return file
+	}
+	return nil
+}
 
 // A split is one choice of a family's files, and the builds that make it.
 type split struct {
@@ -180,9 +206,9 @@ func (b Build) split(files []*File) (result split) {
 }
 
 // overrideGroups returns each file that can see an override, with each split of its family.
-func (m *Module) overrideGroups(graph importGraph) iter.Seq[group] {
+func (m *Module) overrideGroups(graph importGraph, newName string) iter.Seq[group] {
 	return func(yield func(group) bool) {
-		families := slices.DeleteFunc(slices.Clone(m.families), func(f *family) bool { return !f.hasOverride })
+		families := slices.DeleteFunc(slices.Clone(m.families), func(f *family) bool { return !f.hasOverride(newName) })
 		splits := make([][]split, len(families))
 		for i, found := range families {
 			splits[i] = found.splits()

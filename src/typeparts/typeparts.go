@@ -33,7 +33,7 @@ func Of(t types.Type) (details string, parts []Part) {
 	case *types.Signature:
 		return fmt.Sprint("func", t.Variadic()), nameless(t.Params(), t.Results())
 	case *types.Named:
-		return nameOf(t.Obj()), nameless(slices.Collect(t.TypeArgs().Types())...)
+		return NameOf(t.Obj()), nameless(slices.Collect(t.TypeArgs().Types())...)
 	case *types.Tuple:
 		for variable := range t.Variables() {
 			parts = append(parts, Part{nil, variable.Type()})
@@ -60,10 +60,30 @@ func nameless(all ...types.Type) (parts []Part) {
 	return parts
 }
 
-// A package-level type has the same text in every build, even if each has its own version of it.
-func nameOf(name *types.TypeName) string {
+// NameOf gives a package-level type the same text in every build, even if each has its own version of it.
+func NameOf(name *types.TypeName) string {
 	if pkg := name.Pkg(); pkg != nil && name.Parent() == pkg.Scope() {
 		return pkg.Path() + "." + name.Name()
 	}
 	return fmt.Sprint(name.Name(), " at ", name.Pos())
+}
+
+// Members returns a type's fields and methods, apart from those that it gets by embedding.
+func Members(t types.Type) (members []types.Object) {
+	switch underlying := t.Underlying().(type) {
+	case *types.Struct:
+		for field := range underlying.Fields() {
+			members = append(members, field)
+		}
+	case *types.Interface:
+		for method := range underlying.ExplicitMethods() {
+			members = append(members, method)
+		}
+	}
+	if named, ok := types.Unalias(t).(*types.Named); ok {
+		for method := range named.Methods() {
+			members = append(members, method)
+		}
+	}
+	return members
 }
