@@ -1,4 +1,4 @@
-import ./examples { accepted_plans, expect_renamed, refusal_of }
+import ./helpers { accepted_plans, expect_renamed, refusal_of }
 
 test "a file that never compiles can't have the old name or the new one" {
   (broken, word) =

@@ -1,5 +1,5 @@
 // Tests of the builds that src/loader chooses, for a module's platforms and tags.
-import ./examples { expect_renamed, refusal_of }
+import ./helpers { expect_renamed, refusal_of }
 
 test "a function is renamed along with its stand-in for builds without cgo" {
   example = `

@@ -1,4 +1,4 @@
-import ./examples { expect_renamed, summary_of }
+import ./helpers { expect_renamed, summary_of }
 
 test "an exported member may be known to reflection" {
   expect summary_of(`type S struct{ «Size» int }`, "Length")[1..]

@@ -1,5 +1,5 @@
 // Tests of files that import "C", and of types that are declared as C's.
-import ./examples { expect_renamed, refusal_of, skipping_broken, summary_of }
+import ./helpers { expect_renamed, refusal_of, skipping_broken, summary_of }
 
 test "a parameter can't be called C where cgo would take its fields for C's" {
   example = `

@@ -1,4 +1,4 @@
-import ./examples { expect_documented, expect_renamed }
+import ./helpers { expect_documented, expect_renamed }
 
 test "each kind of declaration brings its own comments along, but only with --docs" {
   example = each(

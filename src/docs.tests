@@ -1,4 +1,4 @@
-import ./examples { expect_documented, expect_renamed, refusal_of, summary_of }
+import ./helpers { expect_documented, expect_renamed, refusal_of, summary_of }
 
 const types = `
   type T struct{ Base; Field int }

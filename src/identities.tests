@@ -1,4 +1,4 @@
-import ./examples { expect_renamed, module_of, refusal_of, summary_of, survey_of }
+import ./helpers { expect_renamed, module_of, refusal_of, summary_of, survey_of }
 
 test "a struct can't become identical to one that's asserted" {
   example = `

@@ -1,4 +1,4 @@
-import ./examples { accepted_plans, expect_renamed, module_of, refusal_of, survey_of }
+import ./helpers { accepted_plans, expect_renamed, module_of, refusal_of, survey_of }
 import ./sources { Source }
 
 test "an interface's method and its implementations change together" {

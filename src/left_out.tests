@@ -1,4 +1,4 @@
-import ./examples { refusal_of, skipping_broken }
+import ./helpers { refusal_of, skipping_broken }
 
 const broken = "-- wip/w.go --\npackage wip\nvar _ = missing"
 const wip = "the package in folder wip is left out, because of wip/w.go:2:9: undefined: missing"

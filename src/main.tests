@@ -1,6 +1,6 @@
 // These tests run the real main on a simulated machine.
 import server/scenarios { CommandResult, run_command, start_command }
-import ./examples { module_of }
+import ./helpers { module_of }
 import ./survey { Go }
 
 const source = `

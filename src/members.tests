@@ -1,4 +1,4 @@
-import ./examples { expect_renamed, refusal_of }
+import ./helpers { expect_renamed, refusal_of }
 
 test "a type's fields and methods clash with each other" {
   expect refusal_of(`type S struct{ «x», y int }`, "y")

@@ -1,5 +1,5 @@
 // Tests of declarations that hide another in only some builds.
-import ./examples { expect_renamed, module_of, refusal_of, summary_of, survey_of }
+import ./helpers { expect_renamed, module_of, refusal_of, summary_of, survey_of }
 
 const users = `
   type base struct{}

@@ -1,4 +1,4 @@
-import ./examples { expect_renamed, module_of, refusal_of, request_for, survey_of }
+import ./helpers { expect_renamed, module_of, refusal_of, request_for, survey_of }
 
 test "a declaration and its uses change, and nothing else that's spelled like them" {
   expect_renamed(

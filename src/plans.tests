@@ -1,4 +1,4 @@
-import ./examples { module_of, request_for }
+import ./helpers { module_of, request_for }
 import ./renames { Name }
 
 // Renames the first declaration that has the name, with none of the planner's checks. If there are

@@ -1,4 +1,4 @@
-import ./examples { expect_renamed, refusal_of }
+import ./helpers { expect_renamed, refusal_of }
 
 test "a name that another package uses stays exported" {
   user = each("-- p/p.go --\npackage p", "-- p/p.go --\npackage main")

@@ -1,4 +1,4 @@
-import ./examples { expect_renamed, refusal_of }
+import ./helpers { expect_renamed, refusal_of }
 
 fn function_in(path: Str, package: Str, name: Str) -> Text {
   "-- p/{path} --\npackage {package}\nfunc «{name}»() \{}"

@@ -1,4 +1,4 @@
-import ./examples { expect_renamed, refusal_of }
+import ./helpers { expect_renamed, refusal_of }
 
 test "two names in one scope clash" {
   expect refusal_of("var «x», y int", "y")

@@ -1,4 +1,4 @@
-import ./examples { expect_renamed, refusal_of }
+import ./helpers { expect_renamed, refusal_of }
 
 test "a struct with no name keeps the same fields as those that match it" {
   example = `

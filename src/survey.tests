@@ -1,4 +1,4 @@
-import ./examples { module_of, survey_of }
+import ./helpers { module_of, survey_of }
 
 // Says where each use at this line and column of a.go is declared.
 fn declared_at(text: Str, line: Int, column: Int) -> List<Text> {

@@ -1,5 +1,5 @@
 // Tests of declarations that have a version for each of several builds.
-import ./examples { expect_renamed, refusal_of, summary_of }
+import ./helpers { expect_renamed, refusal_of, summary_of }
 
 fn tagged(path: Str, constraint: Str, code: Str) -> Text {
   "-- {path} --\n//go:build {constraint}\n\npackage m\n\n{code}\n"
