@@ -1,4 +1,5 @@
 // Tests of the builds that src/loader chooses, for a module's platforms and tags.
+import ./constraints { builds_for }
 import ./helpers { expect_renamed, refusal_of }
 
 test "a function is renamed along with its stand-in for builds without cgo" {
@@ -62,23 +63,6 @@ test "a file for every other system is checked on one where it compiles" {
   expect refusal_of(example, "Put")?.ends_with("(in the build for darwin/arm64)") == true
 }
 
-// A constraint here is some terms that all have to hold, such as "!linux && extra".
-fn can_be_built(constraint: Str) -> Bool {
-  for system in ["linux", "darwin", "windows", "freebsd"] {
-    for processor in ["amd64", "arm64"] {
-      for tag in ["extra", "none"] {
-        holds = constraint.split_text(" && ").all(term => {
-          [system, processor, tag].has(term.trim_prefix("!")) != term.starts_with("!")
-        })
-
-        if holds { return true }
-      }
-    }
-  }
-
-  false
-}
-
 test "a use is renamed with just the declarations that it can be built with" {
   set_time_limit(120s)
   user = each("arm64", "!amd64", "extra", "!linux", "darwin && extra", "!windows && arm64")
@@ -94,7 +78,7 @@ test "a use is renamed with just the declarations that it can be built with" {
   var example = "-- {folder}/use.go --\n//go:build {user}\n\n{header}\nvar _ = Handle.«Size»\n"
   example.add("-- between/b.go --\npackage between\nimport \"m/p\"\nvar Handle = p.Handle\n")
   for i, constraint in declarers.split_text(" | ").list() {
-    name = if can_be_built("{user} && {constraint}") { "‹Size›" } else { "Size" }
+    name = if builds_for("{user} && {constraint}").is_empty() { "Size" } else { "‹Size›" }
     example.add("-- p/d{i}.go --\n//go:build {constraint}\n\npackage p\n")
 
     // This one doesn't compile on Windows, which is the first system that it's meant for.

@@ -1,5 +1,5 @@
 // Tests of files that import "C", and of types that are declared as C's.
-import ./helpers { expect_renamed, refusal_of, skipping_broken, summary_of }
+import ./helpers { expect_renamed, refusal_of, skipping_broken, sortable, summary_of }
 
 test "a parameter can't be called C where cgo would take its fields for C's" {
   example = `
@@ -216,18 +216,12 @@ test "a field that another package fills by position stays exported, even if its
     == true
 }
 
-const sortable = `
-  func (list) «Len»() int { return 0 }
-  func (list) Less(i, j int) bool { return false }
-  func (list) Swap(i, j int) {}
-  `
-
 test "a type that's declared as C's keeps a method that it's used for" {
   example = """
     import "C"
     import "sort"
     type list C.int
-    {sortable}
+    {sortable("list")}
     func (list) Weight() \{}
     func f() \{ var l list; sort.Sort(l); l.Weight() }
     """
@@ -284,7 +278,7 @@ fn with_conversion(underlying: Str, statement: Str) -> Text {
     import "C"
     import "sort"
     type list {underlying}
-    {sortable}
+    {sortable("list")}
     func (list) Use(sort.Interface) \{}
     const First list = C.EOF
     func Raw() C.int \{ return 1 }
@@ -329,7 +323,6 @@ test "a type that only happens to fit an interface can lose its method, even if 
 
 test "a package that doesn't import \"C\" can need a method of C's type" {
   user = "-- p/p.go --\npackage p\nimport (\"m\"; \"sort\")\nfunc f() \{ sort.Sort(m.New()) }"
-  example =
-    "import \"C\"\ntype list C.struct_list\n{sortable}\nfunc New() *list \{ return nil }\n{user}"
+  example = "import \"C\"\ntype list C.struct_list\n{sortable("list")}\nfunc New() *list \{ return nil }\n{user}"
   expect refusal_of(example, "Size")?.contains("m.list implements sort.Interface") == true
 }

@@ -1,4 +1,4 @@
-// Helpers for writing a small Go module in a test.
+// Helpers for writing a small Go module in a test, and for renaming something in it.
 import grants
 import ./planner
 import ./plans { Plan }
@@ -24,6 +24,15 @@ pub fn module_of(text: Str) -> List<Source> {
   }
 
   files
+}
+
+// The methods of sort.Interface. An example that has them points at Len.
+pub fn sortable(receiver: Str) -> Text {
+  """
+    func ({receiver}) «Len»() int \{ return 0 }
+    func ({receiver}) Less(i, j int) bool \{ return false }
+    func ({receiver}) Swap(i, j int) \{}
+    """
 }
 
 pub fn survey_of(files: [Source]) -> Survey { Survey.of(files, grants.readable("testdata/goroot")) }

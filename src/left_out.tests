@@ -1,4 +1,4 @@
-import ./helpers { refusal_of, skipping_broken }
+import ./helpers { refusal_of, skipping_broken, sortable }
 
 const broken = "-- wip/w.go --\npackage wip\nvar _ = missing"
 const wip = "the package in folder wip is left out, because of wip/w.go:2:9: undefined: missing"
@@ -227,12 +227,6 @@ test "a method keeps its name if only a left-out file imports the package that a
   expect skipping_broken(example.replace("Weight", "«Weight»"), "Volume").has("{wip}.")
 }
 
-const sortable = `
-  func (T) «Len»() int { return 0 }
-  func (T) Less(i, j int) bool { return false }
-  func (T) Swap(i, j int) {}
-  `
-
 test "a method keeps its name if a left-out test could need it for an interface" {
   tests = `
     -- a_test.go --
@@ -241,7 +235,7 @@ test "a method keeps its name if a left-out test could need it for an interface"
     func sorted() { sort.Sort(m.T{}); gone() }
     `
 
-  expect refusal_of("type T struct\{}\n{sortable}\n{tests}", "Size", skips_broken: true)
+  expect refusal_of("type T struct\{}\n{sortable("T")}\n{tests}", "Size", skips_broken: true)
     == "it would have to reach outside the module, to method Len of package sort, because m.T implements sort.Interface, which code that can't be checked may rely on"
 }
 
@@ -311,7 +305,7 @@ test "a vendored package's interfaces count even if it's broken" {
 test "a left-out file's imports are in the way of no other method" {
   (path, methods) = each(
     ("sort", `func (T) «Len»() int { return 0 }`),
-    ("sort", "{sortable.replace("«Len»", "Len")}\nfunc (T) «Weight»() \{}"),
+    ("sort", "{sortable("T").replace("«Len»", "Len")}\nfunc (T) «Weight»() \{}"),
     ("io", `func (T) «Write»(string) {}`),
     ("io", `type I interface{ «Name»() string }`),
     ("fmt", `func (T) «Write»([]byte) {}`),

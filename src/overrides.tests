@@ -1,4 +1,5 @@
 // Tests of declarations that hide another in only some builds.
+import ./constraints { builds_for, holds, tagged }
 import ./helpers { expect_renamed, module_of, refusal_of, summary_of, survey_of }
 
 const users = `
@@ -31,39 +32,6 @@ test "an override is renamed with the method that the other builds use" {
   expect_renamed("{from_base}\n-- {start}\nfunc (file) ‹sync›() \{}", "flush")
 }
 
-// Each build is the tags that hold in it. This leaves out those that take the tags of two files.
-fn all_builds() -> List<List<Text>> {
-  var builds = List<List<Text>>()
-  for system in ["linux", "darwin", "windows", "freebsd"] {
-    for processor in ["amd64", "arm64"] {
-      for tags in ["cgo", "cgo purego", "cgo other", ""] {
-        builds.push("any {system} {processor} {tags}".words().map(word => "{word}"))
-      }
-    }
-  }
-
-  builds
-}
-
-fn holds(constraint: Str, build: [Text]) -> Bool {
-  constraint.split_text(" || ").any(choice => {
-    choice.split_text(" && ").all(term => {
-      build.any(tag => tag == term.trim_prefix("!")) != term.starts_with("!")
-    })
-  })
-}
-
-// The constraint "cgo" is written as an import.
-fn file_for(path: Str, constraint: Str, code: Str) -> Text {
-  header = if constraint == "cgo" {
-    "package p\nimport \"C\""
-  } else {
-    "//go:build {constraint}\n\npackage p"
-  }
-
-  "-- p/{path} --\n{header}\n{code}\n"
-}
-
 test "a use is renamed with just the methods that it means in some build" {
   set_time_limit(120s)
 
@@ -80,7 +48,7 @@ test "a use is renamed with just the methods that it means in some build" {
     ("q/use.go --\npackage q\nimport (. \"m/p\"; \"syscall\")\nvar _ = syscall.Kill", "!windows"),
   )
 
-  meant = all_builds().filter(build => holds(user, build)).map(build => {
+  meant = builds_for(user).map(build => {
     if outer.any(constraint => holds(constraint, build)) { return "File" }
     if holds(middle, build) { "Middle" } else { "Base" }
   })
@@ -88,9 +56,9 @@ test "a use is renamed with just the methods that it means in some build" {
   var example = "-- {start}\nvar _ = File\{}.«Sync»\n-- p/types.go --\npackage p\n"
   example.add("type File struct\{ Middle }; type Middle struct\{ *Base }; type Base int\n")
   example.add(method_of("Base", meant))
-  example.add(file_for("middle.go", middle, method_of("Middle", meant)))
+  example.add(tagged("p/middle.go", middle, method_of("Middle", meant), package: "p"))
   for i, constraint in outer {
-    example.add(file_for("outer{i}.go", constraint, method_of("File", meant)))
+    example.add(tagged("p/outer{i}.go", constraint, method_of("File", meant), package: "p"))
   }
 
   expect_renamed(example, "Flush")
@@ -115,7 +83,12 @@ test "whatever an override hides follows it, however it's reached" {
   )
 
   code = types.replace("#", `type base int; func (base) ‹sync›() {}`)
-  fast = file_for("fast.go", each("linux", "!purego", "cgo"), "func ({receiver}) «sync»() \{}")
+  fast = tagged(
+    "p/fast.go",
+    each("linux", "!purego", "cgo"),
+    "func ({receiver}) «sync»() \{}",
+    package: "p",
+  )
   expect_renamed("-- p/p.go --\npackage p\n{code}\n{fast}", "flush")
 }
 
@@ -183,24 +156,30 @@ test "a new name that only some builds override can't change an assertion in the
 }
 
 test "a method that overrides nothing adds no build" {
-  fast = file_for("fast.go", each("linux", "!purego", "cgo"), "func (file) flush() \{}")
+  fast =
+    tagged("p/fast.go", each("linux", "!purego", "cgo"), "func (file) flush() \{}", package: "p")
   types = "-- p/p.go --\npackage p\n{users.replace("‹sync›", "sync")}"
   expect survey_of(module_of("{types}\n{fast}")).builds.size == 1
 }
 
 test "a name that hides a built-in one in only some builds isn't renamed without it" {
-  fast =
-    file_for("fast.go", each("linux", "!purego", "cgo"), "func «min»(a, b int) int \{ return a }")
+  fast = tagged(
+    "p/fast.go",
+    each("linux", "!purego", "cgo"),
+    "func «min»(a, b int) int \{ return a }",
+    package: "p",
+  )
   expect refusal_of("-- p/p.go --\npackage p\nvar _ = min(1, 2)\n{fast}", "least")
     == "it would have to reach outside the module, to the built-in function min, because the name at p/p.go:2:9 stands for both"
 }
 
 // A package that uses cgo can't take a built-in name at all.
 test "a built-in name can be given up or taken if no use means both" {
-  own = file_for(
-    "fast.go",
+  own = tagged(
+    "p/fast.go",
     each("linux", "!purego"),
     "func «#»(a, b int) int \{ return ‹#›(b, a) }",
+    package: "p",
   )
   (from, to) = each(("min", "least"), ("least", "min"))
   expect_renamed("-- p/p.go --\npackage p\nvar _ = max(1, 2)\n{own.replace("#", from)}", to)

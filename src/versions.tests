@@ -1,9 +1,6 @@
 // Tests of declarations that have a version for each of several builds.
+import ./constraints { tagged }
 import ./helpers { expect_renamed, refusal_of, summary_of }
-
-fn tagged(path: Str, constraint: Str, code: Str) -> Text {
-  "-- {path} --\n//go:build {constraint}\n\npackage m\n\n{code}\n"
-}
 
 fn fast_and_slow(fast: Str, slow: Str) -> Text {
   tagged("fast.go", "fast", fast) + tagged("slow.go", "!fast", slow)
