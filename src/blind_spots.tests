@@ -1,4 +1,6 @@
+import server/scenarios { run_command }
 import ./helpers { accepted_plans, expect_renamed, refusal_of }
+import ./main { refusal, with_files }
 
 test "a file that never compiles can't have the old name or the new one" {
   (broken, word) =
@@ -48,6 +50,15 @@ test "a name in assembly keeps its spelling" {
   )
   expect refusal_of("{code}\n{assembly}", "other")?.contains("is in assembly") == true
   expect_renamed("func f(«sum» int) \{}\n{assembly}", "other")
+}
+
+test "a name in a header that assembly includes keeps its spelling" with scenarios {
+  with_files("type Base struct\{}\ntype User struct\{ Base }", () => {
+    scenarios.write_file("m/a_amd64.s", "#include \"textflag.h\"\n#include \"load.h\"\nLOAD\n")
+    scenarios.write_file("m/load.h", "#define LOAD MOVQ $User__size, AX\n")
+    reason = "User__size at load.h:1:20 is in assembly or a directive, which can't be checked"
+    expect run_command("m a.go:3:6 Account") == refusal(reason)
+  })
 }
 
 test "a variable can't take the name of one that only assembly declares" {
