@@ -309,6 +309,20 @@ test "nor do they for a Go type, in an expression that depends on C" {
     == true
 }
 
+test "a Go type keeps a method that it needs once C's result is converted to it" {
+  example = """
+    // int count(void) \{ return 0; }
+    import "C"
+    import "sort"
+    type list int
+    {sortable("list")}
+    func Run() \{ sort.Sort(list(C.count())) }
+    """
+
+  expect refusal_of(example, "Size")
+    == "it would have to reach outside the module, to method Len of package sort, because m.list implements sort.Interface, which code that can't be checked may rely on"
+}
+
 test "a type that only happens to fit an interface can lose its method, even if it's C's" {
   statement = each(
     `_ = l + 1`,

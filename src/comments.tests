@@ -1,4 +1,4 @@
-import ./helpers { expect_documented, expect_renamed }
+import ./helpers { expect_documented, expect_renamed, summary_of }
 
 test "each kind of declaration brings its own comments along, but only with --docs" {
   example = each(
@@ -268,4 +268,39 @@ test "a word stays if the new name would make an example start to run" {
   expect_documented("{start} // †Result: the ‹Result›\n} }", "Output")
   expect_documented("{start} // ‹Result› is last\n} }", "Output")
   expect_documented("{start} // ‹Result›: the ‹Result›\n} /* The end. */ }", "Output")
+}
+
+test "a group's comment, a code block and a link with a URL keep an embedded type's name" {
+  example = `
+    // Base and its kin.
+    type (
+      // ‹Base› is embedded in [Top.‹Base›].
+      «Base» struct{}
+    )
+
+    // Top has a [‹Base›]:
+    //
+    //	print [Base]
+    type Top struct{ ‹Base› }
+
+    // See [Base].
+    //
+    // [Base]: https://example.com/Base
+    var Zero Top
+    `
+
+  expect_documented(example, "Core")
+  expect summary_of(example, "Core", with_docs: true).has("Changes 3 words in comments.")
+}
+
+test "a name stays in C, and where it would make a directive, in one cgo file" {
+  example = `
+    // int row = 1;
+    import "C"
+
+    //†row is next
+    func «row»() int { return int(C.row) }
+    `
+
+  expect_documented(example, "line")
 }

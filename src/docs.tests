@@ -72,6 +72,19 @@ test "an example brings its uses, versions, own comments and links" {
   ]
 }
 
+test "a call of an example follows it" {
+  example = `
+    func «Sum»() {}
+    -- a_test.go --
+    package m
+    func Example‹Sum›() {}
+    func again() { Example‹Sum›() }
+    `
+
+  expect_documented(example, "Add")
+  expect summary_of(example, "Add", with_docs: true)[1].contains("to ExampleAdd")
+}
+
 test "a function that isn't an example of it stays, with the usual warning" {
   example = `
     func «Sum»() {}

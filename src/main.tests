@@ -86,6 +86,52 @@ test "a refusal prints no patch, and exits with 1" with scenarios {
   })
 }
 
+test "a refusal names the use that would be captured, and both of its meanings" with scenarios {
+  with_files("\nvar limit = 10\n\nfunc Fits(most int) bool \{ return most <= limit }", () => {
+    expect run_command("m a.go:3:5 most") == refusal(
+      "limit at a.go:5:43 would refer to variable most (a.go:5:11), and not to variable limit (a.go:3:5)"
+    )
+  })
+}
+
+test "a patch quotes a path that has a space, and keeps a missing last newline" with scenarios {
+  code = `
+    package m
+
+    type Row struct{ id int }
+    type Wire struct{ id int }
+    type Other struct{ id int }
+
+    var _ = Wire(Row{id: 1}).id
+    `
+
+  patch = `
+    --- "a/a b.go"
+    +++ "b/a b.go"
+    @@ -1,7 +1,7 @@
+     package m
+
+    -type Row struct{ id int }
+    -type Wire struct{ id int }
+    +type Row struct{ key int }
+    +type Wire struct{ key int }
+     type Other struct{ id int }
+
+    -var _ = Wire(Row{id: 1}).id
+    \ No newline at end of file
+    +var _ = Wire(Row{key: 1}).key
+    \ No newline at end of file
+
+    `
+
+  with_module(() => {
+    scenarios.write_file("m/a b.go", code)
+    result = run_command("m 'a b.go:3:18' key")
+    expect result.exit_code == 0 and result.stdout == patch.replace("\n\n", "\n \n")
+    expect result.stderr.contains("because m.Row has to match m.Wire")
+  })
+}
+
 test "a wrong command line or a missing module exits with 2" with scenarios {
   with_module(() => {
     result = run_command(each("m a.go:3 x", "m a.go:2:6", "elsewhere a.go:2:6 x"))

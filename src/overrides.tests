@@ -173,6 +173,12 @@ test "a name that hides a built-in one in only some builds isn't renamed without
     == "it would have to reach outside the module, to the built-in function min, because the name at p/p.go:2:9 stands for both"
 }
 
+test "nor is one that a file's name keeps to one system" {
+  fast = "-- fast_linux.go --\npackage m\nfunc «min»(a, b int) int \{ return a }"
+  expect refusal_of("var Least = min(1, 2)\n{fast}", "smaller")
+    == "it would have to reach outside the module, to the built-in function min, because the name at a.go:2:13 stands for both"
+}
+
 // A package that uses cgo can't take a built-in name at all.
 test "a built-in name can be given up or taken if no use means both" {
   own = tagged(

@@ -15,6 +15,13 @@ test "a name that a demo uses isn't made private" with scenarios {
   })
 }
 
+test "a clash is explained before a mention" with scenarios {
+  with_files("{sum}\n\nvar sum int\n-- _demo/main.go --\n{demo}", () => {
+    expect run_command("m a.go:3:6 sum")
+      == refusal("function Sum (a.go:3:6) would clash with variable sum (a.go:5:5)")
+  })
+}
+
 test "any other rename leaves a demo as it is, with a warning" with scenarios {
   with_files("{sum}\n-- testdata/demo/main.go --\n{demo}", () => {
     result = run_command("m a.go:3:6 Add")
