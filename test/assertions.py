@@ -3,9 +3,8 @@
 struct{ y int }. Go runs each before and after x is renamed to y by hand. The built program, $PROGRAM,
 has to refuse just the renames that change the answer, and warn of the rest."""
 import itertools
-import os
-import pathlib
-import subprocess
+
+from harness import Module
 
 # Declarations, the value's type and the type that's asked for. $V and $A are the two structs.
 TYPES = [
@@ -45,33 +44,20 @@ for ((declarations, value, asked), asker), (in_value, in_asked) in itertools.pro
     sources.append(source.replace("#V", in_value).replace("#A", in_asked))
 
 
-def write(path, text):
-    pathlib.Path(path).parent.mkdir(parents=True, exist_ok=True)
-    pathlib.Path(path).write_text(text)
-
-
 def position(source, name):
     before = source[: source.index(f"{{ {name} ") + 2].split("\n")
     return f"p.go:{len(before)}:{len(before[-1]) + 1}"
 
 
-imports = prints = ""
+together, imports, prints = Module("all", go_version="1.25"), "", ""
 for n, source in enumerate(sources):
-    write(f"all/before{n}/p.go", source)
-    write(f"all/after{n}/p.go", source.replace("{ x ", "{ y "))
+    together.write({f"before{n}/p.go": source, f"after{n}/p.go": source.replace("{ x ", "{ y ")})
     imports += f'import before{n} "demo/before{n}"\nimport after{n} "demo/after{n}"\n'
     prints += f"println(before{n}.Answer != after{n}.Answer)\n"
 
-write("all/main.go", f"package main\n{imports}func main() {{\n{prints}}}\n")
-for folder in ["all", "one"]:
-    write(f"{folder}/go.mod", "module demo\n\ngo 1.25\n")
-
-env = {**os.environ, "GOCACHE": os.path.abspath("cache"), "GOFLAGS": "-buildvcs=false"}
-run = subprocess.run(["go", "run", "."], cwd="all", env=env, capture_output=True, text=True)
-assert run.returncode == 0, run.stderr
-for source, changes in zip(sources, run.stderr.split(), strict=True):
-    write("one/p.go", source)
-    result = subprocess.run([os.environ["PROGRAM"], "one", position(source, "x"), "y"], capture_output=True, text=True)
-    assert result.returncode == {"true": 1, "false": 0}[changes], f"changes: {changes}\n{source}{result.stderr}"
+together.write({"main.go": f"package main\n{imports}func main() {{\n{prints}}}\n"})
+for source, changes in zip(sources, together.go("run", ".").stderr.split(), strict=True):
+    result = Module("one", {"p.go": source}, go_version="1.25").plan(position(source, "x"), "y", check=False)
+    assert result.code == {"true": 1, "false": 0}[changes], f"changes: {changes}\n{source}{result.stderr}"
     assert f"identical to the one with field y ({position(source, 'y')})" in result.stderr, source + result.stderr
     assert result.stderr.count("identical") == 1, source + result.stderr

@@ -1,10 +1,9 @@
 #!/usr/bin/env python3
 """Gives each method and field of a tricky program each of the other names. Whenever the built
 program, $PROGRAM, prints a patch, the patched program has to print what the original did."""
-import os
-import pathlib
 import re
-import subprocess
+
+from harness import Module
 
 SOURCE = """package main
 
@@ -52,20 +51,8 @@ func main() {
 }
 """
 
-os.environ["GOCACHE"] = os.path.abspath("cache")
-os.environ["GOROOT"] = subprocess.check_output(["go", "env", "GOROOT"], text=True).strip()
-os.mkdir("module")
-os.chdir("module")
-pathlib.Path("go.mod").write_text("module demo\n\ngo 1.22\n")
-main = pathlib.Path("main.go")
-
-
-def output():
-    return subprocess.run(["go", "run", "main.go"], capture_output=True, check=True).stderr
-
-
-main.write_text(SOURCE)
-expected = output()
+module = Module("module", {"main.go": SOURCE})
+expected = module.go("run", "main.go").stderr
 accepted = set()
 for number, line in enumerate(SOURCE.splitlines(), 1):
     member = re.match(r"func \([^)]*\) (\w+)|\t(\w+) string", line)
@@ -75,15 +62,15 @@ for number, line in enumerate(SOURCE.splitlines(), 1):
     old = member[member.lastindex]
     position = f"main.go:{number}:{member.start(member.lastindex) + 1}"
     for new in ["run", "stop", "idle", "fresh"]:
-        main.write_text(SOURCE)
-        result = subprocess.run([os.environ["PROGRAM"], ".", position, new], capture_output=True)
-        assert main.read_text() == SOURCE, f"{position} {new}: the file was changed"
-        if result.returncode == 0:
-            subprocess.run(["patch", "-s", "-p1"], input=result.stdout, check=True)
-            assert output() == expected, f"{position} {new}: the program's output changed"
+        module.write({"main.go": SOURCE})
+        result = module.plan(position, new, check=False)
+        assert module.read("main.go") == SOURCE, f"{position} {new}: the file was changed"
+        if result.code == 0:
+            module.apply(result.stdout)
+            assert module.go("run", "main.go").stderr == expected, f"{position} {new}: the program's output changed"
             accepted.add((old, new))
         else:
-            assert (result.returncode, result.stdout) == (1, b""), f"{position} {new}: {result}"
+            assert (result.code, result.stdout) == (1, ""), f"{position} {new}: {result}"
 
 # Refusing everything would pass the checks above.
 safe = {(old, "fresh") for old in ["run", "idle", "stop", "honk", "load"]} | {("load", "stop"), ("load", "idle")}

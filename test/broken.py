@@ -2,34 +2,26 @@
 """Generates packages that import each other, and breaks some of them and their tests. With
 --skip-broken, the built program, $PROGRAM, has to leave out just what the go command can't build,
 and follow a link in every other file."""
-import os
-import pathlib
 import random
 import re
-import subprocess
+
+from harness import Module, changed_files
 
 FAULTS = ["var _ = missing", "func f( {", 'import _ "lost/dep"', 'import "demo"', "func f() { x := 1 }"]
 COUNT = 60
 
-os.environ.update(GOCACHE=os.path.abspath("cache"), GOFLAGS="-buildvcs=false", GOPROXY="off")
-os.environ["GOROOT"] = subprocess.check_output(["go", "env", "GOROOT"], text=True).strip()
-os.mkdir("module")
-os.chdir("module")
-pathlib.Path("go.mod").write_text("module demo\n\ngo 1.22\n")
-pathlib.Path("unit.go").write_text("package demo\nconst Unit = 1\n")
-
+module = Module("module", {"unit.go": "package demo\nconst Unit = 1\n"})
 rng = random.Random(1)
 for n in range(COUNT):
-    os.mkdir(f"p{n}")
     for file, suffix in [("a.go", ""), ("a_test.go", ""), ("b_test.go", "_test")]:
         other = f'import _ "demo/p{rng.randrange(COUNT)}"' if rng.random() < 0.5 else ""
         fault = rng.choice(FAULTS) if rng.random() < 0.15 else ""
         text = f'package p{n}{suffix}\n\n// See [demo.Unit].\nimport _ "demo"\n{other}\n{fault}\n'
-        pathlib.Path(f"p{n}/{file}").write_text(text)
+        module.write({f"p{n}/{file}": text})
 
 
 def builds(*command):
-    return subprocess.run(["go", *command], capture_output=True).returncode == 0
+    return module.go(*command, check=False).code == 0
 
 
 def built_files():
@@ -50,9 +42,8 @@ left_out = {
 }
 assert {line.split()[0] for line in left_out} == {"tests", "package"} and len(left_out) < COUNT
 
-command = [os.environ["PROGRAM"], "--skip-broken", "--docs", ".", "unit.go:2:7", "One"]
-result = subprocess.run(command, capture_output=True, text=True, check=True)
-changed = set(re.findall(r"(?m)^--- a/(.*)", result.stdout))
+result = module.plan("unit.go:2:7", "One", "--skip-broken", "--docs")
+changed = changed_files(result.stdout)
 assert changed == built | {"unit.go"}, sorted(changed ^ built)
 warned = re.findall(r"(?m)^Check by hand: the (\w+ in folder \w+) ", result.stderr)
 assert sorted(warned) == sorted(left_out), sorted(set(warned) ^ left_out)

@@ -2,10 +2,10 @@
 """cgo adds code to a package, which the type checker never sees. This offers each word of that code
 to the built program, $PROGRAM, as a variable's new name. Go has to build the package with all of
 the names that were accepted."""
-import os
 import pathlib
 import re
-import subprocess
+
+from harness import Module
 
 SOURCE = """package demo
 
@@ -21,25 +21,19 @@ func Use() {
 }
 """
 
-os.environ["GOCACHE"] = os.path.abspath("cache")
-os.environ["GOFLAGS"] = "-buildvcs=false"
-os.mkdir("module")
-os.chdir("module")
-pathlib.Path("go.mod").write_text("module demo\n\ngo 1.22\n")
-pathlib.Path("c.go").write_text(SOURCE)
-subprocess.run(["go", "tool", "cgo", "-objdir", "../generated", "c.go"], check=True)
-code = "".join(path.read_text() for path in pathlib.Path("../generated").glob("*.go"))
+module = Module("module", {"c.go": SOURCE})
+module.go("tool", "cgo", "-objdir", "../generated", "c.go")
+code = "".join(path.read_text() for path in pathlib.Path("generated").glob("*.go"))
 words = set(re.findall(r"\b[A-Za-z_]\w*", re.sub(r"//.*", "", code)))
 
-names = pathlib.Path("names.go")
-names.write_text("package demo\nvar original int\n")
+module.write({"names.go": "package demo\nvar original int\n"})
 accepted = []
 for word in sorted(words | {"fresh"}):
-    result = subprocess.run([os.environ["PROGRAM"], ".", "names.go:2:5", word], capture_output=True)
-    assert result.returncode in (0, 1), result
-    if result.returncode == 0:
+    result = module.plan("names.go:2:5", word, check=False)
+    assert result.code in (0, 1), result
+    if result.code == 0:
         accepted.append(word)
 
 assert "fresh" in accepted
-names.write_text(f"package demo\nvar {', '.join(accepted)} int\n")
-subprocess.run(["go", "build", "."], check=True)
+module.write({"names.go": f"package demo\nvar {', '.join(accepted)} int\n"})
+module.go("build", ".")

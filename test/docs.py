@@ -1,10 +1,9 @@
 #!/usr/bin/env python3
 """Renames each exported name of a documented module with the built program, $PROGRAM, and --docs.
 `go test` has to run the same examples and pass, and `go doc` has to see the same links."""
-import os
-import pathlib
 import re
-import subprocess
+
+from harness import Module
 
 FILES = {
     "go.mod": "module example.com/demo\n\ngo 1.22\n",
@@ -56,29 +55,23 @@ SUBJECTS = ["", "_more", "Open", "Open_twice", "Motto", "Store", "Store_Count", 
 FILES["demo_test.go"] += "".join(map(EXAMPLE.format, SUBJECTS))
 FILES["tour/tour_test.go"] = FILES["demo_test.go"].replace("demo_test", "tour")  # the same, in another folder
 
-os.environ["GOCACHE"] = os.path.abspath("cache")
-os.environ["GOROOT"] = subprocess.check_output(["go", "env", "GOROOT"], text=True).strip()
-os.makedirs("module/tour")
-os.chdir("module")
+module = Module("module")
 
 
 def write_files(newline):
-    for path, text in FILES.items():
-        pathlib.Path(path).write_bytes(text.replace("\n", newline).encode())
+    module.write({path: text.replace("\n", newline) for path, text in FILES.items()})
 
 
 def rename(old, new, *options):
     lines = FILES["demo.go"].splitlines()
     number = next(n for n, line in enumerate(lines) if old in line.split("//")[0])
-    position = f"demo.go:{number + 1}:{lines[number].index(old) + 1}"
-    patch = subprocess.run([os.environ["PROGRAM"], *options, ".", position, new], capture_output=True, check=True)
-    subprocess.run(["patch", "-s", "--binary", "-p1"], input=patch.stdout, check=True)
+    module.rename(f"demo.go:{number + 1}:{lines[number].index(old) + 1}", new, *options)
 
 
 def observe():
     """The examples that pass, and the package's comment, in which only a broken link keeps its brackets."""
-    tests = subprocess.check_output(["go", "test", "-v", "./..."], text=True)
-    comment = subprocess.check_output(["go", "doc"], text=True).split("\n\n")[1]
+    tests = module.go("test", "-v", "./...").stdout
+    comment = module.go("doc").stdout.split("\n\n")[1]
     return " ".join(re.findall(r"--- PASS: (\w+)", tests) + comment.split())
 
 
@@ -95,14 +88,13 @@ for count, old in enumerate(["Motto", "Store", "Count", "Len", "Sized", "Box", "
 # Without the option, an example's old name stops the tests.
 write_files("\n")
 rename("Open", "Start")
-assert b"unknown identifier" in subprocess.run(["go", "test"], capture_output=True).stderr
+assert "unknown identifier" in module.go("test", check=False).stderr
 
 # An example itself can get a name just if go test accepts that.
 for new in ["Example_open", "ExampleStringer_String", "ExampleStart", "ExampleStringer_Len"]:
     write_files("\n")
     tests = FILES["demo_test.go"]
     number = tests.splitlines().index("func ExampleOpen() {") + 1
-    command = [os.environ["PROGRAM"], "--docs", ".", f"demo_test.go:{number}:6", new]
-    code = subprocess.run(command, capture_output=True).returncode
-    pathlib.Path("demo_test.go").write_text(tests.replace("ExampleOpen(", f"{new}("))
-    assert code == subprocess.run(["go", "test"], capture_output=True).returncode, new
+    code = module.plan(f"demo_test.go:{number}:6", new, "--docs", check=False).code
+    module.write({"demo_test.go": tests.replace("ExampleOpen(", f"{new}(")})
+    assert code == module.go("test", check=False).code, new

@@ -4,9 +4,8 @@ package in each of many ways, with a use of one constant in every file. The buil
 has to rename it in just the files that `go list` names."""
 import itertools
 import os
-import pathlib
-import re
-import subprocess
+
+from harness import Module, changed_files
 
 PACKAGES = ["p", "p_test", "main"]
 
@@ -21,32 +20,27 @@ DECLARERS = [
 EXTRAS = [None, "go.mod", "go.mod/notes.txt", "_old.go", ".old.go", "testdata/x.go", "_attic/x.go", "x_plan9.go", "plan9.go"]
 BUILDS = [{"CGO_ENABLED": "1"}, {"CGO_ENABLED": "0"}, {"GOOS": "windows"}, {"GOOS": "plan9"}]
 
-
-def write(path, start, rest=""):
-    path.parent.mkdir(parents=True, exist_ok=True)
-    path.write_text(f'{start}\nimport "demo"\nvar _ = demo.Unit\n{rest}\n')
+module = Module("module", {"unit.go": "package demo\nconst Unit = 1\n"})
 
 
-os.mkdir("module")
-os.chdir("module")
-pathlib.Path("go.mod").write_text("module demo\n\ngo 1.22\n")
-pathlib.Path("unit.go").write_text("package demo\nconst Unit = 1\n")
+def add_user(path, start, rest=""):
+    module.write({path: f'{start}\nimport "demo"\nvar _ = demo.Unit\n{rest}\n'})
+
+
 for number, (name, declarers, extra) in enumerate(itertools.product(PACKAGES, DECLARERS, EXTRAS)):
-    folder, package = pathlib.Path(f"p{number}"), f"package {name}"
+    folder, package = f"p{number}", f"package {name}"
     for file, start in declarers.items():
-        write(folder / file, start.format(package=package), "var local int")
-    write(folder / "inside_test.go", package, "var _ = local")
-    write(folder / "outside_test.go", f"{package}_test", "var local int")
+        add_user(f"{folder}/{file}", start.format(package=package), "var local int")
+    add_user(f"{folder}/inside_test.go", package, "var _ = local")
+    add_user(f"{folder}/outside_test.go", f"{package}_test", "var local int")
     if extra:
-        write(folder / extra, package)
+        add_user(f"{folder}/{extra}", package)
 
 listed = set()
 template = "".join("{{range .%sFiles}}{{$.Dir}}/{{.}}\n{{end}}" % kind for kind in ["Go", "Cgo", "TestGo", "XTestGo"])
 for build in BUILDS:
-    env = {**os.environ, "GOCACHE": os.path.abspath("../cache"), "GOARCH": "amd64", "GOFLAGS": "-buildvcs=false", **build}
-    paths = subprocess.check_output(["go", "list", "-f", template, "./..."], env=env, text=True)
-    listed |= {os.path.relpath(path) for path in paths.splitlines() if path}
+    paths = module.go("list", "-f", template, "./...", GOARCH="amd64", **build).stdout
+    listed |= {os.path.relpath(path, module.folder) for path in paths.splitlines() if path}
 
-patch = subprocess.check_output([os.environ["PROGRAM"], ".", "unit.go:2:7", "One"], text=True)
-changed = set(re.findall(r"(?m)^--- a/(.*)", patch))
+changed = changed_files(module.plan("unit.go:2:7", "One").stdout)
 assert changed == listed, sorted(changed ^ listed)

@@ -3,9 +3,9 @@
 $PROGRAM, renames a constant in generated files with awkward names and lines. Each tool has to give
 exactly the renamed files."""
 import os
-import pathlib
 import random
-import subprocess
+
+from harness import Module
 
 NAMES = [b"plain", b"a b", b" first", b"tab\there", b"two\nlines", b'"quoted"', b"back\\101", b"-dash",
          "größe".encode(), b"not\xffutf8", b"del\x7f", b"a b/c d", b"a/a", b"b/b", b"dev/null"]
@@ -40,27 +40,22 @@ def with_name(name):
     return {os.fsdecode(path): text.replace(USE, name) for path, text in files.items()}
 
 
-def write(folder):
-    for path, text in with_name(b"Unit").items():
-        file = pathlib.Path(folder, path)
-        file.parent.mkdir(parents=True, exist_ok=True)
-        file.write_bytes(text)
+def all_files(module):
+    paths = [path for path in module.folder.rglob("*") if path.is_file()]
+    return {str(path.relative_to(module.folder)): path.read_bytes() for path in paths}
 
 
-def read(folder):
-    paths = [path for path in pathlib.Path(folder).rglob("*") if path.is_file()]
-    return {str(path.relative_to(folder)): path.read_bytes() for path in paths}
-
-
-write("module")
-patch = subprocess.run([os.environ["PROGRAM"], "module", "units/units.go:2:7", "One"], stdout=subprocess.PIPE, check=True).stdout
-assert read("module") == with_name(b"Unit"), "the module was changed"
+# The module needs no standard library, so this also shows that the program runs with no GOROOT set.
+del os.environ["GOROOT"]
+original = Module("module", with_name(b"Unit"))
+patch = original.plan("units/units.go:2:7", "One").stdout
+assert all_files(original) == with_name(b"Unit"), "the module was changed"
 
 # git mustn't take the folder for a part of a repository above it.
 os.environ["GIT_CEILING_DIRECTORIES"] = os.getcwd()
-for command in [["git", "apply", "--whitespace=nowarn"], ["patch", "-s", "-f", "-p1", "--fuzz=0"]]:
-    write(command[0])
-    subprocess.run(command, input=patch, cwd=command[0], check=True)
-    found, expected = read(command[0]), with_name(b"One")
+for tool in [["git", "apply", "--whitespace=nowarn"], ["patch", "-s", "-f", "-p1", "--fuzz=0"]]:
+    copy = Module(tool[0], with_name(b"Unit"))
+    copy.apply(patch, tool)
+    found, expected = all_files(copy), with_name(b"One")
     wrong = [path for path in found.keys() | expected.keys() if found.get(path) != expected.get(path)]
-    assert not wrong, f"{command[0]} gave the wrong {wrong}"
+    assert not wrong, f"{tool[0]} gave the wrong {wrong}"
