@@ -570,7 +570,7 @@ func (s *surveyor) addType(kind TypeKind, details string, parts []typeparts.Part
 }
 
 func (s *surveyor) shape(t types.Type) int {
-	t = types.Unalias(pointedTo(t))
+	t = types.Unalias(typeparts.PointedTo(t))
 	if parameter, ok := t.(*types.TypeParam); ok {
 		t = types.Unalias(parameter.Constraint())
 	}
@@ -646,15 +646,8 @@ func (s *surveyor) addConversion(from, to types.Type) {
 }
 
 func isStruct(t types.Type) bool {
-	_, ok := pointedTo(t).Underlying().(*types.Struct)
+	_, ok := typeparts.PointedTo(t).Underlying().(*types.Struct)
 	return ok
-}
-
-func pointedTo(t types.Type) types.Type {
-	if pointer, ok := t.Underlying().(*types.Pointer); ok {
-		return pointer.Elem()
-	}
-	return t
 }
 
 // Objects with the same origin are one declaration, as are a generic method and its instances.

@@ -5,6 +5,8 @@ import (
 	"go/token"
 	"go/types"
 	"slices"
+
+	"saferename/src/typeparts"
 )
 
 // go/types lets a type that's declared as C's implement anything, and checks none of a call's
@@ -70,7 +72,7 @@ func (p *Package) convertOperands(node ast.Node, parents []ast.Node) {
 			}
 		}
 	case *ast.IndexExpr:
-		p.convert(typeOf(node.Index), keyType(typeOf(node.X)))
+		p.convert(typeOf(node.Index), typeparts.Key(typeOf(node.X)))
 	case *ast.RangeStmt:
 		if node.Tok == token.ASSIGN { // This is rare, so it's taken for a value of any type.
 			p.convert(nil, typeOf(node.Key))
@@ -79,16 +81,16 @@ func (p *Package) convertOperands(node ast.Node, parents []ast.Node) {
 	case *ast.CallExpr:
 		for i := 1; i < len(node.Args); i++ {
 			if p.isBuiltIn(node.Fun, "append") && !node.Ellipsis.IsValid() {
-				p.convert(typeOf(node.Args[i]), elementOf(typeOf(node.Args[0])))
+				p.convert(typeOf(node.Args[i]), typeparts.Element(typeOf(node.Args[0])))
 			} else if p.isBuiltIn(node.Fun, "delete") {
-				p.convert(typeOf(node.Args[i]), keyType(typeOf(node.Args[0])))
+				p.convert(typeOf(node.Args[i]), typeparts.Key(typeOf(node.Args[0])))
 			}
 		}
 	case *ast.Ident:
 		switch generic := p.Info.Uses[node].(type) {
 		case *types.Func, *types.TypeName:
 			arguments := p.Info.Instances[node].TypeArgs
-			for parameter := range typeParametersOf(generic.Type()).TypeParams() {
+			for parameter := range typeparts.TypeParameters(generic.Type()).TypeParams() {
 				if parameter.Index() < arguments.Len() {
 					p.convert(arguments.At(parameter.Index()), parameter.Constraint())
 				} else {
@@ -100,7 +102,7 @@ func (p *Package) convertOperands(node ast.Node, parents []ast.Node) {
 }
 
 func (p *Package) convert(from, to types.Type) {
-	if wanted, ok := underlying(to).(*types.Interface); !ok || wanted.NumMethods() == 0 {
+	if wanted, ok := typeparts.Underlying(to).(*types.Interface); !ok || wanted.NumMethods() == 0 {
 		return
 	}
 	if types.Unalias(from) == types.Typ[types.Invalid] {

@@ -8,6 +8,8 @@ import (
 	"regexp"
 	"slices"
 	"strings"
+
+	"saferename/src/typeparts"
 )
 
 // go/types gives C's types no meaning, so it finds errors in some sound code that depends on them.
@@ -28,17 +30,13 @@ func isFromC(t types.Type) bool { return t != nil && t.Underlying() == types.Typ
 
 // LeadsToC reports whether a type is from C, or points to such a type or embeds one, at any depth.
 func LeadsToC(t types.Type) bool {
-	if pointer, ok := underlying(t).(*types.Pointer); ok {
-		t = pointer.Elem()
-	}
-
 	seen := map[types.Type]bool{nil: true}
-	for waiting := []types.Type{t}; len(waiting) > 0; waiting = waiting[1:] {
+	for waiting := []types.Type{typeparts.PointedTo(t)}; len(waiting) > 0; waiting = waiting[1:] {
 		if next := waiting[0]; isFromC(next) {
 			return true
 		} else if !seen[next] {
 			seen[next] = true
-			waiting = append(waiting, embeddedIn(next)...)
+			waiting = append(waiting, typeparts.Embedded(next)...)
 		}
 	}
 	return false
@@ -132,25 +130,11 @@ func (p *Package) hasOperandFromC(operation ast.Node) (found bool) {
 	ast.Inspect(operation, func(node ast.Node) bool {
 		if operand, ok := node.(ast.Expr); ok && node != operation {
 			t := p.Info.TypeOf(operand)
-			found = found || LeadsToC(t) || (isCall || isIndex) && isFromC(keyType(t)) || isCall && isFromC(elementOf(t))
+			found = found || LeadsToC(t) || (isCall || isIndex) && isFromC(typeparts.Key(t)) || isCall && isFromC(typeparts.Element(t))
 		}
 		return node == operation
 	})
 	return found
-}
-
-func keyType(t types.Type) types.Type {
-	if table, ok := underlying(t).(*types.Map); ok {
-		return table.Key()
-	}
-	return nil
-}
-
-func elementOf(t types.Type) types.Type {
-	if container, ok := underlying(t).(interface{ Elem() types.Type }); ok {
-		return container.Elem()
-	}
-	return nil
 }
 
 func hasName(t types.Type) bool {

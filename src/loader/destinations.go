@@ -6,6 +6,8 @@ import (
 	"go/token"
 	"go/types"
 	"slices"
+
+	"saferename/src/typeparts"
 )
 
 // destination returns the type that a value is converted to where it stands, or nil if there's
@@ -30,14 +32,14 @@ func nthDestination(info *types.Info, value ast.Expr, parents []ast.Node, n int)
 	case *ast.ReturnStmt:
 		return resultType(info, parents, slices.Index(parent.Results, value)+n)
 	case *ast.SendStmt:
-		if channel, ok := underlying(info.TypeOf(parent.Chan)).(*types.Chan); ok {
+		if channel, ok := typeparts.Underlying(info.TypeOf(parent.Chan)).(*types.Chan); ok {
 			return channel.Elem()
 		}
 	case *ast.CompositeLit:
 		// A table can be too long to scan for each of its elements.
 		byPosition := func(element ast.Expr, pos token.Pos) int { return cmp.Compare(element.Pos(), pos) }
 		if i, ok := slices.BinarySearchFunc(parent.Elts, value.Pos(), byPosition); ok {
-			return elementType(info.TypeOf(parent), i)
+			return literalPart(info.TypeOf(parent), i)
 		}
 	case *ast.KeyValueExpr:
 		literal := info.TypeOf(parents[len(parents)-2].(*ast.CompositeLit))
@@ -47,7 +49,7 @@ func nthDestination(info *types.Info, value ast.Expr, parents []ast.Node, n int)
 		if _, ok := literalType(literal).(*types.Struct); ok {
 			return info.TypeOf(parent.Key)
 		}
-		return elementType(literal, 0)
+		return literalPart(literal, 0)
 	}
 	return nil
 }
@@ -56,12 +58,12 @@ func parameterType(called types.TypeAndValue, i int) types.Type {
 	if called.IsType() {
 		return called.Type
 	}
-	signature, ok := underlying(called.Type).(*types.Signature)
+	signature, ok := typeparts.Underlying(called.Type).(*types.Signature)
 	if !ok {
 		return nil
 	}
 	if last := signature.Params().Len() - 1; signature.Variadic() && i >= last {
-		return elementType(signature.Params().At(last).Type(), 0)
+		return typeparts.Element(signature.Params().At(last).Type())
 	}
 	return typeAt(signature.Params(), i)
 }
@@ -82,33 +84,20 @@ func resultType(info *types.Info, parents []ast.Node, i int) types.Type {
 	return nil
 }
 
-func elementType(container types.Type, i int) types.Type {
-	switch container := literalType(container).(type) {
-	case *types.Struct:
-		if 0 <= i && i < container.NumFields() {
-			return container.Field(i).Type()
-		}
-	case interface{ Elem() types.Type }:
-		return container.Elem()
+// The type of a composite literal's element number i, or of its field.
+func literalPart(literal types.Type, i int) types.Type {
+	fields, ok := literalType(literal).(*types.Struct)
+	if !ok {
+		return typeparts.Element(literalType(literal))
+	}
+	if i < fields.NumFields() {
+		return fields.Field(i).Type()
 	}
 	return nil
 }
 
 // A literal inside another has a pointer's type if it leaves out the &.
-func literalType(t types.Type) types.Type {
-	if pointer, ok := underlying(t).(*types.Pointer); ok {
-		t = pointer.Elem()
-	}
-	return underlying(t)
-}
-
-// Types are missing or don't line up where they depend on C, and where an outside package has errors.
-func underlying(t types.Type) types.Type {
-	if t == nil {
-		return nil
-	}
-	return t.Underlying()
-}
+func literalType(t types.Type) types.Type { return typeparts.Underlying(typeparts.PointedTo(t)) }
 
 func typeAt(variables *types.Tuple, i int) types.Type {
 	if i < 0 || i >= variables.Len() {

@@ -30,7 +30,7 @@ func (m *Module) findFamilies(pkg *Package) {
 	}
 
 	for _, t := range pkg.Declared {
-		if len(embeddedIn(t)) == 0 {
+		if len(typeparts.Embedded(t)) == 0 {
 			continue
 		}
 
@@ -84,7 +84,7 @@ func (m *Module) addMembers(to *family, t types.Type, seen map[types.Type]bool) 
 	}
 
 	seen[t] = true
-	for _, inner := range embeddedIn(t) {
+	for _, inner := range typeparts.Embedded(t) {
 		if !seen[inner] {
 			m.addMembers(to, inner, seen)
 		}
@@ -105,28 +105,6 @@ func (f *family) hasOverride(newName string) bool {
 		}
 	}
 	return false
-}
-
-// The types of a struct's embedded fields, without their pointers or type arguments.
-func embeddedIn(t types.Type) (embedded []types.Type) {
-	fields, ok := t.Underlying().(*types.Struct)
-	if !ok {
-		return nil
-	}
-
-	for field := range fields.Fields() {
-		inner := types.Unalias(field.Type())
-		if pointer, ok := inner.(*types.Pointer); ok {
-			inner = types.Unalias(pointer.Elem())
-		}
-		if named, ok := inner.(*types.Named); ok {
-			inner = named.Origin()
-		}
-		if field.Embedded() {
-			embedded = append(embedded, inner)
-		}
-	}
-	return embedded
 }
 
 func appendNew(files []*File, more ...*File) []*File {

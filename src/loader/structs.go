@@ -57,7 +57,7 @@ func (p *Package) demandArguments(generic types.Object, arguments *types.TypeLis
 	if generic == nil {
 		return
 	}
-	parameters := typeParametersOf(generic.Type())
+	parameters := typeparts.TypeParameters(generic.Type())
 	for i := range min(parameters.Len(), arguments.Len()) { // They only differ where the library has errors.
 		p.demand(parameters.At(i).Obj().Pos(), arguments.At(i))
 	}
@@ -66,20 +66,10 @@ func (p *Package) demandArguments(generic types.Object, arguments *types.TypeLis
 // Each method of a generic type declares the type's parameters again.
 func (p *Package) demandReceiver(method *types.Signature) {
 	for own := range method.RecvTypeParams().TypeParams() {
-		if parameters := typeParametersOf(method.Recv().Type()); own.Index() < parameters.Len() {
+		if parameters := typeparts.TypeParameters(method.Recv().Type()); own.Index() < parameters.Len() {
 			p.demand(own.Obj().Pos(), parameters.At(own.Index()))
 		}
 	}
-}
-
-func typeParametersOf(t types.Type) *types.TypeParamList {
-	switch t := t.(type) {
-	case *types.Pointer:
-		return typeParametersOf(t.Elem())
-	case interface{ TypeParams() *types.TypeParamList }:
-		return t.TypeParams()
-	}
-	return nil
 }
 
 // Whether a struct with these parents is all that a named type is declared as.
