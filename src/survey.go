@@ -216,7 +216,7 @@ func (s *surveyor) addPackage(pkg *loader.Package) {
 func (s *surveyor) addUsesAsInterfaces(pkg *loader.Package) {
 	s.losesTrack = s.losesTrack || pkg.LosesTrack
 	for _, t := range pkg.Declared {
-		if loader.LeadsToC(t) {
+		if loader.HasMembersFromC(t) {
 			s.shapesFromC = append(s.shapesFromC, s.shape(t))
 		}
 	}

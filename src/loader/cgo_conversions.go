@@ -48,7 +48,7 @@ func (p *Package) convertValue(value ast.Expr, parents []ast.Node) {
 
 	for i, t := range values {
 		p.convert(t, nthDestination(p.Info, value, parents, i))
-		if (t == nil || LeadsToC(t)) && !isFromCgo(value) && p.hasHiddenDestination(value, parents[len(parents)-1]) {
+		if (t == nil || HasMembersFromC(t)) && !isSpelledWithC(value) && p.hasHiddenDestination(value, parents[len(parents)-1]) {
 			p.LosesTrack = true
 		}
 	}
@@ -117,7 +117,7 @@ func (p *Package) hasHiddenDestination(value ast.Expr, parent ast.Node) bool {
 	case *ast.CallExpr:
 		name, _ := ast.Unparen(parent.Fun).(*ast.Ident)
 		variable, isVariable := p.Info.Uses[name].(*types.Var)
-		return value != parent.Fun && (p.isHiddenMember(parent.Fun) || isVariable && isFromC(variable.Type()))
+		return value != parent.Fun && (p.isHiddenMember(parent.Fun) || isVariable && isCType(variable.Type()))
 	case *ast.AssignStmt:
 		return value.Pos() > parent.TokPos && slices.ContainsFunc(parent.Lhs, p.isHiddenMember)
 	case *ast.SendStmt:
@@ -132,17 +132,9 @@ func (p *Package) hasHiddenDestination(value ast.Expr, parent ast.Node) bool {
 func (p *Package) isHiddenMember(value ast.Expr) bool {
 	switch value := ast.Unparen(value).(type) {
 	case *ast.SelectorExpr:
-		return p.Info.TypeOf(value) == nil && !isFromCgo(value)
+		return p.Info.TypeOf(value) == nil && !isSpelledWithC(value)
 	case *ast.IndexExpr:
 		return p.isHiddenMember(value.X)
 	}
 	return false
-}
-
-// Whether it's written as C.x or C.f(…), so that its type is C's own and has no methods.
-func isFromCgo(value ast.Expr) bool {
-	if call, ok := value.(*ast.CallExpr); ok {
-		value = call.Fun
-	}
-	return isFrom("C", value)
 }

@@ -12,35 +12,8 @@ import (
 	"saferename/src/typeparts"
 )
 
-// go/types gives C's types no meaning, so it finds errors in some sound code that depends on them.
-// This file tells those from the rest.
-
-// Whether C's types could reach these files, through any chain of imports.
-func (m *Module) isNearC(files []*File) bool {
-	if m.nearC == nil {
-		m.nearC = m.importGraph().reversed().reach("C")
-	}
-	return slices.ContainsFunc(files, func(file *File) bool {
-		return slices.ContainsFunc(file.imports(), func(path string) bool { return m.nearC[path] })
-	})
-}
-
-// Whether it's one of C's types, or is declared as one. Either way, only its methods are known.
-func isFromC(t types.Type) bool { return t != nil && t.Underlying() == types.Typ[types.Invalid] }
-
-// LeadsToC reports whether a type is from C, or points to such a type or embeds one, at any depth.
-func LeadsToC(t types.Type) bool {
-	seen := map[types.Type]bool{nil: true}
-	for waiting := []types.Type{typeparts.PointedTo(t)}; len(waiting) > 0; waiting = waiting[1:] {
-		if next := waiting[0]; isFromC(next) {
-			return true
-		} else if !seen[next] {
-			seen[next] = true
-			waiting = append(waiting, typeparts.Embedded(next)...)
-		}
-	}
-	return false
-}
+// go/types finds errors in some sound code that depends on C's types. This file tells those from
+// the rest.
 
 type span struct{ start, end token.Pos }
 
@@ -114,13 +87,13 @@ func (p *Package) dependsOnC(message string, value ast.Expr, parents []ast.Node)
 
 	// Two types that have names are never assignable, whatever they're declared as.
 	if to := destination(p.Info, value, parents); to != nil && strings.HasPrefix(message, "cannot use") {
-		return (isFromC(from) || isFromC(to)) && !(hasName(from) && hasName(to))
+		return (isCType(from) || isCType(to)) && !(hasName(from) && hasName(to))
 	}
 
 	if _, isCase := parent.(*ast.CaseClause); isCase {
 		parent = parents[len(parents)-3] // the switch
 	}
-	return LeadsToC(from) || p.hasOperandFromC(parent)
+	return HasMembersFromC(from) || p.hasOperandFromC(parent)
 }
 
 // A map's key counts in an index. So do elements in a call, which may be append or a conversion.
@@ -130,7 +103,7 @@ func (p *Package) hasOperandFromC(operation ast.Node) (found bool) {
 	ast.Inspect(operation, func(node ast.Node) bool {
 		if operand, ok := node.(ast.Expr); ok && node != operation {
 			t := p.Info.TypeOf(operand)
-			found = found || LeadsToC(t) || (isCall || isIndex) && isFromC(typeparts.Key(t)) || isCall && isFromC(typeparts.Element(t))
+			found = found || HasMembersFromC(t) || (isCall || isIndex) && isCType(typeparts.Key(t)) || isCall && isCType(typeparts.Element(t))
 		}
 		return node == operation
 	})
@@ -139,7 +112,7 @@ func (p *Package) hasOperandFromC(operation ast.Node) (found bool) {
 
 func hasName(t types.Type) bool {
 	if basic, ok := types.Unalias(t).(*types.Basic); ok {
-		return !isFromC(basic) && basic.Info()&types.IsUntyped == 0
+		return !isCType(basic) && basic.Info()&types.IsUntyped == 0
 	}
 	_, isNamed := types.Unalias(t).(*types.Named)
 	return isNamed
@@ -178,9 +151,4 @@ func (p *Package) missedPanic(value ast.Expr, parents []ast.Node) *ast.BlockStmt
 		}
 	}
 	return nil
-}
-
-func (p *Package) isBuiltIn(function ast.Expr, name string) bool {
-	ident, _ := ast.Unparen(function).(*ast.Ident)
-	return p.Info.Uses[ident] == types.Universe.Lookup(name)
 }

@@ -202,8 +202,8 @@ func (c *checker) check(pkg *Package) {
 
 	// The checker has to go on past the errors that C's types cause, and only stops if it has no handler.
 	var found []types.Error
-	isNearC := c.module.isNearC(pkg.Files)
-	if isNearC {
+	importsReachC := c.module.importsReachC(pkg.Files)
+	if importsReachC {
 		config.Error = func(err error) { found = append(found, err.(types.Error)) }
 	}
 
@@ -212,7 +212,7 @@ func (c *checker) check(pkg *Package) {
 		pkg.isChecking = true
 		pkg.Types, err = config.Check(pkg.Path, Files, syntax, pkg.Info)
 		pkg.isChecking = false
-		if isNearC {
+		if importsReachC {
 			err = pkg.realError(found)
 		}
 
@@ -220,7 +220,7 @@ func (c *checker) check(pkg *Package) {
 			pkg.Error = firstError(err, pkg)
 		} else if isNew {
 			pkg.findTypes(syntax)
-			if isNearC {
+			if importsReachC {
 				pkg.findConversions(syntax)
 			}
 			c.module.findFamilies(pkg)

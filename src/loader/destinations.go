@@ -99,6 +99,11 @@ func literalPart(literal types.Type, i int) types.Type {
 // A literal inside another has a pointer's type if it leaves out the &.
 func literalType(t types.Type) types.Type { return typeparts.Underlying(typeparts.PointedTo(t)) }
 
+func (p *Package) isBuiltIn(function ast.Expr, name string) bool {
+	ident, _ := ast.Unparen(function).(*ast.Ident)
+	return p.Info.Uses[ident] == types.Universe.Lookup(name)
+}
+
 func typeAt(variables *types.Tuple, i int) types.Type {
 	if i < 0 || i >= variables.Len() {
 		return nil

@@ -46,7 +46,7 @@ func (f *File) takesNamesFromSyscall() bool {
 		if given := f.Syntax.Imports[i].Name; given != nil {
 			name = given.Name
 		}
-		if name == "." || slices.ContainsFunc(f.baseTypes(), func(t ast.Expr) bool { return isFrom(name, t) }) {
+		if name == "." || slices.ContainsFunc(f.baseTypes(), func(t ast.Expr) bool { return isQualifiedBy(name, t) }) {
 			return true
 		}
 	}
@@ -68,15 +68,4 @@ func (f *File) baseTypes() (bases []ast.Expr) {
 		}
 	}
 	return bases
-}
-
-func isFrom(packageName string, t ast.Expr) bool {
-	switch t := ast.Unparen(t).(type) {
-	case *ast.StarExpr:
-		return isFrom(packageName, t.X)
-	case *ast.SelectorExpr:
-		qualifier, ok := t.X.(*ast.Ident)
-		return ok && qualifier.Name == packageName
-	}
-	return false
 }

@@ -3,7 +3,6 @@ package loader
 import (
 	"go/token"
 	"iter"
-	"strconv"
 )
 
 // Mentions returns each exported name's first place in each skipped file that imports one of the
@@ -28,34 +27,6 @@ func (m *Module) Mentions() iter.Seq2[*File, Word] {
 					continue
 				}
 				if seen[word.Text] = true; !yield(file, word) {
-					return
-				}
-			}
-		}
-	}
-}
-
-func (f *File) importsAny(packages map[string]bool) bool {
-	for path := range f.scanImports() {
-		if packages[path] {
-			return true
-		}
-	}
-	return false
-}
-
-// This goes by tokens, because go/parser drops the imports that follow some errors.
-func (f *File) scanImports() iter.Seq[string] {
-	return func(yield func(string) bool) {
-		isInImport, isInGroup := false, false
-		for kind, word := range f.scan() {
-			switch {
-			case kind.IsKeyword(), kind == token.RPAREN, kind == token.SEMICOLON && !isInGroup:
-				isInImport, isInGroup = kind == token.IMPORT, false
-			case kind == token.LPAREN:
-				isInGroup = true
-			case kind == token.STRING && isInImport:
-				if path, err := strconv.Unquote(word.Text); err == nil && !yield(path) {
 					return
 				}
 			}

@@ -9,8 +9,6 @@ import (
 	"go/token"
 	"path"
 	"regexp"
-	"slices"
-	"strconv"
 	"strings"
 )
 
@@ -26,7 +24,7 @@ type Module struct {
 	failed    map[fileInBuild]bool
 	byTokens  map[*token.File]*File // only the Go files that are compiled
 	optional  map[*File]bool
-	nearC     map[string]bool // "C", and the packages that import it, directly or not
+	reachesC  map[string]bool // "C", and the packages that import it, directly or not
 
 	families    []*family // in the order that they were found
 	familyByKey map[string]*family
@@ -49,17 +47,6 @@ func (f *File) IsTest() bool { return strings.HasSuffix(f.Path, "_test.go") }
 
 // A vendored file is a copy of another module's, so it's read but never renamed.
 func (f *File) IsVendored() bool { return strings.HasPrefix(f.Path, "vendor/") }
-
-// The paths that a Go file imports.
-func (f *File) imports() (paths []string) {
-	for _, spec := range f.Syntax.Imports {
-		path, _ := strconv.Unquote(spec.Path.Value) // The type checker reports a bad one.
-		paths = append(paths, path)
-	}
-	return paths
-}
-
-func (f *File) UsesCgo() bool { return slices.Contains(f.imports(), "C") }
 
 type Error struct {
 	Pos     token.Pos

@@ -14,14 +14,11 @@ import (
 // one of them, a name can fall through to an embedded type, so it matters which ones are missing.
 // The files of a package that declare a built-in name, such as min, are a family too.
 type family struct {
-	homes      []*File // Those that declare the struct in any build, or else the package's.
-	files      []*File
-	owners     map[string][]string // For each name, the types or scopes that declare it.
-	isOptional map[string]bool     // The names that the optional files declare.
+	homes         []*File // Those that declare the struct in any build, or else the package's.
+	files         []*File
+	owners        map[string][]string // For each name, the types or scopes that declare it.
+	optionalNames map[string]bool     // The names that the optional files declare.
 }
-
-// Whether some builds lack it. cgo's files aren't conditional, as any platform may have them.
-func (f *File) isOptional() bool { return f.isConditional() || !f.IsVendored() && f.UsesCgo() }
 
 // findFamilies adds to them from a package that has just been checked.
 func (m *Module) findFamilies(pkg *Package) {
@@ -51,14 +48,14 @@ func (m *Module) findFamilies(pkg *Package) {
 			found := m.familyOf(name + " in " + pkg.Path)
 			found.homes = appendNew(found.homes, pkg.Files...)
 			found.addFile(m.optionalFileAt(own.Pos()))
-			found.owners[name], found.isOptional[name] = []string{pkg.Path, "universe"}, true
+			found.owners[name], found.optionalNames[name] = []string{pkg.Path, "universe"}, true
 		}
 	}
 }
 
 func (m *Module) familyOf(key string) *family {
 	if m.familyByKey[key] == nil {
-		m.familyByKey[key] = &family{owners: map[string][]string{}, isOptional: map[string]bool{}}
+		m.familyByKey[key] = &family{owners: map[string][]string{}, optionalNames: map[string]bool{}}
 		m.families = append(m.families, m.familyByKey[key])
 	}
 	return m.familyByKey[key]
@@ -76,7 +73,7 @@ func (m *Module) addMembers(to *family, t types.Type, seen map[types.Type]bool) 
 		name := member.Name()
 		if file := m.optionalFileAt(member.Pos()); file != nil {
 			to.addFile(file)
-			to.isOptional[name] = true
+			to.optionalNames[name] = true
 		}
 		if !slices.Contains(to.owners[name], owner) {
 			to.owners[name] = append(to.owners[name], owner)
@@ -99,7 +96,7 @@ func (f *family) addFile(file *File) {
 
 // Whether a member that some builds lack shares its name with another, or could after a rename.
 func (f *family) hasOverride(newName string) bool {
-	for name := range f.isOptional {
+	for name := range f.optionalNames {
 		if len(f.owners[name]) > 1 || name == newName {
 			return true
 		}

@@ -40,8 +40,8 @@ func (f *File) CodeWords() iter.Seq2[Word, string] {
 		var last [3]string // The tokens before this one, in order.
 		for kind, word := range f.scan() {
 			text := word.Text
-			isFromC := usesCgo && last[0] != "." && last[1] == "C" && last[2] == "."
-			isName := kind == token.IDENT && text != "_" && last[2] != "package" && !isFromC
+			followsC := usesCgo && last[0] != "." && last[1] == "C" && last[2] == "."
+			isName := kind == token.IDENT && text != "_" && last[2] != "package" && !followsC
 			qualifier := "."
 			if last[2] == "." {
 				qualifier = last[1]
@@ -55,21 +55,6 @@ func (f *File) CodeWords() iter.Seq2[Word, string] {
 			last = [3]string{last[1], last[2], text}
 		}
 	}
-}
-
-// ImportNames returns the names that a Go file gives to its imports, along with any type that comes
-// before a struct's tag. It goes by tokens, because go/parser drops the imports that follow some errors.
-func (f *File) ImportNames() map[string]bool {
-	names, last := map[string]bool{}, ""
-	for kind, word := range f.scan() {
-		if kind == token.STRING {
-			names[last] = true
-		}
-		if last = word.Text; kind == token.PERIOD {
-			last = "."
-		}
-	}
-	return names
 }
 
 var (
