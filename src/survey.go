@@ -87,7 +87,8 @@ func SurveyOf(_ context.Context, files []Source, goroot string, withDocs bool, l
 			otherBuild = &label
 		}
 
-		leftOutImports := module.Check(build, func(pkg *loader.Package) {
+		packages := module.PackagesIn(build)
+		packages.Check(func(pkg *loader.Package) {
 			if pkg.Error != nil {
 				s.addProblem(pkg.Error, Compilation{Package: pkg.Path, UnderTest: pkg.UnderTest, OtherBuild: otherBuild})
 			} else if pkg.IsInModule() && !slices.ContainsFunc(pkg.Files, func(f *loader.File) bool { return f.IsLeftOut }) {
@@ -97,7 +98,7 @@ func SurveyOf(_ context.Context, files []Source, goroot string, withDocs bool, l
 				}
 			}
 		})
-		for _, pkg := range leftOutImports {
+		for _, pkg := range packages.LeftOutImports() {
 			s.addLeftOutImport(pkg)
 		}
 

@@ -36,59 +36,65 @@ type Package struct {
 
 func (p *Package) IsInModule() bool { return len(p.Files) > 0 && !p.Files[0].IsVendored() }
 
-// A checker imports the module's packages for one build.
-type checker struct {
+// A PackageSet is the module's packages in one build. Each is type-checked when it's first needed.
+type PackageSet struct {
 	module       *Module
 	build        Build
 	sources      map[string][]*File // by import path, without tests
+	tests        map[string][]*File
 	loaded       map[string]*Package
 	fingerprints map[string]fingerprint
-	visit        func(*Package)
+}
+
+func (m *Module) PackagesIn(build Build) PackageSet {
+	set := PackageSet{
+		module:       m,
+		build:        build,
+		sources:      map[string][]*File{},
+		tests:        map[string][]*File{},
+		loaded:       map[string]*Package{},
+		fingerprints: map[string]fingerprint{},
+	}
+	for _, file := range m.Files {
+		path := m.ImportPath(file)
+		switch {
+		case !build.includes(file), file.IsVendored() && file.IsTest():
+		case file.standsAlone():
+			set.sources[m.Path+"/"+file.Path] = []*File{file}
+		case file.IsTest():
+			set.tests[path] = append(set.tests[path], file)
+		default:
+			set.sources[path] = append(set.sources[path], file)
+		}
+	}
+	return set
+}
+
+// Check type-checks the module's own packages, and visits each one after those that it imports. As
+// in the go command, a package that has tests is checked both without them and with them. One that
+// has compiled from the same files in an earlier build isn't visited again.
+func (set PackageSet) Check(visit func(*Package)) {
+	c := &checker{PackageSet: set, visit: visit}
+	for _, path := range slices.Sorted(maps.Keys(set.sources)) {
+		if files := set.sources[path]; !files[0].IsVendored() && c.isNew(files) {
+			c.load(path)
+		}
+	}
+	for _, path := range slices.Sorted(maps.Keys(set.tests)) {
+		c.checkTests(path, set.tests[path])
+	}
+}
+
+// A checker loads packages into a set, and shows its visitor those that are new or don't compile.
+type checker struct {
+	PackageSet
+	visit func(*Package)
 
 	// Tests see the package under test with its own test files added. Their checker checks that
 	// again, along with whatever imports it, and takes the rest from the base.
 	base      *checker
 	underTest string
 	testFiles []*File
-}
-
-// Check type-checks the packages in a build, and visits each one after those that it imports. As in
-// the go command, a package that has tests is checked both without them and with them. One that has
-// compiled from the same files in an earlier build isn't visited again.
-//
-// It returns the outside packages that the build's left-out files import.
-func (m *Module) Check(build Build, visit func(*Package)) []*Package {
-	c := &checker{
-		module:       m,
-		build:        build,
-		sources:      map[string][]*File{},
-		loaded:       map[string]*Package{},
-		fingerprints: map[string]fingerprint{},
-		visit:        visit,
-	}
-	tests := map[string][]*File{}
-	for _, file := range m.Files {
-		path := m.ImportPath(file)
-		switch {
-		case !build.includes(file), file.IsVendored() && file.IsTest():
-		case file.standsAlone():
-			c.sources[m.Path+"/"+file.Path] = []*File{file}
-		case file.IsTest():
-			tests[path] = append(tests[path], file)
-		default:
-			c.sources[path] = append(c.sources[path], file)
-		}
-	}
-
-	for _, path := range slices.Sorted(maps.Keys(c.sources)) {
-		if files := c.sources[path]; !files[0].IsVendored() && c.isNew(files) {
-			c.load(path)
-		}
-	}
-	for _, path := range slices.Sorted(maps.Keys(tests)) {
-		c.checkTests(path, tests[path])
-	}
-	return c.leftOutImports()
 }
 
 func (c *checker) checkTests(path string, tests []*File) {

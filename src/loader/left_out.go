@@ -5,16 +5,17 @@ import (
 	"go/types"
 )
 
-// leftOutImports returns the outside packages that this build's left-out files import.
-func (c *checker) leftOutImports() (imports []*Package) {
-	c.visit = func(*Package) {} // What only they import isn't part of the build, and may be broken.
-	outside := outsideFinder{c, map[string]*Package{}}
-	for _, file := range c.module.Files {
-		if !file.IsLeftOut || !c.build.includes(file) {
+// LeftOutImports returns the outside packages that this build's left-out files import. Call it after
+// Check, since it visits nothing: what only they import isn't part of the build, and may be broken.
+func (set PackageSet) LeftOutImports() (imports []*Package) {
+	silent := &checker{PackageSet: set, visit: func(*Package) {}}
+	outside := outsideFinder{silent, map[string]*Package{}}
+	for _, file := range set.module.Files {
+		if !file.IsLeftOut || !set.build.includes(file) {
 			continue
 		}
 		for path := range file.scanImports() {
-			if sources := c.sources[path]; sources != nil && !sources[0].IsVendored() {
+			if sources := set.sources[path]; sources != nil && !sources[0].IsVendored() {
 				continue
 			}
 			if pkg, err := outside.find(path); err == nil {
