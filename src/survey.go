@@ -59,6 +59,7 @@ func SurveyOf(_ context.Context, files []Source, goroot string, withDocs bool, l
 		hasLeftOutImport: map[*loader.Package]bool{},
 	}
 	module, err := loader.NewModule(files[0].Bytes, goroot)
+	s.module = module
 	for _, file := range files[1:] {
 		module.Add(file.Path, file.Bytes, file.IsSkipped)
 	}
@@ -139,6 +140,7 @@ func buildsToTry(module *loader.Module, choice Builds) iter.Seq[loader.Build] {
 // A surveyor fills in a Survey, and remembers the ids that it has given out.
 type surveyor struct {
 	Survey
+	module         *loader.Module
 	fileIds        map[*token.File]int
 	identifierIds  map[token.Pos]int
 	declarationIds map[Origin]int
@@ -215,14 +217,15 @@ func (s *surveyor) addPackage(pkg *loader.Package) {
 }
 
 func (s *surveyor) addUsesAsInterfaces(pkg *loader.Package) {
-	s.losesTrack = s.losesTrack || pkg.LosesTrack
+	conversions, losesTrack := s.module.Conversions(pkg)
+	s.losesTrack = s.losesTrack || losesTrack
 	for _, t := range pkg.Declared {
 		if loader.HasMembersFromC(t) {
 			s.shapesFromC = append(s.shapesFromC, s.shape(t))
 		}
 	}
 
-	for _, conversion := range pkg.Conversions {
+	for _, conversion := range conversions {
 		to := s.shape(conversion.To)
 		if conversion.From == nil {
 			s.Shapes[to].TakesUnchecked = true

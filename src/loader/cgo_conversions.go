@@ -19,21 +19,34 @@ type Conversion struct {
 	To   types.Type
 }
 
-// findConversions fills in Conversions and LosesTrack, from a package that has just been checked.
-func (p *Package) findConversions(files []*ast.File) {
-	for _, file := range files {
-		ast.PreorderStack(file, nil, func(node ast.Node, parents []ast.Node) bool {
-			p.convertOperands(node, parents)
-			if value, ok := node.(ast.Expr); ok && !p.Info.Types[value].IsType() {
-				p.convertValue(value, parents)
+// A conversionFinder collects them from one package.
+type conversionFinder struct {
+	*Package
+	Conversions []Conversion
+	LosesTrack  bool // Whether a value that may be of a type declared as C's could become any interface.
+}
+
+// Conversions finds those of a package that's being visited, if C's types can reach it.
+func (m *Module) Conversions(pkg *Package) (found []Conversion, losesTrack bool) {
+	if !m.importsReachC(pkg.Files) {
+		return nil, false
+	}
+
+	f := &conversionFinder{Package: pkg}
+	for _, file := range pkg.Files {
+		ast.PreorderStack(file.Syntax, nil, func(node ast.Node, parents []ast.Node) bool {
+			f.convertOperands(node, parents)
+			if value, ok := node.(ast.Expr); ok && !f.Info.Types[value].IsType() {
+				f.convertValue(value, parents)
 			}
 			return true
 		})
 	}
+	return f.Conversions, f.LosesTrack
 }
 
-func (p *Package) convertValue(value ast.Expr, parents []ast.Node) {
-	from := p.Info.TypeOf(value)
+func (f *conversionFinder) convertValue(value ast.Expr, parents []ast.Node) {
+	from := f.Info.TypeOf(value)
 	if _, isPair := value.(*ast.KeyValueExpr); isPair {
 		return
 	}
@@ -47,19 +60,19 @@ func (p *Package) convertValue(value ast.Expr, parents []ast.Node) {
 	}
 
 	for i, t := range values {
-		p.convert(t, nthDestination(p.Info, value, parents, i))
-		if (t == nil || HasMembersFromC(t)) && !isSpelledWithC(value) && p.hasHiddenDestination(value, parents[len(parents)-1]) {
-			p.LosesTrack = true
+		f.convert(t, nthDestination(f.Info, value, parents, i))
+		if (t == nil || HasMembersFromC(t)) && !isSpelledWithC(value) && f.hasHiddenDestination(value, parents[len(parents)-1]) {
+			f.LosesTrack = true
 		}
 	}
 }
 
 // These are the conversions that `destination` doesn't know.
-func (p *Package) convertOperands(node ast.Node, parents []ast.Node) {
-	typeOf := p.Info.TypeOf
+func (f *conversionFinder) convertOperands(node ast.Node, parents []ast.Node) {
+	typeOf := f.Info.TypeOf
 	compare := func(a, b ast.Expr) {
-		p.convert(typeOf(a), typeOf(b))
-		p.convert(typeOf(b), typeOf(a))
+		f.convert(typeOf(a), typeOf(b))
+		f.convert(typeOf(b), typeOf(a))
 	}
 
 	switch node := node.(type) {
@@ -72,43 +85,43 @@ func (p *Package) convertOperands(node ast.Node, parents []ast.Node) {
 			}
 		}
 	case *ast.IndexExpr:
-		p.convert(typeOf(node.Index), typeparts.Key(typeOf(node.X)))
+		f.convert(typeOf(node.Index), typeparts.Key(typeOf(node.X)))
 	case *ast.RangeStmt:
 		if node.Tok == token.ASSIGN { // This is rare, so it's taken for a value of any type.
-			p.convert(nil, typeOf(node.Key))
-			p.convert(nil, typeOf(node.Value))
+			f.convert(nil, typeOf(node.Key))
+			f.convert(nil, typeOf(node.Value))
 		}
 	case *ast.CallExpr:
 		for i := 1; i < len(node.Args); i++ {
-			if p.isBuiltIn(node.Fun, "append") && !node.Ellipsis.IsValid() {
-				p.convert(typeOf(node.Args[i]), typeparts.Element(typeOf(node.Args[0])))
-			} else if p.isBuiltIn(node.Fun, "delete") {
-				p.convert(typeOf(node.Args[i]), typeparts.Key(typeOf(node.Args[0])))
+			if f.isBuiltIn(node.Fun, "append") && !node.Ellipsis.IsValid() {
+				f.convert(typeOf(node.Args[i]), typeparts.Element(typeOf(node.Args[0])))
+			} else if f.isBuiltIn(node.Fun, "delete") {
+				f.convert(typeOf(node.Args[i]), typeparts.Key(typeOf(node.Args[0])))
 			}
 		}
 	case *ast.Ident:
-		switch generic := p.Info.Uses[node].(type) {
+		switch generic := f.Info.Uses[node].(type) {
 		case *types.Func, *types.TypeName:
-			arguments := p.Info.Instances[node].TypeArgs
+			arguments := f.Info.Instances[node].TypeArgs
 			for parameter := range typeparts.TypeParameters(generic.Type()).TypeParams() {
 				if parameter.Index() < arguments.Len() {
-					p.convert(arguments.At(parameter.Index()), parameter.Constraint())
+					f.convert(arguments.At(parameter.Index()), parameter.Constraint())
 				} else {
-					p.convert(nil, parameter.Constraint())
+					f.convert(nil, parameter.Constraint())
 				}
 			}
 		}
 	}
 }
 
-func (p *Package) convert(from, to types.Type) {
+func (f *conversionFinder) convert(from, to types.Type) {
 	if wanted, ok := typeparts.Underlying(to).(*types.Interface); !ok || wanted.NumMethods() == 0 {
 		return
 	}
 	if types.Unalias(from) == types.Typ[types.Invalid] {
 		from = nil
 	}
-	p.Conversions = append(p.Conversions, Conversion{from, to})
+	f.Conversions = append(f.Conversions, Conversion{from, to})
 }
 
 // Whether the value is passed, assigned, sent or asserted to something whose type C hides.

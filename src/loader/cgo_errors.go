@@ -15,6 +15,15 @@ import (
 // go/types finds errors in some sound code that depends on C's types. This file tells those from
 // the rest.
 
+// runCheckerPastC is runChecker for a package that C's types can reach. The checker has to go on
+// past the errors that they cause, and only stops at the first if it has no handler.
+func (p *Package) runCheckerPastC(config types.Config) error {
+	var found []types.Error
+	config.Error = func(err error) { found = append(found, err.(types.Error)) }
+	_ = p.runChecker(config)
+	return p.realError(found)
+}
+
 type span struct{ start, end token.Pos }
 
 // go/types only offers this by reflection. If that stops working, the error just counts.

@@ -25,16 +25,19 @@ type Package struct {
 	Structs []*types.Struct // Its structs that have fields and no name.
 	Demands []Demand        // These say which structs it may ask a value for.
 
-	// These are only found where C's types can reach.
-	Conversions []Conversion
-	LosesTrack  bool // Whether a value that may be of a type declared as C's could become any interface.
-
 	assertsArguments bool // Whether its generic code may do so with a type argument.
 	isChecking       bool
 	dependencies     map[string]bool // The module's packages that it imports, directly or not.
 }
 
 func (p *Package) IsInModule() bool { return len(p.Files) > 0 && !p.Files[0].IsVendored() }
+
+func (p *Package) syntax() (syntax []*ast.File) {
+	for _, file := range p.Files {
+		syntax = append(syntax, file.Syntax)
+	}
+	return syntax
+}
 
 // A PackageSet is the module's packages in one build. Each is type-checked when it's first needed.
 type PackageSet struct {
@@ -177,15 +180,35 @@ func (c *checker) find(path string) (*Package, error) {
 }
 
 func (c *checker) check(pkg *Package) {
-	var syntax []*ast.File
+	key := c.fingerprint(pkg.Files)
+	earlier := c.module.compiled[key]
+	pkg.Error = c.typeCheck(pkg, earlier == nil)
+
+	switch {
+	case pkg.Error != nil:
+		c.recordFailure(pkg)
+		c.visit(pkg)
+	case earlier == nil:
+		pkg.findTypes(pkg.syntax())
+		c.module.findFamilies(pkg)
+		c.module.compiled[key] = &summary{pkg.assertsArguments}
+		c.visit(pkg)
+	default: // It's only needed for its importers.
+		pkg.assertsArguments = earlier.assertsArguments
+		pkg.findTypes(pkg.syntax())
+	}
+	pkg.Info = nil
+}
+
+// typeCheck fills in a package's Types, Info and Imports, and returns its first error.
+func (c *checker) typeCheck(pkg *Package, withBodies bool) *Error {
+	pkg.dependencies = map[string]bool{}
 	for _, file := range pkg.Files {
-		syntax = append(syntax, file.Syntax)
-		if pkg.Error == nil {
-			pkg.Error = file.broken
+		if file.broken != nil {
+			return file.broken
 		}
 	}
 
-	pkg.dependencies = map[string]bool{}
 	pkg.Info = &types.Info{
 		Defs:       map[*ast.Ident]types.Object{},
 		Uses:       map[*ast.Ident]types.Object{},
@@ -195,9 +218,8 @@ func (c *checker) check(pkg *Package) {
 		Implicits:  map[ast.Node]types.Object{},
 		Scopes:     map[ast.Node]*types.Scope{},
 	}
-	isNew := c.isNew(pkg.Files)
 	config := types.Config{
-		IgnoreFuncBodies: !isNew,
+		IgnoreFuncBodies: !withBodies,
 		Importer:         importer{pkg, c.find},
 		FakeImportC:      true,
 		Sizes:            types.SizesFor("gc", c.build.Arch),
@@ -206,48 +228,30 @@ func (c *checker) check(pkg *Package) {
 		config.GoVersion = c.module.goVersion
 	}
 
-	// The checker has to go on past the errors that C's types cause, and only stops if it has no handler.
-	var found []types.Error
-	importsReachC := c.module.importsReachC(pkg.Files)
-	if importsReachC {
-		config.Error = func(err error) { found = append(found, err.(types.Error)) }
+	run := pkg.runChecker
+	if c.module.importsReachC(pkg.Files) {
+		run = pkg.runCheckerPastC
 	}
-
-	if pkg.Error == nil {
-		var err error
-		pkg.isChecking = true
-		pkg.Types, err = config.Check(pkg.Path, Files, syntax, pkg.Info)
-		pkg.isChecking = false
-		if importsReachC {
-			err = pkg.realError(found)
-		}
-
-		if err != nil {
-			pkg.Error = firstError(err, pkg)
-		} else if isNew {
-			pkg.findTypes(syntax)
-			if importsReachC {
-				pkg.findConversions(syntax)
-			}
-			c.module.findFamilies(pkg)
-			c.module.compiled[c.fingerprint(pkg.Files)] = &summary{pkg.assertsArguments}
-		} else {
-			pkg.assertsArguments = c.module.compiled[c.fingerprint(pkg.Files)].assertsArguments
-			pkg.findTypes(syntax)
-		}
+	if err := run(config); err != nil {
+		return firstError(err, pkg)
 	}
+	return nil
+}
 
+func (p *Package) runChecker(config types.Config) (err error) {
+	p.isChecking = true
+	p.Types, err = config.Check(p.Path, Files, p.syntax(), p.Info)
+	p.isChecking = false
+	return err
+}
+
+func (c *checker) recordFailure(pkg *Package) {
 	for _, file := range pkg.Files {
 		// An error in a package's tests says nothing about its other files.
-		if pkg.Error != nil && (file.IsTest() || pkg.UnderTest == "") {
+		if file.IsTest() || pkg.UnderTest == "" {
 			c.module.failed[fileInBuild{file, c.build}] = true
 		}
 	}
-
-	if isNew || pkg.Error != nil {
-		c.visit(pkg)
-	}
-	pkg.Info = nil
 }
 
 // Some errors have no position, so they're put at the top of the package's first file.
