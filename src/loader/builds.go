@@ -31,24 +31,32 @@ func (m *Module) Builds(newName string) iter.Seq[Build] {
 	}
 }
 
-// A group's files have to compile together, in a build that makes its split, which may be empty.
+// A group's files have to compile together, in a build that makes its split.
 type group struct {
-	files []*File
-	split
+	purpose purpose
+	files   []*File
+	split   // It's empty unless the group is for an override.
 }
+
+type purpose int
+
+const (
+	forFile     purpose = iota // a file that has a constraint
+	forPair                    // two of those, of which the first can see the second
+	forOverride                // a file that can see an override, with one split of its family
+)
 
 func (g group) isIn(b Build) bool {
 	return b.includesAll(g.files) && b.includesAll(g.with) && !slices.ContainsFunc(g.without, b.includes)
 }
 
-// groups returns each file that has a constraint, and then each pair of them in which the first
-// can see the second's declarations. A file that only needs cgo is in the host's build already.
-// The groups for overrides come last, as they're found on the way.
+// groups returns all that have to be tried. Those for overrides come last, as they're found on the
+// way. A file that only needs cgo has no group of its own, since the host's build has it.
 func (m *Module) groups(newName string) iter.Seq[group] {
 	files := slices.DeleteFunc(slices.Clone(m.Files), func(f *File) bool { return !f.hasConstraint() })
 	return func(yield func(group) bool) {
 		for _, file := range files {
-			if !yield(group{files: []*File{file}}) {
+			if !yield(group{purpose: forFile, files: []*File{file}}) {
 				return
 			}
 		}
@@ -57,7 +65,7 @@ func (m *Module) groups(newName string) iter.Seq[group] {
 		for _, file := range files {
 			canSee := m.viewFrom(file, graph)
 			for _, other := range files {
-				if canSee(other) && !yield(group{files: []*File{file, other}}) {
+				if canSee(other) && !yield(group{purpose: forPair, files: []*File{file, other}}) {
 					return
 				}
 			}
@@ -93,7 +101,7 @@ func (m *Module) nextBuild(g group, tried []Build) (Build, bool) {
 		}
 
 		// If a split's tags don't work on this machine, another system is unlikely to help.
-		if g.builds != nil && b.isOnHost() && b != Host {
+		if g.purpose == forOverride && b.isOnHost() && b != Host {
 			tags[b.Flipped] = true
 		} else {
 			systems[b.OS] = true
@@ -115,8 +123,7 @@ func (m *Module) nextBuild(g group, tried []Build) (Build, bool) {
 
 			// Tags that didn't work for a file by itself aren't tried again for each of its partners.
 			worked := func(other Build) bool { return other.Flipped == b.Flipped && m.hasCompiled(other, file) }
-			isAlone := len(g.files) == 1 && g.builds == nil
-			if isAlone || b.Flipped == "" || slices.ContainsFunc(tried, worked) {
+			if g.purpose == forFile || b.Flipped == "" || slices.ContainsFunc(tried, worked) {
 				return b, true
 			}
 		}

@@ -200,7 +200,7 @@ func (m *Module) overrideGroups(graph importGraph, newName string) iter.Seq[grou
 					continue
 				}
 				for _, choice := range splits[i] {
-					if !yield(group{[]*File{user}, choice}) {
+					if !yield(group{forOverride, []*File{user}, choice}) {
 						return
 					}
 				}
