@@ -12,12 +12,12 @@ import (
 	"maps"
 	"path"
 	"slices"
-	"sort"
 	"strings"
 	"sync"
 
 	"saferename/src/godoc"
 	"saferename/src/loader"
+	"saferename/src/names"
 	"saferename/src/typeparts"
 	"saferename/src/typetext"
 )
@@ -165,29 +165,14 @@ func (s *surveyor) addFile(file *loader.File, importPath string) {
 	if file.BelongsToFolder() {
 		s.ImportPaths[len(s.ImportPaths)-1] = &importPath
 	}
-	if file.Syntax == nil || file.IsVendored() {
-		return
-	}
 
-	usesCgo := file.UsesCgo()
-	ast.PreorderStack(file.Syntax, nil, func(node ast.Node, parents []ast.Node) bool {
-		if ident, ok := node.(*ast.Ident); ok && ident.Pos().IsValid() {
-			if usesCgo && slices.ContainsFunc(parents, isFunction) {
-				s.InCgoFunctions = append(s.InCgoFunctions, len(s.Identifiers))
-			}
-			s.identifierIds[ident.Pos()] = len(s.Identifiers)
-			s.Identifiers = append(s.Identifiers, s.place(ident.Pos()))
+	for _, found := range names.Identifiers(file) {
+		if found.IsInCgoFunction {
+			s.InCgoFunctions = append(s.InCgoFunctions, len(s.Identifiers))
 		}
-		return true
-	})
-}
-
-func isFunction(node ast.Node) bool {
-	switch node.(type) {
-	case *ast.FuncDecl, *ast.FuncLit, *ast.FuncType:
-		return true
+		s.identifierIds[found.Pos] = len(s.Identifiers)
+		s.Identifiers = append(s.Identifiers, s.place(found.Pos))
 	}
-	return false
 }
 
 func (s *surveyor) place(pos token.Pos) Place {
@@ -207,7 +192,7 @@ func (s *surveyor) addPackage(pkg *loader.Package) {
 	s.addTypes(pkg)
 	for _, file := range pkg.Files {
 		s.Packages[s.fileIds[file.Tokens]] = &Package{Path: pkg.Path, Name: pkg.Types.Name()}
-		s.addUses(file, pkg.Info)
+		names.Walk(file, pkg.Info, s)
 	}
 	s.addVersions(pkg)
 	s.addUsesAsInterfaces(pkg)
@@ -237,24 +222,10 @@ func (s *surveyor) addUsesAsInterfaces(pkg *loader.Package) {
 
 func (s *surveyor) addVersions(pkg *loader.Package) {
 	folder := path.Dir(pkg.Files[0].Path)
-	add := func(name string, object types.Object) {
-		version := Version{FullName{folder, pkg.Path + "." + name}, s.declaration(object)}
-		if !s.hasVersion[version] {
+	for name, object := range names.Versioned(pkg.Types) {
+		if version := (Version{FullName{folder, name}, s.declaration(object)}); !s.hasVersion[version] {
 			s.hasVersion[version] = true
 			s.Versions = append(s.Versions, version)
-		}
-	}
-
-	for _, name := range pkg.Types.Scope().Names() {
-		object := pkg.Types.Scope().Lookup(name)
-		add(name, object)
-		if kindOf(object) != KindTypeName {
-			continue
-		}
-		for _, member := range typeparts.Members(object.Type()) {
-			if member.Pkg() == pkg.Types {
-				add(name+"."+member.Name(), member)
-			}
 		}
 	}
 }
@@ -348,100 +319,27 @@ func (s *surveyor) declaredAt(pos token.Pos) (id int, ok bool) {
 	return id, ok
 }
 
-// The innermost scope around a node, and the labels of the innermost function.
-type surroundings struct {
-	scope  int
-	labels *types.Scope
+// These four make it a names.Visitor.
+
+func (s *surveyor) VisitScope(scope *types.Scope) { s.scope(scope) }
+
+func (s *surveyor) VisitUse(use names.Use) {
+	var lookup Lookup = LookupDirect{}
+	if use.Scope != nil {
+		lookup = LookupInScope{s.scope(use.Scope)}
+	} else if use.MemberOf != nil {
+		lookup = LookupMemberOf{s.shape(use.MemberOf)}
+	}
+	s.Uses = append(s.Uses, Use{s.identifierIds[use.Ident.Pos()], s.declaration(use.Object), lookup})
 }
 
-func (s *surveyor) addUses(file *loader.File, info *types.Info) {
-	around := []surroundings{{}} // It has one entry for each of a node's parents, after this one.
-	ast.PreorderStack(file.Syntax, nil, func(node ast.Node, parents []ast.Node) bool {
-		here := s.enter(node, around[len(parents)], info)
-		around = append(around[:len(parents)+1], here)
-
-		switch node := node.(type) {
-		case *ast.Ident:
-			s.addUse(node, info.Defs[node], LookupDirect{})
-			if object := info.Uses[node]; object != nil && object != info.Defs[node] {
-				if first := firstMeaning(node, object); first != object {
-					s.addUse(node, first, LookupInScope{here.scope})
-					s.addUse(node, object, LookupDirect{})
-					break
-				}
-				s.addUse(node, object, s.lookup(node, parents[len(parents)-1], here, info))
-			}
-		case *ast.SelectorExpr:
-			// cgo takes C.x for its own even where the type checker finds a local that's called C.
-			if left, ok := node.X.(*ast.Ident); ok && left.Name == "C" && info.Selections[node] != nil {
-				return !file.UsesCgo()
-			}
-		case *ast.TypeSwitchStmt:
-			// In `switch x := y.(type)`, each clause declares its own x, at the same position.
-			if assign, ok := node.Assign.(*ast.AssignStmt); ok && len(node.Body.List) > 0 {
-				s.addUse(assign.Lhs[0].(*ast.Ident), info.Implicits[node.Body.List[0]], LookupDirect{})
-			}
-		case *ast.CallExpr:
-			if info.Types[node.Fun].IsType() && len(node.Args) == 1 && info.TypeOf(node.Args[0]) != nil {
-				s.addConversion(info.TypeOf(node.Args[0]), info.TypeOf(node.Fun))
-			}
-		case *ast.LabeledStmt:
-			if label := info.Defs[node.Label]; label != nil {
-				id := s.scope(here.labels)
-				s.Scopes[id].Entries = append(s.Scopes[id].Entries, Entry{Declaration: s.declaration(label)})
-			}
-		}
-		return true
-	})
+func (s *surveyor) VisitLabel(label types.Object, scope *types.Scope) {
+	id := s.scope(scope)
+	s.Scopes[id].Entries = append(s.Scopes[id].Entries, Entry{Declaration: s.declaration(label)})
 }
 
-// In a local `const (X = X + 1; Y)`, the expression is repeated for Y, where X means the new
-// constant. go/types only records that last meaning, and this returns the one where it's written.
-func firstMeaning(ident *ast.Ident, last types.Object) types.Object {
-	if _, ok := last.(*types.Const); !ok || last.Parent() == nil {
-		return last
-	}
-	_, first := last.Parent().LookupParent(ident.Name, ident.Pos())
-	return first
-}
-
-func (s *surveyor) enter(node ast.Node, outer surroundings, info *types.Info) surroundings {
-	// go/types records a function's scope at its signature, although it covers the body too.
-	switch function := node.(type) {
-	case *ast.FuncDecl:
-		node, outer.labels = function.Type, new(types.Scope)
-	case *ast.FuncLit:
-		node, outer.labels = function.Type, new(types.Scope)
-	}
-
-	if scope := info.Scopes[node]; scope != nil {
-		outer.scope = s.scope(scope)
-	}
-	return outer
-}
-
-func (s *surveyor) lookup(ident *ast.Ident, parent ast.Node, here surroundings, info *types.Info) Lookup {
-	if selector, ok := parent.(*ast.SelectorExpr); ok && selector.Sel == ident {
-		if selection := info.Selections[selector]; selection != nil {
-			return LookupMemberOf{s.shape(selection.Recv())}
-		}
-		return LookupDirect{}
-	}
-	if kind := kindOf(info.Uses[ident]); kind == KindField || kind == KindLabel {
-		return LookupDirect{}
-	}
-	return LookupInScope{here.scope}
-}
-
-func (s *surveyor) addUse(ident *ast.Ident, object types.Object, lookup Lookup) {
-	if object == nil || ident.Name == "_" || ident.Name == "." {
-		return
-	}
-	s.Uses = append(s.Uses, Use{
-		Identifier:  s.identifierIds[ident.Pos()],
-		Declaration: s.declaration(object),
-		Lookup:      lookup,
-	})
+func (s *surveyor) VisitStructConversion(from, to types.Type) {
+	s.Conversions = append(s.Conversions, Conversion{From: s.shape(from), To: s.shape(to)})
 }
 
 func (s *surveyor) scope(scope *types.Scope) int {
@@ -449,40 +347,18 @@ func (s *surveyor) scope(scope *types.Scope) int {
 		return id
 	}
 
-	result := Scope{Level: LevelLocal}
-	if scope == types.Universe {
-		result.Level = LevelUniverse
-	} else if scope.Parent() != nil {
+	result := Scope{Level: Level(names.LevelOf(scope))}
+	if scope.Parent() != nil {
 		parent := s.scope(scope.Parent())
 		result.Parent = &parent
-		switch s.Scopes[parent].Level {
-		case LevelUniverse:
-			result.Level = LevelPackage
-		case LevelPackage:
-			result.Level = LevelFile
-		}
 	}
-
-	for _, name := range scope.Names() {
-		entry := Entry{Declaration: s.declaration(scope.Lookup(name))}
-		if result.Level == LevelLocal {
-			entry.VisibleFrom = visibleFrom(scope, name)
-		}
-		result.Entries = append(result.Entries, entry)
+	for object, visibleFrom := range names.Entries(scope) {
+		result.Entries = append(result.Entries, Entry{s.declaration(object), visibleFrom})
 	}
 
 	s.scopeIds[scope] = len(s.Scopes)
 	s.Scopes = append(s.Scopes, result)
 	return s.scopeIds[scope]
-}
-
-// go/types doesn't say where a name becomes visible, but it answers for any one position.
-func visibleFrom(scope *types.Scope, name string) int {
-	file := loader.Files.File(scope.Lookup(name).Pos())
-	return sort.Search(file.Size(), func(offset int) bool {
-		found, _ := scope.LookupParent(name, file.Pos(offset))
-		return found == scope
-	})
 }
 
 // addTypes adds the types of a package, and of all that it imports.
@@ -643,17 +519,6 @@ func typeText(object types.Object) TypeText {
 	return TypeText{Known: known, IsGeneric: isGeneric}
 }
 
-func (s *surveyor) addConversion(from, to types.Type) {
-	if isStruct(from) && isStruct(to) {
-		s.Conversions = append(s.Conversions, Conversion{From: s.shape(from), To: s.shape(to)})
-	}
-}
-
-func isStruct(t types.Type) bool {
-	_, ok := typeparts.PointedTo(t).Underlying().(*types.Struct)
-	return ok
-}
-
 // Objects with the same origin are one declaration, as are a generic method and its instances.
 func (s *surveyor) declaration(object types.Object) int {
 	origin := s.origin(object)
@@ -663,11 +528,11 @@ func (s *surveyor) declaration(object types.Object) int {
 		s.declarationIds[origin] = id
 		s.Declarations = append(s.Declarations, Declaration{
 			Name:       object.Name(),
-			Kind:       kindOf(object),
+			Kind:       Kind(names.KindOf(object)),
 			Origin:     origin,
 			IsExported: object.Exported(),
-			IsTopLevel: object.Pkg() != nil && object.Parent() == object.Pkg().Scope(),
-			Package:    packagePath(object),
+			IsTopLevel: names.IsTopLevel(object),
+			Package:    names.PackagePath(object),
 		})
 	}
 	return id
@@ -678,42 +543,9 @@ func (s *surveyor) origin(object types.Object) Origin {
 		return OriginIdentifier{id}
 	}
 	if name, ok := object.(*types.PkgName); ok {
-		return OriginUnnamedImport{packagePath(name) + " imports " + name.Imported().Path()}
+		return OriginUnnamedImport{names.PackagePath(name) + " imports " + name.Imported().Path()}
 	}
 
 	position := loader.Files.PositionFor(object.Pos(), false)
-	return OriginOutside{fmt.Sprintf("%s.%s at %s", packagePath(object), object.Name(), position)}
-}
-
-func packagePath(object types.Object) string {
-	if object.Pkg() == nil {
-		return ""
-	}
-	return object.Pkg().Path()
-}
-
-func kindOf(object types.Object) Kind {
-	switch object := object.(type) {
-	case *types.Const, *types.Nil:
-		return KindConstant
-	case *types.TypeName:
-		return KindTypeName
-	case *types.Builtin:
-		return KindFunction
-	case *types.Label:
-		return KindLabel
-	case *types.PkgName:
-		return KindImportName
-	case *types.Func:
-		if object.Signature().Recv() != nil {
-			return KindMethod
-		}
-		return KindFunction
-	case *types.Var:
-		if object.IsField() {
-			return KindField
-		}
-		return KindVariable
-	}
-	panic(fmt.Sprintf("go/types has a new kind of object: %T", object))
+	return OriginOutside{fmt.Sprintf("%s.%s at %s", names.PackagePath(object), object.Name(), position)}
 }
