@@ -9,7 +9,6 @@ import (
 	"go/token"
 	"go/types"
 	"iter"
-	"maps"
 	"path"
 	"slices"
 	"strings"
@@ -18,8 +17,9 @@ import (
 	"saferename/src/godoc"
 	"saferename/src/loader"
 	"saferename/src/names"
-	"saferename/src/typeparts"
+	"saferename/src/shapes"
 	"saferename/src/typetext"
+	"saferename/src/unnamed"
 )
 
 func Classify(name string) Spelling {
@@ -50,10 +50,7 @@ func SurveyOf(_ context.Context, files []Source, goroot string, withDocs bool, l
 		hasVersion:     map[Version]bool{},
 		scopeIds:       map[*types.Scope]int{},
 		shapeIds:       map[types.Type]int{},
-		typeIds:        map[types.Type]int{},
-		typeIdsByText:  map[string]int{},
-		firstFields:    map[int]token.Pos{},
-		demands:        map[loader.Demand]bool{},
+		structs:        unnamed.NewTable(),
 		hasTypesOf:     map[*loader.Package]bool{},
 
 		hasLeftOutImport: map[*loader.Package]bool{},
@@ -88,6 +85,7 @@ func SurveyOf(_ context.Context, files []Source, goroot string, withDocs bool, l
 			otherBuild = &label
 		}
 
+		s.structWriter = s.structs.NewWriter(s.declaration)
 		packages := module.PackagesIn(build)
 		packages.Check(func(pkg *loader.Package) {
 			if pkg.Error != nil {
@@ -106,7 +104,6 @@ func SurveyOf(_ context.Context, files []Source, goroot string, withDocs bool, l
 		// These would keep every build's packages in memory.
 		clear(s.scopeIds)
 		clear(s.shapeIds)
-		clear(s.typeIds)
 		clear(s.hasTypesOf)
 	}
 	for _, id := range s.shapesFromC {
@@ -147,10 +144,8 @@ type surveyor struct {
 	hasVersion     map[Version]bool
 	scopeIds       map[*types.Scope]int
 	shapeIds       map[types.Type]int
-	typeIds        map[types.Type]int
-	typeIdsByText  map[string]int
-	firstFields    map[int]token.Pos // by the type id of each unnamed struct in the module
-	demands        map[loader.Demand]bool
+	structs        *unnamed.Table
+	structWriter   unnamed.Writer
 	hasTypesOf     map[*loader.Package]bool
 
 	hasLeftOutImport map[*loader.Package]bool // Builds for one platform share the standard library.
@@ -197,7 +192,7 @@ func (s *surveyor) addPackage(pkg *loader.Package) {
 	s.addVersions(pkg)
 	s.addUsesAsInterfaces(pkg)
 	for _, t := range pkg.Structs {
-		s.firstFields[s.typeId(t)] = t.Field(0).Pos()
+		s.structWriter.AddStruct(t)
 	}
 }
 
@@ -376,9 +371,7 @@ func (s *surveyor) addTypes(pkg *loader.Package) {
 		id := s.shape(t)
 		s.Shapes[id].IsAsserted = true
 	}
-	for _, demand := range pkg.Demands {
-		s.demands[demand] = true
-	}
+	s.structs.AddDemands(pkg.Demands)
 	for _, imported := range pkg.Imports {
 		s.addTypes(imported)
 	}
@@ -399,64 +392,20 @@ func (s *surveyor) addLeftOutImport(pkg *loader.Package) {
 }
 
 func (s *surveyor) addUnnamedStructs() {
-	demanded := loader.Demanded(s.demands)
-	for _, id := range slices.Sorted(maps.Keys(s.firstFields)) {
-		s.UnnamedStructs = append(s.UnnamedStructs, UnnamedStruct{id, demanded[s.firstFields[id]]})
+	for _, found := range s.structs.Structs() {
+		s.UnnamedStructs = append(s.UnnamedStructs, UnnamedStruct(found))
 	}
-}
-
-func (s *surveyor) typeId(t types.Type) int {
-	t = types.Unalias(t)
-	if id, ok := s.typeIds[t]; ok {
-		return id
-	}
-
-	kind := TypeKindOther
-	switch t.(type) {
-	case *types.TypeParam:
-		kind = TypeKindUnknown
-	case *types.Struct:
-		kind = TypeKindStructure
-	case *types.Interface:
-		kind = TypeKindInterface
-		s.typeIds[t] = s.addType(TypeKindUnknown, "", nil) // Its methods can lead back to it.
-	}
-	details, parts := typeparts.Of(t)
-	s.typeIds[t] = s.addType(kind, details, parts)
-	return s.typeIds[t]
-}
-
-// A type is only listed once, however many builds have it.
-func (s *surveyor) addType(kind TypeKind, details string, parts []typeparts.Part) int {
-	result := Type{Kind: kind, Details: details}
-	text := fmt.Appendf(nil, "%s %q", kind, details)
-	for _, found := range parts {
-		part := Part{TypeID: s.typeId(found.Type)}
-		text = fmt.Append(text, ";", part.TypeID)
-		if found.Member != nil {
-			member := s.declaration(found.Member)
-			part.Member, text = &member, fmt.Append(text, ",", member)
+	for _, found := range s.structs.Types {
+		result := Type{Kind: TypeKind(found.Kind), Details: found.Details}
+		for _, part := range found.Parts {
+			result.Parts = append(result.Parts, Part(part))
 		}
-		result.Parts = append(result.Parts, part)
-	}
-
-	id, ok := s.typeIdsByText[string(text)]
-	if !ok {
-		id = len(s.Types)
-		s.typeIdsByText[string(text)] = id
 		s.Types = append(s.Types, result)
 	}
-	return id
 }
 
 func (s *surveyor) shape(t types.Type) int {
-	t = types.Unalias(typeparts.PointedTo(t))
-	if parameter, ok := t.(*types.TypeParam); ok {
-		t = types.Unalias(parameter.Constraint())
-	}
-	if named, ok := t.(*types.Named); ok {
-		t = named.Origin()
-	}
+	t = shapes.Owner(t)
 	if id, ok := s.shapeIds[t]; ok {
 		return id
 	}
@@ -465,43 +414,25 @@ func (s *surveyor) shape(t types.Type) int {
 	id := len(s.Shapes)
 	s.shapeIds[t] = id
 	s.Shapes = append(s.Shapes, Shape{})
-	shape := Shape{Name: types.TypeString(t, (*types.Package).Name), IsInterface: types.IsInterface(t)}
 
-	switch underlying := t.Underlying().(type) {
-	case *types.Struct:
-		for i := range underlying.NumFields() {
-			field := underlying.Field(i)
-			shape.Members = append(shape.Members, s.member(field))
-			shape.Members[i].HasTag = underlying.Tag(i) != ""
-			if field.Embedded() {
-				shape.Embedded = append(shape.Embedded, s.shape(field.Type()))
-			}
+	found := shapes.Of(t)
+	shape := Shape{Name: found.Name, IsNamed: found.IsNamed, IsExported: found.IsExported, IsInterface: found.IsInterface}
+	for _, part := range found.Parts {
+		if part.Member != nil {
+			shape.Members = append(shape.Members, Member{s.declaration(part.Member), formOf(part.Member), part.HasTag})
 		}
-	case *types.Interface:
-		for method := range underlying.Methods() {
-			shape.Members = append(shape.Members, s.member(method))
-		}
-		for embedded := range underlying.EmbeddedTypes() {
-			if types.IsInterface(embedded) {
-				shape.Embedded = append(shape.Embedded, s.shape(embedded))
-			}
+		if part.Embedded != nil {
+			shape.Embedded = append(shape.Embedded, s.shape(part.Embedded))
 		}
 	}
-	if named, ok := t.(*types.Named); ok {
-		shape.IsNamed, shape.IsExported = true, named.Obj().Exported()
-		for method := range named.Methods() {
-			shape.Members = append(shape.Members, s.member(method))
-		}
-	}
-
 	s.Shapes[id] = shape
 	return id
 }
 
-func (s *surveyor) member(object types.Object) Member {
-	method, ok := object.(*types.Func)
+func formOf(member types.Object) Form {
+	method, ok := member.(*types.Func)
 	if !ok {
-		return Member{Declaration: s.declaration(object), Form: FormField{typeText(object)}}
+		return FormField{typeText(member)}
 	}
 
 	signature := Signature{IsVariadic: method.Signature().Variadic()}
@@ -511,7 +442,7 @@ func (s *surveyor) member(object types.Object) Member {
 	for result := range method.Signature().Results().Variables() {
 		signature.Results = append(signature.Results, typeText(result))
 	}
-	return Member{Declaration: s.declaration(object), Form: FormMethod{signature}}
+	return FormMethod{signature}
 }
 
 func typeText(object types.Object) TypeText {
