@@ -2,10 +2,8 @@
 package main
 
 import (
-	"cmp"
 	"context"
 	"fmt"
-	"go/ast"
 	"go/token"
 	"go/types"
 	"iter"
@@ -33,7 +31,7 @@ func Classify(name string) Spelling {
 }
 
 func IsProse(line string, endsExample bool) bool {
-	return !godoc.IsDirective(line) && !(endsExample && godoc.StartsOutput(line))
+	return godoc.IsProse(line, endsExample)
 }
 
 // The loader keeps the standard library between calls, so only one runs at a time.
@@ -110,13 +108,10 @@ func SurveyOf(_ context.Context, files []Source, goroot string, withDocs bool, l
 		s.Shapes[id].GoesUnchecked = s.losesTrack
 	}
 	s.addUnnamedStructs()
-	s.addWords(module)
-	for file, word := range module.Mentions() {
-		s.Mentions = append(s.Mentions, Word{Place{s.fileIds[file.Tokens], word.Offset}, word.Text})
-	}
+	s.addWords()
 	for i, file := range module.Files {
 		if withDocs && s.Packages[i] != nil {
-			s.addDocs(file, module.ImportPath(file), index)
+			s.addDocs(file, index)
 		}
 	}
 	return s.Survey
@@ -225,71 +220,48 @@ func (s *surveyor) addVersions(pkg *loader.Package) {
 	}
 }
 
-func (s *surveyor) addWords(module *loader.Module) {
+func (s *surveyor) addWords() {
 	hasUse := make([]bool, len(s.Identifiers))
 	for _, use := range s.Uses {
 		hasUse[use.Identifier] = true
 	}
+	isChecked := func(pos token.Pos) bool { id, ok := s.identifierIds[pos]; return ok && hasUse[id] }
 
-	isPackageName := map[string]bool{}
-	for _, file := range module.Files {
-		if file.Syntax != nil && !file.IsVendored() {
-			isPackageName[file.Syntax.Name.Name] = true
-		}
+	for file, word := range s.module.UncheckedWords(isChecked) {
+		place := Place{s.fileIds[file.Tokens], word.Offset}
+		s.UncheckedWords = append(s.UncheckedWords, UncheckedWord{place, word.Text, word.MayBeImported})
 	}
-
-	dependents := module.Dependents()
-	for i, file := range module.Files {
-		if file.IsVendored() && !dependents[file] {
-			continue
-		}
-		importNames := sync.OnceValue(file.ImportNames)
-		for word, qualifier := range file.CodeWords() {
-			if id, ok := s.identifierIds[file.Tokens.Pos(word.Offset)]; !ok || !hasUse[id] {
-				mayBeImported := isPackageName[qualifier] || importNames()[qualifier]
-				s.UncheckedWords = append(s.UncheckedWords, UncheckedWord{Place{i, word.Offset}, word.Text, mayBeImported})
-			}
-		}
-		for _, word := range file.LinkerWords() {
-			s.LinkerWords = append(s.LinkerWords, Word{Place{i, word.Offset}, word.Text})
-		}
-	}
+	s.LinkerWords = s.words(s.module.LinkerWords())
+	s.Mentions = s.words(s.module.Mentions())
 }
 
-func (s *surveyor) addDocs(file *loader.File, importPath string, index *godoc.Index) {
-	purposes := map[*ast.CommentGroup]Purpose{}
-	for group := range godoc.Preambles(file.Syntax) {
-		purposes[group] = PurposePreamble
+func (s *surveyor) words(found iter.Seq2[*loader.File, loader.Word]) (words []Word) {
+	for file, word := range found {
+		words = append(words, Word{Place{s.fileIds[file.Tokens], word.Offset}, word.Text})
 	}
-	endsExample := map[*ast.CommentGroup]bool{}
-	for _, example := range godoc.Examples(file) {
-		endsExample[example.LastComment] = true
-		if example.Output != nil {
-			purposes[example.LastComment] = PurposeOutput
-		}
-		if id, ok := s.declaredAt(example.Name.Pos()); ok {
-			subjects := s.references(index.Subjects(file, importPath, example))
-			imported, isAccepted := index.Vet(file, example)
-			s.Examples = append(s.Examples, Example{id, subjects, s.references(imported), example.Output, isAccepted})
+	return words
+}
+
+func (s *surveyor) addDocs(file *loader.File, index *godoc.Index) {
+	comments, examples := index.Read(file, s.module.ImportPath(file))
+	for _, found := range examples {
+		if id, ok := s.declaredAt(found.Name.Pos()); ok {
+			subjects, imported := s.references(found.Subjects), s.references(found.Imported)
+			s.Examples = append(s.Examples, Example{id, subjects, imported, found.Output, found.IsAccepted})
 		}
 	}
 
-	owners := godoc.Owners(file)
-	for _, group := range file.Syntax.Comments {
-		comment := Comment{File: s.fileIds[file.Tokens], EndsExample: endsExample[group]}
-		for _, line := range group.List {
-			purpose := cmp.Or(purposes[group], PurposeProse)
-			if godoc.IsDirective(line.Text) {
-				purpose = PurposeDirective
-			}
-			comment.Lines = append(comment.Lines, CommentLine{file.Tokens.Offset(line.Pos()), godoc.Source(file, line), purpose})
+	for _, found := range comments {
+		comment := Comment{File: s.fileIds[file.Tokens], EndsExample: found.EndsExample}
+		for _, line := range found.Lines {
+			comment.Lines = append(comment.Lines, CommentLine{line.Offset, line.Text, Purpose(line.Purpose)})
 		}
-		for _, name := range owners[group] {
+		for _, name := range found.Owners {
 			if id, ok := s.declaredAt(name.Pos()); ok {
 				comment.Owners = append(comment.Owners, id)
 			}
 		}
-		for _, link := range index.Links(file, group) {
+		for _, link := range found.Links {
 			comment.Links = append(comment.Links, DocLink{link.Start, link.End, s.references(link.Parts)})
 		}
 		s.Comments = append(s.Comments, comment)

@@ -1,4 +1,3 @@
-// Package godoc reads a file's comments and examples as Go's own tools do.
 package godoc
 
 import (
@@ -12,9 +11,9 @@ import (
 	"saferename/src/loader"
 )
 
-// Source returns a comment as it's written, with its markers. Its Text has lost any carriage
+// sourceOf returns a comment as it's written, with its markers. Its Text has lost any carriage
 // returns, so that and its End can't be used to find a byte.
-func Source(file *loader.File, comment *ast.Comment) string {
+func sourceOf(file *loader.File, comment *ast.Comment) string {
 	rest := file.Bytes[file.Tokens.Offset(comment.Pos()):]
 	if rest[1] == '*' {
 		inside, _, _ := bytes.Cut(rest[2:], []byte("*/"))
@@ -26,12 +25,12 @@ func Source(file *loader.File, comment *ast.Comment) string {
 
 var directive = regexp.MustCompile(`^(//(line |extern |export |[a-z0-9]+:[a-z0-9])|/\*line )`)
 
-func IsDirective(comment string) bool {
+func isDirective(comment string) bool {
 	return directive.MatchString(comment) || constraint.IsPlusBuild(comment)
 }
 
-// Preambles returns the comments that cgo compiles as C.
-func Preambles(file *ast.File) map[*ast.CommentGroup]bool {
+// preamblesOf returns the comments that cgo compiles as C.
+func preamblesOf(file *ast.File) map[*ast.CommentGroup]bool {
 	preambles := map[*ast.CommentGroup]bool{}
 	for _, declaration := range file.Decls {
 		group, ok := declaration.(*ast.GenDecl)
@@ -51,9 +50,9 @@ func Preambles(file *ast.File) map[*ast.CommentGroup]bool {
 	return preambles
 }
 
-// Owners returns the package-level names, fields and methods that each doc comment or trailing
+// ownersOf returns the package-level names, fields and methods that each doc comment or trailing
 // comment belongs to.
-func Owners(file *loader.File) map[*ast.CommentGroup][]*ast.Ident {
+func ownersOf(file *loader.File) map[*ast.CommentGroup][]*ast.Ident {
 	owners := map[*ast.CommentGroup][]*ast.Ident{}
 	add := func(doc, trailing *ast.CommentGroup, names ...*ast.Ident) {
 		owners[doc], owners[trailing] = names, names

@@ -10,13 +10,17 @@ import (
 )
 
 type Example struct {
-	Name        *ast.Ident
-	LastComment *ast.CommentGroup // Only this one can give its output.
-	Output      *string           // It's nil if the example is only compiled, and not run.
+	Name       *ast.Ident
+	Output     *string     // It's nil if the example is only compiled, and not run.
+	Subjects   []Reference // what it's named after in its own folder
+	Imported   []Reference // the same, in the packages that its own imports
+	IsAccepted bool        // Whether `go test` accepts its name.
+
+	lastComment *ast.CommentGroup // Only this one can give its output.
 }
 
-// Examples returns the functions that `go test` takes for examples.
-func Examples(file *loader.File) (examples []Example) {
+// examplesOf returns the functions that `go test` takes for examples.
+func examplesOf(file *loader.File) (examples []Example) {
 	if !file.IsTest() {
 		return nil
 	}
@@ -38,7 +42,7 @@ func Examples(file *loader.File) (examples []Example) {
 			example.Output = &found.Output
 		}
 		if end := commentsBefore(file.Syntax, function.End()); end > commentsBefore(file.Syntax, function.Pos()) {
-			example.LastComment = file.Syntax.Comments[end-1]
+			example.lastComment = file.Syntax.Comments[end-1]
 		}
 		examples = append(examples, example)
 	}
@@ -47,13 +51,13 @@ func Examples(file *loader.File) (examples []Example) {
 
 var outputStart = regexp.MustCompile(`(?i)^/[/*][[:space:]]*(unordered )?output:`)
 
-func StartsOutput(comment string) bool { return outputStart.MatchString(comment) }
+func startsOutput(comment string) bool { return outputStart.MatchString(comment) }
 
 var exampleName = regexp.MustCompile(`^Example(\p{Lu}[^_]*)(?:_(\p{Lu}[^_]*))?(?:_\p{Ll}.*)?$`)
 
-// Subjects returns what an example is named after, if all of that exists. It looks in the package
+// subjects returns what an example is named after, if all of that exists. It looks in the package
 // of the file's folder, which has this path, and then among the external tests' own names.
-func (x *Index) Subjects(file *loader.File, path string, example Example) []Reference {
+func (x *Index) subjects(file *loader.File, path string, example Example) []Reference {
 	match := exampleName.FindStringSubmatch(example.Name.Name)
 	if match == nil {
 		return nil
@@ -69,9 +73,9 @@ func (x *Index) Subjects(file *loader.File, path string, example Example) []Refe
 
 var packageExample = regexp.MustCompile(`^Example(_\p{Ll}.*)?$`)
 
-// Vet looks an example's name up as `go test` does, in each build that has its file. It returns what
+// vet looks an example's name up as `go test` does, in each build that has its file. It returns what
 // it finds in imported packages, and whether it accepts the name in all of those builds.
-func (x *Index) Vet(file *loader.File, example Example) (imported []Reference, isAccepted bool) {
+func (x *Index) vet(file *loader.File, example Example) (imported []Reference, isAccepted bool) {
 	match := exampleName.FindStringSubmatch(example.Name.Name)
 	if match == nil {
 		return nil, packageExample.MatchString(example.Name.Name)

@@ -19,7 +19,7 @@ type Link struct {
 	Parts      []Reference
 }
 
-func (x *Index) Links(file *loader.File, group *ast.CommentGroup) (links []Link) {
+func (x *Index) links(file *loader.File, group *ast.CommentGroup) (links []Link) {
 	for _, link := range writtenAsLinks(file, group) {
 		readings := x.readings(file, link)
 		if len(readings) > 0 {
@@ -60,7 +60,7 @@ func writtenAsLinks(file *loader.File, group *ast.CommentGroup) (links []Link) {
 
 	candidates, numbered := map[string]Link{}, &ast.CommentGroup{}
 	for _, line := range group.List {
-		source, offset := Source(file, line), file.Tokens.Offset(line.Pos())
+		source, offset := sourceOf(file, line), file.Tokens.Offset(line.Pos())
 		var text strings.Builder
 		done := 0
 		for _, match := range bracketed.FindAllStringSubmatchIndex(source, -1) {

@@ -61,9 +61,8 @@ func (m *Module) groups(newName string) iter.Seq[group] {
 			}
 		}
 
-		graph := m.importGraph()
 		for _, file := range files {
-			canSee := m.viewFrom(file, graph)
+			canSee := m.viewFrom(file)
 			for _, other := range files {
 				if canSee(other) && !yield(group{purpose: forPair, files: []*File{file, other}}) {
 					return
@@ -71,18 +70,18 @@ func (m *Module) groups(newName string) iter.Seq[group] {
 			}
 		}
 
-		m.overrideGroups(graph, newName)(yield)
+		m.overrideGroups(newName)(yield)
 	}
 }
 
 // viewFrom returns a test of whether the file may depend on another's declarations.
-func (m *Module) viewFrom(file *File, graph importGraph) func(*File) bool {
+func (m *Module) viewFrom(file *File) func(*File) bool {
 	home, roots := m.ImportPath(file), file.imports()
 	if !file.standsAlone() {
 		roots = append(roots, home)
 	}
 
-	reached := graph.reach(roots...)
+	reached := m.importGraph().reach(roots...)
 	return func(other *File) bool {
 		path := m.ImportPath(other)
 		return reached[path] && (other.isImportable() || other.IsTest() && path == home)

@@ -46,9 +46,9 @@ func (f *File) importsAny(packages map[string]bool) bool {
 	return false
 }
 
-// ImportNames returns the names that a Go file gives to its imports, along with any type that comes
+// importNames returns the names that a Go file gives to its imports, along with any type that comes
 // before a struct's tag. It goes by tokens, because go/parser drops the imports that follow some errors.
-func (f *File) ImportNames() map[string]bool {
+func (f *File) importNames() map[string]bool {
 	names, last := map[string]bool{}, ""
 	for kind, word := range f.scan() {
 		if kind == token.STRING {
@@ -76,7 +76,7 @@ func isQualifiedBy(name string, value ast.Expr) bool {
 // An importGraph has the paths that each package imports in any build, apart from its tests.
 type importGraph = graph[string]
 
-func (m *Module) importGraph() importGraph {
+func (m *Module) findImportGraph() importGraph {
 	graph := importGraph{}
 	for _, file := range m.Files {
 		if file.isImportable() {
@@ -96,9 +96,9 @@ func (f *File) isImportable() bool { return f.Syntax != nil && !f.IsTest() && !f
 // BelongsToFolder reports whether it's part of its folder's package or tests.
 func (f *File) BelongsToFolder() bool { return f.isImportable() || f.Syntax != nil && f.IsTest() }
 
-// Dependents returns the vendored files that could name something in the module, because their
-// packages import one of its own, directly or not.
-func (m *Module) Dependents() map[*File]bool {
+// possibleUsers returns the files that could name something in the module. A vendored one only can
+// if its package imports one of the module's own, directly or not.
+func (m *Module) possibleUsers() []*File {
 	var own []string
 	for _, file := range m.Files {
 		if file.isImportable() && !file.IsVendored() {
@@ -106,9 +106,8 @@ func (m *Module) Dependents() map[*File]bool {
 		}
 	}
 
-	reached, dependents := m.importGraph().reversed().reach(own...), map[*File]bool{}
-	for _, file := range m.Files {
-		dependents[file] = file.IsVendored() && reached[m.ImportPath(file)]
-	}
-	return dependents
+	reached := m.importGraph().reversed().reach(own...)
+	return slices.DeleteFunc(slices.Clone(m.Files), func(file *File) bool {
+		return file.IsVendored() && !reached[m.ImportPath(file)]
+	})
 }

@@ -10,21 +10,23 @@ import (
 	"path"
 	"regexp"
 	"strings"
+	"sync"
 )
 
 // Files has the positions of everything that was parsed, including the standard library.
 var Files = token.NewFileSet()
 
 type Module struct {
-	Path      string
-	Files     []*File
-	goVersion string
-	goroot    string
-	compiled  map[fingerprint]*summary
-	failed    map[fileInBuild]bool
-	byTokens  map[*token.File]*File // only the Go files that are compiled
-	optional  map[*File]bool
-	reachesC  map[string]bool // "C", and the packages that import it, directly or not
+	Path        string
+	Files       []*File
+	goVersion   string
+	goroot      string
+	compiled    map[fingerprint]*summary
+	failed      map[fileInBuild]bool
+	byTokens    map[*token.File]*File // only the Go files that are compiled
+	optional    map[*File]bool
+	importGraph func() importGraph // It's made on the first call, so add all of the files before that.
+	reachesC    map[string]bool    // "C", and the packages that import it, directly or not
 
 	families    []*family // in the order that they were found
 	familyByKey map[string]*family
@@ -64,6 +66,7 @@ func NewModule(goMod []byte, goroot string) (*Module, *Error) {
 	m := &Module{goVersion: "go1.16", goroot: goroot}
 	m.compiled, m.failed = map[fingerprint]*summary{}, map[fileInBuild]bool{}
 	m.byTokens, m.optional, m.familyByKey = map[*token.File]*File{}, map[*File]bool{}, map[string]*family{}
+	m.importGraph = sync.OnceValue(m.findImportGraph)
 	file := m.Add("go.mod", goMod, false)
 	if match := versionLine.FindSubmatch(goMod); match != nil {
 		m.goVersion = "go" + string(match[1])

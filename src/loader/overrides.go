@@ -181,7 +181,7 @@ func (b Build) split(files []*File) (result split) {
 }
 
 // overrideGroups returns each file that can see an override, with each split of its family.
-func (m *Module) overrideGroups(graph importGraph, newName string) iter.Seq[group] {
+func (m *Module) overrideGroups(newName string) iter.Seq[group] {
 	return func(yield func(group) bool) {
 		families := slices.DeleteFunc(slices.Clone(m.families), func(f *family) bool { return !f.hasOverride(newName) })
 		splits := make([][]split, len(families))
@@ -194,7 +194,7 @@ func (m *Module) overrideGroups(graph importGraph, newName string) iter.Seq[grou
 				continue
 			}
 
-			canSee := m.viewFrom(user, graph)
+			canSee := m.viewFrom(user)
 			for i, found := range families {
 				if !slices.Contains(found.homes, user) && !slices.ContainsFunc(found.homes, canSee) {
 					continue

@@ -5,6 +5,7 @@ import (
 	"go/token"
 	"iter"
 	"regexp"
+	"sync"
 )
 
 // A Word may be the name of a declaration.
@@ -27,10 +28,40 @@ func (f *File) scan() iter.Seq2[token.Token, Word] {
 	}
 }
 
-// CodeWords returns the identifiers in a Go file, even one that doesn't parse. It leaves out the
+// An UncheckedWord is explained in survey.stet.
+type UncheckedWord struct {
+	Word
+	MayBeImported bool
+}
+
+// UncheckedWords returns the identifiers that no build gave a meaning.
+func (m *Module) UncheckedWords(isChecked func(token.Pos) bool) iter.Seq2[*File, UncheckedWord] {
+	isPackageName := map[string]bool{}
+	for _, file := range m.Files {
+		if file.Syntax != nil && !file.IsVendored() {
+			isPackageName[file.Syntax.Name.Name] = true
+		}
+	}
+
+	return func(yield func(*File, UncheckedWord) bool) {
+		for _, file := range m.possibleUsers() {
+			importNames := sync.OnceValue(file.importNames)
+			for word, qualifier := range file.codeWords() {
+				if isChecked(file.Tokens.Pos(word.Offset)) {
+					continue
+				}
+				if !yield(file, UncheckedWord{word, isPackageName[qualifier] || importNames()[qualifier]}) {
+					return
+				}
+			}
+		}
+	}
+}
+
+// codeWords returns the identifiers in a Go file, even one that doesn't parse. It leaves out the
 // package's name, and the x in cgo's C.x. Each has its qualifier, which is the token before its dot.
 // If it has no dot, that's ".", the name of an import that needs no qualifier.
-func (f *File) CodeWords() iter.Seq2[Word, string] {
+func (f *File) codeWords() iter.Seq2[Word, string] {
 	return func(yield func(Word, string) bool) {
 		if f.Syntax == nil {
 			return
@@ -66,9 +97,21 @@ var (
 	assemblyName = regexp.MustCompile(`·([\pL\pN_]+)|([\pL\pN_]+_[\pL\pN_]+)`)
 )
 
-// LinkerWords returns the names in an assembly file or one that it includes, or in a Go file's
+// LinkerWords returns the names in assembly files and those that they include, and in Go files'
 // //go:linkname and //export.
-func (f *File) LinkerWords() (words []Word) {
+func (m *Module) LinkerWords() iter.Seq2[*File, Word] {
+	return func(yield func(*File, Word) bool) {
+		for _, file := range m.possibleUsers() {
+			for _, word := range file.linkerWords() {
+				if !yield(file, word) {
+					return
+				}
+			}
+		}
+	}
+}
+
+func (f *File) linkerWords() (words []Word) {
 	if f.isSkipped {
 		return nil
 	}
