@@ -1,4 +1,6 @@
-// The Go side of survey.stet. stet adds its types and a main function to this package.
+// The Go side of survey.stet. It gives ids to what the packages in src's folders find, and copies
+// that into the Survey. stet builds this one file with the Survey's types, which no other can
+// import, so anything that doesn't need them belongs in one of those packages.
 package main
 
 import (
@@ -41,68 +43,22 @@ func SurveyOf(_ context.Context, files []Source, goroot string, withDocs bool, l
 	loading.Lock()
 	defer loading.Unlock()
 
-	s := &surveyor{
-		fileIds:        map[*token.File]int{},
-		identifierIds:  map[token.Pos]int{},
-		declarationIds: map[Origin]int{},
-		hasVersion:     map[Version]bool{},
-		scopeIds:       map[*types.Scope]int{},
-		shapeIds:       map[types.Type]int{},
-		structs:        unnamed.NewTable(),
-		hasTypesOf:     map[*loader.Package]bool{},
-
-		hasLeftOutImport: map[*loader.Package]bool{},
-	}
 	module, err := loader.NewModule(files[0].Bytes, goroot)
-	s.module = module
 	for _, file := range files[1:] {
 		module.Add(file.Path, file.Bytes, file.IsSkipped)
 	}
-	for _, file := range module.Files {
-		s.addFile(file, module.ImportPath(file))
+	for _, id := range leftOut {
+		module.Files[id].IsLeftOut = true
 	}
 
+	s := newSurveyor(module, withDocs)
 	if err != nil {
 		s.addProblem(err, Compilation{})
 		return s.Survey
 	}
 
-	// No package declares error, and any program asks for it when it panics.
-	id := s.shape(types.Universe.Lookup("error").Type())
-	s.Shapes[id].IsAsserted = true
-
-	for _, id := range leftOut {
-		module.Files[id].IsLeftOut = true
-	}
-
-	index := godoc.NewIndex()
 	for build := range buildsToTry(module, builds) {
-		s.Builds = append(s.Builds, Build{build.OS, build.Arch, build.Flipped})
-		var otherBuild *string
-		if label := build.String(); build != loader.Host {
-			otherBuild = &label
-		}
-
-		s.structWriter = s.structs.NewWriter(s.declaration)
-		packages := module.PackagesIn(build)
-		packages.Check(func(pkg *loader.Package) {
-			if pkg.Error != nil {
-				s.addProblem(pkg.Error, Compilation{Package: pkg.Path, UnderTest: pkg.UnderTest, OtherBuild: otherBuild})
-			} else if pkg.IsInModule() && !slices.ContainsFunc(pkg.Files, func(f *loader.File) bool { return f.IsLeftOut }) {
-				s.addPackage(pkg)
-				if withDocs {
-					index.Add(pkg)
-				}
-			}
-		})
-		for _, pkg := range packages.LeftOutImports() {
-			s.addLeftOutImport(pkg)
-		}
-
-		// These would keep every build's packages in memory.
-		clear(s.scopeIds)
-		clear(s.shapeIds)
-		clear(s.hasTypesOf)
+		s.addBuild(build)
 	}
 	for _, id := range s.shapesFromC {
 		s.Shapes[id].GoesUnchecked = s.losesTrack
@@ -111,7 +67,7 @@ func SurveyOf(_ context.Context, files []Source, goroot string, withDocs bool, l
 	s.addWords()
 	for i, file := range module.Files {
 		if withDocs && s.Packages[i] != nil {
-			s.addDocs(file, index)
+			s.addDocs(file)
 		}
 	}
 	return s.Survey
@@ -129,30 +85,47 @@ func buildsToTry(module *loader.Module, choice Builds) iter.Seq[loader.Build] {
 	return slices.Values(builds)
 }
 
-// A surveyor fills in a Survey, and remembers the ids that it has given out.
+// A surveyor fills in a Survey. All that it holds lasts from the first build to the end.
 type surveyor struct {
 	Survey
 	module         *loader.Module
+	docs           *godoc.Index // It's nil unless documentation was asked for.
+	structs        *unnamed.Table
 	fileIds        map[*token.File]int
 	identifierIds  map[token.Pos]int
 	declarationIds map[Origin]int
 	hasVersion     map[Version]bool
-	scopeIds       map[*types.Scope]int
-	shapeIds       map[types.Type]int
-	structs        *unnamed.Table
-	structWriter   unnamed.Writer
-	hasTypesOf     map[*loader.Package]bool
 
 	hasLeftOutImport map[*loader.Package]bool // Builds for one platform share the standard library.
 	shapesFromC      []int
 	losesTrack       bool // Whether any package does.
 }
 
-func (s *surveyor) addFile(file *loader.File, importPath string) {
+func newSurveyor(module *loader.Module, withDocs bool) *surveyor {
+	s := &surveyor{
+		module:           module,
+		structs:          unnamed.NewTable(),
+		fileIds:          map[*token.File]int{},
+		identifierIds:    map[token.Pos]int{},
+		declarationIds:   map[Origin]int{},
+		hasVersion:       map[Version]bool{},
+		hasLeftOutImport: map[*loader.Package]bool{},
+	}
+	if withDocs {
+		s.docs = godoc.NewIndex()
+	}
+	for _, file := range module.Files {
+		s.addFile(file)
+	}
+	return s
+}
+
+func (s *surveyor) addFile(file *loader.File) {
 	s.fileIds[file.Tokens] = len(s.fileIds)
 	s.Packages = append(s.Packages, nil)
 	s.ImportPaths = append(s.ImportPaths, nil)
 	if file.BelongsToFolder() {
+		importPath := s.module.ImportPath(file)
 		s.ImportPaths[len(s.ImportPaths)-1] = &importPath
 	}
 
@@ -178,36 +151,35 @@ func (s *surveyor) addProblem(err *loader.Error, compilation Compilation) {
 	})
 }
 
-func (s *surveyor) addPackage(pkg *loader.Package) {
-	s.addTypes(pkg)
-	for _, file := range pkg.Files {
-		s.Packages[s.fileIds[file.Tokens]] = &Package{Path: pkg.Path, Name: pkg.Types.Name()}
-		names.Walk(file, pkg.Info, s)
+// Objects with the same origin are one declaration, as are a generic method and its instances.
+func (s *surveyor) declaration(object types.Object) int {
+	origin := s.origin(object)
+	id, ok := s.declarationIds[origin]
+	if !ok {
+		id = len(s.Declarations)
+		s.declarationIds[origin] = id
+		s.Declarations = append(s.Declarations, Declaration{
+			Name:       object.Name(),
+			Kind:       Kind(names.KindOf(object)),
+			Origin:     origin,
+			IsExported: object.Exported(),
+			IsTopLevel: names.IsTopLevel(object),
+			Package:    names.PackagePath(object),
+		})
 	}
-	s.addVersions(pkg)
-	s.addUsesAsInterfaces(pkg)
-	for _, t := range pkg.Structs {
-		s.structWriter.AddStruct(t)
-	}
+	return id
 }
 
-func (s *surveyor) addUsesAsInterfaces(pkg *loader.Package) {
-	conversions, losesTrack := s.module.Conversions(pkg)
-	s.losesTrack = s.losesTrack || losesTrack
-	for _, t := range pkg.Declared {
-		if loader.HasMembersFromC(t) {
-			s.shapesFromC = append(s.shapesFromC, s.shape(t))
-		}
+func (s *surveyor) origin(object types.Object) Origin {
+	if id, ok := s.identifierIds[object.Pos()]; ok {
+		return OriginIdentifier{id}
+	}
+	if name, ok := object.(*types.PkgName); ok {
+		return OriginUnnamedImport{names.PackagePath(name) + " imports " + name.Imported().Path()}
 	}
 
-	for _, conversion := range conversions {
-		to := s.shape(conversion.To)
-		if conversion.From == nil {
-			s.Shapes[to].TakesUnchecked = true
-		} else if from := s.shape(conversion.From); !slices.Contains(s.Shapes[from].UsedAs, to) {
-			s.Shapes[from].UsedAs = append(s.Shapes[from].UsedAs, to)
-		}
-	}
+	position := loader.Files.PositionFor(object.Pos(), false)
+	return OriginOutside{fmt.Sprintf("%s.%s at %s", names.PackagePath(object), object.Name(), position)}
 }
 
 func (s *surveyor) addVersions(pkg *loader.Package) {
@@ -217,6 +189,19 @@ func (s *surveyor) addVersions(pkg *loader.Package) {
 			s.hasVersion[version] = true
 			s.Versions = append(s.Versions, version)
 		}
+	}
+}
+
+func (s *surveyor) addUnnamedStructs() {
+	for _, found := range s.structs.Structs() {
+		s.UnnamedStructs = append(s.UnnamedStructs, UnnamedStruct(found))
+	}
+	for _, found := range s.structs.Types {
+		result := Type{Kind: TypeKind(found.Kind), Details: found.Details}
+		for _, part := range found.Parts {
+			result.Parts = append(result.Parts, Part(part))
+		}
+		s.Types = append(s.Types, result)
 	}
 }
 
@@ -242,8 +227,8 @@ func (s *surveyor) words(found iter.Seq2[*loader.File, loader.Word]) (words []Wo
 	return words
 }
 
-func (s *surveyor) addDocs(file *loader.File, index *godoc.Index) {
-	comments, examples := index.Read(file, s.module.ImportPath(file))
+func (s *surveyor) addDocs(file *loader.File) {
+	comments, examples := s.docs.Read(file, s.module.ImportPath(file))
 	for _, found := range examples {
 		if id, ok := s.declaredAt(found.Name.Pos()); ok {
 			subjects, imported := s.references(found.Subjects), s.references(found.Imported)
@@ -286,118 +271,182 @@ func (s *surveyor) declaredAt(pos token.Pos) (id int, ok bool) {
 	return id, ok
 }
 
-// These four make it a names.Visitor.
+// A buildSurveyor adds one build to a Survey. It holds go/types' own values, which keep all of that
+// build's packages in memory, so each build gets a new one. It's the names.Visitor for their files.
+type buildSurveyor struct {
+	*surveyor
+	scopeIds     map[*types.Scope]int
+	shapeIds     map[types.Type]int
+	hasTypesOf   map[*loader.Package]bool
+	structWriter unnamed.Writer
+}
 
-func (s *surveyor) VisitScope(scope *types.Scope) { s.scope(scope) }
+func (s *surveyor) addBuild(build loader.Build) {
+	b := &buildSurveyor{
+		surveyor:     s,
+		scopeIds:     map[*types.Scope]int{},
+		shapeIds:     map[types.Type]int{},
+		hasTypesOf:   map[*loader.Package]bool{},
+		structWriter: s.structs.NewWriter(s.declaration),
+	}
 
-func (s *surveyor) VisitUse(use names.Use) {
+	// No package declares error, and any program asks for it when it panics. Once is enough.
+	if len(s.Builds) == 0 {
+		id := b.shape(types.Universe.Lookup("error").Type())
+		s.Shapes[id].IsAsserted = true
+	}
+
+	s.Builds = append(s.Builds, Build{build.OS, build.Arch, build.Flipped})
+	var otherBuild *string
+	if label := build.String(); build != loader.Host {
+		otherBuild = &label
+	}
+
+	packages := s.module.PackagesIn(build)
+	packages.Check(func(pkg *loader.Package) {
+		if pkg.Error != nil {
+			s.addProblem(pkg.Error, Compilation{Package: pkg.Path, UnderTest: pkg.UnderTest, OtherBuild: otherBuild})
+		} else if pkg.IsInModule() && !pkg.IsLeftOut() {
+			b.addPackage(pkg)
+		}
+	})
+	for _, pkg := range packages.LeftOutImports() {
+		b.addLeftOutImport(pkg)
+	}
+}
+
+func (b *buildSurveyor) addPackage(pkg *loader.Package) {
+	b.addTypes(pkg)
+	for _, file := range pkg.Files {
+		b.Packages[b.fileIds[file.Tokens]] = &Package{Path: pkg.Path, Name: pkg.Types.Name()}
+		names.Walk(file, pkg.Info, b)
+	}
+	b.addVersions(pkg)
+	b.addUsesAsInterfaces(pkg)
+	for _, t := range pkg.Structs {
+		b.structWriter.AddStruct(t)
+	}
+	if b.docs != nil {
+		b.docs.Add(pkg)
+	}
+}
+
+// addTypes adds the types of a package, and of all that it imports.
+func (b *buildSurveyor) addTypes(pkg *loader.Package) {
+	if b.hasTypesOf[pkg] {
+		return
+	}
+	b.hasTypesOf[pkg] = true
+
+	for _, t := range pkg.Declared {
+		id := b.shape(t)
+		b.Shapes[id].IsInModule = pkg.IsInModule()
+	}
+	for _, t := range pkg.Asserted {
+		id := b.shape(t)
+		b.Shapes[id].IsAsserted = true
+	}
+	b.structs.AddDemands(pkg.Demands)
+	for _, imported := range pkg.Imports {
+		b.addTypes(imported)
+	}
+}
+
+func (b *buildSurveyor) addUsesAsInterfaces(pkg *loader.Package) {
+	conversions, losesTrack := b.module.Conversions(pkg)
+	b.losesTrack = b.losesTrack || losesTrack
+	for _, t := range pkg.Declared {
+		if loader.HasMembersFromC(t) {
+			b.shapesFromC = append(b.shapesFromC, b.shape(t))
+		}
+	}
+
+	for _, conversion := range conversions {
+		to := b.shape(conversion.To)
+		if conversion.From == nil {
+			b.Shapes[to].TakesUnchecked = true
+		} else if from := b.shape(conversion.From); !slices.Contains(b.Shapes[from].UsedAs, to) {
+			b.Shapes[from].UsedAs = append(b.Shapes[from].UsedAs, to)
+		}
+	}
+}
+
+// Left-out code can't be checked, so it may use any of the interfaces of a package that it imports.
+func (b *buildSurveyor) addLeftOutImport(pkg *loader.Package) {
+	if b.hasLeftOutImport[pkg] {
+		return
+	}
+	b.hasLeftOutImport[pkg] = true
+
+	b.addTypes(pkg)
+	for _, t := range pkg.Interfaces() {
+		id := b.shape(t)
+		b.Shapes[id].TakesUnchecked = true
+	}
+}
+
+func (b *buildSurveyor) VisitScope(scope *types.Scope) { b.scope(scope) }
+
+func (b *buildSurveyor) VisitUse(use names.Use) {
 	var lookup Lookup = LookupDirect{}
 	if use.Scope != nil {
-		lookup = LookupInScope{s.scope(use.Scope)}
+		lookup = LookupInScope{b.scope(use.Scope)}
 	} else if use.MemberOf != nil {
-		lookup = LookupMemberOf{s.shape(use.MemberOf)}
+		lookup = LookupMemberOf{b.shape(use.MemberOf)}
 	}
-	s.Uses = append(s.Uses, Use{s.identifierIds[use.Ident.Pos()], s.declaration(use.Object), lookup})
+	b.Uses = append(b.Uses, Use{b.identifierIds[use.Ident.Pos()], b.declaration(use.Object), lookup})
 }
 
-func (s *surveyor) VisitLabel(label types.Object, scope *types.Scope) {
-	id := s.scope(scope)
-	s.Scopes[id].Entries = append(s.Scopes[id].Entries, Entry{Declaration: s.declaration(label)})
+func (b *buildSurveyor) VisitLabel(label types.Object, scope *types.Scope) {
+	id := b.scope(scope)
+	b.Scopes[id].Entries = append(b.Scopes[id].Entries, Entry{Declaration: b.declaration(label)})
 }
 
-func (s *surveyor) VisitStructConversion(from, to types.Type) {
-	s.Conversions = append(s.Conversions, Conversion{From: s.shape(from), To: s.shape(to)})
+func (b *buildSurveyor) VisitStructConversion(from, to types.Type) {
+	b.Conversions = append(b.Conversions, Conversion{From: b.shape(from), To: b.shape(to)})
 }
 
-func (s *surveyor) scope(scope *types.Scope) int {
-	if id, ok := s.scopeIds[scope]; ok {
+func (b *buildSurveyor) scope(scope *types.Scope) int {
+	if id, ok := b.scopeIds[scope]; ok {
 		return id
 	}
 
 	result := Scope{Level: Level(names.LevelOf(scope))}
 	if scope.Parent() != nil {
-		parent := s.scope(scope.Parent())
+		parent := b.scope(scope.Parent())
 		result.Parent = &parent
 	}
 	for object, visibleFrom := range names.Entries(scope) {
-		result.Entries = append(result.Entries, Entry{s.declaration(object), visibleFrom})
+		result.Entries = append(result.Entries, Entry{b.declaration(object), visibleFrom})
 	}
 
-	s.scopeIds[scope] = len(s.Scopes)
-	s.Scopes = append(s.Scopes, result)
-	return s.scopeIds[scope]
+	b.scopeIds[scope] = len(b.Scopes)
+	b.Scopes = append(b.Scopes, result)
+	return b.scopeIds[scope]
 }
 
-// addTypes adds the types of a package, and of all that it imports.
-func (s *surveyor) addTypes(pkg *loader.Package) {
-	if s.hasTypesOf[pkg] {
-		return
-	}
-	s.hasTypesOf[pkg] = true
-
-	for _, t := range pkg.Declared {
-		id := s.shape(t)
-		s.Shapes[id].IsInModule = pkg.IsInModule()
-	}
-	for _, t := range pkg.Asserted {
-		id := s.shape(t)
-		s.Shapes[id].IsAsserted = true
-	}
-	s.structs.AddDemands(pkg.Demands)
-	for _, imported := range pkg.Imports {
-		s.addTypes(imported)
-	}
-}
-
-// Left-out code can't be checked, so it may use any of the interfaces of a package that it imports.
-func (s *surveyor) addLeftOutImport(pkg *loader.Package) {
-	if s.hasLeftOutImport[pkg] {
-		return
-	}
-	s.hasLeftOutImport[pkg] = true
-
-	s.addTypes(pkg)
-	for _, t := range pkg.Interfaces() {
-		id := s.shape(t)
-		s.Shapes[id].TakesUnchecked = true
-	}
-}
-
-func (s *surveyor) addUnnamedStructs() {
-	for _, found := range s.structs.Structs() {
-		s.UnnamedStructs = append(s.UnnamedStructs, UnnamedStruct(found))
-	}
-	for _, found := range s.structs.Types {
-		result := Type{Kind: TypeKind(found.Kind), Details: found.Details}
-		for _, part := range found.Parts {
-			result.Parts = append(result.Parts, Part(part))
-		}
-		s.Types = append(s.Types, result)
-	}
-}
-
-func (s *surveyor) shape(t types.Type) int {
+func (b *buildSurveyor) shape(t types.Type) int {
 	t = shapes.Owner(t)
-	if id, ok := s.shapeIds[t]; ok {
+	if id, ok := b.shapeIds[t]; ok {
 		return id
 	}
 
 	// The id is given out first, since a type may embed a pointer to itself.
-	id := len(s.Shapes)
-	s.shapeIds[t] = id
-	s.Shapes = append(s.Shapes, Shape{})
+	id := len(b.Shapes)
+	b.shapeIds[t] = id
+	b.Shapes = append(b.Shapes, Shape{})
 
 	found := shapes.Of(t)
 	shape := Shape{Name: found.Name, IsNamed: found.IsNamed, IsExported: found.IsExported, IsInterface: found.IsInterface}
 	for _, part := range found.Parts {
 		if part.Member != nil {
-			shape.Members = append(shape.Members, Member{s.declaration(part.Member), formOf(part.Member), part.HasTag})
+			shape.Members = append(shape.Members, Member{b.declaration(part.Member), formOf(part.Member), part.HasTag})
 		}
 		if part.Embedded != nil {
-			shape.Embedded = append(shape.Embedded, s.shape(part.Embedded))
+			shape.Embedded = append(shape.Embedded, b.shape(part.Embedded))
 		}
 	}
-	s.Shapes[id] = shape
+	b.Shapes[id] = shape
 	return id
 }
 
@@ -420,35 +469,4 @@ func formOf(member types.Object) Form {
 func typeText(object types.Object) TypeText {
 	known, isGeneric := typetext.Of(object.Type())
 	return TypeText{Known: known, IsGeneric: isGeneric}
-}
-
-// Objects with the same origin are one declaration, as are a generic method and its instances.
-func (s *surveyor) declaration(object types.Object) int {
-	origin := s.origin(object)
-	id, ok := s.declarationIds[origin]
-	if !ok {
-		id = len(s.Declarations)
-		s.declarationIds[origin] = id
-		s.Declarations = append(s.Declarations, Declaration{
-			Name:       object.Name(),
-			Kind:       Kind(names.KindOf(object)),
-			Origin:     origin,
-			IsExported: object.Exported(),
-			IsTopLevel: names.IsTopLevel(object),
-			Package:    names.PackagePath(object),
-		})
-	}
-	return id
-}
-
-func (s *surveyor) origin(object types.Object) Origin {
-	if id, ok := s.identifierIds[object.Pos()]; ok {
-		return OriginIdentifier{id}
-	}
-	if name, ok := object.(*types.PkgName); ok {
-		return OriginUnnamedImport{names.PackagePath(name) + " imports " + name.Imported().Path()}
-	}
-
-	position := loader.Files.PositionFor(object.Pos(), false)
-	return OriginOutside{fmt.Sprintf("%s.%s at %s", names.PackagePath(object), object.Name(), position)}
 }

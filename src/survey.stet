@@ -1,5 +1,6 @@
-// What go/parser and go/types know about a module. survey.go answers the port with facts alone, and
-// every decision about a rename is made in Stet.
+// What go/parser and go/types know about a module. survey.go answers the port. The Go side decides
+// what to look at: which builds to try, given the new name, and which errors are real and not just
+// the effect of C's types. Whether a rename is safe, and what it changes, is decided in Stet.
 import grants
 import ./sources { Source }
 

@@ -32,6 +32,10 @@ type Package struct {
 
 func (p *Package) IsInModule() bool { return len(p.Files) > 0 && !p.Files[0].IsVendored() }
 
+func (p *Package) IsLeftOut() bool {
+	return slices.ContainsFunc(p.Files, func(file *File) bool { return file.IsLeftOut })
+}
+
 func (p *Package) syntax() (syntax []*ast.File) {
 	for _, file := range p.Files {
 		syntax = append(syntax, file.Syntax)
