@@ -19,8 +19,11 @@ pub spec fn keeps_pair(survey: Survey, set: Set<DeclarationId>, pair: Pair) -> B
     and pair.type_id != pair.interface
     and ((owner.is_in_module and interface.is_in_module)
       or (interface.is_asserted and not owner.is_interface)
-      or (owner.is_in_module and (interface.takes_unchecked or owner.goes_unchecked))
-      or owner.used_as.has(pair.interface)
+      or survey.unchecked_uses.has(:near_c(pair.type_id, pair.interface))
+      or (owner.is_in_module
+        and (survey.unchecked_uses.has(:c_hides_type(pair.interface))
+          or survey.unchecked_uses.has(:c_hides_interface(pair.type_id))
+          or survey.unchecked_uses.has(:left_out_import(pair.interface))))
       or (owner.is_interface and owner.embedded.has(pair.interface)))
 
   if is_tied and implementation(View.before(survey), pair) returns some(methods) {
@@ -100,8 +103,8 @@ pub fn Candidates.of(view: View, names: [Str]) -> Candidates {
 // Many types outside the module happen to fit a small interface, so those only count if code can
 // ask at run time. Where it assigns one to the other, the compiler objects when the plan is
 // confirmed, unless that code can't be checked.
-pub fn Pair.is_binding(self, shapes: [Shape]) -> Bool {
-  @is_always_binding(shapes) or @may_be_used_unchecked(shapes)
+pub fn Pair.is_binding(self, survey: Survey) -> Bool {
+  @is_always_binding(survey.shapes) or @may_be_used_unchecked(survey)
 }
 
 pub fn Pair.is_always_binding(self, shapes: [Shape]) -> Bool {
@@ -110,10 +113,13 @@ pub fn Pair.is_always_binding(self, shapes: [Shape]) -> Bool {
     or @is_by_embedding(shapes)
 }
 
-fn Pair.may_be_used_unchecked(self, shapes: [Shape]) -> Bool {
-  owner = shapes[@type_id]
-  owner.used_as.has(@interface)
-    or (owner.is_in_module and (owner.goes_unchecked or shapes[@interface].takes_unchecked))
+fn Pair.may_be_used_unchecked(self, survey: Survey) -> Bool {
+  unchecked = survey.unchecked_uses
+  if unchecked.has(:near_c(@type_id, @interface)) { return true }
+  survey.shapes[@type_id].is_in_module
+    and (unchecked.has(:c_hides_type(@interface))
+      or unchecked.has(:c_hides_interface(@type_id))
+      or unchecked.has(:left_out_import(@interface)))
 }
 
 // An interface has the methods of those that it embeds, even if it declares them again.
@@ -151,7 +157,7 @@ fn change(program: Program, pair: Pair, before: View, after: View) -> Text? {
   }
 
   now = implementation(after, pair) else {
-    if not pair.is_binding(shapes) { return none }
+    if not pair.is_binding(program.survey) { return none }
     return "{type_name} would no longer implement {interface}"
   }
 

@@ -221,7 +221,7 @@ fn by_pair(survey: Survey, name: Str, pair: Pair) -> List<Link> {
   }
 
   var links = List<Link>()
-  if pair.type_id == pair.interface or not pair.is_binding(survey.shapes) { return links }
+  if pair.type_id == pair.interface or not pair.is_binding(survey) { return links }
   methods = interfaces.implementation(View.before(survey), pair) else return links
   members = survey.shapes[pair.interface].members
   for i, wanted in members {

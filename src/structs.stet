@@ -9,7 +9,7 @@ pub data Twins { a: ShapeId, b: ShapeId }
 // A struct with no name can be assigned to any other that has the same fields, so it's a twin of
 // all of them. Two named structs are only twins if the module converts one to the other.
 pub spec fn splits_no_fields(survey: Survey, set: Set<DeclarationId>) -> Bool {
-  (every conversion in survey.conversions {
+  (every conversion in survey.struct_conversions {
     keeps_twins(survey, set, Twins { a: conversion.from, b: conversion.to })
   })
     and every twins: Twins {
@@ -60,7 +60,8 @@ pub fn twins_with_field(survey: Survey, name: Str) -> List<Twins> {
     }
   }
 
-  converted = survey.conversions.map(conversion => Twins { a: conversion.from, b: conversion.to })
+  converted =
+    survey.struct_conversions.map(conversion => Twins { a: conversion.from, b: conversion.to })
   converted + alike_with_field(survey, name)
 }
 

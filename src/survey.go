@@ -60,9 +60,7 @@ func SurveyOf(_ context.Context, files []Source, goroot string, withDocs bool, l
 	for build := range buildsToTry(module, builds) {
 		s.addBuild(build)
 	}
-	for _, id := range s.shapesFromC {
-		s.Shapes[id].GoesUnchecked = s.losesTrack
-	}
+	s.addHiddenInterfaces()
 	s.addUnnamedStructs()
 	s.addWords()
 	for i, file := range module.Files {
@@ -97,12 +95,15 @@ type surveyor struct {
 	hasVersion     map[Version]bool
 
 	hasLeftOutImport map[*loader.Package]bool // Builds for one platform share the standard library.
-	shapesFromC      []int
-	losesTrack       bool // Whether any package does.
+
+	// A value can go from one package to another, so these only come together after the last build.
+	shapesFromC     []int
+	cHidesInterface bool
 }
 
 func newSurveyor(module *loader.Module, withDocs bool) *surveyor {
 	s := &surveyor{
+		Survey:           Survey{UncheckedUses: map[UncheckedUse]struct{}{}},
 		module:           module,
 		structs:          unnamed.NewTable(),
 		fileIds:          map[*token.File]int{},
@@ -188,6 +189,16 @@ func (s *surveyor) addVersions(pkg *loader.Package) {
 		if version := (Version{FullName{folder, name}, s.declaration(object)}); !s.hasVersion[version] {
 			s.hasVersion[version] = true
 			s.Versions = append(s.Versions, version)
+		}
+	}
+}
+
+func (s *surveyor) addUncheckedUse(use UncheckedUse) { s.UncheckedUses[use] = struct{}{} }
+
+func (s *surveyor) addHiddenInterfaces() {
+	if s.cHidesInterface {
+		for _, id := range s.shapesFromC {
+			s.addUncheckedUse(UncheckedUseCHidesInterface{id})
 		}
 	}
 }
@@ -322,7 +333,7 @@ func (b *buildSurveyor) addPackage(pkg *loader.Package) {
 		names.Walk(file, pkg.Info, b)
 	}
 	b.addVersions(pkg)
-	b.addUsesAsInterfaces(pkg)
+	b.addUsesNearC(pkg)
 	for _, t := range pkg.Structs {
 		b.structWriter.AddStruct(t)
 	}
@@ -352,21 +363,20 @@ func (b *buildSurveyor) addTypes(pkg *loader.Package) {
 	}
 }
 
-func (b *buildSurveyor) addUsesAsInterfaces(pkg *loader.Package) {
-	conversions, losesTrack := b.module.Conversions(pkg)
-	b.losesTrack = b.losesTrack || losesTrack
-	for _, t := range pkg.Declared {
-		if loader.HasMembersFromC(t) {
-			b.shapesFromC = append(b.shapesFromC, b.shape(t))
+func (b *buildSurveyor) addUsesNearC(pkg *loader.Package) {
+	uses := b.module.UsesNearC(pkg)
+	for _, use := range uses.List {
+		if wanted := b.shape(use.Interface); use.CHidesType {
+			b.addUncheckedUse(UncheckedUseCHidesType{wanted})
+		} else {
+			b.addUncheckedUse(UncheckedUseNearC{b.shape(use.Type), wanted})
 		}
 	}
 
-	for _, conversion := range conversions {
-		to := b.shape(conversion.To)
-		if conversion.From == nil {
-			b.Shapes[to].TakesUnchecked = true
-		} else if from := b.shape(conversion.From); !slices.Contains(b.Shapes[from].UsedAs, to) {
-			b.Shapes[from].UsedAs = append(b.Shapes[from].UsedAs, to)
+	b.cHidesInterface = b.cHidesInterface || uses.CHidesInterface
+	for _, t := range pkg.Declared {
+		if loader.HasMembersFromC(t) {
+			b.shapesFromC = append(b.shapesFromC, b.shape(t))
 		}
 	}
 }
@@ -380,8 +390,7 @@ func (b *buildSurveyor) addLeftOutImport(pkg *loader.Package) {
 
 	b.addTypes(pkg)
 	for _, t := range pkg.Interfaces() {
-		id := b.shape(t)
-		b.Shapes[id].TakesUnchecked = true
+		b.addUncheckedUse(UncheckedUseLeftOutImport{b.shape(t)})
 	}
 }
 
@@ -403,7 +412,7 @@ func (b *buildSurveyor) VisitLabel(label types.Object, scope *types.Scope) {
 }
 
 func (b *buildSurveyor) VisitStructConversion(from, to types.Type) {
-	b.Conversions = append(b.Conversions, Conversion{From: b.shape(from), To: b.shape(to)})
+	b.StructConversions = append(b.StructConversions, StructConversion{From: b.shape(from), To: b.shape(to)})
 }
 
 func (b *buildSurveyor) scope(scope *types.Scope) int {

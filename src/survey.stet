@@ -89,21 +89,28 @@ pub data Shape {
   is_exported: Bool,
   is_interface: Bool,
   is_in_module: Bool,
-  is_asserted: Bool,  // Whether a type assertion, a type switch or reflection may ask for it.
-  // Whether code that can't be checked may use any of the module's types as this interface.
-  takes_unchecked: Bool,
-  // Whether such code may use this type as any interface. It's only so of one that's declared as
-  // C's, or embeds such a type.
-  goes_unchecked: Bool,
-  // The interfaces that it's used as where C's types may keep the type checker from noticing.
-  used_as: List<ShapeId>,
+  is_asserted: Bool,      // Whether a type assertion, a type switch or reflection may ask for it.
   members: List<Member>,  // Fields come first. An interface's include those that it embeds.
   // The types of a struct's embedded fields, or an interface's interfaces.
   embedded: List<ShapeId>,
 }
 
+// Code that can't be checked may use a type as an interface, and then nothing would notice if a
+// rename took away one of its methods. Each case is named for what keeps Go from checking.
+pub type UncheckedUse =
+  // C's types can reach some code that uses this type as this interface.
+  | near_c(type_id: ShapeId, interface: ShapeId)
+  // A value whose type C hides is used as this interface, so it could be any of the module's.
+  | c_hides_type(interface: ShapeId)
+  // This type is declared as C's or embeds such a type, and a value that may be one goes to a place
+  // whose type C hides, which could be any interface.
+  | c_hides_interface(type_id: ShapeId)
+  // A left-out file imports the package that has this interface, so it could be using any of the
+  // module's types as one.
+  | left_out_import(interface: ShapeId)
+
 // An explicit conversion between structs, or pointers to them.
-pub data Conversion { from: ShapeId, to: ShapeId }
+pub data StructConversion { from: ShapeId, to: ShapeId }
 
 // A type that's `unknown` could be any: it's a type parameter, or an interface inside itself.
 pub type TypeKind = structure | interface | unknown | other
@@ -188,7 +195,8 @@ pub data Survey {
   versions: List<Version>,
   scopes: List<Scope>,
   shapes: List<Shape>,
-  conversions: List<Conversion>,
+  unchecked_uses: Set<UncheckedUse>,
+  struct_conversions: List<StructConversion>,
   unnamed_structs: List<UnnamedStruct>,  // those of the module that have fields
   types: List<Type>,                     // those structs, and all of their parts
   unchecked_words: List<UncheckedWord>,

@@ -31,8 +31,11 @@ func isSpelledWithC(value ast.Expr) bool {
 	return isQualifiedBy("C", value)
 }
 
+// go/types gives this to each of C's types.
+var hiddenType = types.Typ[types.Invalid]
+
 // Whether it's one of C's types, or is declared as one. Either way, only its methods are known.
-func isCType(t types.Type) bool { return typeparts.Underlying(t) == types.Typ[types.Invalid] }
+func isCType(t types.Type) bool { return typeparts.Underlying(t) == hiddenType }
 
 // HasMembersFromC reports whether a selector on this type could find a field that only C knows.
 // That's so of a C type, a pointer to one, and a struct that embeds one at any depth.

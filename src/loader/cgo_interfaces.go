@@ -13,39 +13,44 @@ import (
 // arguments if one depends on C. So where C's types can reach, it can't be left to notice that a
 // method is gone, and this file finds each place where a value becomes an interface.
 
-// A Conversion is of a value to an interface that has methods.
-type Conversion struct {
-	From types.Type // It's nil if C hides it.
-	To   types.Type
+// UsesNearC is how a package that C's types can reach uses values as interfaces that have methods.
+// The cases of UncheckedUse in survey.stet have the same names.
+type UsesNearC struct {
+	List            []InterfaceUse
+	CHidesInterface bool // Whether a value that may have members from C goes where C hides the type.
 }
 
-// A conversionFinder collects them from one package.
-type conversionFinder struct {
+type InterfaceUse struct {
+	Type, Interface types.Type
+	CHidesType      bool // Type then means nothing.
+}
+
+// A useFinder collects them from one package.
+type useFinder struct {
 	*Package
-	Conversions []Conversion
-	LosesTrack  bool // Whether a value that may be of a type declared as C's could become any interface.
+	found UsesNearC
 }
 
-// Conversions finds those of a package that's being visited, if C's types can reach it.
-func (m *Module) Conversions(pkg *Package) (found []Conversion, losesTrack bool) {
+// UsesNearC is for a package that's being visited. It finds none if C's types can't reach there.
+func (m *Module) UsesNearC(pkg *Package) UsesNearC {
 	if !m.importsReachC(pkg.Files) {
-		return nil, false
+		return UsesNearC{}
 	}
 
-	f := &conversionFinder{Package: pkg}
+	f := &useFinder{Package: pkg}
 	for _, file := range pkg.Files {
 		ast.PreorderStack(file.Syntax, nil, func(node ast.Node, parents []ast.Node) bool {
-			f.convertOperands(node, parents)
+			f.addOperands(node, parents)
 			if value, ok := node.(ast.Expr); ok && !f.Info.Types[value].IsType() {
-				f.convertValue(value, parents)
+				f.addValue(value, parents)
 			}
 			return true
 		})
 	}
-	return f.Conversions, f.LosesTrack
+	return f.found
 }
 
-func (f *conversionFinder) convertValue(value ast.Expr, parents []ast.Node) {
+func (f *useFinder) addValue(value ast.Expr, parents []ast.Node) {
 	from := f.Info.TypeOf(value)
 	if _, isPair := value.(*ast.KeyValueExpr); isPair {
 		return
@@ -60,19 +65,19 @@ func (f *conversionFinder) convertValue(value ast.Expr, parents []ast.Node) {
 	}
 
 	for i, t := range values {
-		f.convert(t, nthDestination(f.Info, value, parents, i))
+		f.add(t, nthDestination(f.Info, value, parents, i))
 		if (t == nil || HasMembersFromC(t)) && !isSpelledWithC(value) && f.hasHiddenDestination(value, parents[len(parents)-1]) {
-			f.LosesTrack = true
+			f.found.CHidesInterface = true
 		}
 	}
 }
 
-// These are the conversions that `destination` doesn't know.
-func (f *conversionFinder) convertOperands(node ast.Node, parents []ast.Node) {
+// These are the places that `destination` doesn't know.
+func (f *useFinder) addOperands(node ast.Node, parents []ast.Node) {
 	typeOf := f.Info.TypeOf
 	compare := func(a, b ast.Expr) {
-		f.convert(typeOf(a), typeOf(b))
-		f.convert(typeOf(b), typeOf(a))
+		f.add(typeOf(a), typeOf(b))
+		f.add(typeOf(b), typeOf(a))
 	}
 
 	switch node := node.(type) {
@@ -85,18 +90,18 @@ func (f *conversionFinder) convertOperands(node ast.Node, parents []ast.Node) {
 			}
 		}
 	case *ast.IndexExpr:
-		f.convert(typeOf(node.Index), typeparts.Key(typeOf(node.X)))
+		f.add(typeOf(node.Index), typeparts.Key(typeOf(node.X)))
 	case *ast.RangeStmt:
 		if node.Tok == token.ASSIGN { // This is rare, so it's taken for a value of any type.
-			f.convert(nil, typeOf(node.Key))
-			f.convert(nil, typeOf(node.Value))
+			f.add(hiddenType, typeOf(node.Key))
+			f.add(hiddenType, typeOf(node.Value))
 		}
 	case *ast.CallExpr:
 		for i := 1; i < len(node.Args); i++ {
 			if f.isBuiltIn(node.Fun, "append") && !node.Ellipsis.IsValid() {
-				f.convert(typeOf(node.Args[i]), typeparts.Element(typeOf(node.Args[0])))
+				f.add(typeOf(node.Args[i]), typeparts.Element(typeOf(node.Args[0])))
 			} else if f.isBuiltIn(node.Fun, "delete") {
-				f.convert(typeOf(node.Args[i]), typeparts.Key(typeOf(node.Args[0])))
+				f.add(typeOf(node.Args[i]), typeparts.Key(typeOf(node.Args[0])))
 			}
 		}
 	case *ast.Ident:
@@ -105,23 +110,21 @@ func (f *conversionFinder) convertOperands(node ast.Node, parents []ast.Node) {
 			arguments := f.Info.Instances[node].TypeArgs
 			for parameter := range typeparts.TypeParameters(generic.Type()).TypeParams() {
 				if parameter.Index() < arguments.Len() {
-					f.convert(arguments.At(parameter.Index()), parameter.Constraint())
+					f.add(arguments.At(parameter.Index()), parameter.Constraint())
 				} else {
-					f.convert(nil, parameter.Constraint())
+					f.add(hiddenType, parameter.Constraint())
 				}
 			}
 		}
 	}
 }
 
-func (f *conversionFinder) convert(from, to types.Type) {
-	if wanted, ok := typeparts.Underlying(to).(*types.Interface); !ok || wanted.NumMethods() == 0 {
-		return
+// It does nothing unless `to` is an interface that has methods.
+func (f *useFinder) add(from, to types.Type) {
+	if wanted, ok := typeparts.Underlying(to).(*types.Interface); ok && wanted.NumMethods() > 0 {
+		isHidden := from == nil || types.Unalias(from) == hiddenType
+		f.found.List = append(f.found.List, InterfaceUse{Type: from, Interface: to, CHidesType: isHidden})
 	}
-	if types.Unalias(from) == types.Typ[types.Invalid] {
-		from = nil
-	}
-	f.Conversions = append(f.Conversions, Conversion{from, to})
 }
 
 // Whether the value is passed, assigned, sent or asserted to something whose type C hides.
