@@ -111,31 +111,71 @@ fn by_identifier(survey: Survey, name: Str) -> List<Link> {
     }
   }
 
-  var links = List<Link>(), first_meaning = Map<IdentifierId, DeclarationId>()
-  for i, use in survey.uses {
-    invariant every identifier, first in first_meaning {
-      survey.has_name(first, name) and any known in survey.uses {
-        known.identifier == identifier and known.declaration == first
-      }
+  uses = survey.uses.filter(use => survey.declarations[use.declaration].name == name)
+  by_reason(uses.map(use => Follower {
+    declaration: use.declaration,
+    reason: :same_identifier(use.identifier),
+  }))
+}
+
+fn by_version(survey: Survey, name: Str) -> List<Link> {
+  claim join_only(survey, result, name)
+  claim every set: Set<DeclarationId> {
+    if survey.all_have_name(set, name) {
+      splits_none(set, result) == splits_no_versions(survey, set)
+    }
+  }
+
+  versions =
+    survey.versions.filter(version => survey.declarations[version.declaration].name == name)
+  by_reason(versions.map(version => Follower {
+    declaration: version.declaration,
+    reason: :version_of(version.name),
+  }))
+}
+
+// Whether the set has all or none of the namesakes that have one reason.
+spec fn splits_no_reason(set: Set<DeclarationId>, namesakes: [Follower]) -> Bool {
+  every a in namesakes {
+    every b in namesakes {
+      if a.reason == b.reason { set.has(a.declaration) == set.has(b.declaration) }
+    }
+  }
+}
+
+// Links each namesake to the first that has the same reason.
+fn by_reason(namesakes: [Follower]) -> List<Link> {
+  claim every link in result {
+    (any one in namesakes { one.declaration == link.a })
+      and any other in namesakes { other.declaration == link.b }
+  }
+
+  claim every set: Set<DeclarationId> {
+    splits_none(set, result) == splits_no_reason(set, namesakes)
+  }
+
+  var links = List<Link>(), firsts = Map<Reason, DeclarationId>()
+  for i, namesake in namesakes {
+    invariant every reason, first in firsts {
+      any known in namesakes { known.reason == reason and known.declaration == first }
     }
 
     invariant every set: Set<DeclarationId> {
-      if splits_no_identifier(survey, set) { splits_none(set, links) }
+      if splits_no_reason(set, namesakes) { splits_none(set, links) }
     }
 
     invariant every set: Set<DeclarationId> {
       every j in 0..i {
-        if splits_none(set, links) and survey.has_name(survey.uses[j].declaration, name) {
-          first_meaning.get(survey.uses[j].identifier) is some(first)
-            and set.has(first) == set.has(survey.uses[j].declaration)
+        if splits_none(set, links) {
+          firsts.get(namesakes[j].reason) is some(first)
+            and set.has(first) == set.has(namesakes[j].declaration)
         }
       }
     }
 
-    if survey.declarations[use.declaration].name != name { continue }
-    first = first_meaning.get_or_insert(use.identifier, use.declaration)
-    if first != use.declaration {
-      links.push(Link { a: first, b: use.declaration, reason: :same_identifier(use.identifier) })
+    first = firsts.get_or_insert(namesake.reason, namesake.declaration)
+    if first != namesake.declaration {
+      links.push(Link { a: first, b: namesake.declaration, reason: namesake.reason })
     }
   }
 
@@ -283,44 +323,6 @@ fn by_twins(survey: Survey, name: Str, twins: Twins) -> List<Link> {
       }
 
       links.push(Link { a: member.declaration, b: other.declaration, reason: :same_fields(twins) })
-    }
-  }
-
-  links
-}
-
-fn by_version(survey: Survey, name: Str) -> List<Link> {
-  claim join_only(survey, result, name)
-  claim every set: Set<DeclarationId> {
-    if survey.all_have_name(set, name) {
-      splits_none(set, result) == splits_no_versions(survey, set)
-    }
-  }
-
-  var links = List<Link>(), first_version = Map<FullName, DeclarationId>()
-  for i, version in survey.versions {
-    invariant every full_name, first in first_version {
-      survey.has_name(first, name)
-        and any known in survey.versions { known.name == full_name and known.declaration == first }
-    }
-
-    invariant every set: Set<DeclarationId> {
-      if splits_no_versions(survey, set) { splits_none(set, links) }
-    }
-
-    invariant every set: Set<DeclarationId> {
-      every j in 0..i {
-        if splits_none(set, links) and survey.has_name(survey.versions[j].declaration, name) {
-          first_version.get(survey.versions[j].name) is some(first)
-            and set.has(first) == set.has(survey.versions[j].declaration)
-        }
-      }
-    }
-
-    if survey.declarations[version.declaration].name != name { continue }
-    first = first_version.get_or_insert(version.name, version.declaration)
-    if first != version.declaration {
-      links.push(Link { a: first, b: version.declaration, reason: :version_of(version.name) })
     }
   }
 
