@@ -35,7 +35,14 @@ pub fn sortable(receiver: Str) -> Text {
     """
 }
 
-pub fn survey_of(files: [Source]) -> Survey { Survey.of(files, grants.readable("testdata/goroot")) }
+// No declaration has the empty name, so this tries just the builds that any rename would.
+pub fn program_of(files: [Source], with_docs: Bool = false) -> Program {
+  Program.of(files, grants.readable("testdata/goroot"), with_docs, :for_name(""))
+}
+
+pub fn survey_of(files: [Source], with_docs: Bool = false) -> Survey {
+  program_of(files, with_docs).survey
+}
 
 // Points at the place where something is declared.
 pub fn request_for(program: Program, id: DeclarationId, name: Str) -> Request {
@@ -133,7 +140,7 @@ pub fn summary_of(example: Str, name: Str, with_docs: Bool = false) -> List<Text
 // Tries the new name on each of the module's declarations that has the old one.
 pub fn accepted_plans(text: Str, from: Str, to: Str) -> List<Plan> {
   goroot = grants.readable("testdata/goroot")
-  program = Program.of(module_of(text), goroot)
+  program = program_of(module_of(text))
   expect program.survey.problems.first_where(found => found.compilation.other_build is none) == none
   var plans = List<Plan>()
   for id, declaration in program.survey.declarations {

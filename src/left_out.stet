@@ -5,7 +5,7 @@ import ./survey { Problem }
 
 // Surveys the module again without them. Go takes an import of a broken package for an error, so
 // the importer is left out too.
-pub fn without_broken(take whole: Program, goroot: grants.Readable, with_docs: Bool) -> Program {
+pub fn without_broken(take whole: Program, goroot: grants.Readable) -> Program {
   claim if succeeds { result.files == whole.files }
 
   // A module that compiles is just as it was.
@@ -15,7 +15,7 @@ pub fn without_broken(take whole: Program, goroot: grants.Readable, with_docs: B
 
   causes = first_errors(whole)
   if causes.is_empty() { return whole }
-  Program.of(whole.files, goroot, with_docs, causes, :given(whole.survey.builds))
+  whole.survey_again(whole.files, causes, goroot)
 }
 
 // The error that each file is left out for. A package's own is reported before any in its tests.

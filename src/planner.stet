@@ -40,10 +40,8 @@ pub fn plan(take files: List<Source>, request: Request, goroot: grants.Readable)
   }
 
   to = Name.of(request.name)
-  var program = Program.of(files, goroot, request.with_docs, builds: :for_name(to.text))
-  if request.skips_broken {
-    program = left_out.without_broken(program, goroot, request.with_docs)
-  }
+  var program = Program.of(files, goroot, request.with_docs, :for_name(to.text))
+  if request.skips_broken { program = left_out.without_broken(program, goroot) }
 
   proposal = propose(program, target_at(program, request.position), to)
   if obstacle(program, proposal.rename) is some(reason) { fail Refusal { reason } }

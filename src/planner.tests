@@ -1,4 +1,4 @@
-import ./helpers { expect_renamed, module_of, refusal_of, request_for, survey_of }
+import ./helpers { expect_renamed, module_of, program_of, refusal_of, request_for, survey_of }
 
 test "a declaration and its uses change, and nothing else that's spelled like them" {
   expect_renamed(
@@ -72,7 +72,7 @@ test "the position has to be on a name" {
   expect refusal_of(each("var «_» = 1", "//  «x»", "    «var» x = 1"), "y")
     == "nothing that can be renamed is at a.go:2:5"
 
-  program = Program.of(module_of(""), grants.readable("testdata/goroot"))
+  program = program_of(module_of(""))
   expect target_at(program, Position { path: "a.go", line: 9, column: 1 }) fails Refusal {
     reason: "there's no a.go:9:1",
   }
@@ -230,8 +230,7 @@ test "a package is checked again in a build where something that it imports diff
 // The planner's checks and Go's own second look are independent, so each tests the other. This
 // tries every declaration that's named a, b or c with each of the other names.
 fn expect_agreement_with_go(text: Str) {
-  goroot = grants.readable("testdata/goroot")
-  program = Program.of(module_of(text), goroot)
+  program = program_of(module_of(text))
   expect program.survey.problems.is_empty()
   for id, declaration in program.survey.declarations {
     if Letter.from_name(declaration.name) is none { continue }
@@ -255,7 +254,7 @@ test "across a dot import, a rename is refused just when Go would see a change" 
   user =
     each("", "var x int", "var Y int", "var _ = len(\"\")", "var _ = X", "func f(Y int) \{ _ = X }")
   text = "import . \"m/p\"\nvar _ = Z\n{user}\n-- p/p.go --\npackage p\nconst X, Z = 1, 2"
-  program = Program.of(module_of(text), grants.readable("testdata/goroot"))
+  program = program_of(module_of(text))
   target = target_at(program, Position { path: "p/p.go", line: 2, column: 7 })
   rename = propose(program, target, Name.of(each("x", "Y", "len"))).rename
   expect (obstacle(program, rename) is none) == is_confirmed(program, rename)

@@ -150,8 +150,7 @@ pub fn Plan.confirm(
   offsets = chosen_offsets(before, rename, doc_places)
   files = renamed_files(before.files, offsets, rename)
   require_left_alone(before, files)
-  after =
-    Program.of(files, goroot, request.with_docs, before.left_out, :given(before.survey.builds))
+  after = before.survey_again(files, before.left_out, goroot)
   if after.survey.problems.first_where(found => is_new(found, before.survey)) is some(problem) {
     fail Refusal { reason: "the module would no longer compile: {after.describe_problem(problem)}" }
   }
@@ -164,13 +163,7 @@ pub fn Plan.confirm(
 // What Go would report after the rename, if no comment or example followed it.
 pub fn preview(before: Program, rename: Rename, goroot: grants.Readable) -> Survey {
   files = renamed_files(before.files, chosen_offsets(before, rename, []), rename)
-  Survey.of(
-    files,
-    goroot,
-    with_docs: true,
-    left_out: before.left_out.keys(),
-    builds: :given(before.survey.builds),
-  )
+  before.survey_again(files, before.left_out, goroot).survey
 }
 
 fn require_left_alone(before: Program, renamed: [Source]) {

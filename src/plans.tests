@@ -1,4 +1,4 @@
-import ./helpers { module_of, request_for }
+import ./helpers { module_of, program_of, request_for }
 import ./renames { Name }
 
 // Renames the first declaration that has the name, with none of the planner's checks. If there are
@@ -6,7 +6,7 @@ import ./renames { Name }
 fn confirm(text: Str, from: Str, to: Str, doc_places: [Place] = []) -> Plan {
   goroot = grants.readable("testdata/goroot")
   with_docs = not doc_places.is_empty()
-  program = Program.of(module_of(text), goroot, with_docs)
+  program = program_of(module_of(text), with_docs)
   use = program.survey.uses.first_where(
     use => program.survey.declarations[use.declaration].name == from
   ) else panic("the test names a declaration")

@@ -12,15 +12,16 @@ pub data Refusal { reason: Text }
 pub type Program {
   pub readonly files: List<Source>,
   pub readonly survey: Survey,
+  with_docs: Bool,
   pub readonly left_out: Map<Size, Problem>,  // the files that --skip-broken leaves out, and why
 }
 
 pub fn Program.of(
   take files: List<Source>,
   goroot: grants.Readable,
-  with_docs: Bool = false,
+  with_docs: Bool,
+  builds: Builds,
   take left_out: Map<Size, Problem> = Map(),
-  builds: Builds = :for_name(""),
 ) -> Program {
   claim if succeeds {
     result.files == files
@@ -30,8 +31,20 @@ pub fn Program.of(
       }
   }
 
-  survey = Survey.of(files, goroot, with_docs, left_out.keys(), builds)
-  Program { files, survey, left_out }
+  :ok(survey) = Go.survey(files, goroot, with_docs, left_out.keys(), builds) else fail NoAnswer {}
+  Program { files, survey, with_docs, left_out }
+}
+
+// Surveys these files in the same way and in the same builds, so that the two can be compared.
+pub fn Program.survey_again(
+  self,
+  take files: List<Source>,
+  take left_out: Map<Size, Problem>,
+  goroot: grants.Readable,
+) -> Program {
+  claim if succeeds { result.files == files and result.left_out == left_out }
+
+  Program.of(files, goroot, @with_docs, :given(@survey.builds), left_out)
 }
 
 // Whether an error in this compilation keeps the file from being built on this machine. An error in

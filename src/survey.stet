@@ -181,7 +181,9 @@ pub data Problem { place: Place, message: Text, compilation: Compilation }
 // A platform, and the tags that are the opposite of their defaults.
 pub data Build { system: Text, processor: Text, flipped: Text }
 
-// The builds to try depend on names, so a survey that's compared with another is given its builds.
+// Which builds to try. They depend on the names in the module and on the new one, which can make an
+// override. So only the first survey is `for_name`, and those that are compared with it are `given`
+// its builds.
 pub type Builds = for_name(Text) | given(List<Build>)
 
 pub data Survey {
@@ -229,17 +231,6 @@ pub port Go {
     left_out: [Size],
     builds: Builds,
   ) readonly within forever -> Survey
-}
-
-pub fn Survey.of(
-  files: [Source],
-  goroot: grants.Readable,
-  with_docs: Bool = false,
-  left_out: [Size] = [],
-  builds: Builds = :for_name(""),
-) -> Survey {
-  :ok(survey) = Go.survey(files, goroot, with_docs, left_out, builds) else fail NoAnswer {}
-  survey
 }
 
 pub spec fn Survey.compiles_here(self) -> Bool {

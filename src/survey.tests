@@ -90,10 +90,6 @@ test "each unnamed struct is reported once, with whether it's asserted" {
   expect found == ["b false", "c true"]
 }
 
-fn survey_with_docs(text: Str) -> Survey {
-  Survey.of(module_of(text), grants.readable("testdata/goroot"), with_docs: true)
-}
-
 test "a comment is reported with the declarations that it belongs to" {
   // Each comment lists its owners.
   text = `
@@ -133,7 +129,7 @@ test "a comment is reported with the declarations that it belongs to" {
     //
     `
 
-  survey = survey_with_docs(text)
+  survey = survey_of(module_of(text), with_docs: true)
   expect survey.comments.size == 27 and survey_of(module_of(text)).comments.is_empty()
   for comment in survey.comments {
     expect comment.owners.map(id => survey.declarations[id].name).join(" ")
@@ -178,7 +174,7 @@ test "each line of a comment is reported with what it does" {
     func helper() { /* Output: prose */ }
     `
 
-  lines = survey_with_docs(text).comments.flat_map(comment => comment.lines)
+  lines = survey_of(module_of(text), with_docs: true).comments.flat_map(comment => comment.lines)
   expect lines.size == 18
   for line in lines { expect line.text.contains(line.purpose.name) }
 }
@@ -193,7 +189,7 @@ test "a link is reported with what each of its parts refers to in the module" {
     type T struct{ x int }
     `
 
-  survey = survey_with_docs(text)
+  survey = survey_of(module_of(text), with_docs: true)
   source = module_of(text)[1].bytes
   found = survey.comments[0].links.map(link => {
     parts = link.parts.map(
