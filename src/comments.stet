@@ -94,7 +94,7 @@ fn Editor.reword(self, comment: Comment) -> Rewording {
 }
 
 fn Editor.caution(self, place: Place, problem: Str) -> Text {
-  "Check by hand: {@rename.from.text} at {@program.at(place)} {problem}."
+  "{@rename.from.text} at {@program.at(place)} {problem}"
 }
 
 // What becomes of a word that spells the old name.

@@ -12,7 +12,7 @@ import ./survey { DeclarationId, Example, Origin, Place, Survey }
 pub data Docs {
   places: List<Place> = [],              // where else the old name becomes the new
   examples: Set<DeclarationId> = Set(),  // the functions that follow
-  changes: List<Text> = [],              // These and the cautions are lines for the summary.
+  changes: List<Text> = [],              // lines for the summary
   cautions: List<Text> = [],
 }
 

@@ -52,6 +52,5 @@ pub fn explain(program: Program, file: Size, cause: Problem) -> Text {
 
 // A folder's files all have the same cause, so it gets one line.
 pub fn cautions(program: Program) -> List<Text> {
-  lines = program.left_out.map((file, cause) => "Check by hand: {explain(program, file, cause)}.")
-  Set.of(lines).keys()
+  Set.of(program.left_out.map((file, cause) => explain(program, file, cause))).keys()
 }

@@ -126,10 +126,11 @@ fn summarize(program: Program, proposal: Proposal, added: Docs) -> List<Text> {
   ]
 
   lines.append(proposal.explain_followers(program) + added.changes)
-  lines
-    + cautions.of(program, proposal.rename, added.examples)
+  to_check = cautions.of(program, proposal.rename, added.examples)
     + added.cautions
     + left_out.cautions(program)
+
+  lines + to_check.map(caution => cautions.line_for(caution))
 }
 
 pub fn Proposal.explain_followers(self, program: Program) -> List<Text> {
