@@ -145,8 +145,7 @@ pub fn Plan.confirm(
       and result.before.left_out == before.left_out
   }
 
-  if privacy.outside_use(before, rename) is some(reason) { fail Refusal { reason } }
-  if privacy.mention(before, rename) is some(reason) { fail Refusal { reason } }
+  if privacy.last_obstacle(before, rename) is some(reason) { fail Refusal { reason } }
   offsets = chosen_offsets(before, rename, doc_places)
   files = renamed_files(before.files, offsets, rename)
   require_left_alone(before, files)

@@ -23,12 +23,27 @@ pub spec fn is_mentioned(survey: Survey, chosen: Set<DeclarationId>) -> Bool {
   }
 }
 
+// The planner asks this before any other check. A skipped file's mention is left to
+// `last_obstacle`: it's only a word with the same spelling, so any other reason, such as a clash,
+// is a surer one.
 pub fn obstacle(program: Program, rename: Rename) -> Text? {
   if rename.to.is_exported or not rename.from.is_exported { return none }
   outside_use(program, rename) else outside_link(program, rename) else tagged_field(program, rename)
 }
 
-pub fn outside_use(program: Program, rename: Rename) -> Text? {
+// Plan.confirm asks this once the planner has found nothing. It looks for another package's use
+// again, because a Plan's claims don't rely on the planner.
+pub fn last_obstacle(program: Program, rename: Rename) -> Text? {
+  proved require program.survey.all_have_name(rename.chosen, rename.from.text)
+  claim (result is none)
+    == (rename.to.is_exported
+      or (is_used_only_at_home(program.survey, rename.chosen)
+        and not is_mentioned(program.survey, rename.chosen)))
+
+  outside_use(program, rename) else mention(program, rename)
+}
+
+fn outside_use(program: Program, rename: Rename) -> Text? {
   claim (result is none)
     == (rename.to.is_exported or is_used_only_at_home(program.survey, rename.chosen))
 
@@ -47,7 +62,7 @@ pub fn outside_use(program: Program, rename: Rename) -> Text? {
   none
 }
 
-pub fn mention(program: Program, rename: Rename) -> Text? {
+fn mention(program: Program, rename: Rename) -> Text? {
   proved require program.survey.all_have_name(rename.chosen, rename.from.text)
   claim (result is none)
     == (rename.to.is_exported or not is_mentioned(program.survey, rename.chosen))
