@@ -9,7 +9,7 @@ You need Stet, Go 1.25 or later, and a C compiler. `stet build` writes tmp/main,
 
 MODULE is the folder that has go.mod, and FILE is relative to it. The position can be anywhere in a declaration's name or in a use of it. Lines and columns start at 1, and columns count bytes.
 
-This renames an interface's method in the sample module, and tries the patch. Leave out `--dry-run` to apply it.
+This renames an interface's method in the sample module, and tries the patch, whose paths start at the module's folder. Leave out `--dry-run` to apply it.
 
     $ tmp/main testdata/shapes shapes.go:5:23 Size > tmp/size.patch
     Renames method Area (shapes.go:5:23) to Size: 3 identifiers in 1 file.
@@ -53,14 +53,14 @@ The likeliest to do harm come first.
 - `go build` is never run. Go's type checker passes some code that it rejects, such as a function with no body, and that code is neither refused nor left out.
 
 ## What's proved
-Go's parser and type checker report a module's declarations, uses, scopes and types, by way of this project's own Go code. The proofs take those reports as true, and "compiles" means that they have no error. Nothing is proved about the Go code, or that the command finishes.
+Go's parser and type checker report a module's declarations, uses, scopes and types, by way of this project's own Go code. The proofs take those reports as true, and "compiles" means that they have no error. They have no uses in assembly, vendored code, or a file that's left out or compiles in no build tried. Nothing is proved about the Go code, or that the command finishes.
 
 - **It's the rename that was asked for.** The new name goes to the declaration at the position, to those that are linked to it, and to no others. Two declarations of one name are linked if an identifier stands for both, an interface ties them, their structs have to match, or they're versions for different builds.
-- **Linked declarations are renamed together or not at all.** For an interface, that's proved if it and the type are both in the module, if code asks for it at run time, if another interface embeds it, or if Go reports that unchecked code may use the type as it. Any other tie, such as an ordinary one to sort.Interface, is left to the check below that the module still compiles.
+- **Linked declarations are renamed together or not at all.** For an interface, that's proved if it and the type are both in the module, if code asks for it at run time, if the type is an interface that embeds it, or if Go reports that left-out code, or code that depends on C, may use the type as that interface. Any other tie, such as an ordinary one to sort.Interface, is left to the check below that the module still compiles.
 - **Only the chosen identifiers change,** at every reported use. `--docs` adds only the old name becoming the new in the prose of their own comments, in links to them and in their examples' names.
 - **The patch gives exactly the files that were checked,** when it's applied to those that were read.
 - **A name isn't made private** if Go reports a use of it in another package, or a mention in a skipped file, such as one under testdata.
-- **Nothing is left out without `--skip-broken`,** or from a module that compiles. A rename is refused if a left-out file spells the old name where it could mean what's renamed.
+- **Nothing is left out without `--skip-broken`,** and the step that leaves files out does nothing to a module that compiles. A rename is refused if a left-out file spells the old name where it could mean what's renamed.
 - **A refusal changes nothing.** No file is ever written, and a refused rename prints no patch and exits with 1. Once planning has begun, the exit code is 0 just if the whole patch was written.
 
 On every run, Go also checks the renamed files from scratch. It's proved that no patch is printed unless all of these hold:
@@ -71,7 +71,7 @@ On every run, Go also checks the renamed files from scratch. It's proved that no
 
 ## What's only tested
 - A safe rename is accepted. A command that refused everything would meet every claim above.
-- Go's reports are right. That covers which files and builds are tried, which errors come from C's types, which interfaces are asked for at run time or used by unchecked code, and finding the versions, mentions, comments, links and examples. The tests compare these with the go command, a model of the builds or lists of cases.
+- Go's reports are right. That covers which files and builds are tried, which errors come from C's types, which interfaces are asked for at run time or used by code that can't be checked, and finding the versions, mentions, comments, links and examples. The tests compare these with the go command, a model of the builds or lists of cases.
 - The program knows which member a name finds through embedded fields, and whether two signatures or two structs match. The proofs about links rely on those answers, and assume that working them out doesn't panic or loop. The first two are compared with Go's compiler, and matching structs have a few examples.
 - Type assertions and calls through interfaces keep their answers. Scripts run programs before and after their renames.
 - `--docs` changes every word and example that it should, and `--skip-broken` leaves out what the go command can't build and gives the same output on a module that compiles.
